@@ -1,0 +1,44 @@
+# Notes
+
+## Open questions
+1. **Is everything shortened before anything is dropped?** The brief says "shortens and then drops items from the lowest priority up". We take it that way, so even an essential item goes to its short version before a low one is lost. The other reading would drop every low item before it shortened a normal one.
+2. **May a small item stay when a more important, longer one is dropped?** We say yes, if the longer one wouldn't fit even without it. Otherwise one oversized item would turn the rest of the hour into filler.
+3. **What if a live item talks through the top of the hour?** We take it that the news cuts it off, so a length that would pass the hour is refused.
+4. **What if a recording breaks down partway?** It can't be logged at a length that wasn't supplied. The presenter logs that time as filler, and can drop the recording for its producer to place again.
+
+## Rules that always hold
+
+### Who may do what
+- Someone who has just joined sees nothing of the station until a manager gives them a role.
+- A **producer** sees every running order, and adds items to any hour that isn't over.
+- A **presenter** can also schedule hours. In the hours that they present, they set the order, drop items by hand and record what went out.
+- A **manager** can also stand in for any hour's presenter, gives out roles and sets the station's name and time zone.
+- An item's note is seen only by its producer, the presenter of its hour and the managers.
+
+### Items
+- Nobody edits, moves to another hour or withdraws someone else's item, or adds one in their name. That goes for managers too.
+- An item that has aired never changes. Its producer can't change one that's on air either.
+- An item only ever moves to a later hour, and nothing is added to or edited in an hour that's over.
+- No item goes missing. Until its producer withdraws it, it's in the log, on air, planned or listed as dropped.
+
+### Time
+- The news begins exactly on the hour. What has gone out, what's planned and the filler add up to 60:00, to the second.
+- A recording is planned, played and logged only at one of its supplied lengths.
+- Nothing is cut while everything fits, and nothing is dropped while shortening would do.
+- No item is shortened while a less important one that could be shortened plays in full.
+- No item is dropped to make room for a less important one, or while the filler could hold it.
+- Nothing is logged before its hour begins. A length in the log can be corrected, but no line is ever removed.
+- No two hours overlap.
+
+## Other rules
+- Of two items with the same priority, the one that's later in the running order gives way first. A new or moved item goes last.
+- An hour may be overbooked. The same cuts apply at once, so producers know before it begins.
+- An item that was cut for time comes back by itself if time is freed, until its producer moves it. One that the presenter dropped stays out until they put it back.
+- Each hour opens with its own news bulletin, which can overrun like any live item. Filler goes last.
+- Recording a length puts the next planned item on air, where later changes to the plan can't cut it. The presenter can play another item or filler in its place, which means that it never went out.
+- Start times follow the log, and not the clock, so a presenter can catch up after a busy spell. The exception is filler that's on air, which runs until the presenter ends it.
+- A presenter may log a length that ends ahead of the clock, as for a recording that has just begun. The page asks first.
+- If an hour ends with its log unfinished, the items that were still planned may have aired. They're locked until the presenter logs or drops them.
+- An hour can only be canceled while it has no items and no log.
+- Your own dropped items are listed until you deal with them, and other people's for a week.
+- Every time is shown in the station's time zone, which is UTC until a manager sets it.
