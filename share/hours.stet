@@ -1,0 +1,17 @@
+// An hour of airtime, which runs from one news bulletin to the next.
+import time
+
+pub const hour_seconds = 3600
+
+// An hour is known by when it starts, in seconds since 1970. The limit is the end of the year 9999.
+pub type HourId = Int where 0 <= it <= 253_402_300_799
+
+// An hour as the station's own clock and calendar show it.
+pub data HourTime { id: HourId, date: time.Date, of_day: time.Hour }
+
+pub fn HourTime.start_text(self) -> Text { "{@of_day.zero_pad(2)}:00" }
+
+pub type ShowTitle = Text
+  where not it.is_blank() and it.char_count() <= 80, "Name the show, in up to 80 characters."
+
+pub data Show { title: ShowTitle, presenter_id: Text }
