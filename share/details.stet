@@ -1,0 +1,39 @@
+// What a producer says about an item.
+import ./length { Length, Seconds }
+
+// A live item runs as long as it runs, and a recording only at one of its supplied lengths.
+pub table Kind | label: Str {
+  live         | "Live"
+  recording    | "Recording"
+}
+
+pub table Priority | label: Str  | rank: Int {
+  essential        | "Essential" | 3
+  high             | "High"      | 2
+  normal           | "Normal"    | 1
+  low              | "Low"       | 0
+}
+
+pub type Title = Text
+  where not it.is_blank() and it.char_count() <= 100, "Enter a title of up to 100 characters."
+
+pub data Details { title: Title, kind: Kind, priority: Priority, full: Length, short: Length? }
+  where (short?.seconds else 0) < full.seconds,
+    "The short version has to be shorter than the full one."
+
+pub fn Details.shortest(self) -> Seconds {
+  claim 0 < result <= @full.seconds
+
+  @short?.seconds else @full.seconds
+}
+
+pub fn Details.is_supplied(self, seconds: Int) -> Bool {
+  seconds == @full.seconds or @short?.seconds == seconds
+}
+
+// Whether the item can really have gone out at this length.
+pub fn Details.can_run(self, seconds: Int) -> Bool {
+  claim if result and @kind is :recording { seconds == @full.seconds or seconds == @shortest() }
+
+  @kind is :live or @is_supplied(seconds)
+}

@@ -1,0 +1,7 @@
+test "a recording runs only at its supplied lengths, and a live item at any" {
+  (full, short) = (Length { seconds: 240 }, Length { seconds: 150 })
+  tape = Details { title: "Tape", kind: :recording, priority: :low, full, short }
+  expect [149, 150, 200, 240, 241].filter(seconds => tape.can_run(seconds)) == [150, 240]
+  expect not Details { ..tape, short: none }.can_run(150)
+  expect Details { ..tape, kind: :live }.can_run(each(1, 200, 3600))
+}
