@@ -1,5 +1,7 @@
 // Fits an hour's remaining items into the time that's left before the news. The server plans with
 // this, and the page uses it to show what a change would do.
+part planner_spec
+
 import ./details { Details }
 import ./length { Seconds }
 
@@ -29,83 +31,98 @@ pub fn plan(items: [Details], time_left: Seconds) -> Plan {
   claim every i, length in result.lengths { length > 0 or items[i].shortest() > result.filler }
   claim drops_from_the_bottom(items, result.lengths, time_left)
   claim shortens_from_the_bottom(items, result.lengths)
+  claim shortens_only_if_needed(items, result)
 
   // Giving time out from the top comes to the same as taking it back from the bottom, except that
   // nothing is dropped in vain for an item that then doesn't fit anyway.
   ranking = by_importance(items)
-  lengthen(items, ranking, keep_what_fits(items, ranking, time_left))
-}
+  kept = keep_what_fits(items, ranking, time_left)
+  planned = lengthen(items, ranking, kept)
 
-// Of two items with the same priority, the earlier one matters more.
-spec fn outranks(items: [Details], a: Int, b: Int) -> Bool {
-  require 0 <= a < items.size and 0 <= b < items.size
-
-  (first, second) = (items[a].priority.rank, items[b].priority.rank)
-  first > second or (first == second and a < b)
-}
-
-// An item is dropped only if it wouldn't fit beside just the more important ones, all shortened.
-spec fn drops_from_the_bottom(items: [Details], lengths: [Int], time_left: Int) -> Bool {
-  require lengths.size == items.size
-
-  every i, length in lengths {
-    length > 0 or items[i].shortest() + needed_above(items, lengths, i) > time_left
+  proof shortfalls_add_up(items, kept.lengths, item => Int(item.shortest()), items.size)
+  proof shortfalls_add_up(items, planned.lengths, item => Int(item.full.seconds), items.size)
+  prove every i in 0..items.size {
+    needed_above(items, planned.lengths, i, items.size)
+      == needed_above(items, kept.lengths, i, items.size)
+  } by {
+    same_kept_above(items, planned.lengths, kept.lengths, i, items.size)
   }
-}
 
-spec fn needed_above(items: [Details], lengths: [Int], i: Int) -> Int {
-  require lengths.size == items.size and 0 <= i < items.size
-
-  range_list(0, items.size).sum(j => {
-    if 0 <= j < items.size and lengths[j] > 0 and outranks(items, j, i) {
-      Int(items[j].shortest())
-    } else {
-      0
-    }
-  })
-}
-
-// If an item is shortened, every less important one has given up all that it can.
-spec fn shortens_from_the_bottom(items: [Details], lengths: [Int]) -> Bool {
-  require lengths.size == items.size
-
-  every i in 0..items.size {
-    every j in 0..items.size {
-      if 0 < lengths[i] < items[i].full.seconds and outranks(items, i, j) {
-        lengths[j] <= items[j].shortest()
-      }
-    }
-  }
+  planned
 }
 
 // Returns the items' positions, from the most important to the least.
 fn by_importance(items: [Details]) -> List<Int> {
-  List.filled_by(items.size, i => i).sorted_by(i => (-items[i].priority.rank, i))
+  claim is_ranking(items, result)
+
+  var ranking: List<Int> = List.filled_by(items.size, i => i)
+  spec positions = ranking
+  prove positions.all_distinct(i => i)
+  ranking.sort_by(i => (-items[i].priority.rank, i))
+  prove every i in 0..items.size { positions[i] == i and ranking.has(i) }
+  prove ranking.all_distinct(i => i)
+  ranking
 }
 
 // Gives each item its shortest length, if there's still room for that.
 fn keep_what_fits(items: [Details], ranking: [Int], time_left: Seconds) -> Plan {
-  var kept = Plan { lengths: List.filled(items.size, 0), filler: time_left }
-  for i in ranking {
+  proved require is_ranking(items, ranking)
+  claim result.lengths.size == items.size and result.lengths.sum() + result.filler == time_left
+  claim every i, length in result.lengths {
+    length == items[i].shortest() or (length == 0 and items[i].shortest() > result.filler)
+  }
+
+  claim drops_from_the_bottom(items, result.lengths, time_left)
+
+  var lengths = List.filled(items.size, 0), filler = time_left
+  for done, i in ranking {
+    invariant lengths.size == items.size and lengths.sum() + filler == time_left
+    invariant every k in done..ranking.size { lengths[ranking[k]] == 0 }
+    invariant every j, length in lengths { length == 0 or length == items[j].shortest() }
+    invariant every j in ranking[..done] { lengths[j] > 0 or items[j].shortest() > filler }
+    invariant every j in ranking[..done] {
+      lengths[j] > 0
+        or items[j].shortest() + needed_above(items, lengths, j, items.size) > time_left
+    }
+
+    spec earlier = lengths
+    proof all_are_above(items, lengths, i, items.size)
     needed = items[i].shortest()
-    if needed <= kept.filler {
-      kept.lengths[i] = needed
-      kept.filler -= needed
+    if needed <= filler {
+      lengths[i] = needed
+      filler -= needed
+    }
+
+    prove every j in ranking[..done] {
+      needed_above(items, lengths, j, items.size) == needed_above(items, earlier, j, items.size)
+    } by {
+      same_kept_above(items, lengths, earlier, j, items.size)
     }
   }
 
-  kept
+  Plan { lengths, filler }
 }
 
 // Gives the items that were kept their full lengths, until one can't have it.
-fn lengthen(items: [Details], ranking: [Int], take kept: Plan) -> Plan {
-  for i in ranking {
-    if kept.lengths[i] == 0 { continue }
-    extra = items[i].full.seconds - kept.lengths[i]
-    if extra > kept.filler { break }
-    kept.lengths[i] += extra
-    kept.filler -= extra
+fn lengthen(items: [Details], ranking: [Int], kept: Plan) -> Plan {
+  proved require is_ranking(items, ranking) and kept.lengths.size == items.size
+  proved require every i, length in kept.lengths { length == 0 or length == items[i].shortest() }
+  claim only_lengthens(items, kept, result.lengths, result.filler)
+  claim shortens_from_the_bottom(items, result.lengths)
+  claim shortens_only_if_needed(items, result)
+
+  var lengths = kept.lengths, filler = kept.filler
+  for done, i in ranking {
+    invariant only_lengthens(items, kept, lengths, filler)
+    invariant every j in ranking[..done] { lengths[j] == 0 or lengths[j] == items[j].full.seconds }
+    invariant every k in done..ranking.size { lengths[ranking[k]] == kept.lengths[ranking[k]] }
+
+    if lengths[i] == 0 { continue }
+    extra = items[i].full.seconds - lengths[i]
+    if extra > filler { break }
+    lengths[i] += extra
+    filler -= extra
   }
 
-  kept
+  Plan { lengths, filler }
 }
