@@ -1,10 +1,23 @@
 // An hour of airtime, which runs from one news bulletin to the next.
 import time
+import ./length { Length }
 
 pub const hour_seconds = 3600
 
 // An hour is known by when it starts, in seconds since 1970. The limit is the end of the year 9999.
 pub type HourId = Int where 0 <= it <= 253_402_300_799
+
+pub fn seconds(moment: Moment) -> Int { moment.ms().floor_div(1000) }
+
+pub type Phase = upcoming | live | over
+
+pub fn phase(id: Int, now: Moment) -> Phase {
+  claim (result is :upcoming) == (now.ms() < id * 1000)
+  claim (result is :over) == (now.ms() >= (id + 3600) * 1000)
+
+  second = seconds(now)
+  if second < id { :upcoming } else if second - hour_seconds < id { :live } else { :over }
+}
 
 // An hour as the station's own clock and calendar show it.
 pub data HourTime { id: HourId, date: time.Date, of_day: time.Hour }
@@ -14,4 +27,4 @@ pub fn HourTime.start_text(self) -> Text { "{@of_day.zero_pad(2)}:00" }
 pub type ShowTitle = Text
   where not it.is_blank() and it.char_count() <= 80, "Name the show, in up to 80 characters."
 
-pub data Show { title: ShowTitle, presenter_id: Text }
+pub data Show { title: ShowTitle, presenter_id: Text, news: Length }

@@ -6,6 +6,8 @@
 .account { display: flex; align-items: center; gap: 0.5rem; color: inherit; text-decoration: none; line-height: 1.2 }
 .account small { display: block; color: var(--muted-foreground); text-transform: capitalize }
 .settings { max-width: 30rem }
+.fields { display: grid; grid-template-columns: repeat(auto-fit, minmax(8.5rem, 1fr)); gap: 1rem; align-items: start }
+.form-dialog { width: 36rem }
 .pager { --gap: 0.25rem }
 
 .sign-in { width: 100%; max-width: 24rem; margin: 10vh auto 0 }

@@ -17,7 +17,17 @@ pub fn member(user: User) -> Member {
   Member { id: user.id, rank: user.role }
 }
 
+pub fn can_present(rank: Int) -> Bool { rank >= Role.presenter.rank() }
+
 // ## Hours
+
+pub fn Member.may_schedule(self) -> Bool { can_present(@rank) }
+
+pub fn Member.check_may_schedule(self) {
+  if not @may_schedule() {
+    fail calls.forbidden("Only presenters and managers schedule shows.")
+  }
+}
 
 pub fn Member.hour(self, db: State, id: HourId) -> Hour {
   db.hours.get(id) else fail calls.not_found("That hour isn't on the schedule.")

@@ -12,6 +12,9 @@ test "each route refuses those whom it isn't for" with scenarios {
   access_test.run(play, set_up_users, [
     :shared("/_calls/account/join"),
     :shared("/_calls/reset/*"),
+    :shared("/_calls/schedule/*"),
+    :shared("/_calls/shows/presenters"),
+    :shared("/_calls/shows/add"),
   ])
 }
 

@@ -2,15 +2,13 @@
 import time
 import tzdata
 import zone { Zone }
-import ../share/hours { HourId, HourTime }
+import ../share/hours { HourId, HourTime, seconds }
 
 pub type Calendar { local: Zone }
 
 pub fn Calendar.new(zone_name: Str) -> Calendar {
   Calendar { local: tzdata.load(zone_name) else panic("a zone is checked before it's saved") }
 }
-
-pub fn seconds(moment: Moment) -> Int { moment.ms().floor_div(1000) }
 
 pub fn Calendar.date_at(self, moment: Moment) -> time.Date { @local.to_local(moment).date }
 
@@ -21,3 +19,12 @@ pub fn Calendar.time_of(self, id: HourId) -> HourTime {
 
 // Returns the second at which a day begins.
 pub fn Calendar.start_of(self, date: time.Date) -> Int { seconds(@local.start_of_day(date)) }
+
+// If the clocks show this hour twice it's the first, and if they skip it there's none.
+pub fn Calendar.hour_at(self, date: time.Date, of_day: time.Hour) -> HourId? {
+  wall = zone.LocalTime { date, time: time.TimeOfDay { hour: of_day, minute: 0, second: 0, ms: 0 } }
+  match @local.to_moment(wall) {
+    :unique(start) | :ambiguous(start, _) => HourId.of(seconds(start))
+    :skipped(_, _) => none
+  }
+}

@@ -6,6 +6,7 @@ import ./account_mail
 import ./people
 import ./reset
 import ./schedule
+import ./shows
 import ./state { database }
 
 pub fn config() -> http.Config {
@@ -20,6 +21,7 @@ pub fn add(edit router: backend.Router) {
   people.add_routes(edit router)
   reset.add_routes(edit router)
   schedule.add_routes(edit router)
+  shows.add_routes(edit router)
   backend.add_sign_out(edit router, database)
   router.background(() => account_mail.send_codes(database))
   router.background(() => account_mail.send_links(database))

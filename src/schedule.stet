@@ -8,7 +8,7 @@ import ./calendar { Calendar }
 import ./state { State }
 
 pub data ListedHour { when: HourTime, title: Text, presenter: Text }
-pub data Day { date: time.Date, today: time.Date, hours: List<ListedHour> }
+pub data Day { date: time.Date, today: time.Date, hours: List<ListedHour>, may_schedule: Bool }
 
 // Gives today if there's no `date`.
 export query day(user: User, db: State, now: Now, date: time.Date?) -> Day {
@@ -25,5 +25,5 @@ export query day(user: User, db: State, now: Now, date: time.Date?) -> Day {
     ListedHour { when, title: show.title, presenter: account.name_of(db, show.presenter_id) }
   })
 
-  Day { date: shown, today, hours: listed }
+  Day { date: shown, today, hours: listed, may_schedule: me.may_schedule() }
 }

@@ -2,7 +2,7 @@
 import server/members
 import server/saved_state
 import server/store
-import ../share/hours { Show }
+import ../share/hours { Show, hour_seconds, phase }
 import ./roles { Role }
 
 // A form shows the message that follows each `where`.
@@ -43,7 +43,7 @@ pub State is saved_state.Stored {
   // This runs after every change, whichever mutation made it. If a rule is broken, nothing is
   // saved.
   fn rules(before: State, after: State, edit tx: saved_state.Tx) {
-    State { station, names, hours: _ } = after
+    State { station, names, hours } = after
     is_manager = tx.role >= Role.manager.rank()
 
     only_own_name = names.all_changes(before.names, (member_id, _, _) => member_id == tx.user_id)
@@ -51,5 +51,22 @@ pub State is saved_state.Stored {
       "only a manager changes the station or someone else's name",
       is_manager or (only_own_name and station == before.station),
     )
+
+    is_scheduled_well = hours.all_changes(before.hours, (id, old_hour, _) => {
+      old_hour is not none or (tx.role >= Role.presenter.rank() and phase(id, tx.now) != :over)
+    })
+
+    tx.guard_rule("only a presenter schedules an hour, and not in the past", is_scheduled_well)
   }
+
+  fn invariants(before: State, after: State, edit checks: saved_state.Checks) {
+    are_apart =
+      after.hours.all_changes(before.hours, (id, _, _) => after.count_overlapping(id) <= 1)
+    checks.guard_rule("no two hours overlap", are_apart)
+  }
+}
+
+// Returns how many scheduled hours share any time with one that starts at this second.
+pub fn State.count_overlapping(self, start: Int) -> Int {
+  @hours.all().after(start - hour_seconds).before(start + hour_seconds).count()
 }

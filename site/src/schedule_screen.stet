@@ -4,19 +4,32 @@ import locale
 import time
 import ../../src/schedule { Day }
 import ./layout { Shell }
+import ./show_forms { ScheduleDialog }
 
 view ScheduleScreen(date: time.Date? = none) at "/" in Shell {
   live day = await Server.schedule.day(date)
+  var is_scheduling = false
 
   <title>"Schedule"</title>
   <header>
     <hgroup><h1>"Schedule"</h1><p>{locale.date(@day.date, :full)}</p></hgroup>
     <DayPicker day={@day}/>
+    if @day.may_schedule {
+      <button class="primary" on.click={@is_scheduling = true}>
+        <Icon name={icons.plus}/>"Schedule a show"
+      </button>
+    }
   </header>
+  if @is_scheduling {
+    <ScheduleDialog
+      date={if @day.date < @day.today { @day.today } else { @day.date }}
+      on.close={@is_scheduling = false}
+    />
+  }
   if @day.hours.is_empty() { <p class="empty">"Nothing is scheduled for this day."</p> }
   <ul class="list">
     for hour in @day.hours key hour.when.id {
-      <li>"{hour.when.start_text()} {hour.title}, with {hour.presenter}"</li>
+      <li><time>{hour.when.start_text()}</time>" {hour.title}, with {hour.presenter}"</li>
     }
   </ul>
 }

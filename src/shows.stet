@@ -1,0 +1,99 @@
+// Putting shows on the schedule.
+import calls
+import time
+import server/backend { Tx, User }
+import ../share/hours { HourId, Show, hour_seconds, phase }
+import ./access
+import ./account
+import ./calendar { Calendar }
+import ./state { database, Hour, State }
+
+pub table Repeat | label: Str {
+  once           | "Just once"
+  weekdays       | "Monday to Friday"
+  daily          | "Every day"
+  weekly         | "Every week"
+}
+
+pub type HourCount = Int where 1 <= it <= 24, "Enter from 1 to 24 hours."
+
+pub data Booking {
+  date: time.Date,
+  starts: time.Hour,
+  hour_count: HourCount = 1,
+  repeat: Repeat = :once,
+  until: time.Date? = none,
+}
+
+pub data Presenter { key id: Text, name: Text }
+
+// Gives everyone who can present a show, beginning with the user.
+export query presenters(user: User) -> List<Presenter> {
+  access.member(user).check_may_schedule()
+  able =
+    database.members().list().items.filter(it => access.can_present(it.role) and not it.disabled)
+  able
+    .map(member => Presenter { id: member.id, name: account.name_of(database.state(), member.id) })
+    .sorted_by(presenter => (presenter.id != user.id, presenter.name[..]))
+}
+
+// If any of the hours is refused, none is scheduled.
+export mutation add(user: User, edit db: State, edit tx: Tx, show: Show, booking: Booking) {
+  access.member(user).check_may_schedule()
+  check_presenter(tx, show.presenter_id)
+  local = Calendar(db.station.zone)
+  for id in booking.hours(local) {
+    if phase(id, tx.now) is :over {
+      fail calls.invalid("That hour is already over.", field: "starts")
+    }
+
+    if db.count_overlapping(id) > 0 {
+      when = local.time_of(id)
+      fail calls.invalid("There's already a show at {when.start_text()} on {when.date}.")
+    }
+
+    db.hours.insert(id, Hour { show })
+  }
+}
+
+fn check_presenter(tx: Tx, id: Str) {
+  if tx.members.get(id) is some(member)
+      and access.can_present(member.role)
+      and not member.disabled {
+    return
+  }
+
+  fail calls.invalid("Choose one of the station's presenters.")
+}
+
+fn Booking.hours(self, local: Calendar) -> List<HourId> {
+  var ids = List<HourId>()
+  for date in @dates() {
+    first = local.hour_at(date, @starts) else continue
+    for later in 0..@hour_count {
+      ids.push(
+        HourId.of(first + later * hour_seconds) else fail calls.invalid("That's too far ahead.")
+      )
+    }
+  }
+
+  if ids.is_empty() {
+    fail calls.invalid("There's no such hour on the days that you chose.")
+  }
+
+  ids
+}
+
+fn Booking.dates(self) -> List<time.Date> {
+  if @repeat is :once { return [@date] }
+  last = @until else fail calls.invalid("Say when the repeats end.", field: "until")
+  if not (0 <= time.days_between(@date, last) <= 366) {
+    fail calls.invalid("Choose a day within a year after the first.", field: "until")
+  }
+
+  @date.through(last).filter(day => match @repeat {
+    :weekdays => day.weekday() <= 5
+    :weekly => day.weekday() == @date.weekday()
+    :once | :daily => true
+  })
+}
