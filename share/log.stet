@@ -1,0 +1,23 @@
+// What has gone out in an hour, and what's going out now.
+import ./hours { hour_seconds }
+import ./length { Length, Seconds }
+
+pub type Content = news | filler | item(Text)
+
+pub data Entry { content: Content, seconds: Seconds }
+
+// `on_air` has the length that's expected. Filler has none, since it can be cut at any moment.
+pub data HourLog { aired: List<Entry>, on_air: Entry }
+  where total(aired) + on_air.seconds <= hour_seconds
+
+pub const open_filler = Entry { content: :filler, seconds: 0 }
+
+pub fn total(entries: [Entry]) -> Int { entries.sum(entry => Int(entry.seconds)) }
+
+// Every hour opens with its news.
+pub fn HourLog.new(news: Length) -> HourLog {
+  HourLog { aired: [], on_air: Entry { content: :news, seconds: news.seconds } }
+}
+
+// The time from the start of what's on air to the next news.
+pub fn HourLog.time_left(self) -> Seconds { hour_seconds - total(@aired) }

@@ -1,0 +1,113 @@
+// Lays an hour out from its news to the next, with a start time for everything in it.
+import ./details { Details }
+import ./hours { hour_seconds }
+import ./length { Seconds }
+import ./log { Content, HourLog }
+import ./planner
+
+pub data Queued { id: Text, details: Details }
+
+pub type Progress = aired | on_air | to_come
+
+// `start` is in seconds past the hour.
+pub data Line { content: Content, progress: Progress, start: Int, seconds: Int }
+
+// `room` is the time after what's on air, which the queue and the filler share. `dropped` has the
+// ids of the items that don't fit in it.
+pub data RunningOrder { lines: List<Line>, room: Seconds, dropped: List<Text> }
+
+// `elapsed` is how far the clock is into the hour.
+pub fn RunningOrder.new(record: HourLog, queue: [Queued], elapsed: Seconds) -> RunningOrder {
+  // Each line starts as the last one ends, and the news begins exactly on the hour.
+  claim are_back_to_back(result.lines) and end_of(result.lines) == 3600
+
+  // No item goes missing, or is planned at a length that wasn't supplied.
+  claim every item in queue {
+    result.dropped.has(item.id) or is_planned(item, result.lines)
+  }
+
+  room = room_after_on_air(record, elapsed)
+  plan = planner.plan(queue.map(item => item.details), room)
+
+  // Filler that has nothing to make way for runs on to the news.
+  runs_on = record.on_air.content is :filler and plan.filler == room
+  last_filler = if runs_on { 0 } else { plan.filler }
+  on_air_seconds = record.time_left() - room + (plan.filler - last_filler)
+
+  var lines = aired_lines(record), dropped = List<Text>()
+  if record.time_left() > 0 {
+    progress: Progress = if runs_on and elapsed == hour_seconds { :aired } else { :on_air }
+    add_line(edit lines, record.on_air.content, progress, on_air_seconds)
+  }
+
+  for i, item in queue {
+    invariant are_back_to_back(lines)
+    invariant end_of(lines)
+      == hour_seconds - record.time_left() + on_air_seconds + plan.lengths[..i].sum()
+    invariant every done in queue[..i] { dropped.has(done.id) or is_planned(done, lines) }
+
+    if plan.lengths[i] == 0 {
+      dropped.push(item.id)
+    } else {
+      add_line(edit lines, :item(item.id), :to_come, plan.lengths[i])
+    }
+  }
+
+  if last_filler > 0 { add_line(edit lines, :filler, :to_come, last_filler) }
+  RunningOrder { lines, room, dropped }
+}
+
+// Filler has no expected end, so it has used up the time until now.
+fn room_after_on_air(record: HourLog, elapsed: Seconds) -> Seconds {
+  if record.on_air.content is :filler {
+    min(record.time_left(), hour_seconds - elapsed)
+  } else {
+    record.time_left() - record.on_air.seconds
+  }
+}
+
+fn aired_lines(record: HourLog) -> List<Line> {
+  claim are_back_to_back(result) and end_of(result) == log.total(record.aired)
+
+  var lines = List<Line>()
+  for i, entry in record.aired {
+    invariant are_back_to_back(lines) and end_of(lines) == log.total(record.aired[..i])
+
+    add_line(edit lines, entry.content, :aired, entry.seconds)
+  }
+
+  lines
+}
+
+fn add_line(edit lines: List<Line>, content: Content, progress: Progress, seconds: Int) {
+  start = if lines.last() is some(last) { last.start + last.seconds } else { 0 }
+  lines.push(Line { content, progress, start, seconds })
+}
+
+spec fn end_of(lines: [Line]) -> Int {
+  if lines.last() is some(last) { last.start + last.seconds } else { 0 }
+}
+
+spec fn are_back_to_back(lines: [Line]) -> Bool {
+  every i, line in lines {
+    line.seconds >= 0
+      and line.start == (if i == 0 { 0 } else { lines[i - 1].start + lines[i - 1].seconds })
+  }
+}
+
+spec fn is_planned(item: Queued, lines: [Line]) -> Bool {
+  any line in lines {
+    line.content == :item(item.id) and item.details.is_supplied(line.seconds)
+  }
+}
+
+pub fn RunningOrder.line_of(self, id: Str) -> Line? {
+  @lines.first_where(line => line.content is :item(other) and other == id)
+}
+
+pub fn RunningOrder.on_air(self) -> Line? { @lines.first_where(line => line.progress is :on_air) }
+
+// All of the hour's filler, whether or not it has gone out.
+pub fn RunningOrder.filler(self) -> Int {
+  @lines.filter(line => line.content is :filler).sum(line => line.seconds)
+}
