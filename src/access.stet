@@ -2,9 +2,11 @@
 // test the user themselves.
 import calls
 import server/backend { User }
-import ../share/hours { HourId }
+import ../share/hours { HourId, phase }
+import ../share/sheet { Status }
+import ./plans
 import ./roles { Role }
-import ./state { Hour, State }
+import ./state { Hour, Item, State }
 
 // A caller who has been let in. Only this module can make one, so an export can't skip the check.
 pub check Member { pub readonly id: Text, rank: Int }
@@ -36,4 +38,40 @@ pub fn Member.hour(self, db: State, id: HourId) -> Hour {
 // Returns the hours that start in this range of seconds, in order.
 pub fn Member.hours_between(self, db: State, first: Int, end: Int) -> List<HourId> {
   db.hours.all().from(first).before(end).keys().filter_map(key => HourId.of(key))
+}
+
+// ## Items
+
+// Withdrawing an item counts as moving it.
+pub type ItemAction = change | move
+
+// Returns why the member may not do this, or none if they may. The sheets ask this too, so the page
+// offers only what the server would allow.
+pub fn Member.refusal(self, item: Item, action: ItemAction, status: Status, now: Moment) -> Str? {
+  if item.producer_id != @id { return "Only its own producer can change an item." }
+  own_refusal(status, is_over: phase(item.hour, now) is :over, action: action)
+}
+
+table own_refusal(status: Status, is_over: Bool, action: ItemAction) -> Str? {
+  :aired              | _     | _       => "That item has already aired."
+  :on_air             | _     | _       => "That item is on air."
+  _                   | false | _       => none
+  :dropped or :pulled | true  | :move   => none
+  :dropped or :pulled | true  | :change => "Its hour is over. Place it in a later one first."
+  _                   | true  | _       => "It may have aired. Ask the presenter to finish that hour's log."
+}
+
+pub fn Member.item(self, db: State, id: Str) -> Item {
+  db.items.get(id) else fail calls.not_found("That item has been withdrawn.")
+}
+
+pub fn Member.status_of(self, db: State, id: Str, item: Item, now: Moment) -> Status {
+  plans.status_of(id, item, plans.order_of(db, item.hour, @hour(db, item.hour), now))
+}
+
+pub fn Member.own_item(self, db: State, id: Str, action: ItemAction, now: Moment) -> Item {
+  item = @item(db, id)
+  status = @status_of(db, id, item, now)
+  if @refusal(item, action, status, now) is some(reason) { fail calls.forbidden(reason) }
+  item
 }

@@ -1,9 +1,13 @@
+import calls { Edit, Seen }
 import server/access_test { Customer }
-import server/scenarios { anonymous }
+import server/scenarios { TestClient, anonymous }
 import server/two_worlds
 import ./account { joined, signed_in }
+import ./fixtures { add_item, item_named, march, morning_show, nine, piece, ten }
 import ./main { play }
 import ./people { invited }
+import ./shows { Booking }
+import ./items
 
 // Everyone at the station works on the same running orders, so most routes are shared. This finds
 // each export by itself, and fails if a role can use one that isn't listed for it below.
@@ -15,6 +19,8 @@ test "each route refuses those whom it isn't for" with scenarios {
     :shared("/_calls/schedule/*"),
     :shared("/_calls/shows/presenters"),
     :shared("/_calls/shows/add"),
+    :shared("/_calls/sheets/*"),
+    :shared("/_calls/items/add"),
   ])
 }
 
@@ -42,7 +48,9 @@ const not_for_newcomers = """
 fn set_up_users(name: Str) -> Customer {
   (newcomer, signed_out, manager) = (joined("new-{name}"), joined("old-{name}"), signed_in("admin"))
   expect signed_out.post("/_calls/sign_out", "").status() == 204
-  ((user, _), (leaver, leaver_id)) = (invited(name, :presenter), invited("left-{name}", :manager))
+  ((user, user_id), (leaver, leaver_id)) =
+    (invited(name, :presenter), invited("left-{name}", :manager))
+  use_the_station(user, user_id, name)
   Customer {
     people: [user],
     staff: [copy manager],
@@ -50,4 +58,17 @@ fn set_up_users(name: Str) -> Customer {
     refused: [(signed_out, "/_calls/account/me"), (newcomer, not_for_newcomers)],
     leavers: [(leaver, manager.new_call(Server.people.set_disabled(leaver_id, true)))],
   }
+}
+
+// Makes the calls that the test can't make up by itself.
+fn use_the_station(user: TestClient, user_id: Str, name: Str) {
+  (hour, starts) = if name == access_test.names[0] { (nine, 9) } else { (ten, 10) }
+  user.send(Server.shows.add(morning_show(user_id), Booking { date: march(1), starts }))
+  for title in ["{name} stays", "{name} goes"] {
+    add_item(user, hour, piece(title, :live, :low, "5:00"))
+  }
+
+  kept = item_named(user, "{name} stays", hour)
+  _ = user.send(Server.items.update(kept.id, Edit.of(kept.details, kept.details)))
+  user.send(Server.items.withdraw(Seen.of(item_named(user, "{name} goes", hour).placed())))
 }

@@ -1,7 +1,18 @@
 // What the scenes share. Each begins on Monday 2027-03-01, just after 09:00 UTC.
 import time
-import ../share/hours { Show }
-import ../share/length { Length }
+import server/scenarios { TestClient }
+import ../share/details { Details, Kind, Priority, Title }
+import ../share/hours { HourId, Show }
+import ../share/length { Length, minutes }
+import ../share/sheet { Sheet, ShownItem }
+import ./items
+import ./people { invited }
+import ./sheets
+import ./shows { Booking }
+
+pub const nine: HourId = 1_803_891_600
+pub const ten: HourId = nine + 3600
+pub const eleven: HourId = ten + 3600
 
 pub fn length(text: Str) -> Length { Length.read(text) else panic("not a length") }
 
@@ -9,4 +20,48 @@ pub fn march(day: Int) -> time.Date { time.Date.of(2027, 3, day) else panic("not
 
 pub fn morning_show(presenter_id: Str) -> Show {
   Show { title: "Morning Mix", presenter_id, news: length("3:00") }
+}
+
+pub fn piece(title: Title, kind: Kind, priority: Priority, full: Str, short: Str = "") -> Details {
+  Details { title, kind, priority, full: length(full), short: Length.read(short) }
+}
+
+// Pat presents from nine until noon, and Ann and Bo are producers.
+pub data Crew { pat: TestClient, ann: TestClient, bo: TestClient }
+
+pub fn empty_morning() -> Crew {
+  (pat, pat_id) = invited("pat", :presenter)
+  booking = Booking { date: march(1), starts: 9, hour_count: 3 }
+  pat.send(Server.shows.add(morning_show(pat_id), booking))
+  Crew { pat, ann: invited("ann").0, bo: invited("bo").0 }
+}
+
+// With its news, this fills all but two minutes of the nine o'clock hour.
+pub fn busy_morning() -> Crew {
+  crew = empty_morning()
+  add_item(crew.ann, nine, piece("Mayor", :live, :high, "20:00"))
+  add_item(crew.bo, nine, piece("Choir", :recording, :normal, "15:00", "12:00"))
+  add_item(crew.ann, nine, piece("Quiz", :recording, :low, "10:00", "8:00"))
+  add_item(crew.bo, nine, piece("Floods", :live, :essential, "10:00"))
+  crew
+}
+
+pub fn add_item(producer: TestClient, hour: HourId, entered: Details) {
+  _ = producer.send(Server.items.add(hour, entered))
+}
+
+pub fn sheet_of(client: TestClient, hour: HourId = nine) -> Sheet {
+  client.send(Server.sheets.get(hour))
+}
+
+pub fn item_named(client: TestClient, title: Str, hour: HourId = nine) -> ShownItem {
+  sheet_of(client, hour).items.first_where(it => it.details.title == title) else panic("not there")
+}
+
+// Returns each line's start, name and length, as in "3:00 Mayor 20:00".
+pub fn lines_of(client: TestClient, hour: HourId = nine) -> List<Text> {
+  shown = sheet_of(client, hour)
+  shown.order.lines.map(
+    it => "{minutes(it.start)} {shown.title_of(it.content)} {minutes(it.seconds)}"
+  )
 }

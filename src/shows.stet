@@ -3,6 +3,7 @@ import calls
 import time
 import server/backend { Tx, User }
 import ../share/hours { HourId, Show, hour_seconds, phase }
+import ../share/log { HourLog }
 import ./access
 import ./account
 import ./calendar { Calendar }
@@ -52,7 +53,7 @@ export mutation add(user: User, edit db: State, edit tx: Tx, show: Show, booking
       fail calls.invalid("There's already a show at {when.start_text()} on {when.date}.")
     }
 
-    db.hours.insert(id, Hour { show })
+    db.hours.insert(id, Hour { show, log: HourLog(show.news) })
   }
 }
 

@@ -1,8 +1,12 @@
-// What the server saves, and the rules that every change has to follow.
+// What the server saves. rules.stet has the rules that every change to it has to follow.
+part rules
+
 import server/members
 import server/saved_state
 import server/store
-import ../share/hours { Show, hour_seconds, phase }
+import ../share/details { Details }
+import ../share/log { HourLog }
+import ../share/hours { HourId, Show, hour_seconds, phase }
 import ./roles { Role }
 
 // A form shows the message that follows each `where`.
@@ -11,7 +15,26 @@ pub type UserName = Text
 
 pub data Station { name: UserName = "Airtime", zone: Text = "UTC" }
 
-pub data Hour { show: Show }
+pub data Hour { show: Show, log: HourLog }
+
+// Whether a queued item is shortened or dropped depends on the plan. A pulled one has been dropped
+// by the presenter.
+pub type Stage = queued | pulled | on_air | aired
+
+// `position` orders an hour's items, and may have gaps.
+pub data Item {
+  producer_id: Text,
+  hour: HourId,
+  position: Int,
+  details: Details,
+  stage: Stage = :queued,
+}
+
+pub data ItemIndexes { hour: store.Index<Int> }
+
+pub ItemIndexes is store.Indexes<Text, Item> {
+  fn add_keys(edit self, _id: Text, item: Item) { @hour.add(item.hour) }
+}
 
 pub type State {
   pub station: Station = Station {},
@@ -19,6 +42,7 @@ pub type State {
   // By user id. Show these to others, and not email addresses.
   pub names: store.Table<Text, UserName> = store.Table(),
   pub hours: store.Table<Int, Hour> = store.Table(),  // by HourId
+  pub items: store.Table<Text, Item, store.InMemory, ItemIndexes> = store.Table(),
 }
 
 pub State is store.Tables
@@ -33,37 +57,6 @@ pub const store_options: saved_state.Options = saved_state.Options {
     // This lets a manager who leaves be removed by another.
     top_role: Role.manager.rank(),
   },
-}
-
-pub State is saved_state.Stored {
-  keeps_members = true
-  keeps_jobs = true
-  staff_role = Role.manager.rank()  // The lowest rank for an export that takes `Staff`.
-
-  // This runs after every change, whichever mutation made it. If a rule is broken, nothing is
-  // saved.
-  fn rules(before: State, after: State, edit tx: saved_state.Tx) {
-    State { station, names, hours } = after
-    is_manager = tx.role >= Role.manager.rank()
-
-    only_own_name = names.all_changes(before.names, (member_id, _, _) => member_id == tx.user_id)
-    tx.guard_rule(
-      "only a manager changes the station or someone else's name",
-      is_manager or (only_own_name and station == before.station),
-    )
-
-    is_scheduled_well = hours.all_changes(before.hours, (id, old_hour, _) => {
-      old_hour is not none or (tx.role >= Role.presenter.rank() and phase(id, tx.now) != :over)
-    })
-
-    tx.guard_rule("only a presenter schedules an hour, and not in the past", is_scheduled_well)
-  }
-
-  fn invariants(before: State, after: State, edit checks: saved_state.Checks) {
-    are_apart =
-      after.hours.all_changes(before.hours, (id, _, _) => after.count_overlapping(id) <= 1)
-    checks.guard_rule("no two hours overlap", are_apart)
-  }
 }
 
 // Returns how many scheduled hours share any time with one that starts at this second.

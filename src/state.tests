@@ -2,13 +2,44 @@
 // one were weakened.
 import ../share/length { Length }
 
+// The clock is in the second of these hours, which Pat presents.
+const past: HourId = 3_600
+const current: HourId = 7_200
+const next: HourId = 10_800
+
+fn new_hour() -> Hour {
+  news = Length { seconds: 180 }
+  Hour { show: Show { title: "Drive", presenter_id: "pat", news }, log: HourLog(news) }
+}
+
+fn anns_item(hour: HourId, stage: Stage = :queued) -> Item {
+  full = Length { seconds: 240 }
+  tape = Details { title: "Tape", kind: :recording, priority: :low, full, short: none }
+  Item { producer_id: "ann", hour, position: 1, details: tape, stage }
+}
+
+fn sample_state() -> State {
+  var db = State {}
+  for id in [past, current, next] { db.hours.insert(id, new_hour()) }
+  db.items.insert("left over", anns_item(past))
+  db.items.insert("aired", anns_item(current, :aired))
+  db.items.insert("on air", anns_item(current, :on_air))
+  db.items.insert("queued", anns_item(current))
+  db.items.insert("later", anns_item(next))
+  db
+}
+
 fn is_allowed(user_id: Str, role: Role, make_edit: fn(edit State)) -> Bool {
-  before = State {}
+  before = sample_state()
   var after = copy before
-  var tx = saved_state.fake_tx(user_id, Moment.from_ms(10_000 * 1000), role.rank())
+  var tx = saved_state.fake_tx(user_id, Moment.from_ms((current + 600) * 1000), role.rank())
   make_edit(edit after)
   saved_state.run_rules(before, after, edit tx)
   tx.broken_rule is none
+}
+
+fn may_edit_item(user_id: Str, role: Role, id: Str, make_edit: fn(edit Item)) -> Bool {
+  is_allowed(user_id, role, db => { _ = db.items.update(id, make_edit) })
 }
 
 test "only a manager changes the station or someone else's name" {
@@ -16,10 +47,6 @@ test "only a manager changes the station or someone else's name" {
   role = each(Role.presenter, Role.manager)
   expect is_allowed("bo", role, db => db.names.put("ann", "Ann")) == (role is :manager)
   expect is_allowed("bo", role, db => { db.station.zone = "Asia/Tokyo" }) == (role is :manager)
-}
-
-fn new_hour() -> Hour {
-  Hour { show: Show { title: "Drive", presenter_id: "pat", news: Length { seconds: 180 } } }
 }
 
 test "only a presenter schedules an hour, and not in the past" {
@@ -34,4 +61,33 @@ test "no two hours overlap" {
     db.hours.put(36_000, new_hour())
     db.hours.put(36_000 + gap, new_hour())
   })
+}
+
+test "every item is in a scheduled hour" {
+  expect not is_allowed("ann", :producer, db => db.items.put("new", anns_item(36_000)))
+  expect not is_allowed("pat", :manager, db => db.hours.remove(next))
+}
+
+test "only its producer adds, edits, moves or withdraws an item" {
+  user = each("ann", "bo")
+  is_ann = user == "ann"
+  expect is_ann == is_allowed(user, :manager, db => db.items.put("new", anns_item(next)))
+  expect is_ann == is_allowed(user, :manager, db => db.items.remove("queued"))
+  expect is_ann == may_edit_item(user, :manager, "queued", item => { item.hour = next })
+  expect is_ann == may_edit_item(user, :manager, "queued", item => { item.details.title = "New" })
+  expect not may_edit_item(user, :manager, "queued", item => { item.producer_id = "bo" })
+}
+
+test "an item doesn't change once it's on air" {
+  id = each("aired", "on air")
+  expect not is_allowed("ann", :manager, db => db.items.remove(id))
+  expect not may_edit_item("ann", :manager, id, item => { item.details.title = "New" })
+  expect not may_edit_item("ann", :manager, "aired", item => { item.stage = :queued })
+}
+
+test "no item is saved in an earlier hour, or one that's over" {
+  expect may_edit_item("ann", :producer, "left over", item => { item.hour = current })
+  expect not may_edit_item("ann", :producer, "left over", item => { item.details.title = "New" })
+  expect not may_edit_item("ann", :producer, "later", item => { item.hour = current })
+  expect not is_allowed("ann", :producer, db => db.items.put("new", anns_item(past)))
 }

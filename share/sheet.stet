@@ -1,0 +1,52 @@
+// An hour as the server shows it to one person.
+import ./details { Details }
+import ./hours { HourId, HourTime, Phase, Show }
+import ./log { Content }
+import ./running_order { RunningOrder }
+
+pub table Status | label: Str             | is_dropped: Bool {
+  planned        | "Planned"              | false
+  shortened      | "Shortened"            | false
+  dropped        | "Dropped"              | true
+  pulled         | "Dropped by presenter" | true
+  on_air         | "On air"               | false
+  aired          | "Aired"                | false
+}
+
+// What a producer goes by when they move or withdraw an item.
+pub data Placed { id: Text, hour: HourId, details: Details, is_dropped: Bool }
+
+// `may_move` also says whether they may withdraw it.
+pub data ShownItem {
+  key id: Text,
+  when: HourTime,
+  details: Details,
+  producer: Text,
+  status: Status,
+  is_mine: Bool,
+  may_edit: Bool,
+  may_move: Bool,
+}
+
+pub fn ShownItem.placed(self) -> Placed {
+  Placed { id: @id, hour: @when.id, details: @details, is_dropped: @status.is_dropped }
+}
+
+// `items` are in running order, including those that are dropped.
+pub data Sheet {
+  when: HourTime,
+  phase: Phase,
+  show: Show,
+  presenter: Text,
+  order: RunningOrder,
+  items: List<ShownItem>,
+}
+
+pub fn Sheet.item_of(self, content: Content) -> ShownItem? {
+  :item(id) = content else return none
+  @items.first_where(item => item.id == id)
+}
+
+pub fn Sheet.title_of(self, content: Content) -> Text {
+  @item_of(content)?.details.title else if content is :news { "News" } else { "Filler" }
+}

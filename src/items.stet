@@ -1,0 +1,60 @@
+// What a producer does with their own items.
+import calls { Edit, Seen }
+import server/backend { Tx, User }
+import ../share/details { Details }
+import ../share/hours { HourId, phase }
+import ../share/sheet { Placed }
+import ./access { Member }
+import ./plans
+import ./state { Item, State }
+
+export mutation add(
+  user: User,
+  edit db: State,
+  edit tx: Tx,
+  hour: HourId,
+  entered: Details,
+) -> Text {
+  me = access.member(user)
+  check_open(me, db, hour, tx.now)
+  item = Item { producer_id: me.id, hour, position: last_position(db, hour) + 1, details: entered }
+  id = tx.new_id()
+  db.items.insert(id, item)
+  id
+}
+
+export mutation update(
+  user: User,
+  edit db: State,
+  edit tx: Tx,
+  id: Text,
+  change: Edit<Details>,
+) -> Details {
+  var item = access.member(user).own_item(db, id, :change, tx.now)
+  item.details = change.over(item.details)
+  db.items.put(id, item)
+  item.details
+}
+
+export mutation withdraw(user: User, edit db: State, edit tx: Tx, seen: Seen<Placed>) {
+  _ = as_seen(access.member(user), db, seen, tx.now)
+  db.items.remove(seen.value.id)
+}
+
+// Returns an item that's to leave its hour, unless it has changed since its producer decided that.
+fn as_seen(me: Member, db: State, seen: Seen<Placed>, now: Moment) -> Item {
+  id = seen.value.id
+  item = me.own_item(db, id, :move, now)
+  is_dropped = me.status_of(db, id, item, now).is_dropped
+  seen.check_unchanged(Placed { id, hour: item.hour, details: item.details, is_dropped })
+  item
+}
+
+fn check_open(me: Member, db: State, hour: HourId, now: Moment) {
+  _ = me.hour(db, hour)
+  if phase(hour, now) is :over { fail calls.invalid("That hour is over. Choose a later one.") }
+}
+
+fn last_position(db: State, hour: HourId) -> Int {
+  plans.items_in(db, hour).map(((_, item)) => item.position).max() else 0
+}

@@ -1,0 +1,82 @@
+import tasks
+import server/scenarios { kill, start, wait }
+import ./fixtures {
+  add_item, busy_morning, empty_morning, item_named, lines_of, nine, piece, sheet_of, ten,
+}
+import ./account { signed_in }
+import ./main { play }
+
+with scenarios
+
+test "items run in the order that they were added, and an overbooked hour is cut at once" {
+  play(() => {
+    ann = busy_morning().ann
+    expect lines_of(ann) == [
+      "0:00 News 3:00", "3:00 Mayor 20:00", "23:00 Choir 15:00", "38:00 Quiz 10:00",
+      "48:00 Floods 10:00", "58:00 Filler 2:00",
+    ]
+
+    add_item(ann, nine, piece("Sport", :live, :high, "3:00"))
+    expect lines_of(ann)[3..]
+      == ["38:00 Quiz 8:00", "46:00 Floods 10:00", "56:00 Sport 3:00", "59:00 Filler 1:00"]
+    expect item_named(ann, "Quiz").status is :shortened
+
+    ann.send(Server.items.withdraw(Seen.of(item_named(ann, "Sport").placed())))
+    expect item_named(ann, "Quiz").status is :planned
+  })
+}
+
+test "nobody else can edit or withdraw an item, even a manager" {
+  play(() => {
+    crew = busy_morning()
+    for other in [crew.bo, crew.pat, signed_in("admin")] {
+      quiz = item_named(other, "Quiz")
+      expect not quiz.may_edit and not quiz.may_move
+      change = Edit.of(quiz.details, piece("Mine", :live, :low, "1:00"))
+      expect other.send(Server.items.update(quiz.id, change)) fails e
+        and e.message == "Only its own producer can change an item."
+      expect other.send(Server.items.withdraw(Seen.of(quiz.placed()))) fails e
+        and e.kind is :forbidden
+    }
+  })
+}
+
+test "a screen that's out of date can't overwrite or withdraw an edited item" {
+  play(() => {
+    ann = busy_morning().ann
+    quiz = item_named(ann, "Quiz")
+    _ = ann.send(
+      Server.items.update(quiz.id, Edit.of(quiz.details, piece("Quiz", :live, :low, "1:00")))
+    )
+    expect ann.send(
+      Server.items.update(quiz.id, Edit.of(quiz.details, piece("Quiz", :live, :low, "2:00")))
+    ) fails e and e.code == "changed_elsewhere"
+    expect ann.send(Server.items.withdraw(Seen.of(quiz.placed()))) fails e
+      and e.code == "changed_elsewhere"
+  })
+}
+
+test "once an hour is over, nothing is added to it, and what may have aired is locked" {
+  play(() => {
+    ann = busy_morning().ann
+    wait(1h)
+    expect add_item(ann, nine, piece("Late", :live, :low, "1:00")) fails e
+      and e.message == "That hour is over. Choose a later one."
+    expect ann.send(Server.items.withdraw(Seen.of(item_named(ann, "Quiz").placed()))) fails e
+      and e.message.starts_with("It may have aired.")
+  })
+}
+
+test "of two producers who race for the last half hour, one gets it and the other is dropped" {
+  play(() => {
+    crew = empty_morning()
+    producers = [crew.ann, crew.bo]
+    simulate(only: [], () => {
+      _ = tasks.map_index(2, i => add_item(producers[i], ten, piece("Long", :live, :high, "30:00")))
+    })
+
+    kill()
+    start([])
+    expect sheet_of(crew.pat, ten).items.map(item => item.status) == [:planned, :dropped]
+  })
+}

@@ -1,0 +1,31 @@
+// Works out an hour's running order from its saved rows. No plan is ever saved, so none can be out
+// of date.
+import ../share/hours { hour_seconds, HourId, seconds }
+import ../share/running_order { Queued, RunningOrder }
+import ../share/sheet { Status }
+import ./state { Hour, Item, State }
+
+// Returns an hour's items with their ids, in running order.
+pub fn items_in(db: State, hour: HourId) -> List<(Text, Item)> {
+  db.items.all_with_key(it => it.hour, hour).to_list().sorted_by(((_, item)) => item.position)
+}
+
+pub fn order_of(db: State, hour_id: HourId, hour: Hour, now: Moment) -> RunningOrder {
+  queue = items_in(db, hour_id)
+    .filter(((_, item)) => item.stage is :queued)
+    .map(((id, item)) => Queued { id, details: item.details })
+
+  RunningOrder(hour.log, queue, (seconds(now) - hour_id).clamp(0, hour_seconds))
+}
+
+pub fn status_of(id: Str, item: Item, order: RunningOrder) -> Status {
+  match item.stage {
+    :aired => :aired
+    :on_air => :on_air
+    :pulled => :pulled
+    :queued => {
+      line = order.line_of(id) else return :dropped
+      if line.seconds < item.details.full.seconds { :shortened } else { :planned }
+    }
+  }
+}

@@ -1,0 +1,40 @@
+// An hour's running order, with what the user may do to it.
+import server/backend { Now, User }
+import ../share/hours { HourId, phase }
+import ../share/sheet { Sheet, ShownItem }
+import ./access { Member }
+import ./account
+import ./calendar { Calendar }
+import ./plans
+import ./state { State }
+
+export query get(user: User, db: State, now: Now, id: HourId) -> Sheet {
+  sheet_for(access.member(user), db, Calendar(db.station.zone), id, now)
+}
+
+pub fn sheet_for(me: Member, db: State, local: Calendar, hour_id: HourId, now: Moment) -> Sheet {
+  (hour, when) = (me.hour(db, hour_id), local.time_of(hour_id))
+  order = plans.order_of(db, hour_id, hour, now)
+  items = plans.items_in(db, hour_id).map(((id, item)) => {
+    status = plans.status_of(id, item, order)
+    ShownItem {
+      id,
+      when,
+      details: item.details,
+      producer: account.name_of(db, item.producer_id),
+      status,
+      is_mine: item.producer_id == me.id,
+      may_edit: me.refusal(item, :change, status, now) is none,
+      may_move: me.refusal(item, :move, status, now) is none,
+    }
+  })
+
+  Sheet {
+    when,
+    phase: phase(hour_id, now),
+    show: hour.show,
+    presenter: account.name_of(db, hour.show.presenter_id),
+    order,
+    items,
+  }
+}
