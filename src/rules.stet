@@ -7,9 +7,9 @@ pub State is saved_state.Stored {
   keeps_jobs = true
   staff_role = Role.manager.rank()  // The lowest rank for an export that takes `Staff`.
 
-  fn rules(before: State, after: State, edit tx: saved_state.Tx) {
+  fn rules(before: State, after: State, edit tx: Tx) {
     // A new table won't compile until it's listed here, which is the time to give it a rule.
-    State { station, names, hours: _, items: _ } = after
+    State { station, names, hours, items } = after
 
     only_own_name = names.all_changes(before.names, (member_id, _, _) => member_id == tx.user_id)
     tx.guard_rule(
@@ -17,63 +17,53 @@ pub State is saved_state.Stored {
       tx.role >= Role.manager.rank() or (only_own_name and station == before.station),
     )
 
-    hour_rules(before, after, edit tx)
-    item_rules(before, after, edit tx)
+    is_scheduled_well = hours.all_changes(before.hours, (id, old_hour, _) => {
+      old_hour is not none or (tx.role >= Role.presenter.rank() and phase(id, tx.now) != :over)
+    })
+
+    tx.guard_rule("only a presenter schedules an hour, and not in the past", is_scheduled_well)
+
+    only_own = items.all_changes(before.items, (_, old_item, new_item) => {
+      is_same_item(old_item, new_item)
+        or ((old_item?.producer_id else tx.user_id) == tx.user_id
+          and (new_item?.producer_id else tx.user_id) == tx.user_id)
+    })
+
+    kept_only_own =
+      tx.keeps_rule("only its producer adds, edits, moves or withdraws an item", only_own)
+    proved require kept_only_own
+
+    aired_is_final = items.all_changes(before.items, (_, old_item, new_item) => {
+      old_item?.stage != :aired and (old_item?.stage != :on_air or is_same_item(old_item, new_item))
+    })
+
+    kept_aired = tx.keeps_rule("an item doesn't change once it's on air", aired_is_final)
+    proved require kept_aired
+
+    goes_forward = items.all_changes(before.items, (_, old_item, new_item) => {
+      item = new_item else return true
+      is_same_item(old_item, new_item)
+        or (phase(item.hour, tx.now) != :over and item.hour >= (old_item?.hour else 0))
+    })
+
+    kept_forward =
+      tx.keeps_rule("no item is saved in an earlier hour, or one that's over", goes_forward)
+    proved require kept_forward
   }
 
   fn invariants(before: State, after: State, edit checks: saved_state.Checks) {
-    are_apart =
-      after.hours.all_changes(before.hours, (id, _, _) => after.count_overlapping(id) <= 1)
+    State { hours, items, .. } = after
+
+    are_apart = hours.all_changes(before.hours, (id, _, _) => after.count_overlapping(id) <= 1)
     checks.guard_rule("no two hours overlap", are_apart)
 
-    has_hour = after.items.all_new_values(
-      before.items,
-      item => item.hour,
-      id => after.hours.has(id),
-    )
-      and after.hours.all_changes(before.hours, (id, _, hour) => {
-        hour is not none or after.items.count_by(it => it.hour, id) == 0
+    has_hour = items.all_new_values(before.items, item => item.hour, id => hours.has(id))
+      and hours.all_changes(before.hours, (id, _, hour) => {
+        hour is not none or items.count_by(it => it.hour, id) == 0
       })
 
     checks.guard_rule("every item is in a scheduled hour", has_hour)
   }
-}
-
-fn hour_rules(before: State, after: State, edit tx: saved_state.Tx) {
-  is_scheduled_well = after.hours.all_changes(before.hours, (id, old_hour, _) => {
-    old_hour is not none or (tx.role >= Role.presenter.rank() and phase(id, tx.now) != :over)
-  })
-
-  tx.guard_rule("only a presenter schedules an hour, and not in the past", is_scheduled_well)
-}
-
-fn item_rules(before: State, after: State, edit tx: saved_state.Tx) {
-  only_own = after.items.all_changes(before.items, (_, old_item, new_item) => {
-    is_same_item(old_item, new_item)
-      or ((old_item?.producer_id else tx.user_id) == tx.user_id
-        and (new_item?.producer_id else tx.user_id) == tx.user_id)
-  })
-
-  kept_only_own =
-    tx.keeps_rule("only its producer adds, edits, moves or withdraws an item", only_own)
-  proved require kept_only_own
-
-  aired_is_final = after.items.all_changes(before.items, (_, old_item, new_item) => {
-    old_item?.stage != :aired and (old_item?.stage != :on_air or is_same_item(old_item, new_item))
-  })
-
-  kept_aired = tx.keeps_rule("an item doesn't change once it's on air", aired_is_final)
-  proved require kept_aired
-
-  goes_forward = after.items.all_changes(before.items, (_, old_item, new_item) => {
-    item = new_item else return true
-    is_same_item(old_item, new_item)
-      or (phase(item.hour, tx.now) != :over and item.hour >= (old_item?.hour else 0))
-  })
-
-  kept_forward =
-    tx.keeps_rule("no item is saved in an earlier hour, or one that's over", goes_forward)
-  proved require kept_forward
 }
 
 // Whether an item is still as its producer left it. Its position and stage are the presenter's.

@@ -2,7 +2,7 @@
 part rules
 
 import server/members
-import server/saved_state
+import server/saved_state { Tx }
 import server/store
 import ../share/details { Details }
 import ../share/log { HourLog }

@@ -19,6 +19,7 @@ pub view ScheduleDialog(date: time.Date, on.close) {
   choices = @presenters else return
 
   <dialog.Dialog class="form-dialog" aria-label="New show" on.close={on.close()}>
+    // allow(unchecked-edit): This only adds hours, and the date is just a suggestion.
     <form on.submit={await save(form)}>
       <h2>"New show"</h2>
       <Field label="Show" name="title" required autofocus autocomplete="off"/>
