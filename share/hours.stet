@@ -24,6 +24,12 @@ pub data HourTime { id: HourId, date: time.Date, of_day: time.Hour }
 
 pub fn HourTime.start_text(self) -> Text { "{@of_day.zero_pad(2)}:00" }
 
+// Returns what the clock shows this many seconds into the hour, such as 09:04:30.
+pub fn HourTime.clock_text(self, offset: Int) -> Text {
+  hour = (@of_day + offset / hour_seconds) % 24
+  "{hour.zero_pad(2)}:{(offset / 60 % 60).zero_pad(2)}:{(offset % 60).zero_pad(2)}"
+}
+
 pub type ShowTitle = Text
   where not it.is_blank() and it.char_count() <= 80, "Name the show, in up to 80 characters."
 

@@ -17,7 +17,7 @@ pub Length is Shown {
 }
 
 pub Length is FromText {
-  misfit = "Enter minutes and seconds, from 0:01 to 60:00."
+  misfit = "must be minutes and seconds, from 0:01 to 60:00"
 
   // A bare number is refused, since 45 could be seconds or minutes.
   fn read(text: Str) -> Length? {

@@ -1,4 +1,5 @@
 // What the scenes share. Each begins on Monday 2027-03-01, just after 09:00 UTC.
+import test_tabs { BrowserTab, css }
 import time
 import server/scenarios { TestClient }
 import ../share/details { Details, Kind, Priority, Title }
@@ -64,4 +65,16 @@ pub fn lines_of(client: TestClient, hour: HourId = nine) -> List<Text> {
   shown.order.lines.map(
     it => "{minutes(it.start)} {shown.title_of(it.content)} {minutes(it.seconds)}"
   )
+}
+
+// Returns the same from the hour's screen, as in "09:03:00 Mayor 20:00".
+pub fn rows(tab: BrowserTab) -> List<Text> {
+  (starts, titles) = (tab.texts(css(".line time")), tab.texts(css(".line strong")))
+  lengths = tab.texts(css(".line .length"))
+  List.filled_by(lengths.size, i => "{starts[i]} {titles[i]} {lengths[i]}")
+}
+
+pub fn choose(tab: BrowserTab, title: Str, action: Str) {
+  tab.click("Actions for {title}")
+  tab.click(action)
 }

@@ -29,7 +29,10 @@ view ScheduleScreen(date: time.Date? = none) at "/" in Shell {
   if @day.hours.is_empty() { <p class="empty">"Nothing is scheduled for this day."</p> }
   <ul class="list">
     for hour in @day.hours key hour.when.id {
-      <li><time>{hour.when.start_text()}</time>" {hour.title}, with {hour.presenter}"</li>
+      <li>
+        <time>{hour.when.start_text()}</time>
+        <a href="/hours/{hour.when.id}">"{hour.title}, with {hour.presenter}"</a>
+      </li>
     }
   </ul>
 }

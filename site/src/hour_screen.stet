@@ -1,0 +1,36 @@
+// One hour, for its producers and its presenter alike.
+import icons { Icon }
+import locale
+import ../../share/hours { HourId }
+import ../../src/sheets
+import ./item_actions { ItemDialogs }
+import ./item_forms { AddDialog }
+import ./layout { Shell }
+import ./order_list { DroppedList, OrderList }
+
+view HourScreen(id: HourId) at "/hours/{id}" in Shell {
+  live hour = await Server.sheets.get(id)
+  live name = "{@hour.when.start_text()} {@hour.show.title}"
+  var is_adding = false
+
+  <title>{@name}</title>
+  <header>
+    <hgroup>
+      <h1>{@name}</h1>
+      <p>"{locale.date(@hour.when.date, :full)} · with {@hour.presenter}"</p>
+    </hgroup>
+    if @hour.phase != :over {
+      <button class="primary" on.click={@is_adding = true}>
+        <Icon name={icons.plus}/>"Add an item"
+      </button>
+    }
+  </header>
+  <div class="hour">
+    <div class="stack"><OrderList hour={@hour}/></div>
+    <aside class="stack">
+      <div class="card stack"><DroppedList hour={@hour}/></div>
+    </aside>
+  </div>
+  if @is_adding { <AddDialog hour={@hour} on.close={@is_adding = false}/> }
+  <ItemDialogs shown={@hour.items}/>
+}

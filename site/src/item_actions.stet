@@ -1,0 +1,50 @@
+// What a producer can do to an item from any list. The dialogs belong to the screen and not to a
+// row, since a change of plan can move the row to another list while one is open.
+import calls
+import icons { Icon }
+import widgets/dialog
+import widgets/menus { MenuItem }
+import ../../share/sheet { ShownItem }
+import ../../src/items
+import ./item_forms { EditDialog }
+
+type Opened = nothing | editor(Text)
+
+var opened = Opened.nothing
+
+pub view ItemDialogs(shown: [ShownItem]) {
+  task start_closed { @opened = :nothing }
+
+  for item in shown {
+    if @opened == :editor(item.id) { <EditDialog item={item} on.close={@opened = :nothing}/> }
+  }
+}
+
+pub view ItemMenu(item: ShownItem) {
+  live decision = calls.deciding_on(item.placed())
+  live title = item.details.title
+
+  action withdraw() {
+    skip if running
+
+    if await dialog.confirm(
+      "Withdraw “{@title}”?",
+      "It will be deleted.",
+      accept: "Withdraw it",
+      is_destructive: true,
+    ) {
+      await Server.items.withdraw(@decision.seen)
+    }
+  }
+
+  if not item.may_move { return }
+  <menus.Menu class="ghost icon small" aria-label="Actions for {@title}">
+    view label() { <Icon name={icons.ellipsis}/> }
+    if item.may_edit {
+      <MenuItem on.click={@opened = :editor(item.id)}>"Edit"</MenuItem>
+    }
+    if item.may_move {
+      <MenuItem on.click={withdraw()}>"Withdraw"</MenuItem>
+    }
+  </menus.Menu>
+}

@@ -1,0 +1,13 @@
+.heading { display: grid; min-width: 0; overflow-wrap: anywhere }
+.heading strong { font-weight: 600 }
+.heading small { color: var(--muted-foreground) }
+.heading small :global(svg) { display: inline; width: 0.95em; height: 0.95em; margin-inline-end: 0.3em; vertical-align: -0.12em }
+.mine { color: var(--primary-text); font-weight: 600 }
+
+.priority { display: inline-flex; align-items: baseline; gap: 0.4rem; color: var(--muted-foreground); font-size: 0.8125rem }
+.bars { display: inline-flex; align-items: baseline; gap: 2px }
+.bars i { width: 3px; height: 4px; border-radius: 1px; background: var(--border) }
+.bars i:nth-child(2) { height: 7px }
+.bars i:nth-child(3) { height: 10px }
+.bars i:nth-child(4) { height: 13px }
+.bars .lit { background: var(--primary-text) }

@@ -1,0 +1,47 @@
+// The small pieces that describe an item, wherever it's listed.
+import icons { Icon }
+import locale
+import ../../share/details { Details, Priority }
+import ../../share/hours { HourTime }
+import ../../share/sheet { ShownItem, Status }
+
+pub fn lengths_text(details: Details) -> Text {
+  if details.short is some(short) { "{details.full} or {short}" } else { "{details.full}" }
+}
+
+pub fn hour_text(when: HourTime) -> Text {
+  "{locale.date(when.date, :month_and_day)}, {when.start_text()}"
+}
+
+pub view ItemHeading(item: ShownItem) {
+  <div class="heading">
+    <strong>{item.details.title}</strong>
+    <small>
+      <Icon name={if item.details.kind is :live { icons.mic } else { icons.disc_3 }}/>
+      "{item.details.kind.label} · {lengths_text(item.details)} · "
+      <span class.mine={item.is_mine}>
+        if item.is_mine { "Yours" } else { {item.producer} }
+      </span>
+    </small>
+  </div>
+}
+
+// The bars rise with the priority, like a signal meter's.
+pub view PriorityMeter(priority: Priority) {
+  <span class="priority">
+    <span class="bars" aria-hidden="true">
+      for bar in 0..4 { <i class.lit={bar <= priority.rank}></i> }
+    </span>
+    {priority.label}
+  </span>
+}
+
+table tone(status: Status) -> Literal {
+  :planned            => "success"
+  :shortened          => "warning"
+  :dropped or :pulled => "danger"
+  :on_air             => "on-air"
+  :aired              => ""
+}
+
+pub view StatusBadge(status: Status) { <span class="badge {tone(status)}">{status.label}</span> }

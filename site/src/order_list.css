@@ -1,0 +1,32 @@
+ul { margin: 0; padding: 0; list-style: none }
+.order { border: 1px solid var(--border); border-radius: var(--radius); background: var(--card); overflow: hidden }
+
+.line {
+  display: grid;
+  grid-template-columns: 4.75rem minmax(0, 1fr) auto 3.25rem 2rem;
+  align-items: center;
+  gap: 0 0.75rem;
+  width: 100%;
+  min-height: 3.25rem;
+  padding: 0.5rem 0.5rem 0.5rem 2rem;
+  border-bottom: 1px solid var(--border);
+}
+
+time, .length { font-variant-numeric: tabular-nums; font-weight: 600 }
+.length { text-align: end }
+.fixture { color: var(--muted-foreground); font-weight: 500 }
+.marks { display: flex; align-items: center; gap: 0.75rem }
+.marks :global(.priority) { width: 5.25rem }
+.next-news { min-height: 2.75rem; border: 0; background: var(--muted) }
+
+.dropped li { display: grid; grid-template-columns: minmax(0, 1fr) auto; gap: 0.25rem 0.5rem; padding: 0.75rem 0; border-top: 1px solid var(--border) }
+.dropped li:last-child { padding-bottom: 0 }
+.dropped .row { grid-column: 1 / -1 }
+.dropped:empty { display: none }
+
+@media (max-width: 40rem) {
+  .line { grid-template-columns: 4rem minmax(0, 1fr) auto 2rem; column-gap: 0.4rem; padding-inline: 1.6rem 0.25rem }
+  time, .length { font-size: 0.875rem }
+  .marks { grid-area: 2 / 2 / auto / -1 }
+  .next-news strong { grid-column: 2 / -1 }
+}
