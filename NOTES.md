@@ -2,7 +2,7 @@
 
 ## Open questions
 1. **Is everything shortened before anything is dropped?** The brief says "shortens and then drops items from the lowest priority up". We take it that way, so even an essential item goes to its short version before a low one is lost. The other reading would drop every low item before it shortened a normal one.
-2. **May a small item stay when a more important, longer one is dropped?** We say yes, if the longer one wouldn't fit even without it. Otherwise one oversized item would turn the rest of the hour into filler.
+2. **Is a small cut undone when a bigger one turns out to be needed anyway?** We say yes, so a low item can play in full while a more important one is shortened or dropped. Otherwise that time would be filler, and one oversized item would empty the rest of the hour.
 3. **What if a live item talks through the top of the hour?** We take it that the news cuts it off, so a length that would pass the hour is refused.
 4. **What if a recording breaks down partway?** It can't be logged at a length that wasn't supplied. The presenter logs that time as filler, and can drop the recording for its producer to place again.
 
@@ -25,7 +25,7 @@
 - The news begins exactly on the hour. What has gone out, what's planned and the filler add up to 60:00, to the second.
 - A recording is planned, played and logged only at one of its supplied lengths.
 - Nothing is cut while everything fits, and nothing is dropped while shortening would do.
-- No item is shortened while a less important one that could be shortened plays in full.
+- No item is shortened if using the filler and shortening less important ones would do.
 - No item is dropped to make room for a less important one, or while the filler could hold it.
 - Nothing is logged before its hour begins. A length in the log can be corrected, but no line is ever removed.
 - No two hours overlap.

@@ -30,11 +30,10 @@ pub fn plan(items: [Details], time_left: Seconds) -> Plan {
   // The filler could never have held an item that was dropped.
   claim every i, length in result.lengths { length > 0 or items[i].shortest() > result.filler }
   claim drops_from_the_bottom(items, result.lengths, time_left)
-  claim shortens_from_the_bottom(items, result.lengths)
-  claim shortens_only_if_needed(items, result)
+  claim shortens_from_the_bottom(items, result)
 
   // Giving time out from the top comes to the same as taking it back from the bottom, except that
-  // nothing is dropped in vain for an item that then doesn't fit anyway.
+  // nothing is cut in vain for an item that then has to be cut anyway.
   ranking = by_importance(items)
   kept = keep_what_fits(items, ranking, time_left)
   planned = lengthen(items, ranking, kept)
@@ -103,25 +102,32 @@ fn keep_what_fits(items: [Details], ranking: [Int], time_left: Seconds) -> Plan 
   Plan { lengths, filler }
 }
 
-// Gives the items that were kept their full lengths, until one can't have it.
+// Gives the items that were kept their full lengths, wherever there's still room for that.
 fn lengthen(items: [Details], ranking: [Int], kept: Plan) -> Plan {
   proved require is_ranking(items, ranking) and kept.lengths.size == items.size
   proved require every i, length in kept.lengths { length == 0 or length == items[i].shortest() }
   claim only_lengthens(items, kept, result.lengths, result.filler)
-  claim shortens_from_the_bottom(items, result.lengths)
-  claim shortens_only_if_needed(items, result)
+  claim shortens_from_the_bottom(items, result)
 
   var lengths = kept.lengths, filler = kept.filler
   for done, i in ranking {
     invariant only_lengthens(items, kept, lengths, filler)
-    invariant every j in ranking[..done] { lengths[j] == 0 or lengths[j] == items[j].full.seconds }
+    invariant every j in ranking[..done] { is_as_long_as_it_can_be(items, lengths, filler, j) }
     invariant every k in done..ranking.size { lengths[ranking[k]] == kept.lengths[ranking[k]] }
 
-    if lengths[i] == 0 { continue }
+    proof nothing_spare_below(items, lengths, i, items.size)
     extra = items[i].full.seconds - lengths[i]
-    if extra > filler { break }
+    if lengths[i] == 0 or extra > filler { continue }
+
+    spec earlier = lengths
     lengths[i] += extra
     filler -= extra
+    prove every j in ranking[..done] {
+      spare_below(items, lengths, j, items.size)
+        == spare_below(items, earlier, j, items.size) + extra
+    } by {
+      one_more_below(items, earlier, lengths, i, j, items.size)
+    }
   }
 
   Plan { lengths, filler }

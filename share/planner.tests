@@ -25,7 +25,7 @@ test "spare time becomes filler" {
 test "items are shortened from the lowest priority up" {
   expect plan(mixed(), 999) == Plan { lengths: [200, 50, 400, 300], filler: 49 }
   expect plan(mixed(), 949) == Plan { lengths: [150, 50, 400, 300], filler: 49 }
-  expect plan(mixed(), 899) == Plan { lengths: [150, 50, 200, 300], filler: 199 }
+  expect plan(mixed(), 900) == Plan { lengths: [150, 50, 400, 300], filler: 0 }
   expect plan(mixed(), 700) == Plan { lengths: [150, 50, 200, 300], filler: 0 }
 }
 
@@ -38,6 +38,10 @@ test "and then dropped from the lowest priority up" {
 test "the time that a drop frees goes back to the most important item" {
   items = [item(:normal, 200, 100), item(:high, 200, 100), item(:low, 500)]
   expect plan(items, 350) == Plan { lengths: [100, 200, 0], filler: 50 }
+}
+
+test "small cuts are undone if a large one makes them needless" {
+  expect plan(mixed(), 899) == Plan { lengths: [200, 100, 200, 300], filler: 99 }
 }
 
 test "nothing is dropped for an item that can't fit anyway" {
@@ -77,14 +81,32 @@ fn by_hand(items: [Details], time_left: Int) -> List<Int> {
     if lengths[i] > 0 and lengths.sum() > time_left { lengths[i] = shortest[i] }
   }
 
+  for i in bottom_up.reversed() {
+    full = items[i].full.seconds
+    if lengths[i] > 0 and lengths.sum() - lengths[i] + full <= time_left { lengths[i] = full }
+  }
+
   lengths
 }
 
 type Small = Int where 1 <= it <= 40
 
+fn small_items(drawn: [(Priority, Small, Small)]) -> List<Details> {
+  drawn.map(((priority, full, short)) => item(priority, full, if short < full { short } else { 0 }))
+}
+
 test "matches cutting by hand" (drawn: List<(Priority, Small, Small)>, time_left: u8) {
-  items = drawn.map(
-    ((priority, full, short)) => item(priority, full, if short < full { short } else { 0 })
-  )
+  items = small_items(drawn)
   expect plan(items, Int(time_left)).lengths == by_hand(items, time_left)
+}
+
+test "the plan holds still while everything runs to time" (
+  drawn: List<(Priority, Small, Small)>,
+  time_left: u8,
+) {
+  var items = small_items(drawn)
+  var lengths = plan(items, Int(time_left)).lengths
+  first = lengths.find_where(seconds => seconds > 0) else return
+  (_, ran) = (items.remove(first), lengths.remove(first))
+  expect plan(items, time_left - ran).lengths == lengths
 }

@@ -28,17 +28,38 @@ spec fn needed_above(items: [Details], lengths: [Int], i: Int, count: Int) -> In
   needed_above(items, lengths, i, last) + own
 }
 
-// If an item is shortened, every less important one has given up all that it can.
-spec fn shortens_from_the_bottom(items: [Details], lengths: [Int]) -> Bool {
-  require lengths.size == items.size
+spec fn shortens_from_the_bottom(items: [Details], planned: Plan) -> Bool {
+  require planned.lengths.size == items.size
 
   every i in 0..items.size {
-    every j in 0..items.size {
-      if 0 < lengths[i] < items[i].full.seconds and outranks(items, i, j) {
-        lengths[j] <= items[j].shortest()
-      }
-    }
+    is_as_long_as_it_can_be(items, planned.lengths, planned.filler, i)
   }
+}
+
+// An item is shortened only if the filler can't make up the difference, and nor could shortening
+// every less important item too.
+spec fn is_as_long_as_it_can_be(items: [Details], lengths: [Int], filler: Int, i: Int) -> Bool {
+  require lengths.size == items.size and 0 <= i < items.size
+
+  lost = items[i].full.seconds - lengths[i]
+  lengths[i] == 0
+    or lost == 0
+    or (lost > filler and lost > filler + spare_below(items, lengths, i, items.size))
+}
+
+// The time that would be saved by shortening those of the first `count` items that `i` outranks.
+spec fn spare_below(items: [Details], lengths: [Int], i: Int, count: Int) -> Int {
+  require lengths.size == items.size and 0 <= i < items.size and 0 <= count <= items.size
+
+  if count == 0 { return 0 }
+  last = count - 1
+  own = if lengths[last] > 0 and outranks(items, i, last) {
+    lengths[last] - items[last].shortest()
+  } else {
+    0
+  }
+
+  spare_below(items, lengths, i, last) + own
 }
 
 // Each position comes once, after all those that outrank it.
@@ -47,16 +68,6 @@ spec fn is_ranking(items: [Details], ranking: [Int]) -> Bool {
     and (every i in 0..items.size { ranking.has(i) })
     and (every b in 0..ranking.size {
       every a in 0..b { outranks(items, ranking[a], ranking[b]) }
-    })
-}
-
-// If anything is shortened, there isn't the filler to undo every such cut, even one at a time.
-spec fn shortens_only_if_needed(items: [Details], planned: Plan) -> Bool {
-  require planned.lengths.size == items.size
-
-  (every i, length in planned.lengths { length == 0 or length == items[i].full.seconds })
-    or (any i, length in planned.lengths {
-      length > 0 and items[i].full.seconds - length > planned.filler
     })
 }
 
@@ -92,6 +103,31 @@ proof fn same_kept_above(items: [Details], a: [Int], b: [Int], i: Int, count: In
   claim needed_above(items, a, i, count) == needed_above(items, b, i, count)
 
   if count > 0 { same_kept_above(items, a, b, i, count - 1) }
+}
+
+// There's nothing to save below an item until a less important one has been lengthened.
+proof fn nothing_spare_below(items: [Details], lengths: [Int], i: Int, count: Int) {
+  require lengths.size == items.size and 0 <= i < items.size and 0 <= count <= items.size
+  require every j, length in lengths {
+    if outranks(items, i, j) { length == 0 or length == items[j].shortest() }
+  }
+
+  claim spare_below(items, lengths, i, count) == 0
+
+  if count > 0 { nothing_spare_below(items, lengths, i, count - 1) }
+}
+
+// Lengthening an item adds just that much to what could be saved below a more important one.
+proof fn one_more_below(items: [Details], was: [Int], now: [Int], longer: Int, i: Int, count: Int) {
+  require was.size == items.size == now.size and 0 <= count <= items.size
+  require 0 <= i < items.size and 0 <= longer < items.size and outranks(items, i, longer)
+  require was[longer] > 0 and now[longer] > 0
+  require every j in 0..items.size { j == longer or now[j] == was[j] }
+  claim spare_below(items, now, i, count)
+    == spare_below(items, was, i, count)
+      + (if longer < count { now[longer] - was[longer] } else { 0 })
+
+  if count > 0 { one_more_below(items, was, now, longer, i, count - 1) }
 }
 
 // No one item falls further short of its limit than all of them do together.
