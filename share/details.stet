@@ -37,3 +37,7 @@ pub fn Details.can_run(self, seconds: Int) -> Bool {
 
   @kind is :live or @is_supplied(seconds)
 }
+
+pub fn Details.lengths_text(self) -> Text {
+  if @short is some(short) { "{@full} or {short}" } else { "{@full}" }
+}

@@ -21,3 +21,21 @@ pub fn HourLog.new(news: Length) -> HourLog {
 
 // The time from the start of what's on air to the next news.
 pub fn HourLog.time_left(self) -> Seconds { hour_seconds - total(@aired) }
+
+// Logs what's on air, which leaves filler in its place.
+pub fn HourLog.with_ended(self, seconds: Seconds) -> HourLog {
+  require seconds <= @time_left()
+
+  var aired = copy @aired
+  aired.push(Entry { content: @on_air.content, seconds })
+  HourLog { aired, on_air: open_filler }
+}
+
+pub fn HourLog.with_corrected(self, line: Int, seconds: Seconds) -> HourLog {
+  require 0 <= line < @aired.size
+  require seconds - @aired[line].seconds <= @time_left() - @on_air.seconds
+
+  var aired = copy @aired
+  aired[line].seconds = seconds
+  HourLog { aired, on_air: @on_air }
+}

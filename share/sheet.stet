@@ -1,7 +1,7 @@
 // An hour as the server shows it to one person.
 import ./details { Details }
 import ./hours { HourId, HourTime, Phase, Show }
-import ./log { Content }
+import ./log { Content, Entry, HourLog }
 import ./running_order { RunningOrder }
 
 pub table Status | label: Str             | is_dropped: Bool {
@@ -32,6 +32,13 @@ pub fn ShownItem.placed(self) -> Placed {
   Placed { id: @id, hour: @when.id, details: @details, is_dropped: @status.is_dropped }
 }
 
+// The point that an hour has reached, which is what a presenter's buttons act on.
+pub data Cue { hour: HourId, start: Int, on_air: Entry }
+
+pub fn Cue.new(hour: HourId, record: HourLog) -> Cue {
+  Cue { hour, start: log.total(record.aired), on_air: record.on_air }
+}
+
 // `items` are in running order, including those that are dropped.
 pub data Sheet {
   when: HourTime,
@@ -40,6 +47,8 @@ pub data Sheet {
   presenter: Text,
   order: RunningOrder,
   items: List<ShownItem>,
+  cue: Cue,
+  may_run: Bool,
 }
 
 pub fn Sheet.item_of(self, content: Content) -> ShownItem? {

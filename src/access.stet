@@ -35,6 +35,19 @@ pub fn Member.hour(self, db: State, id: HourId) -> Hour {
   db.hours.get(id) else fail calls.not_found("That hour isn't on the schedule.")
 }
 
+pub fn Member.may_run(self, hour: Hour) -> Bool {
+  @rank >= Role.manager.rank() or (can_present(@rank) and hour.show.presenter_id == @id)
+}
+
+pub fn Member.hour_to_run(self, db: State, id: HourId) -> Hour {
+  hour = @hour(db, id)
+  if not @may_run(hour) {
+    fail calls.forbidden("Only this hour's presenter or a manager can do that.")
+  }
+
+  hour
+}
+
 // Returns the hours that start in this range of seconds, in order.
 pub fn Member.hours_between(self, db: State, first: Int, end: Int) -> List<HourId> {
   db.hours.all().from(first).before(end).keys().filter_map(key => HourId.of(key))

@@ -1,13 +1,14 @@
 import calls { Edit, Seen }
 import server/access_test { Customer }
-import server/scenarios { TestClient, anonymous }
+import server/scenarios { TestClient, anonymous, wait }
 import server/two_worlds
 import ./account { joined, signed_in }
-import ./fixtures { add_item, item_named, march, morning_show, nine, piece, ten }
+import ./fixtures { add_item, ending, length, item_named, march, morning_show, nine, piece, ten }
 import ./main { play }
 import ./people { invited }
 import ./shows { Booking }
 import ./items
+import ./studio
 
 // Everyone at the station works on the same running orders, so most routes are shared. This finds
 // each export by itself, and fails if a role can use one that isn't listed for it below.
@@ -71,4 +72,7 @@ fn use_the_station(user: TestClient, user_id: Str, name: Str) {
   kept = item_named(user, "{name} stays", hour)
   _ = user.send(Server.items.update(kept.id, Edit.of(kept.details, kept.details)))
   user.send(Server.items.withdraw(Seen.of(item_named(user, "{name} goes", hour).placed())))
+  if hour == ten { wait(1h) }
+  user.send(ending(user, "3:00", hour))
+  _ = user.send(Server.studio.correct(hour, 0, Edit.of(length("3:00"), length("3:00"))))
 }

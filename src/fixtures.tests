@@ -1,4 +1,5 @@
 // What the scenes share. Each begins on Monday 2027-03-01, just after 09:00 UTC.
+import calls { ExportCall, Seen }
 import test_tabs { BrowserTab, css }
 import time
 import server/scenarios { TestClient }
@@ -10,6 +11,7 @@ import ./items
 import ./people { invited }
 import ./sheets
 import ./shows { Booking }
+import ./studio
 
 pub const nine: HourId = 1_803_891_600
 pub const ten: HourId = nine + 3600
@@ -57,6 +59,15 @@ pub fn sheet_of(client: TestClient, hour: HourId = nine) -> Sheet {
 
 pub fn item_named(client: TestClient, title: Str, hour: HourId = nine) -> ShownItem {
   sheet_of(client, hour).items.first_where(it => it.details.title == title) else panic("not there")
+}
+
+// The call that logs whatever is on air now.
+pub fn ending(client: TestClient, ran: Str, hour: HourId = nine) -> ExportCall<()> {
+  Server.studio.record(Seen.of(sheet_of(client, hour).cue), length(ran))
+}
+
+pub fn log_lengths(presenter: TestClient, lengths: [Str]) {
+  for ran in lengths { presenter.send(ending(presenter, ran)) }
 }
 
 // Returns each line's start, name and length, as in "3:00 Mayor 20:00".

@@ -10,12 +10,14 @@ pub fn items_in(db: State, hour: HourId) -> List<(Text, Item)> {
   db.items.all_with_key(it => it.hour, hour).to_list().sorted_by(((_, item)) => item.position)
 }
 
-pub fn order_of(db: State, hour_id: HourId, hour: Hour, now: Moment) -> RunningOrder {
-  queue = items_in(db, hour_id)
+pub fn queue_of(db: State, hour: HourId) -> List<Queued> {
+  items_in(db, hour)
     .filter(((_, item)) => item.stage is :queued)
     .map(((id, item)) => Queued { id, details: item.details })
+}
 
-  RunningOrder(hour.log, queue, (seconds(now) - hour_id).clamp(0, hour_seconds))
+pub fn order_of(db: State, hour_id: HourId, hour: Hour, now: Moment) -> RunningOrder {
+  RunningOrder(hour.log, queue_of(db, hour_id), (seconds(now) - hour_id).clamp(0, hour_seconds))
 }
 
 pub fn status_of(id: Str, item: Item, order: RunningOrder) -> Status {

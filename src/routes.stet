@@ -10,6 +10,7 @@ import ./schedule
 import ./sheets
 import ./shows
 import ./state { database }
+import ./studio
 
 pub fn config() -> http.Config {
   http.Config {
@@ -26,6 +27,7 @@ pub fn add(edit router: backend.Router) {
   schedule.add_routes(edit router)
   sheets.add_routes(edit router)
   shows.add_routes(edit router)
+  studio.add_routes(edit router)
   backend.add_sign_out(edit router, database)
   router.background(() => account_mail.send_codes(database))
   router.background(() => account_mail.send_links(database))

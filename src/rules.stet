@@ -49,6 +49,33 @@ pub State is saved_state.Stored {
     kept_forward =
       tx.keeps_rule("no item is saved in an earlier hour, or one that's over", goes_forward)
     proved require kept_forward
+
+    only_presenter = hours.all_old_rows(before.hours, hour => is_run_by(hour, tx))
+      and items.all_changes(before.items, (_, old_item, new_item) => {
+        (some(was), some(now)) = (old_item, new_item) else return true
+        was.hour != now.hour
+          or (was.position, was.stage) == (now.position, now.stage)
+          or (before.hours.get(was.hour) is some(hour) and is_run_by(hour, tx))
+      })
+
+    kept_only_presenter =
+      tx.keeps_rule("only its presenter or a manager runs an hour", only_presenter)
+    proved require kept_only_presenter
+
+    log_grows = hours.all_changes(before.hours, (id, old_hour, new_hour) => {
+      (was, now) = (aired_in(old_hour), aired_in(new_hour))
+      keeps_lines(was, now) and (now.size == was.size or phase(id, tx.now) != :upcoming)
+    })
+
+    kept_log = tx.keeps_rule("a log starts with its hour, and never loses a line", log_grows)
+    proved require kept_log
+
+    true_lengths = hours.all_changes(before.hours, (_, old_hour, new_hour) => {
+      aired_in(new_hour).all(entry => aired_in(old_hour).has(entry) or before.could_run(entry))
+    })
+
+    kept_lengths = tx.keeps_rule("a recording is logged only at a supplied length", true_lengths)
+    proved require kept_lengths
   }
 
   fn invariants(before: State, after: State, edit checks: saved_state.Checks) {
@@ -63,6 +90,13 @@ pub State is saved_state.Stored {
       })
 
     checks.guard_rule("every item is in a scheduled hour", has_hour)
+
+    agree = hours.all_changes(before.hours, (id, _, _) => after.log_matches_items(id))
+      and items.all_changes(before.items, (_, _, item) => {
+        item is not some(changed) or after.log_matches_items(changed.hour)
+      })
+
+    checks.guard_rule("the log and the items agree on what has aired", agree)
   }
 }
 
@@ -70,4 +104,40 @@ pub State is saved_state.Stored {
 fn is_same_item(old_item: Item?, new_item: Item?) -> Bool {
   (some(was), some(now)) = (old_item, new_item) else return false
   was.producer_id == now.producer_id and was.hour == now.hour and was.details == now.details
+}
+
+fn is_run_by(hour: Hour, tx: Tx) -> Bool {
+  tx.role >= Role.manager.rank()
+    or (tx.role >= Role.presenter.rank() and tx.user_id == hour.show.presenter_id)
+}
+
+fn aired_in(hour: Hour?) -> List<Entry> { hour?.log.aired else [] }
+
+fn keeps_lines(was: [Entry], now: [Entry]) -> Bool {
+  claim result
+    == (was.size <= now.size and (every i in 0..was.size { now[i].content == was[i].content }))
+
+  if now.size < was.size { return false }
+  for i, entry in was {
+    if now[i].content != entry.content { return false }
+  }
+
+  true
+}
+
+fn State.could_run(self, entry: Entry) -> Bool {
+  :item(id) = entry.content else return true
+  item = @items.get(id) else return true
+  item.details.can_run(entry.seconds)
+}
+
+fn State.log_matches_items(self, hour_id: Int) -> Bool {
+  record = @hours.get(hour_id)?.log else return true
+  own = @items.all_with_key(it => it.hour, hour_id).to_map()
+  (record.aired + [record.on_air]).all(entry => entry.content is not :item(id) or own.has(id))
+    and own.all((id, item) => {
+      times_logged = record.aired.count(entry => entry.content == :item(id))
+      times_logged == (if item.stage is :aired { 1 } else { 0 })
+        and (item.stage is :on_air) == (record.on_air.content == :item(id))
+    })
 }

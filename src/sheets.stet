@@ -1,7 +1,7 @@
 // An hour's running order, with what the user may do to it.
 import server/backend { Now, User }
 import ../share/hours { HourId, phase }
-import ../share/sheet { Sheet, ShownItem }
+import ../share/sheet { Cue, Sheet, ShownItem }
 import ./access { Member }
 import ./account
 import ./calendar { Calendar }
@@ -36,5 +36,7 @@ pub fn sheet_for(me: Member, db: State, local: Calendar, hour_id: HourId, now: M
     presenter: account.name_of(db, hour.show.presenter_id),
     order,
     items,
+    cue: Cue(hour_id, hour.log),
+    may_run: me.may_run(hour),
   }
 }

@@ -5,7 +5,7 @@ import server/members
 import server/saved_state { Tx }
 import server/store
 import ../share/details { Details }
-import ../share/log { HourLog }
+import ../share/log { Entry, HourLog }
 import ../share/hours { HourId, Show, hour_seconds, phase }
 import ./roles { Role }
 

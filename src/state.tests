@@ -21,6 +21,16 @@ fn anns_item(hour: HourId, stage: Stage = :queued) -> Item {
 fn sample_state() -> State {
   var db = State {}
   for id in [past, current, next] { db.hours.insert(id, new_hour()) }
+  _ = db.hours.update(current, hour => {
+    hour.log = HourLog {
+      aired: [
+        Entry { content: :news, seconds: 180 },
+        Entry { content: :item("aired"), seconds: 240 },
+      ],
+      on_air: Entry { content: :item("on air"), seconds: 240 },
+    }
+  })
+
   db.items.insert("left over", anns_item(past))
   db.items.insert("aired", anns_item(current, :aired))
   db.items.insert("on air", anns_item(current, :on_air))
@@ -90,4 +100,41 @@ test "no item is saved in an earlier hour, or one that's over" {
   expect not may_edit_item("ann", :producer, "left over", item => { item.details.title = "New" })
   expect not may_edit_item("ann", :producer, "later", item => { item.hour = current })
   expect not is_allowed("ann", :producer, db => db.items.put("new", anns_item(past)))
+}
+
+fn may_edit_log(user_id: Str, role: Role, id: HourId, change: fn(HourLog) -> HourLog) -> Bool {
+  is_allowed(user_id, role, db => {
+    _ = db.hours.update(id, hour => { hour.log = change(hour.log) })
+  })
+}
+
+test "only its presenter or a manager runs an hour" {
+  (user, role) = (each("pat", "ann"), each(Role.producer, Role.presenter, Role.manager))
+  may = role is :manager or (user == "pat" and role is :presenter)
+  expect may == may_edit_log(user, role, current, it => it.with_corrected(0, 200))
+  expect may == may_edit_item(user, role, "queued", item => { item.position = 9 })
+  expect may == may_edit_item(user, role, "queued", item => { item.stage = :pulled })
+}
+
+test "a log starts with its hour, and never loses a line" {
+  expect may_edit_log("pat", :presenter, past, it => it.with_ended(180))
+  expect not may_edit_log("pat", :presenter, next, it => it.with_ended(180))
+  expect not may_edit_log("pat", :presenter, current, it => HourLog { ..it, aired: it.aired[1..] })
+  expect not may_edit_log("pat", :presenter, current, it => HourLog {
+    ..it,
+    aired: it.aired.reversed(),
+  })
+}
+
+test "a recording is logged only at a supplied length" {
+  expect not may_edit_log("pat", :presenter, current, it => it.with_corrected(1, 239))
+}
+
+test "the log and the items agree on what has aired" {
+  expect not may_edit_item("pat", :presenter, "queued", item => {
+    item.stage = each(:on_air, :aired)
+  })
+
+  expect not may_edit_item("pat", :presenter, "on air", item => { item.stage = :queued })
+  expect not may_edit_log("pat", :presenter, current, it => it.with_ended(240))
 }

@@ -1,13 +1,9 @@
 // The small pieces that describe an item, wherever it's listed.
 import icons { Icon }
 import locale
-import ../../share/details { Details, Priority }
+import ../../share/details { Priority }
 import ../../share/hours { HourTime }
 import ../../share/sheet { ShownItem, Status }
-
-pub fn lengths_text(details: Details) -> Text {
-  if details.short is some(short) { "{details.full} or {short}" } else { "{details.full}" }
-}
 
 pub fn hour_text(when: HourTime) -> Text {
   "{locale.date(when.date, :month_and_day)}, {when.start_text()}"
@@ -18,7 +14,7 @@ pub view ItemHeading(item: ShownItem) {
     <strong>{item.details.title}</strong>
     <small>
       <Icon name={if item.details.kind is :live { icons.mic } else { icons.disc_3 }}/>
-      "{item.details.kind.label} · {lengths_text(item.details)} · "
+      "{item.details.kind.label} · {item.details.lengths_text()} · "
       <span class.mine={item.is_mine}>
         if item.is_mine { "Yours" } else { {item.producer} }
       </span>

@@ -1,0 +1,94 @@
+// What the presenter does while an hour goes out.
+import calls { Edit, Seen }
+import server/backend { Tx, User }
+import ../share/hours { HourId, phase }
+import ../share/length { Length, minutes }
+import ../share/log { Content, Entry, open_filler }
+import ../share/planner
+import ../share/sheet { Cue }
+import ./access { Member }
+import ./plans
+import ./state { Hour, Stage, State }
+
+// Logs how long what's on air really ran, and puts the next planned item on.
+export mutation record(user: User, edit db: State, edit tx: Tx, cue: Seen<Cue>, ran: Length) {
+  id = cue.value.hour
+  var hour = hour_at_cue(access.member(user), db, cue, tx.now)
+  content = hour.log.on_air.content
+  check_length(db, content, ran, hour.log.time_left())
+  take_off_air(edit db, id, content, :aired)
+  hour.log = hour.log.with_ended(ran.seconds)
+  start_next(edit db, id, edit hour)
+  db.hours.put(id, hour)
+}
+
+// Corrects the length on one line of the log.
+export mutation correct(
+  user: User,
+  edit db: State,
+  id: HourId,
+  line: Int,
+  change: Edit<Length>,
+) -> Length {
+  var hour = access.member(user).hour_to_run(db, id)
+  entry = hour.log.aired.get(line) else fail calls.not_found("That isn't in the log.")
+  ran = change.over(Length.of(entry.seconds) else panic("only a Length is ever logged"))
+  check_length(db, entry.content, ran, hour.log.time_left() + entry.seconds)
+
+  // What's on air stays there, unless it would now run into the news.
+  still_fits = ran.seconds - entry.seconds <= hour.log.time_left() - hour.log.on_air.seconds
+  if not still_fits { clear_air(edit db, id, edit hour, :queued) }
+  hour.log = hour.log.with_corrected(line, ran.seconds)
+  if not still_fits { start_next(edit db, id, edit hour) }
+  db.hours.put(id, hour)
+  ran
+}
+
+// Returns an hour that has begun, if it's still at the point where the presenter saw it.
+fn hour_at_cue(me: Member, db: State, cue: Seen<Cue>, now: Moment) -> Hour {
+  id = cue.value.hour
+  hour = me.hour_to_run(db, id)
+  if phase(id, now) is :upcoming { fail calls.invalid("That hour hasn't begun yet.") }
+  cue.check_unchanged(Cue(id, hour.log), "The hour has moved on. Check what's on air now.")
+  hour
+}
+
+fn check_length(db: State, content: Content, ran: Length, time_left: Int) {
+  if content is :item(id)
+      and db.items.get(id) is some(item)
+      and not item.details.can_run(ran.seconds) {
+    fail calls.invalid("That's a recording, so it runs {item.details.lengths_text()}.")
+  }
+
+  if ran.seconds > time_left {
+    fail calls.invalid(
+      "The news starts on the hour, so the most that this can run is {minutes(time_left)}."
+    )
+  }
+}
+
+// Takes back what's on air without logging it, since it never went out.
+fn clear_air(edit db: State, id: HourId, edit hour: Hour, stage: Stage) {
+  take_off_air(edit db, id, hour.log.on_air.content, stage)
+  hour.log.on_air = open_filler
+}
+
+fn take_off_air(edit db: State, hour_id: HourId, content: Content, stage: Stage) {
+  if content is :item(id) { change_stage(edit db, hour_id, id, :on_air, stage) }
+}
+
+// Leaves filler on air if nothing else fits.
+fn start_next(edit db: State, id: HourId, edit hour: Hour) {
+  queue = plans.queue_of(db, id)
+  lengths = planner.plan(queue.map(item => item.details), hour.log.time_left()).lengths
+  first = lengths.find_where(seconds => seconds > 0) else return
+  change_stage(edit db, id, queue[first].id, :queued, :on_air)
+  hour.log.on_air = Entry { content: :item(queue[first].id), seconds: lengths[first] }
+}
+
+fn change_stage(edit db: State, hour_id: HourId, id: Str, was: Stage, stage: Stage) {
+  var item = db.items.get(id) else panic("the log and the items agree")
+  if item.hour != hour_id or item.stage != was { panic("the log and the items agree") }
+  item.stage = stage
+  db.items.put(id, item)
+}

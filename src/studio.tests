@@ -1,0 +1,141 @@
+import tasks
+import server/scenarios { TestClient, kill, start, wait }
+import ./account { signed_in }
+import ./fixtures {
+  add_item, busy_morning, ending, item_named, length, lines_of, log_lengths, nine, piece, sheet_of,
+  ten,
+}
+import ./items
+import ./main { play }
+import ./people { invited }
+
+with scenarios
+
+fn correct_line(presenter: TestClient, line: Int, was: Str, ran: Str) {
+  _ = presenter.send(Server.studio.correct(nine, line, Edit.of(length(was), length(ran))))
+}
+
+test "an overrun uses up the filler, then shortens, and then drops" {
+  play(() => {
+    pat = busy_morning().pat
+    log_lengths(pat, ["3:00", "21:30"])
+    expect lines_of(pat)[2..]
+      == ["24:30 Choir 15:00", "39:30 Quiz 10:00", "49:30 Floods 10:00", "59:30 Filler 0:30"]
+  })
+
+  play(() => {
+    pat = busy_morning().pat
+    log_lengths(pat, ["3:10", "26:00"])
+    expect lines_of(pat)[2..]
+      == ["29:10 Choir 12:00", "41:10 Quiz 8:00", "49:10 Floods 10:00", "59:10 Filler 0:50"]
+  })
+
+  play(() => {
+    pat = busy_morning().pat
+    log_lengths(pat, ["3:00", "27:01"])
+    expect lines_of(pat)[2..] == ["30:01 Choir 15:00", "45:01 Floods 10:00", "55:01 Filler 4:59"]
+    expect item_named(pat, "Quiz").status is :dropped
+
+    // The short version is played after all, which brings the quiz within a second of fitting.
+    log_lengths(pat, ["12:00"])
+    expect item_named(pat, "Quiz").status is :dropped
+    correct_line(pat, 1, "27:01", "27:00")
+    expect lines_of(pat)[3..] == ["42:00 Floods 10:00", "52:00 Quiz 8:00"]
+  })
+}
+
+test "a recording is logged only at a supplied length, and nothing runs past the hour" {
+  play(() => {
+    pat = busy_morning().pat
+    log_lengths(pat, ["3:00", "20:00"])
+    expect log_lengths(pat, ["14:59"]) fails e
+      and e.message == "That's a recording, so it runs 15:00 or 12:00."
+    log_lengths(pat, ["15:00", "10:00"])
+    expect correct_line(pat, 2, "15:00", "13:00") fails e and e.message.contains("recording")
+    expect log_lengths(pat, ["12:01"]) fails e and e.message.ends_with("can run is 12:00.")
+    log_lengths(pat, ["12:00"])
+    expect correct_line(pat, 0, "3:00", "3:01") fails e and e.message.ends_with("can run is 3:00.")
+    expect correct_line(pat, each(-1, 5), "3:00", "2:00") fails e and e.kind is :not_found
+  })
+}
+
+test "what's on air can't be cut by a new item, or changed by its producer" {
+  play(() => {
+    crew = busy_morning()
+    mayor = item_named(crew.ann, "Mayor")
+    editing =
+      Server.items.update(mayor.id, Edit.of(mayor.details, piece("Mayor", :live, :low, "1:00")))
+    log_lengths(crew.pat, ["3:00"])
+    add_item(crew.bo, nine, piece("Breaking", :live, :essential, "27:00"))
+    expect lines_of(crew.pat)[1..]
+      == ["3:00 Mayor 20:00", "23:00 Floods 10:00", "33:00 Breaking 27:00"]
+    expect crew.ann.send(editing) fails e and e.message == "That item is on air."
+
+    log_lengths(crew.pat, ["20:00"])
+    expect crew.ann.send(editing) fails e and e.message == "That item has already aired."
+    expect crew.ann.send(Server.items.withdraw(Seen.of(mayor.placed()))) fails e
+      and e.message == "That item has already aired."
+  })
+}
+
+test "a correction replaces what's on air only if that no longer fits" {
+  play(() => {
+    pat = busy_morning().pat
+    log_lengths(pat, ["3:00", "4:20"])
+    correct_line(pat, 1, "4:20", "42:00")
+    expect lines_of(pat)[2..] == ["45:00 Choir 15:00"]
+    correct_line(pat, 1, "42:00", "42:01")
+    expect lines_of(pat)[2..] == ["45:01 Floods 10:00", "55:01 Filler 4:59"]
+    expect item_named(pat, "Floods").status is :on_air
+      and item_named(pat, "Choir").status is :dropped
+  })
+}
+
+test "only the hour's presenter or a manager keeps its log, and not before it begins" {
+  play(() => {
+    crew = busy_morning()
+    log_lengths(signed_in("admin"), ["3:00"])
+    for other in [crew.ann, invited("sam", :presenter).0] {
+      expect log_lengths(other, ["20:00"]) fails e and e.kind is :forbidden
+      expect correct_line(other, 0, "3:00", "2:00") fails e and e.kind is :forbidden
+    }
+
+    expect crew.pat.send(ending(crew.pat, "3:00", ten)) fails e
+      and e.message == "That hour hasn't begun yet."
+  })
+}
+
+test "two people who log the same item at once don't log the next one too" {
+  play(() => {
+    pat = busy_morning().pat
+    (both, call) = ([copy pat, signed_in("admin")], ending(pat, "3:05"))
+    simulate(only: [], () => {
+      replies = tasks.map_index(2, i => both[i].post_call(call))
+      expect replies.count(reply => reply.contains("The hour has moved on.")) == 1
+    })
+
+    expect item_named(pat, "Mayor").status is :on_air
+  })
+}
+
+test "a length is logged once, even if the server crashes or its disk fails" {
+  play(() => {
+    pat = busy_morning().pat
+    (same_call, call) = (pat.with_header("idempotency-key", "the-news"), ending(pat, "3:05"))
+    _ = simulate(() => same_call.post_call(call))
+    same_call.send(call)
+    kill()
+    start([])
+    expect lines_of(pat)[..2] == ["0:00 News 3:05", "3:05 Mayor 20:00"]
+    expect item_named(pat, "Mayor").status is :on_air
+  })
+}
+
+test "a log can be finished after its hour" {
+  play(() => {
+    pat = busy_morning().pat
+    wait(2h)
+    log_lengths(pat, ["3:00", "20:00", "15:00", "10:00", "10:30"])
+    expect lines_of(pat)[5..] == ["58:30 Filler 1:30"] and sheet_of(pat).order.on_air() is none
+  })
+}
