@@ -2,8 +2,12 @@ import calls { Edit, Seen }
 import server/access_test { Customer }
 import server/scenarios { TestClient, anonymous, wait }
 import server/two_worlds
+import ../share/log { open_filler }
+import ./arranging
 import ./account { joined, signed_in }
-import ./fixtures { add_item, ending, length, item_named, march, morning_show, nine, piece, ten }
+import ./fixtures {
+  add_item, ending, length, item_named, march, morning_show, nine, piece, sheet_of, ten,
+}
 import ./main { play }
 import ./people { invited }
 import ./shows { Booking }
@@ -72,7 +76,11 @@ fn use_the_station(user: TestClient, user_id: Str, name: Str) {
   kept = item_named(user, "{name} stays", hour)
   _ = user.send(Server.items.update(kept.id, Edit.of(kept.details, kept.details)))
   user.send(Server.items.withdraw(Seen.of(item_named(user, "{name} goes", hour).placed())))
+  user.send(Server.arranging.reorder(hour, kept.id, none))
+  user.send(Server.arranging.set_pulled(hour, kept.id, false))
   if hour == ten { wait(1h) }
   user.send(ending(user, "3:00", hour))
   _ = user.send(Server.studio.correct(hour, 0, Edit.of(length("3:00"), length("3:00"))))
+  user.send(Server.studio.skip(Seen.of(sheet_of(user, hour).cue)))
+  user.send(Server.studio.play_instead(Seen.of(sheet_of(user, hour).cue), open_filler))
 }

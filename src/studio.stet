@@ -7,6 +7,7 @@ import ../share/log { Content, Entry, open_filler }
 import ../share/planner
 import ../share/sheet { Cue }
 import ./access { Member }
+import ./arranging
 import ./plans
 import ./state { Hour, Stage, State }
 
@@ -42,6 +43,39 @@ export mutation correct(
   if not still_fits { start_next(edit db, id, edit hour) }
   db.hours.put(id, hour)
   ran
+}
+
+// Plays filler, or one version of another item, in place of what's on air. That rejoins the queue.
+export mutation play_instead(user: User, edit db: State, edit tx: Tx, cue: Seen<Cue>, next: Entry) {
+  (me, id) = (access.member(user), cue.value.hour)
+  var hour = hour_at_cue(me, db, cue, tx.now)
+  if hour.log.on_air.content is :news or next.content is :news {
+    fail calls.invalid("The news opens the hour, and can't be moved.")
+  }
+
+  if next.content is :item(item_id) {
+    item = arranging.item_to_come(me, db, id, item_id)
+    if not item.details.is_supplied(next.seconds) {
+      fail calls.invalid("That item runs {item.details.lengths_text()}.")
+    }
+
+    if next.seconds > hour.log.time_left() { fail calls.invalid("That would run into the news.") }
+    change_stage(edit db, id, item_id, item.stage, :on_air)
+  }
+
+  take_off_air(edit db, id, hour.log.on_air.content, :queued)
+  hour.log.on_air = if next.content is :filler { open_filler } else { next }
+  db.hours.put(id, hour)
+}
+
+// Drops the item that was to be on air, and puts the next one on.
+export mutation skip(user: User, edit db: State, edit tx: Tx, cue: Seen<Cue>) {
+  id = cue.value.hour
+  var hour = hour_at_cue(access.member(user), db, cue, tx.now)
+  if hour.log.on_air.content is not :item(_) { fail calls.invalid("There's no item on air.") }
+  clear_air(edit db, id, edit hour, :pulled)
+  start_next(edit db, id, edit hour)
+  db.hours.put(id, hour)
 }
 
 // Returns an hour that has begun, if it's still at the point where the presenter saw it.

@@ -139,3 +139,55 @@ test "a log can be finished after its hour" {
     expect lines_of(pat)[5..] == ["58:30 Filler 1:30"] and sheet_of(pat).order.on_air() is none
   })
 }
+
+fn swap(presenter: TestClient, content: Content, seconds: Int = 0) {
+  presenter.send(Server.studio.play_instead(Seen.of(sheet_of(presenter).cue), Entry {
+    content,
+    seconds,
+  }))
+}
+
+test "another item is played instead only at a supplied length that fits" {
+  play(() => {
+    crew = busy_morning()
+    (pat, choir) = (crew.pat, Content.item(item_named(crew.pat, "Choir").id))
+    expect swap(pat, choir, 720) fails e and e.message.starts_with("The news opens the hour")
+    log_lengths(pat, ["3:00"])
+    expect swap(pat, choir, 800) fails e and e.message == "That item runs 15:00 or 12:00."
+    expect swap(crew.bo, choir, 720) fails e and e.kind is :forbidden
+
+    log_lengths(pat, ["44:00"])
+    expect swap(pat, choir, 900) fails e and e.message == "That would run into the news."
+    swap(pat, choir, 720)
+    expect lines_of(pat)[2..] == ["47:00 Choir 12:00", "59:00 Filler 1:00"]
+    expect item_named(pat, "Floods").status is :dropped
+  })
+}
+
+test "filler that's played for a late guest eats into the hour until it's ended" {
+  play(() => {
+    pat = busy_morning().pat
+    log_lengths(pat, ["3:00"])
+    swap(pat, :filler)
+    expect item_named(pat, "Quiz").status is :planned
+    wait(6m)
+    expect item_named(pat, "Quiz").status is :shortened
+    log_lengths(pat, ["3:30"])
+    expect lines_of(pat)[1..3] == ["3:00 Filler 3:30", "6:30 Mayor 20:00"]
+  })
+}
+
+test "skipping drops what was on air, and starts the next item in its place" {
+  play(() => {
+    crew = busy_morning()
+    expect crew.pat.send(Server.studio.skip(Seen.of(sheet_of(crew.pat).cue))) fails e
+      and e.message == "There's no item on air."
+    log_lengths(crew.pat, ["3:00"])
+    skipping = Server.studio.skip(Seen.of(sheet_of(crew.pat).cue))
+    expect crew.ann.send(skipping) fails e and e.kind is :forbidden
+    crew.pat.send(skipping)
+    expect crew.pat.send(skipping) fails e and e.code == "changed_elsewhere"
+    expect lines_of(crew.pat)[1] == "3:00 Choir 15:00"
+      and item_named(crew.pat, "Mayor").status is :pulled
+  })
+}
