@@ -1,6 +1,7 @@
 // An hour as the server shows it to one person.
 import ./details { Details }
 import ./hours { HourId, HourTime, Phase, Show }
+import ./length { Seconds }
 import ./log { Content, Entry, HourLog }
 import ./running_order { RunningOrder }
 
@@ -11,6 +12,11 @@ pub table Status | label: Str             | is_dropped: Bool {
   pulled         | "Dropped by presenter" | true
   on_air         | "On air"               | false
   aired          | "Aired"                | false
+}
+
+// Returns the status of an item that's planned at this length, which is 0 if it has no place.
+pub fn Status.at(item: Details, seconds: Int) -> Status {
+  if seconds == 0 { :dropped } else if seconds < item.full.seconds { :shortened } else { :planned }
 }
 
 // What a producer goes by when they move or withdraw an item.
@@ -33,7 +39,7 @@ pub fn ShownItem.placed(self) -> Placed {
 }
 
 // The point that an hour has reached, which is what a presenter's buttons act on.
-pub data Cue { hour: HourId, start: Int, on_air: Entry }
+pub data Cue { hour: HourId, start: Seconds, on_air: Entry }
 
 pub fn Cue.new(hour: HourId, record: HourLog) -> Cue {
   Cue { hour, start: log.total(record.aired), on_air: record.on_air }

@@ -25,9 +25,6 @@ pub fn status_of(id: Str, item: Item, order: RunningOrder) -> Status {
     :aired => :aired
     :on_air => :on_air
     :pulled => :pulled
-    :queued => {
-      line = order.line_of(id) else return :dropped
-      if line.seconds < item.details.full.seconds { :shortened } else { :planned }
-    }
+    :queued => Status.at(item.details, order.line_of(id)?.seconds else 0)
   }
 }

@@ -12,8 +12,16 @@ test "an item that overbooks the hour changes everyone's running order" with tes
     (ann, bo) = (crew.ann.open_tab("/hours/{nine}"), crew.bo.open_tab("/hours/{nine}"))
     bo.click("Add an item")
     bo.type("Title", "Budget")
-    bo.type("Priority", "High")
+    bo.type("Full length", "2:00")
+    expect bo.is_visible("Fits in full. Leaves no filler.")
+    bo.type("Priority", "Low")
     bo.type("Full length", "13:30")
+    expect bo.is_visible("Doesn't fit, so it would be dropped.")
+    bo.type("Short version", "1:45")
+    expect bo.is_visible("Fits as its short version. Leaves 0:15 of filler.")
+    bo.type("Short version", "")
+    bo.type("Priority", "High")
+    expect bo.is_visible("Fits in full. Shortens “Choir”. Drops “Quiz”. Leaves 1:30 of filler.")
     bo.click("Add to the hour")
 
     expect becomes_true(5s, () => ann.texts(css(".dropped strong")) == ["Quiz"])

@@ -2,8 +2,10 @@
 import editing { Draft }
 import widgets/dialog
 import ../../share/details { Details, Kind, Priority }
+import ../../share/forecast
 import ../../share/sheet { Sheet, ShownItem }
 import ../../src/items
+import ./item_parts { fit_tone }
 import ./layout { DialogButtons, Field }
 
 pub view AddDialog(hour: Sheet, on.close) {
@@ -23,6 +25,14 @@ pub view AddDialog(hour: Sheet, on.close) {
     >
       <h2>"New item for {hour.when.start_text()}"</h2>
       <DetailsFields draft={edit @draft}/>
+      if @draft.value() is some(entered) {
+        fit = forecast.if_added(hour, entered)
+        <p class="alert {fit_tone(fit)}" role="status">{fit.summary()}</p>
+      } else {
+        <p class="alert">
+          "If time runs short, the lowest priorities are shortened and then dropped."
+        </p>
+      }
       <DialogButtons submit="Add to the hour" on.cancel={on.close()}/>
     </form>
   </dialog.AlertDialog>

@@ -2,6 +2,7 @@
 import icons { Icon }
 import locale
 import ../../share/details { Priority }
+import ../../share/forecast { Fit }
 import ../../share/hours { HourTime }
 import ../../share/sheet { ShownItem, Status }
 
@@ -41,3 +42,8 @@ table tone(status: Status) -> Literal {
 }
 
 pub view StatusBadge(status: Status) { <span class="badge {tone(status)}">{status.label}</span> }
+
+// The color shows what adding an item would cost.
+pub fn fit_tone(fit: Fit) -> Literal {
+  if fit.status is :planned and fit.others.has_cuts() { "warning" } else { tone(fit.status) }
+}

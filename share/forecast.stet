@@ -1,0 +1,68 @@
+// Says what a change would do to an hour's plan, before anyone makes it.
+import ./details { Details }
+import ./hours { hour_seconds }
+import ./length { minutes, Seconds }
+import ./planner { Plan }
+import ./sheet { Sheet, ShownItem, Status }
+
+// The lists have the titles of the items that would fare differently.
+pub data Forecast {
+  shortened: List<Text> = [],
+  dropped: List<Text> = [],
+  restored: List<Text> = [],
+  filler: Seconds,
+}
+
+// `status` is how the new item itself would fare.
+pub data Fit { status: Status, others: Forecast }
+
+pub fn if_added(hour: Sheet, added: Details) -> Fit {
+  queue = queue_of(hour)
+  plan = planner.plan(queue.map(item => item.details) + [added], hour.order.room)
+  Fit { status: Status.at(added, plan.lengths[queue.size]), others: compare(queue, plan) }
+}
+
+// What's on air can't run past the news, however long it goes on.
+pub fn if_on_air_runs(hour: Sheet, seconds: Seconds) -> Forecast {
+  queue = queue_of(hour)
+  room = max(0, hour_seconds - hour.cue.start - seconds)
+  compare(queue, planner.plan(queue.map(item => item.details), room))
+}
+
+fn queue_of(hour: Sheet) -> List<ShownItem> {
+  hour.items.filter(item => item.status is :planned | :shortened | :dropped)
+}
+
+fn compare(queue: [ShownItem], plan: Plan) -> Forecast {
+  var forecast = Forecast { filler: plan.filler }
+  for i, item in queue {
+    match (item.status, Status.at(item.details, plan.lengths[i])) {
+      (:planned, :shortened) => forecast.shortened.push(item.details.title)
+      (:planned | :shortened, :dropped) => forecast.dropped.push(item.details.title)
+      (was, now) => if was != now { forecast.restored.push(item.details.title) }
+    }
+  }
+
+  forecast
+}
+
+pub fn Forecast.has_cuts(self) -> Bool { not (@shortened.is_empty() and @dropped.is_empty()) }
+
+pub fn Forecast.summary(self) -> Text {
+  sentence("Shortens", @shortened)
+    + sentence("Drops", @dropped)
+    + sentence("Restores", @restored)
+    + if @filler == 0 { "Leaves no filler." } else { "Leaves {minutes(@filler)} of filler." }
+}
+
+pub fn Fit.summary(self) -> Text {
+  match @status {
+    :planned => "Fits in full. {@others.summary()}"
+    :shortened => "Fits as its short version. {@others.summary()}"
+    else => "Doesn't fit, so it would be dropped."
+  }
+}
+
+fn sentence(verb: Str, titles: [Text]) -> Text {
+  if titles.is_empty() { "" } else { "{verb} “{titles.join("”, “")}”. " }
+}
