@@ -1,6 +1,6 @@
 // An hour of airtime, which runs from one news bulletin to the next.
 import time
-import ./length { Length }
+import ./length { Length, Seconds }
 
 pub const hour_seconds = 3600
 
@@ -8,6 +8,10 @@ pub const hour_seconds = 3600
 pub type HourId = Int where 0 <= it <= 253_402_300_799
 
 pub fn seconds(moment: Moment) -> Int { moment.ms().floor_div(1000) }
+
+pub fn seconds_into(id: HourId, now: Moment) -> Seconds {
+  (seconds(now) - id).clamp(0, hour_seconds)
+}
 
 pub type Phase = upcoming | live | over
 

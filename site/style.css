@@ -3,6 +3,10 @@
 /* Red is kept for what's on air, and amber for what has been cut, so the app's own color is blue. */
 @palette { color: #2f4fc4; gray: cool }
 
+:root { --on-air: #e0313a; --shortened: #f0a92e; --radius: 0.5rem }
+
+.badge.on-air { border-color: transparent; background: #cf222e; color: white; font-weight: 700; letter-spacing: 0.06em; text-transform: uppercase }
+
 .account { display: flex; align-items: center; gap: 0.5rem; color: inherit; text-decoration: none; line-height: 1.2 }
 .account small { display: block; color: var(--muted-foreground); text-transform: capitalize }
 .settings { max-width: 30rem }

@@ -2,13 +2,14 @@
 import calls { ExportCall, Seen }
 import test_tabs { BrowserTab, css }
 import time
-import server/scenarios { TestClient }
+import server/scenarios { TestClient, wait }
 import ../share/details { Details, Kind, Priority, Title }
 import ../share/hours { HourId, Show }
 import ../share/length { Length, minutes }
 import ../share/sheet { Sheet, ShownItem }
 import ./items
 import ./people { invited }
+import ./schedule
 import ./sheets
 import ./shows { Booking }
 import ./studio
@@ -59,6 +60,12 @@ pub fn sheet_of(client: TestClient, hour: HourId = nine) -> Sheet {
 
 pub fn item_named(client: TestClient, title: Str, hour: HourId = nine) -> ShownItem {
   sheet_of(client, hour).items.first_where(it => it.details.title == title) else panic("not there")
+}
+
+// Waits for the middle of a second past nine o'clock, which leaves the next steps inside it.
+pub fn wait_until(client: TestClient, past_nine: Str) {
+  target = Moment.from_ms((nine + length(past_nine).seconds) * 1000 + 400)
+  wait(target - client.send(Server.schedule.clock()))
 }
 
 // The call that logs whatever is on air now.

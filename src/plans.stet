@@ -1,6 +1,6 @@
 // Works out an hour's running order from its saved rows. No plan is ever saved, so none can be out
 // of date.
-import ../share/hours { hour_seconds, HourId, seconds }
+import ../share/hours { HourId, seconds_into }
 import ../share/running_order { Queued, RunningOrder }
 import ../share/sheet { Status }
 import ./state { Hour, Item, State }
@@ -17,7 +17,7 @@ pub fn queue_of(db: State, hour: HourId) -> List<Queued> {
 }
 
 pub fn order_of(db: State, hour_id: HourId, hour: Hour, now: Moment) -> RunningOrder {
-  RunningOrder(hour.log, queue_of(db, hour_id), (seconds(now) - hour_id).clamp(0, hour_seconds))
+  RunningOrder(hour.log, queue_of(db, hour_id), seconds_into(hour_id, now))
 }
 
 pub fn status_of(id: Str, item: Item, order: RunningOrder) -> Status {

@@ -27,3 +27,8 @@ export query day(user: User, db: State, now: Now, date: time.Date?) -> Day {
 
   Day { date: shown, today, hours: listed, may_schedule: me.may_schedule() }
 }
+
+export query clock(user: User, now: Now) -> Moment {
+  _ = access.member(user)
+  now
+}

@@ -1,7 +1,7 @@
 // What the hour's screen shows, and what a producer does there.
-import test_tabs { css }
+import test_tabs { BrowserTab, css }
 import server/scenarios { becomes_true, wait }
-import ./fixtures { busy_morning, choose, empty_morning, nine, rows, ten }
+import ./fixtures { busy_morning, choose, empty_morning, log_lengths, nine, rows, ten, wait_until }
 import ./main { play }
 
 with scenarios
@@ -74,5 +74,68 @@ test "a producer edits and withdraws their own items, and is offered nobody else
     choose(tab, "Quiz", "Withdraw")
     tab.click("Withdraw it")
     expect rows(tab)[3..] == ["09:38:00 Floods 10:00", "09:48:00 Filler 12:00"]
+  })
+}
+
+// ## In the studio
+
+test "the presenter sees what an overrun will cost, and ends it with one press" with test_tabs {
+  play(() => {
+    crew = busy_morning()
+    log_lengths(crew.pat, ["3:00"])
+    wait_until(crew.pat, "22:55")
+    (pat, ann) = (crew.pat.open_tab("/hours/{nine}"), crew.ann.open_tab("/hours/{nine}"))
+    expect countdowns(pat) == ["Still to run", "0:05", "To the news", "37:05"]
+    expect pat.is_visible("From 09:03:00, planned to 09:23:00 · Next: Choir")
+    expect ann.count(css(".studio button")) == 0 and not ann.is_visible("Actions for Mayor")
+
+    wait(2m + 35s)
+    expect countdowns(pat) == ["Over by", "2:30", "To the news", "34:30"]
+    expect ann.is_visible("If it ends now: Shortens “Quiz”. Leaves 1:30 of filler.")
+    pat.click("Ended now · 22:30")
+    expect becomes_true(5s, () => ann.texts(css(".studio h2")) == ["Choir"])
+    expect rows(ann)[1..] == [
+      "09:03:00 Mayor 22:30",
+      "09:25:30 Choir 15:00",
+      "09:40:30 Quiz 8:00",
+      "09:48:30 Floods 10:00",
+      "09:58:30 Filler 1:30",
+    ]
+  })
+}
+
+fn countdowns(tab: BrowserTab) -> List<Text> { tab.texts(css(".studio dt, .studio dd")) }
+
+test "a length can be typed, and one that's ahead of the clock is questioned" with test_tabs {
+  play(() => {
+    pat = busy_morning().pat
+    log_lengths(pat, ["3:00"])
+    wait_until(pat, "31:00")
+    tab = pat.open_tab("/hours/{nine}")
+    tab.type("It really ran", "27:01")
+    expect tab.is_visible("At 27:01: Drops “Quiz”. Leaves 4:59 of filler.")
+    tab.set_network(:lost_reply(1))
+    tab.click("Log it")
+    wait(45s)
+    expect tab.texts(css(".studio h2")) == ["Choir"] and not tab.is_visible("It really ran")
+
+    tab.click("Played short · 12:00")
+    expect tab.has_text(css("dialog"), "That ends at 09:42:01")
+    tab.click("Log it early")
+    expect rows(tab)[2..4] == ["09:30:01 Choir 12:00", "09:42:01 Floods 10:00"]
+    expect countdowns(tab)[0] == "Starts in" and tab.is_disabled("Ended now · 0:00")
+  })
+}
+
+test "the presenter skips one item, and holds the next with filler" with test_tabs {
+  play(() => {
+    pat = busy_morning().pat
+    log_lengths(pat, ["3:00"])
+    tab = pat.open_tab("/hours/{nine}")
+    tab.click("Skip it")
+    expect tab.texts(css(".studio h2, .dropped strong")) == ["Choir", "Mayor"]
+    wait(1s)
+    tab.click("Filler instead")
+    expect tab.is_visible("From 09:03:00 · Next: Choir")
   })
 }

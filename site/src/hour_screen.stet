@@ -7,6 +7,8 @@ import ./item_actions { ItemDialogs }
 import ./item_forms { AddDialog }
 import ./layout { Shell }
 import ./order_list { DroppedList, OrderList }
+import ./station_clock
+import ./studio_panel { StudioPanel }
 
 view HourScreen(id: HourId) at "/hours/{id}" in Shell {
   live hour = await Server.sheets.get(id)
@@ -25,6 +27,10 @@ view HourScreen(id: HourId) at "/hours/{id}" in Shell {
       </button>
     }
   </header>
+  <station_clock.Ticking/>
+  if @hour.phase != :upcoming and @hour.order.on_air() is some(line) {
+    <StudioPanel hour={@hour} line={line}/>
+  }
   <div class="hour">
     <div class="stack"><OrderList hour={@hour}/></div>
     <aside class="stack">

@@ -1,0 +1,6 @@
+.controls button, .controls input { min-height: 2.75rem; font-variant-numeric: tabular-nums }
+.controls > button { min-width: 12rem; font-size: 1rem }
+.typed { display: flex; flex-flow: row wrap; align-items: center; gap: 0.5rem }
+.typed input { width: 8rem }
+.typed :global(.field-error) { order: 1 }
+.what-if { order: 1; flex-basis: 100%; color: var(--muted-foreground) }

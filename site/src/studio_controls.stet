@@ -1,0 +1,95 @@
+// The presenter's buttons for what's on air.
+import calls
+import widgets/dialog
+import ../../share/details { Details }
+import ../../share/forecast
+import ../../share/length { Length, minutes }
+import ../../share/log { open_filler }
+import ../../share/sheet { Sheet }
+import ../../src/studio
+
+// A press this many seconds early or late still counts as being on the mark.
+const leeway = 3
+
+// `running` is how long the clock says that it has been on air.
+pub view StudioControls(hour: Sheet, running: Int) {
+  live decision = calls.deciding_on(hour.cue)
+  live item = hour.item_of(hour.cue.on_air.content)
+
+  fn record(ran: Length) {
+    if ran.seconds > running + leeway and not await confirm_early(hour, ran) { return }
+    await Server.studio.record(@decision.seen, ran)
+  }
+
+  <div class="row controls">
+    if @item is some(playing) and playing.details.kind is :recording {
+      <Versions
+        recording={playing.details}
+        cued={hour.cue.on_air.seconds}
+        on.log={await record(value)}
+      />
+    } else {
+      // Waiting a moment keeps a double click from ending the next item too.
+      <button
+        class="primary"
+        disabled={running < leeway}
+        on.click={if Length.of(running) is some(ran) { await record(ran) }}
+      >
+        if hour.phase is :over { "Ran up to the news" } else { "Ended now" }
+        " · {minutes(max(0, running))}"
+      </button>
+      <TypedLength hour={hour} key={hour.cue.start} on.log={await record(value)}/>
+    }
+    if @item is not none {
+      <div class="row end">
+        <button
+          class="ghost"
+          on.click={await Server.studio.play_instead(@decision.seen, open_filler)}
+        >
+          "Filler instead"
+        </button>
+        <button class="ghost" on.click={await Server.studio.skip(@decision.seen)}>"Skip it"</button>
+      </div>
+    }
+  </div>
+}
+
+fn confirm_early(hour: Sheet, ran: Length) -> Bool {
+  end = hour.when.clock_text(hour.cue.start + ran.seconds)
+  await dialog.confirm(
+    "Log {ran} before it has finished?",
+    "That ends at {end}, which is still to come. You can correct a length later, but it stays in the log.",
+    accept: "Log it early",
+  )
+}
+
+view Versions(recording: Details, cued: Int, on.log: Length) {
+  <button class.primary={cued == recording.full.seconds} on.click={await on.log(recording.full)}>
+    "Played in full · {recording.full}"
+  </button>
+  if recording.short is some(short) {
+    <button class.primary={cued == short.seconds} on.click={await on.log(short)}>
+      "Played short · {short}"
+    </button>
+  }
+}
+
+view TypedLength(hour: Sheet, on.log: Length) {
+  var typed: Length? = none
+
+  <form class="typed" on.submit={if @typed is some(ran) { await on.log(ran) }}>
+    <input
+      aria-label="It really ran"
+      placeholder="or type m:ss"
+      value={edit @typed}
+      required
+      autocomplete="off"
+    />
+    <button>"Log it"</button>
+  </form>
+  if @typed is some(ran) {
+    <p class="what-if" role="status">
+      "At {ran}: {forecast.if_on_air_runs(hour, ran.seconds).summary()}"
+    </p>
+  }
+}

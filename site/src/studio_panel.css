@@ -1,0 +1,31 @@
+.studio {
+  display: grid;
+  gap: 1rem;
+  padding: 1.25rem 1.5rem;
+  border: 1px solid var(--border);
+  border-radius: calc(var(--radius) * 1.5);
+  background: linear-gradient(120deg, #1b2135, #0f1320);
+  color: var(--foreground);
+}
+
+.now { display: flex; flex-wrap: wrap; align-items: center; gap: 1rem 2rem }
+.what { display: grid; flex: 1 1 16rem; justify-items: start; gap: 0.25rem; min-width: 0; overflow-wrap: anywhere }
+h2 { font-size: 1.6rem; line-height: 1.2 }
+
+dl { display: flex; gap: 2.25rem; margin: 0 }
+dt { color: var(--muted-foreground); font-size: 0.75rem; letter-spacing: 0.08em; text-transform: uppercase }
+dd { margin: 0; font-size: 3rem; font-variant-numeric: tabular-nums; font-weight: 600; line-height: 1.1 }
+
+.track { height: 6px; border-radius: 3px; background: #ffffff22; overflow: hidden }
+.track div { height: 100%; background: var(--on-air) }
+.overrunning .track div { background: var(--shortened) }
+.overrun, .overrunning dl > :first-child > * { color: var(--shortened) }
+
+@media (max-width: 40rem) {
+  .studio { padding: 1rem }
+  dd { font-size: 2.4rem }
+}
+
+@media print {
+  .studio { display: none }
+}

@@ -1,0 +1,71 @@
+// What's on air, how it's doing against the clock, and what an overrun will cost.
+import ../../share/forecast
+import ../../share/hours { hour_seconds }
+import ../../share/length { minutes }
+import ../../share/running_order { Line }
+import ../../share/sheet { Sheet }
+import ./station_clock
+import ./studio_controls { StudioControls }
+
+pub view StudioPanel(hour: Sheet, line: Line) {
+  live elapsed = station_clock.elapsed_in(hour.when.id)
+  live running = @elapsed - hour.cue.start
+  live is_recording = hour.item_of(line.content)?.details.kind == :recording
+  live is_late = hour.phase is :live and line.content is not :filler and @running > line.seconds
+  live is_overrunning = @is_late and not @is_recording
+
+  <section class="studio dark" class.overrunning={@is_overrunning} aria-label="Studio">
+    <div class="now">
+      <div class="what">
+        if hour.phase is :live {
+          <span class="badge on-air">"On air"</span>
+        } else {
+          <span class="badge warning">"Log unfinished"</span>
+        }
+        <h2>{hour.title_of(line.content)}</h2>
+        <p class="muted"><Timing hour={hour} line={line}/></p>
+      </div>
+      if hour.phase is :live {
+        <dl>
+          if @running < 0 {
+            <Countdown label="Starts in" seconds={-@running}/>
+          } else if line.content is :filler {
+            <Countdown label="Running for" seconds={@running}/>
+          } else if @is_late {
+            <Countdown
+              label={if @is_recording { "Since it ended" } else { "Over by" }}
+              seconds={@running - line.seconds}
+            />
+          } else {
+            <Countdown label="Still to run" seconds={line.seconds - @running}/>
+          }
+          <Countdown label="To the news" seconds={hour_seconds - @elapsed}/>
+        </dl>
+      }
+    </div>
+    if hour.phase is :live and line.seconds > 0 {
+      <div class="track">
+        <div style.width="{(@running * 100 / line.seconds).clamp(0, 100)}%"></div>
+      </div>
+    }
+    if @is_overrunning {
+      <p class="overrun">
+        <strong>"If it ends now: "</strong>
+        {forecast.if_on_air_runs(hour, max(0, @running)).summary()}
+      </p>
+    }
+    if hour.may_run { <StudioControls hour={hour} running={@running}/> }
+  </section>
+}
+
+view Timing(hour: Sheet, line: Line) {
+  next = hour.order.lines.first_where(later => later.progress is :to_come)
+
+  "From {hour.when.clock_text(line.start)}"
+  if line.content is not :filler {
+    ", planned to {hour.when.clock_text(line.start + line.seconds)}"
+  }
+  " · Next: {hour.title_of(next?.content else :news)}"
+}
+
+view Countdown(label: Str, seconds: Int) { <div><dt>{label}</dt><dd>{minutes(seconds)}</dd></div> }
