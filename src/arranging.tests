@@ -1,5 +1,6 @@
+import test_tabs { css, wait }
 import server/scenarios
-import ./fixtures { busy_morning, item_named, lines_of, log_lengths, nine, ten }
+import ./fixtures { busy_morning, choose, item_named, lines_of, log_lengths, nine, rows, ten }
 import ./main { play }
 import ./people { invited }
 
@@ -45,5 +46,37 @@ test "nobody else arranges the hour, even for their own item" {
 
     expect crew.pat.send(Server.arranging.set_pulled(ten, mayor, true)) fails e
       and e.message.contains("another hour")
+  })
+}
+
+test "the presenter rearranges the hour from its screen" with test_tabs {
+  play(() => {
+    pat = busy_morning().pat
+    log_lengths(pat, ["3:00"])
+    tab = pat.open_tab("/hours/{nine}")
+    tab.press_in("Move Floods", "space")
+    for key in ["up", "space"] { tab.press(key) }
+    expect rows(tab)[3..5] == ["09:38:00 Floods 10:00", "09:48:00 Quiz 10:00"]
+
+    choose(tab, "Choir", "Drop from this hour")
+    expect tab.is_visible("Dropped by presenter")
+    choose(tab, "Quiz", "Play instead · 8:00")
+    tab.click("Play it")
+    choose(tab, "Choir", "Put it back")
+    expect rows(tab)[1..4] == ["09:03:00 Quiz 8:00", "09:11:00 Mayor 20:00", "09:31:00 Choir 15:00"]
+  })
+}
+
+test "the log shows what ran over and under, and the presenter can correct it" with test_tabs {
+  play(() => {
+    crew = busy_morning()
+    log_lengths(crew.pat, ["2:50", "20:00", "12:00"])
+    tab = crew.pat.open_tab("/hours/{nine}")
+    tab.click("Correct Mayor")
+    tab.type("Length", "21:05")
+    tab.click("Save")
+    expect tab.texts(css(".outcome")) == ["0:10 under", "1:05 over", "Short version"]
+    expect rows(tab)[2] == "09:23:55 Choir 12:00"
+    expect not crew.ann.open_tab("/hours/{nine}").is_visible("Correct Mayor")
   })
 }

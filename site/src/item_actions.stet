@@ -20,7 +20,8 @@ pub view ItemDialogs(shown: [ShownItem]) {
   }
 }
 
-pub view ItemMenu(item: ShownItem) {
+// With `has_more`, the menu also offers its `children`.
+pub view ItemMenu(item: ShownItem, has_more: Bool = false, children: view()) {
   live decision = calls.deciding_on(item.placed())
   live title = item.details.title
 
@@ -37,9 +38,10 @@ pub view ItemMenu(item: ShownItem) {
     }
   }
 
-  if not item.may_move { return }
+  if not (item.may_move or has_more) { return }
   <menus.Menu class="ghost icon small" aria-label="Actions for {@title}">
     view label() { <Icon name={icons.ellipsis}/> }
+    if has_more { children() }
     if item.may_edit {
       <MenuItem on.click={@opened = :editor(item.id)}>"Edit"</MenuItem>
     }

@@ -17,6 +17,8 @@ time, .length { font-variant-numeric: tabular-nums; font-weight: 600 }
 .fixture { color: var(--muted-foreground); font-weight: 500 }
 .marks { display: flex; align-items: center; gap: 0.75rem }
 .marks :global(.priority) { width: 5.25rem }
+.aired { background: color-mix(in srgb, var(--muted) 55%, transparent); color: var(--muted-foreground) }
+.playing { background: color-mix(in srgb, var(--on-air) 9%, transparent); box-shadow: inset 4px 0 var(--on-air) }
 .next-news { min-height: 2.75rem; border: 0; background: var(--muted) }
 
 .dropped li { display: grid; grid-template-columns: minmax(0, 1fr) auto; gap: 0.25rem 0.5rem; padding: 0.75rem 0; border-top: 1px solid var(--border) }

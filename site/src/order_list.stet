@@ -1,18 +1,36 @@
 // An hour's running order, from its news to the next.
+import extra/sortable { Sortable }
 import ../../share/hours { hour_seconds }
-import ../../share/length { minutes }
+import ../../share/length { Length, minutes }
 import ../../share/running_order { Line }
-import ../../share/sheet { Sheet }
-import ./item_actions { ItemMenu }
+import ../../share/sheet { Sheet, ShownItem }
+import ../../src/arranging
 import ./item_parts { ItemHeading, PriorityMeter, StatusBadge }
+import ./presenter_actions { CorrectButton, HourItemMenu }
 
 pub view OrderList(hour: Sheet) {
+  live lines = hour.order.lines
+
   <div class="order">
-    <ul>
-      for line in hour.order.lines key (line.start, line.seconds) {
-        <li><LineRow hour={hour} line={line}/></li>
+    <ul aria-label="So far">
+      // The log's lines come first, so their positions here are the log's own.
+      for i, line in @lines key i {
+        if line.progress is :to_come { continue }
+        <li>
+          <LineRow hour={hour} line={line}>
+            if hour.may_run
+                and line.start < hour.cue.start
+                and Length.of(line.seconds) is some(ran) {
+              <CorrectButton hour={hour} line={i} title={hour.title_of(line.content)} ran={ran}/>
+            }
+          </LineRow>
+        </li>
       }
     </ul>
+    <ItemsToCome hour={hour}/>
+    if @lines.last() is some(last) and last.content is :filler and last.progress is :to_come {
+      <LineRow hour={hour} line={last}/>
+    }
     <div class="line next-news">
       <time>{hour.when.clock_text(hour_seconds)}</time>
       <strong>"News, on the hour"</strong>
@@ -20,10 +38,64 @@ pub view OrderList(hour: Sheet) {
   </div>
 }
 
-view LineRow(hour: Sheet, line: Line) {
+data Coming { key id: Text, item: ShownItem, line: Line }
+
+view ItemsToCome(hour: Sheet) {
+  // A move shows while it's being saved, so that the row doesn't jump back.
+  var saving: sortable.Move<Text>? = none
+  live coming = items_to_come(hour, @saving)
+
+  action save(move: sortable.Move<Text>) {
+    queue if running
+
+    @saving = move
+    on_exit(() => { @saving = none })
+    await Server.arranging.reorder(hour.when.id, move.id, move.before)
+  }
+
+  if @coming.is_empty() { return }
+  if hour.may_run {
+    <Sortable
+      class="movable"
+      items={@coming}
+      id={it => it.id}
+      name={it => it.item.details.title}
+      label="To come"
+      by_handle_only
+      on.move={save(value)}
+    >
+      view row(next) { <ComingRow hour={hour} coming={next}/> }
+    </Sortable>
+  } else {
+    <ul aria-label="To come">
+      for next in @coming { <li><ComingRow hour={hour} coming={next}/></li> }
+    </ul>
+  }
+}
+
+fn items_to_come(hour: Sheet, saving: sortable.Move<Text>?) -> List<Coming> {
+  var coming = hour.order.lines.filter(line => line.progress is :to_come).filter_map(line => {
+    item = try hour.item_of(line.content)
+    some(Coming { id: item.id, item, line })
+  })
+
+  if saving is some(move) { move.apply(edit coming, it => it.id) }
+  coming
+}
+
+view ComingRow(hour: Sheet, coming: Coming) {
+  <LineRow hour={hour} line={coming.line}><HourItemMenu hour={hour} item={coming.item}/></LineRow>
+}
+
+// `children` are the line's buttons.
+view LineRow(hour: Sheet, line: Line, children: view()) {
   found = hour.item_of(line.content)
 
-  <div class="line is-{line.progress.name}">
+  <div
+    class="line"
+    class.aired={line.progress is :aired}
+    class.playing={line.progress is :on_air and hour.phase != :upcoming}
+  >
     <time>{hour.when.clock_text(line.start)}</time>
     if found is some(item) {
       <ItemHeading item={item}/>
@@ -31,16 +103,32 @@ view LineRow(hour: Sheet, line: Line) {
       <strong class="fixture">{hour.title_of(line.content)}</strong>
     }
     <div class="marks">
+      if line.progress is :aired { <Outcome hour={hour} line={line}/> }
       if found is some(item) {
         if item.status is :shortened { <StatusBadge status={item.status}/> }
         <PriorityMeter priority={item.details.priority}/>
       }
     </div>
     <span class="length">{minutes(line.seconds)}</span>
-    <div class="actions">
-      if found is some(item) { <ItemMenu item={item} key={item.id}/> }
-    </div>
+    <div class="actions">children()</div>
   </div>
+}
+
+// How a line of the log compares with its full length.
+view Outcome(hour: Sheet, line: Line) {
+  supplied = hour.item_of(line.content)?.details
+
+  if line.content is :filler { return }
+
+  over = line.seconds - (supplied?.full else hour.show.news).seconds
+
+  if supplied?.short?.seconds == line.seconds {
+    <span class="badge outcome">"Short version"</span>
+  } else if over > 0 {
+    <span class="badge outcome danger">"{minutes(over)} over"</span>
+  } else if over < 0 {
+    <span class="badge outcome">"{minutes(-over)} under"</span>
+  }
 }
 
 pub view DroppedList(hour: Sheet) {
@@ -52,7 +140,7 @@ pub view DroppedList(hour: Sheet) {
     for item in dropped {
       <li>
         <ItemHeading item={item}/>
-        <div><ItemMenu item={item}/></div>
+        <div><HourItemMenu hour={hour} item={item}/></div>
         <div class="row">
           <PriorityMeter priority={item.details.priority}/>
           if item.status is :pulled { <StatusBadge status={item.status}/> }
