@@ -77,6 +77,21 @@ test "a producer edits and withdraws their own items, and is offered nobody else
   })
 }
 
+test "the clock face is drawn to scale, and its key adds up to the hour" with test_tabs {
+  play(() => {
+    pat = busy_morning().pat
+    log_lengths(pat, ["3:00", "22:30"])
+    wait_until(pat, "30:00")
+    tab = pat.open_tab("/hours/{nine}")
+    expect tab.texts(css(".key dt, .key dd")).join(" ")
+      == "News 3:00 In full 10:00 Aired 22:30 Shortened 8:00 On air 15:00 Filler 1:30 Total 60:00"
+    expect tab.attribute(css(".arc.use-shortened"), "stroke-dasharray") == "480 3600"
+    expect tab.attribute(css(".arc.use-shortened"), "stroke-dashoffset") == "-2430"
+    expect tab.attribute(css(".hand"), "transform") == "rotate(180)"
+    expect tab.texts(css(".dial .time")) == ["09:30:00"]
+  })
+}
+
 // ## In the studio
 
 test "the presenter sees what an overrun will cost, and ends it with one press" with test_tabs {

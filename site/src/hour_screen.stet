@@ -3,6 +3,7 @@ import icons { Icon }
 import locale
 import ../../share/hours { HourId }
 import ../../src/sheets
+import ./hour_picture { HourDial }
 import ./item_actions { ItemDialogs }
 import ./item_forms { AddDialog }
 import ./layout { Shell }
@@ -34,6 +35,7 @@ view HourScreen(id: HourId) at "/hours/{id}" in Shell {
   <div class="hour">
     <div class="stack"><OrderList hour={@hour}/></div>
     <aside class="stack">
+      <div class="card stack"><HourDial hour={@hour}/></div>
       <div class="card stack"><DroppedList hour={@hour}/></div>
     </aside>
   </div>
