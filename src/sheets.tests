@@ -142,6 +142,16 @@ test "a length can be typed, and one that's ahead of the clock is questioned" wi
   })
 }
 
+test "the studio says when it's the short version that has to be played" with test_tabs {
+  play(() => {
+    pat = busy_morning().pat
+    log_lengths(pat, ["3:00", "26:00"])
+    tab = pat.open_tab("/hours/{nine}")
+    expect tab.texts(css(".studio .badge, .studio .primary"))
+      == ["On air", "Short version", "Played short · 12:00"]
+  })
+}
+
 test "the presenter skips one item, and holds the next with filler" with test_tabs {
   play(() => {
     pat = busy_morning().pat

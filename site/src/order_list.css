@@ -21,6 +21,11 @@ time, .length { font-variant-numeric: tabular-nums; font-weight: 600 }
 .playing { background: color-mix(in srgb, var(--on-air) 9%, transparent); box-shadow: inset 4px 0 var(--on-air) }
 .next-news { min-height: 2.75rem; border: 0; background: var(--muted) }
 
+/* Rows that can be dragged line up with the rest, with the handle in their margin. */
+.movable { gap: 0; margin: 0; padding: 0 }
+.movable :global(li) { position: relative; gap: 0; margin: 0; padding: 0; border: 0; border-radius: 0 }
+.movable :global(li > button) { position: absolute; inset-inline-start: 0.1rem; width: 1.6rem; min-width: 0 }
+
 .dropped li { display: grid; grid-template-columns: minmax(0, 1fr) auto; gap: 0.25rem 0.5rem; padding: 0.75rem 0; border-top: 1px solid var(--border) }
 .dropped li:last-child { padding-bottom: 0 }
 .dropped .row { grid-column: 1 / -1 }

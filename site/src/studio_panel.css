@@ -1,6 +1,7 @@
 .studio {
   display: grid;
   gap: 1rem;
+  margin-block: 1.25rem;
   padding: 1.25rem 1.5rem;
   border: 1px solid var(--border);
   border-radius: calc(var(--radius) * 1.5);
@@ -8,8 +9,9 @@
   color: var(--foreground);
 }
 
+.studio h2, .studio p { max-width: none; margin: 0 }
 .now { display: flex; flex-wrap: wrap; align-items: center; gap: 1rem 2rem }
-.what { display: grid; flex: 1 1 16rem; justify-items: start; gap: 0.25rem; min-width: 0; overflow-wrap: anywhere }
+.what { display: grid; flex: 1 1 16rem; justify-items: start; gap: 0.4rem; min-width: 0; overflow-wrap: anywhere }
 h2 { font-size: 1.6rem; line-height: 1.2 }
 
 dl { display: flex; gap: 2.25rem; margin: 0 }

@@ -10,18 +10,20 @@ import ./studio_controls { StudioControls }
 pub view StudioPanel(hour: Sheet, line: Line) {
   live elapsed = station_clock.elapsed_in(hour.when.id)
   live running = @elapsed - hour.cue.start
-  live is_recording = hour.item_of(line.content)?.details.kind == :recording
+  live item = hour.item_of(line.content)
+  live is_recording = @item?.details.kind == :recording
   live is_late = hour.phase is :live and line.content is not :filler and @running > line.seconds
   live is_overrunning = @is_late and not @is_recording
 
-  <section class="studio dark" class.overrunning={@is_overrunning} aria-label="Studio">
+  <div role="region" class="studio dark" class.overrunning={@is_overrunning} aria-label="Studio">
     <div class="now">
       <div class="what">
-        if hour.phase is :live {
-          <span class="badge on-air">"On air"</span>
-        } else {
-          <span class="badge warning">"Log unfinished"</span>
-        }
+        <div class="row">
+          if hour.phase is :live { <span class="badge on-air">"On air"</span> } else {
+            <span class="badge warning">"Log unfinished"</span>
+          }
+          if @item?.details.short?.seconds == line.seconds { <span class="badge warning">"Short version"</span> }
+        </div>
         <h2>{hour.title_of(line.content)}</h2>
         <p class="muted"><Timing hour={hour} line={line}/></p>
       </div>
@@ -55,7 +57,7 @@ pub view StudioPanel(hour: Sheet, line: Line) {
       </p>
     }
     if hour.may_run { <StudioControls hour={hour} running={@running}/> }
-  </section>
+  </div>
 }
 
 view Timing(hour: Sheet, line: Line) {
