@@ -3,12 +3,12 @@ import ./running_order { Line }
 import ./sheet { Sheet }
 
 pub table Use | label: Str {
-  news | "News"
-  in_full | "In full"
-  aired | "Aired"
-  shortened | "Shortened"
-  on_air | "On air"
-  filler | "Filler"
+  news        | "News"
+  in_full     | "In full"
+  aired       | "Aired"
+  shortened   | "Shortened"
+  on_air      | "On air"
+  filler      | "Filler"
 }
 
 pub data Segment { title: Text, use: Use, start: Int, seconds: Int }

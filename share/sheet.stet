@@ -1,4 +1,5 @@
 // An hour as the server shows it to one person.
+import fields
 import ./details { Details }
 import ./hours { HourId, HourTime, Phase, Show }
 import ./length { Seconds }
@@ -33,6 +34,8 @@ pub data ShownItem {
   may_edit: Bool,
   may_move: Bool,
 }
+
+pub ShownItem is fields.Fields
 
 pub fn ShownItem.placed(self) -> Placed {
   Placed { id: @id, hour: @when.id, details: @details, is_dropped: @status.is_dropped }

@@ -12,6 +12,8 @@
 .settings { max-width: 30rem }
 .fields { display: grid; grid-template-columns: repeat(auto-fit, minmax(8.5rem, 1fr)); gap: 1rem; align-items: start }
 .form-dialog { width: 36rem }
+.row-buttons { display: flex; align-items: center; justify-content: end; gap: 0.25rem }
+.count { margin-inline-start: 0.35rem }
 .pager { --gap: 0.25rem }
 
 .sign-in { width: 100%; max-width: 24rem; margin: 10vh auto 0 }

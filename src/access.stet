@@ -53,6 +53,23 @@ pub fn Member.hours_between(self, db: State, first: Int, end: Int) -> List<HourI
   db.hours.all().from(first).before(end).keys().filter_map(key => HourId.of(key))
 }
 
+pub fn Member.hours_from(self, db: State, first: Int, count: Size) -> List<HourId> {
+  db.hours.all().from(first).limit(count).keys().filter_map(key => HourId.of(key))
+}
+
+pub fn Member.hours_with_items(self, db: State, first: Int) -> List<HourId> {
+  hours_of(db.items.all_by(it => it.hour).from(first).values())
+}
+
+// Returns the hours in which the member has an item that hasn't aired.
+pub fn Member.hours_awaited(self, db: State) -> List<HourId> {
+  hours_of(db.items.all_with_key(it => it.unaired, @id).values())
+}
+
+fn hours_of(items: [Item]) -> List<HourId> {
+  Set.of(items.map(item => item.hour)).into_list().sorted()
+}
+
 // ## Items
 
 // Withdrawing an item counts as moving it.

@@ -26,6 +26,9 @@ test "each route refuses those whom it isn't for" with scenarios {
     :shared("/_calls/shows/add"),
     :shared("/_calls/sheets/*"),
     :shared("/_calls/items/add"),
+    :shared_input("/_calls/items/move", "hour"),
+    :shared("/_calls/lists/dropped"),
+    :shared("/_calls/lists/openings"),
   ])
 }
 
@@ -68,14 +71,22 @@ fn set_up_users(name: Str) -> Customer {
 // Makes the calls that the test can't make up by itself.
 fn use_the_station(user: TestClient, user_id: Str, name: Str) {
   (hour, starts) = if name == access_test.names[0] { (nine, 9) } else { (ten, 10) }
-  user.send(Server.shows.add(morning_show(user_id), Booking { date: march(1), starts }))
-  for title in ["{name} stays", "{name} goes"] {
+  user.send(Server.shows.add(morning_show(user_id), Booking {
+    date: march(1),
+    starts,
+    repeat: :daily,
+    until: march(2),
+  }))
+
+  for title in ["{name} stays", "{name} goes", "{name} moves"] {
     add_item(user, hour, piece(title, :live, :low, "5:00"))
   }
 
   kept = item_named(user, "{name} stays", hour)
   _ = user.send(Server.items.update(kept.id, Edit.of(kept.details, kept.details)))
   user.send(Server.items.withdraw(Seen.of(item_named(user, "{name} goes", hour).placed())))
+  moved = item_named(user, "{name} moves", hour)
+  user.send(Server.items.move(Seen.of(moved.placed()), hour + 24 * 3600))
   user.send(Server.arranging.reorder(hour, kept.id, none))
   user.send(Server.arranging.set_pulled(hour, kept.id, false))
   if hour == ten { wait(1h) }

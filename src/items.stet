@@ -36,6 +36,16 @@ export mutation update(
   item.details
 }
 
+// Places an item at the end of a later hour.
+export mutation move(user: User, edit db: State, edit tx: Tx, seen: Seen<Placed>, hour: HourId) {
+  me = access.member(user)
+  item = as_seen(me, db, seen, tx.now)
+  if hour <= item.hour { fail calls.invalid("An item can only move to a later hour.") }
+  check_open(me, db, hour, tx.now)
+  position = last_position(db, hour) + 1
+  db.items.put(seen.value.id, Item { ..item, hour, position, stage: :queued })
+}
+
 export mutation withdraw(user: User, edit db: State, edit tx: Tx, seen: Seen<Placed>) {
   _ = as_seen(access.member(user), db, seen, tx.now)
   db.items.remove(seen.value.id)

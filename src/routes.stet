@@ -5,6 +5,7 @@ import ./account
 import ./account_mail
 import ./arranging
 import ./items
+import ./lists
 import ./people
 import ./reset
 import ./schedule
@@ -24,6 +25,7 @@ pub fn add(edit router: backend.Router) {
   account.add_routes(edit router)
   arranging.add_routes(edit router)
   items.add_routes(edit router)
+  lists.add_routes(edit router)
   people.add_routes(edit router)
   reset.add_routes(edit router)
   schedule.add_routes(edit router)

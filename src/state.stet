@@ -30,10 +30,14 @@ pub data Item {
   stage: Stage = :queued,
 }
 
-pub data ItemIndexes { hour: store.Index<Int> }
+// `unaired` is by producer.
+pub data ItemIndexes { hour: store.Index<Int>, unaired: store.Index<Text> }
 
 pub ItemIndexes is store.Indexes<Text, Item> {
-  fn add_keys(edit self, _id: Text, item: Item) { @hour.add(item.hour) }
+  fn add_keys(edit self, _id: Text, item: Item) {
+    @hour.add(item.hour)
+    if item.stage != :aired { @unaired.add(item.producer_id) }
+  }
 }
 
 pub type State {

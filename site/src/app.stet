@@ -4,6 +4,7 @@ import site
 import ./layout { Layout }
 import ./account_screen
 import ./hour_screen
+import ./list_screens
 import ./people_screen
 import ./reset_screens
 import ./schedule_screen

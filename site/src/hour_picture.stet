@@ -16,20 +16,31 @@ pub view HourDial(hour: Sheet) {
       <line class="join" y1="-96" y2="-64" transform="rotate({degrees(part.start)})"/>
     }
     for minute in 0..60 if minute % 15 != 0 {
-      <line class="tick" y1="-102" y2={if minute % 5 == 0 { -109 } else { -105 }} transform="rotate({minute * 6})"/>
+      <line
+        class="tick"
+        y1="-102"
+        y2={if minute % 5 == 0 { -109 } else { -105 }}
+        transform="rotate({minute * 6})"
+      />
     }
     <text y="-106">"00"</text>
     <text x="108">"15"</text>
     <text y="107">"30"</text>
     <text x="-108">"45"</text>
-    if hour.phase is :live { <Hand hour={hour}/> } else {
+    if hour.phase is :live {
+      <Hand hour={hour}/>
+    } else {
       <text class="time" y="-5">{hour.when.start_text()}</text>
-      <text y="17">if hour.phase is :over { "is over" } else { "is still to come" }</text>
+      <text y="17">
+        if hour.phase is :over { "is over" } else { "is still to come" }
+      </text>
     }
   </svg>
   <dl class="key">
     for use in Use.all {
-      <div><dt class="use-{use.name}">{use.label}</dt><dd>{minutes(segments.total(@parts, use))}</dd></div>
+      <div>
+        <dt class="use-{use.name}">{use.label}</dt><dd>{minutes(segments.total(@parts, use))}</dd>
+      </div>
     }
     <div class="sum"><dt>"Total"</dt><dd>{minutes(@parts.sum(part => part.seconds))}</dd></div>
   </dl>

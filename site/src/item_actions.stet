@@ -7,8 +7,9 @@ import widgets/menus { MenuItem }
 import ../../share/sheet { ShownItem }
 import ../../src/items
 import ./item_forms { EditDialog }
+import ./move_dialog { MoveDialog }
 
-type Opened = nothing | editor(Text)
+type Opened = nothing | editor(Text) | mover(Text)
 
 var opened = Opened.nothing
 
@@ -16,8 +17,20 @@ pub view ItemDialogs(shown: [ShownItem]) {
   task start_closed { @opened = :nothing }
 
   for item in shown {
+    if @opened == :mover(item.id) { <MoveDialog item={item} on.close={@opened = :nothing}/> }
     if @opened == :editor(item.id) { <EditDialog item={item} on.close={@opened = :nothing}/> }
   }
+}
+
+pub view PlaceButton(item: ShownItem) {
+  if not (item.may_move and item.status.is_dropped) { return }
+  <button
+    class="small"
+    aria-label="Place {item.details.title} later"
+    on.click={@opened = :mover(item.id)}
+  >
+    <Icon name={icons.corner_down_right}/>"Place later"
+  </button>
 }
 
 // With `has_more`, the menu also offers its `children`.
@@ -46,6 +59,7 @@ pub view ItemMenu(item: ShownItem, has_more: Bool = false, children: view()) {
       <MenuItem on.click={@opened = :editor(item.id)}>"Edit"</MenuItem>
     }
     if item.may_move {
+      <MenuItem on.click={@opened = :mover(item.id)}>"Move to a later hour"</MenuItem>
       <MenuItem on.click={withdraw()}>"Withdraw"</MenuItem>
     }
   </menus.Menu>

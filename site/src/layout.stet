@@ -6,6 +6,7 @@ import widgets/dialog
 import widgets/toasts
 import widgets/tooltips
 import ../../src/account
+import ../../src/lists
 import ./sign_in { SignInAgain }
 
 // Goes around every screen.
@@ -38,7 +39,7 @@ pub view Shell(children: view()) in Layout {
     <header>
       <a class="brand" href="/"><Icon name={icons.radio_tower}/>{@me.station}</a>
       <nav>
-        <NavLink section=""><Icon name={icons.calendar_days}/>"Schedule"</NavLink>
+        if @me.role != :waiting { <WorkLinks/> }
         if @me.role is :manager {
           <NavLink section="people"><Icon name={icons.users}/>"People"</NavLink>
         }
@@ -53,6 +54,22 @@ pub view Shell(children: view()) in Layout {
     </header>
     <main class="flow">children()</main>
   </div>
+}
+
+view WorkLinks() {
+  live dropped_count = Server.lists.my_dropped_count()
+
+  <NavLink section=""><Icon name={icons.calendar_days}/>"Schedule"</NavLink>
+  <NavLink section="mine"><Icon name={icons.list_music}/>"My items"</NavLink>
+  <NavLink section="dropped">
+    <Icon name={icons.scissors}/>
+    <span>
+      "Dropped"
+      if @dropped_count is some(count) and count > 0 {
+        <span class="badge danger count" data-tip="Yours to place again">"{count}"</span>
+      }
+    </span>
+  </NavLink>
 }
 
 view NavLink(section: Str, children: view()) {

@@ -5,6 +5,7 @@ import ../../share/length { Length, minutes }
 import ../../share/running_order { Line }
 import ../../share/sheet { Sheet, ShownItem }
 import ../../src/arranging
+import ./item_actions { PlaceButton }
 import ./item_parts { ItemHeading, PriorityMeter, StatusBadge }
 import ./presenter_actions { CorrectButton, HourItemMenu }
 
@@ -144,6 +145,7 @@ pub view DroppedList(hour: Sheet) {
         <div class="row">
           <PriorityMeter priority={item.details.priority}/>
           if item.status is :pulled { <StatusBadge status={item.status}/> }
+          <div class="end"><PlaceButton item={item}/></div>
         </div>
       </li>
     }

@@ -19,10 +19,14 @@ pub view StudioPanel(hour: Sheet, line: Line) {
     <div class="now">
       <div class="what">
         <div class="row">
-          if hour.phase is :live { <span class="badge on-air">"On air"</span> } else {
+          if hour.phase is :live {
+            <span class="badge on-air">"On air"</span>
+          } else {
             <span class="badge warning">"Log unfinished"</span>
           }
-          if @item?.details.short?.seconds == line.seconds { <span class="badge warning">"Short version"</span> }
+          if @item?.details.short?.seconds == line.seconds {
+            <span class="badge warning">"Short version"</span>
+          }
         </div>
         <h2>{hour.title_of(line.content)}</h2>
         <p class="muted"><Timing hour={hour} line={line}/></p>

@@ -1,0 +1,63 @@
+// Items from many hours at once, and the hours that one could move to.
+import time
+import server/backend { Now, User }
+import ../share/forecast { Fit }
+import ../share/hours { hour_seconds, HourId, HourTime, seconds }
+import ../share/sheet { ShownItem }
+import ./access { Member }
+import ./calendar { Calendar }
+import ./sheets { sheet_for }
+import ./state { State }
+
+const week_seconds = 7 * 24 * hour_seconds
+
+// That's enough for the longest day, so choosing a date can reach any hour.
+const max_openings = 25
+
+// Gives all of the user's dropped items, and everyone's from the past week on.
+export query dropped(user: User, db: State, now: Now) -> List<ShownItem> {
+  me = access.member(user)
+  recent_items(me, db, now).filter(item => item.status.is_dropped)
+}
+
+// Gives the user's items, apart from those that aired over a week ago.
+export query mine(user: User, db: State, now: Now) -> List<ShownItem> {
+  recent_items(access.member(user), db, now).filter(item => item.is_mine)
+}
+
+export query my_dropped_count(user: User, db: State, now: Now) -> Int {
+  me = access.member(user)
+  items_in(me, db, me.hours_awaited(db), now).count(item => item.is_mine and item.status.is_dropped)
+}
+
+fn recent_items(me: Member, db: State, now: Moment) -> List<ShownItem> {
+  week_ago = seconds(now) - week_seconds
+  older = me.hours_awaited(db).filter(id => id < week_ago)
+  items_in(me, db, older, now).filter(item => item.is_mine and item.status != :aired)
+    + items_in(me, db, me.hours_with_items(db, week_ago), now)
+}
+
+fn items_in(me: Member, db: State, ids: [HourId], now: Moment) -> List<ShownItem> {
+  local = Calendar(db.station.zone)
+  ids.flat_map(id => sheet_for(me, db, local, id, now).items)
+}
+
+pub data Opening { when: HourTime, title: Text, fit: Fit }
+
+// Gives the next hours that an item could move to, with how it would fare in each.
+export query openings(
+  user: User,
+  db: State,
+  now: Now,
+  id: Text,
+  from_date: time.Date?,
+) -> List<Opening> {
+  (me, local) = (access.member(user), Calendar(db.station.zone))
+  item = me.item(db, id)
+  not_before = from_date.map(date => local.start_of(date)) else 0
+  first = max(max(item.hour, seconds(now) - hour_seconds) + 1, not_before)
+  me.hours_from(db, first, max_openings).map(later => {
+    hour = sheet_for(me, db, local, later, now)
+    Opening { when: hour.when, title: hour.show.title, fit: forecast.if_added(hour, item.details) }
+  })
+}
