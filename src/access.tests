@@ -75,9 +75,12 @@ fn use_the_station(user: TestClient, user_id: Str, name: Str) {
     date: march(1),
     starts,
     repeat: :daily,
-    until: march(2),
+    until: march(3),
   }))
 
+  show = morning_show(user_id)
+  _ = user.send(Server.shows.update(hour, Edit.of(show, show)))
+  user.send(Server.shows.cancel(hour + 48 * 3600, Seen.of(show)))
   for title in ["{name} stays", "{name} goes", "{name} moves"] {
     add_item(user, hour, piece(title, :live, :low, "5:00"))
   }

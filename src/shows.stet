@@ -1,5 +1,5 @@
-// Putting shows on the schedule.
-import calls
+// Putting shows on the schedule, changing them and taking them off.
+import calls { Edit, Seen }
 import time
 import server/backend { Tx, User }
 import ../share/hours { HourId, Show, hour_seconds, phase }
@@ -55,6 +55,40 @@ export mutation add(user: User, edit db: State, edit tx: Tx, show: Show, booking
 
     db.hours.insert(id, Hour { show, log: HourLog(show.news) })
   }
+}
+
+// Changes one hour, which is also how it's handed to another presenter.
+export mutation update(
+  user: User,
+  edit db: State,
+  edit tx: Tx,
+  id: HourId,
+  change: Edit<Show>,
+) -> Show {
+  var hour = access.member(user).hour_to_run(db, id)
+  show = change.over(hour.show)
+  if show.presenter_id != hour.show.presenter_id { check_presenter(tx, show.presenter_id) }
+  if show.news != hour.show.news {
+    if not hour.log.aired.is_empty() {
+      fail calls.invalid("The news has gone out. Correct its length in the log.")
+    }
+
+    hour.log = HourLog(show.news)
+  }
+
+  db.hours.put(id, Hour { ..hour, show })
+  show
+}
+
+export mutation cancel(user: User, edit db: State, id: HourId, seen: Seen<Show>) {
+  hour = access.member(user).hour_to_run(db, id)
+  seen.check_unchanged(hour.show)
+  if not hour.log.aired.is_empty() { fail calls.invalid("That hour has a log, so it stays.") }
+  if db.items.count_by(it => it.hour, id) > 0 {
+    fail calls.invalid("That hour has items. Ask their producers to move them first.")
+  }
+
+  db.hours.remove(id)
 }
 
 fn check_presenter(tx: Tx, id: Str) {

@@ -1,6 +1,9 @@
 import test_tabs { css }
 import server/scenarios { TestClient }
-import ./fixtures { march, morning_show }
+import ./fixtures {
+  add_item, empty_morning, length, log_lengths, march, morning_show, nine, piece, rows, sheet_of,
+  ten,
+}
 import ./main { play }
 import ./people { invited }
 import ./schedule
@@ -62,5 +65,48 @@ test "a producer can't schedule a show, or be given one" with test_tabs {
       and e.kind is :forbidden
     expect pat.send(Server.shows.add(morning_show(ann_id), booking)) fails e
       and e.message == "Choose one of the station's presenters."
+  })
+}
+
+test "a presenter lengthens the news and hands the hour over" with test_tabs {
+  play(() => {
+    (pat, sam) = (empty_morning().pat, invited("sam", :presenter).0)
+    tab = pat.open_tab("/hours/{nine}")
+    tab.click("Change this hour")
+    tab.click("Edit or hand over")
+    tab.type("Presenter", "sam")
+    tab.type("Length of the news", "5:30")
+    tab.click("Save")
+    expect rows(tab) == ["09:00:00 News 5:30", "09:05:30 Filler 54:30"]
+    expect not tab.is_visible("Change this hour")
+
+    show = sheet_of(pat).show
+    shorter = Server.shows.update(nine, Edit.of(show, Show { ..show, news: length("1:00") }))
+    expect pat.send(shorter) fails e and e.kind is :forbidden
+    expect pat.send(Server.shows.cancel(nine, Seen.of(show))) fails e and e.kind is :forbidden
+    log_lengths(sam, ["5:30"])
+    expect sam.send(shorter) fails e and e.message.starts_with("The news has gone out.")
+  })
+}
+
+test "an empty hour can be canceled" with test_tabs {
+  play(() => {
+    tab = empty_morning().pat.open_tab("/hours/{ten}")
+    tab.click("Change this hour")
+    tab.click("Take off the schedule")
+    tab.click("Take it off")
+    expect tab.texts(css("main li time")) == ["09:00", "11:00"]
+  })
+}
+
+test "an hour that has items or a log can't" {
+  play(() => {
+    crew = empty_morning()
+    seen = Seen.of(sheet_of(crew.pat).show)
+    add_item(crew.ann, ten, piece("Bees", :live, :low, "4:00"))
+    log_lengths(crew.pat, ["3:00"])
+    expect crew.pat.send(Server.shows.cancel(nine, seen)) fails e
+      and e.message.contains("has a log")
+    expect crew.pat.send(Server.shows.cancel(ten, seen)) fails e and e.message.contains("has items")
   })
 }

@@ -8,6 +8,7 @@ import ./item_actions { ItemDialogs }
 import ./item_forms { AddDialog }
 import ./layout { Shell }
 import ./order_list { DroppedList, OrderList }
+import ./show_forms { ShowMenu }
 import ./station_clock
 import ./studio_panel { StudioPanel }
 
@@ -22,6 +23,7 @@ view HourScreen(id: HourId) at "/hours/{id}" in Shell {
       <h1>{@name}</h1>
       <p>"{locale.date(@hour.when.date, :full)} · with {@hour.presenter}"</p>
     </hgroup>
+    if @hour.may_run { <ShowMenu hour={@hour}/> }
     if @hour.phase != :over {
       <button class="primary" on.click={@is_adding = true}>
         <Icon name={icons.plus}/>"Add an item"
