@@ -58,6 +58,8 @@ pub data Sheet {
   items: List<ShownItem>,
   cue: Cue,
   may_run: Bool,
+  previous: HourId?,
+  next: HourId?,
 }
 
 pub fn Sheet.item_of(self, content: Content) -> ShownItem? {

@@ -14,6 +14,7 @@
 .form-dialog { width: 36rem }
 .row-buttons { display: flex; align-items: center; justify-content: end; gap: 0.25rem }
 .count { margin-inline-start: 0.35rem }
+.shell nav .live-icon { color: var(--on-air) }
 .pager { --gap: 0.25rem }
 
 .sign-in { width: 100%; max-width: 24rem; margin: 10vh auto 0 }

@@ -57,6 +57,10 @@ pub fn Member.hours_from(self, db: State, first: Int, count: Size) -> List<HourI
   db.hours.all().from(first).limit(count).keys().filter_map(key => HourId.of(key))
 }
 
+pub fn Member.hour_before(self, db: State, id: HourId) -> HourId? {
+  HourId.of(try db.hours.all().before(id).reversed().limit(1).keys().first())
+}
+
 pub fn Member.hours_with_items(self, db: State, first: Int) -> List<HourId> {
   hours_of(db.items.all_by(it => it.hour).from(first).values())
 }

@@ -24,6 +24,7 @@ test "each route refuses those whom it isn't for" with scenarios {
     :shared("/_calls/schedule/*"),
     :shared("/_calls/shows/presenters"),
     :shared("/_calls/shows/add"),
+    :shared_input("/_calls/shows/update", "presenter_id"),
     :shared("/_calls/sheets/*"),
     :shared("/_calls/items/add"),
     :shared_input("/_calls/items/move", "hour"),

@@ -1,14 +1,14 @@
 // The hours that the station has scheduled.
 import time
 import server/backend { Now, User }
-import ../share/hours { HourTime, hour_seconds }
+import ../share/hours { HourId, seconds, hour_seconds }
+import ../share/sheet { Sheet }
 import ./access
-import ./account
 import ./calendar { Calendar }
+import ./sheets { sheet_for }
 import ./state { State }
 
-pub data ListedHour { when: HourTime, title: Text, presenter: Text }
-pub data Day { date: time.Date, today: time.Date, hours: List<ListedHour>, may_schedule: Bool }
+pub data Day { date: time.Date, today: time.Date, hours: List<Sheet>, may_schedule: Bool }
 
 // Gives today if there's no `date`.
 export query day(user: User, db: State, now: Now, date: time.Date?) -> Day {
@@ -20,12 +20,15 @@ export query day(user: User, db: State, now: Now, date: time.Date?) -> Day {
   // A day can have more than 24 hours when the clocks go back.
   start = local.start_of(shown)
   times = me.hours_between(db, start, start + 26 * hour_seconds).map(id => local.time_of(id))
-  listed = times.filter(when => when.date == shown).map(when => {
-    show = me.hour(db, when.id).show
-    ListedHour { when, title: show.title, presenter: account.name_of(db, show.presenter_id) }
-  })
-
+  listed =
+    times.filter(when => when.date == shown).map(when => sheet_for(me, db, local, when.id, now))
   Day { date: shown, today, hours: listed, may_schedule: me.may_schedule() }
+}
+
+// Gives the hour that's going out now, if one is.
+export query on_air(user: User, db: State, now: Now) -> HourId? {
+  next_second = seconds(now) + 1
+  access.member(user).hours_between(db, next_second - hour_seconds, next_second).first()
 }
 
 export query clock(user: User, now: Now) -> Moment {

@@ -38,5 +38,7 @@ pub fn sheet_for(me: Member, db: State, local: Calendar, hour_id: HourId, now: M
     items,
     cue: Cue(hour_id, hour.log),
     may_run: me.may_run(hour),
+    previous: me.hour_before(db, hour_id),
+    next: me.hours_from(db, hour_id + 1, 1).first(),
   }
 }

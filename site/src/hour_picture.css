@@ -5,6 +5,9 @@
 .use-shortened { --color: var(--shortened) }
 .use-filler { --color: light-dark(#dfe3ec, #2f3547) }
 
+.bar { display: flex; gap: 2px; height: 0.9rem; border-radius: 4px; overflow: hidden }
+.bar span { flex-basis: 0; background: var(--color) }
+
 .dial { width: 100%; max-width: 19rem; height: auto; margin-inline: auto }
 .arc { fill: none; stroke: var(--color); stroke-width: 30 }
 .join { stroke: var(--card); stroke-width: 1.25 }

@@ -1,9 +1,21 @@
-// An hour drawn to scale, as a studio clock face.
+// An hour drawn to scale, as a bar or as a studio clock face.
 import ../../share/hours { hour_seconds }
 import ../../share/length { minutes }
 import ../../share/segments { Segment, Use }
 import ../../share/sheet { Sheet }
 import ./station_clock
+
+pub view HourBar(hour: Sheet) {
+  <div class="bar" aria-hidden="true">
+    for i, part in segments.of(hour) key i {
+      <span
+        class="use-{part.use.name}"
+        style.flex-grow="{part.seconds}"
+        data-tip="{part.title} · {minutes(part.seconds)}"
+      ></span>
+    }
+  </div>
+}
 
 pub view HourDial(hour: Sheet) {
   live parts = segments.of(hour)

@@ -2,6 +2,7 @@
 import icons { Icon }
 import locale
 import ../../share/hours { HourId }
+import ../../share/sheet { Sheet }
 import ../../src/sheets
 import ./hour_picture { HourDial }
 import ./item_actions { ItemDialogs }
@@ -21,8 +22,12 @@ view HourScreen(id: HourId) at "/hours/{id}" in Shell {
   <header>
     <hgroup>
       <h1>{@name}</h1>
-      <p>"{locale.date(@hour.when.date, :full)} · with {@hour.presenter}"</p>
+      <p>
+        <a href="/?date={@hour.when.date}">{locale.date(@hour.when.date, :full)}</a>
+        " · with {@hour.presenter}"
+      </p>
     </hgroup>
+    <Neighbors hour={@hour}/>
     if @hour.may_run { <ShowMenu hour={@hour}/> }
     if @hour.phase != :over {
       <button class="primary" on.click={@is_adding = true}>
@@ -43,4 +48,22 @@ view HourScreen(id: HourId) at "/hours/{id}" in Shell {
   </div>
   if @is_adding { <AddDialog hour={@hour} on.close={@is_adding = false}/> }
   <ItemDialogs shown={@hour.items}/>
+}
+
+view Neighbors(hour: Sheet) {
+  <nav class="row pager" aria-label="Hours">
+    if hour.previous is some(earlier) {
+      <a
+        class="button icon"
+        href="/hours/{earlier}"
+        aria-label="Previous hour"
+        data-tip="Previous hour"
+      >
+        <Icon name={icons.chevron_left}/>
+      </a>
+    }
+    if hour.next is some(later) {
+      <a class="button" href="/hours/{later}">"Next hour"<Icon name={icons.chevron_right}/></a>
+    }
+  </nav>
 }

@@ -7,6 +7,7 @@ import widgets/toasts
 import widgets/tooltips
 import ../../src/account
 import ../../src/lists
+import ../../src/schedule
 import ./sign_in { SignInAgain }
 
 // Goes around every screen.
@@ -57,9 +58,15 @@ pub view Shell(children: view()) in Layout {
 }
 
 view WorkLinks() {
+  live live_hour = Server.schedule.on_air()
   live dropped_count = Server.lists.my_dropped_count()
 
   <NavLink section=""><Icon name={icons.calendar_days}/>"Schedule"</NavLink>
+  if @live_hour is some(some(id)) {
+    <a href="/hours/{id}" aria-current={if router.segments() == ["hours", "{id}"] { "page" }}>
+      <Icon name={icons.radio} class="live-icon"/>"On air now"
+    </a>
+  }
   <NavLink section="mine"><Icon name={icons.list_music}/>"My items"</NavLink>
   <NavLink section="dropped">
     <Icon name={icons.scissors}/>
