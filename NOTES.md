@@ -41,4 +41,4 @@
 - If an hour ends with its log unfinished, the items that were still planned may have aired. They're locked until the presenter logs or drops them.
 - An hour can only be canceled while it has no items and no log.
 - Your own dropped items are listed until you deal with them, and other people's for a week.
-- Every time is shown in the station's time zone, which is UTC until a manager sets it.
+- Every time is shown in the station's time zone, which is UTC until a manager sets it. A new zone is refused if a show that's scheduled wouldn't start on the hour there.

@@ -13,6 +13,7 @@ import ./people { invited }
 import ./shows { Booking }
 import ./items
 import ./studio
+import ./station
 
 // Everyone at the station works on the same running orders, so most routes are shared. This finds
 // each export by itself, and fails if a role can use one that isn't listed for it below.
@@ -60,10 +61,12 @@ fn set_up_users(name: Str) -> Customer {
   ((user, user_id), (leaver, leaver_id)) =
     (invited(name, :presenter), invited("left-{name}", :manager))
   use_the_station(user, user_id, name)
+  saved = manager.send(Server.station.settings())
+  _ = manager.send(Server.station.update(Edit.of(saved, saved)))
   Customer {
     people: [user],
     staff: [copy manager],
-    staff_only: ["/_calls/people/*"],
+    staff_only: ["/_calls/people/*", "/_calls/station/*"],
     refused: [(signed_out, "/_calls/account/me"), (newcomer, not_for_newcomers)],
     leavers: [(leaver, manager.new_call(Server.people.set_disabled(leaver_id, true)))],
   }

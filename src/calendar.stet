@@ -17,6 +17,10 @@ pub fn Calendar.time_of(self, id: HourId) -> HourTime {
   HourTime { id, date: wall.date, of_day: wall.time.hour }
 }
 
+pub fn Calendar.is_on_the_hour(self, id: HourId) -> Bool {
+  @local.to_local(Moment.from_ms(id * 1000)).time.minute == 0
+}
+
 // Returns the second at which a day begins.
 pub fn Calendar.start_of(self, date: time.Date) -> Int { seconds(@local.start_of_day(date)) }
 

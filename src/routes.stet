@@ -12,6 +12,7 @@ import ./schedule
 import ./sheets
 import ./shows
 import ./state { database }
+import ./station
 import ./studio
 
 pub fn config() -> http.Config {
@@ -31,6 +32,7 @@ pub fn add(edit router: backend.Router) {
   schedule.add_routes(edit router)
   sheets.add_routes(edit router)
   shows.add_routes(edit router)
+  station.add_routes(edit router)
   studio.add_routes(edit router)
   backend.add_sign_out(edit router, database)
   router.background(() => account_mail.send_codes(database))

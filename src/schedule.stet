@@ -8,7 +8,13 @@ import ./calendar { Calendar }
 import ./sheets { sheet_for }
 import ./state { State }
 
-pub data Day { date: time.Date, today: time.Date, hours: List<Sheet>, may_schedule: Bool }
+pub data Day {
+  date: time.Date,
+  today: time.Date,
+  zone: Text,
+  hours: List<Sheet>,
+  may_schedule: Bool,
+}
 
 // Gives today if there's no `date`.
 export query day(user: User, db: State, now: Now, date: time.Date?) -> Day {
@@ -22,7 +28,7 @@ export query day(user: User, db: State, now: Now, date: time.Date?) -> Day {
   times = me.hours_between(db, start, start + 26 * hour_seconds).map(id => local.time_of(id))
   listed =
     times.filter(when => when.date == shown).map(when => sheet_for(me, db, local, when.id, now))
-  Day { date: shown, today, hours: listed, may_schedule: me.may_schedule() }
+  Day { date: shown, today, zone: db.station.zone, hours: listed, may_schedule: me.may_schedule() }
 }
 
 // Gives the hour that's going out now, if one is.

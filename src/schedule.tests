@@ -15,7 +15,7 @@ test "a newcomer sees the schedule only once a manager has let them in" with tes
 
     signed_in("admin").open_tab("/people").click("Let ann@example.com in")
     expect becomes_true(15s, () => tab.is_visible("Nothing is scheduled for this day."))
-    expect tab.is_visible("Monday, March 1, 2027")
+    expect tab.is_visible("Monday, March 1, 2027 · UTC time")
   })
 }
 

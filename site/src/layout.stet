@@ -43,6 +43,7 @@ pub view Shell(children: view()) in Layout {
         if @me.role != :waiting { <WorkLinks/> }
         if @me.role is :manager {
           <NavLink section="people"><Icon name={icons.users}/>"People"</NavLink>
+          <NavLink section="station"><Icon name={icons.settings}/>"Station"</NavLink>
         }
       </nav>
       <div class="row">

@@ -16,7 +16,10 @@ view ScheduleScreen(date: time.Date? = none) at "/" in Shell {
 
   <title>"Schedule"</title>
   <header>
-    <hgroup><h1>"Schedule"</h1><p>{locale.date(@day.date, :full)}</p></hgroup>
+    <hgroup>
+      <h1>"Schedule"</h1>
+      <p>"{locale.date(@day.date, :full)} · {@day.zone.replace("_", " ")} time"</p>
+    </hgroup>
     <DayPicker day={@day}/>
     if @day.may_schedule {
       <button class="primary" on.click={@is_scheduling = true}>

@@ -1,0 +1,50 @@
+import test_tabs { css }
+import time
+import server/scenarios { TestClient }
+import ./account { signed_in }
+import ./fixtures { empty_morning, march, morning_show }
+import ./main { play }
+import ./people { invited }
+import ./schedule
+import ./shows { Booking }
+
+with scenarios
+
+fn set_zone(client: TestClient, zone: Str) {
+  was = Settings { name: "Airtime", zone: "UTC" }
+  _ = client.send(Server.station.update(Edit.of(was, Settings { ..was, zone })))
+}
+
+test "a manager names the station, and its hours follow its zone" with test_tabs {
+  play(() => {
+    _ = empty_morning()
+    tab = signed_in("admin").open_tab("/station")
+    tab.type("Name", "Harbor FM")
+    tab.type("Time zone", "new york")
+    tab.click("America/New York")
+    tab.click("Save")
+    tab.click("Harbor FM")
+    expect tab.texts(css("main li time")) == ["04:00", "05:00", "06:00"]
+  })
+}
+
+test "a zone is refused if it's unknown, or would take the news off the hour" {
+  play(() => {
+    (pat, manager) = (empty_morning().pat, signed_in("admin"))
+    expect set_zone(pat, "Asia/Tokyo") fails e and e.kind is :forbidden
+    expect set_zone(manager, "Mars/Olympus") fails e and e.message.contains("from the list")
+    expect set_zone(manager, "Asia/Kolkata") fails e and e.message.contains("on the hour")
+  })
+}
+
+test "a show runs for its real hours on the nights that the clocks change" {
+  play(() => {
+    set_zone(signed_in("admin"), "Europe/London")
+    (pat, pat_id) = invited("pat", :presenter)
+    autumn = time.Date.of(2027, 10, 31) else never
+    for (date, expected) in [(march(28), [0, 2, 3]), (autumn, [0, 1, 1])] {
+      pat.send(Server.shows.add(morning_show(pat_id), Booking { date, starts: 0, hour_count: 3 }))
+      expect pat.send(Server.schedule.day(date)).hours.map(it => Int(it.when.of_day)) == expected
+    }
+  })
+}
