@@ -21,6 +21,11 @@ pub data Details { title: Title, kind: Kind, priority: Priority, full: Length, s
   where (short?.seconds else 0) < full.seconds,
     "The short version has to be shorter than the full one."
 
+pub type NoteText = Text where it.char_count() <= 2_000, "Keep the note to 2,000 characters."
+
+// The whole station sees an item's details, but not its note, which may have a guest's number.
+pub data ItemForm { details: Details, note: NoteText = "" }
+
 pub fn Details.shortest(self) -> Seconds {
   claim 0 < result <= @full.seconds
 

@@ -1,6 +1,6 @@
 // An hour as the server shows it to one person.
 import fields
-import ./details { Details }
+import ./details { Details, NoteText }
 import ./hours { HourId, HourTime, Phase, Show }
 import ./length { Seconds }
 import ./log { Content, Entry, HourLog }
@@ -23,11 +23,13 @@ pub fn Status.at(item: Details, seconds: Int) -> Status {
 // What a producer goes by when they move or withdraw an item.
 pub data Placed { id: Text, hour: HourId, details: Details, is_dropped: Bool }
 
-// `may_move` also says whether they may withdraw it.
+// `note` is empty for someone who may not read it. `may_move` also says whether they may withdraw
+// it.
 pub data ShownItem {
   key id: Text,
   when: HourTime,
   details: Details,
+  note: NoteText,
   producer: Text,
   status: Status,
   is_mine: Bool,

@@ -2,6 +2,8 @@
 // test the user themselves.
 import calls
 import server/backend { User }
+import server/private_rows
+import ../share/details { NoteText }
 import ../share/hours { HourId, phase }
 import ../share/sheet { Status }
 import ./plans
@@ -108,4 +110,20 @@ pub fn Member.own_item(self, db: State, id: Str, action: ItemAction, now: Moment
   status = @status_of(db, id, item, now)
   if @refusal(item, action, status, now) is some(reason) { fail calls.forbidden(reason) }
   item
+}
+
+// ## Notes
+
+// Returns "" if the item has no note, and also if the member may not read it.
+pub fn Member.note(self, db: State, id: Str) -> NoteText {
+  claim result == ""
+    or @rank >= Role.manager.rank()
+    or db.notes.row(id)?.owner == @id
+    or (db.items.row(id) is some(noted) and db.hours.row(noted.hour)?.show.presenter_id == @id)
+
+  stored = db.notes.get(id) else return ""
+  item = db.items.get(id) else return ""
+  hour = db.hours.get(item.hour) else return ""
+  if stored.owner != @id and not @may_run(hour) { return "" }
+  stored.read(private_rows.read_as(stored.owner))?.text else ""
 }

@@ -2,11 +2,13 @@ import calls { Edit, Seen }
 import server/access_test { Customer }
 import server/scenarios { TestClient, anonymous, wait }
 import server/two_worlds
+import ../share/details { ItemForm }
 import ../share/log { open_filler }
 import ./arranging
 import ./account { joined, signed_in }
 import ./fixtures {
-  add_item, ending, length, item_named, march, morning_show, nine, piece, sheet_of, ten,
+  details_edit, empty_morning, add_item, ending, length, item_named, march, morning_show, nine,
+  piece, sheet_of, ten,
 }
 import ./main { play }
 import ./people { invited }
@@ -46,6 +48,31 @@ test "only managers can tell what someone's email address is" with scenarios {
       () => admin.post_call(Server.people.invite("Ann", "ann@example.com", :producer)),
       () => admin.post_call(Server.people.invite("Ann", "amy@example.com", :producer)),
     )
+  })
+}
+
+test "an item's note is hidden from other producers and from other hours' presenters"
+    with scenarios {
+  set_time_limit(5m)
+  two_worlds.run(play, worlds => {
+    crew = empty_morning()
+    guest = piece("Guest", :live, :high, "5:00")
+    _ = worlds.secretly_either(
+      owner: crew.ann,
+      outsiders: [crew.bo, invited("sam", :presenter).0, joined("stranger")],
+      () => crew.ann.post_call(Server.items.add(nine, ItemForm {
+        details: guest,
+        note: "555 0100",
+      })),
+      () => crew.ann.post_call(Server.items.add(nine, ItemForm {
+        details: guest,
+        note: "555 0199",
+      })),
+    )
+
+    // A right guess at the note mustn't be answered differently from a wrong one.
+    (shown, guess) = (item_named(crew.bo, "Guest"), ItemForm { details: guest, note: "555 0100" })
+    _ = crew.bo.post_call(Server.items.update(shown.id, Edit.of(guess, guess)))
   })
 }
 
@@ -90,7 +117,7 @@ fn use_the_station(user: TestClient, user_id: Str, name: Str) {
   }
 
   kept = item_named(user, "{name} stays", hour)
-  _ = user.send(Server.items.update(kept.id, Edit.of(kept.details, kept.details)))
+  _ = user.send(Server.items.update(kept.id, details_edit(kept.details, kept.details)))
   user.send(Server.items.withdraw(Seen.of(item_named(user, "{name} goes", hour).placed())))
   moved = item_named(user, "{name} moves", hour)
   user.send(Server.items.move(Seen.of(moved.placed()), hour + 24 * 3600))

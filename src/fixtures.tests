@@ -1,9 +1,9 @@
 // What the scenes share. Each begins on Monday 2027-03-01, just after 09:00 UTC.
-import calls { ExportCall, Seen }
+import calls { Edit, ExportCall, Seen }
 import test_tabs { BrowserTab, css }
 import time
 import server/scenarios { TestClient, wait }
-import ../share/details { Details, Kind, Priority, Title }
+import ../share/details { Details, ItemForm, Kind, Priority, Title }
 import ../share/hours { HourId, Show }
 import ../share/length { Length, minutes }
 import ../share/sheet { Sheet, ShownItem }
@@ -51,7 +51,11 @@ pub fn busy_morning() -> Crew {
 }
 
 pub fn add_item(producer: TestClient, hour: HourId, entered: Details) {
-  _ = producer.send(Server.items.add(hour, entered))
+  _ = producer.send(Server.items.add(hour, ItemForm { details: entered }))
+}
+
+pub fn details_edit(was: Details, now: Details) -> Edit<ItemForm> {
+  Edit.of(ItemForm { details: was }, ItemForm { details: now })
 }
 
 pub fn sheet_of(client: TestClient, hour: HourId = nine) -> Sheet {

@@ -1,25 +1,33 @@
 // What a producer does with their own items.
 import calls { Edit, Seen }
 import server/backend { Tx, User }
-import ../share/details { Details }
+import server/private_rows { Private }
+import ../share/details { ItemForm, NoteText }
 import ../share/hours { HourId, phase }
 import ../share/sheet { Placed }
 import ./access { Member }
 import ./plans
-import ./state { Item, State }
+import ./state { Item, Note, State }
 
 export mutation add(
   user: User,
   edit db: State,
   edit tx: Tx,
   hour: HourId,
-  entered: Details,
+  entered: ItemForm,
 ) -> Text {
   me = access.member(user)
   check_open(me, db, hour, tx.now)
-  item = Item { producer_id: me.id, hour, position: last_position(db, hour) + 1, details: entered }
+  item = Item {
+    producer_id: me.id,
+    hour,
+    position: last_position(db, hour) + 1,
+    details: entered.details,
+  }
+
   id = tx.new_id()
   db.items.insert(id, item)
+  save_note(edit db, me, id, entered.note)
   id
 }
 
@@ -28,12 +36,14 @@ export mutation update(
   edit db: State,
   edit tx: Tx,
   id: Text,
-  change: Edit<Details>,
-) -> Details {
-  var item = access.member(user).own_item(db, id, :change, tx.now)
-  item.details = change.over(item.details)
-  db.items.put(id, item)
-  item.details
+  change: Edit<ItemForm>,
+) -> ItemForm {
+  me = access.member(user)
+  item = me.own_item(db, id, :change, tx.now)
+  entered = change.over(ItemForm { details: item.details, note: me.note(db, id) })
+  db.items.put(id, Item { ..item, details: entered.details })
+  save_note(edit db, me, id, entered.note)
+  entered
 }
 
 // Places an item at the end of a later hour.
@@ -49,6 +59,7 @@ export mutation move(user: User, edit db: State, edit tx: Tx, seen: Seen<Placed>
 export mutation withdraw(user: User, edit db: State, edit tx: Tx, seen: Seen<Placed>) {
   _ = as_seen(access.member(user), db, seen, tx.now)
   db.items.remove(seen.value.id)
+  db.notes.remove(seen.value.id)
 }
 
 // Returns an item that's to leave its hour, unless it has changed since its producer decided that.
@@ -67,4 +78,12 @@ fn check_open(me: Member, db: State, hour: HourId, now: Moment) {
 
 fn last_position(db: State, hour: HourId) -> Int {
   plans.items_in(db, hour).map(((_, item)) => item.position).max() else 0
+}
+
+fn save_note(edit db: State, me: Member, id: Str, text: NoteText) {
+  if text.is_empty() {
+    db.notes.remove(id)
+  } else {
+    db.notes.put(id, Private(me.id, Note { text }))
+  }
 }

@@ -1,7 +1,8 @@
 import tasks
 import server/scenarios { kill, start, wait }
 import ./fixtures {
-  add_item, busy_morning, empty_morning, item_named, lines_of, nine, piece, sheet_of, ten,
+  details_edit, add_item, busy_morning, empty_morning, item_named, lines_of, nine, piece, sheet_of,
+  ten,
 }
 import ./account { signed_in }
 import ./main { play }
@@ -32,7 +33,7 @@ test "nobody else can edit or withdraw an item, even a manager" {
     for other in [crew.bo, crew.pat, signed_in("admin")] {
       quiz = item_named(other, "Quiz")
       expect not quiz.may_edit and not quiz.may_move
-      change = Edit.of(quiz.details, piece("Mine", :live, :low, "1:00"))
+      change = details_edit(quiz.details, piece("Mine", :live, :low, "1:00"))
       expect other.send(Server.items.update(quiz.id, change)) fails e
         and e.message == "Only its own producer can change an item."
       expect other.send(Server.items.withdraw(Seen.of(quiz.placed()))) fails e
@@ -46,10 +47,10 @@ test "a screen that's out of date can't overwrite or withdraw an edited item" {
     ann = busy_morning().ann
     quiz = item_named(ann, "Quiz")
     _ = ann.send(
-      Server.items.update(quiz.id, Edit.of(quiz.details, piece("Quiz", :live, :low, "1:00")))
+      Server.items.update(quiz.id, details_edit(quiz.details, piece("Quiz", :live, :low, "1:00")))
     )
     expect ann.send(
-      Server.items.update(quiz.id, Edit.of(quiz.details, piece("Quiz", :live, :low, "2:00")))
+      Server.items.update(quiz.id, details_edit(quiz.details, piece("Quiz", :live, :low, "2:00")))
     ) fails e and e.code == "changed_elsewhere"
     expect ann.send(Server.items.withdraw(Seen.of(quiz.placed()))) fails e
       and e.code == "changed_elsewhere"

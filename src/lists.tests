@@ -2,7 +2,8 @@ import calls { Edit, Seen }
 import test_tabs { css }
 import server/scenarios { becomes_true, wait }
 import ./fixtures {
-  Crew, add_item, busy_morning, eleven, item_named, lines_of, log_lengths, nine, piece, ten,
+  details_edit, Crew, add_item, busy_morning, eleven, item_named, lines_of, log_lengths, nine,
+  piece, ten,
 }
 import ./items
 import ./main { play }
@@ -62,7 +63,7 @@ test "only its producer moves an item, and only to a later hour that isn't over"
     expect ann.send(Server.lists.openings(quiz.value.id, none)).map(it => it.when.id) == [eleven]
     expect ann.send(Server.items.move(quiz, ten)) fails e
       and e.message.starts_with("That hour is over.")
-    change = Edit.of(quiz.value.details, piece("Quiz", :live, :essential, "1:00"))
+    change = details_edit(quiz.value.details, piece("Quiz", :live, :essential, "1:00"))
     expect ann.send(Server.items.update(quiz.value.id, change)) fails e
       and e.message.starts_with("Its hour is over.")
     ann.send(Server.items.move(quiz, eleven))

@@ -9,7 +9,7 @@ pub State is saved_state.Stored {
 
   fn rules(before: State, after: State, edit tx: Tx) {
     // A new table won't compile until it's listed here, which is the time to give it a rule.
-    State { station, names, hours, items } = after
+    State { station, names, hours, items, notes } = after
 
     only_own_name = names.all_changes(before.names, (member_id, _, _) => member_id == tx.user_id)
     tx.guard_rule(
@@ -49,6 +49,17 @@ pub State is saved_state.Stored {
     kept_forward =
       tx.keeps_rule("no item is saved in an earlier hour, or one that's over", goes_forward)
     proved require kept_forward
+
+    notes_follow_items = notes.all_changes(before.notes, (id, _, _) => {
+      item = before.items.get(id) else return items.get(id)?.producer_id == tx.user_id
+      item.producer_id == tx.user_id and item.stage is :queued | :pulled
+    })
+
+    kept_notes = tx.keeps_rule(
+      "only its producer changes a note, and not once it's on air",
+      notes_follow_items,
+    )
+    proved require kept_notes
 
     only_presenter = hours.all_old_rows(before.hours, hour => is_run_by(hour, tx))
       and items.all_changes(before.items, (_, old_item, new_item) => {

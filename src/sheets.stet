@@ -21,6 +21,7 @@ pub fn sheet_for(me: Member, db: State, local: Calendar, hour_id: HourId, now: M
       id,
       when,
       details: item.details,
+      note: me.note(db, id),
       producer: account.name_of(db, item.producer_id),
       status,
       is_mine: item.producer_id == me.id,

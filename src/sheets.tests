@@ -94,6 +94,21 @@ test "the clock face is drawn to scale, and its key adds up to the hour" with te
 
 // ## In the studio
 
+test "a producer's note reaches the presenter, and not another producer" with test_tabs {
+  play(() => {
+    crew = busy_morning()
+    ann = crew.ann.open_tab("/hours/{nine}")
+    choose(ann, "Mayor", "Edit")
+    ann.type("Note for the presenter", "She's on line 2.")
+    ann.click("Save")
+    expect ann.texts(css(".note")) == ["She's on line 2."]
+
+    log_lengths(crew.pat, ["3:00"])
+    expect crew.pat.open_tab("/hours/{nine}").texts(css(".cue")) == ["She's on line 2."]
+    expect not crew.bo.open_tab("/hours/{nine}").screen().contains("line 2")
+  })
+}
+
 test "the presenter sees what an overrun will cost, and ends it with one press" with test_tabs {
   play(() => {
     crew = busy_morning()

@@ -2,9 +2,10 @@
 part rules
 
 import server/members
+import server/private_rows { Private }
 import server/saved_state { Tx }
 import server/store
-import ../share/details { Details }
+import ../share/details { Details, NoteText }
 import ../share/log { Entry, HourLog }
 import ../share/hours { HourId, Show, hour_seconds, phase }
 import ./roles { Role }
@@ -40,6 +41,8 @@ pub ItemIndexes is store.Indexes<Text, Item> {
   }
 }
 
+pub data Note { text: NoteText }
+
 pub type State {
   pub station: Station = Station {},
 
@@ -47,6 +50,7 @@ pub type State {
   pub names: store.Table<Text, UserName> = store.Table(),
   pub hours: store.Table<Int, Hour> = store.Table(),  // by HourId
   pub items: store.Table<Text, Item, store.InMemory, ItemIndexes> = store.Table(),
+  pub notes: store.Table<Text, Private<Note>> = store.Table(),  // by item id
 }
 
 pub State is store.Tables

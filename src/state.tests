@@ -138,3 +138,9 @@ test "the log and the items agree on what has aired" {
   expect not may_edit_item("pat", :presenter, "on air", item => { item.stage = :queued })
   expect not may_edit_log("pat", :presenter, current, it => it.with_ended(240))
 }
+
+test "only its producer changes a note, and not once it's on air" {
+  (user, id) = (each("ann", "pat"), each("queued", "on air", "aired", "no item"))
+  saves = is_allowed(user, :manager, db => db.notes.put(id, Private(user, Note { text: "Hello" })))
+  expect saves == (user == "ann" and id == "queued")
+}

@@ -2,8 +2,8 @@ import tasks
 import server/scenarios { TestClient, kill, start, wait }
 import ./account { signed_in }
 import ./fixtures {
-  add_item, busy_morning, ending, item_named, length, lines_of, log_lengths, nine, piece, sheet_of,
-  ten,
+  details_edit, add_item, busy_morning, ending, item_named, length, lines_of, log_lengths, nine,
+  piece, sheet_of, ten,
 }
 import ./items
 import ./main { play }
@@ -63,8 +63,10 @@ test "what's on air can't be cut by a new item, or changed by its producer" {
   play(() => {
     crew = busy_morning()
     mayor = item_named(crew.ann, "Mayor")
-    editing =
-      Server.items.update(mayor.id, Edit.of(mayor.details, piece("Mayor", :live, :low, "1:00")))
+    editing = Server.items.update(
+      mayor.id,
+      details_edit(mayor.details, piece("Mayor", :live, :low, "1:00")),
+    )
     log_lengths(crew.pat, ["3:00"])
     add_item(crew.bo, nine, piece("Breaking", :live, :essential, "27:00"))
     expect lines_of(crew.pat)[1..]

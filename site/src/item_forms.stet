@@ -1,7 +1,7 @@
 // The forms that add an item and edit one.
 import editing { Draft }
 import widgets/dialog
-import ../../share/details { Details, Kind, Priority }
+import ../../share/details { ItemForm, Kind, Priority }
 import ../../share/forecast
 import ../../share/sheet { Sheet, ShownItem }
 import ../../src/items
@@ -9,9 +9,9 @@ import ./item_parts { fit_tone }
 import ./layout { DialogButtons, Field }
 
 pub view AddDialog(hour: Sheet, on.close) {
-  var draft = Draft<Details>.blank().preset((edit new) => {
-    new.kind.set(:recording)
-    new.priority.set(:normal)
+  var draft = Draft<ItemForm>.blank().preset((edit new) => {
+    new.details.kind.set(:recording)
+    new.details.priority.set(:normal)
   })
 
   <dialog.AlertDialog class="form-dialog" aria-label="New item" on.close={on.close()}>
@@ -24,8 +24,8 @@ pub view AddDialog(hour: Sheet, on.close) {
       }
     >
       <h2>"New item for {hour.when.start_text()}"</h2>
-      <DetailsFields draft={edit @draft}/>
-      if @draft.value() is some(entered) {
+      <ItemFields draft={edit @draft}/>
+      if @draft.details.value() is some(entered) {
         fit = forecast.if_added(hour, entered)
         <p class="alert {fit_tone(fit)}" role="status">{fit.summary()}</p>
       } else {
@@ -39,7 +39,7 @@ pub view AddDialog(hour: Sheet, on.close) {
 }
 
 pub view EditDialog(item: ShownItem, on.close) {
-  var draft = Draft.of(item.details)
+  var draft = Draft.of(ItemForm { details: item.details, note: item.note })
 
   <dialog.AlertDialog class="form-dialog" aria-label="Edit item" on.close={on.close()}>
     <form
@@ -51,24 +51,24 @@ pub view EditDialog(item: ShownItem, on.close) {
       }
     >
       <h2>"Edit item"</h2>
-      <DetailsFields draft={edit @draft}/>
+      <ItemFields draft={edit @draft}/>
       <DialogButtons submit="Save" on.cancel={on.close()}/>
     </form>
   </dialog.AlertDialog>
 }
 
-view DetailsFields(edit draft: Draft<Details>) {
-  <Field label="Title" value={edit @draft.title} required autofocus autocomplete="off"/>
+view ItemFields(edit draft: Draft<ItemForm>) {
+  <Field label="Title" value={edit @draft.details.title} required autofocus autocomplete="off"/>
   <div class="fields">
     <label>
       "Kind"
-      <select value={edit @draft.kind}>
+      <select value={edit @draft.details.kind}>
         for kind in Kind.all { <option value={kind.name}>{kind.label}</option> }
       </select>
     </label>
     <label>
       "Priority"
-      <select value={edit @draft.priority}>
+      <select value={edit @draft.details.priority}>
         for priority in Priority.all { <option value={priority.name}>{priority.label}</option> }
       </select>
     </label>
@@ -76,16 +76,26 @@ view DetailsFields(edit draft: Draft<Details>) {
   <div class="fields">
     <Field
       label="Full length"
-      value={edit @draft.full}
+      value={edit @draft.details.full}
       placeholder="m:ss"
       required
       autocomplete="off"
     />
     <Field
       label="Short version"
-      value={edit @draft.short}
+      value={edit @draft.details.short}
       placeholder="m:ss, if it has one"
       autocomplete="off"
     />
+  </div>
+  <div>
+    <label>
+      "Note for the presenter"
+      <textarea
+        value={edit @draft.note}
+        placeholder="A cue to read, or a guest's number"
+      ></textarea>
+    </label>
+    <small class="muted">"Only you, the hour's presenter and the managers can read this."</small>
   </div>
 }

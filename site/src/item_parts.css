@@ -2,6 +2,7 @@
 .heading strong { font-weight: 600 }
 .heading small { color: var(--muted-foreground) }
 .heading small :global(svg) { display: inline; width: 0.95em; height: 0.95em; margin-inline-end: 0.3em; vertical-align: -0.12em }
+.note { display: -webkit-box; -webkit-box-orient: vertical; -webkit-line-clamp: 2; overflow: hidden; font-style: italic }
 .mine { color: var(--primary-text); font-weight: 600 }
 
 .priority { display: inline-flex; align-items: baseline; gap: 0.4rem; color: var(--muted-foreground); font-size: 0.8125rem }

@@ -20,6 +20,9 @@ pub view ItemHeading(item: ShownItem) {
         if item.is_mine { "Yours" } else { {item.producer} }
       </span>
     </small>
+    if not item.note.is_blank() {
+      <small class="note" data-tip={item.note}>{item.note}</small>
+    }
   </div>
 }
 

@@ -18,6 +18,7 @@ dl { display: flex; gap: 2.25rem; margin: 0 }
 dt { color: var(--muted-foreground); font-size: 0.75rem; letter-spacing: 0.08em; text-transform: uppercase }
 dd { margin: 0; font-size: 3rem; font-variant-numeric: tabular-nums; font-weight: 600; line-height: 1.1 }
 
+.cue { padding: 0.6rem 0.9rem; border-radius: var(--radius); background: #ffffff12; font-size: 1.05rem; overflow-wrap: anywhere; white-space: pre-line }
 .track { height: 6px; border-radius: 3px; background: #ffffff22; overflow: hidden }
 .track div { height: 100%; background: var(--on-air) }
 .overrunning .track div { background: var(--shortened) }

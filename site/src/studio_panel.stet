@@ -60,6 +60,7 @@ pub view StudioPanel(hour: Sheet, line: Line) {
         {forecast.if_on_air_runs(hour, max(0, @running)).summary()}
       </p>
     }
+    if @item is some(playing) and not playing.note.is_blank() { <p class="cue">{playing.note}</p> }
     if hour.may_run { <StudioControls hour={hour} running={@running}/> }
   </div>
 }
