@@ -44,3 +44,13 @@ test "the schedule sums up each hour, and leads to the one that's on air" with t
     expect tab.address() == "/hours/{ten}"
   })
 }
+
+test "each link in the top bar opens its screen" with test_tabs {
+  play(() => {
+    tab = signed_in("admin").open_tab("/account")
+    for name in ["Schedule", "My items", "Dropped", "People", "Station"] {
+      tab.click(name)
+      expect tab.texts(css("nav [aria-current], h1"))[..2] == [name, name]
+    }
+  })
+}

@@ -42,8 +42,8 @@ pub view Shell(children: view()) in Layout {
       <nav>
         if @me.role != :waiting { <WorkLinks/> }
         if @me.role is :manager {
-          <NavLink section="people"><Icon name={icons.users}/>"People"</NavLink>
-          <NavLink section="station"><Icon name={icons.settings}/>"Station"</NavLink>
+          <NavLink to="/people"><Icon name={icons.users}/>"People"</NavLink>
+          <NavLink to="/station"><Icon name={icons.settings}/>"Station"</NavLink>
         }
       </nav>
       <div class="row">
@@ -62,14 +62,14 @@ view WorkLinks() {
   live live_hour = Server.schedule.on_air()
   live dropped_count = Server.lists.my_dropped_count()
 
-  <NavLink section=""><Icon name={icons.calendar_days}/>"Schedule"</NavLink>
+  <NavLink to="/"><Icon name={icons.calendar_days}/>"Schedule"</NavLink>
   if @live_hour is some(some(id)) {
     <a href="/hours/{id}" aria-current={if router.segments() == ["hours", "{id}"] { "page" }}>
       <Icon name={icons.radio} class="live-icon"/>"On air now"
     </a>
   }
-  <NavLink section="mine"><Icon name={icons.list_music}/>"My items"</NavLink>
-  <NavLink section="dropped">
+  <NavLink to="/mine"><Icon name={icons.list_music}/>"My items"</NavLink>
+  <NavLink to="/dropped">
     <Icon name={icons.scissors}/>
     <span>
       "Dropped"
@@ -80,10 +80,10 @@ view WorkLinks() {
   </NavLink>
 }
 
-view NavLink(section: Str, children: view()) {
-  is_current = (router.segments().first() else "") == section
+view NavLink(to: Href, children: view()) {
+  is_current = "/{router.segments().join("/")}" == "{to}"
 
-  <a href="/{section}" aria-current={if is_current { "page" }}>
+  <a href={to} aria-current={if is_current { "page" }}>
     children()
   </a>
 }
