@@ -33,6 +33,7 @@
 ## Other rules
 - Of two items with the same priority, the one that's later in the running order gives way first. A new or moved item goes last.
 - An hour may be overbooked. The same cuts apply at once, so producers know before it begins.
+- An item isn't added or moved to an hour if, by the clock, even its shortest version would run into the news.
 - An item that was cut for time comes back by itself if time is freed, until its producer moves it. One that the presenter dropped stays out until they put it back.
 - Each hour opens with its own news bulletin, which can overrun like any live item. Filler goes last.
 - Recording a length puts the next planned item on air, where later changes to the plan can't cut it. The presenter can play another item or filler in its place, which means that it never went out.

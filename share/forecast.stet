@@ -22,6 +22,17 @@ pub fn if_added(hour: Sheet, added: Details) -> Fit {
   Fit { status: Status.at(added, plan.lengths[queue.size]), others: compare(queue, plan) }
 }
 
+// A plan follows the log, which may be behind the clock. So it can seem to have room for an item
+// that could no longer finish in time. This returns the reason to turn such an item away.
+pub fn too_late(added: Details, elapsed: Seconds) -> Text? {
+  left = hour_seconds - elapsed
+  if added.shortest() > left {
+    "It's too late for that. The news is in {minutes(left)}."
+  } else {
+    none
+  }
+}
+
 // What's on air can't run past the news, however long it goes on.
 pub fn if_on_air_runs(hour: Sheet, seconds: Seconds) -> Forecast {
   queue = queue_of(hour)

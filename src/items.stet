@@ -2,8 +2,9 @@
 import calls { Edit, Seen }
 import server/backend { Tx, User }
 import server/private_rows { Private }
-import ../share/details { ItemForm, NoteText }
-import ../share/hours { HourId, phase }
+import ../share/details { Details, ItemForm, NoteText }
+import ../share/forecast
+import ../share/hours { HourId, phase, seconds_into }
 import ../share/sheet { Placed }
 import ./access { Member }
 import ./plans
@@ -17,7 +18,7 @@ export mutation add(
   entered: ItemForm,
 ) -> Text {
   me = access.member(user)
-  check_open(me, db, hour, tx.now)
+  check_open(me, db, hour, entered.details, tx.now)
   item = Item {
     producer_id: me.id,
     hour,
@@ -51,7 +52,7 @@ export mutation move(user: User, edit db: State, edit tx: Tx, seen: Seen<Placed>
   me = access.member(user)
   item = as_seen(me, db, seen, tx.now)
   if hour <= item.hour { fail calls.invalid("An item can only move to a later hour.") }
-  check_open(me, db, hour, tx.now)
+  check_open(me, db, hour, item.details, tx.now)
   position = last_position(db, hour) + 1
   db.items.put(seen.value.id, Item { ..item, hour, position, stage: :queued })
 }
@@ -71,9 +72,12 @@ fn as_seen(me: Member, db: State, seen: Seen<Placed>, now: Moment) -> Item {
   item
 }
 
-fn check_open(me: Member, db: State, hour: HourId, now: Moment) {
+fn check_open(me: Member, db: State, hour: HourId, added: Details, now: Moment) {
   _ = me.hour(db, hour)
   if phase(hour, now) is :over { fail calls.invalid("That hour is over. Choose a later one.") }
+  if forecast.too_late(added, seconds_into(hour, now)) is some(reason) {
+    fail calls.invalid(reason)
+  }
 }
 
 fn last_position(db: State, hour: HourId) -> Int {

@@ -1,8 +1,9 @@
 import tasks
+import test_tabs
 import server/scenarios { kill, start, wait }
 import ./fixtures {
   details_edit, add_item, busy_morning, empty_morning, item_named, lines_of, nine, piece, sheet_of,
-  ten,
+  ten, wait_until,
 }
 import ./account { signed_in }
 import ./main { play }
@@ -79,5 +80,22 @@ test "of two producers who race for the last half hour, one gets it and the othe
     kill()
     start([])
     expect sheet_of(crew.pat, ten).items.map(item => item.status) == [:planned, :dropped]
+  })
+}
+
+test "an item that could no longer finish is turned away, even if the log is behind"
+    with test_tabs {
+  play(() => {
+    ann = empty_morning().ann
+    wait_until(ann, "50:00")
+    add_item(ann, nine, piece("Just in time", :live, :low, "30:00", "10:00"))
+    reason = "It's too late for that. The news is in 10:00."
+    expect add_item(ann, nine, piece("Late", :live, :low, "10:01")) fails e and e.message == reason
+
+    tab = ann.open_tab("/hours/{nine}")
+    tab.click("Add an item")
+    tab.type("Title", "Late")
+    tab.type("Full length", "10:01")
+    expect tab.is_visible(reason)
   })
 }

@@ -55,7 +55,8 @@ export query openings(
   (me, local) = (access.member(user), Calendar(db.station.zone))
   item = me.item(db, id)
   not_before = from_date.map(date => local.start_of(date)) else 0
-  first = max(max(item.hour, seconds(now) - hour_seconds) + 1, not_before)
+  in_time_from = seconds(now) + item.details.shortest() - hour_seconds
+  first = max(max(item.hour + 1, in_time_from), not_before)
   me.hours_from(db, first, max_openings).map(later => {
     hour = sheet_for(me, db, local, later, now)
     Opening { when: hour.when, title: hour.show.title, fit: forecast.if_added(hour, item.details) }

@@ -1,12 +1,13 @@
 // The forms that add an item and edit one.
 import editing { Draft }
 import widgets/dialog
-import ../../share/details { ItemForm, Kind, Priority }
+import ../../share/details { Details, ItemForm, Kind, Priority }
 import ../../share/forecast
 import ../../share/sheet { Sheet, ShownItem }
 import ../../src/items
 import ./item_parts { fit_tone }
 import ./layout { DialogButtons, Field }
+import ./station_clock
 
 pub view AddDialog(hour: Sheet, on.close) {
   var draft = Draft<ItemForm>.blank().preset((edit new) => {
@@ -26,8 +27,7 @@ pub view AddDialog(hour: Sheet, on.close) {
       <h2>"New item for {hour.when.start_text()}"</h2>
       <ItemFields draft={edit @draft}/>
       if @draft.details.value() is some(entered) {
-        fit = forecast.if_added(hour, entered)
-        <p class="alert {fit_tone(fit)}" role="status">{fit.summary()}</p>
+        <Outlook hour={hour} added={entered}/>
       } else {
         <p class="alert">
           "If time runs short, the lowest priorities are shortened and then dropped."
@@ -36,6 +36,16 @@ pub view AddDialog(hour: Sheet, on.close) {
       <DialogButtons submit="Add to the hour" on.cancel={on.close()}/>
     </form>
   </dialog.AlertDialog>
+}
+
+view Outlook(hour: Sheet, added: Details) {
+  live fit = forecast.if_added(hour, added)
+
+  if forecast.too_late(added, station_clock.elapsed_in(hour.when.id)) is some(reason) {
+    <p class="alert danger">{reason}</p>
+  } else {
+    <p class="alert {fit_tone(@fit)}" role="status">{@fit.summary()}</p>
+  }
 }
 
 pub view EditDialog(item: ShownItem, on.close) {
