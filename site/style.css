@@ -13,9 +13,20 @@
 .fields { display: grid; grid-template-columns: repeat(auto-fit, minmax(8.5rem, 1fr)); gap: 1rem; align-items: start }
 .form-dialog { width: 36rem }
 .row-buttons { display: flex; align-items: center; justify-content: end; gap: 0.25rem }
-.count { margin-inline-start: 0.35rem }
+.count { margin-inline-start: 0.35rem; padding-inline: 0.35rem; border-radius: 1rem; background: #cf222e; color: white }
 .shell nav .live-icon { color: var(--on-air) }
 .pager { --gap: 0.25rem }
+
+/* A manager's six links need the room on a tablet. */
+@media (max-width: 72rem) {
+  .account .wide-only { display: none }
+  .shell > header > nav { min-width: 0; overflow-x: auto }
+  .shell > header > .row { flex: none }
+}
+
+@media (48rem < width <= 60rem) {
+  .shell > header > nav svg { display: none }
+}
 
 .sign-in { width: 100%; max-width: 24rem; margin: 10vh auto 0 }
 .sign-in h1 { display: flex; align-items: center; gap: 0.5rem }

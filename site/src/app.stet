@@ -1,5 +1,7 @@
 // The page. Each screen is a view with an address, in one of the files that's imported here.
 import calls { CallError }
+import icons { Icon }
+import router
 import site
 import ./layout { Layout }
 import ./account_screen
@@ -17,17 +19,14 @@ const config = site.Config {}
 // This takes a screen's place if there's no such address, or if a query that the screen awaits is
 // refused.
 view ErrorPage(error: CallError) at else in Layout {
-  <main class="flow narrow">
-    // If a session has just ended, the layout is already offering a sign-in.
-    if error.kind is :signed_out and not Server.session_ended {
-      <SignInForm/>
-    } else {
-      <Refusal message={error.message}/>
-    }
-  </main>
-}
-
-view Refusal(message: Str) {
-  <h1>{message}</h1>
-  <a href="/">"Go to the schedule"</a>
+  // If a session has just ended, the layout is already offering a sign-in.
+  if error.kind is :signed_out and not Server.session_ended {
+    <main class="flow narrow"><SignInForm/></main>
+  } else {
+    <div class="empty">
+      <Icon name={if error.kind is :forbidden { icons.lock_keyhole } else { icons.radio }}/>
+      <h1>{error.message}</h1>
+      if not router.segments().is_empty() { <a href="/">"Go to the schedule"</a> }
+    </div>
+  }
 }

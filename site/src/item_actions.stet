@@ -14,7 +14,16 @@ type Opened = nothing | editor(Text) | mover(Text)
 var opened = Opened.nothing
 
 pub view ItemDialogs(shown: [ShownItem]) {
+  live is_listed = shown.any(item => @opened == :editor(item.id) or @opened == :mover(item.id))
+
   task start_closed { @opened = :nothing }
+
+  // Otherwise the dialog would spring open again if its item came back to this list.
+  task close_when_gone {
+    run while not @is_listed
+
+    @opened = :nothing
+  }
 
   for item in shown {
     if @opened == :mover(item.id) { <MoveDialog item={item} on.close={@opened = :nothing}/> }

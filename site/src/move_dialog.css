@@ -2,3 +2,4 @@
 .openings li { flex-wrap: nowrap }
 .openings button { flex: none }
 .jump { display: flex; align-items: center; gap: 0.5rem; white-space: nowrap }
+.stack:focus { outline: none }

@@ -21,7 +21,7 @@ pub view MoveDialog(item: ShownItem, on.close) {
   }
 
   <dialog.Dialog class="form-dialog" aria-label="Choose a later hour" on.close={on.close()}>
-    <div class="stack">
+    <div class="stack" tabindex="-1" autofocus>
       <hgroup>
         <h2>"Place “{item.details.title}”"</h2>
         <p>"{item.details.lengths_text()} · {item.details.priority.label} priority"</p>

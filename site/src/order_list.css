@@ -24,7 +24,7 @@ time, .length { font-variant-numeric: tabular-nums; font-weight: 600 }
 /* Rows that can be dragged line up with the rest, with the handle in their margin. */
 .movable { gap: 0; margin: 0; padding: 0 }
 .movable :global(li) { position: relative; gap: 0; margin: 0; padding: 0; border: 0; border-radius: 0 }
-.movable :global(li > button) { position: absolute; inset-inline-start: 0.1rem; width: 1.6rem; min-width: 0 }
+.movable :global(li > button) { position: absolute; inset-inline-start: 0 }
 
 .dropped li { display: grid; grid-template-columns: minmax(0, 1fr) auto; gap: 0.25rem 0.5rem; padding: 0.75rem 0; border-top: 1px solid var(--border) }
 .dropped li:last-child { padding-bottom: 0 }
@@ -32,7 +32,7 @@ time, .length { font-variant-numeric: tabular-nums; font-weight: 600 }
 .dropped:empty { display: none }
 
 @media (max-width: 40rem) {
-  .line { grid-template-columns: 4rem minmax(0, 1fr) auto 2rem; column-gap: 0.4rem; padding-inline: 1.6rem 0.25rem }
+  .line { grid-template-columns: 4rem minmax(0, 1fr) auto 2rem; column-gap: 0.4rem; padding-inline: 1.9rem 0.25rem }
   time, .length { font-size: 0.875rem }
   .marks { grid-area: 2 / 2 / auto / -1 }
   .next-news strong { grid-column: 2 / -1 }

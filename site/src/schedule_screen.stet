@@ -33,7 +33,13 @@ view ScheduleScreen(date: time.Date? = none) at "/" in Shell {
       on.close={@is_scheduling = false}
     />
   }
-  if @day.hours.is_empty() { <p class="empty">"Nothing is scheduled for this day."</p> }
+  if @day.hours.is_empty() {
+    <div class="empty">
+      <Icon name={icons.radio_tower}/>
+      <h2>"Nothing is scheduled for this day."</h2>
+      <p>"Once a presenter schedules a show, producers can add items to its hours."</p>
+    </div>
+  }
   <ul class="hours">
     for hour in @day.hours key hour.when.id { <li><HourCard hour={hour}/></li> }
   </ul>

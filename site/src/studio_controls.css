@@ -4,3 +4,7 @@
 .typed input { width: 8rem }
 .typed :global(.field-error) { order: 1 }
 .what-if { order: 1; flex-basis: 100%; color: var(--muted-foreground) }
+
+@media (max-width: 40rem) {
+  .controls > button { width: 100% }
+}

@@ -54,6 +54,8 @@ pub view StudioPanel(hour: Sheet, line: Line) {
         <div style.width="{(@running * 100 / line.seconds).clamp(0, 100)}%"></div>
       </div>
     }
+    // The buttons come first, so that they don't move just as they're about to be pressed.
+    if hour.may_run { <StudioControls hour={hour} running={@running}/> }
     if @is_overrunning {
       <p class="overrun">
         <strong>"If it ends now: "</strong>
@@ -61,7 +63,6 @@ pub view StudioPanel(hour: Sheet, line: Line) {
       </p>
     }
     if @item is some(playing) and not playing.note.is_blank() { <p class="cue">{playing.note}</p> }
-    if hour.may_run { <StudioControls hour={hour} running={@running}/> }
   </div>
 }
 
