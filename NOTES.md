@@ -40,6 +40,7 @@
 - Start times follow the log, and not the clock, so a presenter can catch up after a busy spell. The exception is filler that's on air, which runs until the presenter ends it.
 - A presenter may log a length that ends ahead of the clock, as for a recording that has just begun. The page asks first.
 - If an hour ends with its log unfinished, the items that were still planned may have aired. They're locked until the presenter logs or drops them.
+- A show repeats for up to a year, and keeps to its clock times, so it gains or loses an hour on a night when the clocks change. If any of its hours is taken, none is scheduled.
 - An hour can only be canceled while it has no items and no log.
 - Your own dropped items are listed until you deal with them, and other people's for a week.
 - Every time is shown in the station's time zone, which is UTC until a manager sets it. A new zone is refused if a show that's scheduled wouldn't start on the hour there.

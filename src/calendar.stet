@@ -2,7 +2,7 @@
 import time
 import tzdata
 import zone { Zone }
-import ../share/hours { HourId, HourTime, seconds }
+import ../share/hours { hour_seconds, HourId, HourTime, seconds }
 
 pub type Calendar { local: Zone }
 
@@ -24,11 +24,17 @@ pub fn Calendar.is_on_the_hour(self, id: HourId) -> Bool {
 // Returns the second at which a day begins.
 pub fn Calendar.start_of(self, date: time.Date) -> Int { seconds(@local.start_of_day(date)) }
 
-// If the clocks show this hour twice it's the first, and if they skip it there's none.
-pub fn Calendar.hour_at(self, date: time.Date, of_day: time.Hour) -> HourId? {
-  wall = zone.LocalTime { date, time: time.TimeOfDay { hour: of_day, minute: 0, second: 0, ms: 0 } }
-  match @local.to_moment(wall) {
-    :unique(start) | :ambiguous(start, _) => HourId.of(seconds(start))
-    :skipped(_, _) => none
+// Returns the hours from one time on the clock until `count` later, which may be on the next day.
+// On a night when the clocks change, that's one more or one fewer than `count`.
+pub fn Calendar.hours_on(self, date: time.Date, first: time.Hour, count: Int) -> List<HourId> {
+  midnight = @start_of(date)
+  var ids = List<HourId>()
+  for passed in 0..first + count + 2 {
+    id = HourId.of(midnight + passed * hour_seconds) else continue
+    when = @time_of(id)
+    on_the_clock = time.days_between(date, when.date) * 24 + when.of_day
+    if first <= on_the_clock < first + count and @is_on_the_hour(id) { ids.push(id) }
   }
+
+  ids
 }

@@ -2,7 +2,7 @@
 import calls { Edit, Seen }
 import time
 import server/backend { Tx, User }
-import ../share/hours { HourId, Show, hour_seconds, phase }
+import ../share/hours { HourId, Show, phase }
 import ../share/log { HourLog }
 import ./access
 import ./account
@@ -102,16 +102,7 @@ fn check_presenter(tx: Tx, id: Str) {
 }
 
 fn Booking.hours(self, local: Calendar) -> List<HourId> {
-  var ids = List<HourId>()
-  for date in @dates() {
-    first = local.hour_at(date, @starts) else continue
-    for later in 0..@hour_count {
-      ids.push(
-        HourId.of(first + later * hour_seconds) else fail calls.invalid("That's too far ahead.")
-      )
-    }
-  }
-
+  ids = @dates().flat_map(date => local.hours_on(date, @starts, @hour_count))
   if ids.is_empty() {
     fail calls.invalid("There's no such hour on the days that you chose.")
   }

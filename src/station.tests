@@ -37,14 +37,34 @@ test "a zone is refused if it's unknown, or would take the news off the hour" {
   })
 }
 
-test "a show runs for its real hours on the nights that the clocks change" {
+test "a show keeps to its clock times on the nights that the clocks change" {
   play(() => {
     set_zone(signed_in("admin"), "Europe/London")
     (pat, pat_id) = invited("pat", :presenter)
     autumn = time.Date.of(2027, 10, 31) else never
-    for (date, expected) in [(march(28), [0, 2, 3]), (autumn, [0, 1, 1])] {
+    nights: List<(time.Date, List<Int>)> = [(march(28), [0, 2]), (autumn, [0, 1, 1, 2])]
+    for (date, expected) in nights {
       pat.send(Server.shows.add(morning_show(pat_id), Booking { date, starts: 0, hour_count: 3 }))
       expect pat.send(Server.schedule.day(date)).hours.map(it => Int(it.when.of_day)) == expected
     }
+  })
+}
+
+test "the largest booking, round the clock for a year, doesn't clash with itself" {
+  set_time_limit(2m)
+  play(() => {
+    set_zone(signed_in("admin"), "America/New_York")
+    (pat, pat_id) = invited("pat", :presenter)
+    booking = Booking {
+      date: march(2),
+      starts: 6,
+      hour_count: 24,
+      repeat: :daily,
+      until: march(2).plus_days(366),
+    }
+
+    pat.send(Server.shows.add(morning_show(pat_id), booking))
+    expect [13, 14, 15].map(day => pat.send(Server.schedule.day(march(day))).hours.size)
+      == [24, 23, 24]
   })
 }
