@@ -32,6 +32,7 @@ pub data ShownItem {
   note: NoteText,
   producer: Text,
   status: Status,
+  is_unlogged: Bool,  // Its hour is over, and the log doesn't say whether it aired.
   is_mine: Bool,
   may_edit: Bool,
   may_move: Bool,

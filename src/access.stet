@@ -90,7 +90,7 @@ pub fn Member.refusal(self, item: Item, action: ItemAction, status: Status, now:
 
 table own_refusal(status: Status, is_over: Bool, action: ItemAction) -> Str? {
   :aired              | _     | _       => "That item has already aired."
-  :on_air             | _     | _       => "That item is on air."
+  :on_air             | false | _       => "That item is on air."
   _                   | false | _       => none
   :dropped or :pulled | true  | :move   => none
   :dropped or :pulled | true  | :change => "Its hour is over. Place it in a later one first."

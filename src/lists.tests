@@ -92,3 +92,18 @@ test "after a week a dropped item is still listed for its producer, and for nobo
     expect crew.ann.send(Server.lists.my_dropped_count()) == 1
   })
 }
+
+test "items wait for an unfinished log, and are freed when the presenter closes it" with test_tabs {
+  play(() => {
+    crew = busy_morning()
+    log_lengths(crew.pat, ["3:00"])
+    wait(1h)
+    (ann, pat) = (crew.ann.open_tab("/mine"), crew.pat.open_tab("/hours/{nine}"))
+    expect ann.texts(css("tbody .badge")) == ["Not logged", "Not logged"]
+    expect ann.count(css("tbody button")) == 0 and not pat.is_visible("Add an item")
+
+    pat.click("Ran up to the news · 57:00")
+    expect becomes_true(5s, () => ann.texts(css("tbody .badge")) == ["Dropped", "Aired"])
+    expect ann.is_visible("Place Quiz later") and pat.count(css(".studio")) == 0
+  })
+}

@@ -24,6 +24,7 @@ pub fn sheet_for(me: Member, db: State, local: Calendar, hour_id: HourId, now: M
       note: me.note(db, id),
       producer: account.name_of(db, item.producer_id),
       status,
+      is_unlogged: phase(hour_id, now) is :over and status is :planned | :shortened | :on_air,
       is_mine: item.producer_id == me.id,
       may_edit: me.refusal(item, :change, status, now) is none,
       may_move: me.refusal(item, :move, status, now) is none,

@@ -54,6 +54,11 @@ view ItemTable(shown: List<ShownItem>, label: Str, empty: Str) {
         "details.title" => <ItemHeading item={item}/>
         "when.id" => <a href="/hours/{item.when.id}">{hour_text(item.when)}</a>
         "details.priority" => <PriorityMeter priority={item.details.priority}/>
+        "status" if item.is_unlogged => {
+          <span class="badge warning" data-tip="Ask the presenter to finish that hour's log.">
+            "Not logged"
+          </span>
+        }
         "status" => <StatusBadge status={item.status}/>
         else => <div class="row-buttons"><PlaceButton item={item}/><ItemMenu item={item}/></div>
       }
