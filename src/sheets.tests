@@ -179,3 +179,13 @@ test "the presenter skips one item, and holds the next with filler" with test_ta
     expect tab.is_visible("From 09:03:00 · Next: Choir")
   })
 }
+
+test "no run of clicks breaks the hour's screen" with test_tabs {
+  set_time_limit(3m)
+  play(() => {
+    crew = busy_morning()
+    log_lengths(crew.pat, ["3:00", "30:00"])
+    person = if each(true, false) { crew.pat } else { crew.ann }
+    person.open_tab("/hours/{nine}").run_random_steps(60)
+  })
+}

@@ -128,6 +128,10 @@ test "a log starts with its hour, and never loses a line" {
 
 test "a recording is logged only at a supplied length" {
   expect not may_edit_log("pat", :presenter, current, it => it.with_corrected(1, 239))
+  expect not may_edit_log("pat", :presenter, current, it => HourLog {
+    ..it,
+    on_air: Entry { ..it.on_air, seconds: 239 },
+  })
 }
 
 test "the log and the items agree on what has aired" {
