@@ -14,6 +14,8 @@ pub table Priority | label: Str  | rank: Int {
   low              | "Low"       | 0
 }
 
+claim Priority.essential.rank > Priority.high.rank > Priority.normal.rank > Priority.low.rank
+
 pub type Title = Text
   where not it.is_blank() and it.char_count() <= 100, "Enter a title of up to 100 characters."
 
@@ -27,7 +29,8 @@ pub type NoteText = Text where it.char_count() <= 2_000, "Keep the note to 2,000
 pub data ItemForm { details: Details, note: NoteText = "" }
 
 pub fn Details.shortest(self) -> Seconds {
-  claim 0 < result <= @full.seconds
+  claim 0 < result <= @full.seconds and @is_supplied(result)
+  claim if @short is some(short) { result <= short.seconds }
 
   @short?.seconds else @full.seconds
 }
