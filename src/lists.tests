@@ -37,6 +37,9 @@ test "a producer hears of a drop, and places the item where it fits" with test_t
       "Doesn't fit, so it would be dropped.",
       "Fits as its short version. Leaves 1:00 of filler.",
     ]
+    tab.type("Skip ahead to", "2027-03-02")
+    expect tab.count(css(".openings li")) == 0
+    tab.type("Skip ahead to", "2027-03-01")
     tab.click("Place at Mar 1, 11:00")
     expect tab.texts(css("tbody strong")) == ["Choir"] and tab.count(css("nav .badge")) == 0
     expect tab.is_visible("“Quiz” has moved to Mar 1, 11:00.")

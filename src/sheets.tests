@@ -33,6 +33,8 @@ test "an item that overbooks the hour changes everyone's running order" with tes
       "09:45:00 Budget 13:30",
       "09:58:30 Filler 1:30",
     ]
+    expect ann.texts(css(".line .priority")) == ["High", "Normal", "Essential", "High"]
+    expect ann.count(css(".line .lit")) == 3 + 2 + 4 + 3
     expect ann.texts(css(".next-news time")) == ["10:00:00"]
     expect ann.texts(css(".line:has(.badge.warning) strong")) == ["Choir"]
   })
@@ -164,6 +166,28 @@ test "the studio says when it's the short version that has to be played" with te
     tab = pat.open_tab("/hours/{nine}")
     expect tab.texts(css(".studio .badge, .studio .primary"))
       == ["On air", "Short version", "Played short · 12:00"]
+  })
+}
+
+test "the studio counts for recordings and filler too, and says what time won back restores"
+    with test_tabs {
+  play(() => {
+    pat = busy_morning().pat
+    log_lengths(pat, ["6:00"])
+    wait_until(pat, "11:00")
+    tab = pat.open_tab("/hours/{nine}")
+    expect tab.attribute(css(".track div"), "style")?.contains("width: 25%") == true
+    tab.type("It really ran", "5:00")
+    expect tab.is_visible("At 5:00: Restores “Quiz”. Leaves 14:00 of filler.")
+    tab.click("Log it")
+    tab.close()
+
+    wait_until(pat, "26:20")
+    later = pat.open_tab("/hours/{nine}")
+    expect countdowns(later)[..2] == ["Since it ended", "0:20"]
+      and later.count(css(".overrun")) == 0
+    later.click("Filler instead")
+    expect countdowns(later)[..2] == ["Running for", "15:20"]
   })
 }
 

@@ -31,7 +31,8 @@ test "a presenter schedules a show that runs past midnight" with test_tabs {
     expect tab.texts(css("main li time")) == ["22:00", "23:00"]
     tab.click("Next day")
     expect tab.texts(css("main li time")) == ["00:00"]
-    tab.visit("/?date=2027-03-08")
+    tab.type("Day", "2027-03-08")
+    tab.press("enter")
     expect tab.texts(css("main li time")) == ["22:00", "23:00"]
   })
 }
