@@ -80,3 +80,13 @@ test "the log shows what ran over and under, and the presenter can correct it" w
     expect not crew.ann.open_tab("/hours/{nine}").is_visible("Correct Mayor")
   })
 }
+
+test "the presenter is offered only the versions that end before the news" with test_tabs {
+  play(() => {
+    pat = busy_morning().pat
+    log_lengths(pat, ["3:00", "45:00"])
+    tab = pat.open_tab("/hours/{nine}")
+    tab.click("Actions for Choir")
+    expect tab.texts(css("[role=menuitem]")) == ["Play instead · 12:00", "Drop from this hour"]
+  })
+}

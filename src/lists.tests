@@ -7,6 +7,7 @@ import ./fixtures {
 }
 import ./items
 import ./main { play }
+import ./arranging
 
 with scenarios
 
@@ -108,5 +109,20 @@ test "items wait for an unfinished log, and are freed when the presenter closes 
     pat.click("Ran up to the news · 57:00")
     expect becomes_true(5s, () => ann.texts(css("tbody .badge")) == ["Dropped", "Aired"])
     expect ann.is_visible("Place Quiz later") and pat.count(css(".studio")) == 0
+  })
+}
+
+test "an opening leaves out what was dropped by hand, and closes when it's too late" {
+  play(() => {
+    crew = after_overrun()
+    add_item(crew.bo, ten, piece("Drama", :recording, :high, "50:00"))
+    crew.pat.send(Server.arranging.set_pulled(ten, item_named(crew.pat, "Drama", ten).id, true))
+    asking = Server.lists.openings(item_named(crew.ann, "Quiz").id, none)
+
+    wait(1h + 51m)
+    expect crew.ann.send(asking)[0].fit.summary() == "Fits in full. Leaves 47:00 of filler."
+    expect crew.ann.send(asking).map(it => it.when.id) == [ten, eleven]
+    wait(2m)
+    expect crew.ann.send(asking).map(it => it.when.id) == [eleven]
   })
 }
