@@ -19,12 +19,12 @@ That account is the first manager. Set the time zone under Station, schedule a s
 It also shows, for every mutation:
 - Only its producer adds, edits, moves or withdraws an item, or changes its note. They can't while it's on air, and nobody can once it has aired.
 - No item is added to or edited in an hour that's over, or moved to an earlier one.
-- Only an hour's presenter or a manager changes the hour, its log or its order.
+- Only an hour's presenter or a manager changes the hour or its log, reorders its items or drops one by hand.
 - A log gets no line before its hour, never loses one, and has a recording only at a supplied length.
 
 One function alone can read a note, and it's proved to give one only to its producer, its hour's presenter or a manager.
 
-Three rules are checked on every save, but aren't proved: hours don't overlap, every item is in a scheduled hour, and the log agrees with the items on what's on air and what has aired.
+These are checked on every save, but aren't proved: only managers change the station's settings, only presenters and managers schedule hours, hours don't overlap, every item is in a scheduled hour, and the log agrees with the items on what's on air and what has aired.
 
 The rest is only tested. That includes gathering an hour's saved items for the planner, laying out just the cuts that it chose, picking what goes on air next, locking the items of an unfinished log, keeping newcomers out, time zones, that allowed calls succeed, and all that the page shows. The tests also try races, stale screens, lost replies, crashes and random runs of calls. Run them with `stet test --scripts`.
 
