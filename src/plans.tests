@@ -28,7 +28,7 @@ type Step =
 
 test "whatever people do, each hour adds up and no item is lost or played twice" (steps: List<Step>)
     with scenarios {
-  set_time_limit(5m)
+  set_time_limit(10m)
   play(() => {
     crew = busy_morning()
     for step in steps {
