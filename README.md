@@ -6,7 +6,7 @@ Producers add items to an hour, each with a full length, perhaps a short version
 
     ADMIN_EMAIL=you@example.com ADMIN_PASSWORD=… stet run --watch    # then open http://127.0.0.1:8081
 
-That account is the first manager. Set the time zone under Station, schedule a show, and invite people or let them in under People. With no mail settings, invitations and codes are printed. The tests and `--watch` need Node 22.15 or later. NOTES.md has the roles, the rules and the open questions.
+That account is the first manager. Set the time zone under Station, schedule a show, and invite people or let them in under People. With no mail settings, `stet run` prints the invitations and codes that it would mail. The tests and `--watch` need Node 22.15 or later. NOTES.md has the roles, the rules and the open questions.
 
 ## What's proved and what's tested
 
