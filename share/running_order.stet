@@ -1,9 +1,11 @@
 // Lays an hour out from its news to the next, with a start time for everything in it.
+part running_order_spec
+
 import ./details { Details }
 import ./hours { hour_seconds }
 import ./length { Seconds }
-import ./log { Content, HourLog }
-import ./planner
+import ./log { Content, Entry, HourLog }
+import ./planner { Plan }
 
 pub data Queued { id: Text, details: Details }
 
@@ -26,6 +28,12 @@ pub fn RunningOrder.new(record: HourLog, queue: [Queued], elapsed: Seconds) -> R
     result.dropped.has(item.id) or is_planned(item, result.lines)
   }
 
+  // The lines are the log, what's on air, the items that the planner keeps and then any filler. The
+  // rest of the queue is dropped. So all that the planner claims is true of what people see.
+  claim result.room == time_to_share(record, elapsed)
+  claim begins_with_log(result.lines, record)
+  claim lays_out(result, record, queue, planner.plan(queue.map(item => item.details), result.room))
+
   room = room_after_on_air(record, elapsed)
   plan = planner.plan(queue.map(item => item.details), room)
 
@@ -45,6 +53,9 @@ pub fn RunningOrder.new(record: HourLog, queue: [Queued], elapsed: Seconds) -> R
     invariant end_of(lines)
       == hour_seconds - record.time_left() + on_air_seconds + plan.lengths[..i].sum()
     invariant every done in queue[..i] { dropped.has(done.id) or is_planned(done, lines) }
+    invariant begins_with_log(lines, record)
+    invariant lines.size == lines_so_far(record) + kept(plan.lengths, i).size
+    invariant has_placed(lines, dropped, lines_so_far(record), queue, plan.lengths, i)
 
     if plan.lengths[i] == 0 {
       dropped.push(item.id)
@@ -68,6 +79,7 @@ fn room_after_on_air(record: HourLog, elapsed: Seconds) -> Seconds {
 
 fn aired_lines(record: HourLog) -> List<Line> {
   claim are_back_to_back(result) and end_of(result) == log.total(record.aired)
+  claim result.size == record.aired.size and shows_aired(result, record.aired)
 
   var lines = List<Line>()
   for i, entry in record.aired {
@@ -82,23 +94,6 @@ fn aired_lines(record: HourLog) -> List<Line> {
 fn add_line(edit lines: List<Line>, content: Content, progress: Progress, seconds: Int) {
   start = if lines.last() is some(last) { last.start + last.seconds } else { 0 }
   lines.push(Line { content, progress, start, seconds })
-}
-
-spec fn end_of(lines: [Line]) -> Int {
-  if lines.last() is some(last) { last.start + last.seconds } else { 0 }
-}
-
-spec fn are_back_to_back(lines: [Line]) -> Bool {
-  every i, line in lines {
-    line.seconds >= 0
-      and line.start == (if i == 0 { 0 } else { lines[i - 1].start + lines[i - 1].seconds })
-  }
-}
-
-spec fn is_planned(item: Queued, lines: [Line]) -> Bool {
-  any line in lines {
-    line.content == :item(item.id) and item.details.is_supplied(line.seconds)
-  }
 }
 
 pub fn RunningOrder.line_of(self, id: Str) -> Line? {

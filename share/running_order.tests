@@ -1,5 +1,5 @@
 import ./length { Length }
-import ./log { Entry, open_filler }
+import ./log { open_filler }
 
 fn queued(id: Str, full: Int, short: Int = 0) -> Queued {
   full_length = Length { seconds: full }
