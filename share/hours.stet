@@ -10,6 +10,9 @@ pub type HourId = Int where 0 <= it <= 253_402_300_799
 pub fn seconds(moment: Moment) -> Int { moment.ms().floor_div(1000) }
 
 pub fn seconds_into(id: HourId, now: Moment) -> Seconds {
+  claim result == 0 or (id + result) * 1000 <= now.ms()
+  claim result == 3600 or now.ms() < (id + result + 1) * 1000
+
   (seconds(now) - id).clamp(0, hour_seconds)
 }
 

@@ -7,10 +7,42 @@ import ./state { Hour, Item, State }
 
 // Returns an hour's items with their ids, in running order.
 pub fn items_in(db: State, hour: HourId) -> List<(Text, Item)> {
+  // It has each of them once, and no others.
+  claim every (id, item) in result { db.items.row(id) == item and item.hour == hour }
+  claim every id: Text {
+    if db.items.row(id) is some(item) and item.hour == hour { result.has((id, item)) }
+  }
+
+  claim result.all_distinct(((id, _)) => id)
+  claim every b in 0..result.size {
+    every a in 0..b { result[a].1.position <= result[b].1.position }
+  }
+
   db.items.all_with_key(it => it.hour, hour).to_list().sorted_by(((_, item)) => item.position)
 }
 
+// Returns the items that are for the planner to place.
 pub fn queue_of(db: State, hour: HourId) -> List<Queued> {
+  claim every queued in result {
+    db.items.row(queued.id) is some(item)
+      and item.hour == hour
+      and item.stage is :queued
+      and item.details == queued.details
+  }
+
+  claim every id: Text {
+    if db.items.row(id) is some(item) and item.hour == hour and item.stage is :queued {
+      result.has(Queued { id, details: item.details })
+    }
+  }
+
+  claim result.all_distinct(queued => queued.id)
+  claim every b in 0..result.size {
+    every a in 0..b {
+      (db.items.row(result[a].id)?.position else 0) <= (db.items.row(result[b].id)?.position else 0)
+    }
+  }
+
   items_in(db, hour)
     .filter(((_, item)) => item.stage is :queued)
     .map(((id, item)) => Queued { id, details: item.details })
@@ -21,10 +53,29 @@ pub fn order_of(db: State, hour_id: HourId, hour: Hour, now: Moment) -> RunningO
 }
 
 pub fn status_of(id: Str, item: Item, order: RunningOrder) -> Status {
+  claim (result is :aired) == (item.stage is :aired)
+  claim (result is :on_air) == (item.stage is :on_air)
+  claim (result is :pulled) == (item.stage is :pulled)
+
   match item.stage {
     :aired => :aired
     :on_air => :on_air
     :pulled => :pulled
     :queued => Status.at(item.details, order.line_of(id)?.seconds else 0)
   }
+}
+
+// What a producer is told of a queued item is what the running order does with it. That the log
+// doesn't have the item is one of `State.invariants`.
+pub proof fn status_matches_order(db: State, hour_id: HourId, hour: Hour, now: Moment, id: Text, item: Item) {
+  require db.items.row(id) == item and item.hour == hour_id and item.stage is :queued
+  require running_order.is_fresh(queue_of(db, hour_id), hour.log)
+
+  spec order = order_of(db, hour_id, hour, now)
+  spec status = status_of(id, item, order)
+  claim (status is :dropped) == order.dropped.has(id)
+  claim (status is :planned) == (order.line_of(id)?.seconds == item.details.full.seconds)
+  claim if status is :shortened { order.line_of(id) is some(line) and item.details.short?.seconds == line.seconds }
+
+  proof running_order.an_item_is_planned_or_dropped(hour.log, queue_of(db, hour_id), seconds_into(hour_id, now), Queued { id, details: item.details })
 }
