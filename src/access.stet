@@ -64,11 +64,21 @@ pub fn Member.hour_before(self, db: State, id: HourId) -> HourId? {
 }
 
 pub fn Member.hours_with_items(self, db: State, first: Int) -> List<HourId> {
+  claim every id: Text {
+    if db.items.row(id) is some(item) and item.hour >= first { result.has(item.hour) }
+  }
+
   hours_of(db.items.all_by(it => it.hour).from(first).values())
 }
 
 // Returns the hours in which the member has an item that hasn't aired.
 pub fn Member.hours_awaited(self, db: State) -> List<HourId> {
+  claim every id: Text {
+    if db.items.row(id) is some(item) and item.producer_id == @id and item.stage != :aired {
+      result.has(item.hour)
+    }
+  }
+
   hours_of(db.items.all_with_key(it => it.unaired, @id).values())
 }
 

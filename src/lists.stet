@@ -7,7 +7,8 @@ import ../share/sheet { ShownItem }
 import ./access { Member }
 import ./calendar { Calendar }
 import ./sheets { sheet_for }
-import ./state { State }
+import ./plans
+import ./state { Item, State }
 
 const week_seconds = 7 * 24 * hour_seconds
 
@@ -16,6 +17,16 @@ const max_openings = 25
 
 // Gives all of the user's dropped items, and everyone's from the past week on.
 export query dropped(user: User, db: State, now: Now) -> List<ShownItem> {
+  // However old it is, a dropped item is listed for its producer.
+  claim every id: Text {
+    if succeeds
+        and db.items.row(id) is some(item)
+        and item.producer_id == user.id
+        and is_dropped(db, id, item, now) {
+      any shown in result { shown.id == id }
+    }
+  }
+
   me = access.member(user)
   recent_items(me, db, now).filter(item => item.status.is_dropped)
 }
@@ -30,6 +41,11 @@ export query my_dropped_count(user: User, db: State, now: Now) -> Int {
   items_in(me, db, me.hours_awaited(db), now).count(item => item.is_mine and item.status.is_dropped)
 }
 
+spec fn is_dropped(db: State, id: Text, item: Item, now: Moment) -> Bool {
+  db.hours.row(item.hour) is some(hour)
+    and plans.status_of(id, item, plans.order_of(db, item.hour, hour, now)) is :dropped | :pulled
+}
+
 fn recent_items(me: Member, db: State, now: Moment) -> List<ShownItem> {
   week_ago = seconds(now) - week_seconds
   older = me.hours_awaited(db).filter(id => id < week_ago)
@@ -38,8 +54,37 @@ fn recent_items(me: Member, db: State, now: Moment) -> List<ShownItem> {
 }
 
 fn items_in(me: Member, db: State, ids: [HourId], now: Moment) -> List<ShownItem> {
+  claim if succeeds { has_dropped_items(result, me, db, ids, now) }
+
   local = Calendar(db.station.zone)
-  ids.flat_map(id => sheet_for(me, db, local, id, now).items)
+  var found = List<ShownItem>()
+  for done, id in ids {
+    invariant has_dropped_items(found, me, db, ids[..done], now)
+
+    shown = sheet_for(me, db, local, id, now).items
+    prove has_dropped_items(shown, me, db, [id], now)
+    found.append(shown)
+  }
+
+  found
+}
+
+// Whether a list has all that the member has had dropped from these hours, and shows it as that.
+spec fn has_dropped_items(
+  listed: [ShownItem],
+  me: Member,
+  db: State,
+  ids: [HourId],
+  now: Moment,
+) -> Bool {
+  every id: Text {
+    if db.items.row(id) is some(item)
+        and item.producer_id == me.id
+        and ids.has(item.hour)
+        and is_dropped(db, id, item, now) {
+      any shown in listed { shown.id == id and shown.status.is_dropped and shown.is_mine }
+    }
+  }
 }
 
 pub data Opening { when: HourTime, title: Text, fit: Fit }

@@ -67,7 +67,14 @@ pub fn status_of(id: Str, item: Item, order: RunningOrder) -> Status {
 
 // What a producer is told of a queued item is what the running order does with it. That the log
 // doesn't have the item is one of `State.invariants`.
-pub proof fn status_matches_order(db: State, hour_id: HourId, hour: Hour, now: Moment, id: Text, item: Item) {
+pub proof fn status_matches_order(
+  db: State,
+  hour_id: HourId,
+  hour: Hour,
+  now: Moment,
+  id: Text,
+  item: Item,
+) {
   require db.items.row(id) == item and item.hour == hour_id and item.stage is :queued
   require running_order.is_fresh(queue_of(db, hour_id), hour.log)
 
@@ -75,7 +82,14 @@ pub proof fn status_matches_order(db: State, hour_id: HourId, hour: Hour, now: M
   spec status = status_of(id, item, order)
   claim (status is :dropped) == order.dropped.has(id)
   claim (status is :planned) == (order.line_of(id)?.seconds == item.details.full.seconds)
-  claim if status is :shortened { order.line_of(id) is some(line) and item.details.short?.seconds == line.seconds }
+  claim if status is :shortened {
+    order.line_of(id) is some(line) and item.details.short?.seconds == line.seconds
+  }
 
-  proof running_order.an_item_is_planned_or_dropped(hour.log, queue_of(db, hour_id), seconds_into(hour_id, now), Queued { id, details: item.details })
+  proof running_order.an_item_is_planned_or_dropped(
+    hour.log,
+    queue_of(db, hour_id),
+    seconds_into(hour_id, now),
+    Queued { id, details: item.details },
+  )
 }

@@ -16,14 +16,19 @@ export query get(user: User, db: State, now: Now, id: HourId) -> Sheet {
 pub fn sheet_for(me: Member, db: State, local: Calendar, hour_id: HourId, now: Moment) -> Sheet {
   // It has the saved hour's running order, and all of its items, each with its status there.
   claim if succeeds {
-    db.hours.row(hour_id) is some(saved) and result.order == RunningOrder(saved.log, plans.queue_of(db, hour_id), seconds_into(hour_id, now))
+    db.hours.row(hour_id) is some(saved)
+      and result.order
+        == RunningOrder(saved.log, plans.queue_of(db, hour_id), seconds_into(hour_id, now))
   }
 
   claim if succeeds {
-    result.items.size == plans.items_in(db, hour_id).size and (every i, (id, item) in plans.items_in(db, hour_id) {
-      shown = result.items[i]
-      shown.id == id and shown.details == item.details and shown.status == plans.status_of(id, item, result.order)
-    })
+    result.items.size == plans.items_in(db, hour_id).size
+      and (every i, (id, item) in plans.items_in(db, hour_id) {
+        shown = result.items[i]
+        shown.id == id
+          and shown.details == item.details
+          and shown.status == plans.status_of(id, item, result.order)
+      })
   }
 
   (hour, when) = (me.hour(db, hour_id), local.time_of(hour_id))
