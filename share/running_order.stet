@@ -4,7 +4,7 @@ part running_order_spec
 import ./details { Details }
 import ./hours { hour_seconds }
 import ./length { Seconds }
-import ./log { Content, Entry, HourLog }
+import ./log { Content, Entry, HourLog, open_filler }
 import ./planner { Plan }
 
 pub data Queued { id: Text, details: Details }
@@ -66,6 +66,28 @@ pub fn RunningOrder.new(record: HourLog, queue: [Queued], elapsed: Seconds) -> R
 
   if last_filler > 0 { add_line(edit lines, :filler, :to_come, last_filler) }
   RunningOrder { lines, room, dropped }
+}
+
+// Returns what goes on air next, when there's this long until the news.
+pub fn first_up(queue: [Queued], time_left: Seconds) -> Entry {
+  // It's the first item that the plan keeps, at its planned length.
+  spec planned = planner.plan(queue.map(item => item.details), time_left).lengths
+  claim every i, length in planned {
+    if length > 0 and planned[..i].all(earlier => earlier == 0) {
+      result.content == :item(queue[i].id) and result.seconds == length
+    }
+  }
+
+  // It ends in time for the news, and is filler only if no item would.
+  claim result.seconds <= time_left
+  claim (result == open_filler) == queue.all(item => item.details.shortest() > time_left)
+  claim result == open_filler or any item in queue {
+    result.content == :item(item.id) and item.details.is_supplied(result.seconds)
+  }
+
+  lengths = planner.plan(queue.map(item => item.details), time_left).lengths
+  first = lengths.find_where(seconds => seconds > 0) else return open_filler
+  Entry { content: :item(queue[first].id), seconds: lengths[first] }
 }
 
 // Filler has no expected end, so it has used up the time until now.

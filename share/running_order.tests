@@ -1,5 +1,4 @@
 import ./length { Length }
-import ./log { open_filler }
 
 fn queued(id: Str, full: Int, short: Int = 0) -> Queued {
   full_length = Length { seconds: full }
@@ -49,4 +48,12 @@ test "filler that's on air uses up time as the clock runs" {
 test "nothing is on air once the log is full, or filler has reached the news" {
   expect RunningOrder(filler_after(3600), [], 100).on_air() is none
   expect RunningOrder(filler_after(180), [], 3600).on_air() is none
+}
+
+test "the first item that's planned goes on air, and filler only if none fits" {
+  queue = [queued("long", 900), queued("a", 600, 300), queued("b", 100)]
+  expect first_up(queue, 1300) == Entry { content: :item("long"), seconds: 900 }
+  expect first_up(queue, 699) == Entry { content: :item("a"), seconds: 300 }
+  expect first_up(queue, 100) == Entry { content: :item("b"), seconds: 100 }
+  expect first_up(queue, 99) == open_filler and first_up([], 3600) == open_filler
 }

@@ -87,6 +87,17 @@ pub State is saved_state.Stored {
 
     kept_lengths = tx.keeps_rule("a recording is logged only at a supplied length", true_lengths)
     proved require kept_lengths
+
+    follows_plan = hours.all_changes(before.hours, (id, old_hour, new_hour) => {
+      record = new_hour?.log else return true
+      record.aired.size == aired_in(old_hour).size
+        or (HourId.of(id) is some(hour_id)
+          and record.on_air == first_up(plans.queue_of(before, hour_id), record.time_left()))
+    })
+
+    kept_plan =
+      tx.keeps_rule("logging a length puts the new plan's first item on air", follows_plan)
+    proved require kept_plan
   }
 
   fn invariants(before: State, after: State, edit checks: saved_state.Checks) {

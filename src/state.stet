@@ -8,6 +8,8 @@ import server/store
 import ../share/details { Details, NoteText }
 import ../share/log { Entry, HourLog }
 import ../share/hours { HourId, Show, hour_seconds, phase }
+import ../share/running_order { first_up }
+import ./plans
 import ./roles { Role }
 
 // A form shows the message that follows each `where`.

@@ -1,6 +1,6 @@
 // These tests break each rule on purpose. The mutations never do, so nothing else would notice if
 // one were weakened.
-import ../share/length { Length }
+import ../share/length { Length, Seconds }
 
 // The clock is in the second of these hours, which Pat presents.
 const past: HourId = 3_600
@@ -40,12 +40,16 @@ fn sample_state() -> State {
 }
 
 fn is_allowed(user_id: Str, role: Role, make_edit: fn(edit State)) -> Bool {
-  before = sample_state()
+  broken_rule(sample_state(), user_id, role, make_edit) is none
+}
+
+// Returns the name of the first rule that a change breaks.
+fn broken_rule(before: State, user_id: Str, role: Role, make_edit: fn(edit State)) -> Text? {
   var after = copy before
   var tx = saved_state.fake_tx(user_id, Moment.from_ms((current + 600) * 1000), role.rank())
   make_edit(edit after)
   saved_state.run_rules(before, after, edit tx)
-  tx.broken_rule is none
+  tx.broken_rule.map(rule => "{rule.text()}")
 }
 
 fn may_edit_item(user_id: Str, role: Role, id: Str, make_edit: fn(edit Item)) -> Bool {
@@ -116,9 +120,30 @@ test "only its presenter or a manager runs an hour" {
   expect may == may_edit_item(user, role, "queued", item => { item.stage = :pulled })
 }
 
+fn end_news(edit db: State, id: HourId, on_air: Entry) {
+  _ = db.hours.update(id, hour => { hour.log = HourLog { ..hour.log.with_ended(180), on_air } })
+  if on_air.content is :item(started) {
+    _ = db.items.update(started, item => { item.stage = :on_air })
+  }
+}
+
+fn playing(id: Str, seconds: Seconds = 240) -> Entry { Entry { content: :item(id), seconds } }
+
+test "logging a length puts the new plan's first item on air" {
+  var before = sample_state()
+  before.items.insert("second", Item { ..anns_item(past), position: 2 })
+  _ = before.items.update("left over", item => { item.details.short = Length { seconds: 100 } })
+  expect broken_rule(before, "pat", :presenter, db => end_news(edit db, past, playing("left over")))
+    is none
+
+  wrong = each(playing("second"), playing("left over", 100), log.open_filler)
+  expect broken_rule(before, "pat", :presenter, db => end_news(edit db, past, wrong))
+    == "logging a length puts the new plan's first item on air"
+}
+
 test "a log starts with its hour, and never loses a line" {
-  expect may_edit_log("pat", :presenter, past, it => it.with_ended(180))
-  expect not may_edit_log("pat", :presenter, next, it => it.with_ended(180))
+  expect is_allowed("pat", :presenter, db => end_news(edit db, past, playing("left over")))
+  expect not is_allowed("pat", :presenter, db => end_news(edit db, next, playing("later")))
   expect not may_edit_log("pat", :presenter, current, it => HourLog { ..it, aired: it.aired[1..] })
   expect not may_edit_log("pat", :presenter, current, it => HourLog {
     ..it,
@@ -140,7 +165,13 @@ test "the log and the items agree on what has aired" {
   })
 
   expect not may_edit_item("pat", :presenter, "on air", item => { item.stage = :queued })
-  expect not may_edit_log("pat", :presenter, current, it => it.with_ended(240))
+  expect broken_rule(sample_state(), "pat", :presenter, db => {
+    _ = db.hours.update(current, hour => {
+      hour.log = HourLog { ..hour.log.with_ended(240), on_air: playing("queued") }
+    })
+
+    _ = db.items.update("queued", item => { item.stage = :on_air })
+  }) == "the log and the items agree on what has aired"
 }
 
 test "only its producer changes a note, and not once it's on air" {

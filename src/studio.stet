@@ -4,7 +4,7 @@ import server/backend { Tx, User }
 import ../share/hours { HourId, phase }
 import ../share/length { Length, minutes }
 import ../share/log { Content, Entry, open_filler }
-import ../share/planner
+import ../share/running_order { first_up }
 import ../share/sheet { Cue }
 import ./access { Member }
 import ./arranging
@@ -13,13 +13,21 @@ import ./state { Hour, Stage, State }
 
 // Logs how long what's on air really ran, and puts the next planned item on.
 export mutation record(user: User, edit db: State, edit tx: Tx, cue: Seen<Cue>, ran: Length) {
+  // The log gains just what the presenter saw on air, at the length that they gave.
+  claim if succeeds {
+    (old db).hours.row(cue.value.hour) is some(was)
+      and db.hours.row(cue.value.hour) is some(saved)
+      and saved.log.aired
+        == was.log.aired + [Entry { content: cue.value.on_air.content, seconds: ran.seconds }]
+  }
+
   id = cue.value.hour
   var hour = hour_at_cue(access.member(user), db, cue, tx.now)
   content = hour.log.on_air.content
   check_length(db, content, ran, hour.log.time_left())
-  take_off_air(edit db, id, content, :aired)
   hour.log = hour.log.with_ended(ran.seconds)
   start_next(edit db, id, edit hour)
+  take_off_air(edit db, id, content, :aired)
   db.hours.put(id, hour)
 }
 
@@ -111,13 +119,11 @@ fn take_off_air(edit db: State, hour_id: HourId, content: Content, stage: Stage)
   if content is :item(id) { change_stage(edit db, hour_id, id, :on_air, stage) }
 }
 
-// Leaves filler on air if nothing else fits.
 fn start_next(edit db: State, id: HourId, edit hour: Hour) {
-  queue = plans.queue_of(db, id)
-  lengths = planner.plan(queue.map(item => item.details), hour.log.time_left()).lengths
-  first = lengths.find_where(seconds => seconds > 0) else return
-  change_stage(edit db, id, queue[first].id, :queued, :on_air)
-  hour.log.on_air = Entry { content: :item(queue[first].id), seconds: lengths[first] }
+  claim hour.log.on_air == first_up(plans.queue_of(old db, id), hour.log.time_left())
+
+  hour.log.on_air = first_up(plans.queue_of(db, id), hour.log.time_left())
+  if hour.log.on_air.content is :item(next) { change_stage(edit db, id, next, :queued, :on_air) }
 }
 
 fn change_stage(edit db: State, hour_id: HourId, id: Str, was: Stage, stage: Stage) {
