@@ -110,3 +110,17 @@ test "the plan holds still while everything runs to time" (
   (_, ran) = (items.remove(first), lengths.remove(first))
   expect plan(items, time_left - ran).lengths == lengths
 }
+
+// Otherwise a producer could unlock an item that may have aired, by moving a dropped one.
+test "taking a dropped item away changes nothing for the others" (
+  drawn: List<(Priority, Small, Small)>,
+  time_left: u8,
+) {
+  items = small_items(drawn)
+  lengths = plan(items, Int(time_left)).lengths
+  for i, length in lengths {
+    if length > 0 { continue }
+    expect plan(items[..i] + items[i + 1..], Int(time_left)).lengths
+      == lengths[..i] + lengths[i + 1..]
+  }
+}

@@ -8,7 +8,7 @@ import ./access { Member }
 import ./calendar { Calendar }
 import ./sheets { sheet_for }
 import ./plans
-import ./state { Item, State }
+import ./state { State }
 
 const week_seconds = 7 * 24 * hour_seconds
 
@@ -22,7 +22,7 @@ export query dropped(user: User, db: State, now: Now) -> List<ShownItem> {
     if succeeds
         and db.items.row(id) is some(item)
         and item.producer_id == user.id
-        and is_dropped(db, id, item, now) {
+        and plans.is_dropped(db, id, item, now) {
       any shown in result { shown.id == id }
     }
   }
@@ -39,11 +39,6 @@ export query mine(user: User, db: State, now: Now) -> List<ShownItem> {
 export query my_dropped_count(user: User, db: State, now: Now) -> Int {
   me = access.member(user)
   items_in(me, db, me.hours_awaited(db), now).count(item => item.is_mine and item.status.is_dropped)
-}
-
-spec fn is_dropped(db: State, id: Text, item: Item, now: Moment) -> Bool {
-  db.hours.row(item.hour) is some(hour)
-    and plans.status_of(id, item, plans.order_of(db, item.hour, hour, now)) is :dropped | :pulled
 }
 
 fn recent_items(me: Member, db: State, now: Moment) -> List<ShownItem> {
@@ -81,7 +76,7 @@ spec fn has_dropped_items(
     if db.items.row(id) is some(item)
         and item.producer_id == me.id
         and ids.has(item.hour)
-        and is_dropped(db, id, item, now) {
+        and plans.is_dropped(db, id, item, now) {
       any shown in listed { shown.id == id and shown.status.is_dropped and shown.is_mine }
     }
   }

@@ -65,6 +65,12 @@ pub fn status_of(id: Str, item: Item, order: RunningOrder) -> Status {
   }
 }
 
+// Whether an item has no place in its hour, by the plan or by the presenter's hand.
+pub fn is_dropped(db: State, id: Str, item: Item, now: Moment) -> Bool {
+  hour = db.hours.get(item.hour) else return false
+  status_of(id, item, order_of(db, item.hour, hour, now)) is :dropped | :pulled
+}
+
 // What a producer is told of a queued item is what the running order does with it. That the log
 // doesn't have the item is one of `State.invariants`.
 pub proof fn status_matches_order(

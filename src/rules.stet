@@ -40,6 +40,15 @@ pub State is saved_state.Stored {
     kept_aired = tx.keeps_rule("an item doesn't change once it's on air", aired_is_final)
     proved require kept_aired
 
+    // If an hour ends with its log unfinished, whatever was still planned may have aired.
+    unlogged_is_locked = items.all_changes(before.items, (id, old_item, new_item) => {
+      is_same_item(old_item, new_item) or not before.may_have_aired(id, tx.now)
+    }) and notes.all_changes(before.notes, (id, _, _) => not before.may_have_aired(id, tx.now))
+
+    kept_unlogged =
+      tx.keeps_rule("once its hour is over, only a dropped item changes", unlogged_is_locked)
+    proved require kept_unlogged
+
     goes_forward = items.all_changes(before.items, (_, old_item, new_item) => {
       item = new_item else return true
       is_same_item(old_item, new_item)
@@ -145,6 +154,11 @@ fn keeps_lines(was: [Entry], now: [Entry]) -> Bool {
   }
 
   true
+}
+
+fn State.may_have_aired(self, id: Str, now: Moment) -> Bool {
+  item = @items.get(id) else return false
+  phase(item.hour, now) is :over and not plans.is_dropped(self, id, item, now)
 }
 
 fn State.could_run(self, entry: Entry) -> Bool {

@@ -32,6 +32,7 @@ fn sample_state() -> State {
   })
 
   db.items.insert("left over", anns_item(past))
+  db.items.insert("pulled", anns_item(past, :pulled))
   db.items.insert("aired", anns_item(current, :aired))
   db.items.insert("on air", anns_item(current, :on_air))
   db.items.insert("queued", anns_item(current))
@@ -99,9 +100,34 @@ test "an item doesn't change once it's on air" {
   expect not may_edit_item("ann", :manager, "aired", item => { item.stage = :queued })
 }
 
+test "once its hour is over, only a dropped item changes" {
+  // The news is still on air by the log, which leaves 57 minutes.
+  var before = sample_state()
+  var too_long = anns_item(past)
+  too_long.details.full = Length { seconds: 58 * 60 }
+  before.items.insert("dropped", too_long)
+
+  id = each("left over", "dropped", "pulled")
+  expected: Text? = if id == "left over" {
+    "once its hour is over, only a dropped item changes"
+  } else {
+    none
+  }
+
+  expect expected == broken_rule(before, "ann", :producer, db => db.items.remove(id))
+  expect expected == broken_rule(before, "ann", :producer, db => {
+    _ = db.items.update(id, item => { item.hour = next })
+  })
+
+  expect expected
+    == broken_rule(before, "ann", :producer, db => db.notes.put(id, Private("ann", Note {
+      text: "Hello",
+    })))
+}
+
 test "no item is saved in an earlier hour, or one that's over" {
-  expect may_edit_item("ann", :producer, "left over", item => { item.hour = current })
-  expect not may_edit_item("ann", :producer, "left over", item => { item.details.title = "New" })
+  expect may_edit_item("ann", :producer, "pulled", item => { item.hour = current })
+  expect not may_edit_item("ann", :producer, "pulled", item => { item.details.title = "New" })
   expect not may_edit_item("ann", :producer, "later", item => { item.hour = current })
   expect not is_allowed("ann", :producer, db => db.items.put("new", anns_item(past)))
 }
