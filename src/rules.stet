@@ -12,16 +12,19 @@ pub State is saved_state.Stored {
     State { station, names, hours, items, notes } = after
 
     only_own_name = names.all_changes(before.names, (member_id, _, _) => member_id == tx.user_id)
-    tx.guard_rule(
+    kept_station = tx.keeps_rule(
       "only a manager changes the station or someone else's name",
       tx.role >= Role.manager.rank() or (only_own_name and station == before.station),
     )
+    proved require kept_station
 
     is_scheduled_well = hours.all_changes(before.hours, (id, old_hour, _) => {
       old_hour is not none or (tx.role >= Role.presenter.rank() and phase(id, tx.now) != :over)
     })
 
-    tx.guard_rule("only a presenter schedules an hour, and not in the past", is_scheduled_well)
+    kept_schedule =
+      tx.keeps_rule("only a presenter schedules an hour, and not in the past", is_scheduled_well)
+    proved require kept_schedule
 
     only_own = items.all_changes(before.items, (_, old_item, new_item) => {
       is_same_item(old_item, new_item)
@@ -112,15 +115,20 @@ pub State is saved_state.Stored {
   fn invariants(before: State, after: State, edit checks: saved_state.Checks) {
     State { hours, items, .. } = after
 
-    are_apart = hours.all_changes(before.hours, (id, _, _) => after.count_overlapping(id) <= 1)
-    checks.guard_rule("no two hours overlap", are_apart)
+    are_apart = hours.all_changes(before.hours, (id, old_hour, _) => {
+      old_hour is not none or not after.overlaps_another(id)
+    })
+
+    kept_apart = checks.keeps_rule("no two hours overlap", are_apart)
+    proved require kept_apart
 
     has_hour = items.all_new_values(before.items, item => item.hour, id => hours.has(id))
       and hours.all_changes(before.hours, (id, _, hour) => {
         hour is not none or items.count_by(it => it.hour, id) == 0
       })
 
-    checks.guard_rule("every item is in a scheduled hour", has_hour)
+    kept_has_hour = checks.keeps_rule("every item is in a scheduled hour", has_hour)
+    proved require kept_has_hour
 
     agree = hours.all_changes(before.hours, (id, _, _) => after.log_matches_items(id))
       and items.all_changes(before.items, (_, _, item) => {

@@ -44,11 +44,21 @@ export mutation add(user: User, edit db: State, edit tx: Tx, show: Show, booking
   check_presenter(tx, show.presenter_id)
   local = Calendar(db.station.zone)
   for id in booking.hours(local) {
+    invariant every added: Int {
+      every other: Int {
+        if (old db).hours.row(added) is none
+            and db.hours.row(added) is not none
+            and db.hours.row(other) is not none {
+          added == other or (other - added).abs() >= 3600
+        }
+      }
+    }
+
     if phase(id, tx.now) is :over {
       fail calls.invalid("That hour is already over.", field: "starts")
     }
 
-    if db.count_overlapping(id) > 0 {
+    if db.hours.has(id) or db.overlaps_another(id) {
       when = local.time_of(id)
       fail calls.invalid("There's already a show at {when.start_text()} on {when.date}.")
     }

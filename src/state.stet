@@ -69,7 +69,15 @@ pub const store_options: saved_state.Options = saved_state.Options {
   },
 }
 
-// Returns how many scheduled hours share any time with one that starts at this second.
-pub fn State.count_overlapping(self, start: Int) -> Int {
-  @hours.all().after(start - hour_seconds).before(start + hour_seconds).count()
+// Whether some other scheduled hour shares any time with one that starts at this second.
+pub fn State.overlaps_another(self, start: Int) -> Bool {
+  claim result == any other: Int {
+    @hours.row(other) is not none and 0 < (other - start).abs() < 3600
+  }
+
+  @hours.all()
+    .after(start - hour_seconds)
+    .before(start + hour_seconds)
+    .keys()
+    .any(other => other != start)
 }
