@@ -1,6 +1,6 @@
 // Who may see and do what. Queries and mutations get their rows from these functions, and don't
 // test the user themselves.
-import calls
+import calls { CallError }
 import server/backend { User }
 import server/private_rows
 import ../share/details { NoteText }
@@ -11,9 +11,14 @@ import ./roles { Role }
 import ./state { Hour, Item, State }
 
 // A caller who has been let in. Only this module can make one, so an export can't skip the check.
-pub check Member { pub readonly id: Text, rank: Int }
+pub check Member { pub readonly id: Text, pub readonly rank: MemberRank }
+
+pub type MemberRank = Int where it >= Role.producer.rank()
 
 pub fn member(user: User) -> Member {
+  claim succeeds == (user.role >= Role.producer.rank())
+  claim if succeeds { result.id == user.id and result.rank == user.role }
+
   if user.role < Role.producer.rank() {
     fail calls.forbidden("You've joined. Now ask a station manager to let you in.")
   }
@@ -33,8 +38,10 @@ pub fn Member.check_may_schedule(self) {
   }
 }
 
+pub fn no_such_hour() -> CallError { calls.not_found("That hour isn't on the schedule.") }
+
 pub fn Member.hour(self, db: State, id: HourId) -> Hour {
-  db.hours.get(id) else fail calls.not_found("That hour isn't on the schedule.")
+  db.hours.get(id) else fail no_such_hour()
 }
 
 pub fn Member.may_run(self, hour: Hour) -> Bool {
@@ -124,16 +131,22 @@ pub fn Member.own_item(self, db: State, id: Str, action: ItemAction, now: Moment
 
 // ## Notes
 
+// This goes by the role that someone has now, and by the hour that the item is in now. It doesn't
+// call `may_run`, or a slip there would change the rule along with the code.
+pub spec fn may_read_note(db: State, id: Str, user_id: Str, rank: Int) -> Bool {
+  item = db.items.row(id) else return false
+  rank >= Role.manager.rank()
+    or (rank >= Role.producer.rank() and item.producer_id == user_id)
+    or (rank >= Role.presenter.rank() and db.hours.row(item.hour)?.show.presenter_id == user_id)
+}
+
 // Returns "" if the item has no note, and also if the member may not read it.
 pub fn Member.note(self, db: State, id: Str) -> NoteText {
-  claim result == ""
-    or @rank >= Role.manager.rank()
-    or db.notes.row(id)?.owner == @id
-    or (db.items.row(id) is some(noted) and db.hours.row(noted.hour)?.show.presenter_id == @id)
+  claim result == "" or may_read_note(db, id, @id, @rank)
 
-  stored = db.notes.get(id) else return ""
   item = db.items.get(id) else return ""
   hour = db.hours.get(item.hour) else return ""
-  if stored.owner != @id and not @may_run(hour) { return "" }
+  if item.producer_id != @id and not @may_run(hour) { return "" }
+  stored = db.notes.get(id) else return ""
   stored.read(private_rows.read_as(stored.owner))?.text else ""
 }

@@ -6,7 +6,7 @@ import ../share/hours { hour_seconds, HourId, HourTime, seconds }
 import ../share/sheet { ShownItem }
 import ./access { Member }
 import ./calendar { Calendar }
-import ./sheets { sheet_for }
+import ./sheets { sheets_for }
 import ./plans
 import ./state { State }
 
@@ -51,17 +51,9 @@ fn recent_items(me: Member, db: State, now: Moment) -> List<ShownItem> {
 fn items_in(me: Member, db: State, ids: [HourId], now: Moment) -> List<ShownItem> {
   claim if succeeds { has_dropped_items(result, me, db, ids, now) }
 
-  local = Calendar(db.station.zone)
-  var found = List<ShownItem>()
-  for done, id in ids {
-    invariant has_dropped_items(found, me, db, ids[..done], now)
-
-    shown = sheet_for(me, db, local, id, now).items
-    prove has_dropped_items(shown, me, db, [id], now)
-    found.append(shown)
-  }
-
-  found
+  shown = sheets_for(me, db, ids, now)
+  prove every i, hour in shown { has_dropped_items(hour.items, me, db, [ids[i]], now) }
+  shown.flat_map(hour => hour.items)
 }
 
 // Whether a list has all that the member has had dropped from these hours, and shows it as that.
@@ -97,8 +89,7 @@ export query openings(
   not_before = from_date.map(date => local.start_of(date)) else 0
   in_time_from = seconds(now) + item.details.shortest() - hour_seconds
   first = max(max(item.hour + 1, in_time_from), not_before)
-  me.hours_from(db, first, max_openings).map(later => {
-    hour = sheet_for(me, db, local, later, now)
+  sheets_for(me, db, me.hours_from(db, first, max_openings), now).map(hour => {
     Opening { when: hour.when, title: hour.show.title, fit: forecast.if_added(hour, item.details) }
   })
 }

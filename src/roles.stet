@@ -10,6 +10,8 @@ pub table Role.rank(self) -> Int {
   :manager   => 6
 }
 
+claim Role.waiting.rank() < Role.producer.rank() < Role.presenter.rank() < Role.manager.rank()
+
 pub fn with_rank(rank: Int) -> Role {
   Role.all.filter(role => role.rank() <= rank).max_by(role => role.rank()) else :waiting
 }

@@ -5,7 +5,7 @@ import ../share/hours { HourId, seconds, hour_seconds }
 import ../share/sheet { Sheet }
 import ./access
 import ./calendar { Calendar }
-import ./sheets { sheet_for }
+import ./sheets { sheets_for }
 import ./state { State }
 
 pub data Day {
@@ -26,8 +26,7 @@ export query day(user: User, db: State, now: Now, date: time.Date?) -> Day {
   // A day can have more than 24 hours when the clocks go back.
   start = local.start_of(shown)
   times = me.hours_between(db, start, start + 26 * hour_seconds).map(id => local.time_of(id))
-  listed =
-    times.filter(when => when.date == shown).map(when => sheet_for(me, db, local, when.id, now))
+  listed = sheets_for(me, db, times.filter(when => when.date == shown).map(when => when.id), now)
   Day { date: shown, today, zone: db.station.zone, hours: listed, may_schedule: me.may_schedule() }
 }
 

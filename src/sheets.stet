@@ -13,23 +13,20 @@ export query get(user: User, db: State, now: Now, id: HourId) -> Sheet {
   sheet_for(access.member(user), db, Calendar(db.station.zone), id, now)
 }
 
-pub fn sheet_for(me: Member, db: State, local: Calendar, hour_id: HourId, now: Moment) -> Sheet {
-  // It has the saved hour's running order, and all of its items, each with its status there.
+pub fn sheets_for(me: Member, db: State, ids: [HourId], now: Moment) -> List<Sheet> {
+  claim succeeds == every id in ids { db.hours.row(id) is not none }
+  claim if fails refusal { identical(refusal, access.no_such_hour()) }
   claim if succeeds {
-    db.hours.row(hour_id) is some(saved)
-      and result.order
-        == RunningOrder(saved.log, plans.queue_of(db, hour_id), seconds_into(hour_id, now))
+    result.size == ids.size
+      and (every i, shown in result { shows_hour(shown, me, db, ids[i], now) })
   }
 
-  claim if succeeds {
-    result.items.size == plans.items_in(db, hour_id).size
-      and (every i, (id, item) in plans.items_in(db, hour_id) {
-        shown = result.items[i]
-        shown.id == id
-          and shown.details == item.details
-          and shown.status == plans.status_of(id, item, result.order)
-      })
-  }
+  local = Calendar(db.station.zone)
+  ids.map(id => sheet_for(me, db, local, id, now))
+}
+
+pub fn sheet_for(me: Member, db: State, local: Calendar, hour_id: HourId, now: Moment) -> Sheet {
+  claim if succeeds { shows_hour(result, me, db, hour_id, now) }
 
   (hour, when) = (me.hour(db, hour_id), local.time_of(hour_id))
   order = plans.order_of(db, hour_id, hour, now)
@@ -61,4 +58,19 @@ pub fn sheet_for(me: Member, db: State, local: Calendar, hour_id: HourId, now: M
     previous: me.hour_before(db, hour_id),
     next: me.hours_from(db, hour_id + 1, 1).first(),
   }
+}
+
+// Whether a sheet has the saved hour's running order, and all of its items with their statuses
+// there.
+pub spec fn shows_hour(hour: Sheet, me: Member, db: State, hour_id: HourId, now: Moment) -> Bool {
+  saved = db.hours.row(hour_id) else return false
+  hour.order == RunningOrder(saved.log, plans.queue_of(db, hour_id), seconds_into(hour_id, now))
+    and hour.items.size == plans.items_in(db, hour_id).size
+    and (every i, (id, item) in plans.items_in(db, hour_id) {
+      shown = hour.items[i]
+      shown.id == id
+        and shown.details == item.details
+        and shown.is_mine == (item.producer_id == me.id)
+        and shown.status == plans.status_of(id, item, hour.order)
+    })
 }
