@@ -1,17 +1,19 @@
 import calls { Edit, Seen }
+import test_tabs { css }
 import server/access_test { Customer }
 import server/scenarios { TestClient, anonymous, wait }
 import server/two_worlds
 import ../share/details { ItemForm }
+import ../share/hours { HourId, Show }
 import ../share/log { open_filler }
 import ./arranging
 import ./account { joined, signed_in }
 import ./fixtures {
-  details_edit, empty_morning, add_item, ending, length, item_named, march, morning_show, nine,
-  piece, sheet_of, ten,
+  details_edit, eleven, empty_morning, add_item, ending, length, item_named, march, morning_show,
+  nine, piece, sheet_of, ten,
 }
 import ./main { play }
-import ./people { invited }
+import ./people { id_of, invited }
 import ./shows { Booking }
 import ./items
 import ./studio
@@ -74,6 +76,81 @@ test "an item's note is hidden from other producers and from other hours' presen
     (shown, guess) = (item_named(crew.bo, "Guest"), ItemForm { details: guest, note: "555 0100" })
     _ = crew.bo.post_call(Server.items.update(shown.id, Edit.of(guess, guess)))
   })
+}
+
+type Change = move | handover | presenter_demoted | manager_demoted | producer_demoted
+
+test "a note is hidden from whoever loses the right to it, by a move, a handover or a new role"
+    with scenarios {
+  set_time_limit(10m)
+  change = each(Change.all)
+  two_worlds.run(play, worlds => {
+    (crew, manager) = (empty_morning(), signed_in("admin"))
+    ((sam, sam_id), (max, max_id)) = (invited("sam", :presenter), invited("max", :manager))
+    (outsider, reader) = match change {
+      :move | :handover => (crew.pat, sam)
+      :presenter_demoted => (crew.pat, crew.ann)
+      :manager_demoted => (max, crew.ann)
+      :producer_demoted => (crew.ann, crew.pat)
+    }
+
+    secret = ItemForm { details: piece("Guest", :live, :high, "5:00"), note: "555 0100" }
+    _ = worlds.secretly_either(
+      owner: reader,
+      outsiders: [outsider],
+      () => crew.ann.post_call(Server.items.add(nine, secret)),
+      () => crew.ann.post_call(Server.items.add(nine, ItemForm { ..secret, note: "" })),
+    )
+
+    guest = item_named(crew.bo, "Guest")
+    match change {
+      :move => {
+        hand_over(manager, ten, sam_id)
+        crew.ann.send(Server.items.move(Seen.of(guest.placed()), ten))
+      }
+      :handover => hand_over(manager, nine, sam_id)
+      :presenter_demoted => manager.send(Server.people.set_role(id_of(manager, "pat"), :producer))
+      :manager_demoted => manager.send(Server.people.set_role(max_id, :presenter))
+      :producer_demoted => manager.send(Server.people.set_role(id_of(manager, "ann"), :waiting))
+    }
+
+    // The test can't make these up by itself.
+    _ = outsider.post_call(Server.items.update(guest.id, Edit.of(secret, secret)))
+    _ = outsider.post_call(Server.items.move(Seen.of(guest.placed()), eleven))
+    _ = outsider.post_call(Server.items.withdraw(Seen.of(guest.placed())))
+  })
+}
+
+test "a screen that's open stops following a note when its presenter loses the hour or the role"
+    with scenarios, test_tabs {
+  is_demoted = each(true, false)
+  play(() => {
+    (crew, manager) = (empty_morning(), signed_in("admin"))
+    first = ItemForm { details: piece("Guest", :live, :high, "5:00"), note: "On line 2" }
+    id = crew.ann.send(Server.items.add(nine, first))
+    tab = crew.pat.open_tab("/hours/{nine}")
+    expect tab.texts(css(".note")) == ["On line 2"]
+
+    if is_demoted {
+      manager.send(Server.people.set_role(id_of(manager, "pat"), :producer))
+    } else {
+      hand_over(crew.pat, nine, invited("sam", :presenter).1)
+    }
+
+    _ = crew.ann.send(Server.items.update(id, Edit.of(first, ItemForm {
+      ..first,
+      note: "On line 7",
+    })))
+
+    wait(10s)
+    expect tab.is_visible("Guest") and tab.count(css(".note")) == 0
+    expect not tab.received_text().contains("On line 7")
+  })
+}
+
+fn hand_over(client: TestClient, hour: HourId, presenter_id: Str) {
+  show = sheet_of(client, hour).show
+  _ = client.send(Server.shows.update(hour, Edit.of(show, Show { ..show, presenter_id })))
 }
 
 // What a newcomer may use comes after `except`, so a route that's added later is refused too.
