@@ -11,7 +11,9 @@ export mutation reorder(user: User, edit db: State, hour: HourId, id: Text, befo
   _ = item_to_come(access.member(user), db, hour, id)
   var order = plans.items_in(db, hour).map(((other, _)) => other).filter(other => other != id)
   place = match before {
-    some(next) => order.find(next) else fail calls.invalid("The order has just changed. Try again.")
+    // An item that has aired keeps its old position, so there's no telling where "before" it is.
+    some(next) => order.find_where(other => other == next and db.items.get(next)?.stage != :aired)
+      else fail calls.invalid("The order has just changed. Try again.")
     none => order.size
   }
 

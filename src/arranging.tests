@@ -21,6 +21,15 @@ test "the presenter reorders what's still to come" {
   })
 }
 
+test "a screen that's out of date can't put an item before one that has since aired" {
+  play(() => {
+    pat = busy_morning().pat
+    late = Server.arranging.reorder(nine, item_named(pat, "Floods").id, item_named(pat, "Mayor").id)
+    log_lengths(pat, ["3:00", "20:00"])
+    expect pat.send(late) fails e and e.message == "The order has just changed. Try again."
+  })
+}
+
 test "an item that's dropped by hand stays out until it's put back" {
   play(() => {
     pat = busy_morning().pat
