@@ -55,7 +55,7 @@ test "of two equals, the later one gives way" {
 }
 
 // This works from the bottom up, as the brief words it.
-fn by_hand(items: [Details], time_left: Int) -> List<Int> {
+pub fn by_hand(items: [Details], time_left: Int) -> List<Int> {
   var bottom_up = List<Int>()
   for priority in [Priority.low, Priority.normal, Priority.high, Priority.essential] {
     for i in reverse 0..items.size {

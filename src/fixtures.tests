@@ -2,7 +2,7 @@
 import calls { Edit, ExportCall, Seen }
 import test_tabs { BrowserTab, css }
 import time
-import server/scenarios { TestClient, wait }
+import server/scenarios { TestClient, move_clock, wait }
 import ../share/details { Details, ItemForm, Kind, Priority, Title }
 import ../share/hours { HourId, Show }
 import ../share/length { Length, minutes }
@@ -70,6 +70,11 @@ pub fn item_named(client: TestClient, title: Str, hour: HourId = nine) -> ShownI
 pub fn wait_until(client: TestClient, past_nine: Str) {
   target = Moment.from_ms((nine + length(past_nine).seconds) * 1000 + 400)
   wait(target - client.send(Server.schedule.clock()))
+}
+
+// Sets the server's clock to early in a second past nine o'clock, with no time passing.
+pub fn set_clock(client: TestClient, past_nine: Int) {
+  move_clock(Moment.from_ms((nine + past_nine) * 1000 + 100) - client.send(Server.schedule.clock()))
 }
 
 // The call that logs whatever is on air now.

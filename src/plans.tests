@@ -1,19 +1,35 @@
-// Everyone does things in a random order, and the running orders have to stay sound throughout.
-import calls { Edit, Seen }
-import server/scenarios { TestClient, wait }
-import ../share/details { Kind, Priority }
+// Everyone does things in a random order. The server has to accept and refuse just what the plain
+// version in model.tests does, and then show the same running orders and the same dropped items.
+import calls { CallError, Edit, Seen }
+import server/scenarios
+import ../share/details { ItemForm, Kind, Priority }
 import ../share/length { Length }
 import ../share/log { Entry, open_filler }
 import ../share/sheet { Sheet, ShownItem }
 import ./arranging
-import ./fixtures { Crew, add_item, busy_morning, details_edit, nine, piece, sheet_of, ten }
+import ./fixtures { Crew, busy_morning, details_edit, nine, piece, set_clock, sheet_of, ten }
 import ./items
+import ./lists
 import ./main { play }
+import ./model { PlainHour, PlainItem, Refusal, Slot }
 import ./studio
+
+with scenarios
 
 type Minutes = Int where 1 <= it <= 25
 
-type ItemStep = reword(Minutes) | move | withdraw | pull(Bool) | put_last | play_instead
+// How many seconds a step misses the top of the hour by.
+type Miss = Int where -2 <= it <= 1
+
+// With true, the producer who takes one of the first three steps isn't the item's own.
+type ItemStep =
+  | reword(Minutes, Bool)
+  | move(Bool)
+  | withdraw(Bool)
+  | pull(Bool)
+  | put_last
+  | put_before(u8)
+  | play_instead(is_short: Bool)
 
 // A u8 picks one of the items, or of the log's lines.
 type Step =
@@ -21,26 +37,89 @@ type Step =
   | on_item(u8, ItemStep)
   | end_on_time
   | end_after(Minutes)
+  | end_at_news(Miss)
   | correct(u8, Minutes)
   | skip
   | play_filler
   | pass_time(Minutes)
+  | wait_for_news(Miss)
+  | turn_to_other_hour
 
-test "whatever people do, each hour adds up and no item is lost or played twice" (steps: List<Step>)
-    with scenarios {
+// `hours` are nine and ten o'clock, and `at` is the one that people are working on.
+data Run { crew: Crew, hours: List<PlainHour>, at: Int = 0 }
+
+test "whatever people do, the server agrees with a plain version" (steps: List<Step>) {
   set_time_limit(10m)
+  check_run(steps)
+}
+
+// Random runs seldom take a step at just the right second.
+test "it agrees in the last seconds of an hour whose log is unfinished, and the first of the next" {
+  last_step: Step = each(
+    :add(:live, :low, 1),
+    :on_item(0, :withdraw(false)),
+    :on_item(1, :reword(5, false)),
+    :on_item(2, :reword(5, false)),
+    :on_item(2, :move(false)),
+    :on_item(3, :move(false)),
+    :end_at_news(0),
+    :end_at_news(1),
+  )
+
+  // The news and the interview overrun, which drops the quiz and leaves the choir on air.
+  overrun: List<Step> = [:end_after(8), :end_after(25)]
+  check_run(overrun + [:wait_for_news(each(-1, 0)), last_step])
+}
+
+test "it agrees on when the next hour can begin" {
+  check_run([:wait_for_news(each(-2, -1)), :turn_to_other_hour, :end_on_time])
+}
+
+fn check_run(steps: [Step]) {
   play(() => {
     crew = busy_morning()
-    for step in steps {
-      aired = sheet_of(crew.pat).items.filter(item => item.status is :aired)
-      take_step(crew, step) catch refusal { expect refusal.kind is :invalid | :forbidden }
+    booked = sheet_of(crew.ann).items
+      .map(it => PlainItem { id: it.id, is_anns: it.is_mine, details: it.details })
+    var run = Run {
+      crew,
+      hours: [PlainHour { clock: 60, items: booked }, PlainHour { clock: 60 - 3600 }],
+    }
 
-      after = sheet_of(crew.pat)
-      expect aired.all(item => after.items.has(item))
-      check_sound(after)
-      check_sound(sheet_of(crew.pat, ten))
+    for step in steps {
+      run.pass(1)
+      aired = sheet_of(crew.pat).items.filter(item => item.status is :aired)
+      run.take_step(step)
+      expect aired.all(item => sheet_of(crew.pat).items.has(item))
+      run.compare()
     }
   })
+}
+
+fn Run.pass(edit self, seconds: Int) {
+  for edit hour in @hours { hour.clock += seconds }
+  set_clock(@crew.pat, @hours[0].clock)
+}
+
+fn Run.compare(self) {
+  var dropped = List<PlainItem>()
+  for at, plain in @hours {
+    shown = sheet_of(@crew.pat, nine + at * 3600)
+    check_sound(shown)
+    expect shown.order.lines.map(it => Slot { content: it.content, seconds: it.seconds })
+      == plain.slots()
+
+    // An item that has aired is placed by the log, and not by this list.
+    expected = plain.items.map(it => (it.id, it.details, plain.status(it)))
+    found = shown.items.map(it => (it.id, it.details, it.status))
+    expect found.filter(it => it.2 != :aired) == expected.filter(it => it.2 != :aired)
+    expect found.size == expected.size and found.all(it => expected.has(it))
+    expect shown.order.dropped == expected.filter(it => it.2 is :dropped).map(it => it.0)
+    dropped.append(plain.items.filter(it => plain.status(it) is :dropped | :pulled))
+  }
+
+  expect @crew.ann.send(Server.lists.dropped()).map(it => (it.id, it.is_mine))
+    == dropped.map(it => (it.id, it.is_anns))
+  expect @crew.ann.send(Server.lists.my_dropped_count()) == dropped.count(it => it.is_anns)
 }
 
 fn check_sound(hour: Sheet) {
@@ -56,47 +135,119 @@ fn check_sound(hour: Sheet) {
   }
 }
 
-fn take_step(crew: Crew, step: Step) {
-  (pat, hour) = (crew.pat, sheet_of(crew.ann))
+// Takes one step on the server and in the plain version. Either both refuse it, for the same
+// reason, or neither does.
+fn Run.both(edit self, call: fn() fails CallError, plain: fn(edit List<PlainHour>) fails Refusal) {
+  var changed = copy @hours
+  plain(edit changed) catch refusal {
+    expect call() fails e and e.kind is :invalid | :forbidden and e.message.contains(refusal.words)
+    return
+  }
+
+  expect call() succeeds
+  @hours = changed
+}
+
+fn Run.take_step(edit self, step: Step) {
+  (Crew { pat, ann, .. }, at, plain) = (copy @crew, @at, copy @hours[@at])
+  hour = sheet_of(pat, nine + at * 3600)
   cue = Seen.of(hour.cue)
   match step {
-    :add(kind, priority, long) =>
-      add_item(crew.ann, nine, piece("New", kind, priority, "{long}:10", "0:45"))
-    :on_item(pick, action) => if not hour.items.is_empty() {
-      act_on(crew, hour, hour.items[pick % hour.items.size], action)
+    :add(kind, priority, long) => {
+      added = piece("New", kind, priority, "{long}:10", "0:45")
+      var id = ""
+      @both(
+        () => {
+          id = ann.send(Server.items.add(hour.when.id, ItemForm { details: added }))
+        },
+        hours => hours[at].place(PlainItem { id: "", is_anns: true, details: added }),
+      )
+      if id != "" { @hours[at].items[plain.items.size].id = id }
     }
-    :end_on_time =>
-      pat.send(Server.studio.record(cue, Length { seconds: max(1, hour.cue.on_air.seconds) }))
-    :end_after(long) => pat.send(Server.studio.record(cue, Length { seconds: long * 60 }))
-    :correct(pick, long) => correct_one(pat, hour, pick, Length { seconds: long * 60 })
-    :skip => pat.send(Server.studio.skip(cue))
-    :play_filler => pat.send(Server.studio.play_instead(cue, open_filler))
-    :pass_time(long) => wait(1m * long)
+    :on_item(pick, action) => if not plain.items.is_empty() {
+      @act_on(hour, pick % plain.items.size, action)
+    }
+    :end_on_time => @record(hour, plain.playing.seconds)
+    :end_after(long) => @record(hour, long * 60)
+    :end_at_news(miss) => @record(hour, plain.time_left() + miss)
+    :correct(pick, long) => if not plain.logged.is_empty() {
+      line = pick % plain.logged.size
+      change =
+        Edit.of(Length { seconds: plain.logged[line].seconds }, Length { seconds: long * 60 })
+      @both(
+        () => {
+          _ = pat.send(Server.studio.correct(hour.when.id, line, change))
+        },
+        hours => hours[at].correct(line, long * 60),
+      )
+    }
+    :skip => @both(() => pat.send(Server.studio.skip(cue)), hours => hours[at].skip())
+    :play_filler => @play_instead(hour, open_filler)
+    :pass_time(long) => @pass(long * 60)
+    // The next step is a second later still.
+    :wait_for_news(miss) => @pass(max(0, 3599 + miss - plain.clock))
+    :turn_to_other_hour => @at = 1 - at
   }
 }
 
-fn correct_one(presenter: TestClient, hour: Sheet, pick: Int, ran: Length) {
-  logged = hour.order.lines.filter(line => line.start < hour.cue.start)
-  if logged.is_empty() { return }
-  line = pick % logged.size
-  was = Length { seconds: logged[line].seconds }
-  _ = presenter.send(Server.studio.correct(nine, line, Edit.of(was, ran)))
+fn Run.record(edit self, hour: Sheet, seconds: Int) {
+  (pat, at, ran) = (copy @crew.pat, @at, Length { seconds: seconds.clamp(1, 3600) })
+  @both(
+    () => pat.send(Server.studio.record(Seen.of(hour.cue), ran)),
+    hours => hours[at].record(ran.seconds),
+  )
 }
 
-fn act_on(crew: Crew, hour: Sheet, item: ShownItem, action: ItemStep) {
-  owner = if item.is_mine { crew.ann } else { crew.bo }
+fn Run.play_instead(edit self, hour: Sheet, next: Entry) {
+  (pat, at) = (copy @crew.pat, @at)
+  @both(
+    () => pat.send(Server.studio.play_instead(Seen.of(hour.cue), next)),
+    hours => hours[at].play_instead(Slot { content: next.content, seconds: next.seconds }),
+  )
+}
+
+fn Run.act_on(edit self, hour: Sheet, i: Int, action: ItemStep) {
+  (Crew { pat, ann, bo }, at, listed) = (copy @crew, @at, copy @hours[@at].items)
+  (id, details) = (listed[i].id, listed[i].details)
+  seen = Seen.of((hour.item_of(:item(id)) else panic("it has gone missing")).placed())
+  by_ann = listed[i].is_anns != (action is :reword(_, true) | :move(true) | :withdraw(true))
+  producer = if by_ann { ann } else { bo }
   match action {
-    :reword(long) => {
-      change = details_edit(item.details, piece("Edited", :recording, :high, "{long}:00"))
-      _ = owner.send(Server.items.update(item.id, change))
+    :reword(long, _) => {
+      edited = piece("Edited", :recording, :high, "{long}:00")
+      @both(
+        () => {
+          _ = producer.send(Server.items.update(id, details_edit(details, edited)))
+        },
+        hours => hours[at].reword(i, by_ann, edited),
+      )
     }
-    :move => owner.send(Server.items.move(Seen.of(item.placed()), ten))
-    :withdraw => owner.send(Server.items.withdraw(Seen.of(item.placed())))
-    :pull(is_pulled) => crew.pat.send(Server.arranging.set_pulled(nine, item.id, is_pulled))
-    :put_last => crew.pat.send(Server.arranging.reorder(nine, item.id, none))
-    :play_instead => {
-      next = Entry { content: :item(item.id), seconds: item.details.full.seconds }
-      crew.pat.send(Server.studio.play_instead(Seen.of(hour.cue), next))
+    :move(_) => @both(
+      () => producer.send(Server.items.move(seen, ten)),
+      hours => {
+        moved = hours[at].take_out(i, by_ann)
+        if at == 1 { fail Refusal { words: "only move to a later hour" } }
+        hours[1].place(moved)
+      },
+    )
+    :withdraw(_) => @both(
+      () => producer.send(Server.items.withdraw(seen)),
+      hours => { _ = hours[at].take_out(i, by_ann) },
+    )
+    :pull(is_pulled) => @both(
+      () => pat.send(Server.arranging.set_pulled(hour.when.id, id, is_pulled)),
+      hours => hours[at].set_pulled(i, is_pulled),
+    )
+    :put_last | :put_before(_) => {
+      before: Text? = if action is :put_before(pick) { listed[pick % listed.size].id } else { none }
+      @both(
+        () => pat.send(Server.arranging.reorder(hour.when.id, id, before)),
+        hours => hours[at].reorder(i, before),
+      )
+    }
+    :play_instead(is_short) => {
+      version = if is_short { details.short else details.full } else { details.full }
+      @play_instead(hour, Entry { content: :item(id), seconds: version.seconds })
     }
   }
 }

@@ -1,0 +1,172 @@
+// A slow, plain version of an hour, written from SPEC.md and NOTES.md. plans.tests compares the
+// server with it, so it mustn't call the code that plans or lays out an hour.
+import ../share/details { Details }
+import ../share/log { Content }
+import ../share/planner { by_hand }
+import ../share/sheet { Status }
+
+// `fixed` is the status of an item that the plan doesn't decide.
+pub data PlainItem { id: Text, is_anns: Bool, details: Details, fixed: Status? = none }
+
+pub data Slot { content: Content, seconds: Int }
+
+// `clock` is in seconds from the hour's start, and may be outside the hour.
+pub data PlainHour {
+  clock: Int,
+  items: List<PlainItem> = [],
+  logged: List<Slot> = [],
+  playing: Slot = Slot { content: :news, seconds: 180 },
+}
+
+const filler = Slot { content: :filler, seconds: 0 }
+
+// Part of the message that the server has to refuse a call with.
+pub data Refusal { words: Text }
+
+fn refuse_if(is_refused: Bool, words: Str) {
+  if is_refused { fail Refusal { words } }
+}
+
+// ## What people see
+
+pub fn PlainHour.time_left(self) -> Int { 3600 - @logged.sum(slot => slot.seconds) }
+
+fn PlainHour.planned(self, room: Int) -> List<Slot> {
+  queue = @items.filter(item => item.fixed is none)
+  lengths = by_hand(queue.map(item => item.details), room)
+  List
+    .filled_by(queue.size, i => Slot { content: :item(queue[i].id), seconds: lengths[i] })
+    .filter(slot => slot.seconds > 0)
+}
+
+// The whole hour, from its news to the next.
+pub fn PlainHour.slots(self) -> List<Slot> {
+  var on_air = @playing
+  if on_air.content is :filler {
+    on_air.seconds = max(0, @time_left() - (3600 - @clock.clamp(0, 3600)))
+  }
+
+  to_come = @planned(@time_left() - on_air.seconds)
+  spare = @time_left() - on_air.seconds - to_come.sum(slot => slot.seconds)
+  var all = copy @logged
+  if @time_left() == 0 { return all }
+  if on_air.content is :filler and to_come.is_empty() {
+    return all + [Slot { content: :filler, seconds: @time_left() }]
+  }
+
+  all.push(on_air)
+  all.append(to_come)
+  if spare > 0 { all.push(Slot { content: :filler, seconds: spare }) }
+  all
+}
+
+pub fn PlainHour.status(self, item: PlainItem) -> Status {
+  if item.fixed is some(status) { return status }
+  slot = @slots().first_where(it => it.content == :item(item.id)) else return :dropped
+  if slot.seconds == item.details.full.seconds { :planned } else { :shortened }
+}
+
+// ## What producers do
+
+pub fn PlainHour.place(edit self, item: PlainItem) {
+  refuse_if(@clock >= 3600, "That hour is over")
+  refuse_if(@clock + (item.details.short else item.details.full).seconds > 3600, "too late")
+  @items.push(PlainItem { ..item, fixed: none })
+}
+
+pub fn PlainHour.take_out(edit self, at: Int, by_ann: Bool) -> PlainItem {
+  @check_own(@items[at], by_ann)
+  @items.remove(at)
+}
+
+pub fn PlainHour.reword(edit self, at: Int, by_ann: Bool, details: Details) {
+  @check_own(@items[at], by_ann)
+  refuse_if(@clock >= 3600, "Its hour is over")
+  @items[at].details = details
+}
+
+fn PlainHour.check_own(self, item: PlainItem, by_ann: Bool) {
+  status = @status(item)
+  refuse_if(item.is_anns != by_ann, "Only its own producer")
+  refuse_if(status is :aired, "has already aired")
+  refuse_if(@clock >= 3600 and status is not :dropped | :pulled, "may have aired")
+  refuse_if(status is :on_air, "is on air")
+}
+
+// ## What the presenter does
+
+pub fn PlainHour.set_pulled(edit self, at: Int, is_pulled: Bool) {
+  @check_to_come(at)
+  @items[at].fixed = if is_pulled { :pulled } else { none }
+}
+
+// Puts one item just before another, or last.
+pub fn PlainHour.reorder(edit self, at: Int, before: Text?) {
+  @check_to_come(at)
+  has_aired = @items.any(other => other.id == before and other.fixed == :aired)
+  refuse_if(has_aired or before == @items[at].id, "The order has just changed")
+  item = @items.remove(at)
+  @items.insert(@items.find_where(other => other.id == before) else @items.size, item)
+}
+
+pub fn PlainHour.record(edit self, seconds: Int) {
+  @check_begun()
+  @check_length(@playing.content, seconds, @time_left())
+  @logged.push(Slot { content: @playing.content, seconds })
+  @start_next(:aired)
+}
+
+pub fn PlainHour.correct(edit self, line: Int, seconds: Int) {
+  @check_length(@logged[line].content, seconds, @time_left() + @logged[line].seconds)
+  @logged[line].seconds = seconds
+  if @playing.seconds > @time_left() { @start_next(none) }
+}
+
+pub fn PlainHour.skip(edit self) {
+  @check_begun()
+  refuse_if(@playing.content is not :item(_), "no item on air")
+  @start_next(:pulled)
+}
+
+pub fn PlainHour.play_instead(edit self, next: Slot) {
+  @check_begun()
+  refuse_if(@playing.content is :news, "The news opens the hour")
+  if @position_of(next.content) is some(at) { @check_to_come(at) }
+  refuse_if(next.seconds > @time_left(), "would run into the news")
+  @set_playing_status(none)
+  @play(next)
+}
+
+// `leaving` is what becomes of the item that was on air.
+fn PlainHour.start_next(edit self, leaving: Status?) {
+  @set_playing_status(leaving)
+  @play(@planned(@time_left()).first() else filler)
+}
+
+fn PlainHour.play(edit self, next: Slot) {
+  @playing = next
+  @set_playing_status(:on_air)
+}
+
+fn PlainHour.set_playing_status(edit self, status: Status?) {
+  if @position_of(@playing.content) is some(at) { @items[at].fixed = status }
+}
+
+fn PlainHour.position_of(self, content: Content) -> Int? {
+  @items.find_where(item => content == :item(item.id))
+}
+
+fn PlainHour.check_begun(self) { refuse_if(@clock < 0, "hasn't begun") }
+
+fn PlainHour.check_to_come(self, at: Int) {
+  refuse_if(@items[at].fixed is some(:on_air | :aired), "already gone on air")
+}
+
+fn PlainHour.check_length(self, content: Content, seconds: Int, most: Int) {
+  if @position_of(content) is some(at) and @items[at].details.kind is :recording {
+    (full, short) = (@items[at].details.full, @items[at].details.short)
+    refuse_if(seconds != full.seconds and seconds != short?.seconds, "That's a recording")
+  }
+
+  refuse_if(seconds > most, "The news starts on the hour")
+}
