@@ -1,0 +1,160 @@
+// On drawn hours, each forecast that the page shows has to come true.
+import calls { Seen }
+import server/scenarios { TestClient }
+import ../share/details { Details, ItemForm, Kind, Priority }
+import ../share/forecast { Fit, Forecast }
+import ../share/hours { HourId }
+import ../share/length { Length }
+import ../share/log { open_filler }
+import ../share/sheet { Sheet }
+import ./arranging
+import ./fixtures { add_item, empty_morning, item_named, nine, set_clock, sheet_of, ten }
+import ./items
+import ./lists
+import ./main { play }
+import ./studio
+
+with scenarios
+
+// Lengths are in steps of five minutes, so that items often overbook an hour or fill it exactly.
+type Fives = Int where 1 <= it <= 7
+
+data Drawn { priority: Priority, full: Fives, short: Fives }
+
+// Every drawn hour has at least these.
+data DrawnHour { first: (Drawn, Drawn, Drawn, Drawn), more: List<Drawn> } where more.size <= 4
+
+// How the hour has gone so far. With `is_held`, the presenter has then put filler on air.
+data Progress { logged: List<Fives>, is_held: Bool, minute: Minute } where logged.size <= 3
+
+type Minute = Int where 0 <= it <= 59
+
+// A second either way decides whether something still fits.
+type Miss = Int where -1 <= it <= 1
+
+fn details_of(drawn: Drawn, title: Str) -> Details {
+  short = if drawn.short < drawn.full { Length.of(drawn.short * 300) } else { none }
+  Details {
+    title,
+    kind: :live,
+    priority: drawn.priority,
+    full: Length { seconds: drawn.full * 300 },
+    short,
+  }
+}
+
+fn fill(producer: TestClient, hour: HourId, drawn: DrawnHour) {
+  (a, b, c, d) = drawn.first
+  for i, item in [a, b, c, d] + drawn.more {
+    add_item(producer, hour, details_of(item, "Item {i}"))
+  }
+}
+
+// Plays the first part of an hour, and sets the clock.
+fn begin(presenter: TestClient, hour: HourId, progress: Progress) {
+  set_clock(presenter, hour - nine + progress.minute * 60)
+  for size in progress.logged {
+    cue = sheet_of(presenter, hour).cue
+    if cue.start + size * 300 >= 3600 { break }
+    presenter.send(Server.studio.record(Seen.of(cue), Length { seconds: size * 300 }))
+  }
+
+  cue = sheet_of(presenter, hour).cue
+  if progress.is_held and cue.on_air.content is :item(_) {
+    presenter.send(Server.studio.play_instead(Seen.of(cue), open_filler))
+  }
+}
+
+// Works out what really happened from the two running orders' lines. `from` is the second at which
+// the time that was planned for begins.
+fn what_happened(before: Sheet, after: Sheet, from: Int) -> Forecast {
+  fillers = after.order.lines.filter(line => line.content is :filler)
+  var happened = Forecast {
+    filler: fillers.sum(line => max(0, line.start + line.seconds - max(line.start, from))),
+  }
+
+  for item in before.items {
+    if item.status is :aired | :on_air { continue }
+    was = before.order.line_of(item.id)?.seconds else 0
+    now = after.order.line_of(item.id)?.seconds else 0
+    if now > was { happened.restored.push(item.details.title) }
+    if 0 < now < was { happened.shortened.push(item.details.title) }
+    if 0 == now < was { happened.dropped.push(item.details.title) }
+  }
+
+  happened
+}
+
+fn how_it_fits(id: Str, before: Sheet, after: Sheet) -> Fit {
+  placed = after.item_of(:item(id)) else panic("it wasn't placed")
+  Fit { status: placed.status, others: what_happened(before, after, 3600 - after.order.room) }
+}
+
+test "“If it ends now” is what happens once that length is logged" (
+  drawn: DrawnHour,
+  progress: Progress,
+  lengths: ((Fives, Miss), (Fives, Miss), (Fives, Miss)),
+) {
+  set_time_limit(5m)
+  play(() => {
+    crew = empty_morning()
+    fill(crew.ann, nine, drawn)
+    begin(crew.pat, nine, progress)
+    for (size, miss) in [lengths.0, lengths.1, lengths.2] {
+      before = sheet_of(crew.pat)
+      asked = size * 300 + miss
+      ran = Length.of(min(asked, 3600 - before.cue.start)) else return
+      crew.pat.send(Server.studio.record(Seen.of(before.cue), ran))
+      expect forecast.if_on_air_runs(before, asked)
+        == what_happened(before, sheet_of(crew.pat), before.cue.start + ran.seconds)
+    }
+  })
+}
+
+test "“Fits in full” and the rest are what happens once the item is added" (
+  drawn: DrawnHour,
+  progress: Progress,
+  added: (Drawn, Drawn),
+) {
+  set_time_limit(5m)
+  play(() => {
+    crew = empty_morning()
+    fill(crew.ann, nine, drawn)
+    begin(crew.pat, nine, progress)
+    for entered in [details_of(added.0, "New"), details_of(added.1, "Newer")] {
+      before = sheet_of(crew.bo)
+      adding = Server.items.add(nine, ItemForm { details: entered })
+      if forecast.too_late(entered, progress.minute * 60) is some(reason) {
+        expect crew.bo.send(adding) fails e and e.message == reason
+      } else {
+        id = crew.bo.send(adding)
+        expect forecast.if_added(before, entered) == how_it_fits(id, before, sheet_of(crew.bo))
+      }
+    }
+  })
+}
+
+test "an hour is offered for a dropped item just if it can move there, with the fit that it then has" (
+  drawn: DrawnHour,
+  progress: Progress,
+  moved: Drawn,
+) {
+  set_time_limit(5m)
+  play(() => {
+    crew = empty_morning()
+    id = crew.bo.send(Server.items.add(nine, ItemForm { details: details_of(moved, "Moved") }))
+    crew.pat.send(Server.arranging.set_pulled(nine, id, true))
+    fill(crew.ann, ten, drawn)
+    begin(crew.pat, ten, progress)
+
+    before = sheet_of(crew.bo, ten)
+    opening = crew.bo.send(Server.lists.openings(id, none)).first_where(it => it.when.id == ten)
+    moving = Server.items.move(Seen.of(item_named(crew.bo, "Moved").placed()), ten)
+    if opening is some(offered) {
+      crew.bo.send(moving)
+      expect offered.fit == how_it_fits(id, before, sheet_of(crew.bo, ten))
+    } else {
+      expect crew.bo.send(moving) fails e and e.message.starts_with("It's too late")
+    }
+  })
+}
