@@ -7,6 +7,7 @@ import ../../share/length { Length, minutes }
 import ../../share/log { open_filler }
 import ../../share/sheet { Sheet }
 import ../../src/studio
+import ./station_clock
 
 // A press this many seconds early or late still counts as being on the mark.
 const leeway = 3
@@ -32,7 +33,7 @@ pub view StudioControls(hour: Sheet, running: Int) {
       // Waiting a moment keeps a double click from ending the next item too.
       <button
         class="primary"
-        disabled={running < leeway}
+        disabled={running < leeway or not station_clock.is_set}
         on.click={if Length.of(running) is some(ran) { await record(ran) }}
       >
         if hour.phase is :over { "Ran up to the news" } else { "Ended now" }

@@ -27,6 +27,7 @@ pub view StudioPanel(hour: Sheet, line: Line) {
           if @item?.details.short?.seconds == line.seconds {
             <span class="badge warning">"Short version"</span>
           }
+          if not station_clock.is_set { <span class="badge warning">"Checking the clock"</span> }
         </div>
         <h2>{hour.title_of(line.content)}</h2>
         <p class="muted"><Timing hour={hour} line={line}/></p>
