@@ -24,8 +24,10 @@ data Drawn { priority: Priority, full: Fives, short: Fives }
 // Every drawn hour has at least these.
 data DrawnHour { first: (Drawn, Drawn, Drawn, Drawn), more: List<Drawn> } where more.size <= 4
 
-// How the hour has gone so far. With `is_held`, the presenter has then put filler on air.
-data Progress { logged: List<Fives>, is_held: Bool, minute: Minute } where logged.size <= 3
+// How the hour has gone so far. `pulled` picks an item that the presenter has dropped by hand, and
+// with `is_held` they've just put filler on air.
+data Progress { pulled: u8?, logged: List<Fives>, is_held: Bool, minute: Minute }
+  where logged.size <= 3
 
 type Minute = Int where 0 <= it <= 59
 
@@ -53,6 +55,11 @@ fn fill(producer: TestClient, hour: HourId, drawn: DrawnHour) {
 // Plays the first part of an hour, and sets the clock.
 fn begin(presenter: TestClient, hour: HourId, progress: Progress) {
   set_clock(presenter, hour - nine + progress.minute * 60)
+  if progress.pulled is some(pick) {
+    listed = sheet_of(presenter, hour).items
+    presenter.send(Server.arranging.set_pulled(hour, listed[pick % listed.size].id, true))
+  }
+
   for size in progress.logged {
     cue = sheet_of(presenter, hour).cue
     if cue.start + size * 300 >= 3600 { break }
