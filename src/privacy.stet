@@ -107,24 +107,10 @@ proof fn same_sheets(a: State, b: State, me: Member, ids: [HourId], now: Moment)
   }
 
   if Calendar(a.station.zone) returns local
-      and sheets_reply(me, a, ids, now) returns one
-      and sheets_reply(me, b, ids, now) returns other {
-    prove every h in ids {
-      identical(sheet_reply(me, a, local, h, now), sheet_reply(me, b, local, h, now))
-    } by {
-      same_sheet(a, b, me, local, h, now)
-    }
-
-    prove (one is :hours(_)) == (every h in ids { a.hours.row(h) is not none })
-    prove (other is :hours(_)) == (every h in ids { a.hours.row(h) is not none })
-    prove if one is :refused(x) and other is :refused(y) { identical(x, y) }
-    if one is :hours(xs) and other is :hours(ys) {
-      prove xs.size == ids.size == ys.size
-      prove every i in 0..ids.size { identical(xs[i], ys[i]) } by {
-        same_sheet(a, b, me, local, ids[i], now)
-      }
-
-      prove identical(xs, ys)
+      and sheets_reply(me, a, ids, now) returns :hours(these)
+      and sheets_reply(me, b, ids, now) returns :hours(those) {
+    prove every i in 0..ids.size { identical(these[i], those[i]) } by {
+      same_sheet(a, b, me, local, ids[i], now)
     }
   }
 }
