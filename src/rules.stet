@@ -113,7 +113,7 @@ pub State is saved_state.Stored {
   }
 
   fn invariants(before: State, after: State, edit checks: saved_state.Checks) {
-    State { hours, items, .. } = after
+    State { hours, items, notes, .. } = after
 
     are_apart = hours.all_changes(before.hours, (id, old_hour, _) => {
       old_hour is not none or not after.overlaps_another(id)
@@ -129,6 +129,12 @@ pub State is saved_state.Stored {
 
     kept_has_hour = checks.keeps_rule("every item is in a scheduled hour", has_hour)
     proved require kept_has_hour
+
+    has_item = notes.all_changes(before.notes, (id, _, note) => note is none or items.has(id))
+      and items.all_changes(before.items, (id, _, item) => item is not none or not notes.has(id))
+
+    kept_has_item = checks.keeps_rule("a note doesn't outlast its item", has_item)
+    proved require kept_has_item
 
     agree = hours.all_changes(before.hours, (id, _, _) => after.log_matches_items(id))
       and items.all_changes(before.items, (_, _, item) => {

@@ -205,3 +205,14 @@ test "only its producer changes a note, and not once it's on air" {
   saves = is_allowed(user, :manager, db => db.notes.put(id, Private(user, Note { text: "Hello" })))
   expect saves == (user == "ann" and id == "queued")
 }
+
+test "a note doesn't outlast its item" {
+  var before = sample_state()
+  before.notes.insert("queued", Private("ann", Note { text: "555 0100" }))
+  expect broken_rule(before, "ann", :producer, db => db.items.remove("queued"))
+    == "a note doesn't outlast its item"
+  expect none == broken_rule(before, "ann", :producer, db => {
+    db.items.remove("queued")
+    db.notes.remove("queued")
+  })
+}
