@@ -5,6 +5,7 @@
 2. **Is a small cut undone when a bigger one turns out to be needed anyway?** We say yes, so a low item can play in full while a more important one is shortened or dropped. Otherwise that time would be filler, and one oversized item would empty the rest of the hour.
 3. **What if a live item talks through the top of the hour?** We take it that the news cuts it off, so a length that would pass the hour is refused.
 4. **What if a recording breaks down partway?** It can't be logged at a length that wasn't supplied. The presenter logs that time as filler, and can drop the recording for its producer to place again.
+5. **What if a presenter puts filler on air, and then plays items without logging them?** We go by the log, so the filler runs on and drops them. Once the hour ends they're free to be moved or withdrawn, though they really aired, and the studio no longer offers to finish the log. The other choice would lock them, but then also every item that was really crowded out by filler.
 
 ## Rules that always hold
 
@@ -13,13 +14,14 @@
 - A **producer** sees every running order, and adds items to any hour that isn't over.
 - A **presenter** can also schedule hours. In the hours that they present, they set the order, drop items by hand and record what went out.
 - A **manager** can also stand in for any hour's presenter, gives out roles and sets the station's name and time zone.
-- An item's note is seen only by its producer, the presenter of its hour and the managers.
+- An item's note is seen only by its producer, the presenter of its hour and the managers. That goes by the roles that people have now, and the hour that it's in now. It's deleted with its item.
 
 ### Items
 - Nobody edits, moves to another hour or withdraws someone else's item, or adds one in their name. That goes for managers too.
 - An item that has aired never changes. Its producer can't change one that's on air either.
 - An item only ever moves to a later hour, and nothing is added to or edited in an hour that's over.
-- No item goes missing. Until its producer withdraws it, it's in the log, on air, planned or listed as dropped.
+- No item goes missing. Until its producer withdraws it, it's in just one place: in the log, on air, planned or listed as dropped.
+- Cuts never change the order of the items that stay.
 
 ### Time
 - The news begins exactly on the hour. What has gone out, what's planned and the filler add up to 60:00, to the second.
@@ -39,6 +41,8 @@
 - Recording a length puts the next planned item on air, where later changes to the plan can't cut it. The presenter can play another item or filler in its place, which means that it never went out.
 - Start times follow the log, and not the clock, so a presenter can catch up after a busy spell. The exception is filler that's on air, which runs until the presenter ends it.
 - A presenter may log a length that ends ahead of the clock, as for a recording that has just begun. The page asks first.
+- "Ended now" goes by the server's clock, and never the device's. It's disabled until the page has read that clock, and again after the device's is set or the device sleeps. A length can still be typed.
+- An item can't be put before one that has already aired.
 - If an hour ends with its log unfinished, the items that were still planned may have aired. They're locked until the presenter logs or drops them.
 - A show repeats for up to a year, and keeps to its clock times, so it gains or loses an hour on a night when the clocks change. If any of its hours is taken, none is scheduled.
 - An hour can only be canceled while it has no items and no log.

@@ -10,23 +10,46 @@ That account is the first manager. Set the time zone under Station, schedule a s
 
 ## What's proved and what's tested
 
-`stet prove` shows, for any items and any time left:
+### Proved
+**The plan,** for any items and any time left:
 - The planned items and the filler add up to that time exactly, and each item is planned at a supplied length or dropped.
 - Nothing is cut while everything fits, and nothing is dropped while shortening would do.
 - An item is dropped only if it wouldn't fit beside just the more important ones that stay, and shortened only if using the filler and shortening the less important ones wouldn't do.
-- A running order's lines follow one another with no gap and end at 60:00, and each item in its queue is on a line or listed as dropped.
 
-It also shows, for every mutation:
-- Only its producer adds, edits, moves or withdraws an item, or changes its note. They can't while it's on air, and nobody can once it has aired.
-- No item is added to or edited in an hour that's over, or moved to an earlier one.
+**The running order that the server sends:**
+- It's the log, what's on air, just the items that the plan keeps, at their planned lengths, and then any filler. Its lines follow one another with no gap and end at 60:00.
+- The plan is made from all of the hour's waiting items, in their saved order, for all of the time after what's on air.
+- Each waiting item is on one line or listed once as dropped, never both, and is labeled to match. Cuts never change the items' order. This rests on the check below, that a waiting item isn't in the log too.
+- Each of a producer's dropped items is in their list of dropped items.
+
+**Every mutation:**
+- Only its producer adds, edits, moves or withdraws an item, or changes its note. They can't while it's on air, and nobody can once it's logged.
+- Once an hour is over, even with its log unfinished, only an item that was dropped from it can be moved or withdrawn.
+- No item is added to or edited in an hour that's over, or moved to an earlier one. Every item is in a scheduled hour, and every note has its item.
 - Only an hour's presenter or a manager changes the hour or its log, reorders its items or drops one by hand.
 - A log gets no line before its hour, never loses one, and has a recording only at a supplied length.
+- Logging a length puts the new plan's first item on air, at its planned length, and filler only if no item fits. The studio logs what the presenter saw on air, at the length that the page sent.
+- Only presenters and managers schedule hours, never in the past, and no new hour overlaps another. Only managers change the station's settings.
 
-One function alone can read a note, and it's proved to give one only to its producer, its hour's presenter or a manager.
+**Notes.** One function alone can open a note. It gives one only to the item's producer, a manager, or the presenter of the item's hour while they still have that role. For anyone else, the note's text and whether there is one make no difference to the reply or the refusal of any query that shows items.
 
-These are checked on every save, but aren't proved: only managers change the station's settings, only presenters and managers schedule hours, hours don't overlap, every item is in a scheduled hour, and the log agrees with the items on what's on air and what has aired.
+### Where the proofs stop
+- "Aired" means logged. While an hour is going out and its log is behind, a producer can still change an item that has been played. See also the fifth question in NOTES.md.
+- The proof about notes covers the six queries that src/privacy.stet lists. It doesn't cover a mutation's reply, or how long a reply takes.
+- They say what a call may do, and not that an allowed call succeeds. They trust Stet's store and sign-in, and they end at the server's reply.
 
-The rest is only tested. That includes gathering an hour's saved items for the planner, laying out just the cuts that it chose, picking what goes on air next, locking the items of an unfinished log, keeping newcomers out, time zones, that allowed calls succeed, and all that the page shows. The tests also try races, stale screens, lost replies, crashes and random runs of calls. Run them with `stet test --scripts`.
+### Checked on every save, but not proved
+The log agrees with the items on what's on air and what has aired, and what's on air is at a supplied length.
+
+### Only tested
+- **Which calls are accepted.** Random runs compare the server with a plain version (src/model.tests) on each refusal, each line, the cuts and the dropped list. That covers the order in which items are saved, skips, swaps and corrections too.
+- **Forecasts.** On drawn hours, "If it ends now" and "Fits in full" are compared with what happens once the length is logged or the item is placed.
+- **That the plan holds still** when an item runs to time, or a dropped one is taken away.
+- **The studio's clock,** on a device whose own is wrong, is set during an item, or can't reach the server's. On a slow connection it can be out by up to a second and a half.
+- **That mutations don't give a note away,** including after a move, a handover or a change of role.
+- Keeping newcomers out of each route, time zones, and all that the page shows.
+
+The tests also try races, stale screens, lost replies, crashes and random clicks. Run them with `stet test --scripts`, and the proofs with `stet prove`.
 
 ## Reading the code
 

@@ -71,6 +71,11 @@ test "it agrees in the last seconds of an hour whose log is unfinished, and the 
   check_run(overrun + [:wait_for_news(each(-1, 0)), last_step])
 }
 
+// See the fifth open question in NOTES.md.
+test "it agrees that filler which is left on air until the news drops what was waiting" {
+  check_run([:end_on_time, :play_filler, :wait_for_news(0), :on_item(0, :move(false))])
+}
+
 test "it agrees on when the next hour can begin" {
   check_run([:wait_for_news(each(-2, -1)), :turn_to_other_hour, :end_on_time])
 }
