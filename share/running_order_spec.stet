@@ -60,6 +60,7 @@ spec fn lays_out(order: RunningOrder, record: HourLog, queue: [Queued], plan: Pl
   end = first + kept(plan.lengths, plan.lengths.size).size
   plan.lengths.size == queue.size
     and end <= order.lines.size <= end + 1
+    and (plan.filler == 0 or end == first or order.lines.size == end + 1)
     and has_placed(order.lines, order.dropped, first, queue, plan.lengths, queue.size)
     and (every line in order.lines[end..] {
       line.content is :filler and line.progress is :to_come and line.seconds == plan.filler

@@ -10,6 +10,8 @@ import ./plans
 import ./state { State }
 
 export query get(user: User, db: State, now: Now, id: HourId) -> Sheet {
+  claim if succeeds { shows_hour(result, user.id, db, id, now) }
+
   sheet_for(access.member(user), db, Calendar(db.station.zone), id, now)
 }
 
@@ -18,7 +20,7 @@ pub fn sheets_for(me: Member, db: State, ids: [HourId], now: Moment) -> List<She
   claim if fails refusal { identical(refusal, access.no_such_hour()) }
   claim if succeeds {
     result.size == ids.size
-      and (every i, shown in result { shows_hour(shown, me, db, ids[i], now) })
+      and (every i, shown in result { shows_hour(shown, me.id, db, ids[i], now) })
   }
 
   local = Calendar(db.station.zone)
@@ -26,7 +28,7 @@ pub fn sheets_for(me: Member, db: State, ids: [HourId], now: Moment) -> List<She
 }
 
 pub fn sheet_for(me: Member, db: State, local: Calendar, hour_id: HourId, now: Moment) -> Sheet {
-  claim if succeeds { shows_hour(result, me, db, hour_id, now) }
+  claim if succeeds { shows_hour(result, me.id, db, hour_id, now) }
 
   (hour, when) = (me.hour(db, hour_id), local.time_of(hour_id))
   order = plans.order_of(db, hour_id, hour, now)
@@ -62,7 +64,7 @@ pub fn sheet_for(me: Member, db: State, local: Calendar, hour_id: HourId, now: M
 
 // Whether a sheet has the saved hour's running order, and all of its items with their statuses
 // there.
-pub spec fn shows_hour(hour: Sheet, me: Member, db: State, hour_id: HourId, now: Moment) -> Bool {
+pub spec fn shows_hour(hour: Sheet, user_id: Str, db: State, hour_id: HourId, now: Moment) -> Bool {
   saved = db.hours.row(hour_id) else return false
   hour.order == RunningOrder(saved.log, plans.queue_of(db, hour_id), seconds_into(hour_id, now))
     and hour.items.size == plans.items_in(db, hour_id).size
@@ -70,7 +72,7 @@ pub spec fn shows_hour(hour: Sheet, me: Member, db: State, hour_id: HourId, now:
       shown = hour.items[i]
       shown.id == id
         and shown.details == item.details
-        and shown.is_mine == (item.producer_id == me.id)
+        and shown.is_mine == (item.producer_id == user_id)
         and shown.status == plans.status_of(id, item, hour.order)
     })
 }
