@@ -93,6 +93,25 @@ test "a correction replaces what's on air only if that no longer fits" {
   })
 }
 
+test "a live item stays on air when a correction means that the news will cut it off" {
+  play(() => {
+    crew = busy_morning()
+    log_lengths(crew.pat, ["3:00", "22:00", "15:00", "10:00"])
+    correct_line(crew.pat, 0, "3:00", "3:05")
+    expect lines_of(crew.pat)[4..] == ["50:05 Floods 9:55"]
+    expect crew.bo.send(
+      Server.items.withdraw(Seen.of(item_named(crew.bo, "Floods").placed()))
+    ) fails e and e.message == "That item is on air."
+
+    // It gets its time back if the correction is undone.
+    correct_line(crew.pat, 0, "3:05", "3:00")
+    expect lines_of(crew.pat)[4..] == ["50:00 Floods 10:00"]
+    correct_line(crew.pat, 0, "3:00", "3:05")
+    log_lengths(crew.pat, ["9:55"])
+    expect item_named(crew.bo, "Floods").status is :aired
+  })
+}
+
 test "only the hour's presenter or a manager keeps its log, and not before it begins" {
   play(() => {
     crew = busy_morning()
