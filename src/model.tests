@@ -41,7 +41,7 @@ fn PlainHour.planned(self, room: Int) -> List<Slot> {
 
 // The whole hour, from its news to the next.
 pub fn PlainHour.slots(self) -> List<Slot> {
-  var on_air = @playing
+  var on_air = Slot { ..@playing, seconds: min(@playing.seconds, @time_left()) }
   if on_air.content is :filler {
     on_air.seconds = max(0, @time_left() - (3600 - @clock.clamp(0, 3600)))
   }
@@ -119,7 +119,9 @@ pub fn PlainHour.record(edit self, seconds: Int) {
 pub fn PlainHour.correct(edit self, line: Int, seconds: Int) {
   @check_length(@logged[line].content, seconds, @time_left() + @logged[line].seconds)
   @logged[line].seconds = seconds
-  if @playing.seconds > @time_left() { @start_next(none) }
+  at = @position_of(@playing.content) else return
+  needed = if @items[at].details.kind is :recording { @playing.seconds } else { 1 }
+  if needed > @time_left() { @start_next(none) }
 }
 
 pub fn PlainHour.skip(edit self) {

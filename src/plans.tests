@@ -71,6 +71,13 @@ test "it agrees in the last seconds of an hour whose log is unfinished, and the 
   check_run(overrun + [:wait_for_news(each(-1, 0)), last_step])
 }
 
+// With 35 minutes logged after the news, either the recorded choir or the live floods go on air.
+test "it agrees on what stays on air when a correction leaves it too little time, or none" {
+  floods_first: List<Step> = if each(true, false) { [:on_item(3, :put_before(1))] } else { [] }
+  logged: List<Step> = [:end_on_time, :play_filler, :end_after(15), :end_after(20)]
+  check_run(floods_first + logged + [:correct(0, each(10, 11, 16, 25)), :correct(0, 3)])
+}
+
 // See the fifth open question in NOTES.md.
 test "it agrees that filler which is left on air until the news drops what was waiting" {
   check_run([:end_on_time, :play_filler, :wait_for_news(0), :on_item(0, :move(false))])

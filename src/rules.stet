@@ -110,6 +110,18 @@ pub State is saved_state.Stored {
     kept_plan =
       tx.keeps_rule("logging a length puts the new plan's first item on air", follows_plan)
     proved require kept_plan
+
+    stays_on_air = hours.all_changes(before.hours, (_, old_hour, new_hour) => {
+      (some(was), some(now)) = (old_hour?.log, new_hour?.log) else return true
+      is_correction = now.aired.size == was.aired.size and now.aired != was.aired
+      not is_correction
+        or now.on_air == was.on_air
+        or before.cannot_finish(was.on_air, now.time_left())
+    })
+
+    kept_on_air =
+      tx.keeps_rule("a correction leaves on air whatever can still go out", stays_on_air)
+    proved require kept_on_air
   }
 
   fn invariants(before: State, after: State, edit checks: saved_state.Checks) {
@@ -179,6 +191,12 @@ fn State.could_run(self, entry: Entry) -> Bool {
   :item(id) = entry.content else return true
   item = @items.get(id) else return true
   item.details.can_run(entry.seconds)
+}
+
+// The news can cut a live item off, but not a recording.
+fn State.cannot_finish(self, playing: Entry, time_left: Int) -> Bool {
+  is_live = playing.content is :item(id) and @items.get(id)?.details.kind == :live
+  if is_live { time_left == 0 } else { playing.seconds > time_left }
 }
 
 fn State.log_matches_items(self, hour_id: Int) -> Bool {

@@ -1,5 +1,6 @@
 // These tests break each rule on purpose. The mutations never do, so nothing else would notice if
 // one were weakened.
+import ../share/details { Kind }
 import ../share/length { Length, Seconds }
 
 // The clock is in the second of these hours, which Pat presents.
@@ -165,6 +166,24 @@ test "logging a length puts the new plan's first item on air" {
   wrong = each(playing("second"), playing("left over", 100), log.open_filler)
   expect broken_rule(before, "pat", :presenter, db => end_news(edit db, past, wrong))
     == "logging a length puts the new plan's first item on air"
+}
+
+test "a correction leaves on air whatever can still go out" {
+  (kind, time_left) = (each(Kind.live, Kind.recording), each(240, 239, 1, 0))
+  var before = sample_state()
+  _ = before.items.update("on air", item => { item.details.kind = kind })
+  broken = broken_rule(before, "pat", :presenter, db => {
+    _ = db.items.update("on air", item => { item.stage = :queued })
+    _ = db.hours.update(current, hour => {
+      hour.log = HourLog { ..hour.log, on_air: log.open_filler }.with_corrected(0, 3360 - time_left)
+    })
+  })
+
+  if time_left == 0 or (kind is :recording and time_left < 240) {
+    expect broken is none
+  } else {
+    expect broken == "a correction leaves on air whatever can still go out"
+  }
 }
 
 test "a log starts with its hour, and never loses a line" {
