@@ -29,6 +29,7 @@ That account is the first manager. Set the time zone under Station, schedule a s
 - Only an hour's presenter or a manager changes the hour or its log, reorders its items or drops one by hand.
 - A log gets no line before its hour, never loses one, and has a recording only at a supplied length.
 - Logging a length puts the new plan's first item on air, at its planned length, and filler only if no item fits. The studio logs what the presenter saw on air, at the length that the page sent.
+- Correcting a length leaves what's on air alone, unless that's a recording which would now run into the news, or no time is left for it.
 - Only presenters and managers schedule hours, never in the past, and no new hour overlaps another. Only managers change the station's settings.
 
 **Notes.** One function alone can open a note. It gives one only to the item's producer, a manager, or the presenter of the item's hour while they still have that role. For anyone else, the note's text and whether there is one make no difference to the reply or the refusal of any query that shows items.
@@ -39,7 +40,7 @@ That account is the first manager. Set the time zone under Station, schedule a s
 - They say what a call may do, and not that an allowed call succeeds. They trust Stet's store and sign-in, and they end at the server's reply.
 
 ### Checked on every save, but not proved
-The log agrees with the items on what's on air and what has aired, and what's on air is at a supplied length.
+The log agrees with the items on what's on air and what has aired, what's on air was put on at a supplied length, and a recording that's on air ends by the news.
 
 ### Only tested
 - **Which calls are accepted.** Random runs compare the server with a plain version (src/model.tests) on each refusal, each line, the cuts and the dropped list. That covers the order in which items are saved, skips, swaps and corrections too.

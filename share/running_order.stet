@@ -95,7 +95,7 @@ fn room_after_on_air(record: HourLog, elapsed: Seconds) -> Seconds {
   if record.on_air.content is :filler {
     min(record.time_left(), hour_seconds - elapsed)
   } else {
-    record.time_left() - record.on_air.seconds
+    record.time_left() - record.expected_seconds()
   }
 }
 

@@ -24,7 +24,7 @@ spec fn time_to_share(record: HourLog, elapsed: Int) -> Int {
   end = if record.on_air.content is :filler {
     max(start, elapsed)
   } else {
-    start + record.on_air.seconds
+    min(3600, start + record.on_air.seconds)
   }
 
   3600 - end
@@ -51,7 +51,8 @@ spec fn begins_with_log(lines: [Line], record: HourLog) -> Bool {
       line.content == record.on_air.content
         and line.progress != :to_come
         and (line.content is :filler
-          or (line.progress is :on_air and line.seconds == record.on_air.seconds))
+          or (line.progress is :on_air
+            and line.seconds == min(record.on_air.seconds, 3600 - line.start)))
     })
 }
 

@@ -208,5 +208,6 @@ fn State.log_matches_items(self, hour_id: Int) -> Bool {
       times_logged == (if item.stage is :aired { 1 } else { 0 })
         and (item.stage is :on_air) == (record.on_air.content == :item(id))
         and (item.stage != :on_air or item.details.is_supplied(record.on_air.seconds))
+        and (item.stage != :on_air or not @cannot_finish(record.on_air, record.time_left()))
     })
 }

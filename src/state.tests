@@ -204,6 +204,12 @@ test "a recording is logged only at a supplied length" {
   })
 }
 
+test "a recording isn't left on air to run into the news" {
+  time_left = each(240, 239, 0)
+  expect (time_left == 240)
+    == may_edit_log("pat", :presenter, current, it => it.with_corrected(0, 3360 - time_left))
+}
+
 test "the log and the items agree on what has aired" {
   expect not may_edit_item("pat", :presenter, "queued", item => {
     item.stage = each(:on_air, :aired)

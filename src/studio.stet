@@ -3,7 +3,7 @@ import calls { Edit, Seen }
 import server/backend { Tx, User }
 import ../share/hours { HourId, phase }
 import ../share/length { Length, minutes }
-import ../share/log { Content, Entry, open_filler }
+import ../share/log { Content, Entry, HourLog, open_filler }
 import ../share/running_order { first_up }
 import ../share/sheet { Cue }
 import ./access { Member }
@@ -43,12 +43,12 @@ export mutation correct(
   entry = hour.log.aired.get(line) else fail calls.not_found("That isn't in the log.")
   ran = change.over(Length.of(entry.seconds) else panic("only a Length is ever logged"))
   check_length(db, entry.content, ran, hour.log.time_left() + entry.seconds)
-
-  // What's on air stays there, unless it would now run into the news.
-  still_fits = ran.seconds - entry.seconds <= hour.log.time_left() - hour.log.on_air.seconds
-  if not still_fits { clear_air(edit db, id, edit hour, :queued) }
   hour.log = hour.log.with_corrected(line, ran.seconds)
-  if not still_fits { start_next(edit db, id, edit hour) }
+  if not can_stay_on_air(db, hour.log) {
+    clear_air(edit db, id, edit hour, :queued)
+    start_next(edit db, id, edit hour)
+  }
+
   db.hours.put(id, hour)
   ran
 }
@@ -106,6 +106,17 @@ fn check_length(db: State, content: Content, ran: Length, time_left: Int) {
     fail calls.invalid(
       "The news starts on the hour, so the most that this can run is {minutes(time_left)}."
     )
+  }
+}
+
+// A live item can stop at the news, but a recording has to have all of its time.
+fn can_stay_on_air(db: State, kept: HourLog) -> Bool {
+  :item(id) = kept.on_air.content else return true
+  item = db.items.get(id) else panic("the log and the items agree")
+  if item.details.kind is :live {
+    kept.time_left() > 0
+  } else {
+    kept.on_air.seconds <= kept.time_left()
   }
 }
 

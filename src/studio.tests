@@ -80,7 +80,7 @@ test "what's on air can't be cut by a new item, or changed by its producer" {
   })
 }
 
-test "a correction replaces what's on air only if that no longer fits" {
+test "a correction replaces a recording that's on air only if that no longer fits" {
   play(() => {
     pat = busy_morning().pat
     log_lengths(pat, ["3:00", "4:20"])
