@@ -112,6 +112,45 @@ test "items wait for an unfinished log, and are freed when the presenter closes 
   })
 }
 
+test "filler can be logged after the hour, and the items that followed it stay locked"
+    with test_tabs {
+  is_left_on_air = each(false, true)
+  play(() => {
+    crew = busy_morning()
+    log_lengths(crew.pat, ["3:00"])
+    pat = crew.pat.open_tab("/hours/{nine}")
+    if is_left_on_air { pat.click("Filler instead") }
+    pat.close()
+    wait(1h)
+    later = crew.pat.open_tab("/hours/{nine}")
+    if not is_left_on_air { later.click("Filler instead") }
+    expect crew.ann.send(Server.lists.mine()).map(it => it.may_move) == [false, false]
+
+    later.type("It really ran", "1:30")
+    later.click("Log it")
+    expect lines_of(crew.pat)[1..3] == ["3:00 Filler 1:30", "4:30 Mayor 20:00"]
+  })
+}
+
+test "correcting the length that closed an hour opens its log again" with test_tabs {
+  play(() => {
+    crew = busy_morning()
+    log_lengths(crew.pat, ["3:00"])
+    wait(1h)
+    pat = crew.pat.open_tab("/hours/{nine}")
+    pat.click("Ran up to the news · 57:00")
+    pat.click("Correct Mayor")
+    pat.type("Length", "20:00")
+    pat.click("Save")
+    expect item_named(crew.ann, "Quiz").is_unlogged and pat.is_visible("Log unfinished")
+
+    // If filler really did take the rest of the hour, one press says so.
+    wait(1s)
+    pat.click("Ran up to the news · 37:00")
+    expect item_named(crew.ann, "Quiz").may_move and pat.count(css(".studio")) == 0
+  })
+}
+
 test "an opening leaves out what was dropped by hand, and closes when it's too late" {
   play(() => {
     crew = after_overrun()
