@@ -6,7 +6,8 @@ pub type Content = news | filler | item(Text)
 
 pub data Entry { content: Content, seconds: Seconds }
 
-// `on_air` has the length that it was put on for. Filler has none, since it can be cut at any moment.
+// `on_air` has the length that it was put on for. Filler has none, since it can be cut at any
+// moment.
 pub data HourLog { aired: List<Entry>, on_air: Entry } where total(aired) <= hour_seconds
 
 pub const open_filler = Entry { content: :filler, seconds: 0 }

@@ -171,6 +171,20 @@ pub proof fn filler_never_replaces_an_item(
   }
 }
 
+// Once an hour is over, any item that its log has room for may have aired. So the clock alone drops
+// nothing, and the presenter is still asked what went out.
+pub proof fn only_the_log_closes_an_hour(record: HourLog, queue: [Queued], item: Queued) {
+  require queue.has(item)
+
+  spec order = RunningOrder(record, queue, 3600)
+  spec unlogged = 3600 - log.total(record.aired)
+  claim if queue.sum(it => Int(it.details.shortest())) <= unlogged - record.on_air.seconds {
+    order.dropped.is_empty()
+  }
+
+  claim if item.details.shortest() <= unlogged { order.on_air() is not none }
+}
+
 // The only line that has an item is the one that the plan gives it.
 proof fn finds_place(order: RunningOrder, record: HourLog, queue: [Queued], plan: Plan, a: Int) {
   require is_fresh(queue, record) and 0 <= a < queue.size

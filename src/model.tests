@@ -42,8 +42,8 @@ fn PlainHour.planned(self, room: Int) -> List<Slot> {
 // The whole hour, from its news to the next.
 pub fn PlainHour.slots(self) -> List<Slot> {
   var on_air = Slot { ..@playing, seconds: min(@playing.seconds, @time_left()) }
-  if on_air.content is :filler {
-    on_air.seconds = max(0, @time_left() - (3600 - @clock.clamp(0, 3600)))
+  if on_air.content is :filler and @clock < 3600 {
+    on_air.seconds = max(0, @time_left() - (3600 - max(0, @clock)))
   }
 
   to_come = @planned(@time_left() - on_air.seconds)

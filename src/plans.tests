@@ -79,8 +79,8 @@ test "it agrees on what stays on air when a correction leaves it too little time
 }
 
 // See the fifth open question in NOTES.md.
-test "it agrees that filler which is left on air until the news drops what was waiting" {
-  check_run([:end_on_time, :play_filler, :wait_for_news(0), :on_item(0, :move(false))])
+test "it agrees on the items that wait behind filler, just before the news and just after" {
+  check_run([:end_on_time, :play_filler, :wait_for_news(each(-1, 0)), :on_item(0, :move(false))])
 }
 
 test "it agrees on when the next hour can begin" {
