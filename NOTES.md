@@ -5,7 +5,7 @@
 2. **Is a small cut undone when a bigger one turns out to be needed anyway?** We say yes, so a low item can play in full while a more important one is shortened or dropped. Otherwise that time would be filler, and one oversized item would empty the rest of the hour.
 3. **What if a live item talks through the top of the hour?** We take it that the news cuts it off, so a length that would pass the hour is refused.
 4. **What if a recording breaks down partway?** It can't be logged at a length that wasn't supplied. The presenter logs that time as filler, and can drop the recording for its producer to place again.
-5. **What if a presenter puts filler on air, and then plays items without logging them?** We go by the log, so the filler runs on and drops them. Once the hour ends they're free to be moved or withdrawn, though they really aired, and the studio no longer offers to finish the log. The other choice would lock them, but then also every item that was really crowded out by filler.
+5. **What if an hour ends with filler on air, and items still waiting that its log has room for?** They may have been played without being logged, so we lock them until the presenter says how long the filler ran. If it really crowded them out, that costs the presenter one press, "Ran up to the news". The other choice would free them at once, even if they aired.
 
 ## Rules that always hold
 
@@ -40,7 +40,7 @@
 - Each hour opens with its own news bulletin, which can overrun like any live item. Filler goes last.
 - Recording a length puts the next planned item on air, where later changes to the plan can't cut it. The presenter can play another item or filler in its place, which means that it never went out.
 - A correction leaves a live item on air, even if the news will now cut it off. A recording that would now run into the news is taken off, as is an item with no time left at all, and the plan's first item goes on.
-- Start times follow the log, and not the clock, so a presenter can catch up after a busy spell. The exception is filler that's on air, which runs until the presenter ends it.
+- Start times follow the log, and not the clock, so a presenter can catch up after a busy spell. The exception is filler that's on air, which runs by the clock until the presenter ends it or the hour is over.
 - A presenter may log a length that ends ahead of the clock, as for a recording that has just begun. The page asks first.
 - "Ended now" goes by the server's clock, and never the device's. It's disabled until the page has read that clock, and again after the device's is set or the device sleeps. A length can still be typed.
 - An item can't be put before one that has already aired.

@@ -20,6 +20,7 @@ That account is the first manager. Set the time zone under Station, schedule a s
 - It's the log, what's on air, just the items that the plan keeps, at their planned lengths, and then any filler. Its lines follow one another with no gap and end at 60:00.
 - The plan is made from all of the hour's waiting items, in their saved order, for all of the time after what's on air.
 - Each waiting item is on one line or listed once as dropped, never both, and is labeled to match. Cuts never change the items' order. This rests on the check below, that a waiting item isn't in the log too.
+- Once an hour is over, the clock drops nothing from it, and its log counts as unfinished while it has room for a waiting item.
 - Each of a producer's dropped items is in their list of dropped items.
 
 **Every mutation:**
@@ -35,7 +36,7 @@ That account is the first manager. Set the time zone under Station, schedule a s
 **Notes.** One function alone can open a note. It gives one only to the item's producer, a manager, or the presenter of the item's hour while they still have that role. For anyone else, the note's text and whether there is one make no difference to the reply or the refusal of any query that shows items.
 
 ### Where the proofs stop
-- "Aired" means logged. While an hour is going out and its log is behind, a producer can still change an item that has been played. See also the fifth question in NOTES.md.
+- "Aired" means logged. While an hour is going out and its log is behind, a producer can still change an item that has been played.
 - The proof about notes covers the six queries that src/privacy.stet lists. It doesn't cover a mutation's reply, or how long a reply takes.
 - They say what a call may do, and not that an allowed call succeeds. They trust Stet's store and sign-in, and they end at the server's reply.
 

@@ -34,6 +34,11 @@ pub fn RunningOrder.new(record: HourLog, queue: [Queued], elapsed: Seconds) -> R
   claim begins_with_log(result.lines, record)
   claim lays_out(result, record, queue, planner.plan(queue.map(item => item.details), result.room))
 
+  // Something is on air for as long as an item could follow it.
+  claim if queue.any(item => item.details.shortest() <= result.room) {
+    result.lines.get(record.aired.size)?.progress == :on_air
+  }
+
   room = room_after_on_air(record, elapsed)
   plan = planner.plan(queue.map(item => item.details), room)
 
@@ -90,12 +95,15 @@ pub fn first_up(queue: [Queued], time_left: Seconds) -> Entry {
   Entry { content: :item(queue[first].id), seconds: lengths[first] }
 }
 
-// Filler has no expected end, so it has used up the time until now.
+// Filler has no expected end, so it has used up the time until now. Once the hour is over, though,
+// the clock can't say when it ended, and whatever was waiting may have followed it.
 fn room_after_on_air(record: HourLog, elapsed: Seconds) -> Seconds {
-  if record.on_air.content is :filler {
+  if record.on_air.content is not :filler {
+    record.time_left() - record.expected_seconds()
+  } else if elapsed < hour_seconds {
     min(record.time_left(), hour_seconds - elapsed)
   } else {
-    record.time_left() - record.expected_seconds()
+    record.time_left()
   }
 }
 

@@ -45,9 +45,11 @@ test "filler that's on air uses up time as the clock runs" {
   expect too_late.on_air() is not none
 }
 
-test "nothing is on air once the log is full, or filler has reached the news" {
+test "nothing is on air once the log is full, or only filler could have reached the news" {
   expect RunningOrder(filler_after(3600), [], 100).on_air() is none
   expect RunningOrder(filler_after(180), [], 3600).on_air() is none
+  expect RunningOrder(filler_after(180), [queued("a", 3421)], 3600).on_air() is none
+  expect RunningOrder(filler_after(180), [queued("a", 3420)], 3600).on_air() is not none
 }
 
 test "the first item that's planned goes on air, and filler only if none fits" {

@@ -18,11 +18,12 @@ spec fn is_planned(item: Queued, lines: [Line]) -> Bool {
   }
 }
 
-// The time that's left after what's on air. Filler that's on air has lasted until now.
+// The time that's left after what's on air. Filler that's on air has lasted until now, or has no
+// known length if the hour is over.
 spec fn time_to_share(record: HourLog, elapsed: Int) -> Int {
   start = record.aired.sum(entry => Int(entry.seconds))
   end = if record.on_air.content is :filler {
-    max(start, elapsed)
+    if elapsed < 3600 { max(start, elapsed) } else { start }
   } else {
     min(3600, start + record.on_air.seconds)
   }
