@@ -50,6 +50,17 @@ test "a show keeps to its clock times on the nights that the clocks change" {
   })
 }
 
+test "a daily show doesn't miss the day when the clocks move by half an hour" {
+  play(() => {
+    set_zone(signed_in("admin"), "Australia/Lord_Howe")
+    (pat, pat_id) = invited("pat", :presenter)
+    days = [3, 4, 5].map(day => time.Date.of(2027, 4, day) else never)
+    booking = Booking { date: days[0], starts: 9, repeat: :daily, until: days[2] }
+    pat.send(Server.shows.add(morning_show(pat_id), booking))
+    expect days.map(day => pat.send(Server.schedule.day(day)).hours.size) == [1, 1, 1]
+  })
+}
+
 test "the largest booking, round the clock for a year, doesn't clash with itself" {
   set_time_limit(2m)
   play(() => {
