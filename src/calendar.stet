@@ -2,7 +2,7 @@
 import time
 import tzdata
 import zone { Zone }
-import ../share/hours { hour_seconds, HourId, HourTime, seconds }
+import ../share/hours { HourId, HourTime, seconds }
 
 pub type Calendar { local: Zone }
 
@@ -25,16 +25,18 @@ pub fn Calendar.is_on_the_hour(self, id: HourId) -> Bool {
 pub fn Calendar.start_of(self, date: time.Date) -> Int { seconds(@local.start_of_day(date)) }
 
 // Returns the hours from one time on the clock until `count` later, which may be on the next day.
-// On a night when the clocks change, that's one more or one fewer than `count`.
+// On a night when the clocks change, there may be more or fewer than `count`.
 pub fn Calendar.hours_on(self, date: time.Date, first: time.Hour, count: Int) -> List<HourId> {
-  midnight = @start_of(date)
-  var ids = List<HourId>()
-  for passed in 0..first + count + 2 {
-    id = HourId.of(midnight + passed * hour_seconds) else continue
-    when = @time_of(id)
-    on_the_clock = time.days_between(date, when.date) * 24 + when.of_day
-    if first <= on_the_clock < first + count and @is_on_the_hour(id) { ids.push(id) }
+  var starts = List<Moment>()
+  for hour in first..first + count {
+    day = date.plus_days(hour / 24) else continue
+    on_the_hour = time.TimeOfDay { hour: hour % 24, minute: 0, second: 0, ms: 0 }
+    match @local.to_moment(zone.LocalTime { date: day, time: on_the_hour }) {
+      :unique(start) => starts.push(start)
+      :ambiguous(earlier, later) => starts.extend([earlier, later])
+      :skipped(_, _) => {}
+    }
   }
 
-  ids
+  starts.sorted().filter_map(start => HourId.of(seconds(start)))
 }

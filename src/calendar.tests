@@ -1,4 +1,6 @@
 // These go through every zone, since a few have clocks that nobody would think to try.
+import ../share/hours { hour_seconds }
+
 const day_seconds = 24 * hour_seconds
 const new_year = 1_798_761_600  // the start of 2027
 
