@@ -1,8 +1,8 @@
 import test_tabs { css }
 import time
-import server/scenarios { TestClient }
+import server/scenarios { TestClient, wait }
 import ./account { signed_in }
-import ./fixtures { empty_morning, march, morning_show }
+import ./fixtures { empty_morning, march, morning_show, nine }
 import ./main { play }
 import ./people { invited }
 import ./schedule
@@ -34,6 +34,18 @@ test "a zone is refused if it's unknown, or would take the news off the hour" {
     expect set_zone(pat, "Asia/Tokyo") fails e and e.kind is :forbidden
     expect set_zone(manager, "Mars/Olympus") fails e and e.message.contains("from the list")
     expect set_zone(manager, "Asia/Kolkata") fails e and e.message.contains("on the hour")
+  })
+}
+
+test "an hour that's over is shown at its true time in a zone that's half an hour out"
+    with test_tabs {
+  play(() => {
+    pat = empty_morning().pat
+    wait(3h)
+    set_zone(signed_in("admin"), "Asia/Kolkata")
+    tab = pat.open_tab("/hours/{nine}")
+    expect tab.texts(css("h1, .line time"))
+      == ["14:30 Morning Mix", "14:30:00", "14:33:00", "15:30:00"]
   })
 }
 
