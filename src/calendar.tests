@@ -38,3 +38,14 @@ test "in any zone, a show gets each hour at which the clock shows one of its tim
     }
   }
 }
+
+test "in any zone, the times in an hour are those that the zone's clock shows" {
+  (id, offset): (HourId, Int) = (new_year + each(0, 18, 23) * hour_seconds, each(0, 1799, 3600))
+  for name in tzdata.names() {
+    calendar = Calendar(name)
+    (when, start) = (calendar.time_of(id), Moment.from_ms(id * 1000))
+    expect (name, when.start_text()) == (name, calendar.local.format("%H:%M", start))
+    expect (name, when.clock_text(offset))
+      == (name, calendar.local.format("%H:%M:%S", start + Duration.from_ms(offset * 1000)))
+  }
+}
