@@ -26,15 +26,22 @@ pub fn phase(id: Int, now: Moment) -> Phase {
   if second < id { :upcoming } else if second - hour_seconds < id { :live } else { :over }
 }
 
-// An hour as the station's own clock and calendar show it.
-pub data HourTime { id: HourId, date: time.Date, of_day: time.Hour }
+// An hour as the station's own clock and calendar show it. `minute` is 0, unless the hour was over
+// before the station changed its zone.
+pub data HourTime {
+  id: HourId,
+  date: time.Date,
+  of_day: time.Hour,
+  minute: time.MinuteOrSecond = 0,
+}
 
-pub fn HourTime.start_text(self) -> Text { "{@of_day.zero_pad(2)}:00" }
+pub fn HourTime.start_text(self) -> Text { "{@of_day.zero_pad(2)}:{@minute.zero_pad(2)}" }
 
 // Returns what the clock shows this many seconds into the hour, such as 09:04:30.
 pub fn HourTime.clock_text(self, offset: Int) -> Text {
-  hour = (@of_day + offset / hour_seconds) % 24
-  "{hour.zero_pad(2)}:{(offset / 60 % 60).zero_pad(2)}:{(offset % 60).zero_pad(2)}"
+  past = Int(@minute) * 60 + offset
+  hour = (@of_day + past / hour_seconds) % 24
+  "{hour.zero_pad(2)}:{(past / 60 % 60).zero_pad(2)}:{(past % 60).zero_pad(2)}"
 }
 
 pub type ShowTitle = Text

@@ -14,12 +14,10 @@ pub fn Calendar.date_at(self, moment: Moment) -> time.Date { @local.to_local(mom
 
 pub fn Calendar.time_of(self, id: HourId) -> HourTime {
   wall = @local.to_local(Moment.from_ms(id * 1000))
-  HourTime { id, date: wall.date, of_day: wall.time.hour }
+  HourTime { id, date: wall.date, of_day: wall.time.hour, minute: wall.time.minute }
 }
 
-pub fn Calendar.is_on_the_hour(self, id: HourId) -> Bool {
-  @local.to_local(Moment.from_ms(id * 1000)).time.minute == 0
-}
+pub fn Calendar.is_on_the_hour(self, id: HourId) -> Bool { @time_of(id).minute == 0 }
 
 // Returns the second at which a day begins.
 pub fn Calendar.start_of(self, date: time.Date) -> Int { seconds(@local.start_of_day(date)) }
