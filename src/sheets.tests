@@ -1,7 +1,11 @@
 // What the hour's screen shows, and what a producer does there.
 import test_tabs { BrowserTab, css }
 import server/scenarios { becomes_true, wait }
-import ./fixtures { busy_morning, choose, empty_morning, log_lengths, nine, rows, ten, wait_until }
+import ../share/details { ItemForm }
+import ./fixtures {
+  busy_morning, choose, empty_morning, log_lengths, nine, piece, rows, ten, wait_until,
+}
+import ./items
 import ./main { play }
 
 with scenarios
@@ -108,6 +112,20 @@ test "a producer's note reaches the presenter, and not another producer" with te
     log_lengths(crew.pat, ["3:00"])
     expect crew.pat.open_tab("/hours/{nine}").texts(css(".cue")) == ["She's on line 2."]
     expect not crew.bo.open_tab("/hours/{nine}").screen().contains("line 2")
+  })
+}
+
+test "a presenter with no mouse can read the end of a long note before its item is on air"
+    with test_tabs {
+  play(() => {
+    crew = empty_morning()
+    note = "Ask about the bees. ".repeat(20) + "Ring her on 555 0100."
+    guest = ItemForm { details: piece("Guest", :live, :high, "5:00"), note }
+    _ = crew.ann.send(Server.items.add(ten, guest))
+    tab = crew.pat.open_tab("/hours/{ten}")
+    tab.press_in("Move Guest", "tab")
+    wait(1s)
+    expect tab.texts(css("[role=tooltip]")) == [note]
   })
 }
 
