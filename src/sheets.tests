@@ -3,7 +3,7 @@ import test_tabs { BrowserTab, css }
 import server/scenarios { becomes_true, wait }
 import ../share/details { ItemForm }
 import ./fixtures {
-  busy_morning, choose, empty_morning, log_lengths, nine, piece, rows, ten, wait_until,
+  add_item, busy_morning, choose, empty_morning, log_lengths, nine, piece, rows, ten, wait_until,
 }
 import ./items
 import ./main { play }
@@ -219,6 +219,21 @@ test "the presenter skips one item, and holds the next with filler" with test_ta
     wait(1s)
     tab.click("Filler instead")
     expect tab.is_visible("From 09:03:00 · Next: Choir")
+  })
+}
+
+// A tip that's inside a link only says what the link's own screen does.
+test "the keyboard can reach every tooltip" with test_tabs {
+  address = each("/", "/hours/{nine}", "/hours/{ten}", "/mine", "/dropped")
+  play(() => {
+    pat = busy_morning().pat
+    guest = ItemForm { details: piece("Guest", :live, :low, "50:00"), note: "On line 2" }
+    for hour in [nine, ten] { _ = pat.send(Server.items.add(hour, guest)) }
+    add_item(pat, nine, piece("Weather", :live, :essential, "1:00"))
+    log_lengths(pat, ["3:00"])
+    wait(1h)
+    tab = pat.open_tab(address)
+    expect tab.texts(css("[data-tip]:not(a, a *, button, [tabindex='0'])")) == []
   })
 }
 
