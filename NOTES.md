@@ -43,6 +43,7 @@
 - Start times follow the log, and not the clock, so a presenter can catch up after a busy spell. The exception is filler that's on air, which runs by the clock until the presenter ends it or the hour is over.
 - A presenter may log a length that ends ahead of the clock, as for a recording that has just begun. The page asks first.
 - "Ended now" goes by the server's clock, and never the device's. It's disabled until the page has read that clock, and again after the device's is set or the device sleeps. A length can still be typed.
+- A list shows two lines of a note, and all of it once it's pressed.
 - An item can't be put before one that has already aired.
 - If an hour ends with its log unfinished, the items that were still planned may have aired. They're locked until the presenter logs or drops them.
 - A show repeats for up to a year, and keeps to its clock times, so it gains or loses an hour on a night when the clocks change. If any of its hours is taken, none is scheduled.

@@ -123,9 +123,12 @@ test "a presenter with no mouse can read the end of a long note before its item 
     guest = ItemForm { details: piece("Guest", :live, :high, "5:00"), note }
     _ = crew.ann.send(Server.items.add(ten, guest))
     tab = crew.pat.open_tab("/hours/{ten}")
+    tab.resize(1100, 400)
+    two_lines = tab.bounding_box(css(".note")).height
     tab.press_in("Move Guest", "tab")
-    wait(1s)
-    expect tab.texts(css("[role=tooltip]")) == [note]
+    tab.press("enter")
+    expect tab.texts(css(".note")) == [note]
+    expect tab.bounding_box(css(".note")).height >= 3.0 * two_lines
   })
 }
 

@@ -21,7 +21,7 @@ pub view ItemHeading(item: ShownItem) {
       </span>
     </small>
     if not item.note.is_blank() {
-      <small class="note" data-tip={item.note}>{item.note}</small>
+      <details><summary><small class="note">{item.note}</small></summary></details>
     }
   </div>
 }
