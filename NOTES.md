@@ -6,6 +6,10 @@
 3. **What if a live item talks through the top of the hour?** We take it that the news cuts it off, so a length that would pass the hour is refused.
 4. **What if a recording breaks down partway?** It can't be logged at a length that wasn't supplied. The presenter logs that time as filler, and can drop the recording for its producer to place again.
 5. **What if an hour ends with filler on air, and items still waiting that its log has room for?** They may have been played without being logged, so we lock them until the presenter says how long the filler ran. If it really crowded them out, that costs the presenter one press, "Ran up to the news". The other choice would free them at once, even if they aired.
+6. **Should the clock lock an item while a live hour's log is behind?** We go by the log, so a producer can edit, move or withdraw an item that has been played but not yet logged, and it then can't be logged. The other choice would lock an item once its planned start has passed, but that would also stop a producer from adding a short version during an overrun.
+7. **May a live item go on air with less time than its shortest length?** We say no, so a 10:00 interview with 9:59 left is dropped, and can't be played or logged unless its producer shortens it before the hour ends. The other choice would let the presenter put it on, for the news to cut off.
+8. **Who deals with the items of a producer who has left?** Nobody, since only they may change them. The presenter can drop them, but their hours can never be canceled. The other choice would let a manager withdraw them.
+9. **Should there be a limit on how far ahead a show is scheduled, or a way to cancel a whole series?** There's neither. One booking can add a year of hours, which are canceled one at a time, and a presenter could fill the server's memory by repeating it.
 
 ## Rules that always hold
 

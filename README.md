@@ -36,7 +36,7 @@ That account is the first manager. Set the time zone under Station, schedule a s
 **Notes.** One function alone can open a note. It gives one only to the item's producer, a manager, or the presenter of the item's hour while they still have that role. For anyone else, the note's text and whether there is one make no difference to the reply or the refusal of any query that shows items.
 
 ### Where the proofs stop
-- "Aired" means logged. While an hour is going out and its log is behind, a producer can still change an item that has been played.
+- "Aired" means logged. While an hour is going out and its log is behind, a producer can still change an item that has been played (the sixth question in NOTES.md).
 - The proof about notes covers the six queries that src/privacy.stet lists. It doesn't cover a mutation's reply, or how long a reply takes.
 - They say what a call may do, and not that an allowed call succeeds. They trust Stet's store and sign-in, and they end at the server's reply.
 
@@ -49,7 +49,7 @@ The log agrees with the items on what's on air and what has aired, what's on air
 - **That the plan holds still** when an item runs to time, or a dropped one is taken away.
 - **The studio's clock,** on a device whose own is wrong, is set during an item, or can't reach the server's. On a slow connection it can be out by up to a second and a half.
 - **That mutations don't give a note away,** including after a move, a handover or a change of role.
-- Keeping newcomers out of each route, time zones, and all that the page shows.
+- Keeping newcomers out of each route, that only managers invite people and give roles, time zones, and all that the page shows.
 
 The tests also try races, stale screens, lost replies, crashes and random clicks. Run them with `stet test --scripts`, and the proofs with `stet prove`.
 

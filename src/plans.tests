@@ -71,7 +71,7 @@ test "it agrees in the last seconds of an hour whose log is unfinished, and the 
   check_run(overrun + [:wait_for_news(each(-1, 0)), last_step])
 }
 
-// With 35 minutes logged after the news, either the recorded choir or the live floods go on air.
+// After filler and the mayor, either the recorded choir or the live floods go on air.
 test "it agrees on what stays on air when a correction leaves it too little time, or none" {
   floods_first: List<Step> = if each(true, false) { [:on_item(3, :put_before(1))] } else { [] }
   logged: List<Step> = [:end_on_time, :play_filler, :end_after(15), :end_after(20)]
