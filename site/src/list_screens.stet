@@ -55,7 +55,11 @@ view ItemTable(shown: List<ShownItem>, label: Str, empty: Str) {
         "when.id" => <a href="/hours/{item.when.id}">{hour_text(item.when)}</a>
         "details.priority" => <PriorityMeter priority={item.details.priority}/>
         "status" if item.is_unlogged => {
-          <span class="badge warning" tabindex="0" data-tip="Ask the presenter to finish that hour's log.">
+          <span
+            class="badge warning"
+            tabindex="0"
+            data-tip="Ask the presenter to finish that hour's log."
+          >
             "Not logged"
           </span>
         }
