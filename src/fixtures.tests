@@ -50,6 +50,15 @@ pub fn busy_morning() -> Crew {
   crew
 }
 
+// These start at 3:00, 8:00 and 45:00, and leave five minutes of filler.
+pub fn phone_in_morning(interview: Kind = :live) -> Crew {
+  crew = empty_morning()
+  add_item(crew.ann, nine, piece("Report", :recording, :low, "5:00"))
+  add_item(crew.bo, nine, piece("Phone-in", :live, :high, "37:00"))
+  add_item(crew.bo, nine, piece("Interview", interview, :normal, "10:00"))
+  crew
+}
+
 pub fn add_item(producer: TestClient, hour: HourId, entered: Details) {
   _ = producer.send(Server.items.add(hour, ItemForm { details: entered }))
 }
