@@ -132,6 +132,20 @@ pub fn RunningOrder.line_of(self, id: Str) -> Line? {
 
 pub fn RunningOrder.on_air(self) -> Line? { @lines.first_where(line => line.progress is :on_air) }
 
+// Returns the items that are still to come although the clock is past their starts. The log is
+// behind, so they may have aired.
+pub fn RunningOrder.overdue(self, elapsed: Seconds) -> List<Text> {
+  claim every id: Text {
+    result.has(id) == any line in @lines {
+      line.content == :item(id) and line.progress is :to_come and line.start < elapsed
+    }
+  }
+
+  @lines
+    .filter(line => line.progress is :to_come and line.start < elapsed)
+    .filter_map(line => if line.content is :item(id) { some(copy id) } else { none })
+}
+
 // All of the hour's filler, whether or not it has gone out.
 pub fn RunningOrder.filler(self) -> Int {
   @lines.filter(line => line.content is :filler).sum(line => line.seconds)

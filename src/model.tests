@@ -66,7 +66,20 @@ pub fn PlainHour.status(self, item: PlainItem) -> Status {
   if slot.seconds == item.details.full.seconds { :planned } else { :shortened }
 }
 
+// Whether the item is planned, and the clock is past its start.
+pub fn PlainHour.is_overdue(self, id: Str) -> Bool {
+  slots = @slots()
+  at = slots.find_where(slot => slot.content == :item(id)) else return false
+  at > @logged.size and slots[..at].sum(slot => slot.seconds) < @clock
+}
+
 // ## What producers do
+
+// Whatever a producer does has to pass this, once nothing else has refused it.
+pub fn PlainHour.check_locks(self, before: PlainHour) {
+  is_freed = before.items.any(item => before.is_overdue(item.id) and not @is_overdue(item.id))
+  refuse_if(is_freed, "The log is behind")
+}
 
 pub fn PlainHour.place(edit self, item: PlainItem) {
   refuse_if(@clock >= 3600, "That hour is over")
@@ -91,6 +104,7 @@ fn PlainHour.check_own(self, item: PlainItem, by_ann: Bool) {
   refuse_if(status is :aired, "has already aired")
   refuse_if(@clock >= 3600 and status is not :dropped | :pulled, "may have aired")
   refuse_if(status is :on_air, "is on air")
+  refuse_if(@is_overdue(item.id), "may have aired. Ask the presenter to bring the log up to date")
 }
 
 // ## What the presenter does

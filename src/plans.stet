@@ -1,6 +1,6 @@
 // Works out an hour's running order from its saved rows. No plan is ever saved, so none can be out
 // of date.
-import ../share/hours { HourId, seconds_into }
+import ../share/hours { HourId, phase, seconds_into }
 import ../share/running_order { Queued, RunningOrder }
 import ../share/sheet { Status }
 import ./state { Hour, Item, State }
@@ -69,6 +69,13 @@ pub fn status_of(id: Str, item: Item, order: RunningOrder) -> Status {
 pub fn is_dropped(db: State, id: Str, item: Item, now: Moment) -> Bool {
   hour = db.hours.get(item.hour) else return false
   status_of(id, item, order_of(db, item.hour, hour, now)) is :dropped | :pulled
+}
+
+// Returns the hour's planned items whose starts the clock has passed.
+pub fn overdue_in(db: State, hour_id: HourId, now: Moment) -> List<Text> {
+  hour = db.hours.get(hour_id) else return []
+  if phase(hour_id, now) is :upcoming { return [] }
+  order_of(db, hour_id, hour, now).overdue(seconds_into(hour_id, now))
 }
 
 // What a producer is told of a queued item is what the running order does with it. That the log

@@ -83,6 +83,15 @@ test "it agrees on the items that wait behind filler, just before the news and j
   check_run([:end_on_time, :play_filler, :wait_for_news(each(-1, 0)), :on_item(0, :move(false))])
 }
 
+// A last item of 12:00 drops the quiz, which would otherwise delay the floods from 38:00 to 48:00.
+// One of 25:00 would drop the choir.
+test "it agrees on which changes would free an item that may have aired" {
+  overbook: List<Step> = [:add(:live, :low, 1), :on_item(4, :reword(12, false))]
+  action: ItemStep = each(:withdraw(false), :move(false), :reword(1, false), :reword(25, false))
+  late: List<Step> = [:pass_time(25), :pass_time(each(11, 12, 21)), :on_item(4, action)]
+  check_run(overbook + late)
+}
+
 test "it agrees on when the next hour can begin" {
   check_run([:wait_for_news(each(-2, -1)), :turn_to_other_hour, :end_on_time])
 }
@@ -160,6 +169,19 @@ fn Run.both(edit self, call: fn() fails CallError, plain: fn(edit List<PlainHour
   @hours = changed
 }
 
+// The same for a producer's step, which mustn't free a locked item in either hour.
+fn Run.as_producer(
+  edit self,
+  call: fn() fails CallError,
+  plain: fn(edit List<PlainHour>) fails Refusal,
+) {
+  before = copy @hours
+  @both(call, hours => {
+    plain(edit hours)
+    for at, hour in hours { hour.check_locks(before[at]) }
+  })
+}
+
 fn Run.take_step(edit self, step: Step) {
   (Crew { pat, ann, .. }, at, plain) = (copy @crew, @at, copy @hours[@at])
   hour = sheet_of(pat, nine + at * 3600)
@@ -168,7 +190,7 @@ fn Run.take_step(edit self, step: Step) {
     :add(kind, priority, long) => {
       added = piece("New", kind, priority, "{long}:10", "0:45")
       var id = ""
-      @both(
+      @as_producer(
         () => {
           id = ann.send(Server.items.add(hour.when.id, ItemForm { details: added }))
         },
@@ -227,14 +249,14 @@ fn Run.act_on(edit self, hour: Sheet, i: Int, action: ItemStep) {
   match action {
     :reword(long, _) => {
       edited = piece("Edited", :recording, :high, "{long}:00")
-      @both(
+      @as_producer(
         () => {
           _ = producer.send(Server.items.update(id, details_edit(details, edited)))
         },
         hours => hours[at].reword(i, by_ann, edited),
       )
     }
-    :move(_) => @both(
+    :move(_) => @as_producer(
       () => producer.send(Server.items.move(seen, ten)),
       hours => {
         moved = hours[at].take_out(i, by_ann)
@@ -242,7 +264,7 @@ fn Run.act_on(edit self, hour: Sheet, i: Int, action: ItemStep) {
         hours[1].place(moved)
       },
     )
-    :withdraw(_) => @both(
+    :withdraw(_) => @as_producer(
       () => producer.send(Server.items.withdraw(seen)),
       hours => { _ = hours[at].take_out(i, by_ann) },
     )

@@ -43,14 +43,22 @@ pub State is saved_state.Stored {
     kept_aired = tx.keeps_rule("an item doesn't change once it's on air", aired_is_final)
     proved require kept_aired
 
-    // If an hour ends with its log unfinished, whatever was still planned may have aired.
+    // An item that's still planned may have aired once its start has passed, or its hour is over.
     unlogged_is_locked = items.all_changes(before.items, (id, old_item, new_item) => {
       is_same_item(old_item, new_item) or not before.may_have_aired(id, tx.now)
     }) and notes.all_changes(before.notes, (id, _, _) => not before.may_have_aired(id, tx.now))
 
-    kept_unlogged =
-      tx.keeps_rule("once its hour is over, only a dropped item changes", unlogged_is_locked)
+    kept_unlogged = tx.keeps_rule("an item that may have aired doesn't change", unlogged_is_locked)
     proved require kept_unlogged
+
+    stays_locked = items.all_changes(before.items, (_, old_item, new_item) => {
+      is_same_item(old_item, new_item)
+        or ((old_item is not some(left) or keeps_overdue(before, after, left.hour, tx.now))
+          and (new_item is not some(came) or keeps_overdue(before, after, came.hour, tx.now)))
+    })
+
+    kept_locked = tx.keeps_rule("no producer frees an item that may have aired", stays_locked)
+    proved require kept_locked
 
     goes_forward = items.all_changes(before.items, (_, old_item, new_item) => {
       item = new_item else return true
@@ -184,7 +192,13 @@ fn keeps_lines(was: [Entry], now: [Entry]) -> Bool {
 
 fn State.may_have_aired(self, id: Str, now: Moment) -> Bool {
   item = @items.get(id) else return false
-  phase(item.hour, now) is :over and not plans.is_dropped(self, id, item, now)
+  plans.overdue_in(self, item.hour, now).has(id)
+    or (phase(item.hour, now) is :over and not plans.is_dropped(self, id, item, now))
+}
+
+fn keeps_overdue(before: State, after: State, hour: HourId, now: Moment) -> Bool {
+  still = plans.overdue_in(after, hour, now)
+  plans.overdue_in(before, hour, now).all(id => still.has(id))
 }
 
 fn State.could_run(self, entry: Entry) -> Bool {

@@ -110,7 +110,7 @@ test "once its hour is over, only a dropped item changes" {
 
   id = each("left over", "dropped", "pulled")
   expected: Text? = if id == "left over" {
-    "once its hour is over, only a dropped item changes"
+    "an item that may have aired doesn't change"
   } else {
     none
   }
@@ -124,6 +124,58 @@ test "once its hour is over, only a dropped item changes" {
     == broken_rule(before, "ann", :producer, db => db.notes.put(id, Private("ann", Note {
       text: "Hello",
     })))
+}
+
+// The queued item then starts this many seconds into the hour, where the clock is at 600.
+fn with_queue_from(start: Int) -> State {
+  var db = sample_state()
+  _ = db.hours.update(current, hour => { hour.log = hour.log.with_corrected(0, start - 480) })
+  db
+}
+
+test "a planned item doesn't change once the clock is past its start" {
+  start = each(599, 600)
+  before = with_queue_from(start)
+  expected: Text? = if start == 599 { "an item that may have aired doesn't change" } else { none }
+  expect expected == broken_rule(before, "ann", :producer, db => db.items.remove("queued"))
+  expect expected == broken_rule(before, "ann", :producer, db => {
+    _ = db.items.update("queued", item => { item.details.title = "New" })
+  })
+
+  expect expected == broken_rule(before, "ann", :producer, db => {
+    db.notes.put("queued", Private("ann", Note { text: "Hello" }))
+  })
+}
+
+fn urgent_item(position: Int, seconds: Int) -> Item {
+  var item = Item { ..anns_item(current), position }
+  item.details.priority = :essential
+  item.details.full = Length { seconds }
+  item
+}
+
+test "no producer frees an item that may have aired" {
+  (before, rule) = (with_queue_from(500), "no producer frees an item that may have aired")
+  adding: List<(Item, Text?)> = [
+    (urgent_item(2, 2860), none),
+    (urgent_item(2, 2861), rule),  // This drops it.
+    (urgent_item(0, 99), none),
+    (urgent_item(0, 100), rule),  // This delays it until the clock's own second.
+  ]
+
+  for (item, expected) in adding {
+    expect expected == broken_rule(before, "ann", :producer, db => db.items.put("new", item))
+  }
+
+  // Taking the long item away brings back one that comes earlier.
+  var crowded = copy before
+  crowded.items.insert("dropped", Item { ..anns_item(current), position: 0 })
+  crowded.items.put("queued", urgent_item(1, 240))
+  crowded.items.insert("long", urgent_item(2, 2860))
+  expect rule == broken_rule(crowded, "ann", :producer, db => db.items.remove("long"))
+  expect rule == broken_rule(crowded, "ann", :producer, db => {
+    _ = db.items.update("long", item => { item.hour = next })
+  })
 }
 
 test "no item is saved in an earlier hour, or one that's over" {
