@@ -6,7 +6,6 @@
 3. **What if a live item talks through the top of the hour?** We take it that the news cuts it off, so a length that would pass the hour is refused.
 4. **What if a recording breaks down partway?** It can't be logged at a length that wasn't supplied. The presenter logs that time as filler, and can drop the recording for its producer to place again.
 5. **What if an hour ends with filler on air, and items still waiting that its log has room for?** They may have been played without being logged, so we lock them until the presenter says how long the filler ran. If it really crowded them out, that costs the presenter one press, "Ran up to the news". The other choice would free them at once, even if they aired.
-6. **Should the clock lock an item while a live hour's log is behind?** We go by the log, so a producer can edit, move or withdraw an item that has been played but not yet logged, and it then can't be logged. The other choice would lock an item once its planned start has passed, but that would also stop a producer from adding a short version during an overrun.
 7. **May a live item go on air with less time than its shortest length?** We say no, so a 10:00 interview with 9:59 left is dropped, and can't be played or logged unless its producer shortens it before the hour ends. The other choice would let the presenter put it on, for the news to cut off.
 8. **Who deals with the items of a producer who has left?** Nobody, since only they may change them. The presenter can drop them, but their hours can never be canceled. The other choice would let a manager withdraw them.
 9. **Should there be a limit on how far ahead a show is scheduled, or a way to cancel a whole series?** There's neither. One booking can add a year of hours, which are canceled one at a time, and a presenter could fill the server's memory by repeating it.
@@ -23,6 +22,7 @@
 ### Items
 - Nobody edits, moves to another hour or withdraws someone else's item, or adds one in their name. That goes for managers too.
 - An item that has aired never changes. Its producer can't change one that's on air either.
+- Once the clock is past a planned item's start, nothing that a producer does changes that item or frees it.
 - An item only ever moves to a later hour, and nothing is added to or edited in an hour that's over.
 - No item goes missing. Until its producer withdraws it, it's in just one place: in the log, on air, planned or listed as dropped.
 - Cuts never change the order of the items that stay.
@@ -48,6 +48,9 @@
 - A presenter may log a length that ends ahead of the clock, as for a recording that has just begun. The page asks first.
 - "Ended now" goes by the server's clock, and never the device's. It's disabled until the page has read that clock, and again after the device's is set or the device sleeps. A length can still be typed.
 - A list shows two lines of a note, and all of it once it's pressed.
+- While an hour is going out, a planned item is locked from the second after its start in the running order, since it may have aired. Its producer can't edit it or its note, move it or withdraw it. That goes for the next item during an overrun, and for one that's added where the clock has already passed.
+- An add, edit, move or withdrawal is refused if it would unlock another item, by dropping it or delaying its start. That goes for a presenter's own items too. The choice of a later hour offers no move that would be refused.
+- The locks don't limit how the presenter runs the hour, and they follow the new running order. A dropped item isn't locked.
 - An item can't be put before one that has already aired.
 - If an hour ends with its log unfinished, the items that were still planned may have aired. They're locked until the presenter logs or drops them.
 - A show repeats for up to a year, and keeps to its clock times, so it gains or loses an hour on a night when the clocks change. If any of its hours is taken, none is scheduled.

@@ -25,6 +25,7 @@ That account is the first manager. Set the time zone under Station, schedule a s
 
 **Every mutation:**
 - Only its producer adds, edits, moves or withdraws an item, or changes its note. They can't while it's on air, and nobody can once it's logged.
+- Once the clock is past a planned item's start, nobody edits, moves or withdraws it, or changes its note. After any add, edit, move or withdrawal of another item, it's still planned, at a start that has passed. Each of those calls checks that on the new running order, and is refused otherwise.
 - Once an hour is over, even with its log unfinished, only an item that was dropped from it can be moved or withdrawn.
 - No item is added to or edited in an hour that's over, or moved to an earlier one. Every item is in a scheduled hour, and every note has its item.
 - Only an hour's presenter or a manager changes the hour or its log, reorders its items or drops one by hand.
@@ -36,7 +37,7 @@ That account is the first manager. Set the time zone under Station, schedule a s
 **Notes.** One function alone can open a note. It gives one only to the item's producer, a manager, or the presenter of the item's hour while they still have that role. For anyone else, the note's text and whether there is one make no difference to the reply or the refusal of any query that shows items.
 
 ### Where the proofs stop
-- "Aired" means logged. While an hour is going out and its log is behind, a producer can still change an item that has been played (the sixth question in NOTES.md).
+- The locks go by the log and the running order. An item that's played early, out of order or while filler is shown as on air isn't locked until it's logged.
 - The proof about notes covers the six queries that src/privacy.stet lists. It doesn't cover a mutation's reply, or how long a reply takes.
 - They say what a call may do, and not that an allowed call succeeds. They trust Stet's store and sign-in, and they end at the server's reply.
 
@@ -45,7 +46,7 @@ The log agrees with the items on what's on air and what has aired, what's on air
 
 ### Only tested
 - **Which calls are accepted.** Random runs compare the server with a plain version (src/model.tests) on each refusal, each line, the cuts and the dropped list. That covers the order in which items are saved, skips, swaps and corrections too.
-- **Forecasts.** On drawn hours, "If it ends now" and "Fits in full" are compared with what happens once the length is logged or the item is placed.
+- **Forecasts.** On drawn hours, "If it ends now" and "Fits in full" are compared with what happens once the length is logged or the item is placed. So are the form's warning that the log is behind, and the choice of later hours.
 - **That the plan holds still** when an item runs to time, or a dropped one is taken away.
 - **The studio's clock,** on a device whose own is wrong, is set during an item, or can't reach the server's. On a slow connection it can be out by up to a second and a half.
 - **That mutations don't give a note away,** including after a move, a handover or a change of role.

@@ -33,6 +33,35 @@ pub fn too_late(added: Details, elapsed: Seconds) -> Text? {
   }
 }
 
+pub const log_is_behind = "The log is behind, and that would drop or delay an item that may have "
+  + "aired. Ask the presenter to bring the log up to date."
+
+// Returns why an hour that isn't over would turn an item away, or none if it wouldn't.
+pub fn refusal_to_add(hour: Sheet, added: Details, elapsed: Seconds) -> Text? {
+  if too_late(added, elapsed) is some(reason) { return reason }
+  if would_unlock(hour, queue_of(hour), [added], elapsed) { log_is_behind } else { none }
+}
+
+// Whether the person who was sent this sheet would be let take an item out of its hour.
+pub fn may_take_out(hour: Sheet, id: Str, elapsed: Seconds) -> Bool {
+  hour.items.any(item => item.id == id and item.may_move)
+    and not would_unlock(hour, queue_of(hour).filter(item => item.id != id), [], elapsed)
+}
+
+// Whether planning just these items would drop an overdue one, or delay it until it no longer is.
+fn would_unlock(hour: Sheet, staying: [ShownItem], added: [Details], elapsed: Seconds) -> Bool {
+  locked = hour.order.overdue(elapsed)
+  if locked.is_empty() { return false }
+  plan = planner.plan(staying.map(item => item.details) + added, hour.order.room)
+  var start = hour_seconds - hour.order.room
+  for i, item in staying {
+    if locked.has(item.id) and (plan.lengths[i] == 0 or start >= elapsed) { return true }
+    start += plan.lengths[i]
+  }
+
+  false
+}
+
 // What's on air can't run past the news, however long it goes on.
 pub fn if_on_air_runs(hour: Sheet, seconds: Seconds) -> Forecast {
   queue = queue_of(hour)

@@ -20,6 +20,8 @@ pub fn Status.at(item: Details, seconds: Int) -> Status {
   if seconds == 0 { :dropped } else if seconds < item.full.seconds { :shortened } else { :planned }
 }
 
+pub const may_have_aired = "It may have aired. Ask the presenter to bring the log up to date."
+
 // What a producer goes by when they move or withdraw an item.
 pub data Placed { id: Text, hour: HourId, details: Details, is_dropped: Bool }
 

@@ -100,18 +100,31 @@ pub type ItemAction = change | move
 
 // Returns why the member may not do this, or none if they may. The sheets ask this too, so the page
 // offers only what the server would allow.
-pub fn Member.refusal(self, item: Item, action: ItemAction, status: Status, now: Moment) -> Str? {
+pub fn Member.refusal(
+  self,
+  item: Item,
+  action: ItemAction,
+  status: Status,
+  is_overdue: Bool,
+  now: Moment,
+) -> Str? {
   if item.producer_id != @id { return "Only its own producer can change an item." }
-  own_refusal(status, is_over: phase(item.hour, now) is :over, action: action)
+  own_refusal(
+    status,
+    is_over: phase(item.hour, now) is :over,
+    is_overdue: is_overdue,
+    action: action,
+  )
 }
 
-table own_refusal(status: Status, is_over: Bool, action: ItemAction) -> Str? {
-  :aired              | _     | _       => "That item has already aired."
-  :on_air             | false | _       => "That item is on air."
-  _                   | false | _       => none
-  :dropped or :pulled | true  | :move   => none
-  :dropped or :pulled | true  | :change => "Its hour is over. Place it in a later one first."
-  _                   | true  | _       => "It may have aired. Ask the presenter to finish that hour's log."
+table own_refusal(status: Status, is_over: Bool, is_overdue: Bool, action: ItemAction) -> Str? {
+  :aired              | _     | _     | _       => "That item has already aired."
+  :on_air             | false | _     | _       => "That item is on air."
+  _                   | false | true  | _       => sheet.may_have_aired
+  _                   | false | false | _       => none
+  :dropped or :pulled | true  | false | :move   => none
+  :dropped or :pulled | true  | false | :change => "Its hour is over. Place it in a later one first."
+  _                   | true  | _     | _       => "It may have aired. Ask the presenter to finish that hour's log."
 }
 
 pub fn Member.item(self, db: State, id: Str) -> Item {
@@ -125,7 +138,11 @@ pub fn Member.status_of(self, db: State, id: Str, item: Item, now: Moment) -> St
 pub fn Member.own_item(self, db: State, id: Str, action: ItemAction, now: Moment) -> Item {
   item = @item(db, id)
   status = @status_of(db, id, item, now)
-  if @refusal(item, action, status, now) is some(reason) { fail calls.forbidden(reason) }
+  is_overdue = plans.overdue_in(db, item.hour, now).has(id)
+  if @refusal(item, action, status, is_overdue, now) is some(reason) {
+    fail calls.forbidden(reason)
+  }
+
   item
 }
 

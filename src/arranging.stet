@@ -19,6 +19,11 @@ export mutation reorder(user: User, edit db: State, hour: HourId, id: Text, befo
 
   order.insert(place, id)
   for position, other in order {
+    invariant every row_id: Text {
+      db.items.row(row_id).map(it => (it.producer_id, it.hour, it.details))
+        == (old db).items.row(row_id).map(it => (it.producer_id, it.hour, it.details))
+    }
+
     // An item that has aired is placed by the log, and its row never changes.
     if db.items.get(other) is some(item) and item.hour == hour and item.stage != :aired {
       db.items.put(other, Item { ..item, position })

@@ -131,7 +131,7 @@ test "“Fits in full” and the rest are what happens once the item is added" (
     for entered in [details_of(added.0, "New"), details_of(added.1, "Newer")] {
       before = sheet_of(crew.bo)
       adding = Server.items.add(nine, ItemForm { details: entered })
-      if forecast.too_late(entered, progress.minute * 60) is some(reason) {
+      if forecast.refusal_to_add(before, entered, progress.minute * 60) is some(reason) {
         expect crew.bo.send(adding) fails e and e.message == reason
       } else {
         id = crew.bo.send(adding)
@@ -161,7 +161,27 @@ test "an hour is offered for a dropped item just if it can move there, with the 
       crew.bo.send(moving)
       expect offered.fit == how_it_fits(id, before, sheet_of(crew.bo, ten))
     } else {
-      expect crew.bo.send(moving) fails e and e.message.starts_with("It's too late")
+      is_in_time = progress.minute * 60 + details_of(moved, "Moved").shortest() <= 3600
+      expect crew.bo.send(moving) fails e
+        and e.message.starts_with(if is_in_time { "The log is behind" } else { "It's too late" })
+    }
+  })
+}
+
+test "an item in the hour that's going out is offered a later one just if it can leave" (
+  drawn: DrawnHour,
+  progress: Progress,
+) {
+  set_time_limit(5m)
+  play(() => {
+    crew = empty_morning()
+    fill(crew.ann, nine, drawn)
+    begin(crew.pat, nine, progress)
+    for listed in sheet_of(crew.ann).items.reversed() {
+      is_offered =
+        crew.ann.send(Server.lists.openings(listed.id, none)).any(it => it.when.id == ten)
+      moving = Server.items.move(Seen.of(item_named(crew.ann, listed.details.title).placed()), ten)
+      if is_offered { crew.ann.send(moving) } else { expect crew.ann.send(moving) fails _ }
     }
   })
 }

@@ -26,9 +26,11 @@ export mutation add(
     details: entered.details,
   }
 
+  locked = plans.overdue_in(db, hour, tx.now)
   id = tx.new_id()
   db.items.insert(id, item)
   save_note(edit db, me, id, entered.note)
+  check_still_locked(db, hour, locked, tx.now)
   id
 }
 
@@ -42,8 +44,10 @@ export mutation update(
   me = access.member(user)
   item = me.own_item(db, id, :change, tx.now)
   entered = change.over(ItemForm { details: item.details, note: me.note(db, id) })
+  locked = plans.overdue_in(db, item.hour, tx.now)
   db.items.put(id, Item { ..item, details: entered.details })
   save_note(edit db, me, id, entered.note)
+  check_still_locked(db, item.hour, locked, tx.now)
   entered
 }
 
@@ -54,13 +58,19 @@ export mutation move(user: User, edit db: State, edit tx: Tx, seen: Seen<Placed>
   if hour <= item.hour { fail calls.invalid("An item can only move to a later hour.") }
   check_open(me, db, hour, item.details, tx.now)
   position = last_position(db, hour) + 1
+  locked_here = plans.overdue_in(db, item.hour, tx.now)
+  locked_there = plans.overdue_in(db, hour, tx.now)
   db.items.put(seen.value.id, Item { ..item, hour, position, stage: :queued })
+  check_still_locked(db, item.hour, locked_here, tx.now)
+  check_still_locked(db, hour, locked_there, tx.now)
 }
 
 export mutation withdraw(user: User, edit db: State, edit tx: Tx, seen: Seen<Placed>) {
-  _ = as_seen(access.member(user), db, seen, tx.now)
+  item = as_seen(access.member(user), db, seen, tx.now)
+  locked = plans.overdue_in(db, item.hour, tx.now)
   db.items.remove(seen.value.id)
   db.notes.remove(seen.value.id)
+  check_still_locked(db, item.hour, locked, tx.now)
 }
 
 // Returns an item that's to leave its hour, unless it has changed since its producer decided that.
@@ -78,6 +88,12 @@ fn check_open(me: Member, db: State, hour: HourId, added: Details, now: Moment) 
   if forecast.too_late(added, seconds_into(hour, now)) is some(reason) {
     fail calls.invalid(reason)
   }
+}
+
+// Any change can move the whole plan, so this comes after the edits, which a refusal undoes.
+fn check_still_locked(db: State, hour: HourId, locked: [Text], now: Moment) {
+  still = plans.overdue_in(db, hour, now)
+  if not locked.all(id => still.has(id)) { fail calls.invalid(forecast.log_is_behind) }
 }
 
 fn last_position(db: State, hour: HourId) -> Int {

@@ -2,7 +2,7 @@
 import time
 import server/backend { Now, User }
 import ../share/forecast { Fit }
-import ../share/hours { hour_seconds, HourId, HourTime, seconds }
+import ../share/hours { hour_seconds, HourId, HourTime, seconds, seconds_into }
 import ../share/sheet { ShownItem }
 import ./access { Member }
 import ./calendar { Calendar }
@@ -86,10 +86,17 @@ export query openings(
 ) -> List<Opening> {
   (me, local) = (access.member(user), Calendar(db.station.zone))
   item = me.item(db, id)
+  own_hour = sheets_for(me, db, [item.hour], now)[0]
+  if not forecast.may_take_out(own_hour, id, seconds_into(item.hour, now)) { return [] }
+
   not_before = from_date.map(date => local.start_of(date)) else 0
   in_time_from = seconds(now) + item.details.shortest() - hour_seconds
   first = max(max(item.hour + 1, in_time_from), not_before)
-  sheets_for(me, db, me.hours_from(db, first, max_openings), now).map(hour => {
+  open = sheets_for(me, db, me.hours_from(db, first, max_openings), now).filter(hour => {
+    forecast.refusal_to_add(hour, item.details, seconds_into(hour.when.id, now)) is none
+  })
+
+  open.map(hour => {
     Opening { when: hour.when, title: hour.show.title, fit: forecast.if_added(hour, item.details) }
   })
 }

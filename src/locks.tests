@@ -1,13 +1,16 @@
 // While the log is behind, an item whose start has passed may have aired, so it's locked.
 import calls { Edit, Seen }
+import tasks
+import test_tabs { css }
 import server/scenarios { TestClient }
 import ../share/details { ItemForm }
 import ./arranging
 import ./fixtures {
-  add_item, details_edit, item_named, length, lines_of, log_lengths, nine, phone_in_morning, piece,
-  set_clock, sheet_of, ten,
+  add_item, choose, eleven, ending, item_named, length, lines_of, log_lengths, nine,
+  phone_in_morning, piece, set_clock, sheet_of, ten,
 }
 import ./items
+import ./lists
 import ./main { play }
 
 with scenarios
@@ -91,5 +94,83 @@ test "the presenter can drop a locked item, and the locks then follow the new or
     expect lines_of(crew.bo)[1..3] == ["3:00 Phone-in 37:00", "40:00 Interview 10:00"]
     expect withdraw(crew.bo, "Phone-in") fails e and e.message == may_have_aired
     withdraw(crew.bo, "Interview")
+  })
+}
+
+// The flood drops the report, which would otherwise delay the phone-in from 3:00 to 8:00.
+test "an item can't leave if that would delay one that may have aired until it's free"
+    with test_tabs {
+  play(() => {
+    bo = phone_in_morning().bo
+    add_item(bo, nine, piece("Flood", :live, :essential, "6:00", "5:30"))
+    set_clock(bo, 7 * 60)
+    tab = bo.open_tab("/hours/{nine}")
+    choose(tab, "Flood", "Move to a later hour")
+    expect tab.count(css(".openings li")) == 0 and tab.has_text(css("dialog"), "log up to date")
+    tab.close()
+
+    set_clock(bo, 8 * 60)
+    expect withdraw(bo, "Flood") fails e and e.message.starts_with("The log is behind")
+    expect move_to_ten(bo, "Flood") fails e and e.message.starts_with("The log is behind")
+    expect give_short_version(bo, "Flood", "5:00") fails e
+      and e.message.starts_with("The log is behind")
+
+    // A second later the phone-in is locked at either start.
+    set_clock(bo, 8 * 60 + 1)
+    expect bo.send(Server.lists.openings(item_named(bo, "Flood").id, none)).size == 2
+    move_to_ten(bo, "Flood")
+    expect lines_of(bo)[1..3] == ["3:00 Report 5:00", "8:00 Phone-in 37:00"]
+  })
+}
+
+test "an hour isn't offered if the move would drop an item that may have aired there" {
+  play(() => {
+    crew = phone_in_morning()
+    interview = item_named(crew.bo, "Interview").id
+    crew.pat.send(Server.arranging.set_pulled(nine, interview, true))
+    add_item(crew.ann, ten, piece("Drama", :recording, :low, "50:00"))
+    asking = Server.lists.openings(interview, none)
+
+    set_clock(crew.bo, 3600 + 180)
+    expect crew.bo.send(asking).map(it => it.when.id) == [ten, eleven]
+    set_clock(crew.bo, 3600 + 181)
+    expect crew.bo.send(asking).map(it => it.when.id) == [eleven]
+    expect move_to_ten(crew.bo, "Interview") fails e and e.message.starts_with("The log is behind")
+  })
+}
+
+test "the form for a new item says that the log is behind, in place of what it would drop"
+    with test_tabs {
+  play(() => {
+    bo = phone_in_morning().bo
+    set_clock(bo, 12 * 60)
+    tab = bo.open_tab("/hours/{nine}")
+    tab.click("Add an item")
+    tab.type("Title", "Flood")
+    tab.type("Priority", "Essential")
+    tab.type("Full length", "6:00")
+    expect tab.texts(css("dialog .alert")) == [
+      "The log is behind, and that would drop or delay an item that may have aired. Ask the presenter to bring the log up to date.",
+    ]
+    tab.type("Full length", "5:00")
+    expect tab.texts(css("dialog .alert")) == ["Fits in full. Leaves no filler."]
+  })
+}
+
+test "a new item and a length that are sent at once never free a locked item between them" {
+  play(() => {
+    crew = phone_in_morning()
+    set_clock(crew.pat, 12 * 60)
+    flood = ItemForm { details: piece("Flood", :live, :essential, "6:00") }
+    (logging, adding) = (ending(crew.pat, "3:00"), Server.items.add(nine, flood))
+    simulate(only: [], () => {
+      _ = tasks.map_index(2, i => if i == 0 {
+        crew.pat.post_call(logging)
+      } else {
+        crew.bo.post_call(adding)
+      })
+    })
+
+    expect lines_of(crew.pat)[1..3] == ["3:00 Report 5:00", "8:00 Phone-in 37:00"]
   })
 }

@@ -32,8 +32,9 @@ pub fn sheet_for(me: Member, db: State, local: Calendar, hour_id: HourId, now: M
 
   (hour, when) = (me.hour(db, hour_id), local.time_of(hour_id))
   order = plans.order_of(db, hour_id, hour, now)
+  overdue = order.overdue(seconds_into(hour_id, now))
   items = plans.items_in(db, hour_id).map(((id, item)) => {
-    status = plans.status_of(id, item, order)
+    (status, is_overdue) = (plans.status_of(id, item, order), overdue.has(id))
     ShownItem {
       id,
       when,
@@ -43,8 +44,8 @@ pub fn sheet_for(me: Member, db: State, local: Calendar, hour_id: HourId, now: M
       status,
       is_unlogged: phase(hour_id, now) is :over and status is :planned | :shortened | :on_air,
       is_mine: item.producer_id == me.id,
-      may_edit: me.refusal(item, :change, status, now) is none,
-      may_move: me.refusal(item, :move, status, now) is none,
+      may_edit: me.refusal(item, :change, status, is_overdue, now) is none,
+      may_move: me.refusal(item, :move, status, is_overdue, now) is none,
     }
   })
 

@@ -40,8 +40,10 @@ pub view AddDialog(hour: Sheet, on.close) {
 
 view Outlook(hour: Sheet, added: Details) {
   live fit = forecast.if_added(hour, added)
+  live elapsed = station_clock.elapsed_in(hour.when.id)
+  live refusal = forecast.refusal_to_add(hour, added, @elapsed)
 
-  if forecast.too_late(added, station_clock.elapsed_in(hour.when.id)) is some(reason) {
+  if @refusal is some(reason) {
     <p class="alert danger">{reason}</p>
   } else {
     <p class="alert {fit_tone(@fit)}" role="status">{@fit.summary()}</p>

@@ -28,7 +28,9 @@ pub view MoveDialog(item: ShownItem, on.close) {
       </hgroup>
       if @openings is some(found) {
         if found.is_empty() {
-          <p class="empty">"No later hour is scheduled yet. Ask a presenter to add one."</p>
+          <p class="empty">
+            "No later hour can take it just now. Ask a presenter to add one, or to bring the log up to date if it's behind."
+          </p>
         }
         <ul class="list openings">
           for opening in found key opening.when.id {
