@@ -35,6 +35,7 @@ pub data ShownItem {
   producer: Text,
   status: Status,
   is_unlogged: Bool,  // Its hour is over, and the log doesn't say whether it aired.
+  is_overdue: Bool,  // Its hour is going out, and it's still planned although its start has passed.
   is_mine: Bool,
   may_edit: Bool,
   may_move: Bool,

@@ -2,12 +2,12 @@
 import calls { Edit, Seen }
 import tasks
 import test_tabs { css }
-import server/scenarios { TestClient }
+import server/scenarios { TestClient, becomes_true, wait }
 import ../share/details { ItemForm }
 import ./arranging
 import ./fixtures {
   add_item, choose, eleven, ending, item_named, length, lines_of, log_lengths, nine,
-  phone_in_morning, piece, set_clock, sheet_of, ten,
+  phone_in_morning, piece, set_clock, sheet_of, ten, wait_until,
 }
 import ./items
 import ./lists
@@ -52,6 +52,27 @@ test "an item is locked from the second after its start" {
     expect move_to_ten(ann, "Bees") fails e and e.message == may_have_aired
     expect withdraw(ann, "Bees") fails e and e.message == may_have_aired
     expect sheet_of(ann) == before
+  })
+}
+
+test "a screen that's open tells the producer when their item is locked, and when it's free again"
+    with test_tabs {
+  address = each("/hours/{nine}", "/mine")
+  play(() => {
+    crew = phone_in_morning()
+    wait_until(crew.ann, "2:55")
+    (ann, bo) = (crew.ann.open_tab(address), crew.bo.open_tab(address))
+    expect ann.is_visible("Actions for Report") and not ann.is_visible(may_have_aired)
+
+    wait(9s)
+    expect ann.texts(css(".heading:has(.warning) :is(strong, .warning)"))
+      == ["Report", may_have_aired]
+    expect not ann.is_visible("Actions for Report")
+    expect bo.is_visible("Actions for Phone-in") and not bo.is_visible(may_have_aired)
+
+    log_lengths(crew.pat, ["12:00"])
+    expect becomes_true(5s, () => ann.is_visible("Place Report later"))
+    expect not ann.is_visible(may_have_aired)
   })
 }
 

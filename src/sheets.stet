@@ -43,6 +43,7 @@ pub fn sheet_for(me: Member, db: State, local: Calendar, hour_id: HourId, now: M
       producer: account.name_of(db, item.producer_id),
       status,
       is_unlogged: phase(hour_id, now) is :over and status is :planned | :shortened | :on_air,
+      is_overdue: phase(hour_id, now) is :live and is_overdue,
       is_mine: item.producer_id == me.id,
       may_edit: me.refusal(item, :change, status, is_overdue, now) is none,
       may_move: me.refusal(item, :move, status, is_overdue, now) is none,

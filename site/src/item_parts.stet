@@ -4,7 +4,7 @@ import locale
 import ../../share/details { Priority }
 import ../../share/forecast { Fit }
 import ../../share/hours { HourTime }
-import ../../share/sheet { ShownItem, Status }
+import ../../share/sheet { may_have_aired, ShownItem, Status }
 
 pub fn hour_text(when: HourTime) -> Text {
   "{locale.date(when.date, :month_and_day)}, {when.start_text()}"
@@ -20,6 +20,7 @@ pub view ItemHeading(item: ShownItem) {
         if item.is_mine { "Yours" } else { {item.producer} }
       </span>
     </small>
+    if item.is_mine and item.is_overdue { <small><span class="warning">{may_have_aired}</span></small> }
     if not item.note.is_blank() {
       <details><summary><small class="note">{item.note}</small></summary></details>
     }
