@@ -30,6 +30,7 @@
 ### Time
 - The news begins exactly on the hour. What has gone out, what's planned and the filler add up to 60:00, to the second.
 - A recording is planned, played and logged only at one of its supplied lengths.
+- A recording never goes on air without time to finish before the news.
 - Nothing is cut while everything fits, and nothing is dropped while shortening would do.
 - No item is shortened if using the filler and shortening less important ones would do.
 - No item is dropped to make room for a less important one, or while the filler could hold it.

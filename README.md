@@ -30,6 +30,7 @@ That account is the first manager. Set the time zone under Station, schedule a s
 - No item is added to or edited in an hour that's over, or moved to an earlier one. Every item is in a scheduled hour, and every note has its item.
 - Only an hour's presenter or a manager changes the hour or its log, reorders its items or drops one by hand.
 - A log gets no line before its hour, never loses one, and has a recording only at a supplied length.
+- An item goes on air only at a supplied length. A recording goes on, or stays on after a correction, only if the log leaves it time to end by the news.
 - Logging a length puts the new plan's first item on air, at its planned length, and filler only if no item fits. The studio logs what the presenter saw on air, at the length that the page sent.
 - Correcting a length leaves what's on air alone, unless that's a recording which would now run into the news, or no time is left for it.
 - Only presenters and managers schedule hours, never in the past, and no new hour overlaps another. Only managers change the station's settings.
@@ -42,7 +43,7 @@ That account is the first manager. Set the time zone under Station, schedule a s
 - They say what a call may do, and not that an allowed call succeeds. They trust Stet's store and sign-in, and they end at the server's reply.
 
 ### Checked on every save, but not proved
-The log agrees with the items on what's on air and what has aired, what's on air was put on at a supplied length, and a recording that's on air ends by the news.
+The log agrees with the items on what's on air and what has aired. That's what makes the item that the log has on air the one that its producer can't change.
 
 ### Only tested
 - **Which calls are accepted.** Random runs compare the server with a plain version (src/model.tests) on each refusal, each line, the cuts and the dropped list. That covers the order in which items are saved, skips, swaps and corrections too.

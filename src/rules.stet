@@ -130,6 +130,20 @@ pub State is saved_state.Stored {
     kept_on_air =
       tx.keeps_rule("a correction leaves on air whatever can still go out", stays_on_air)
     proved require kept_on_air
+
+    ends_by_news = hours.all_changes(before.hours, (_, old_hour, new_hour) => {
+      (was, some(now)) = (old_hour?.log, new_hour?.log) else return true
+      :item(id) = now.on_air.content else return true
+      playing = items.get(id)?.details else return true
+      (was?.on_air == now.on_air or playing.is_supplied(now.on_air.seconds))
+        and (was == now or playing.kind is :live or now.on_air.seconds <= now.time_left())
+    })
+
+    kept_news = tx.keeps_rule(
+      "an item goes on air at a supplied length, and a recording ends by the news",
+      ends_by_news,
+    )
+    proved require kept_news
   }
 
   fn invariants(before: State, after: State, edit checks: saved_state.Checks) {

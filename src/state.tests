@@ -262,6 +262,23 @@ test "a recording isn't left on air to run into the news" {
     == may_edit_log("pat", :presenter, current, it => it.with_corrected(0, 3360 - time_left))
 }
 
+test "an item goes on air at a supplied length, and a recording ends by the news" {
+  (kind, time_left, seconds) = (each(Kind.live, Kind.recording), each(240, 239), each(240, 239))
+  var before = with_queue_from(3600 - time_left + 240)
+  _ = before.items.update("queued", item => { item.details.kind = kind })
+  broken = broken_rule(before, "pat", :presenter, db => {
+    _ = db.items.update("on air", item => { item.stage = :queued })
+    _ = db.items.update("queued", item => { item.stage = :on_air })
+    _ = db.hours.update(current, hour => { hour.log.on_air = playing("queued", seconds) })
+  })
+
+  if seconds == 240 and (kind is :live or time_left == 240) {
+    expect broken is none
+  } else {
+    expect broken == "an item goes on air at a supplied length, and a recording ends by the news"
+  }
+}
+
 test "the log and the items agree on what has aired" {
   expect not may_edit_item("pat", :presenter, "queued", item => {
     item.stage = each(:on_air, :aired)

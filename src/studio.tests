@@ -3,7 +3,7 @@ import server/scenarios { TestClient, kill, start, wait }
 import ./account { signed_in }
 import ./fixtures {
   details_edit, add_item, busy_morning, ending, item_named, length, lines_of, log_lengths, nine,
-  piece, sheet_of, ten,
+  phone_in_morning, piece, set_clock, sheet_of, ten,
 }
 import ./items
 import ./main { play }
@@ -182,6 +182,19 @@ test "another item is played instead only at a supplied length that fits" {
     swap(pat, choir, 720)
     expect lines_of(pat)[2..] == ["47:00 Choir 12:00", "59:00 Filler 1:00"]
     expect item_named(pat, "Floods").status is :dropped
+  })
+}
+
+test "a recording that's a second too long can't be put on, during its hour or after it" {
+  clock = each(50 * 60 + 1, 65 * 60)
+  play(() => {
+    pat = phone_in_morning(interview: :recording).pat
+    set_clock(pat, clock)
+    log_lengths(pat, ["3:00", "5:00", "42:01"])
+    expect swap(pat, :item(item_named(pat, "Interview").id), 600) fails e
+      and e.message == "That would run into the news."
+    expect item_named(pat, "Interview").status is :dropped
+    expect lines_of(pat)[3..] == ["50:01 Filler 9:59"]
   })
 }
 
