@@ -1,9 +1,10 @@
 import tasks
+import test_tabs { BrowserTab, css }
 import server/scenarios { TestClient, kill, start, wait }
 import ./account { signed_in }
 import ./fixtures {
-  details_edit, add_item, busy_morning, ending, item_named, length, lines_of, log_lengths, nine,
-  phone_in_morning, piece, set_clock, sheet_of, ten,
+  details_edit, add_item, busy_morning, choose, ending, item_named, length, lines_of, log_lengths,
+  nine, phone_in_morning, piece, rows, set_clock, sheet_of, ten,
 }
 import ./items
 import ./main { play }
@@ -183,6 +184,55 @@ test "another item is played instead only at a supplied length that fits" {
     expect lines_of(pat)[2..] == ["47:00 Choir 12:00", "59:00 Filler 1:00"]
     expect item_named(pat, "Floods").status is :dropped
   })
+}
+
+test "a live item that's a second too long can be put on, and runs up to the news" {
+  play(() => {
+    pat = phone_in_morning().pat
+    set_clock(pat, 50 * 60 + 1)
+    log_lengths(pat, ["3:00", "5:00", "42:01"])
+    interview = item_named(pat, "Interview")
+    expect interview.status is :dropped and sheet_of(pat).cue.on_air == open_filler
+
+    swap(pat, :item(interview.id), 600)
+    expect lines_of(pat)[3..] == ["50:01 Interview 9:59"]
+    expect log_lengths(pat, ["10:00"]) fails e and e.message.ends_with("can run is 9:59.")
+    log_lengths(pat, ["9:59"])
+    expect lines_of(pat) == interview_cut_off and item_named(pat, "Interview").status is :aired
+  })
+}
+
+const interview_cut_off: List<Text> = [
+  "0:00 News 3:00",
+  "3:00 Report 5:00",
+  "8:00 Phone-in 42:01",
+  "50:01 Interview 9:59",
+]
+
+test "after the hour, the page lets that item take the place of the closing filler" with test_tabs {
+  play(() => {
+    pat = phone_in_morning().pat
+    set_clock(pat, 65 * 60)
+    tab = pat.open_tab("/hours/{nine}")
+    log_typed(tab, "3:00")
+    tab.click("Played in full · 5:00")
+    log_typed(tab, "42:01")
+    expect rows(tab)[3..] == ["09:50:01 Filler 9:59"] and tab.count(css(".studio")) == 0
+
+    choose(tab, "Interview", "Play instead · 10:00")
+    expect tab.has_text(css("dialog"), "The news will cut it off, so it gets 9:59.")
+    tab.click("Play it")
+    expect tab.is_visible("From 09:50:01, planned to 10:00:00 · Next: News")
+    log_typed(tab, "10:00")
+    expect tab.is_visible("The news starts on the hour, so the most that this can run is 9:59.")
+    log_typed(tab, "9:59")
+    expect lines_of(pat) == interview_cut_off and item_named(pat, "Interview").status is :aired
+  })
+}
+
+fn log_typed(tab: BrowserTab, ran: Str) {
+  tab.type("It really ran", ran)
+  tab.click("Log it")
 }
 
 test "a recording that's a second too long can't be put on, during its hour or after it" {
