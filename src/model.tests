@@ -147,8 +147,12 @@ pub fn PlainHour.skip(edit self) {
 pub fn PlainHour.play_instead(edit self, next: Slot) {
   @check_begun()
   refuse_if(@playing.content is :news, "The news opens the hour")
-  if @position_of(next.content) is some(at) { @check_to_come(at) }
-  refuse_if(next.seconds > @time_left(), "would run into the news")
+  if @position_of(next.content) is some(at) {
+    @check_to_come(at)
+    needed = if @items[at].details.kind is :recording { next.seconds } else { 1 }
+    refuse_if(needed > @time_left(), "would run into the news")
+  }
+
   @set_playing_status(none)
   @play(next)
 }

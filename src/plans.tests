@@ -78,6 +78,22 @@ test "it agrees on what stays on air when a correction leaves it too little time
   check_run(floods_first + logged + [:correct(0, each(10, 11, 16, 25)), :correct(0, 3)])
 }
 
+// After the news and the mayor, the recorded choir, the live floods or a live item of 25:10 or 0:45
+// is chosen.
+test "it agrees on what can be put on with a second left, or none, and after the hour" {
+  waiting: List<Step> = if each(true, false) { [:wait_for_news(1)] } else { [] }
+  logged: List<Step> = [:end_on_time, :end_at_news(each(-1, 0))]
+  chosen: Step = each(
+    :on_item(1, :play_instead(is_short: true)),
+    :on_item(3, :play_instead(is_short: false)),
+    :on_item(4, :play_instead(is_short: false)),
+    :on_item(4, :play_instead(is_short: true)),
+  )
+
+  ending: List<Step> = [chosen, :end_at_news(1), :end_at_news(0)]
+  check_run([Step.add(:live, :low, 25)] + waiting + logged + ending)
+}
+
 // See the fifth open question in NOTES.md.
 test "it agrees on the items that wait behind filler, just before the news and just after" {
   check_run([:end_on_time, :play_filler, :wait_for_news(each(-1, 0)), :on_item(0, :move(false))])

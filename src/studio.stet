@@ -55,6 +55,18 @@ export mutation correct(
 
 // Plays filler, or one version of another item, in place of what's on air. That rejoins the queue.
 export mutation play_instead(user: User, edit db: State, edit tx: Tx, cue: Seen<Cue>, next: Entry) {
+  // While there's any time left, a live item that could be chosen at all isn't turned away.
+  claim if access.member(user) returns presenter
+      and hour_at_cue(presenter, old db, cue, (old tx).now) returns was
+      and was.log.on_air.content is not :news
+      and log.total(was.log.aired) < 3600
+      and next.content is :item(guest)
+      and arranging.item_to_come(presenter, old db, cue.value.hour, guest) returns chosen
+      and chosen.details.kind is :live
+      and chosen.details.is_supplied(next.seconds) {
+    succeeds and db.hours.row(cue.value.hour)?.log.on_air == next
+  }
+
   (me, id) = (access.member(user), cue.value.hour)
   var hour = hour_at_cue(me, db, cue, tx.now)
   if hour.log.on_air.content is :news or next.content is :news {
