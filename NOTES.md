@@ -6,7 +6,6 @@
 3. **What if a live item talks through the top of the hour?** We take it that the news cuts it off, so a length that would pass the hour is refused.
 4. **What if a recording breaks down partway?** It can't be logged at a length that wasn't supplied. The presenter logs that time as filler, and can drop the recording for its producer to place again.
 5. **What if an hour ends with filler on air, and items still waiting that its log has room for?** They may have been played without being logged, so we lock them until the presenter says how long the filler ran. If it really crowded them out, that costs the presenter one press, "Ran up to the news". The other choice would free them at once, even if they aired.
-7. **May a live item go on air with less time than its shortest length?** We say no, so a 10:00 interview with 9:59 left is dropped, and can't be played or logged unless its producer shortens it before the hour ends. The other choice would let the presenter put it on, for the news to cut off.
 8. **Who deals with the items of a producer who has left?** Nobody, since only they may change them. The presenter can drop them, but their hours can never be canceled. The other choice would let a manager withdraw them.
 9. **Should there be a limit on how far ahead a show is scheduled, or a way to cancel a whole series?** There's neither. One booking can add a year of hours, which are canceled one at a time, and a presenter could fill the server's memory by repeating it.
 
@@ -44,6 +43,8 @@
 - An item that was cut for time comes back by itself if time is freed, until its producer moves it. One that the presenter dropped stays out until they put it back.
 - Each hour opens with its own news bulletin, which can overrun like any live item. Filler goes last.
 - Recording a length puts the next planned item on air, where later changes to the plan can't cut it. The presenter can play another item or filler in its place, which means that it never went out.
+- While the log has any time left, the presenter may put a live item on air by hand, at either of its lengths. If that's too long, the page says how long it will get, its line ends at 60:00, and it's logged at no more than the time left. The plan never does this by itself.
+- After the hour they can do the same in place of its closing filler, with a live item that's still listed as dropped from it. Filler whose length has been logged keeps its line, so that has to be corrected first, to as little as 0:01.
 - A correction leaves a live item on air, even if the news will now cut it off. A recording that would now run into the news is taken off, as is an item with no time left at all, and the plan's first item goes on.
 - Start times follow the log, and not the clock, so a presenter can catch up after a busy spell. The exception is filler that's on air, which runs by the clock until the presenter ends it or the hour is over.
 - A presenter may log a length that ends ahead of the clock, as for a recording that has just begun. The page asks first.

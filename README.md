@@ -32,6 +32,7 @@ That account is the first manager. Set the time zone under Station, schedule a s
 - A log gets no line before its hour, never loses one, and has a recording only at a supplied length.
 - An item goes on air only at a supplied length. A recording goes on, or stays on after a correction, only if the log leaves it time to end by the news.
 - Logging a length puts the new plan's first item on air, at its planned length, and filler only if no item fits. The studio logs what the presenter saw on air, at the length that the page sent.
+- While the log has any time left, a live item that the presenter chooses isn't refused for being too long.
 - Correcting a length leaves what's on air alone, unless that's a recording which would now run into the news, or no time is left for it.
 - Only presenters and managers schedule hours, never in the past, and no new hour overlaps another. Only managers change the station's settings.
 
@@ -40,7 +41,7 @@ That account is the first manager. Set the time zone under Station, schedule a s
 ### Where the proofs stop
 - The locks go by the log and the running order. An item that's played early, out of order or while filler is shown as on air isn't locked until it's logged.
 - The proof about notes covers the six queries that src/privacy.stet lists. It doesn't cover a mutation's reply, or how long a reply takes.
-- They say what a call may do, and not that an allowed call succeeds. They trust Stet's store and sign-in, and they end at the server's reply.
+- Apart from putting a live item on by hand, they say what a call may do, and not that an allowed call succeeds. They trust Stet's store and sign-in, and they end at the server's reply.
 
 ### Checked on every save, but not proved
 The log agrees with the items on what's on air and what has aired. That's what makes the item that the log has on air the one that its producer can't change.

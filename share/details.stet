@@ -46,6 +46,12 @@ pub fn Details.can_run(self, seconds: Int) -> Bool {
   @kind is :live or @is_supplied(seconds)
 }
 
+// Whether the item can be on air for this length, with this long until the news. A live item can
+// stop at the news, but a recording has to have all of its time.
+pub fn Details.can_be_on_air(self, seconds: Int, time_left: Int) -> Bool {
+  if @kind is :live { time_left > 0 } else { seconds <= time_left }
+}
+
 pub fn Details.lengths_text(self) -> Text {
   if @short is some(short) { "{@full} or {short}" } else { "{@full}" }
 }

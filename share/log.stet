@@ -22,7 +22,7 @@ pub fn HourLog.new(news: Length) -> HourLog {
 // The time from the start of what's on air to the next news.
 pub fn HourLog.time_left(self) -> Seconds { hour_seconds - total(@aired) }
 
-// How long what's on air is expected to run. After a correction, the news may cut a live item off.
+// How long what's on air is expected to run. The news may cut a live item off.
 pub fn HourLog.expected_seconds(self) -> Seconds { min(@on_air.seconds, @time_left()) }
 
 // Logs what's on air, which leaves filler in its place.

@@ -1,6 +1,8 @@
 import test_tabs { css, wait }
 import server/scenarios
-import ./fixtures { busy_morning, choose, item_named, lines_of, log_lengths, nine, rows, ten }
+import ./fixtures {
+  add_item, busy_morning, choose, item_named, lines_of, log_lengths, nine, piece, rows, ten,
+}
 import ./main { play }
 import ./people { invited }
 
@@ -90,7 +92,31 @@ test "the log shows what ran over and under, and the presenter can correct it" w
   })
 }
 
-test "the presenter is offered only the versions that end before the news" with test_tabs {
+test "the presenter is offered a live item at either length, and told how long it will get"
+    with test_tabs {
+  (mayor, version, warning) = each(
+    ("49:00", "10:00", " The news will cut it off, so it gets 8:00."),
+    ("49:00", "8:00", ""),
+    ("49:01", "8:00", " The news will cut it off, so it gets 7:59."),
+  )
+
+  play(() => {
+    crew = busy_morning()
+    add_item(crew.bo, nine, piece("Vet", :live, :low, "10:00", "8:00"))
+    crew.pat.send(Server.arranging.set_pulled(nine, item_named(crew.pat, "Vet").id, true))
+    log_lengths(crew.pat, ["3:00", mayor])
+    tab = crew.pat.open_tab("/hours/{nine}")
+    choose(tab, "Vet", "Play instead · {version}")
+    expect tab.texts(css("dialog p"))[0].ends_with("hadn't gone out.{warning}")
+    tab.click("Play it")
+    expect rows(tab)[2..]
+      == [if mayor == "49:00" { "09:52:00 Vet 8:00" } else { "09:52:01 Vet 7:59" }]
+    expect tab.texts(css(".studio .badge")).has("Short version") == (version == "8:00")
+  })
+}
+
+test "the presenter is offered only the versions of a recording that end before the news"
+    with test_tabs {
   play(() => {
     pat = busy_morning().pat
     log_lengths(pat, ["3:00", "45:00"])

@@ -79,7 +79,10 @@ export mutation play_instead(user: User, edit db: State, edit tx: Tx, cue: Seen<
       fail calls.invalid("That item runs {item.details.lengths_text()}.")
     }
 
-    if next.seconds > hour.log.time_left() { fail calls.invalid("That would run into the news.") }
+    if not item.details.can_be_on_air(next.seconds, hour.log.time_left()) {
+      fail calls.invalid("That would run into the news.")
+    }
+
     change_stage(edit db, id, item_id, item.stage, :on_air)
   }
 
@@ -121,15 +124,10 @@ fn check_length(db: State, content: Content, ran: Length, time_left: Int) {
   }
 }
 
-// A live item can stop at the news, but a recording has to have all of its time.
 fn can_stay_on_air(db: State, kept: HourLog) -> Bool {
   :item(id) = kept.on_air.content else return true
   item = db.items.get(id) else panic("the log and the items agree")
-  if item.details.kind is :live {
-    kept.time_left() > 0
-  } else {
-    kept.on_air.seconds <= kept.time_left()
-  }
+  item.details.can_be_on_air(kept.on_air.seconds, kept.time_left())
 }
 
 // Takes back what's on air without logging it, since it never went out.

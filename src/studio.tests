@@ -230,6 +230,19 @@ test "after the hour, the page lets that item take the place of the closing fill
   })
 }
 
+test "closing filler that has been logged keeps its line, and has to be corrected to make room" {
+  play(() => {
+    pat = phone_in_morning().pat
+    set_clock(pat, 65 * 60)
+    log_lengths(pat, ["3:00", "5:00", "42:01", "9:59"])
+    interview = Content.item(item_named(pat, "Interview").id)
+    expect swap(pat, interview, 600) fails e and e.message == "That would run into the news."
+    correct_line(pat, 3, "9:59", "0:01")
+    swap(pat, interview, 600)
+    expect lines_of(pat)[3..] == ["50:01 Filler 0:01", "50:02 Interview 9:58"]
+  })
+}
+
 fn log_typed(tab: BrowserTab, ran: Str) {
   tab.type("It really ran", ran)
   tab.click("Log it")

@@ -4,7 +4,7 @@ import editing { Draft }
 import icons { Icon }
 import widgets/dialog
 import widgets/menus { MenuItem }
-import ../../share/length { Length }
+import ../../share/length { Length, minutes }
 import ../../share/log { Entry }
 import ../../share/sheet { Sheet, ShownItem }
 import ../../src/arranging
@@ -22,8 +22,13 @@ pub view HourItemMenu(hour: Sheet, item: ShownItem) {
     skip if running
 
     replaced = hour.title_of(hour.cue.on_air.content)
-    detail =
+    var detail =
       "It starts at {hour.when.clock_text(hour.cue.start)}, as if “{replaced}” hadn't gone out."
+    time_left = hour_seconds - hour.cue.start
+    if version.seconds > time_left {
+      detail += " The news will cut it off, so it gets {minutes(time_left)}."
+    }
+
     if await dialog.confirm("Play “{item.details.title}” instead?", detail, accept: "Play it") {
       await Server.studio.play_instead(@decision.seen, Entry {
         content: :item(item.id),
@@ -47,7 +52,7 @@ fn playable_versions(hour: Sheet, item: ShownItem) -> List<Length> {
   if hour.cue.on_air.content is :news { return [] }
   [some(item.details.full), item.details.short]
     .filter_map(version => version)
-    .filter(version => hour.cue.start + version.seconds <= hour_seconds)
+    .filter(version => item.details.can_be_on_air(version.seconds, hour_seconds - hour.cue.start))
 }
 
 // `line` is the position in the log.

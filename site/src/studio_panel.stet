@@ -24,7 +24,7 @@ pub view StudioPanel(hour: Sheet, line: Line) {
           } else {
             <span class="badge warning">"Log unfinished"</span>
           }
-          if @item?.details.short?.seconds == line.seconds {
+          if @item?.details.short?.seconds == hour.cue.on_air.seconds {
             <span class="badge warning">"Short version"</span>
           }
           if not station_clock.is_set { <span class="badge warning">"Checking the clock"</span> }
