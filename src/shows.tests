@@ -1,5 +1,5 @@
 import test_tabs { css }
-import server/scenarios { TestClient }
+import server/scenarios { TestClient, move_clock }
 import ./fixtures {
   add_item, empty_morning, length, log_lengths, march, morning_show, nine, piece, rows, sheet_of,
   ten,
@@ -54,6 +54,51 @@ test "a booking that clashes anywhere is refused whole" {
     expect pat.send(Server.shows.add(morning_show(pat_id), longer)) fails e
       and e.message == "There's already a show at 08:00 on 2027-03-02."
     expect starts_on(pat, 2) == [8]
+  })
+}
+
+fn day_of(text: Str) -> time.Date { time.Date.parse(text) else panic("not a day") }
+
+fn hour_count_on(client: TestClient, date: time.Date) -> Int {
+  client.send(Server.schedule.day(date)).hours.size
+}
+
+test "a booking is refused whole if it begins or ends more than 730 days ahead" {
+  play(() => {
+    move_clock(-52 * 24h)
+    (pat, pat_id) = invited("pat", :presenter)
+    expect pat.send(Server.schedule.day(none)).today == day_of("2027-01-08")
+    show = morning_show(pat_id)
+    pat.send(Server.shows.add(show, Booking { date: day_of("2029-01-07"), starts: 9 }))
+    expect hour_count_on(pat, day_of("2029-01-07")) == 1
+
+    refused: List<(Str, Repeat, Str, Str)> = [
+      ("2029-01-08", :once, "", "date"),
+      ("2028-06-01", :weekly, "2029-01-08", "until"),
+      ("2072-01-08", :daily, "2072-06-01", "date"),
+      ("2072-01-08", :daily, "2027-06-01", "date"),
+      ("2027-01-09", :daily, "2072-06-01", "until"),
+    ]
+
+    for (first, repeat, last, field) in refused {
+      booking = Booking { date: day_of(first), starts: 9, repeat, until: time.Date.parse(last) }
+      expect pat.send(Server.shows.add(show, booking)) fails e
+        and e.message == "That's too far ahead. The last day that can be booked is 2029-01-07."
+        and e.field == field
+      expect hour_count_on(pat, booking.date) == 0
+    }
+  })
+}
+
+test "the form says that a mistyped year is too far ahead" with test_tabs {
+  play(() => {
+    tab = invited("pat", :presenter).0.open_tab("/")
+    tab.click("Schedule a show")
+    tab.type("Show", "Night Owls")
+    tab.type("Starts", "22:00")
+    tab.type("Date", "2072-03-01")
+    tab.click("Add to the schedule")
+    expect tab.is_visible("That's too far ahead. The last day that can be booked is 2029-02-28.")
   })
 }
 
