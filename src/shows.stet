@@ -40,6 +40,14 @@ export query presenters(user: User) -> List<Presenter> {
 
 // If any of the hours is refused, none is scheduled.
 export mutation add(user: User, edit db: State, edit tx: Tx, show: Show, booking: Booking) {
+  // It begins and ends within 730 days of today's date at the station.
+  claim if succeeds and Calendar((old db).station.zone) returns station {
+    today = station.date_at((old tx).now)
+    time.days_between(today, booking.date) <= 730
+      and (booking.repeat is :once
+        or (booking.until is some(last) and time.days_between(today, last) <= 730))
+  }
+
   access.member(user).check_may_schedule()
   check_presenter(tx, show.presenter_id)
   local = Calendar(db.station.zone)

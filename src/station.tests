@@ -6,7 +6,7 @@ import ./fixtures { empty_morning, march, morning_show, nine }
 import ./main { play }
 import ./people { invited }
 import ./schedule
-import ./shows { Booking }
+import ./shows { Booking, Repeat }
 
 with scenarios
 
@@ -70,6 +70,35 @@ test "a daily show doesn't miss the day when the clocks move by half an hour" {
     booking = Booking { date: days[0], starts: 9, repeat: :daily, until: days[2] }
     pat.send(Server.shows.add(morning_show(pat_id), booking))
     expect days.map(day => pat.send(Server.schedule.day(day)).hours.size) == [1, 1, 1]
+  })
+}
+
+type DaysAhead = Int where 728 <= it <= 732
+
+// These zones keep the same distance from UTC all year, and are never both on its date.
+test "a booking is accepted just if it's within 730 days of the station's own date" (
+  hours_later: time.Hour,
+  first: DaysAhead,
+  last: DaysAhead,
+  repeat: Repeat,
+) {
+  set_time_limit(5m)
+  (zone, offset) = each(("Pacific/Kiritimati", 14), ("Pacific/Pago_Pago", -11))
+  play(() => {
+    set_zone(signed_in("admin"), zone)
+    (pat, pat_id) = invited("pat", :presenter)
+    wait(1h * hours_later)
+    today = march(1).plus_days((9 + Int(hours_later) + offset).floor_div(24)) else never
+
+    // A show that repeats begins a week earlier. One that doesn't has no use for `until`.
+    date = today.plus_days(if repeat is :once { first } else { first - 7 }) else never
+    booking = Booking { date, starts: 23, hour_count: 2, repeat, until: today.plus_days(last) }
+    adding = Server.shows.add(morning_show(pat_id), booking)
+    if (if repeat is :once { first } else { last }) <= 730 {
+      pat.send(adding)
+    } else {
+      expect pat.send(adding) fails e and e.message.ends_with("{today.plus_days(730) else never}.")
+    }
   })
 }
 
