@@ -7,7 +7,6 @@
 4. **What if a recording breaks down partway?** It can't be logged at a length that wasn't supplied. The presenter logs that time as filler, and can drop the recording for its producer to place again.
 5. **What if an hour ends with filler on air, and items still waiting that its log has room for?** They may have been played without being logged, so we lock them until the presenter says how long the filler ran. If it really crowded them out, that costs the presenter one press, "Ran up to the news". The other choice would free them at once, even if they aired.
 8. **Who deals with the items of a producer who has left?** Nobody, since only they may change them. The presenter can drop them, but their hours can never be canceled. The other choice would let a manager withdraw them.
-9. **Should there be a limit on how far ahead a show is scheduled, or a way to cancel a whole series?** There's neither. One booking can add a year of hours, which are canceled one at a time, and a presenter could fill the server's memory by repeating it.
 
 ## Rules that always hold
 
@@ -56,6 +55,7 @@
 - An item can't be put before one that has already aired.
 - If an hour ends with its log unfinished, the items that were still planned may have aired. They're locked until the presenter logs or drops them.
 - A show repeats for up to a year, and keeps to its clock times, so it gains or loses an hour on a night when the clocks change. If any of its hours is taken, none is scheduled.
-- An hour can only be canceled while it has no items and no log.
+- A whole booking is refused if its day, or the day when its repeats end, is more than 730 days after today's date at the station. The refusal gives the last day that's allowed. A show on that day may run past midnight, and hours that were scheduled further ahead stay.
+- An hour can only be canceled while it has no items and no log. A series is canceled one hour at a time.
 - Your own dropped items are listed until you deal with them, and other people's for a week.
 - Every time is shown in the station's time zone, which is UTC until a manager sets it. A new zone is refused if a show that's scheduled wouldn't start on the hour there.

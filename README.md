@@ -34,7 +34,7 @@ That account is the first manager. Set the time zone under Station, schedule a s
 - Logging a length puts the new plan's first item on air, at its planned length, and filler only if no item fits. The studio logs what the presenter saw on air, at the length that the page sent.
 - While the log has any time left, a live item that the presenter chooses isn't refused for being too long.
 - Correcting a length leaves what's on air alone, unless that's a recording which would now run into the news, or no time is left for it.
-- Only presenters and managers schedule hours, never in the past, and no new hour overlaps another. Only managers change the station's settings.
+- Only presenters and managers schedule hours, never in the past, and no new hour overlaps another. A booking's day, and the day when its repeats end, are within 730 days of the station's date. Finding that date is only tested. Only managers change the station's settings.
 
 **Notes.** One function alone can open a note. It gives one only to the item's producer, a manager, or the presenter of the item's hour while they still have that role. For anyone else, the note's text and whether there is one make no difference to the reply or the refusal of any query that shows items.
 

@@ -16,6 +16,8 @@ pub table Repeat | label: Str {
   weekly         | "Every week"
 }
 
+const max_days_ahead = 730
+
 pub type HourCount = Int where 1 <= it <= 24, "Enter from 1 to 24 hours."
 
 pub data Booking {
@@ -51,6 +53,7 @@ export mutation add(user: User, edit db: State, edit tx: Tx, show: Show, booking
   access.member(user).check_may_schedule()
   check_presenter(tx, show.presenter_id)
   local = Calendar(db.station.zone)
+  booking.check_not_too_far(local.date_at(tx.now))
   for id in booking.hours(local) {
     invariant every added: Int {
       every other: Int {
@@ -117,6 +120,21 @@ fn check_presenter(tx: Tx, id: Str) {
   }
 
   fail calls.invalid("Choose one of the station's presenters.")
+}
+
+// A year that's mistyped would otherwise fill hours that can only be canceled one at a time.
+fn Booking.check_not_too_far(self, today: time.Date) {
+  check_day(@date, today, field: "date")
+  if @repeat is not :once and @until is some(last) { check_day(last, today, field: "until") }
+}
+
+fn check_day(day: time.Date, today: time.Date, field: Str) {
+  if time.days_between(today, day) <= max_days_ahead { return }
+  last = today.plus_days(max_days_ahead) else panic("it comes before `day`")
+  fail calls.invalid(
+    "That's too far ahead. The last day that can be booked is {last}.",
+    field: field,
+  )
 }
 
 fn Booking.hours(self, local: Calendar) -> List<HourId> {
