@@ -1,12 +1,8 @@
 # Notes
 
 ## Open questions
-1. **Is everything shortened before anything is dropped?** The brief says "shortens and then drops items from the lowest priority up". We take it that way, so even an essential item goes to its short version before a low one is lost. The other reading would drop every low item before it shortened a normal one.
-2. **Is a small cut undone when a bigger one turns out to be needed anyway?** We say yes, so a low item can play in full while a more important one is shortened or dropped. Otherwise that time would be filler, and one oversized item would empty the rest of the hour.
-3. **What if a live item talks through the top of the hour?** We take it that the news cuts it off, so a length that would pass the hour is refused.
-4. **What if a recording breaks down partway?** It can't be logged at a length that wasn't supplied. The presenter logs that time as filler, and can drop the recording for its producer to place again.
-5. **What if an hour ends with filler on air, and items still waiting that its log has room for?** They may have been played without being logged, so we lock them until the presenter says how long the filler ran. If it really crowded them out, that costs the presenter one press, "Ran up to the news". The other choice would free them at once, even if they aired.
-8. **Who deals with the items of a producer who has left?** Nobody, since only they may change them. The presenter can drop them, but their hours can never be canceled. The other choice would let a manager withdraw them.
+1. **May a producer's change to another item shorten a locked one?** We say yes, since only dropping it or delaying its start unlocks it. It stays locked, and the presenter can still log it at either length. The other choice would refuse more late items while the log is behind.
+2. **May a live item replace closing filler whose length has already been logged?** We say no, since no line is ever removed from a log. The presenter can correct that filler to 0:01, and the item then gets the rest. The other choice would let the item take over that line.
 
 ## Rules that always hold
 
@@ -36,14 +32,18 @@
 - No two hours overlap.
 
 ## Other rules
+- Everything is shortened before anything is dropped, so even an essential item goes to its short version before a low one is lost.
+- A small cut is undone when a bigger one is needed anyway. So a low item can play in full while a more important one is shortened or dropped.
 - Of two items with the same priority, the one that's later in the running order gives way first. A new or moved item goes last.
 - An hour may be overbooked. The same cuts apply at once, so producers know before it begins.
 - An item isn't added or moved to an hour if, by the clock, even its shortest version would run into the news.
 - An item that was cut for time comes back by itself if time is freed, until its producer moves it. One that the presenter dropped stays out until they put it back.
 - Each hour opens with its own news bulletin, which can overrun like any live item. Filler goes last.
+- The news cuts off a live item that talks through the top of the hour, so a length that would pass the hour is refused.
+- If a recording breaks down partway, the presenter logs that time as filler, and can drop the recording for its producer to place again.
 - Recording a length puts the next planned item on air, where later changes to the plan can't cut it. The presenter can play another item or filler in its place, which means that it never went out.
 - While the log has any time left, the presenter may put a live item on air by hand, at either of its lengths. If that's too long, the page says how long it will get, its line ends at 60:00, and it's logged at no more than the time left. The plan never does this by itself.
-- After the hour they can do the same in place of its closing filler, with a live item that's still listed as dropped from it. Filler whose length has been logged keeps its line, so that has to be corrected first, to as little as 0:01.
+- After the hour they can do the same in place of its closing filler, with a live item that's still listed as dropped from it.
 - A correction leaves a live item on air, even if the news will now cut it off. A recording that would now run into the news is taken off, as is an item with no time left at all, and the plan's first item goes on.
 - Start times follow the log, and not the clock, so a presenter can catch up after a busy spell. The exception is filler that's on air, which runs by the clock until the presenter ends it or the hour is over.
 - A presenter may log a length that ends ahead of the clock, as for a recording that has just begun. The page asks first.
@@ -53,7 +53,8 @@
 - An add, edit, move or withdrawal is refused if it would unlock another item, by dropping it or delaying its start. That goes for a presenter's own items too. The choice of a later hour offers no move that would be refused.
 - The locks don't limit how the presenter runs the hour, and they follow the new running order. A dropped item isn't locked.
 - An item can't be put before one that has already aired.
-- If an hour ends with its log unfinished, the items that were still planned may have aired. They're locked until the presenter logs or drops them.
+- If an hour ends with its log unfinished, the items that were still planned may have aired. They're locked until the presenter logs or drops them. That goes for items that were waiting behind filler too, until the presenter says how long it ran.
+- Nobody can withdraw the items of a producer who has left. The presenter can drop them, but their hours can't be canceled.
 - A show repeats for up to a year, and keeps to its clock times, so it gains or loses an hour on a night when the clocks change. If any of its hours is taken, none is scheduled.
 - A whole booking is refused if its day, or the day when its repeats end, is more than 730 days after today's date at the station. The refusal gives the last day that's allowed. A show on that day may run past midnight, and hours that were scheduled further ahead stay.
 - An hour can only be canceled while it has no items and no log. A series is canceled one hour at a time.

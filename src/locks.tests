@@ -92,6 +92,20 @@ test "a new item can't drop one that may have aired, but can use the filler" {
   })
 }
 
+// See the first open question in NOTES.md.
+test "a new item may shorten one that may have aired, which can still be logged in full" {
+  play(() => {
+    crew = phone_in_morning()
+    give_short_version(crew.ann, "Report", "4:00")
+    set_clock(crew.bo, 12 * 60)
+    add_item(crew.bo, nine, piece("Flood", :live, :essential, "6:00"))
+    expect lines_of(crew.bo)[1] == "3:00 Report 4:00"
+    expect withdraw(crew.ann, "Report") fails e and e.message == may_have_aired
+    log_lengths(crew.pat, ["3:00", "5:00"])
+    expect lines_of(crew.bo)[1] == "3:00 Report 5:00"
+  })
+}
+
 test "an item that the log's own overrun drops is free to move" {
   play(() => {
     crew = phone_in_morning()

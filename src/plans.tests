@@ -94,7 +94,7 @@ test "it agrees on what can be put on with a second left, or none, and after the
   check_run([Step.add(:live, :low, 25)] + waiting + logged + ending)
 }
 
-// See the fifth open question in NOTES.md.
+// Once the hour is over, they may have been played without being logged.
 test "it agrees on the items that wait behind filler, just before the news and just after" {
   check_run([:end_on_time, :play_filler, :wait_for_news(each(-1, 0)), :on_item(0, :move(false))])
 }
