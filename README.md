@@ -44,7 +44,7 @@ That account is the first manager. Set the time zone under Station, schedule a s
 - Apart from putting a live item on by hand, they say what a call may do, and not that an allowed call succeeds. They trust Stet's store and sign-in, and they end at the server's reply.
 
 ### Checked on every save, but not proved
-The log agrees with the items on what's on air and what has aired. That's what makes the item that the log has on air the one that its producer can't change.
+The log agrees with the items on what's on air and what has aired. What's proved of an item that's on air rests on that.
 
 ### Only tested
 - **Which calls are accepted.** Random runs compare the server with a plain version (src/model.tests) on each refusal, each line, the cuts and the dropped list. That covers the order in which items are saved, skips, swaps and corrections too.

@@ -73,6 +73,17 @@ pub fn is_dropped(db: State, id: Str, item: Item, now: Moment) -> Bool {
 
 // Returns the hour's planned items whose starts the clock has passed.
 pub fn overdue_in(db: State, hour_id: HourId, now: Moment) -> List<Text> {
+  // The mutations and the rules both go by this, so a slip here would get past them all.
+  spec elapsed = seconds_into(hour_id, now)
+  claim every id: Text {
+    result.has(id)
+      == (now.ms() >= hour_id * 1000
+        and db.hours.row(hour_id) is some(saved)
+        and any line in RunningOrder(saved.log, queue_of(db, hour_id), elapsed).lines {
+          line.content == :item(id) and line.progress is :to_come and line.start < elapsed
+        })
+  }
+
   hour = db.hours.get(hour_id) else return []
   if phase(hour_id, now) is :upcoming { return [] }
   order_of(db, hour_id, hour, now).overdue(seconds_into(hour_id, now))

@@ -20,7 +20,9 @@ pub view ItemHeading(item: ShownItem) {
         if item.is_mine { "Yours" } else { {item.producer} }
       </span>
     </small>
-    if item.is_mine and item.is_overdue { <small><span class="warning">{may_have_aired}</span></small> }
+    if item.is_mine and item.is_overdue {
+      <small><span class="warning">{may_have_aired}</span></small>
+    }
     if not item.note.is_blank() {
       <details><summary><small class="note">{item.note}</small></summary></details>
     }
