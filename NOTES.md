@@ -1,8 +1,9 @@
 # Notes
 
 ## Open questions
-1. **May a producer's change to another item shorten a locked one?** We say yes, since only dropping it or delaying its start unlocks it. It stays locked, and the presenter can still log it at either length. The other choice would refuse more late items while the log is behind.
-2. **May a live item replace closing filler whose length has already been logged?** We say no, since no line is ever removed from a log. The presenter can correct that filler to 0:01, and the item then gets the rest. The other choice would let the item take over that line.
+1. **Should the press that ends filler at a fixed start ask first if that start is still to come?** We say yes, as for any length that ends more than three seconds ahead of the clock, since the line stays in the log. From then on it's one press.
+2. **Should a fixed item stay locked once filler that's still on air has pushed it out of the hour?** We say no, since a dropped item isn't locked. So a 0:30 spot at 59:30 counts as dropped from 59:31, until the presenter ends the filler at 59:30 or the hour is over. The other choice would have filler stop following the clock at a fixed start.
+3. **May a fixed start be changed as part of a move?** We say no, since a moved item keeps it and nothing is edited in an hour that's over. So an item that was dropped from such an hour has to be withdrawn and added again if its time is taken in every later one.
 
 ## Rules that always hold
 
@@ -16,41 +17,52 @@
 ### Items
 - Nobody edits, moves to another hour or withdraws someone else's item, or adds one in their name. That goes for managers too.
 - An item that has aired never changes. Its producer can't change one that's on air either.
-- Once the clock is past a planned item's start, nothing that a producer does changes that item or frees it.
+- Once the clock is past a planned item's start, nothing that a producer does changes that item or frees it. For a fixed item that's its fixed start, even if it's running late.
 - An item only ever moves to a later hour, and nothing is added to or edited in an hour that's over.
 - No item goes missing. Until its producer withdraws it, it's in just one place: in the log, on air, planned or listed as dropped.
-- Cuts never change the order of the items that stay.
+- Cuts never change the order of the unfixed items that stay, and fixed items go in time order.
+- A fixed item is essential. At its fixed start and full length it ends by the news, and overlaps none of its hour's other fixed items, even one that's dropped or has aired.
+- A fixed start isn't set, changed or moved into an hour once the clock is past it.
 
 ### Time
 - The news begins exactly on the hour. What has gone out, what's planned and the filler add up to 60:00, to the second.
 - A recording is planned, played and logged only at one of its supplied lengths.
 - A recording never goes on air without time to finish before the news.
+- The plan never starts a fixed item early, and never plans an unfixed item that delays one. It's late only if the log, what's on air or an earlier fixed item is in its way, and then it follows at once.
+- Each unfixed item goes as early as it can. One that would overlap a fixed item waits until after it, as do those behind it, and filler covers each gap. Items **fit** if that layout ends by the news.
 - Nothing is cut while everything fits, and nothing is dropped while shortening would do.
-- No item is shortened if using the filler and shortening less important ones would do.
-- No item is dropped to make room for a less important one, or while the filler could hold it.
+- No item is shortened if it would fit in full with the less important ones shortened.
+- No item is dropped to make room for a less important one, on either side of a fixed item, or while it would fit in its turn. Filler may stand where it would only fit out of turn.
 - Nothing is logged before its hour begins. A length in the log can be corrected, but no line is ever removed.
 - No two hours overlap.
 
 ## Other rules
 - Everything is shortened before anything is dropped, so even an essential item goes to its short version before a low one is lost.
 - A small cut is undone when a bigger one is needed anyway. So a low item can play in full while a more important one is shortened or dropped.
-- Of two items with the same priority, the one that's later in the running order gives way first. A new or moved item goes last.
+- A fixed start is from 0:01 to 59:59 past the hour. Fixed items are the most important, earliest first. From the top down, each item is kept if it fits at its shortest, and then given its full length if that still fits.
+- Of two unfixed items with the same priority, the one that's later in the running order gives way first. A new or moved item goes last. One whose fixed start is removed takes the place that it would have had without it.
 - An hour may be overbooked. The same cuts apply at once, so producers know before it begins.
 - An item isn't added or moved to an hour if, by the clock, even its shortest version would run into the news.
 - An item that was cut for time comes back by itself if time is freed, until its producer moves it. One that the presenter dropped stays out until they put it back.
-- Each hour opens with its own news bulletin, which can overrun like any live item. Filler goes last.
+- Each hour opens with its own news bulletin, which can overrun like any live item. Filler goes last, or just before a fixed item.
 - The news cuts off a live item that talks through the top of the hour, so a length that would pass the hour is refused.
 - If a recording breaks down partway, the presenter logs that time as filler, and can drop the recording for its producer to place again.
-- Recording a length puts the next planned item on air, where later changes to the plan can't cut it. The presenter can play another item or filler in its place, which means that it never went out.
+- Recording a length or skipping puts the plan's next line on air, which may be filler. Later changes to the plan can't cut an item that's on air. The presenter can play another item or filler in its place, which means that it never went out.
+- The plan is made afresh once an item is on air. So one that was dropped from before it may come back after it, even if everything runs to time.
+- One press logs filler as ending at the fixed start that it leads up to, even if the clock has passed that, and puts the item on. A live overrun past a fixed start is logged as it ran.
+- The studio counts down to the next planned fixed start. If they've all passed, it counts up from the first whose item is still to come.
+- "If it ends now" says how late each fixed item would be. It shows once a live item overruns, or runs past a planned fixed start.
+- The presenter can't drag a fixed item. They can drop it, put it on early or put on an item that delays it. For those last two they're told first how early or late it will be, or that it will be dropped.
 - While the log has any time left, the presenter may put a live item on air by hand, at either of its lengths. If that's too long, the page says how long it will get, its line ends at 60:00, and it's logged at no more than the time left. The plan never does this by itself.
-- After the hour they can do the same in place of its closing filler, with a live item that's still listed as dropped from it.
+- After the hour they can do the same in place of its closing filler, with a live item that's still listed as dropped from it. Closing filler that has been logged keeps its line, so they first correct it to 0:01, and the item gets the rest.
 - A correction leaves a live item on air, even if the news will now cut it off. A recording that would now run into the news is taken off, as is an item with no time left at all, and the plan's first item goes on.
 - Start times follow the log, and not the clock, so a presenter can catch up after a busy spell. The exception is filler that's on air, which runs by the clock until the presenter ends it or the hour is over.
 - A presenter may log a length that ends ahead of the clock, as for a recording that has just begun. The page asks first.
 - "Ended now" goes by the server's clock, and never the device's. It's disabled until the page has read that clock, and again after the device's is set or the device sleeps. A length can still be typed.
 - A list shows two lines of a note, and all of it once it's pressed.
-- While an hour is going out, a planned item is locked from the second after its start in the running order, since it may have aired. Its producer can't edit it or its note, move it or withdraw it. That goes for the next item during an overrun, and for one that's added where the clock has already passed.
+- While an hour is going out, a planned item is locked from the second after its start in the running order, or its fixed start, since it may have aired. Its producer can't edit it or its note, move it or withdraw it. That goes for the next item during an overrun, and for one that's added where the clock has already passed.
 - An add, edit, move or withdrawal is refused if it would unlock another item, by dropping it or delaying its start. That goes for a presenter's own items too. The choice of a later hour offers no move that would be refused.
+- A producer's change to another item may shorten a locked one. It stays locked, and the presenter can still log it at either length.
 - The locks don't limit how the presenter runs the hour, and they follow the new running order. A dropped item isn't locked.
 - An item can't be put before one that has already aired.
 - If an hour ends with its log unfinished, the items that were still planned may have aired. They're locked until the presenter logs or drops them. That goes for items that were waiting behind filler too, until the presenter says how long it ran.

@@ -92,7 +92,6 @@ test "a new item can't drop one that may have aired, but can use the filler" {
   })
 }
 
-// See the first open question in NOTES.md.
 test "a new item may shorten one that may have aired, which can still be logged in full" {
   play(() => {
     crew = phone_in_morning()

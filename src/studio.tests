@@ -230,7 +230,6 @@ test "after the hour, the page lets that item take the place of the closing fill
   })
 }
 
-// See the second open question in NOTES.md.
 test "closing filler that has been logged keeps its line, and has to be corrected to make room" {
   play(() => {
     pat = phone_in_morning().pat
