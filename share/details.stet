@@ -1,5 +1,6 @@
 // What a producer says about an item.
-import ./length { Length, Seconds }
+import ./hours { hour_seconds }
+import ./length { Length, minutes, Seconds }
 
 // A live item runs as long as it runs, and a recording only at one of its supplied lengths.
 pub table Kind | label: Str {
@@ -19,7 +20,30 @@ claim Priority.essential.rank > Priority.high.rank > Priority.normal.rank > Prio
 pub type Title = Text
   where not it.is_blank() and it.char_count() <= 100, "Enter a title of up to 100 characters."
 
-pub data Details { title: Title, kind: Kind, priority: Priority, full: Length, short: Length? }
+// The time past the hour that an item is held to.
+pub data FixedStart { seconds: Seconds } where 0 < seconds < hour_seconds
+
+pub FixedStart is Shown {
+  fn text(self) -> Text { minutes(@seconds) }
+}
+
+pub FixedStart is FromText {
+  misfit = "must be minutes and seconds past the hour, from 0:01 to 59:59"
+
+  fn read(text: Str) -> FixedStart? {
+    seconds = (try Length.read(text)).seconds
+    if seconds < hour_seconds { FixedStart { seconds } } else { none }
+  }
+}
+
+pub data Details {
+  title: Title,
+  kind: Kind,
+  priority: Priority,
+  full: Length,
+  short: Length?,
+  fixed_start: FixedStart? = none,
+}
   where (short?.seconds else 0) < full.seconds,
     "The short version has to be shorter than the full one."
 

@@ -5,3 +5,8 @@ test "a recording runs only at its supplied lengths, and a live item at any" {
   expect not Details { ..tape, short: none }.can_run(150)
   expect Details { ..tape, kind: :live }.can_run(each(1, 200, 3600))
 }
+
+test "a fixed start is from 0:01 to 59:59" {
+  expect ["0:00", "0:01", "59:59", "60:00", "30"].map(text => FixedStart.read(text)?.seconds)
+    == [none, 1, 3599, none, none]
+}

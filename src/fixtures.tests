@@ -3,10 +3,11 @@ import calls { Edit, ExportCall, Seen }
 import test_tabs { BrowserTab, css }
 import time
 import server/scenarios { TestClient, move_clock, wait }
-import ../share/details { Details, ItemForm, Kind, Priority, Title }
+import ../share/details { Details, FixedStart, ItemForm, Kind, Priority, Title }
 import ../share/hours { HourId, Show }
 import ../share/length { Length, minutes }
 import ../share/sheet { Sheet, ShownItem }
+import ./arranging
 import ./items
 import ./people { invited }
 import ./schedule
@@ -28,6 +29,15 @@ pub fn morning_show(presenter_id: Str) -> Show {
 
 pub fn piece(title: Title, kind: Kind, priority: Priority, full: Str, short: Str = "") -> Details {
   Details { title, kind, priority, full: length(full), short: Length.read(short) }
+}
+
+// Returns the item with this fixed start, or with none if that's "".
+pub fn fixed_at(start: Str, item: Details) -> Details {
+  Details { ..item, fixed_start: FixedStart.read(start) }
+}
+
+pub fn spot(start: Str) -> Details {
+  fixed_at(start, piece("Spot", :recording, :essential, "0:30"))
 }
 
 // Pat presents from nine until noon, and Ann and Bo are producers.
@@ -59,12 +69,44 @@ pub fn phone_in_morning(interview: Kind = :live) -> Crew {
   crew
 }
 
+// Everything fits, with half a minute of filler before the travel and two minutes at the end.
+pub fn travel_morning() -> Crew {
+  crew = empty_morning()
+  add_item(crew.ann, nine, piece("Mayor", :live, :high, "15:00"))
+  add_item(crew.bo, nine, piece("Choir", :recording, :normal, "10:00", "8:00"))
+  add_item(crew.ann, nine, piece("Song", :recording, :low, "1:30"))
+  add_item(crew.bo, nine, piece("Phone-in", :live, :high, "20:00"))
+  add_item(crew.ann, nine, piece("Quiz", :recording, :low, "6:00"))
+  add_item(crew.bo, nine, fixed_at("30:00", piece("Travel", :live, :essential, "2:00")))
+  crew
+}
+
 pub fn add_item(producer: TestClient, hour: HourId, entered: Details) {
   _ = producer.send(Server.items.add(hour, ItemForm { details: entered }))
 }
 
 pub fn details_edit(was: Details, now: Details) -> Edit<ItemForm> {
   Edit.of(ItemForm { details: was }, ItemForm { details: now })
+}
+
+pub fn edit_item(producer: TestClient, title: Str, change: fn(edit ItemForm)) {
+  item = item_named(producer, title)
+  was = ItemForm { details: item.details, note: item.note }
+  var now = copy was
+  change(edit now)
+  _ = producer.send(Server.items.update(item.id, Edit.of(was, now)))
+}
+
+pub fn move_to_ten(producer: TestClient, title: Str) {
+  producer.send(Server.items.move(Seen.of(item_named(producer, title).placed()), ten))
+}
+
+pub fn withdraw(producer: TestClient, title: Str) {
+  producer.send(Server.items.withdraw(Seen.of(item_named(producer, title).placed())))
+}
+
+pub fn drop_by_hand(presenter: TestClient, title: Str) {
+  presenter.send(Server.arranging.set_pulled(nine, item_named(presenter, title).id, true))
 }
 
 pub fn sheet_of(client: TestClient, hour: HourId = nine) -> Sheet {

@@ -3,6 +3,7 @@ import calls { Edit, Seen }
 import server/backend { Tx, User }
 import server/private_rows { Private }
 import ../share/details { Details, ItemForm, NoteText }
+import ../share/fixing
 import ../share/forecast
 import ../share/hours { HourId, phase, seconds_into }
 import ../share/sheet { Placed }
@@ -44,6 +45,8 @@ export mutation update(
   me = access.member(user)
   item = me.own_item(db, id, :change, tx.now)
   entered = change.over(ItemForm { details: item.details, note: me.note(db, id) })
+  is_new_start = entered.details.fixed_start != item.details.fixed_start
+  check_fixed_start(db, item.hour, id, entered.details, is_new_start, tx.now)
   locked = plans.overdue_in(db, item.hour, tx.now)
   db.items.put(id, Item { ..item, details: entered.details })
   save_note(edit db, me, id, entered.note)
@@ -85,7 +88,24 @@ fn as_seen(me: Member, db: State, seen: Seen<Placed>, now: Moment) -> Item {
 fn check_open(me: Member, db: State, hour: HourId, added: Details, now: Moment) {
   _ = me.hour(db, hour)
   if phase(hour, now) is :over { fail calls.invalid("That hour is over. Choose a later one.") }
+  check_fixed_start(db, hour, none, added, is_new: true, now: now)
   if forecast.too_late(added, seconds_into(hour, now)) is some(reason) {
+    fail calls.invalid(reason)
+  }
+}
+
+// `replaced` is the hour's item that these details are for, if it's there already.
+fn check_fixed_start(
+  db: State,
+  hour: HourId,
+  replaced: Text?,
+  entered: Details,
+  is_new: Bool,
+  now: Moment,
+) {
+  if entered.fixed_start is none { return }
+  others = plans.items_in(db, hour).filter(((id, _)) => id != replaced).map(((_, it)) => it.details)
+  if fixing.refusal(entered, others, is_new, seconds_into(hour, now)) is some(reason) {
     fail calls.invalid(reason)
   }
 }

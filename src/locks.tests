@@ -1,13 +1,12 @@
 // While the log is behind, an item whose start has passed may have aired, so it's locked.
-import calls { Edit, Seen }
 import tasks
 import test_tabs { css }
 import server/scenarios { TestClient, becomes_true, wait }
 import ../share/details { ItemForm }
 import ./arranging
 import ./fixtures {
-  add_item, choose, eleven, ending, item_named, length, lines_of, log_lengths, nine,
-  phone_in_morning, piece, set_clock, sheet_of, ten, wait_until,
+  add_item, choose, edit_item, eleven, ending, item_named, length, lines_of, log_lengths,
+  move_to_ten, nine, phone_in_morning, piece, set_clock, sheet_of, ten, wait_until, withdraw,
 }
 import ./items
 import ./lists
@@ -17,24 +16,8 @@ with scenarios
 
 const may_have_aired = "It may have aired. Ask the presenter to bring the log up to date."
 
-fn edit_item(producer: TestClient, title: Str, change: fn(edit ItemForm)) {
-  item = item_named(producer, title)
-  was = ItemForm { details: item.details, note: item.note }
-  var now = copy was
-  change(edit now)
-  _ = producer.send(Server.items.update(item.id, Edit.of(was, now)))
-}
-
 fn give_short_version(producer: TestClient, title: Str, short: Str) {
   edit_item(producer, title, form => { form.details.short = length(short) })
-}
-
-fn move_to_ten(producer: TestClient, title: Str) {
-  producer.send(Server.items.move(Seen.of(item_named(producer, title).placed()), ten))
-}
-
-fn withdraw(producer: TestClient, title: Str) {
-  producer.send(Server.items.withdraw(Seen.of(item_named(producer, title).placed())))
 }
 
 test "an item is locked from the second after its start" {

@@ -70,6 +70,27 @@ pub State is saved_state.Stored {
       tx.keeps_rule("no item is saved in an earlier hour, or one that's over", goes_forward)
     proved require kept_forward
 
+    fixed_has_room = items.all_changes(before.items, (id, old_item, new_item) => {
+      item = new_item else return true
+      is_same_item(old_item, new_item) or after.has_room_for_fixed(id, item)
+    })
+
+    kept_fixed = tx.keeps_rule(
+      "a fixed item is essential, ends by the news and overlaps no other",
+      fixed_has_room,
+    )
+    proved require kept_fixed
+
+    fixed_in_time = items.all_changes(before.items, (_, old_item, new_item) => {
+      item = new_item else return true
+      start = item.details.fixed_start else return true
+      (old_item?.hour == item.hour and old_item?.details.fixed_start == start)
+        or tx.now.ms() < (item.hour + start.seconds + 1) * 1000
+    })
+
+    kept_in_time = tx.keeps_rule("no item is given a fixed start that has passed", fixed_in_time)
+    proved require kept_in_time
+
     notes_follow_items = notes.all_changes(before.notes, (id, _, _) => {
       item = before.items.get(id) else return items.get(id)?.producer_id == tx.user_id
       item.producer_id == tx.user_id and item.stage is :queued | :pulled
@@ -213,6 +234,18 @@ fn State.may_have_aired(self, id: Str, now: Moment) -> Bool {
 fn keeps_overdue(before: State, after: State, hour: HourId, now: Moment) -> Bool {
   still = plans.overdue_in(after, hour, now)
   plans.overdue_in(before, hour, now).all(id => still.has(id))
+}
+
+// This doesn't call share/fixing.stet, or a slip there would change the rule along with the code.
+fn State.has_room_for_fixed(self, id: Str, item: Item) -> Bool {
+  start = item.details.fixed_start?.seconds else return true
+  end = start + item.details.full.seconds
+  item.details.priority is :essential
+    and end <= 3600
+    and plans.items_in(self, item.hour).all(((other_id, other)) => {
+      other_start = other.details.fixed_start?.seconds else return true
+      other_id == id or end <= other_start or other_start + other.details.full.seconds <= start
+    })
 }
 
 fn State.could_run(self, entry: Entry) -> Bool {

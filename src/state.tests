@@ -1,6 +1,6 @@
 // These tests break each rule on purpose. The mutations never do, so nothing else would notice if
 // one were weakened.
-import ../share/details { Kind }
+import ../share/details { FixedStart, Kind }
 import ../share/length { Length, Seconds }
 
 // The clock is in the second of these hours, which Pat presents.
@@ -183,6 +183,50 @@ test "no item is saved in an earlier hour, or one that's over" {
   expect not may_edit_item("ann", :producer, "pulled", item => { item.details.title = "New" })
   expect not may_edit_item("ann", :producer, "later", item => { item.hour = current })
   expect not is_allowed("ann", :producer, db => db.items.put("new", anns_item(past)))
+}
+
+// It runs for 240 seconds.
+fn fixed_item(hour: HourId, seconds: Seconds, stage: Stage = :queued) -> Item {
+  var item = anns_item(hour, stage)
+  item.details.priority = :essential
+  item.details.fixed_start = FixedStart { seconds }
+  item
+}
+
+test "a fixed item is essential, ends by the news and overlaps no other" {
+  rule = "a fixed item is essential, ends by the news and overlaps no other"
+  var before = sample_state()
+  before.items.insert("travel", fixed_item(next, 1800, each(:queued, :pulled)))
+  var unimportant = fixed_item(next, 600)
+  unimportant.details.priority = :high
+  adding: List<(Item, Text?)> = [
+    (unimportant, rule),
+    (fixed_item(next, 1560), none),
+    (fixed_item(next, 1561), rule),
+    (fixed_item(next, 2039), rule),
+    (fixed_item(next, 2040), none),
+    (fixed_item(next, 3360), none),
+    (fixed_item(next, 3361), rule),
+  ]
+
+  for (item, expected) in adding {
+    expect expected == broken_rule(before, "ann", :producer, db => db.items.put("new", item))
+  }
+}
+
+test "no item is given a fixed start that has passed" {
+  start: Seconds = each(599, 600)
+  expected: Text? = if start == 599 {
+    "no item is given a fixed start that has passed"
+  } else {
+    none
+  }
+
+  var before = sample_state()
+  before.items.put("pulled", fixed_item(past, start, :pulled))
+  id = each("new", "queued", "pulled")
+  expect expected
+    == broken_rule(before, "ann", :producer, db => db.items.put(id, fixed_item(current, start)))
 }
 
 fn may_edit_log(user_id: Str, role: Role, id: HourId, change: fn(HourLog) -> HourLog) -> Bool {
