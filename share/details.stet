@@ -59,6 +59,10 @@ pub fn Details.shortest(self) -> Seconds {
   @short?.seconds else @full.seconds
 }
 
+pub fn Details.is_fixed(self) -> Bool { @fixed_start is not none }
+
+pub fn Details.earliest_start(self) -> Seconds { @fixed_start?.seconds else 0 }
+
 pub fn Details.is_supplied(self, seconds: Int) -> Bool {
   seconds == @full.seconds or @short?.seconds == seconds
 }

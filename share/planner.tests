@@ -1,4 +1,4 @@
-import ./details { Priority }
+import ./details { FixedStart, Priority }
 import ./length { Length }
 
 fn item(priority: Priority, full: Int, short: Int = 0) -> Details {
@@ -122,5 +122,149 @@ test "taking a dropped item away changes nothing for the others" (
     if length > 0 { continue }
     expect plan(items[..i] + items[i + 1..], Int(time_left)).lengths
       == lengths[..i] + lengths[i + 1..]
+  }
+}
+
+// ## Fixed items
+
+fn fixed(start: Seconds, full: Int, short: Int = 0) -> Details {
+  Details { ..item(:essential, full, short), fixed_start: FixedStart { seconds: start } }
+}
+
+// Returns each item's start and length, which are both 0 if it's dropped.
+fn times(items: [Details], time_left: Seconds) -> List<(Int, Int)> {
+  lengths = plan(items, time_left).lengths
+  var found = List.filled(items.size, (0, 0))
+  for slot in timetable.lay_out(items, lengths, time_left) {
+    found[slot.item] = (slot.start, lengths[slot.item])
+  }
+
+  found
+}
+
+test "an item that would overlap a fixed one waits, and so do those behind it" {
+  items = [item(:low, 100), item(:low, 10), fixed(3100, 50)]
+  expect times(items, 600) == [(3000, 100), (3150, 10), (3100, 50)]
+  expect times(items, 599) == [(3150, 100), (3250, 10), (3100, 50)]
+}
+
+test "a fixed item is late only for what can't be moved, and the earlier of two is kept" {
+  items = [fixed(3200, 100), fixed(3100, 100), item(:essential, 10)]
+  expect times(items, 450) == [(3250, 100), (3150, 100), (3350, 10)]
+  expect times(items, 199) == [(0, 0), (3401, 100), (3501, 10)]
+}
+
+test "an item is dropped for a more important one on the other side of a fixed item" {
+  // The first is too long for the gap, and the second can't go ahead of it.
+  items = [item(:low, 101), item(:high, 400), fixed(3100, 100)]
+  expect times(items, 600) == [(0, 0), (3200, 400), (3100, 100)]
+}
+
+test "filler stands where a dropped item would only fit out of its turn" {
+  items = [item(:high, 400), item(:low, 50), fixed(3100, 100)]
+  expect plan(items, 600) == Plan { lengths: [400, 0, 100], filler: 100 }
+}
+
+test "an item is shortened to go before a fixed one only if there's no room for it afterward" {
+  expect times([item(:high, 400, 100), fixed(3100, 100)], 600) == [(3200, 400), (3100, 100)]
+  expect times([item(:high, 401, 100), fixed(3100, 100)], 600) == [(3000, 100), (3100, 100)]
+}
+
+// This follows the ticket's words, and tries one second after another. It returns what `times`
+// does.
+pub fn timed_by_hand(items: [Details], time_left: Int) -> List<(Int, Int)> {
+  var top_down = fixed_by_hand(items)
+  for priority in [Priority.essential, Priority.high, Priority.normal, Priority.low] {
+    for i, it in items {
+      if it.fixed_start is none and it.priority == priority { top_down.push(i) }
+    }
+  }
+
+  var lengths = List.filled(items.size, 0)
+  for i in top_down {
+    lengths[i] = (items[i].short else items[i].full).seconds
+    if runs_over(items, lengths, time_left) { lengths[i] = 0 }
+  }
+
+  for i in top_down {
+    shortest = lengths[i]
+    if shortest > 0 { lengths[i] = items[i].full.seconds }
+    if runs_over(items, lengths, time_left) { lengths[i] = shortest }
+  }
+
+  laid_out_by_hand(items, lengths, time_left)
+}
+
+fn fixed_by_hand(items: [Details]) -> List<Int> {
+  var found = List<(Int, Int)>()
+  for i, it in items {
+    if it.fixed_start is some(start) { found.push((Int(start.seconds), i)) }
+  }
+
+  found.sorted().map(it => it.1)
+}
+
+fn runs_over(items: [Details], lengths: [Int], time_left: Int) -> Bool {
+  laid_out_by_hand(items, lengths, time_left).any(((start, length)) => start + length > 3600)
+}
+
+fn laid_out_by_hand(items: [Details], lengths: [Int], time_left: Int) -> List<(Int, Int)> {
+  var found = List.filled(items.size, (0, 0)), taken = List<(Int, Int)>(), now = 3600 - time_left
+  for i in fixed_by_hand(items) {
+    if lengths[i] == 0 { continue }
+    while now < (items[i].fixed_start?.seconds else 0) { now += 1 }
+    found[i] = (now, lengths[i])
+    taken.push((now, now + lengths[i]))
+    now += lengths[i]
+  }
+
+  now = 3600 - time_left
+  for i, it in items {
+    if lengths[i] == 0 or it.fixed_start is not none { continue }
+    while taken.any(((from, to)) => now < to and from < now + lengths[i]) { now += 1 }
+    found[i] = (now, lengths[i])
+    now += lengths[i]
+  }
+
+  found
+}
+
+// With a number, the item is fixed at five times that many seconds before the news.
+data Drawn { priority: Priority, full: Small, short: Small, before_news: Small? }
+
+fn drawn_items(drawn: [Drawn]) -> List<Details> {
+  drawn.map(it => {
+    short = if it.short < it.full { it.short } else { 0 }
+    gap = it.before_news else return item(it.priority, it.full, short)
+    fixed(3600 - 5 * gap, it.full, short)
+  })
+}
+
+test "matches laying the hour out by hand" (drawn: List<Drawn>, time_left: u8) {
+  items = drawn_items(drawn)
+  expect times(items, Int(time_left)) == timed_by_hand(items, time_left)
+}
+
+test "the plan holds still when an item runs to time, unless it came after a dropped one" (
+  drawn: List<Drawn>,
+  time_left: u8,
+) {
+  var items = drawn_items(drawn)
+  var planned = times(items, Int(time_left))
+  first = planned.find_where(it => it.0 == 3600 - Int(time_left)) else return
+  if not items[first].is_fixed() and planned[..first].any(it => it.1 == 0) { return }
+  (_, ran) = (items.remove(first), planned.remove(first).1)
+  expect times(items, time_left - ran) == planned
+}
+
+test "taking a dropped item away moves no other, with fixed ones about" (
+  drawn: List<Drawn>,
+  time_left: u8,
+) {
+  items = drawn_items(drawn)
+  planned = times(items, Int(time_left))
+  for i, (_, length) in planned {
+    if length > 0 { continue }
+    expect times(items[..i] + items[i + 1..], Int(time_left)) == planned[..i] + planned[i + 1..]
   }
 }
