@@ -1,18 +1,26 @@
 // Lays an hour out from its news to the next, with a start time for everything in it.
 part running_order_spec
 
-import ./details { Details }
+import ./details { Details, FixedStart }
 import ./hours { hour_seconds }
 import ./length { Seconds }
 import ./log { Content, Entry, HourLog, open_filler }
 import ./planner { Plan }
+import ./timetable { Slot, fits }
 
 pub data Queued { id: Text, details: Details }
 
 pub type Progress = aired | on_air | to_come
 
-// `start` is in seconds past the hour.
-pub data Line { content: Content, progress: Progress, start: Int, seconds: Int }
+// `start` is in seconds past the hour. Only an item that's still to come has its `fixed_start`
+// here.
+pub data Line {
+  content: Content,
+  progress: Progress,
+  start: Int,
+  seconds: Int,
+  fixed_start: FixedStart? = none,
+}
 
 // `room` is the time after what's on air, which the queue and the filler share. `dropped` has the
 // ids of the items that don't fit in it.
@@ -28,71 +36,81 @@ pub fn RunningOrder.new(record: HourLog, queue: [Queued], elapsed: Seconds) -> R
     result.dropped.has(item.id) or is_planned(item, result.lines)
   }
 
-  // The lines are the log, what's on air, the items that the planner keeps and then any filler. The
-  // rest of the queue is dropped. So all that the planner claims is true of what people see.
+  // The lines are the log, what's on air, and the items that the planner keeps, at the timetable's
+  // starts and with filler in the gaps. The rest of the queue is dropped. So all that those two
+  // claim is true of what people see.
   claim result.room == time_to_share(record, elapsed)
   claim begins_with_log(result.lines, record)
   claim lays_out(result, record, queue, planner.plan(queue.map(item => item.details), result.room))
 
   // Something is on air for as long as an item could follow it.
-  claim if queue.any(item => item.details.shortest() <= result.room) {
+  claim if queue.any(item => could_fit(item.details, result.room)) {
     result.lines.get(record.aired.size)?.progress == :on_air
   }
 
   room = room_after_on_air(record, elapsed)
-  plan = planner.plan(queue.map(item => item.details), room)
+  items = queue.map(item => item.details)
+  lengths = planner.plan(items, room).lengths
+  slots = timetable.lay_out(items, lengths, room)
 
-  // Filler that has nothing to make way for runs on to the news.
-  runs_on = record.on_air.content is :filler and plan.filler == room
-  last_filler = if runs_on { 0 } else { plan.filler }
-  on_air_seconds = record.time_left() - room + (plan.filler - last_filler)
-
-  var lines = aired_lines(record), dropped = List<Text>()
+  var lines = aired_lines(record)
   if record.time_left() > 0 {
-    progress: Progress = if runs_on and elapsed == hour_seconds { :aired } else { :on_air }
-    add_line(edit lines, record.on_air.content, progress, on_air_seconds)
+    // Filler runs on to the first item, or to the news if it has nothing to make way for.
+    is_filler = record.on_air.content is :filler
+    end = if is_filler { slots.first()?.start else hour_seconds } else { hour_seconds - room }
+    has_ended = is_filler and slots.is_empty() and elapsed == hour_seconds
+    progress: Progress = if has_ended { :aired } else { :on_air }
+    add_line(edit lines, record.on_air.content, progress, end - log.total(record.aired))
   }
 
-  for i, item in queue {
-    invariant are_back_to_back(lines)
-    invariant end_of(lines)
-      == hour_seconds - record.time_left() + on_air_seconds + plan.lengths[..i].sum()
-    invariant every done in queue[..i] { dropped.has(done.id) or is_planned(done, lines) }
-    invariant begins_with_log(lines, record)
-    invariant lines.size == lines_so_far(record) + kept(plan.lengths, i).size
-    invariant has_placed(lines, dropped, lines_so_far(record), queue, plan.lengths, i)
-
-    if plan.lengths[i] == 0 {
-      dropped.push(item.id)
-    } else {
-      add_line(edit lines, :item(item.id), :to_come, plan.lengths[i])
-    }
+  for slot in slots {
+    fill_until(edit lines, slot.start)
+    lines.push(Line {
+      content: :item(queue[slot.item].id),
+      progress: :to_come,
+      start: slot.start,
+      seconds: lengths[slot.item],
+      fixed_start: items[slot.item].fixed_start,
+    })
   }
 
-  if last_filler > 0 { add_line(edit lines, :filler, :to_come, last_filler) }
+  fill_until(edit lines, hour_seconds)
+  dropped = List.filled_by(queue.size, i => i).filter(i => lengths[i] == 0).map(i => queue[i].id)
   RunningOrder { lines, room, dropped }
 }
 
 // Returns what goes on air next, when there's this long until the news.
 pub fn first_up(queue: [Queued], time_left: Seconds) -> Entry {
-  // It's the first item that the plan keeps, at its planned length.
-  spec planned = planner.plan(queue.map(item => item.details), time_left).lengths
-  claim every i, length in planned {
-    if length > 0 and planned[..i].all(earlier => earlier == 0) {
-      result.content == :item(queue[i].id) and result.seconds == length
+  // It's the item that the plan starts now, at its planned length, or filler if there's none.
+  spec waiting = queue.map(item => item.details)
+  spec planned = planner.plan(waiting, time_left).lengths
+  spec timed = timetable.lay_out(waiting, planned, time_left)
+  claim every slot in timed {
+    if slot.start == 3600 - time_left {
+      result.content == :item(queue[slot.item].id) and result.seconds == planned[slot.item]
     }
   }
 
-  // It ends in time for the news, and is filler only if no item would.
+  claim (result == open_filler) == every slot in timed { slot.start > 3600 - time_left }
+
+  // It ends in time for the news, and is never a fixed item that's early.
   claim result.seconds <= time_left
-  claim (result == open_filler) == queue.all(item => item.details.shortest() > time_left)
   claim result == open_filler or any item in queue {
-    result.content == :item(item.id) and item.details.is_supplied(result.seconds)
+    result.content == :item(item.id)
+      and item.details.is_supplied(result.seconds)
+      and timetable.due(item.details) <= 3600 - time_left
   }
 
-  lengths = planner.plan(queue.map(item => item.details), time_left).lengths
-  first = lengths.find_where(seconds => seconds > 0) else return open_filler
-  Entry { content: :item(queue[first].id), seconds: lengths[first] }
+  // Unless a fixed start is still to come, it's filler only if no item would end in time.
+  claim if every item in queue { timetable.due(item.details) <= 3600 - time_left } {
+    (result == open_filler) == queue.all(item => item.details.shortest() > time_left)
+  }
+
+  items = queue.map(item => item.details)
+  lengths = planner.plan(items, time_left).lengths
+  first = timetable.lay_out(items, lengths, time_left).first() else return open_filler
+  if first.start > hour_seconds - time_left { return open_filler }
+  Entry { content: :item(queue[first.item].id), seconds: lengths[first.item] }
 }
 
 // Filler has no expected end, so it has used up the time until now. Once the hour is over, though,
@@ -126,23 +144,33 @@ fn add_line(edit lines: List<Line>, content: Content, progress: Progress, second
   lines.push(Line { content, progress, start, seconds })
 }
 
+// Adds filler if the lines end before this second.
+fn fill_until(edit lines: List<Line>, second: Int) {
+  end = if lines.last() is some(last) { last.start + last.seconds } else { 0 }
+  if end < second { add_line(edit lines, :filler, :to_come, second - end) }
+}
+
 pub fn RunningOrder.line_of(self, id: Str) -> Line? {
   @lines.first_where(line => line.content is :item(other) and other == id)
 }
 
 pub fn RunningOrder.on_air(self) -> Line? { @lines.first_where(line => line.progress is :on_air) }
 
-// Returns the items that are still to come although the clock is past their starts. The log is
-// behind, so they may have aired.
+// Returns the items that are still to come although the clock is past their starts, or their fixed
+// starts. The log is behind, so they may have aired.
 pub fn RunningOrder.overdue(self, elapsed: Seconds) -> List<Text> {
   claim every id: Text {
     result.has(id) == any line in @lines {
-      line.content == :item(id) and line.progress is :to_come and line.start < elapsed
+      line.content == :item(id)
+        and line.progress is :to_come
+        and (line.fixed_start?.seconds else line.start) < elapsed
     }
   }
 
   @lines
-    .filter(line => line.progress is :to_come and line.start < elapsed)
+    .filter(
+      line => line.progress is :to_come and (line.fixed_start?.seconds else line.start) < elapsed
+    )
     .filter_map(line => if line.content is :item(id) { some(copy id) } else { none })
 }
 

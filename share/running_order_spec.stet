@@ -57,46 +57,55 @@ spec fn begins_with_log(lines: [Line], record: HourLog) -> Bool {
     })
 }
 
+// Whether an item would end by the news if it had this time to itself.
+spec fn could_fit(item: Details, room: Int) -> Bool {
+  max(3600 - room, timetable.due(item)) + item.shortest() <= 3600
+}
+
 spec fn lays_out(order: RunningOrder, record: HourLog, queue: [Queued], plan: Plan) -> Bool {
-  first = lines_so_far(record)
-  end = first + kept(plan.lengths, plan.lengths.size).size
-  plan.lengths.size == queue.size
-    and end <= order.lines.size <= end + 1
-    and (plan.filler == 0 or end == first or order.lines.size == end + 1)
-    and has_placed(order.lines, order.dropped, first, queue, plan.lengths, queue.size)
-    and (every line in order.lines[end..] {
-      line.content is :filler and line.progress is :to_come and line.seconds == plan.filler
-    })
+  items = queue.map(item => item.details)
+  timetable.are_lengths(items, plan.lengths)
+    and order.dropped
+      == range_list(0, queue.size).filter(i => plan.lengths[i] == 0).map(i => queue[i].id)
+    and has_placed(
+      order.lines,
+      lines_so_far(record),
+      queue,
+      plan.lengths,
+      timetable.lay_out(items, plan.lengths, order.room),
+    )
 }
 
-// The positions of the items that a plan keeps, among its first `count`.
-spec fn kept(lengths: [Int], count: Int) -> [Int] {
-  require 0 <= count <= lengths.size
-  claim every b in 0..result.size {
-    0 <= result[b] < count and (every a in 0..b { result[a] < result[b] })
-  }
-
-  range_list(0, count).filter(i => lengths[i] > 0)
-}
-
+// Whether the lines from `first` on are just these slots, and filler that's never in two pieces.
 spec fn has_placed(
   lines: [Line],
-  dropped: [Text],
   first: Int,
   queue: [Queued],
   lengths: [Int],
-  count: Int,
+  slots: [Slot],
 ) -> Bool {
-  require 0 <= count <= queue.size == lengths.size
-
-  dropped == range_list(0, count).filter(i => lengths[i] == 0).map(i => queue[i].id)
-    and 0 <= first <= lines.size - kept(lengths, count).size
-    and (every k, i in kept(lengths, count) {
-      line = lines[first + k]
-      line.content == :item(queue[i].id)
-        and line.progress is :to_come
-        and line.seconds == lengths[i]
+  0 <= first <= lines.size
+    and (every slot in slots {
+      any k in first..lines.size { is_line_for(lines[k], queue, lengths, slot) }
     })
+    and (every k in first..lines.size {
+      line = lines[k]
+      line.progress is :to_come
+        and line.seconds > 0
+        and if line.content is :filler {
+          k > 0 and lines[k - 1].content is not :filler
+        } else {
+          any slot in slots { is_line_for(line, queue, lengths, slot) }
+        }
+    })
+}
+
+spec fn is_line_for(line: Line, queue: [Queued], lengths: [Int], slot: Slot) -> Bool {
+  0 <= slot.item < queue.size == lengths.size
+    and line.content == :item(queue[slot.item].id)
+    and line.start == slot.start
+    and line.seconds == lengths[slot.item]
+    and line.fixed_start == queue[slot.item].details.fixed_start
 }
 
 // ## What must never happen
@@ -125,8 +134,8 @@ pub proof fn an_item_is_planned_or_dropped(
   claim order.dropped.all_distinct(id => id)
 }
 
-// Cuts never change the order of the items that stay. Where `a` is `b`, this says that no item is
-// on two lines.
+// Cuts never change the order of the unfixed items that stay, and fixed ones go in time order.
+// Where `a` is `b`, this says that no item is on two lines.
 pub proof fn items_come_once_and_in_order(
   record: HourLog,
   queue: [Queued],
@@ -135,22 +144,20 @@ pub proof fn items_come_once_and_in_order(
   b: Int,
 ) {
   require is_fresh(queue, record) and 0 <= a < queue.size and 0 <= b < queue.size
+  require queue[a].details.is_fixed() == queue[b].details.is_fixed()
 
   spec order = RunningOrder(record, queue, elapsed)
   claim every i, one in order.lines {
     every j, other in order.lines {
       if one.content == :item(queue[a].id) and other.content == :item(queue[b].id) {
-        (i < j) == (a < b)
+        (i < j) == timetable.comes_first(queue.map(item => item.details), a, b)
       }
     }
   }
-
-  spec plan = planner.plan(queue.map(item => item.details), order.room)
-  proof finds_place(order, record, queue, plan, a)
-  proof finds_place(order, record, queue, plan, b)
 }
 
-// Listeners never get filler in place of an item that would have fitted there.
+// Listeners never get filler in place of an item that would have fitted there. If some items are
+// fixed, that only goes for one that would have fitted in its turn.
 pub proof fn filler_never_replaces_an_item(
   record: HourLog,
   queue: [Queued],
@@ -160,14 +167,15 @@ pub proof fn filler_never_replaces_an_item(
   require is_fresh(queue, record) and queue.has(item)
 
   spec order = RunningOrder(record, queue, elapsed)
+  spec items = queue.map(it => it.details)
   claim every line in order.lines {
     if line.content is :filler and line.progress is :to_come and order.dropped.has(item.id) {
-      line.seconds < item.details.shortest()
+      line.seconds < item.details.shortest() or items.any(it => it.is_fixed())
     }
   }
 
-  claim if queue.sum(it => Int(it.details.shortest())) <= order.room { order.dropped.is_empty() }
-  claim if queue.sum(it => Int(it.details.full.seconds)) <= order.room {
+  claim if fits(items, planner.at_shortest(items), order.room) { order.dropped.is_empty() }
+  claim if fits(items, planner.in_full(items), order.room) {
     order.line_of(item.id)?.seconds == item.details.full.seconds
   }
 }
@@ -179,20 +187,10 @@ pub proof fn only_the_log_closes_an_hour(record: HourLog, queue: [Queued], item:
 
   spec order = RunningOrder(record, queue, 3600)
   spec unlogged = 3600 - log.total(record.aired)
-  claim if queue.sum(it => Int(it.details.shortest())) <= unlogged - record.on_air.seconds {
+  spec items = queue.map(it => it.details)
+  claim if fits(items, planner.at_shortest(items), unlogged - record.on_air.seconds) {
     order.dropped.is_empty()
   }
 
-  claim if item.details.shortest() <= unlogged { order.on_air() is not none }
-}
-
-// The only line that has an item is the one that the plan gives it.
-proof fn finds_place(order: RunningOrder, record: HourLog, queue: [Queued], plan: Plan, a: Int) {
-  require is_fresh(queue, record) and 0 <= a < queue.size
-  require begins_with_log(order.lines, record) and lays_out(order, record, queue, plan)
-  claim every i, line in order.lines {
-    if line.content == :item(queue[a].id) {
-      kept(plan.lengths, queue.size).get(i - lines_so_far(record)) == a
-    }
-  }
+  claim if could_fit(item.details, unlogged) { order.on_air() is not none }
 }

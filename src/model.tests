@@ -2,11 +2,11 @@
 // server with it, so it mustn't call the code that plans or lays out an hour.
 import ../share/details { Details }
 import ../share/log { Content }
-import ../share/planner { by_hand }
+import ../share/planner { timed_by_hand }
 import ../share/sheet { Status }
 
-// `fixed` is the status of an item that the plan doesn't decide.
-pub data PlainItem { id: Text, is_anns: Bool, details: Details, fixed: Status? = none }
+// `settled` is the status of an item that the plan doesn't decide.
+pub data PlainItem { id: Text, is_anns: Bool, details: Details, settled: Status? = none }
 
 pub data Slot { content: Content, seconds: Int }
 
@@ -31,46 +31,55 @@ fn refuse_if(is_refused: Bool, words: Str) {
 
 pub fn PlainHour.time_left(self) -> Int { 3600 - @logged.sum(slot => slot.seconds) }
 
+// The items that are to come and the filler between them, which take up all of `room`.
 fn PlainHour.planned(self, room: Int) -> List<Slot> {
-  queue = @items.filter(item => item.fixed is none)
-  lengths = by_hand(queue.map(item => item.details), room)
-  List
-    .filled_by(queue.size, i => Slot { content: :item(queue[i].id), seconds: lengths[i] })
-    .filter(slot => slot.seconds > 0)
+  queue = @items.filter(item => item.settled is none)
+  times = timed_by_hand(queue.map(item => item.details), room)
+  var slots = List<Slot>(), now = 3600 - room
+  while now < 3600 {
+    if times.find_where(((start, seconds)) => start == now and seconds > 0) is some(i) {
+      slots.push(Slot { content: :item(queue[i].id), seconds: times[i].1 })
+    } else {
+      next = times.map(it => it.0).filter(start => start > now).min() else 3600
+      slots.push(Slot { content: :filler, seconds: next - now })
+    }
+
+    now += slots[slots.size - 1].seconds
+  }
+
+  slots
 }
 
 // The whole hour, from its news to the next.
 pub fn PlainHour.slots(self) -> List<Slot> {
+  if @time_left() == 0 { return copy @logged }
   var on_air = Slot { ..@playing, seconds: min(@playing.seconds, @time_left()) }
   if on_air.content is :filler and @clock < 3600 {
     on_air.seconds = max(0, @time_left() - (3600 - max(0, @clock)))
   }
 
-  to_come = @planned(@time_left() - on_air.seconds)
-  spare = @time_left() - on_air.seconds - to_come.sum(slot => slot.seconds)
-  var all = copy @logged
-  if @time_left() == 0 { return all }
-  if on_air.content is :filler and to_come.is_empty() {
-    return all + [Slot { content: :filler, seconds: @time_left() }]
+  var to_come = @planned(@time_left() - on_air.seconds)
+  if on_air.content is :filler and to_come.first()?.content == :filler {
+    on_air.seconds += to_come.remove(0).seconds
   }
 
-  all.push(on_air)
-  all.append(to_come)
-  if spare > 0 { all.push(Slot { content: :filler, seconds: spare }) }
-  all
+  @logged + [on_air] + to_come
 }
 
 pub fn PlainHour.status(self, item: PlainItem) -> Status {
-  if item.fixed is some(status) { return status }
+  if item.settled is some(status) { return status }
   slot = @slots().first_where(it => it.content == :item(item.id)) else return :dropped
   if slot.seconds == item.details.full.seconds { :planned } else { :shortened }
 }
 
-// Whether the item is planned, and the clock is past its start.
+// Whether the item is planned, and the clock is past its start, or its fixed start.
 pub fn PlainHour.is_overdue(self, id: Str) -> Bool {
   slots = @slots()
   at = slots.find_where(slot => slot.content == :item(id)) else return false
-  at > @logged.size and slots[..at].sum(slot => slot.seconds) < @clock
+  fixed = @items.first_where(item => item.id == id)?.details.fixed_start
+  at > @logged.size
+    and (slots[..at].sum(slot => slot.seconds) < @clock
+      or (fixed is some(it) and it.seconds < @clock))
 }
 
 // ## What producers do
@@ -83,8 +92,9 @@ pub fn PlainHour.check_locks(self, before: PlainHour) {
 
 pub fn PlainHour.place(edit self, item: PlainItem) {
   refuse_if(@clock >= 3600, "That hour is over")
+  @check_fixed(item.details, @items, is_new: true)
   refuse_if(@clock + (item.details.short else item.details.full).seconds > 3600, "too late")
-  @items.push(PlainItem { ..item, fixed: none })
+  @items.push(PlainItem { ..item, settled: none })
 }
 
 pub fn PlainHour.take_out(edit self, at: Int, by_ann: Bool) -> PlainItem {
@@ -95,7 +105,22 @@ pub fn PlainHour.take_out(edit self, at: Int, by_ann: Bool) -> PlainItem {
 pub fn PlainHour.reword(edit self, at: Int, by_ann: Bool, details: Details) {
   @check_own(@items[at], by_ann)
   refuse_if(@clock >= 3600, "Its hour is over")
+  is_new = details.fixed_start != @items[at].details.fixed_start
+  @check_fixed(details, @items[..at] + @items[at + 1..], is_new: is_new)
   @items[at].details = details
+}
+
+fn PlainHour.check_fixed(self, details: Details, others: [PlainItem], is_new: Bool) {
+  start = details.fixed_start?.seconds else return
+  refuse_if(details.priority != :essential, "Only an essential item")
+  refuse_if(start + details.full.seconds > 3600, "would run into the news")
+  refuse_if(is_new and @clock > start, "The clock is already past")
+  for other in others {
+    from = other.details.fixed_start?.seconds else continue
+    for second in from..from + other.details.full.seconds {
+      refuse_if(start <= second < start + details.full.seconds, "That would overlap")
+    }
+  }
 }
 
 fn PlainHour.check_own(self, item: PlainItem, by_ann: Bool) {
@@ -111,13 +136,13 @@ fn PlainHour.check_own(self, item: PlainItem, by_ann: Bool) {
 
 pub fn PlainHour.set_pulled(edit self, at: Int, is_pulled: Bool) {
   @check_to_come(at)
-  @items[at].fixed = if is_pulled { :pulled } else { none }
+  @items[at].settled = if is_pulled { :pulled } else { none }
 }
 
 // Puts one item just before another, or last.
 pub fn PlainHour.reorder(edit self, at: Int, before: Text?) {
   @check_to_come(at)
-  has_aired = @items.any(other => other.id == before and other.fixed == :aired)
+  has_aired = @items.any(other => other.id == before and other.settled == :aired)
   refuse_if(has_aired or before == @items[at].id, "The order has just changed")
   item = @items.remove(at)
   @items.insert(@items.find_where(other => other.id == before) else @items.size, item)
@@ -160,7 +185,8 @@ pub fn PlainHour.play_instead(edit self, next: Slot) {
 // `leaving` is what becomes of the item that was on air.
 fn PlainHour.start_next(edit self, leaving: Status?) {
   @set_playing_status(leaving)
-  @play(@planned(@time_left()).first() else filler)
+  next = @planned(@time_left()).first() else filler
+  @play(if next.content is :filler { filler } else { next })
 }
 
 fn PlainHour.play(edit self, next: Slot) {
@@ -169,7 +195,7 @@ fn PlainHour.play(edit self, next: Slot) {
 }
 
 fn PlainHour.set_playing_status(edit self, status: Status?) {
-  if @position_of(@playing.content) is some(at) { @items[at].fixed = status }
+  if @position_of(@playing.content) is some(at) { @items[at].settled = status }
 }
 
 fn PlainHour.position_of(self, content: Content) -> Int? {
@@ -179,7 +205,7 @@ fn PlainHour.position_of(self, content: Content) -> Int? {
 fn PlainHour.check_begun(self) { refuse_if(@clock < 0, "hasn't begun") }
 
 fn PlainHour.check_to_come(self, at: Int) {
-  refuse_if(@items[at].fixed is some(:on_air | :aired), "already gone on air")
+  refuse_if(@items[at].settled is some(:on_air | :aired), "already gone on air")
 }
 
 fn PlainHour.check_length(self, content: Content, seconds: Int, most: Int) {

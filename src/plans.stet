@@ -71,7 +71,7 @@ pub fn is_dropped(db: State, id: Str, item: Item, now: Moment) -> Bool {
   status_of(id, item, order_of(db, item.hour, hour, now)) is :dropped | :pulled
 }
 
-// Returns the hour's planned items whose starts the clock has passed.
+// Returns the hour's planned items whose starts, or fixed starts, the clock has passed.
 pub fn overdue_in(db: State, hour_id: HourId, now: Moment) -> List<Text> {
   // The mutations and the rules both go by this, so a slip here would get past them all.
   spec elapsed = seconds_into(hour_id, now)
@@ -80,7 +80,9 @@ pub fn overdue_in(db: State, hour_id: HourId, now: Moment) -> List<Text> {
       == (now.ms() >= hour_id * 1000
         and db.hours.row(hour_id) is some(saved)
         and any line in RunningOrder(saved.log, queue_of(db, hour_id), elapsed).lines {
-          line.content == :item(id) and line.progress is :to_come and line.start < elapsed
+          line.content == :item(id)
+            and line.progress is :to_come
+            and (db.items.row(id)?.details.fixed_start?.seconds else line.start) < elapsed
         })
   }
 

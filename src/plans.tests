@@ -2,12 +2,14 @@
 // version in model.tests does, and then show the same running orders and the same dropped items.
 import calls { CallError, Edit, Seen }
 import server/scenarios
-import ../share/details { ItemForm, Kind, Priority }
+import ../share/details { Details, ItemForm, Kind, Priority }
 import ../share/length { Length }
 import ../share/log { Entry, open_filler }
 import ../share/sheet { Sheet, ShownItem }
 import ./arranging
-import ./fixtures { Crew, busy_morning, details_edit, nine, piece, set_clock, sheet_of, ten }
+import ./fixtures {
+  Crew, busy_morning, details_edit, fixed_at, nine, piece, set_clock, sheet_of, ten,
+}
 import ./items
 import ./lists
 import ./main { play }
@@ -18,6 +20,9 @@ with scenarios
 
 type Minutes = Int where 1 <= it <= 25
 
+// Minutes past the hour.
+type Start = Int where 1 <= it <= 59
+
 // How many seconds a step misses the top of the hour by.
 type Miss = Int where -2 <= it <= 1
 
@@ -26,6 +31,7 @@ type ItemStep =
   | reword(Minutes, Bool)
   | move(Bool)
   | withdraw(Bool)
+  | fix(Start?)
   | pull(Bool)
   | put_last
   | put_before(u8)
@@ -34,15 +40,18 @@ type ItemStep =
 // A u8 picks one of the items, or of the log's lines.
 type Step =
   | add(Kind, Priority, Minutes)
+  | add_fixed(Kind, Start, Minutes)
   | on_item(u8, ItemStep)
   | end_on_time
   | end_after(Minutes)
   | end_at_news(Miss)
+  | end_at_fixed_start(Miss)
   | correct(u8, Minutes)
   | skip
   | play_filler
   | pass_time(Minutes)
   | wait_for_news(Miss)
+  | wait_for_fixed_start(Miss)
   | turn_to_other_hour
 
 // `hours` are nine and ten o'clock, and `at` is the one that people are working on.
@@ -51,6 +60,15 @@ data Run { crew: Crew, hours: List<PlainHour>, at: Int = 0 }
 test "whatever people do, the server agrees with a plain version" (steps: List<Step>) {
   set_time_limit(10m)
   check_run(steps)
+}
+
+// The floods are fixed at 25:00, and two short items at 40:00 and 58:00.
+test "it agrees in an hour that begins with fixed items" (steps: List<Step>) {
+  set_time_limit(10m)
+  fixing: List<Step> = [
+    :on_item(3, :fix(25)), :add_fixed(:live, 40, 1), :add_fixed(:recording, 58, 1),
+  ]
+  check_run(fixing + steps)
 }
 
 // Random runs seldom take a step at just the right second.
@@ -165,6 +183,10 @@ fn check_sound(hour: Sheet) {
   for item in hour.items {
     lines = hour.order.lines.filter(line => line.content == :item(item.id))
     expect lines.size == (if item.status.is_dropped { 0 } else { 1 })
+    if item.details.fixed_start is some(fixed) {
+      expect lines.all(line => line.progress != :to_come or line.start >= fixed.seconds)
+    }
+
     if item.details.kind is :recording {
       expect lines.all(
         line => [some(item.details.full), item.details.short].has(Length.of(line.seconds))
@@ -200,20 +222,13 @@ fn Run.as_producer(
 }
 
 fn Run.take_step(edit self, step: Step) {
-  (Crew { pat, ann, .. }, at, plain) = (copy @crew, @at, copy @hours[@at])
+  (pat, at, plain) = (copy @crew.pat, @at, copy @hours[@at])
   hour = sheet_of(pat, nine + at * 3600)
   cue = Seen.of(hour.cue)
   match step {
-    :add(kind, priority, long) => {
-      added = piece("New", kind, priority, "{long}:10", "0:45")
-      var id = ""
-      @as_producer(
-        () => {
-          id = ann.send(Server.items.add(hour.when.id, ItemForm { details: added }))
-        },
-        hours => hours[at].place(PlainItem { id: "", is_anns: true, details: added }),
-      )
-      if id != "" { @hours[at].items[plain.items.size].id = id }
+    :add(kind, priority, long) => @add(hour, piece("New", kind, priority, "{long}:10", "0:45"))
+    :add_fixed(kind, start, long) => {
+      @add(hour, fixed_at("{start}:00", piece("Fixed", kind, :essential, "{long}:00", "0:45")))
     }
     :on_item(pick, action) => if not plain.items.is_empty() {
       @act_on(hour, pick % plain.items.size, action)
@@ -221,6 +236,7 @@ fn Run.take_step(edit self, step: Step) {
     :end_on_time => @record(hour, plain.playing.seconds)
     :end_after(long) => @record(hour, long * 60)
     :end_at_news(miss) => @record(hour, plain.time_left() + miss)
+    :end_at_fixed_start(miss) => @record(hour, next_fixed_start(plain) - hour.cue.start + miss)
     :correct(pick, long) => if not plain.logged.is_empty() {
       line = pick % plain.logged.size
       change =
@@ -237,8 +253,26 @@ fn Run.take_step(edit self, step: Step) {
     :pass_time(long) => @pass(long * 60)
     // The next step is a second later still.
     :wait_for_news(miss) => @pass(max(0, 3599 + miss - plain.clock))
+    :wait_for_fixed_start(miss) => @pass(max(0, next_fixed_start(plain) - 1 + miss - plain.clock))
     :turn_to_other_hour => @at = 1 - at
   }
+}
+
+fn next_fixed_start(plain: PlainHour) -> Int {
+  waiting = plain.items.filter(item => item.settled is none)
+  waiting.filter_map(item => item.details.fixed_start?.seconds).min() else 0
+}
+
+fn Run.add(edit self, hour: Sheet, added: Details) {
+  (ann, at) = (copy @crew.ann, @at)
+  var id = ""
+  @as_producer(
+    () => {
+      id = ann.send(Server.items.add(hour.when.id, ItemForm { details: added }))
+    },
+    hours => hours[at].place(PlainItem { id: "", is_anns: true, details: added }),
+  )
+  if id != "" { @hours[at].items[hour.items.size].id = id }
 }
 
 fn Run.record(edit self, hour: Sheet, seconds: Int) {
@@ -264,8 +298,15 @@ fn Run.act_on(edit self, hour: Sheet, i: Int, action: ItemStep) {
   by_ann = listed[i].is_anns != (action is :reword(_, true) | :move(true) | :withdraw(true))
   producer = if by_ann { ann } else { bo }
   match action {
-    :reword(long, _) => {
-      edited = piece("Edited", :recording, :high, "{long}:00")
+    :reword(_, _) | :fix(_) => {
+      edited = match action {
+        :reword(long, _) if details.fixed_start is none =>
+          piece("Edited", :recording, :high, "{long}:00")
+        :reword(long, _) => Details { ..details, full: Length { seconds: long * 60 }, short: none }
+        :fix(some(start)) => fixed_at("{start}:00", details)
+        else => fixed_at("", details)
+      }
+
       @as_producer(
         () => {
           _ = producer.send(Server.items.update(id, details_edit(details, edited)))

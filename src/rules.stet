@@ -137,7 +137,7 @@ pub State is saved_state.Stored {
     })
 
     kept_plan =
-      tx.keeps_rule("logging a length puts the new plan's first item on air", follows_plan)
+      tx.keeps_rule("logging a length puts the new plan's first line on air", follows_plan)
     proved require kept_plan
 
     stays_on_air = hours.all_changes(before.hours, (_, old_hour, new_hour) => {

@@ -252,7 +252,7 @@ fn end_news(edit db: State, id: HourId, on_air: Entry) {
 
 fn playing(id: Str, seconds: Seconds = 240) -> Entry { Entry { content: :item(id), seconds } }
 
-test "logging a length puts the new plan's first item on air" {
+test "logging a length puts the new plan's first line on air" {
   var before = sample_state()
   before.items.insert("second", Item { ..anns_item(past), position: 2 })
   _ = before.items.update("left over", item => { item.details.short = Length { seconds: 100 } })
@@ -261,7 +261,7 @@ test "logging a length puts the new plan's first item on air" {
 
   wrong = each(playing("second"), playing("left over", 100), log.open_filler)
   expect broken_rule(before, "pat", :presenter, db => end_news(edit db, past, wrong))
-    == "logging a length puts the new plan's first item on air"
+    == "logging a length puts the new plan's first line on air"
 }
 
 test "a correction leaves on air whatever can still go out" {

@@ -11,7 +11,7 @@ import ./arranging
 import ./plans
 import ./state { Hour, Stage, State }
 
-// Logs how long what's on air really ran, and puts the next planned item on.
+// Logs how long what's on air really ran, and puts the plan's next line on.
 export mutation record(user: User, edit db: State, edit tx: Tx, cue: Seen<Cue>, ran: Length) {
   // The log gains just what the presenter saw on air, at the length that they gave.
   claim if succeeds {
@@ -91,7 +91,7 @@ export mutation play_instead(user: User, edit db: State, edit tx: Tx, cue: Seen<
   db.hours.put(id, hour)
 }
 
-// Drops the item that was to be on air, and puts the next one on.
+// Drops the item that was to be on air, and puts the plan's next line on.
 export mutation skip(user: User, edit db: State, edit tx: Tx, cue: Seen<Cue>) {
   id = cue.value.hour
   var hour = hour_at_cue(access.member(user), db, cue, tx.now)
