@@ -1,25 +1,41 @@
 // Says what a change would do to an hour's plan, before anyone makes it.
 import ./details { Details }
+import ./fixing
 import ./hours { hour_seconds }
 import ./length { minutes, Seconds }
-import ./planner { Plan }
+import ./planner
 import ./sheet { Sheet, ShownItem, Status }
+import ./timetable
 
-// The lists have the titles of the items that would fare differently.
+// A fixed item, and how long after its fixed start it would begin.
+pub data Delay { title: Text, seconds: Int }
+
+// The first three lists have the titles of the items that would fare differently.
 pub data Forecast {
   shortened: List<Text> = [],
   dropped: List<Text> = [],
   restored: List<Text> = [],
-  filler: Seconds,
+  delays: List<Delay> = [],
+  filler: Int,
 }
 
-// `status` is how the new item itself would fare.
-pub data Fit { status: Status, others: Forecast }
+// `status` is how the new item itself would fare, and `late_by` is 0 unless it's fixed.
+pub data Fit { status: Status, late_by: Int, others: Forecast }
 
+// `others` leaves out a fixed item that's just as late already.
 pub fn if_added(hour: Sheet, added: Details) -> Fit {
   queue = queue_of(hour)
-  plan = planner.plan(queue.map(item => item.details) + [added], hour.order.room)
-  Fit { status: Status.at(added, plan.lengths[queue.size]), others: compare(queue, plan) }
+  timings = timings_of(queue.map(item => item.details) + [added], hour.order.room)
+  var others = compare(queue, timings, hour.order.room)
+  for i, item in queue {
+    late_by = timings[i].late_by(item.details)
+    if late_by > 0 and hour.order.line_of(item.id)?.start != timings[i].start {
+      others.delays.push(Delay { title: item.details.title, seconds: late_by })
+    }
+  }
+
+  own = timings[queue.size]
+  Fit { status: Status.at(added, own.seconds), late_by: own.late_by(added), others }
 }
 
 // A plan follows the log, which may be behind the clock. So it can seem to have room for an item
@@ -38,6 +54,8 @@ pub const log_is_behind = "The log is behind, and that would drop or delay an it
 
 // Returns why an hour that isn't over would turn an item away, or none if it wouldn't.
 pub fn refusal_to_add(hour: Sheet, added: Details, elapsed: Seconds) -> Text? {
+  others = hour.items.map(item => item.details)
+  if fixing.refusal(added, others, is_new: true, elapsed: elapsed) is some(reason) { return reason }
   if too_late(added, elapsed) is some(reason) { return reason }
   if would_unlock(hour, queue_of(hour), [added], elapsed) { log_is_behind } else { none }
 }
@@ -52,31 +70,70 @@ pub fn may_take_out(hour: Sheet, id: Str, elapsed: Seconds) -> Bool {
 fn would_unlock(hour: Sheet, staying: [ShownItem], added: [Details], elapsed: Seconds) -> Bool {
   locked = hour.order.overdue(elapsed)
   if locked.is_empty() { return false }
-  plan = planner.plan(staying.map(item => item.details) + added, hour.order.room)
-  var start = hour_seconds - hour.order.room
+  timings = timings_of(staying.map(item => item.details) + added, hour.order.room)
   for i, item in staying {
-    if locked.has(item.id) and (plan.lengths[i] == 0 or start >= elapsed) { return true }
-    start += plan.lengths[i]
+    due = item.details.fixed_start?.seconds else timings[i].start
+    if locked.has(item.id) and (timings[i].seconds == 0 or due >= elapsed) { return true }
   }
 
   false
 }
 
 // What's on air can't run past the news, however long it goes on.
-pub fn if_on_air_runs(hour: Sheet, seconds: Seconds) -> Forecast {
+pub fn if_on_air_runs(hour: Sheet, seconds: Seconds, elapsed: Seconds) -> Forecast {
   queue = queue_of(hour)
   room = max(0, hour_seconds - hour.cue.start - seconds)
-  compare(queue, planner.plan(queue.map(item => item.details), room))
+  timings = timings_once_begun(queue.map(item => item.details), room, elapsed)
+  var forecast = compare(queue, timings, room)
+  for i, item in queue {
+    late_by = timings[i].late_by(item.details)
+    if late_by > 0 {
+      forecast.delays.push(Delay { title: item.details.title, seconds: late_by })
+    }
+  }
+
+  forecast
 }
 
 fn queue_of(hour: Sheet) -> List<ShownItem> {
   hour.items.filter(item => item.status is :planned | :shortened | :dropped)
 }
 
-fn compare(queue: [ShownItem], plan: Plan) -> Forecast {
-  var forecast = Forecast { filler: plan.filler }
+// Both are 0 for an item that would be dropped.
+data Timing { start: Int = 0, seconds: Int = 0 }
+
+fn Timing.late_by(self, item: Details) -> Int {
+  if @seconds > 0 and item.fixed_start is some(fixed) { @start - fixed.seconds } else { 0 }
+}
+
+fn timings_of(items: [Details], room: Seconds) -> List<Timing> {
+  lengths = planner.plan(items, room).lengths
+  var timings = List.filled(items.size, Timing {})
+  for slot in timetable.lay_out(items, lengths, room) {
+    timings[slot.item] = Timing { start: slot.start, seconds: lengths[slot.item] }
+  }
+
+  timings
+}
+
+// Once the plan's first line is on air, the rest is planned again, which can turn out differently.
+// If that line is filler, it runs by the clock.
+fn timings_once_begun(items: [Details], room: Seconds, elapsed: Seconds) -> List<Timing> {
+  timings = timings_of(items, room)
+  first = timings.find_where(it => it.seconds > 0 and it.start == hour_seconds - room) else {
+    if elapsed == hour_seconds { return timings }
+    return timings_of(items, min(room, hour_seconds - elapsed))
+  }
+
+  var rest = timings_of(items[..first] + items[first + 1..], room - timings[first].seconds)
+  rest.insert(first, timings[first])
+  rest
+}
+
+fn compare(queue: [ShownItem], timings: [Timing], room: Seconds) -> Forecast {
+  var forecast = Forecast { filler: room - timings.sum(it => it.seconds) }
   for i, item in queue {
-    match (item.status, Status.at(item.details, plan.lengths[i])) {
+    match (item.status, Status.at(item.details, timings[i].seconds)) {
       (:planned, :shortened) => forecast.shortened.push(item.details.title)
       (:planned | :shortened, :dropped) => forecast.dropped.push(item.details.title)
       (was, now) => if was != now { forecast.restored.push(item.details.title) }
@@ -89,16 +146,18 @@ fn compare(queue: [ShownItem], plan: Plan) -> Forecast {
 pub fn Forecast.has_cuts(self) -> Bool { not (@shortened.is_empty() and @dropped.is_empty()) }
 
 pub fn Forecast.summary(self) -> Text {
-  sentence("Shortens", @shortened)
+  @delays.map(it => "“{it.title}” would be {minutes(it.seconds)} late. ").join("")
+    + sentence("Shortens", @shortened)
     + sentence("Drops", @dropped)
     + sentence("Restores", @restored)
     + if @filler == 0 { "Leaves no filler." } else { "Leaves {minutes(@filler)} of filler." }
 }
 
 pub fn Fit.summary(self) -> Text {
+  lateness = if @late_by > 0 { ", {minutes(@late_by)} late" } else { "" }
   match @status {
-    :planned => "Fits in full. {@others.summary()}"
-    :shortened => "Fits as its short version. {@others.summary()}"
+    :planned => "Fits in full{lateness}. {@others.summary()}"
+    :shortened => "Fits as its short version{lateness}. {@others.summary()}"
     else => "Doesn't fit, so it would be dropped."
   }
 }

@@ -1,17 +1,22 @@
 // On drawn hours, each forecast that the page shows has to come true.
 import calls { Seen }
 import server/scenarios { TestClient }
-import ../share/details { Details, ItemForm, Kind, Priority }
-import ../share/forecast { Fit, Forecast }
+import ../share/details { Details, FixedStart, ItemForm, Kind, Priority }
+import ../share/fixing
+import ../share/forecast { Delay, Fit, Forecast }
 import ../share/hours { HourId }
 import ../share/length { Length }
 import ../share/log { open_filler }
 import ../share/sheet { Sheet }
 import ./arranging
-import ./fixtures { add_item, empty_morning, item_named, nine, set_clock, sheet_of, ten }
+import ./fixtures {
+  add_item, empty_morning, item_named, log_lengths, march, nine, piece, set_clock, sheet_of, spot,
+  ten, travel_morning,
+}
 import ./items
 import ./lists
 import ./main { play }
+import ./shows { Booking }
 import ./studio
 
 with scenarios
@@ -19,7 +24,11 @@ with scenarios
 // Lengths are in steps of five minutes, so that items often overbook an hour or fill it exactly.
 type Fives = Int where 1 <= it <= 7
 
-data Drawn { priority: Priority, full: Fives, short: Fives }
+// A fixed item is essential, and is under five minutes long, so that several can share an hour.
+data Drawn { priority: Priority, full: Fives, short: Fives, start: Start }
+
+// An item is fixed at this many times five minutes, or isn't fixed if that's not above 0.
+type Start = Int where -22 <= it <= 11
 
 // Every drawn hour has at least these.
 data DrawnHour { first: (Drawn, Drawn, Drawn, Drawn), more: List<Drawn> } where more.size <= 4
@@ -35,20 +44,28 @@ type Minute = Int where 0 <= it <= 59
 type Miss = Int where -1 <= it <= 1
 
 fn details_of(drawn: Drawn, title: Str) -> Details {
-  short = if drawn.short < drawn.full { Length.of(drawn.short * 300) } else { none }
+  is_fixed = drawn.start > 0
+  unit = if is_fixed { 40 } else { 300 }
   Details {
     title,
     kind: :live,
-    priority: drawn.priority,
-    full: Length { seconds: drawn.full * 300 },
-    short,
+    priority: if is_fixed { :essential } else { drawn.priority },
+    full: Length { seconds: drawn.full * unit },
+    short: if drawn.short < drawn.full { Length.of(drawn.short * unit) } else { none },
+    fixed_start: if is_fixed { FixedStart { seconds: drawn.start * 300 } } else { none },
   }
 }
 
 fn fill(producer: TestClient, hour: HourId, drawn: DrawnHour) {
   (a, b, c, d) = drawn.first
   for i, item in [a, b, c, d] + drawn.more {
-    add_item(producer, hour, details_of(item, "Item {i}"))
+    entered = details_of(item, "Item {i}")
+    is_refused = forecast.refusal_to_add(sheet_of(producer, hour), entered, 0) is not none
+    add_item(
+      producer,
+      hour,
+      if is_refused { Details { ..entered, fixed_start: none } } else { entered },
+    )
   }
 }
 
@@ -87,14 +104,29 @@ fn what_happened(before: Sheet, after: Sheet, from: Int) -> Forecast {
     if now > was { happened.restored.push(item.details.title) }
     if 0 < now < was { happened.shortened.push(item.details.title) }
     if 0 == now < was { happened.dropped.push(item.details.title) }
+    if late_by(after, item.id) > 0 {
+      happened.delays.push(Delay { title: item.details.title, seconds: late_by(after, item.id) })
+    }
   }
 
   happened
 }
 
+fn late_by(hour: Sheet, id: Str) -> Int {
+  line = hour.order.line_of(id) else return 0
+  line.start - (hour.item_of(:item(id))?.details.fixed_start?.seconds else line.start)
+}
+
 fn how_it_fits(id: Str, before: Sheet, after: Sheet) -> Fit {
   placed = after.item_of(:item(id)) else panic("it wasn't placed")
-  Fit { status: placed.status, others: what_happened(before, after, 3600 - after.order.room) }
+  var others = what_happened(before, after, 3600 - after.order.room)
+  others.delays.retain(delay => {
+    not before.items.any(
+      it => it.details.title == delay.title and late_by(before, it.id) == delay.seconds
+    )
+  })
+
+  Fit { status: placed.status, late_by: late_by(after, id), others }
 }
 
 test "“If it ends now” is what happens once that length is logged" (
@@ -112,7 +144,7 @@ test "“If it ends now” is what happens once that length is logged" (
       asked = size * 300 + miss
       ran = Length.of(min(asked, 3600 - before.cue.start)) else return
       crew.pat.send(Server.studio.record(Seen.of(before.cue), ran))
-      expect forecast.if_on_air_runs(before, asked)
+      expect forecast.if_on_air_runs(before, asked, progress.minute * 60)
         == what_happened(before, sheet_of(crew.pat), before.cue.start + ran.seconds)
     }
   })
@@ -149,7 +181,8 @@ test "an hour is offered for a dropped item just if it can move there, with the 
   set_time_limit(5m)
   play(() => {
     crew = empty_morning()
-    id = crew.bo.send(Server.items.add(nine, ItemForm { details: details_of(moved, "Moved") }))
+    entered = details_of(moved, "Moved")
+    id = crew.bo.send(Server.items.add(nine, ItemForm { details: entered }))
     crew.pat.send(Server.arranging.set_pulled(nine, id, true))
     fill(crew.ann, ten, drawn)
     begin(crew.pat, ten, progress)
@@ -161,9 +194,17 @@ test "an hour is offered for a dropped item just if it can move there, with the 
       crew.bo.send(moving)
       expect offered.fit == how_it_fits(id, before, sheet_of(crew.bo, ten))
     } else {
-      is_in_time = progress.minute * 60 + details_of(moved, "Moved").shortest() <= 3600
-      expect crew.bo.send(moving) fails e
-        and e.message.starts_with(if is_in_time { "The log is behind" } else { "It's too late" })
+      reason = if entered.fixed_start is some(start) and start.seconds < progress.minute * 60 {
+        "The clock is already past"
+      } else if before.items.any(it => fixing.overlap(entered, it.details)) {
+        "That would overlap"
+      } else if progress.minute * 60 + entered.shortest() > 3600 {
+        "It's too late"
+      } else {
+        "The log is behind"
+      }
+
+      expect crew.bo.send(moving) fails e and e.message.starts_with(reason)
     }
   })
 }
@@ -183,5 +224,34 @@ test "an item in the hour that's going out is offered a later one just if it can
       moving = Server.items.move(Seen.of(item_named(crew.ann, listed.details.title).placed()), ten)
       if is_offered { crew.ann.send(moving) } else { expect crew.ann.send(moving) fails _ }
     }
+  })
+}
+
+// Once the second item is on air, the first is no longer ahead of it, and fits after the fixed one.
+test "a forecast allows for a dropped item that comes back once the next is on air" {
+  play(() => {
+    crew = empty_morning()
+    add_item(crew.ann, nine, piece("First", :live, :low, "25:00"))
+    add_item(crew.ann, nine, piece("Second", :live, :high, "20:00"))
+    add_item(crew.ann, nine, spot("25:00"))
+    expect forecast.if_on_air_runs(sheet_of(crew.pat), 180, 0).summary()
+      == "Restores “First”. Leaves 11:30 of filler."
+    log_lengths(crew.pat, ["3:00"])
+    expect item_named(crew.pat, "First").status is :planned
+  })
+}
+
+test "a fixed item is offered the first hours where its time is free, however far off they are" {
+  play(() => {
+    crew = travel_morning()
+    booking = Booking { date: march(2), starts: 0, hour_count: 24, repeat: :daily, until: march(4) }
+    crew.pat.send(Server.shows.add(sheet_of(crew.pat).show, booking))
+    asking = Server.lists.openings(item_named(crew.bo, "Travel").id, none)
+    taken = crew.bo.send(asking).map(it => it.when.id)
+    expect taken.size == 25 and taken[0] == ten
+    for hour in taken { add_item(crew.ann, hour, spot("31:00")) }
+
+    offered = crew.bo.send(asking).map(it => it.when.id)
+    expect offered.size == 25 and offered[0] == taken[24] + 3600
   })
 }

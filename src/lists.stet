@@ -1,6 +1,8 @@
 // Items from many hours at once, and the hours that one could move to.
 import time
 import server/backend { Now, User }
+import ../share/details { Details }
+import ../share/fixing
 import ../share/forecast { Fit }
 import ../share/hours { hour_seconds, HourId, HourTime, seconds, seconds_into }
 import ../share/sheet { ShownItem }
@@ -92,11 +94,22 @@ export query openings(
   not_before = from_date.map(date => local.start_of(date)) else 0
   in_time_from = seconds(now) + item.details.shortest() - hour_seconds
   first = max(max(item.hour + 1, in_time_from), not_before)
-  open = sheets_for(me, db, me.hours_from(db, first, max_openings), now).filter(hour => {
+  open = sheets_for(me, db, hours_to_try(me, db, item.details, first), now).filter(hour => {
     forecast.refusal_to_add(hour, item.details, seconds_into(hour.when.id, now)) is none
   })
 
   open.map(hour => {
     Opening { when: hour.when, title: hour.show.title, fit: forecast.if_added(hour, item.details) }
   })
+}
+
+// A fixed item's time may be taken in every hour for days, so those don't count toward the limit.
+fn hours_to_try(me: Member, db: State, moved: Details, first: Int) -> List<HourId> {
+  if not moved.is_fixed() { return me.hours_from(db, first, max_openings) }
+  var free = me.hours_between(db, first, Int.max_value()).filter(hour => {
+    not plans.items_in(db, hour).any(((_, other)) => fixing.overlap(moved, other.details))
+  })
+
+  free.truncate(max_openings)
+  free
 }

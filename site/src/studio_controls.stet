@@ -89,8 +89,7 @@ view TypedLength(hour: Sheet, on.log: Length) {
     <button>"Log it"</button>
   </form>
   if @typed is some(ran) {
-    <p class="what-if" role="status">
-      "At {ran}: {forecast.if_on_air_runs(hour, ran.seconds).summary()}"
-    </p>
+    outcome = forecast.if_on_air_runs(hour, ran.seconds, station_clock.elapsed_in(hour.when.id))
+    <p class="what-if" role="status">"At {ran}: {outcome.summary()}"</p>
   }
 }

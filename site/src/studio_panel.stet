@@ -60,7 +60,7 @@ pub view StudioPanel(hour: Sheet, line: Line) {
     if @is_overrunning {
       <p class="overrun">
         <strong>"If it ends now: "</strong>
-        {forecast.if_on_air_runs(hour, max(0, @running)).summary()}
+        {forecast.if_on_air_runs(hour, max(0, @running), @elapsed).summary()}
       </p>
     }
     if @item is some(playing) and not playing.note.is_blank() { <p class="cue">{playing.note}</p> }
