@@ -83,3 +83,10 @@ pub fn Details.can_be_on_air(self, seconds: Int, time_left: Int) -> Bool {
 pub fn Details.lengths_text(self) -> Text {
   if @short is some(short) { "{@full} or {short}" } else { "{@full}" }
 }
+
+// Says how late or early the item is if it starts at this second, or gives none if it's neither.
+pub fn Details.mistiming(self, start: Int) -> Text? {
+  late_by = start - (try @fixed_start).seconds
+  if late_by == 0 { return none }
+  if late_by > 0 { "{minutes(late_by)} late" } else { "{minutes(-late_by)} early" }
+}

@@ -8,11 +8,13 @@ import ./state { Item, State }
 
 // Puts an item just before another, or last if there's no `before`.
 export mutation reorder(user: User, edit db: State, hour: HourId, id: Text, before: Text?) {
-  _ = item_to_come(access.member(user), db, hour, id)
+  if item_to_come(access.member(user), db, hour, id).details.is_fixed() {
+    fail calls.invalid("That item has a fixed start, so it can't be dragged.")
+  }
+
   var order = plans.items_in(db, hour).map(((other, _)) => other).filter(other => other != id)
   place = match before {
-    // An item that has aired keeps its old position, so there's no telling where "before" it is.
-    some(next) => order.find_where(other => other == next and db.items.get(next)?.stage != :aired)
+    some(next) => order.find_where(other => other == next and goes_by_position(db, next))
       else fail calls.invalid("The order has just changed. Try again.")
     none => order.size
   }
@@ -29,6 +31,12 @@ export mutation reorder(user: User, edit db: State, hour: HourId, id: Text, befo
       db.items.put(other, Item { ..item, position })
     }
   }
+}
+
+// An item that's fixed or has aired keeps its old position, so there's no telling where "before" it
+// is.
+fn goes_by_position(db: State, id: Str) -> Bool {
+  db.items.get(id) is some(item) and item.stage != :aired and not item.details.is_fixed()
 }
 
 // Drops an item by hand, as when a guest doesn't turn up, or puts it back.

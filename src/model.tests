@@ -142,8 +142,10 @@ pub fn PlainHour.set_pulled(edit self, at: Int, is_pulled: Bool) {
 // Puts one item just before another, or last.
 pub fn PlainHour.reorder(edit self, at: Int, before: Text?) {
   @check_to_come(at)
+  refuse_if(@items[at].details.fixed_start is not none, "can't be dragged")
   has_aired = @items.any(other => other.id == before and other.settled == :aired)
-  refuse_if(has_aired or before == @items[at].id, "The order has just changed")
+  is_fixed = @items.any(other => other.id == before and other.details.fixed_start is not none)
+  refuse_if(has_aired or is_fixed or before == @items[at].id, "The order has just changed")
   item = @items.remove(at)
   @items.insert(@items.find_where(other => other.id == before) else @items.size, item)
 }

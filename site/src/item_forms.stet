@@ -99,6 +99,12 @@ view ItemFields(edit draft: Draft<ItemForm>) {
       placeholder="m:ss, if it has one"
       autocomplete="off"
     />
+    <Field
+      label="Fixed start"
+      value={edit @draft.details.fixed_start}
+      placeholder="m:ss past the hour"
+      autocomplete="off"
+    />
   </div>
   <div>
     <label>

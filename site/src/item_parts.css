@@ -2,6 +2,7 @@
 .heading strong { font-weight: 600 }
 .heading small { color: var(--muted-foreground) }
 .heading small :global(svg) { display: inline; width: 0.95em; height: 0.95em; margin-inline-end: 0.3em; vertical-align: -0.12em }
+.heading .fixed-start { color: inherit; font-weight: 500 }
 .mine { color: var(--primary-text); font-weight: 600 }
 
 /* A note shows two lines until it's pressed. */

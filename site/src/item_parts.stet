@@ -1,7 +1,7 @@
 // The small pieces that describe an item, wherever it's listed.
 import icons { Icon }
 import locale
-import ../../share/details { Priority }
+import ../../share/details { Details, Priority }
 import ../../share/forecast { Fit }
 import ../../share/hours { HourTime }
 import ../../share/sheet { may_have_aired, ShownItem, Status }
@@ -20,6 +20,9 @@ pub view ItemHeading(item: ShownItem) {
         if item.is_mine { "Yours" } else { {item.producer} }
       </span>
     </small>
+    if item.details.fixed_start is some(start) {
+      <small class="fixed-start"><Icon name={icons.pin}/>"Fixed at {start}"</small>
+    }
     if item.is_mine and item.is_overdue {
       <small><span class="warning">{may_have_aired}</span></small>
     }
@@ -27,6 +30,11 @@ pub view ItemHeading(item: ShownItem) {
       <details><summary><small class="note">{item.note}</small></summary></details>
     }
   </div>
+}
+
+// Says how far a fixed item's line is from its fixed start, if it's out at all.
+pub view Punctuality(item: Details, start: Int) {
+  if item.mistiming(start) is some(words) { <span class="badge warning mistimed">{words}</span> }
 }
 
 // The bars rise with the priority, like a signal meter's.

@@ -24,7 +24,10 @@ pub view MoveDialog(item: ShownItem, on.close) {
     <div class="stack" tabindex="-1" autofocus>
       <hgroup>
         <h2>"Place “{item.details.title}”"</h2>
-        <p>"{item.details.lengths_text()} · {item.details.priority.label} priority"</p>
+        <p>
+          "{item.details.lengths_text()} · {item.details.priority.label} priority"
+          if item.details.fixed_start is some(start) { " · Fixed at {start}" }
+        </p>
       </hgroup>
       if @openings is some(found) {
         if found.is_empty() {

@@ -25,6 +25,10 @@ time, .length { font-variant-numeric: tabular-nums; font-weight: 600 }
 .movable { gap: 0; margin: 0; padding: 0 }
 .movable :global(li) { position: relative; gap: 0; margin: 0; padding: 0; border: 0; border-radius: 0 }
 .movable :global(li > button) { position: absolute; inset-inline-start: 0 }
+.coming { width: 100% }
+
+/* A fixed item has no handle, but stays in the list so that other rows can be dragged past it. */
+.movable :global(li:has(.pinned) > button) { display: none }
 
 .dropped li { display: grid; grid-template-columns: minmax(0, 1fr) auto; gap: 0.25rem 0.5rem; padding: 0.75rem 0; border-top: 1px solid var(--border) }
 .dropped li:last-child { padding-bottom: 0 }

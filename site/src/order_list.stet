@@ -6,7 +6,7 @@ import ../../share/running_order { Line }
 import ../../share/sheet { Sheet, ShownItem }
 import ../../src/arranging
 import ./item_actions { PlaceButton }
-import ./item_parts { ItemHeading, PriorityMeter, StatusBadge }
+import ./item_parts { ItemHeading, PriorityMeter, Punctuality, StatusBadge }
 import ./presenter_actions { CorrectButton, HourItemMenu }
 
 pub view OrderList(hour: Sheet) {
@@ -39,7 +39,8 @@ pub view OrderList(hour: Sheet) {
   </div>
 }
 
-data Coming { key id: Text, item: ShownItem, line: Line }
+// `gap` is the filler that leads up to a fixed item.
+data Coming { key id: Text, item: ShownItem, line: Line, gap: Line? }
 
 view ItemsToCome(hour: Sheet) {
   // A move shows while it's being saved, so that the row doesn't jump back.
@@ -49,9 +50,15 @@ view ItemsToCome(hour: Sheet) {
   action save(move: sortable.Move<Text>) {
     queue if running
 
+    // A fixed item has no place in the order, so this goes by the next row that has one.
+    later = items_to_come(hour, move)
+    before = later[(later.find_where(it => it.id == move.id) else return) + 1..].first_where(
+      it => not it.item.details.is_fixed()
+    )?.id
+
     @saving = move
     on_exit(() => { @saving = none })
-    await Server.arranging.reorder(hour.when.id, move.id, move.before)
+    await Server.arranging.reorder(hour.when.id, move.id, before)
   }
 
   if @coming.is_empty() { return }
@@ -75,17 +82,23 @@ view ItemsToCome(hour: Sheet) {
 }
 
 fn items_to_come(hour: Sheet, saving: sortable.Move<Text>?) -> List<Coming> {
-  var coming = hour.order.lines.filter(line => line.progress is :to_come).filter_map(line => {
-    item = try hour.item_of(line.content)
-    some(Coming { id: item.id, item, line })
-  })
+  lines = hour.order.lines.filter(line => line.progress is :to_come)
+  var coming = List<Coming>()
+  for i, line in lines {
+    item = hour.item_of(line.content) else continue
+    gap: Line? = if i > 0 and lines[i - 1].content is :filler { lines[i - 1] } else { none }
+    coming.push(Coming { id: item.id, item, line, gap })
+  }
 
   if saving is some(move) { move.apply(edit coming, it => it.id) }
   coming
 }
 
 view ComingRow(hour: Sheet, coming: Coming) {
-  <LineRow hour={hour} line={coming.line}><HourItemMenu hour={hour} item={coming.item}/></LineRow>
+  <div class="coming" class.pinned={coming.item.details.is_fixed()}>
+    if coming.gap is some(filler) { <LineRow hour={hour} line={filler}/> }
+    <LineRow hour={hour} line={coming.line}><HourItemMenu hour={hour} item={coming.item}/></LineRow>
+  </div>
 }
 
 // `children` are the line's buttons.
@@ -106,6 +119,7 @@ view LineRow(hour: Sheet, line: Line, children: view()) {
     <div class="marks">
       if line.progress is :aired { <Outcome hour={hour} line={line}/> }
       if found is some(item) {
+        <Punctuality item={item.details} start={line.start}/>
         if item.status is :shortened { <StatusBadge status={item.status}/> }
         <PriorityMeter priority={item.details.priority}/>
       }
