@@ -2,8 +2,9 @@
 import ./details { Details }
 import ./fixing
 import ./hours { hour_seconds }
-import ./length { minutes, Seconds }
+import ./length { Length, minutes, Seconds }
 import ./planner
+import ./running_order { first_up, Queued }
 import ./sheet { Sheet, ShownItem, Status }
 import ./timetable
 
@@ -93,6 +94,48 @@ pub fn if_on_air_runs(hour: Sheet, seconds: Seconds, elapsed: Seconds) -> Foreca
   }
 
   forecast
+}
+
+// Says what playing an item in place of what's on air would do to the fixed items, itself included.
+pub fn if_played_instead(hour: Sheet, chosen: ShownItem, seconds: Seconds) -> List<Text> {
+  var warnings = List<Text>()
+  if chosen.details.mistiming(hour.cue.start) is some(words) {
+    warnings.push("It will be {words}.")
+  }
+
+  // What's on air rejoins the queue.
+  queue = hour.items.filter(item => item.id != chosen.id and item.status is not :aired | :pulled)
+  room = max(0, hour_seconds - hour.cue.start - seconds)
+  for i, timing in timings_of(queue.map(item => item.details), room) {
+    (item, late_by) = (queue[i], timing.late_by(queue[i].details))
+    if late_by > 0 {
+      warnings.push("“{item.details.title}” will be {minutes(late_by)} late.")
+    }
+
+    if item.details.is_fixed() and timing.seconds == 0 and item.status != :dropped {
+      warnings.push("“{item.details.title}” will be dropped.")
+    }
+  }
+
+  warnings
+}
+
+// If the filler that's on air leads up to a fixed item, this returns that item, and the length to
+// log for it to start on time. The clock may since have run the filler on until the item no longer
+// fits.
+pub fn awaited_by_filler(hour: Sheet) -> (ShownItem, Length)? {
+  if hour.cue.on_air.content is not :filler { return none }
+  queue = queue_of(hour)
+  item = try queue
+    .filter(it => it.details.earliest_start() > hour.cue.start)
+    .min_by(it => it.details.earliest_start())
+
+  next = hour.order.lines.first_where(line => line.progress is :to_come)
+  if next?.content != :item(item.id) and item.status != :dropped { return none }
+  start = item.details.earliest_start()
+  first = first_up(queue.map(it => Queued { id: it.id, details: it.details }), hour_seconds - start)
+  if first.content != :item(item.id) { return none }
+  (item, try Length.of(start - hour.cue.start))
 }
 
 fn queue_of(hour: Sheet) -> List<ShownItem> {

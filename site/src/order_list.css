@@ -38,6 +38,6 @@ time, .length { font-variant-numeric: tabular-nums; font-weight: 600 }
 @media (max-width: 40rem) {
   .line { grid-template-columns: 4rem minmax(0, 1fr) auto 2rem; column-gap: 0.4rem; padding-inline: 1.9rem 0.25rem }
   time, .length { font-size: 0.875rem }
-  .marks { grid-area: 2 / 2 / auto / -1 }
+  .marks { grid-area: 2 / 2 / auto / -1; flex-wrap: wrap; row-gap: 0.25rem }
   .next-news strong { grid-column: 2 / -1 }
 }

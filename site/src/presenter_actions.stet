@@ -4,6 +4,7 @@ import editing { Draft }
 import icons { Icon }
 import widgets/dialog
 import widgets/menus { MenuItem }
+import ../../share/forecast
 import ../../share/length { Length, minutes }
 import ../../share/log { Entry }
 import ../../share/sheet { Sheet, ShownItem }
@@ -27,6 +28,10 @@ pub view HourItemMenu(hour: Sheet, item: ShownItem) {
     time_left = hour_seconds - hour.cue.start
     if version.seconds > time_left {
       detail += " The news will cut it off, so it gets {minutes(time_left)}."
+    }
+
+    for warning in forecast.if_played_instead(hour, item, version.seconds) {
+      detail += " {warning}"
     }
 
     if await dialog.confirm("Play “{item.details.title}” instead?", detail, accept: "Play it") {

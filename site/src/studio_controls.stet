@@ -16,6 +16,7 @@ const leeway = 3
 pub view StudioControls(hour: Sheet, running: Int) {
   live decision = calls.deciding_on(hour.cue)
   live item = hour.item_of(hour.cue.on_air.content)
+  live awaited = forecast.awaited_by_filler(hour)
 
   fn record(ran: Length) {
     if ran.seconds > running + leeway and not await confirm_early(hour, ran) { return }
@@ -30,9 +31,14 @@ pub view StudioControls(hour: Sheet, running: Int) {
         on.log={await record(value)}
       />
     } else {
+      if @awaited is some((next, ran)) {
+        <button class="primary" on.click={await record(ran)}>
+          "Start “{next.details.title}” at {minutes(next.details.earliest_start())}"
+        </button>
+      }
       // Waiting a moment keeps a double click from ending the next item too.
       <button
-        class="primary"
+        class.primary={@awaited is none}
         disabled={running < leeway or not station_clock.is_set}
         on.click={if Length.of(running) is some(ran) { await record(ran) }}
       >

@@ -4,6 +4,7 @@ import ../../share/hours { hour_seconds }
 import ../../share/length { minutes }
 import ../../share/running_order { Line }
 import ../../share/sheet { Sheet }
+import ./item_parts { Punctuality }
 import ./station_clock
 import ./studio_controls { StudioControls }
 
@@ -14,6 +15,11 @@ pub view StudioPanel(hour: Sheet, line: Line) {
   live is_recording = @item?.details.kind == :recording
   live is_late = hour.phase is :live and line.content is not :filler and @running > line.seconds
   live is_overrunning = @is_late and not @is_recording
+  live is_in_the_way = hour.phase is :live
+    and line.content is not :filler
+    and not @is_recording
+    and @running > 0
+    and fixed_starts(hour).any(it => it.seconds < @elapsed)
 
   <div role="region" class="studio dark" class.overrunning={@is_overrunning} aria-label="Studio">
     <div class="now">
@@ -26,6 +32,10 @@ pub view StudioPanel(hour: Sheet, line: Line) {
           }
           if @item?.details.short?.seconds == hour.cue.on_air.seconds {
             <span class="badge warning">"Short version"</span>
+          }
+          if @item is some(playing) and playing.details.fixed_start is some(start) {
+            <span class="badge">"Fixed at {start}"</span>
+            <Punctuality item={playing.details} start={line.start}/>
           }
           if not station_clock.is_set { <span class="badge warning">"Checking the clock"</span> }
         </div>
@@ -46,6 +56,7 @@ pub view StudioPanel(hour: Sheet, line: Line) {
           } else {
             <Countdown label="Still to run" seconds={line.seconds - @running}/>
           }
+          <FixedCountdown hour={hour} elapsed={@elapsed}/>
           <Countdown label="To the news" seconds={hour_seconds - @elapsed}/>
         </dl>
       }
@@ -57,7 +68,7 @@ pub view StudioPanel(hour: Sheet, line: Line) {
     }
     // The buttons come first, so that they don't move just as they're about to be pressed.
     if hour.may_run { <StudioControls hour={hour} running={@running}/> }
-    if @is_overrunning {
+    if @is_overrunning or @is_in_the_way {
       <p class="overrun">
         <strong>"If it ends now: "</strong>
         {forecast.if_on_air_runs(hour, max(0, @running), @elapsed).summary()}
@@ -77,4 +88,27 @@ view Timing(hour: Sheet, line: Line) {
   " · Next: {hour.title_of(next?.content else :news)}"
 }
 
-view Countdown(label: Str, seconds: Int) { <div><dt>{label}</dt><dd>{minutes(seconds)}</dd></div> }
+data Due { title: Text, seconds: Int }
+
+// Returns the fixed items that are still to come, earliest first.
+fn fixed_starts(hour: Sheet) -> List<Due> {
+  hour.order.lines.filter_map(line => {
+    seconds = (try line.fixed_start).seconds
+    some(Due { title: hour.title_of(line.content), seconds })
+  })
+}
+
+// This stays once its time has passed, or the buttons could move just as they're needed.
+view FixedCountdown(hour: Sheet, elapsed: Int) {
+  starts = fixed_starts(hour)
+
+  if starts.first_where(it => it.seconds >= elapsed) is some(next) {
+    <Countdown class="fixed" label="To {next.title}" seconds={next.seconds - elapsed}/>
+  } else if starts.first() is some(missed) {
+    <Countdown class="fixed" label="Overdue: {missed.title}" seconds={elapsed - missed.seconds}/>
+  }
+}
+
+view Countdown(label: Str, seconds: Int, ...div) {
+  <div ...><dt>{label}</dt><dd>{minutes(seconds)}</dd></div>
+}
