@@ -92,7 +92,7 @@ test "the clock face is drawn to scale, and its key adds up to the hour" with te
     expect tab.texts(css(".key dt, .key dd")).join(" ")
       == "News 3:00 In full 10:00 Aired 22:30 Shortened 8:00 On air 15:00 Filler 1:30 Total 60:00"
     expect tab.attribute(css(".arc.use-shortened"), "stroke-dasharray") == "480 3600"
-    expect tab.attribute(css(".arc.use-shortened"), "stroke-dashoffset") == "-2430"
+    expect tab.attribute(css(".arc.use-shortened"), "stroke-dashoffset") == "-2430.5"
     expect tab.attribute(css(".hand"), "transform") == "rotate(180)"
     expect tab.texts(css(".dial .time")) == ["09:30:00"]
   })

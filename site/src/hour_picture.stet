@@ -58,14 +58,15 @@ pub view HourDial(hour: Sheet) {
   </dl>
 }
 
-// The circle's length is counted in seconds, so its one dash covers just this part.
+// The circle's length is counted in seconds, so its one dash covers just this part. Chromium tears a
+// dash that starts right on a quarter, as fixed items often do, so each is drawn half a second late.
 view Arc(part: Segment) {
   <circle
     class="arc use-{part.use.name}"
     r="80"
     pathLength={hour_seconds}
     stroke-dasharray="{part.seconds} {hour_seconds}"
-    stroke-dashoffset={-part.start}
+    stroke-dashoffset={-F64(part.start) - 0.5}
   >
     <title>"{part.title} · {minutes(part.seconds)}"</title>
   </circle>
