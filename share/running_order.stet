@@ -6,7 +6,7 @@ import ./hours { hour_seconds }
 import ./length { Seconds }
 import ./log { Content, Entry, HourLog, open_filler }
 import ./planner { Plan }
-import ./timetable { Slot, fits }
+import ./timetable { Slot, fits, fits_alone, free_at }
 
 pub data Queued { id: Text, details: Details }
 
@@ -43,8 +43,18 @@ pub fn RunningOrder.new(record: HourLog, queue: [Queued], elapsed: Seconds) -> R
   claim begins_with_log(result.lines, record)
   claim lays_out(result, record, queue, planner.plan(queue.map(item => item.details), result.room))
 
+  claim keeps_fixed_starts(result.lines, lines_so_far(record))
+
+  // With nothing fixed, the filler is all in one piece.
+  claim every line in result.lines {
+    if line.content is :filler and line.progress is :to_come {
+      queue.any(item => item.details.is_fixed())
+        or line.seconds == planner.plan(queue.map(item => item.details), result.room).filler
+    }
+  }
+
   // Something is on air for as long as an item could follow it.
-  claim if queue.any(item => could_fit(item.details, result.room)) {
+  claim if queue.any(item => fits_alone(item.details, item.details.shortest(), result.room)) {
     result.lines.get(record.aired.size)?.progress == :on_air
   }
 
@@ -63,20 +73,67 @@ pub fn RunningOrder.new(record: HourLog, queue: [Queued], elapsed: Seconds) -> R
     add_line(edit lines, record.on_air.content, progress, end - log.total(record.aired))
   }
 
-  for slot in slots {
+  add_slots(edit lines, queue, lengths, slots, room)
+  positions = List.filled_by(queue.size, i => i)
+  prove positions == range_list(0, queue.size)
+  dropped = positions.filter(i => lengths[i] == 0).map(i => queue[i].id)
+  RunningOrder { lines, room, dropped }
+}
+
+// Adds a line for each slot, and filler up to the news. The slots share the last `room` seconds.
+fn add_slots(
+  edit lines: List<Line>,
+  queue: [Queued],
+  lengths: [Int],
+  slots: [Slot],
+  room: Seconds,
+) {
+  spec first = (old lines).size
+  proved require timetable.is_layout(queue.map(item => item.details), lengths, 3600 - room, slots)
+  proved require every slot in slots { timetable.end_of(lengths, slot) <= 3600 }
+  proved require are_back_to_back(lines) and lines.size > 0
+  proved require end_of(lines)
+    == if lines[lines.size - 1].content is :filler {
+      slots.first()?.start else 3600
+    } else {
+      3600 - room
+    }
+
+  claim are_back_to_back(lines) and end_of(lines) == 3600
+  claim lines.size >= first and (every k in 0..first { identical(lines[k], (old lines)[k]) })
+  claim has_placed(lines, first, queue, lengths, slots) and keeps_fixed_starts(lines, first)
+  claim every k in first..lines.size {
+    lines[k].content is not :filler
+      or queue.any(item => item.details.is_fixed())
+      or lines[k].seconds == 3600 - free_at(lengths, 3600 - room, slots, slots.size)
+  }
+
+  for done, slot in slots {
+    invariant are_back_to_back(lines) and lines.size >= first
+    invariant every k in 0..first { identical(lines[k], (old lines)[k]) }
+    invariant has_placed(lines, first, queue, lengths, slots[..done])
+      and keeps_fixed_starts(lines, first)
+    invariant if done == 0 {
+      lines.size == first
+    } else {
+      lines.size > first and is_line_for(lines[lines.size - 1], queue, lengths, slots[done - 1])
+    }
+
+    invariant every k in first..lines.size {
+      lines[k].content is not :filler or queue.any(item => item.details.is_fixed())
+    }
+
     fill_until(edit lines, slot.start)
     lines.push(Line {
       content: :item(queue[slot.item].id),
       progress: :to_come,
       start: slot.start,
       seconds: lengths[slot.item],
-      fixed_start: items[slot.item].fixed_start,
+      fixed_start: queue[slot.item].details.fixed_start,
     })
   }
 
   fill_until(edit lines, hour_seconds)
-  dropped = List.filled_by(queue.size, i => i).filter(i => lengths[i] == 0).map(i => queue[i].id)
-  RunningOrder { lines, room, dropped }
 }
 
 // Returns what goes on air next, when there's this long until the news.

@@ -8,6 +8,7 @@ spec fn end_of(lines: [Line]) -> Int {
 spec fn are_back_to_back(lines: [Line]) -> Bool {
   every i, line in lines {
     line.seconds >= 0
+      and (every earlier in 0..i { lines[earlier].start + lines[earlier].seconds <= line.start })
       and line.start == (if i == 0 { 0 } else { lines[i - 1].start + lines[i - 1].seconds })
   }
 }
@@ -57,11 +58,6 @@ spec fn begins_with_log(lines: [Line], record: HourLog) -> Bool {
     })
 }
 
-// Whether an item would end by the news if it had this time to itself.
-spec fn could_fit(item: Details, room: Int) -> Bool {
-  max(3600 - room, timetable.due(item)) + item.shortest() <= 3600
-}
-
 spec fn lays_out(order: RunningOrder, record: HourLog, queue: [Queued], plan: Plan) -> Bool {
   items = queue.map(item => item.details)
   timetable.are_lengths(items, plan.lengths)
@@ -98,6 +94,20 @@ spec fn has_placed(
           any slot in slots { is_line_for(line, queue, lengths, slot) }
         }
     })
+}
+
+// From `first` on, a fixed item is never early, and is only late if it comes first or follows
+// another fixed item. Filler comes last, or else just before a fixed item.
+spec fn keeps_fixed_starts(lines: [Line], first: Int) -> Bool {
+  require 0 <= first
+
+  every k in first..lines.size {
+    (line, follows_fixed) = (lines[k], k == first or lines[k - 1].fixed_start is not none)
+    (line.fixed_start is not some(fixed)
+        or line.start == fixed.seconds
+        or (line.start > fixed.seconds and follows_fixed))
+      and (k == first or lines[k - 1].content is not :filler or line.fixed_start is not none)
+  }
 }
 
 spec fn is_line_for(line: Line, queue: [Queued], lengths: [Int], slot: Slot) -> Bool {
@@ -154,6 +164,19 @@ pub proof fn items_come_once_and_in_order(
       }
     }
   }
+
+  spec items = queue.map(item => item.details)
+  spec plan = planner.plan(items, order.room)
+  spec slots = timetable.lay_out(items, plan.lengths, order.room)
+  proof finds_place(order.lines, record, queue, plan.lengths, slots, a)
+  proof finds_place(order.lines, record, queue, plan.lengths, slots, b)
+  prove every one in slots {
+    every other in slots {
+      if one.item == a and other.item == b {
+        (one.start < other.start) == timetable.comes_first(items, a, b)
+      }
+    }
+  }
 }
 
 // Listeners never get filler in place of an item that would have fitted there. If some items are
@@ -178,6 +201,12 @@ pub proof fn filler_never_replaces_an_item(
   claim if fits(items, planner.in_full(items), order.room) {
     order.line_of(item.id)?.seconds == item.details.full.seconds
   }
+
+  spec plan = planner.plan(items, order.room)
+  spec slots = timetable.lay_out(items, plan.lengths, order.room)
+  if queue.find(item) is some(at) {
+    finds_place(order.lines, record, queue, plan.lengths, slots, at)
+  }
 }
 
 // Once an hour is over, any item that its log has room for may have aired. So the clock alone drops
@@ -192,5 +221,34 @@ pub proof fn only_the_log_closes_an_hour(record: HourLog, queue: [Queued], item:
     order.dropped.is_empty()
   }
 
-  claim if could_fit(item.details, unlogged) { order.on_air() is not none }
+  claim if fits_alone(item.details, item.details.shortest(), unlogged) {
+    order.on_air() is not none
+  }
+
+  proof timetable.fits_in_more_time(
+    items,
+    planner.at_shortest(items),
+    unlogged - record.on_air.seconds,
+    order.room,
+  )
+}
+
+// The only line that has an item is the one for its slot.
+proof fn finds_place(
+  lines: [Line],
+  record: HourLog,
+  queue: [Queued],
+  lengths: [Int],
+  slots: [Slot],
+  a: Int,
+) {
+  require is_fresh(queue, record) and 0 <= a < queue.size
+  require begins_with_log(lines, record)
+    and has_placed(lines, lines_so_far(record), queue, lengths, slots)
+  claim every line in lines {
+    if line.content == :item(queue[a].id) {
+      line.seconds > 0
+        and any slot in slots { slot.item == a and is_line_for(line, queue, lengths, slot) }
+    }
+  }
 }

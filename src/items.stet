@@ -103,6 +103,17 @@ fn check_fixed_start(
   is_new: Bool,
   now: Moment,
 ) {
+  claim (succeeds and entered.is_fixed())
+    == (entered.fixed_start is some(start)
+      and entered.priority is :essential
+      and start.seconds + entered.full.seconds <= 3600
+      and not (is_new and start.seconds < seconds_into(hour, now))
+      and (every id: Text {
+        if db.items.row(id) is some(other) and other.hour == hour and id != replaced {
+          not fixing.overlap(entered, other.details)
+        }
+      }))
+
   if entered.fixed_start is none { return }
   others = plans.items_in(db, hour).filter(((id, _)) => id != replaced).map(((_, it)) => it.details)
   if fixing.refusal(entered, others, is_new, seconds_into(hour, now)) is some(reason) {

@@ -58,8 +58,9 @@ pub view HourDial(hour: Sheet) {
   </dl>
 }
 
-// The circle's length is counted in seconds, so its one dash covers just this part. Chromium tears a
-// dash that starts right on a quarter, as fixed items often do, so each is drawn half a second late.
+// The circle's length is counted in seconds, so its one dash covers just this part. Chromium tears
+// a dash that starts right on a quarter, as fixed items often do, so each is drawn half a second
+// late.
 view Arc(part: Segment) {
   <circle
     class="arc use-{part.use.name}"
