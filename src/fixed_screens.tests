@@ -48,6 +48,15 @@ test "a fixed item can't be dragged, and other items can be dragged past it" wit
       "09:38:00 Song 1:30",
     ]
 
+    tab.press_in("Move Song", "space")
+    for key in ["up", "up", "space"] { tab.press(key) }
+    expect rows(tab)[3..7] == [
+      "09:28:00 Song 1:30",
+      "09:29:30 Filler 0:30",
+      "09:30:00 Travel 2:00",
+      "09:32:00 Quiz 6:00",
+    ]
+
     expect tab.is_visible("Move Song") and not tab.is_visible("Move Travel")
     (song, travel) = (item_named(pat, "Song").id, item_named(pat, "Travel").id)
     expect pat.send(Server.arranging.reorder(nine, travel, song)) fails e

@@ -50,15 +50,9 @@ view ItemsToCome(hour: Sheet) {
   action save(move: sortable.Move<Text>) {
     queue if running
 
-    // A fixed item has no place in the order, so this goes by the next row that has one.
-    later = items_to_come(hour, move)
-    before = later[(later.find_where(it => it.id == move.id) else return) + 1..].first_where(
-      it => not it.item.details.is_fixed()
-    )?.id
-
     @saving = move
     on_exit(() => { @saving = none })
-    await Server.arranging.reorder(hour.when.id, move.id, before)
+    await Server.arranging.reorder(hour.when.id, move.id, next_unfixed(hour, move))
   }
 
   if @coming.is_empty() { return }
@@ -92,6 +86,14 @@ fn items_to_come(hour: Sheet, saving: sortable.Move<Text>?) -> List<Coming> {
 
   if saving is some(move) { move.apply(edit coming, it => it.id) }
   coming
+}
+
+// A fixed item has no place in the order, so a row that's put before one goes before the next that
+// has.
+fn next_unfixed(hour: Sheet, move: sortable.Move<Text>) -> Text? {
+  coming = items_to_come(hour, none)
+  at = coming.find_where(it => it.id == move.before) else return move.before
+  coming[at..].first_where(it => it.id != move.id and not it.item.details.is_fixed())?.id
 }
 
 view ComingRow(hour: Sheet, coming: Coming) {
