@@ -59,6 +59,7 @@
 - Start times follow the log, and not the clock, so a presenter can catch up after a busy spell. The exception is filler that's on air, which runs by the clock until the presenter ends it or the hour is over.
 - A presenter may log a length that ends ahead of the clock, as for a recording that has just begun. The page asks first.
 - "Ended now" goes by the server's clock, and never the device's. It's disabled until the page has read that clock, and again after the device's is set or the device sleeps. A length can still be typed.
+- The choice of a later hour lists up to 25. For a fixed item, hours in which its time is taken don't count toward that.
 - A list shows two lines of a note, and all of it once it's pressed.
 - While an hour is going out, a planned item is locked from the second after its start in the running order, or its fixed start, since it may have aired. Its producer can't edit it or its note, move it or withdraw it. That goes for the next item during an overrun, and for one that's added where the clock has already passed.
 - An add, edit, move or withdrawal is refused if it would unlock another item, by dropping it or delaying its start. That goes for a presenter's own items too. The choice of a later hour offers no move that would be refused.

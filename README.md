@@ -2,7 +2,7 @@
 
 The running order for a small radio station, where the news begins exactly on the hour.
 
-Producers add items to an hour, each with a full length, perhaps a short version, and a priority. In the studio, the presenter sees what's on air, the countdown to the news and what an overrun is about to cost, and logs each item with one press. The start times then move, and items are shortened and dropped from the lowest priority up. A dropped item's producer sees how it would fit in each later hour, and picks one.
+Producers add items to an hour, each with a full length, perhaps a short version, and a priority. In the studio, the presenter sees what's on air, the countdown to the news and what an overrun is about to cost, and logs each item with one press. The start times then move, and items are shortened and dropped from the lowest priority up. An essential item can have a fixed start, such as the travel at half past, and the rest are planned around it. A dropped item's producer sees how it would fit in each later hour, and picks one.
 
     ADMIN_EMAIL=you@example.com ADMIN_PASSWORD=… stet run --watch    # then open http://127.0.0.1:8081
 
@@ -12,26 +12,30 @@ That account is the first manager. Set the time zone under Station, schedule a s
 
 ### Proved
 **The plan,** for any items and any time left:
+- Fixed items go in time order. None starts early, and one is late only if it comes first or straight after another fixed item, so no unfixed item ever delays it.
+- The other items keep their order, each with no gap before it. One waits until after a fixed item only if it, or one ahead of it, would have overlapped that.
+- Items *fit* if that layout ends by the news. With nothing fixed, that's just when their lengths add up to no more than the time left.
 - The planned items and the filler add up to that time exactly, and each item is planned at a supplied length or dropped.
 - Nothing is cut while everything fits, and nothing is dropped while shortening would do.
-- An item is dropped only if it wouldn't fit beside just the more important ones that stay, and shortened only if using the filler and shortening the less important ones wouldn't do.
+- An item is dropped only if it wouldn't fit beside just the more important ones that stay, on either side of any fixed item. It's shortened only if it wouldn't fit in full with the less important ones shortened. Fixed items are the most important, earliest first.
 
 **The running order that the server sends:**
-- It's the log, what's on air, just the items that the plan keeps, at their planned lengths, and then any filler. Its lines follow one another with no gap and end at 60:00.
+- It's the log, what's on air, just the items that the plan keeps, at their planned starts and lengths, and filler. Filler that's still to come is last, or just before a fixed item. Its lines follow one another with no gap and end at 60:00.
 - The plan is made from all of the hour's waiting items, in their saved order, for all of the time after what's on air.
-- Each waiting item is on one line or listed once as dropped, never both, and is labeled to match. Cuts never change the items' order. This rests on the check below, that a waiting item isn't in the log too.
+- Each waiting item is on one line or listed once as dropped, never both, and is labeled to match. Cuts never change the order of the unfixed items, or of the fixed ones. This rests on the check below, that a waiting item isn't in the log too.
 - Once an hour is over, the clock drops nothing from it, and its log counts as unfinished while it has room for a waiting item.
 - Each of a producer's dropped items is in their list of dropped items.
 
 **Every mutation:**
 - Only its producer adds, edits, moves or withdraws an item, or changes its note. They can't while it's on air, and nobody can once it's logged.
-- Once the clock is past a planned item's start, nobody edits, moves or withdraws it, or changes its note. After any add, edit, move or withdrawal of another item, it's still planned, at a start that has passed. Each of those calls checks that on the new running order, and is refused otherwise.
+- Once the clock is past a planned item's start, or its fixed start if it has one, nobody edits, moves or withdraws it, or changes its note. After any add, edit, move or withdrawal of another item, it's still planned and still locked. Each of those calls checks that on the new running order, and is refused otherwise.
 - Once an hour is over, even with its log unfinished, only an item that was dropped from it can be moved or withdrawn.
 - No item is added to or edited in an hour that's over, or moved to an earlier one. Every item is in a scheduled hour, and every note has its item.
+- An item that's added, edited or moved with a fixed start is essential. At that start and its full length it ends by the news, and overlaps none of that hour's other fixed items, even a dropped one. No start is set, changed or moved into an hour once the clock is past it.
 - Only an hour's presenter or a manager changes the hour or its log, reorders its items or drops one by hand.
 - A log gets no line before its hour, never loses one, and has a recording only at a supplied length.
 - An item goes on air only at a supplied length. A recording goes on, or stays on after a correction, only if the log leaves it time to end by the news.
-- Logging a length puts the new plan's first item on air, at its planned length, and filler only if no item fits. The studio logs what the presenter saw on air, at the length that the page sent.
+- Logging a length puts the new plan's first line on air. That's an item at its planned length, or filler if no item fits or the first is a fixed one that isn't due yet. The studio logs what the presenter saw on air, at the length that the page sent.
 - While the log has any time left, a live item that the presenter chooses isn't refused for being too long.
 - Correcting a length leaves what's on air alone, unless that's a recording which would now run into the news, or no time is left for it.
 - Only presenters and managers schedule hours, never in the past, and no new hour overlaps another. A booking's day, and the day when its repeats end, are within 730 days of the station's date. Finding that date is only tested. Only managers change the station's settings.
@@ -39,7 +43,7 @@ That account is the first manager. Set the time zone under Station, schedule a s
 **Notes.** One function alone can open a note. It gives one only to the item's producer, a manager, or the presenter of the item's hour while they still have that role. For anyone else, the note's text and whether there is one make no difference to the reply or the refusal of any query that shows items.
 
 ### Where the proofs stop
-- The locks go by the log and the running order. An item that's played early, out of order or while filler is shown as on air isn't locked until it's logged.
+- The locks go by the log and the running order. An item that's played early, out of order or while filler is shown as on air isn't locked until it's logged, unless it's a planned one whose fixed start has passed. Filler that's left on air can push even that out of the plan, which frees it.
 - The proof about notes covers the six queries that src/privacy.stet lists. It doesn't cover a mutation's reply, or how long a reply takes.
 - Apart from putting a live item on by hand, they say what a call may do, and not that an allowed call succeeds. They trust Stet's store and sign-in, and they end at the server's reply.
 
@@ -47,9 +51,10 @@ That account is the first manager. Set the time zone under Station, schedule a s
 The log agrees with the items on what's on air and what has aired. What's proved of an item that's on air rests on that.
 
 ### Only tested
-- **Which calls are accepted.** Random runs compare the server with a plain version (src/model.tests) on each refusal, each line, the cuts and the dropped list. That covers the order in which items are saved, skips, swaps and corrections too.
-- **Forecasts.** On drawn hours, "If it ends now" and "Fits in full" are compared with what happens once the length is logged or the item is placed. So are the form's warning that the log is behind, and the choice of later hours.
-- **That the plan holds still** when an item runs to time, or a dropped one is taken away.
+- **Which calls are accepted.** Random runs compare the server with a plain version (src/model.tests) on each refusal, each line, the cuts and the dropped list. That covers the order in which items are saved, skips, swaps and corrections too, and that a fixed item can't be reordered.
+- **Forecasts.** On drawn hours, "If it ends now" and "Fits in full" are compared with what happens once the length is logged or the item is placed. So are the form's warning that the log is behind, its refusals of a fixed start, and the choice of later hours. What the presenter is told before playing another item is tested on examples.
+- **The press that ends filler at a fixed start.** The page works out that length, and the server logs it like any other.
+- **That the plan holds still** when a dropped item is taken away, or an item runs to time. With fixed items it may change if that item came after a dropped one.
 - **The studio's clock,** on a device whose own is wrong, is set during an item, or can't reach the server's. On a slow connection it can be out by up to a second and a half.
 - **That mutations don't give a note away,** including after a move, a handover or a change of role.
 - Keeping newcomers out of each route, that only managers invite people and give roles, time zones, and all that the page shows.
@@ -58,9 +63,9 @@ The tests also try races, stale screens, lost replies, crashes and random clicks
 
 ## Reading the code
 
-Start with share/planner.stet and share/running_order.stet, which both the server and the page use. In src/, state.stet has what's saved, rules.stet has the rules for every change, and access.stet says who may do what. The screens are in site/src/. Run `stet accept` after changing a saved type.
+Start with share/planner.stet, which chooses lengths, share/timetable.stet, which gives them starts, and share/running_order.stet. Both the server and the page use those. In src/, state.stet has what's saved, rules.stet has the rules for every change, and access.stet says who may do what. The screens are in site/src/. Run `stet accept` after changing a saved type.
 
-The running order uses extra/sortable and not extra/data_table, since it has one true order and its rows are dragged. The studio doesn't use widgets/shortcuts, since a stray key would put a line in the log for good.
+The running order uses extra/sortable and not extra/data_table, since it has one true order and its rows are dragged. That part can't pin a row, so a style hides a fixed item's handle, and the server refuses to reorder it. The studio doesn't use widgets/shortcuts, since a stray key would put a line in the log for good.
 
 ## Putting it online
 Stet's pages are experimental, and `stet doc KNOWN.pages` lists their known bugs.
