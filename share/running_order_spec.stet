@@ -142,6 +142,8 @@ pub proof fn an_item_is_planned_or_dropped(
   spec order = RunningOrder(record, queue, elapsed)
   claim order.dropped.has(item.id) == (order.line_of(item.id) is none)
   claim order.dropped.all_distinct(id => id)
+
+  proof drops_once(queue, planner.plan(queue.map(it => it.details), order.room).lengths)
 }
 
 // Cuts never change the order of the unfixed items that stay, and fixed ones go in time order.
@@ -250,5 +252,16 @@ proof fn finds_place(
       line.seconds > 0
         and any slot in slots { slot.item == a and is_line_for(line, queue, lengths, slot) }
     }
+  }
+}
+
+proof fn drops_once(queue: [Queued], lengths: [Int]) {
+  require queue.all_distinct(item => item.id) and lengths.size == queue.size
+
+  spec positions = range_list(0, queue.size).filter(i => lengths[i] == 0)
+  claim positions.map(i => queue[i].id).all_distinct(id => id)
+
+  prove every b in 0..positions.size {
+    0 <= positions[b] < queue.size and (every a in 0..b { positions[a] < positions[b] })
   }
 }

@@ -9,6 +9,7 @@ import ../share/sheet { Sheet, ShownItem }
 import ./access { Member, may_read_note }
 import ./calendar { Calendar }
 import ./lists { Opening }
+import ./plans
 import ./schedule { Day }
 import ./sheets { sheet_for, sheets_for }
 import ./state { State }
@@ -97,6 +98,8 @@ proof fn same_sheet(a: State, b: State, me: Member, local: Calendar, id: HourId,
   claim identical(sheet_reply(me, a, local, id, now), sheet_reply(me, b, local, id, now))
 
   prove every other: Text { identical(me.note(a, other), me.note(b, other)) }
+  prove identical(plans.items_in(a, id), plans.items_in(b, id))
+  prove identical(plans.queue_of(a, id), plans.queue_of(b, id))
 }
 
 proof fn same_sheets(a: State, b: State, me: Member, ids: [HourId], now: Moment) {

@@ -65,6 +65,11 @@ export mutation add(user: User, edit db: State, edit tx: Tx, show: Show, booking
       }
     }
 
+    invariant every other: Int {
+      identical(db.hours.row(other), (old db).hours.row(other))
+        or ((old db).hours.row(other) is none and db.hours.row(other)?.log.aired.size == 0)
+    }
+
     if phase(id, tx.now) is :over {
       fail calls.invalid("That hour is already over.", field: "starts")
     }
