@@ -1,9 +1,7 @@
 # Notes
 
 ## Open questions
-1. **Should the press that ends filler at a fixed start ask first if that start is still to come?** We say yes, as for any length that ends more than three seconds ahead of the clock, since the line stays in the log. From then on it's one press.
-2. **Should a fixed item stay locked once filler that's still on air has pushed it out of the hour?** We say no, since a dropped item isn't locked. So a 0:30 spot at 59:30 counts as dropped from 59:31, until the presenter ends the filler at 59:30 or the hour is over. The other choice would have filler stop following the clock at a fixed start.
-3. **May a fixed start be changed as part of a move?** We say no, since a moved item keeps it and nothing is edited in an hour that's over. So an item that was dropped from such an hour has to be withdrawn and added again if its time is taken in every later one.
+1. **Should a copy have the original's note when the person who copies it may not read that?** The ticket gives every copy the note, but a note is only for its producer, its hour's presenter and the managers, and whoever copies would read it as the copy's producer. We keep that rule, so such a copy has no note. If Ann copies Bo's travel, she has to type a cue of her own. A presenter or manager who may read a note does copy it, just as they could type it, and the copy's presenter then sees it.
 
 ## Rules that always hold
 
@@ -13,12 +11,15 @@
 - A **presenter** can also schedule hours. In the hours that they present, they set the order, drop items by hand and record what went out.
 - A **manager** can also stand in for any hour's presenter, gives out roles and sets the station's name and time zone.
 - An item's note is seen only by its producer, the presenter of its hour and the managers. That goes by the roles that people have now, and the hour that it's in now. It's deleted with its item.
+- A copy gets the original's note only if whoever copies it may read that at the press. Otherwise nothing tells them whether there is one.
 
 ### Items
 - Nobody edits, moves to another hour or withdraws someone else's item, or adds one in their name. That goes for managers too.
 - An item that has aired never changes. Its producer can't change one that's on air either.
 - Once the clock is past a planned item's start, nothing that a producer does changes that item or frees it. For a fixed item that's its fixed start, even if it's running late.
 - An item only ever moves to a later hour, and nothing is added to or edited in an hour that's over.
+- Copying never changes the original, or anything else in its hour.
+- A copy is planned, cut and locked just as if the same person had typed it into that hour.
 - No item goes missing. Until its producer withdraws it, it's in just one place: in the log, on air, planned or listed as dropped.
 - Cuts never change the order of the unfixed items that stay, and fixed items go in time order.
 - A fixed item is essential. At its fixed start and full length it ends by the news, and overlaps none of its hour's other fixed items, even one that's dropped or has aired.
@@ -40,7 +41,7 @@
 - Everything is shortened before anything is dropped, so even an essential item goes to its short version before a low one is lost.
 - A small cut is undone when a bigger one is needed anyway. So a low item can play in full while a more important one is shortened or dropped.
 - A fixed start is from 0:01 to 59:59 past the hour. Fixed items are the most important, earliest first. From the top down, each item is kept if it fits at its shortest, and then given its full length if that still fits.
-- Of two unfixed items with the same priority, the one that's later in the running order gives way first. A new or moved item goes last. One whose fixed start is removed takes the place that it would have had without it.
+- Of two unfixed items with the same priority, the one that's later in the running order gives way first. A new, copied or moved item goes last. One whose fixed start is removed takes the place that it would have had without it.
 - An hour may be overbooked. The same cuts apply at once, so producers know before it begins.
 - An item isn't added or moved to an hour if, by the clock, even its shortest version would run into the news.
 - An item that was cut for time comes back by itself if time is freed, until its producer moves it. One that the presenter dropped stays out until they put it back.
@@ -50,6 +51,7 @@
 - Recording a length or skipping puts the plan's next line on air, which may be filler. Later changes to the plan can't cut an item that's on air. The presenter can play another item or filler in its place, which means that it never went out.
 - The plan is made afresh once an item is on air. So one that was dropped from before it may come back after it, even if everything runs to time.
 - One press logs filler as ending at the fixed start that it leads up to, even if the clock has passed that, and puts the item on. A live overrun past a fixed start is logged as it ran.
+- That press asks first if the fixed start is more than three seconds ahead, as for any length that ends ahead of the clock.
 - The studio counts down to the next planned fixed start. If they've all passed, it counts up from the first whose item is still to come.
 - "If it ends now" says how late each fixed item would be. It shows once a live item overruns, or runs past a planned fixed start.
 - The presenter can't drag a fixed item. They can drop it, put it on early or put on an item that delays it. For those last two they're told first how early or late it will be, or that it will be dropped.
@@ -60,11 +62,16 @@
 - A presenter may log a length that ends ahead of the clock, as for a recording that has just begun. The page asks first.
 - "Ended now" goes by the server's clock, and never the device's. It's disabled until the page has read that clock, and again after the device's is set or the device sleeps. A length can still be typed.
 - The choice of a later hour lists up to 25. For a fixed item, hours in which its time is taken don't count toward that.
+- A move keeps an item's fixed start. So one that was dropped from an hour that's over has to be withdrawn and added again if its time is taken in every later one.
+- Anyone who can add items can copy any item, whoever's it is and whatever has become of it. The copy is their own new item, with the title, kind, priority, lengths and fixed start that the original has at the press. Later changes to one never reach the other.
+- A copy's hour has to be later than the original's. Beyond that, it's refused only for the same reasons as a new item, or because the original has been withdrawn. An unfixed item may be copied to the same hour twice.
+- A copy's hour is chosen as a move's is, from just the hours that would take it. One press makes one copy, and the choice stays open and says where it went, even if the original leaves the list that it was chosen from.
 - A list shows two lines of a note, and all of it once it's pressed.
 - While an hour is going out, a planned item is locked from the second after its start in the running order, or its fixed start, since it may have aired. Its producer can't edit it or its note, move it or withdraw it. That goes for the next item during an overrun, and for one that's added where the clock has already passed.
 - An add, edit, move or withdrawal is refused if it would unlock another item, by dropping it or delaying its start. That goes for a presenter's own items too. The choice of a later hour offers no move that would be refused.
 - A producer's change to another item may shorten a locked one. It stays locked, and the presenter can still log it at either length.
 - The locks don't limit how the presenter runs the hour, and they follow the new running order. A dropped item isn't locked.
+- Filler that's left on air can push a fixed item out of the hour, which unlocks it. So a 0:30 spot at 59:30 counts as dropped from 59:31, until the presenter ends the filler at 59:30 or the hour is over.
 - An item can't be put before one that has already aired.
 - If an hour ends with its log unfinished, the items that were still planned may have aired. They're locked until the presenter logs or drops them. That goes for items that were waiting behind filler too, until the presenter says how long it ran.
 - Nobody can withdraw the items of a producer who has left. The presenter can drop them, but their hours can't be canceled.
