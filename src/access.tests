@@ -9,8 +9,8 @@ import ../share/log { open_filler }
 import ./arranging
 import ./account { joined, signed_in }
 import ./fixtures {
-  details_edit, eleven, empty_morning, add_item, ending, length, item_named, march, morning_show,
-  nine, piece, sheet_of, ten,
+  details_edit, eleven, empty_morning, add_item, ending, hand_over, length, item_named, march,
+  morning_show, nine, piece, sheet_of, ten,
 }
 import ./main { play }
 import ./people { id_of, invited }
@@ -32,6 +32,7 @@ test "each route refuses those whom it isn't for" with scenarios {
     :shared_input("/_calls/shows/update", "presenter_id"),
     :shared("/_calls/sheets/*"),
     :shared("/_calls/items/add"),
+    :shared("/_calls/items/copy_to"),
     :shared_input("/_calls/items/move", "hour"),
     :shared("/_calls/lists/dropped"),
     :shared("/_calls/lists/openings"),
@@ -57,11 +58,11 @@ test "an item's note is hidden from other producers and from other hours' presen
     with scenarios {
   set_time_limit(5m)
   two_worlds.run(play, worlds => {
-    crew = empty_morning()
+    (crew, (sam, _)) = (empty_morning(), invited("sam", :presenter))
     guest = piece("Guest", :live, :high, "5:00")
     _ = worlds.secretly_either(
       owner: crew.ann,
-      outsiders: [crew.bo, invited("sam", :presenter).0, joined("stranger")],
+      outsiders: [crew.bo, sam, joined("stranger")],
       () => crew.ann.post_call(Server.items.add(nine, ItemForm {
         details: guest,
         note: "555 0100",
@@ -75,6 +76,9 @@ test "an item's note is hidden from other producers and from other hours' presen
     // A right guess at the note mustn't be answered differently from a wrong one.
     (shown, guess) = (item_named(crew.bo, "Guest"), ItemForm { details: guest, note: "555 0100" })
     _ = crew.bo.post_call(Server.items.update(shown.id, Edit.of(guess, guess)))
+
+    // A copy is its maker's own, so they could read any note that came with it.
+    for copier in [crew.bo, sam] { _ = copier.send(Server.items.copy_to(shown.id, ten)) }
   })
 }
 
@@ -116,6 +120,7 @@ test "a note is hidden from whoever loses the right to it, by a move, a handover
 
     // The test can't make these up by itself.
     _ = outsider.post_call(Server.items.update(guest.id, Edit.of(secret, secret)))
+    _ = outsider.post_call(Server.items.copy_to(guest.id, eleven))
     _ = outsider.post_call(Server.items.move(Seen.of(guest.placed()), eleven))
     _ = outsider.post_call(Server.items.withdraw(Seen.of(guest.placed())))
   })
@@ -146,11 +151,6 @@ test "a screen that's open stops following a note when its presenter loses the h
     expect tab.is_visible("Guest") and tab.count(css(".note")) == 0
     expect not tab.received_text().contains("On line 7")
   })
-}
-
-fn hand_over(client: TestClient, hour: HourId, presenter_id: Str) {
-  show = sheet_of(client, hour).show
-  _ = client.send(Server.shows.update(hour, Edit.of(show, Show { ..show, presenter_id })))
 }
 
 // What a newcomer may use comes after `except`, so a route that's added later is refused too.
@@ -198,6 +198,7 @@ fn use_the_station(user: TestClient, user_id: Str, name: Str) {
   user.send(Server.items.withdraw(Seen.of(item_named(user, "{name} goes", hour).placed())))
   moved = item_named(user, "{name} moves", hour)
   user.send(Server.items.move(Seen.of(moved.placed()), hour + 24 * 3600))
+  _ = user.send(Server.items.copy_to(kept.id, hour + 24 * 3600))
   user.send(Server.arranging.reorder(hour, kept.id, none))
   user.send(Server.arranging.set_pulled(hour, kept.id, false))
   if hour == ten { wait(1h) }

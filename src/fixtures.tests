@@ -81,6 +81,18 @@ pub fn travel_morning() -> Crew {
   crew
 }
 
+pub const travel_cue = "Ring the bus depot first"
+
+// Bo has a recording and the travel at nine, Ann has most of ten, and eleven is empty.
+pub fn repeating_morning() -> Crew {
+  crew = empty_morning()
+  add_item(crew.bo, nine, piece("Choir", :recording, :normal, "10:00", "8:00"))
+  travel = fixed_at("30:00", piece("Travel", :live, :essential, "2:00"))
+  _ = crew.bo.send(Server.items.add(nine, ItemForm { details: travel, note: travel_cue }))
+  add_item(crew.ann, ten, piece("Phone-in", :live, :high, "49:00"))
+  crew
+}
+
 pub fn add_item(producer: TestClient, hour: HourId, entered: Details) {
   _ = producer.send(Server.items.add(hour, ItemForm { details: entered }))
 }
@@ -101,12 +113,22 @@ pub fn move_to_ten(producer: TestClient, title: Str) {
   producer.send(Server.items.move(Seen.of(item_named(producer, title).placed()), ten))
 }
 
+// Copies one of nine o'clock's items.
+pub fn copy_item(producer: TestClient, title: Str, hour: HourId) {
+  _ = producer.send(Server.items.copy_to(item_named(producer, title).id, hour))
+}
+
 pub fn withdraw(producer: TestClient, title: Str) {
   producer.send(Server.items.withdraw(Seen.of(item_named(producer, title).placed())))
 }
 
 pub fn drop_by_hand(presenter: TestClient, title: Str) {
   presenter.send(Server.arranging.set_pulled(nine, item_named(presenter, title).id, true))
+}
+
+pub fn hand_over(client: TestClient, hour: HourId, presenter_id: Str) {
+  show = sheet_of(client, hour).show
+  _ = client.send(Server.shows.update(hour, Edit.of(show, Show { ..show, presenter_id })))
 }
 
 pub fn sheet_of(client: TestClient, hour: HourId = nine) -> Sheet {

@@ -1,4 +1,4 @@
-// What a producer does with their own items.
+// What a producer does with their own items, and how they copy anyone's.
 import calls { Edit, Seen }
 import server/backend { Tx, User }
 import server/private_rows { Private }
@@ -66,6 +66,16 @@ export mutation move(user: User, edit db: State, edit tx: Tx, seen: Seen<Placed>
   db.items.put(seen.value.id, Item { ..item, hour, position, stage: :queued })
   check_still_locked(db, item.hour, locked_here, tx.now)
   check_still_locked(db, hour, locked_there, tx.now)
+}
+
+// Adds the item to a later hour as the user's own, as it stands now. They could read any note that
+// the copy had, so it only gets one that they may read already.
+export mutation copy_to(user: User, edit db: State, edit tx: Tx, id: Text, hour: HourId) -> Text {
+  me = access.member(user)
+  original = me.item(db, id)
+  if hour <= original.hour { fail calls.invalid("An item can only be copied to a later hour.") }
+  entered = ItemForm { details: original.details, note: me.note(db, id) }
+  add(user, edit db, edit tx, hour, entered)
 }
 
 export mutation withdraw(user: User, edit db: State, edit tx: Tx, seen: Seen<Placed>) {

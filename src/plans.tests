@@ -31,6 +31,7 @@ type ItemStep =
   | reword(Minutes, Bool)
   | move(Bool)
   | withdraw(Bool)
+  | copy_to_ten(by_ann: Bool)
   | fix(Start?)
   | pull(Bool)
   | put_last
@@ -124,6 +125,17 @@ test "it agrees on which changes would free an item that may have aired" {
   action: ItemStep = each(:withdraw(false), :move(false), :reword(1, false), :reword(25, false))
   late: List<Step> = [:pass_time(25), :pass_time(each(11, 12, 21)), :on_item(4, action)]
   check_run(overbook + late)
+}
+
+// Ten o'clock's log is behind, and its item of 25:10 is locked. A copy of the floods fits after it,
+// but one of the fixed item would delay it, or comes too late.
+test "it agrees on copies into an hour that's going out" {
+  booking: List<Step> = [
+    :add_fixed(:live, 20, 5), :turn_to_other_hour, :add(:live, :low, 25), :turn_to_other_hour,
+  ]
+  copying: Step = :on_item(each(3, 4), :copy_to_ten(by_ann: false))
+  late: List<Step> = [:wait_for_news(0), :pass_time(each(4, 20)), copying, copying]
+  check_run(booking + late)
 }
 
 test "it agrees on when the next hour can begin" {
@@ -275,6 +287,21 @@ fn Run.add(edit self, hour: Sheet, added: Details) {
   if id != "" { @hours[at].items[hour.items.size].id = id }
 }
 
+fn Run.copy_to_ten(edit self, original: PlainItem, is_anns: Bool) {
+  (copier, at) = (if is_anns { copy @crew.ann } else { copy @crew.bo }, @at)
+  (own_hour, count) = (sheet_of(copier), @hours[1].items.size)
+  var id = ""
+  @as_producer(
+    () => { id = copier.send(Server.items.copy_to(original.id, ten)) },
+    hours => {
+      if at == 1 { fail Refusal { words: "only be copied to a later hour" } }
+      hours[1].place(PlainItem { id: "", is_anns, details: original.details })
+    },
+  )
+  if id != "" { @hours[1].items[count].id = id }
+  expect sheet_of(copier) == own_hour
+}
+
 fn Run.record(edit self, hour: Sheet, seconds: Int) {
   (pat, at, ran) = (copy @crew.pat, @at, Length { seconds: seconds.clamp(1, 3600) })
   @both(
@@ -322,6 +349,7 @@ fn Run.act_on(edit self, hour: Sheet, i: Int, action: ItemStep) {
         hours[1].place(moved)
       },
     )
+    :copy_to_ten(is_anns) => @copy_to_ten(listed[i], is_anns)
     :withdraw(_) => @as_producer(
       () => producer.send(Server.items.withdraw(seen)),
       hours => { _ = hours[at].take_out(i, by_ann) },
