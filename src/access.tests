@@ -36,6 +36,7 @@ test "each route refuses those whom it isn't for" with scenarios {
     :shared_input("/_calls/items/move", "hour"),
     :shared("/_calls/lists/dropped"),
     :shared("/_calls/lists/openings"),
+    :shared("/_calls/lists/copy_openings"),
   ])
 }
 

@@ -1,9 +1,10 @@
 // Copying an item to a later hour.
 import calls { Seen }
 import tasks
-import server/scenarios { kill, start }
+import server/scenarios { TestClient, kill, start }
 import ../share/details { ItemForm }
 import ../share/hours { Show }
+import ../share/hours { HourId }
 import ./account { joined, signed_in }
 import ./fixtures {
   add_item, copy_item, details_edit, drop_by_hand, edit_item, eleven, hand_over, item_named,
@@ -20,6 +21,10 @@ with scenarios
 const just_travel: List<Text> = [
   "0:00 News 3:00", "3:00 Filler 27:00", "30:00 Travel 2:00", "32:00 Filler 28:00",
 ]
+
+fn offered(copier: TestClient, title: Str) -> List<HourId> {
+  copier.send(Server.lists.copy_openings(item_named(copier, title).id, none)).map(it => it.when.id)
+}
 
 test "a copy keeps its fixed start and its note, and is planned like a new item" {
   play(() => {
@@ -90,6 +95,7 @@ test "a locked item can be copied, but only to a later hour that's scheduled" {
     bo = repeating_morning().bo
     wait_until(bo, "5:00")
     expect move_to_ten(bo, "Choir") fails e and e.message.starts_with("It may have aired.")
+    expect offered(bo, "Choir") == [ten, eleven]
     for hour in [ten, eleven] { copy_item(bo, "Choir", hour) }
     expect item_named(bo, "Choir").is_overdue
 
@@ -107,12 +113,14 @@ test "a copy is refused once its fixed start has passed, it can't finish or the 
   play(() => {
     bo = repeating_morning().bo
     set_clock(bo, 3600 + 30 * 60 + 1)
+    expect offered(bo, "Travel") == [eleven]
     expect copy_item(bo, "Travel", ten) fails e
       and e.message == "The clock is already past 30:00 in that hour."
     set_clock(bo, 3600 + 52 * 60 + 1)
     expect copy_item(bo, "Choir", ten) fails e
       and e.message == "It's too late for that. The news is in 7:59."
     set_clock(bo, 7200)
+    expect offered(bo, "Choir") == [eleven]
     expect copy_item(bo, "Choir", ten) fails e
       and e.message == "That hour is over. Choose a later one."
   })
@@ -122,6 +130,7 @@ test "a copy can't free an item that may have aired" {
   play(() => {
     bo = repeating_morning().bo
     set_clock(bo, 3600 + 5 * 60)
+    expect offered(bo, "Travel") == [eleven]
     expect copy_item(bo, "Travel", ten) fails e and e.message.starts_with("The log is behind")
     expect sheet_of(bo, ten).items.map(it => (it.details.title, it.is_overdue))
       == [("Phone-in", true)]

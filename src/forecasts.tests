@@ -59,7 +59,7 @@ fn details_of(drawn: Drawn, title: Str) -> Details {
 fn fill(producer: TestClient, hour: HourId, drawn: DrawnHour) {
   (a, b, c, d) = drawn.first
   for i, item in [a, b, c, d] + drawn.more {
-    entered = details_of(item, "Item {i}")
+    entered = details_of(item, "Item {i} at {hour}")
     is_refused = forecast.refusal_to_add(sheet_of(producer, hour), entered, 0) is not none
     add_item(
       producer,
@@ -224,6 +224,35 @@ test "an item in the hour that's going out is offered a later one just if it can
       moving = Server.items.move(Seen.of(item_named(crew.ann, listed.details.title).placed()), ten)
       if is_offered { crew.ann.send(moving) } else { expect crew.ann.send(moving) fails _ }
     }
+  })
+}
+
+// The original is one of a drawn hour's items, so it may be locked, dropped, on air or logged.
+test "an hour is offered for a copy just if it takes one, with the fit that it then has" (
+  drawn: (DrawnHour, DrawnHour),
+  progress: (Progress, Progress?),
+  pick: u8,
+) {
+  set_time_limit(5m)
+  play(() => {
+    crew = empty_morning()
+    fill(crew.ann, nine, drawn.0)
+    fill(crew.ann, ten, drawn.1)
+    begin(crew.pat, nine, progress.0)
+    if progress.1 is some(later) { begin(crew.pat, ten, later) }
+
+    (own_hour, before) = (sheet_of(crew.bo), sheet_of(crew.bo, ten))
+    original = own_hour.items[pick % own_hour.items.size]
+    offers = crew.bo.send(Server.lists.copy_openings(original.id, none))
+    copying = Server.items.copy_to(original.id, ten)
+    if offers.first_where(it => it.when.id == ten) is some(offered) {
+      id = crew.bo.send(copying)
+      expect offered.fit == how_it_fits(id, before, sheet_of(crew.bo, ten))
+    } else {
+      expect crew.bo.send(copying) fails e and e.kind is :invalid
+    }
+
+    expect sheet_of(crew.bo) == own_hour
   })
 }
 

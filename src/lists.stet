@@ -1,4 +1,4 @@
-// Items from many hours at once, and the hours that one could move to.
+// Items from many hours at once, and the hours that one could be moved or copied to.
 import time
 import server/backend { Now, User }
 import ../share/details { Details }
@@ -10,7 +10,7 @@ import ./access { Member }
 import ./calendar { Calendar }
 import ./sheets { sheets_for }
 import ./plans
-import ./state { State }
+import ./state { Item, State }
 
 const week_seconds = 7 * 24 * hour_seconds
 
@@ -86,11 +86,33 @@ export query openings(
   id: Text,
   from_date: time.Date?,
 ) -> List<Opening> {
-  (me, local) = (access.member(user), Calendar(db.station.zone))
+  me = access.member(user)
   item = me.item(db, id)
   own_hour = sheets_for(me, db, [item.hour], now)[0]
   if not forecast.may_take_out(own_hour, id, seconds_into(item.hour, now)) { return [] }
+  later_openings(me, db, item, from_date, now)
+}
 
+// The same for a copy, which takes nothing out of the item's own hour.
+export query copy_openings(
+  user: User,
+  db: State,
+  now: Now,
+  id: Text,
+  from_date: time.Date?,
+) -> List<Opening> {
+  me = access.member(user)
+  later_openings(me, db, me.item(db, id), from_date, now)
+}
+
+fn later_openings(
+  me: Member,
+  db: State,
+  item: Item,
+  from_date: time.Date?,
+  now: Moment,
+) -> List<Opening> {
+  local = Calendar(db.station.zone)
   not_before = from_date.map(date => local.start_of(date)) else 0
   in_time_from = seconds(now) + item.details.shortest() - hour_seconds
   first = max(max(item.hour + 1, in_time_from), not_before)

@@ -22,6 +22,7 @@ pub type Query =
   | mine
   | dropped_count
   | openings(Text, time.Date?)
+  | copy_openings(Text, time.Date?)
 
 type Reply =
   | hour(Sheet)
@@ -41,6 +42,7 @@ fn reply_to(query: Query, user: User, db: State, now: Now) -> Reply {
     :mine => :items(lists.mine(user, db, now))
     :dropped_count => :count(lists.my_dropped_count(user, db, now))
     :openings(id, from_date) => :openings(lists.openings(user, db, now, id, from_date))
+    :copy_openings(id, from_date) => :openings(lists.copy_openings(user, db, now, id, from_date))
   } catch refusal {
     match refusal {
       CallError(reason) => :refused(reason)
