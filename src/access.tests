@@ -4,7 +4,6 @@ import server/access_test { Customer }
 import server/scenarios { TestClient, anonymous, wait }
 import server/two_worlds
 import ../share/details { ItemForm }
-import ../share/hours { HourId, Show }
 import ../share/log { open_filler }
 import ./arranging
 import ./account { joined, signed_in }

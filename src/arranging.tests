@@ -122,6 +122,7 @@ test "the presenter is offered only the versions of a recording that end before 
     log_lengths(pat, ["3:00", "45:00"])
     tab = pat.open_tab("/hours/{nine}")
     tab.click("Actions for Choir")
-    expect tab.texts(css("[role=menuitem]")) == ["Play instead · 12:00", "Drop from this hour"]
+    expect tab.texts(css("[role=menuitem]"))
+      == ["Play instead · 12:00", "Drop from this hour", "Copy to a later hour"]
   })
 }

@@ -174,6 +174,14 @@ pub fn rows(tab: BrowserTab) -> List<Text> {
   List.filled_by(lengths.size, i => "{starts[i]} {titles[i]} {lengths[i]}")
 }
 
+// Returns what an item's menu offers.
+pub fn actions_for(tab: BrowserTab, title: Str) -> List<Text> {
+  tab.click("Actions for {title}")
+  offered = tab.texts(css("[role=menuitem]"))
+  tab.press("escape")
+  offered
+}
+
 pub fn choose(tab: BrowserTab, title: Str, action: Str) {
   tab.click("Actions for {title}")
   tab.click(action)

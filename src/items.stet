@@ -73,7 +73,10 @@ export mutation move(user: User, edit db: State, edit tx: Tx, seen: Seen<Placed>
 export mutation copy_to(user: User, edit db: State, edit tx: Tx, id: Text, hour: HourId) -> Text {
   me = access.member(user)
   original = me.item(db, id)
-  if hour <= original.hour { fail calls.invalid("An item can only be copied to a later hour.") }
+  if hour <= original.hour {
+    fail calls.invalid("An item can only be copied to a later hour.")
+  }
+
   entered = ItemForm { details: original.details, note: me.note(db, id) }
   add(user, edit db, edit tx, hour, entered)
 }

@@ -2,8 +2,8 @@ import calls { Edit, Seen }
 import test_tabs { css }
 import server/scenarios { becomes_true, wait }
 import ./fixtures {
-  details_edit, Crew, add_item, busy_morning, eleven, item_named, lines_of, log_lengths, nine,
-  piece, ten,
+  actions_for, details_edit, Crew, add_item, busy_morning, eleven, item_named, lines_of,
+  log_lengths, nine, piece, ten,
 }
 import ./items
 import ./main { play }
@@ -104,7 +104,8 @@ test "items wait for an unfinished log, and are freed when the presenter closes 
     wait(1h)
     (ann, pat) = (crew.ann.open_tab("/mine"), crew.pat.open_tab("/hours/{nine}"))
     expect ann.texts(css("tbody .badge")) == ["Not logged", "Not logged"]
-    expect ann.count(css("tbody button")) == 0 and not pat.is_visible("Add an item")
+    for title in ["Mayor", "Quiz"] { expect actions_for(ann, title) == ["Copy to a later hour"] }
+    expect ann.count(css("tbody button")) == 2 and not pat.is_visible("Add an item")
 
     pat.click("Ran up to the news · 57:00")
     expect becomes_true(5s, () => ann.texts(css("tbody .badge")) == ["Dropped", "Aired"])

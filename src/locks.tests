@@ -5,8 +5,9 @@ import server/scenarios { TestClient, becomes_true, wait }
 import ../share/details { ItemForm }
 import ./arranging
 import ./fixtures {
-  add_item, choose, edit_item, eleven, ending, item_named, length, lines_of, log_lengths,
-  move_to_ten, nine, phone_in_morning, piece, set_clock, sheet_of, ten, wait_until, withdraw,
+  actions_for, add_item, choose, edit_item, eleven, ending, item_named, length, lines_of,
+  log_lengths, move_to_ten, nine, phone_in_morning, piece, set_clock, sheet_of, ten, wait_until,
+  withdraw,
 }
 import ./items
 import ./lists
@@ -45,13 +46,13 @@ test "a screen that's open tells the producer when their item is locked, and whe
     crew = phone_in_morning()
     wait_until(crew.ann, "2:55")
     (ann, bo) = (crew.ann.open_tab(address), crew.bo.open_tab(address))
-    expect ann.is_visible("Actions for Report") and not ann.is_visible(may_have_aired)
+    expect actions_for(ann, "Report").has("Edit") and not ann.is_visible(may_have_aired)
 
     wait(9s)
     expect ann.texts(css(".heading:has(.warning) :is(strong, .warning)"))
       == ["Report", may_have_aired]
-    expect not ann.is_visible("Actions for Report")
-    expect bo.is_visible("Actions for Phone-in") and not bo.is_visible(may_have_aired)
+    expect actions_for(ann, "Report") == ["Copy to a later hour"]
+    expect actions_for(bo, "Phone-in").has("Edit") and not bo.is_visible(may_have_aired)
 
     log_lengths(crew.pat, ["12:00"])
     expect becomes_true(5s, () => ann.is_visible("Place Report later"))

@@ -3,7 +3,8 @@ import test_tabs { BrowserTab, css }
 import server/scenarios { becomes_true, wait }
 import ../share/details { ItemForm }
 import ./fixtures {
-  add_item, busy_morning, choose, empty_morning, log_lengths, nine, piece, rows, ten, wait_until,
+  actions_for, add_item, busy_morning, choose, empty_morning, log_lengths, nine, piece, rows, ten,
+  wait_until,
 }
 import ./items
 import ./main { play }
@@ -67,10 +68,11 @@ test "a mistake in a length is explained, and a lost reply adds the item once" w
   })
 }
 
-test "a producer edits and withdraws their own items, and is offered nobody else's" with test_tabs {
+test "a producer edits and withdraws their own items, and can only copy anyone else's"
+    with test_tabs {
   play(() => {
     tab = busy_morning().ann.open_tab("/hours/{nine}")
-    expect not tab.is_visible("Actions for Choir")
+    expect actions_for(tab, "Choir") == ["Copy to a later hour"]
     choose(tab, "Quiz", "Edit")
     tab.type("Full length", "11:15")
     tab.click("Save")
@@ -140,7 +142,8 @@ test "the presenter sees what an overrun will cost, and ends it with one press" 
     (pat, ann) = (crew.pat.open_tab("/hours/{nine}"), crew.ann.open_tab("/hours/{nine}"))
     expect countdowns(pat) == ["Still to run", "0:05", "To the news", "37:05"]
     expect pat.is_visible("From 09:03:00, planned to 09:23:00 · Next: Choir")
-    expect ann.count(css(".studio button")) == 0 and not ann.is_visible("Actions for Mayor")
+    expect ann.count(css(".studio button")) == 0
+    expect actions_for(ann, "Mayor") == ["Copy to a later hour"]
 
     wait(2m + 35s)
     expect countdowns(pat) == ["Over by", "2:30", "To the news", "34:30"]

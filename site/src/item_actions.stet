@@ -7,20 +7,22 @@ import widgets/menus { MenuItem }
 import ../../share/sheet { ShownItem }
 import ../../src/items
 import ./item_forms { EditDialog }
-import ./move_dialog { MoveDialog }
+import ./later_hour { CopyDialog, MoveDialog }
 
-type Opened = nothing | editor(Text) | mover(Text)
+// A copier keeps its item, since it stays open even if that leaves the list.
+type Opened = nothing | editor(Text) | mover(Text) | copier(ShownItem)
 
 var opened = Opened.nothing
 
 pub view ItemDialogs(shown: [ShownItem]) {
-  live is_listed = shown.any(item => @opened == :editor(item.id) or @opened == :mover(item.id))
+  live has_item = @opened is :copier(_)
+    or shown.any(item => @opened == :editor(item.id) or @opened == :mover(item.id))
 
   task start_closed { @opened = :nothing }
 
   // Otherwise the dialog would spring open again if its item came back to this list.
   task close_when_gone {
-    run while not @is_listed
+    run while not @has_item
 
     @opened = :nothing
   }
@@ -28,6 +30,12 @@ pub view ItemDialogs(shown: [ShownItem]) {
   for item in shown {
     if @opened == :mover(item.id) { <MoveDialog item={item} on.close={@opened = :nothing}/> }
     if @opened == :editor(item.id) { <EditDialog item={item} on.close={@opened = :nothing}/> }
+  }
+  if @opened is :copier(chosen) {
+    <CopyDialog
+      item={shown.first_where(it => it.id == chosen.id) else chosen}
+      on.close={@opened = :nothing}
+    />
   }
 }
 
@@ -60,13 +68,13 @@ pub view ItemMenu(item: ShownItem, has_more: Bool = false, children: view()) {
     }
   }
 
-  if not (item.may_move or has_more) { return }
   <menus.Menu class="ghost icon small" aria-label="Actions for {@title}">
     view label() { <Icon name={icons.ellipsis}/> }
     if has_more { children() }
     if item.may_edit {
       <MenuItem on.click={@opened = :editor(item.id)}>"Edit"</MenuItem>
     }
+    <MenuItem on.click={@opened = :copier(item)}>"Copy to a later hour"</MenuItem>
     if item.may_move {
       <MenuItem on.click={@opened = :mover(item.id)}>"Move to a later hour"</MenuItem>
       <MenuItem on.click={withdraw()}>"Withdraw"</MenuItem>

@@ -3,7 +3,7 @@ ul { margin: 0; padding: 0; list-style: none }
 
 .line {
   display: grid;
-  grid-template-columns: 4.75rem minmax(0, 1fr) auto 3.25rem 2rem;
+  grid-template-columns: 4.75rem minmax(0, 1fr) auto 3.25rem var(--actions-width, 2rem);
   align-items: center;
   gap: 0 0.75rem;
   width: 100%;
@@ -19,7 +19,11 @@ time, .length { font-variant-numeric: tabular-nums; font-weight: 600 }
 .marks :global(.priority) { width: 5.25rem }
 .aired { background: color-mix(in srgb, var(--muted) 55%, transparent); color: var(--muted-foreground) }
 .playing { background: color-mix(in srgb, var(--on-air) 9%, transparent); box-shadow: inset 4px 0 var(--on-air) }
+.actions { display: flex; flex-wrap: wrap; justify-content: end }
 .next-news { min-height: 2.75rem; border: 0; background: var(--muted) }
+
+/* A logged item has the presenter's pencil beside its menu, or above it on a phone. */
+.correctable { --actions-width: 4rem }
 
 /* Rows that can be dragged line up with the rest, with the handle in their margin. */
 .movable { gap: 0; margin: 0; padding: 0 }

@@ -5,14 +5,14 @@ import ../../share/length { Length, minutes }
 import ../../share/running_order { Line }
 import ../../share/sheet { Sheet, ShownItem }
 import ../../src/arranging
-import ./item_actions { PlaceButton }
+import ./item_actions { ItemMenu, PlaceButton }
 import ./item_parts { ItemHeading, PriorityMeter, Punctuality, StatusBadge }
 import ./presenter_actions { CorrectButton, HourItemMenu }
 
 pub view OrderList(hour: Sheet) {
   live lines = hour.order.lines
 
-  <div class="order">
+  <div class="order" class.correctable={hour.may_run and hour.cue.start > 0}>
     <ul aria-label="So far">
       // The log's lines come first, so their positions here are the log's own.
       for i, line in @lines key i {
@@ -24,6 +24,7 @@ pub view OrderList(hour: Sheet) {
                 and Length.of(line.seconds) is some(ran) {
               <CorrectButton hour={hour} line={i} title={hour.title_of(line.content)} ran={ran}/>
             }
+            if hour.item_of(line.content) is some(item) { <ItemMenu item={item} key={item.id}/> }
           </LineRow>
         </li>
       }
