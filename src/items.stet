@@ -71,6 +71,38 @@ export mutation move(user: User, edit db: State, edit tx: Tx, seen: Seen<Placed>
 // Adds the item to a later hour as the user's own, as it stands now. They could read any note that
 // the copy had, so it only gets one that they may read already.
 export mutation copy_to(user: User, edit db: State, edit tx: Tx, id: Text, hour: HourId) -> Text {
+  // The copy is a new item of the user's, which waits behind all the others in a later hour.
+  claim if succeeds {
+    (old db).items.row(result) is none
+      and (old db).items.row(id) is some(source)
+      and db.items.row(result) is some(made)
+      and made.details == source.details
+      and made.producer_id == user.id
+      and made.hour == hour
+      and hour > source.hour
+      and made.stage is :queued
+      and (every other: Text {
+        if (old db).items.row(other) is some(ahead) and ahead.hour == hour {
+          ahead.position < made.position
+        }
+      })
+  }
+
+  // No hour, log, other item or other note changes.
+  claim if succeeds {
+    identical(db.hours, (old db).hours)
+      and (every other: Text {
+        other == result
+          or (identical(db.items.row(other), (old db).items.row(other))
+            and identical(db.notes.row(other), (old db).notes.row(other)))
+      })
+  }
+
+  // Nobody gets at a note by copying it.
+  claim if succeeds and not access.may_read_note(old db, id, user.id, user.role) {
+    db.notes.row(result) is none
+  }
+
   me = access.member(user)
   original = me.item(db, id)
   if hour <= original.hour {
