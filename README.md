@@ -2,7 +2,7 @@
 
 The running order for a small radio station, where the news begins exactly on the hour.
 
-Producers add items to an hour, each with a full length, perhaps a short version, and a priority. In the studio, the presenter sees what's on air, the countdown to the news and what an overrun is about to cost, and logs each item with one press. The start times then move, and items are shortened and dropped from the lowest priority up. An essential item can have a fixed start, such as the travel at half past, and the rest are planned around it. A dropped item's producer sees how it would fit in each later hour, and picks one.
+Producers add items to an hour, each with a full length, perhaps a short version, and a priority. In the studio, the presenter sees what's on air, the countdown to the news and what an overrun is about to cost, and logs each item with one press. The start times then move, and items are shortened and dropped from the lowest priority up. An essential item can have a fixed start, such as the travel at half past, and the rest are planned around it. A dropped item's producer sees how it would fit in each later hour, and picks one. Anyone who can add items can also copy any item to a later hour, as their own.
 
     ADMIN_EMAIL=you@example.com ADMIN_PASSWORD=… stet run --watch    # then open http://127.0.0.1:8081
 
@@ -40,23 +40,28 @@ That account is the first manager. Set the time zone under Station, schedule a s
 - Correcting a length leaves what's on air alone, unless that's a recording which would now run into the news, or no time is left for it.
 - Only presenters and managers schedule hours, never in the past, and no new hour overlaps another. A booking's day, and the day when its repeats end, are within 730 days of the station's date. Finding that date is only tested. Only managers change the station's settings.
 
+**A copy that's accepted:**
+- It's a new item of the copier's, with the title, kind, priority, lengths and fixed start that the original has then. It's in the chosen hour, which is later than the original's, and waits behind all the other items there. Nothing marks it as a copy, so all of the above applies to it as to a typed item.
+- No other item, note, hour or log changes, so the original's hour is just as it was.
+- It has no note unless the copier may read the original's. That it then has the same note is only tested.
+
 **Notes.** One function alone can open a note. It gives one only to the item's producer, a manager, or the presenter of the item's hour while they still have that role. For anyone else, the note's text and whether there is one make no difference to the reply or the refusal of any query that shows items.
 
 ### Where the proofs stop
 - The locks go by the log and the running order. An item that's played early, out of order or while filler is shown as on air isn't locked until it's logged, unless it's a planned one whose fixed start has passed. Filler that's left on air can push even that out of the plan, which frees it.
-- The proof about notes covers the six queries that src/privacy.stet lists. It doesn't cover a mutation's reply, or how long a reply takes.
+- The proof about notes covers the seven queries that src/privacy.stet lists. It doesn't cover a mutation's reply, or how long a reply takes.
 - Apart from putting a live item on by hand, they say what a call may do, and not that an allowed call succeeds. They trust Stet's store and sign-in, and they end at the server's reply.
 
 ### Checked on every save, but not proved
 The log agrees with the items on what's on air and what has aired. What's proved of an item that's on air rests on that.
 
 ### Only tested
-- **Which calls are accepted.** Random runs compare the server with a plain version (src/model.tests) on each refusal, each line, the cuts and the dropped list. That covers the order in which items are saved, skips, swaps and corrections too, and that a fixed item can't be reordered.
-- **Forecasts.** On drawn hours, "If it ends now" and "Fits in full" are compared with what happens once the length is logged or the item is placed. So are the form's warning that the log is behind, its refusals of a fixed start, and the choice of later hours. What the presenter is told before playing another item is tested on examples.
+- **Which calls are accepted.** Random runs compare the server with a plain version (src/model.tests) on each refusal, each line, the cuts and the dropped list. That covers the order in which items are saved, copies, skips, swaps and corrections too, and that a fixed item can't be reordered.
+- **Forecasts.** On drawn hours, "If it ends now" and "Fits in full" are compared with what happens once the length is logged or the item is placed. So are the form's warning that the log is behind, its refusals of a fixed start, and the choice of later hours, for a move or a copy. What the presenter is told before playing another item is tested on examples.
 - **The press that ends filler at a fixed start.** The page works out that length, and the server logs it like any other.
 - **That the plan holds still** when a dropped item is taken away, or an item runs to time. With fixed items it may change if that item came after a dropped one.
 - **The studio's clock,** on a device whose own is wrong, is set during an item, or can't reach the server's. On a slow connection it can be out by up to a second and a half.
-- **That mutations don't give a note away,** including after a move, a handover or a change of role.
+- **That mutations don't give a note away,** including after a move, a copy, a handover or a change of role.
 - Keeping newcomers out of each route, that only managers invite people and give roles, time zones, and all that the page shows.
 
 The tests also try races, stale screens, lost replies, crashes and random clicks. Run them with `stet test --scripts`, and the proofs with `stet prove`.
