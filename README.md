@@ -12,48 +12,54 @@ That account is the first manager. Set the time zone under Station, schedule a s
 
 ### Proved
 **The plan,** for any items and any time left:
-- Fixed items go in time order. None starts early, and one is late only if it comes first or straight after another fixed item, so no unfixed item ever delays it.
+- Fixed items go in time order, and none starts early. One is late only if it comes first in the plan, or straight after another fixed item. So what's on air can delay it, but an unfixed item that's still to come can't.
 - The other items keep their order, each with no gap before it. One waits until after a fixed item only if it, or one ahead of it, would have overlapped that.
 - Items *fit* if that layout ends by the news. With nothing fixed, that's just when their lengths add up to no more than the time left.
 - The planned items and the filler add up to that time exactly, and each item is planned at a supplied length or dropped.
 - Nothing is cut while everything fits, and nothing is dropped while shortening would do.
 - An item is dropped only if it wouldn't fit beside just the more important ones that stay, on either side of any fixed item. It's shortened only if it wouldn't fit in full with the less important ones shortened. Fixed items are the most important, earliest first.
 
-**The running order that the server sends:**
-- It's the log, what's on air, just the items that the plan keeps, at their planned starts and lengths, and filler. Filler that's still to come is last, or just before a fixed item. Its lines follow one another with no gap and end at 60:00.
+**The running order that the server sends.** An item is *waiting* until it goes on air, unless the presenter has dropped it.
+- It has the log, then what's on air, and then just the plan's items, at their planned starts and lengths. Filler that's still to come is last, or just before a fixed item. The lines follow one another with no gap and end at 60:00.
 - The plan is made from all of the hour's waiting items, in their saved order, for all of the time after what's on air.
-- Each waiting item is on one line or listed once as dropped, never both, and is labeled to match. Cuts never change the order of the unfixed items, or of the fixed ones. This rests on the check below, that a waiting item isn't in the log too.
-- Once an hour is over, the clock drops nothing from it, and its log counts as unfinished while it has room for a waiting item.
+- Each waiting item is on one line or listed once as dropped, never both, and is labeled to match. Cuts never change the order of the unfixed items, or of the fixed ones.
+- Once an hour is over, its plan goes by the log alone, and not by the clock. That log counts as unfinished while it has room for a waiting item.
 - Each of a producer's dropped items is in their list of dropped items.
 
-**Every mutation:**
+**Every change that anyone makes:**
 - Only its producer adds, edits, moves or withdraws an item, or changes its note. They can't while it's on air, and nobody can once it's logged.
-- Once the clock is past a planned item's start, or its fixed start if it has one, nobody edits, moves or withdraws it, or changes its note. After any add, edit, move or withdrawal of another item, it's still planned and still locked. Each of those calls checks that on the new running order, and is refused otherwise.
+- A planned item is *locked* once the clock is past its start, or its fixed start if it has one. Nobody then edits, moves or withdraws it, or changes its note.
+- Adding, editing, moving or withdrawing another item never drops or unlocks a locked one, though it may change its planned start or length. That's checked on every such call, which is refused otherwise.
 - Once an hour is over, even with its log unfinished, only an item that was dropped from it can be moved or withdrawn.
-- No item is added to or edited in an hour that's over, or moved to an earlier one. Every item is in a scheduled hour, and every note has its item.
+- No item is added to or edited in an hour that's over, though the proof leaves out a dropped item's note. No item moves to an earlier hour.
+- Every item is in a scheduled hour, and every note has its item.
 - An item that's added, edited or moved with a fixed start is essential. At that start and its full length it ends by the news, and overlaps none of that hour's other fixed items, even a dropped one. No start is set, changed or moved into an hour once the clock is past it.
 - Only an hour's presenter or a manager changes the hour or its log, reorders its items or drops one by hand.
 - A log gets no line before its hour, never loses one, and has a recording only at a supplied length.
 - An item goes on air only at a supplied length. A recording goes on, or stays on after a correction, only if the log leaves it time to end by the news.
-- Logging a length puts the new plan's first line on air. That's an item at its planned length, or filler if no item fits or the first is a fixed one that isn't due yet. The studio logs what the presenter saw on air, at the length that the page sent.
+- Logging a length records what the presenter saw on air, at the length that the page sent, and puts the new plan's first line on air. That's an item at its planned length, or filler if no item fits or the first is a fixed one that isn't due yet.
 - While the log has any time left, a live item that the presenter chooses isn't refused for being too long.
 - Correcting a length leaves what's on air alone, unless that's a recording which would now run into the news, or no time is left for it.
-- Only presenters and managers schedule hours, never in the past, and no new hour overlaps another. A booking's day, and the day when its repeats end, are within 730 days of the station's date. Finding that date is only tested. Only managers change the station's settings.
+- Only presenters and managers schedule hours, and never one that's over or overlaps another. A booking's day, and the day when its repeats end, are at most 730 days after the station's date. Finding that date, and the hours that a booking covers, is only tested.
+- Only managers change the station's settings.
 
 **A copy that's accepted:**
 - It's a new item of the copier's, with the title, kind, priority, lengths and fixed start that the original has then. It's in the chosen hour, which is later than the original's, and waits behind all the other items there. Nothing marks it as a copy, so all of the above applies to it as to a typed item.
-- No other item, note, hour or log changes, so the original's hour is just as it was.
+- The original's hour is just as it was, and no other item, note, hour or log is edited. Like any new item, though, the copy can get others in its own hour shortened or dropped.
 - It has no note unless the copier may read the original's. That it then has the same note is only tested.
 
-**Notes.** One function alone can open a note. It gives one only to the item's producer, a manager, or the presenter of the item's hour while they still have that role. For anyone else, the note's text and whether there is one make no difference to the reply or the refusal of any query that shows items.
+**Notes:**
+- A note is read only for its item's producer, a manager, or the presenter of the item's hour while they still have that role. A copied note belongs to the copy, so the copy's presenter can read it, and the copier still can after losing the right to read the original's.
+- For anyone else, the lists of hours and items are the same whatever the note says, and whether or not there is one.
 
 ### Where the proofs stop
 - The locks go by the log and the running order. An item that's played early, out of order or while filler is shown as on air isn't locked until it's logged, unless it's a planned one whose fixed start has passed. Filler that's left on air can push even that out of the plan, which frees it.
-- The proof about notes covers the seven queries that src/privacy.stet lists. It doesn't cover a mutation's reply, or how long a reply takes.
-- Apart from putting a live item on by hand, they say what a call may do, and not that an allowed call succeeds. They trust Stet's store and sign-in, and they end at the server's reply.
+- The proof that a hidden note changes no list covers the replies and refusals of the seven queries in src/privacy.stet. It doesn't cover the reply to a change, or how long a reply takes.
+- The proofs take an hour's saved order as given. Nothing proves that a drag gives the order that the presenter asked for, and one can drop the dragged item (see REVIEWS.md).
+- Apart from putting a live item on by hand, the proofs say what a call may do, and not that an allowed call succeeds. They trust Stet's store and sign-in, and they end at the server's reply.
 
 ### Checked on every save, but not proved
-The log agrees with the items on what's on air and what has aired. What's proved of an item that's on air rests on that.
+The log agrees with the items on what's on air and what has aired. What's proved about an item that's on air or logged rests on that, as does each waiting item being in just one place.
 
 ### Only tested
 - **Which calls are accepted.** Random runs compare the server with a plain version (src/model.tests) on each refusal, each line, the cuts and the dropped list. That covers the order in which items are saved, copies, skips, swaps and corrections too, and that a fixed item can't be reordered.
@@ -61,7 +67,7 @@ The log agrees with the items on what's on air and what has aired. What's proved
 - **The press that ends filler at a fixed start.** The page works out that length, and the server logs it like any other.
 - **That the plan holds still** when a dropped item is taken away, or an item runs to time. With fixed items it may change if that item came after a dropped one.
 - **The studio's clock,** on a device whose own is wrong, is set during an item, or can't reach the server's. On a slow connection it can be out by up to a second and a half.
-- **That mutations don't give a note away,** including after a move, a copy, a handover or a change of role.
+- **That the reply to a change doesn't give a note away,** including after a move, a copy, a handover or a change of role.
 - Keeping newcomers out of each route, that only managers invite people and give roles, time zones, and all that the page shows.
 
 The tests also try races, stale screens, lost replies, crashes and random clicks. Run them with `stet test --scripts`, and the proofs with `stet prove`.
