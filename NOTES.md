@@ -1,7 +1,7 @@
 # Notes
 
 ## Open questions
-1. **Should a copy have the original's note when the person who copies it may not read that?** The ticket gives every copy the note, but a note is only for its producer, its hour's presenter and the managers, and whoever copies would read it as the copy's producer. We keep that rule, so such a copy has no note. If Ann copies Bo's travel, she has to type a cue of her own. A presenter or manager who may read a note does copy it, just as they could type it, and the copy's presenter then sees it.
+None.
 
 ## Rules that always hold
 
@@ -11,7 +11,7 @@
 - A **presenter** can also schedule hours. In the hours that they present, they set the order, drop items by hand and record what went out.
 - A **manager** can also stand in for any hour's presenter, gives out roles and sets the station's name and time zone.
 - An item's note is seen only by its producer, the presenter of its hour and the managers. That goes by the roles that people have now, and the hour that it's in now. It's deleted with its item.
-- A copy gets the original's note only if whoever copies it may read that at the press. Otherwise nothing tells them whether there is one.
+- A copy gets the original's note only if whoever copies it may read that at the press. Otherwise the copy has no note, and nothing tells them whether the original has one.
 
 ### Items
 - Nobody edits, moves to another hour or withdraws someone else's item, or adds one in their name. That goes for managers too.
@@ -49,7 +49,7 @@
 - The news cuts off a live item that talks through the top of the hour, so a length that would pass the hour is refused.
 - If a recording breaks down partway, the presenter logs that time as filler, and can drop the recording for its producer to place again.
 - Recording a length or skipping puts the plan's next line on air, which may be filler. Later changes to the plan can't cut an item that's on air. The presenter can play another item or filler in its place, which means that it never went out.
-- The plan is made afresh once an item is on air. So one that was dropped from before it may come back after it, even if everything runs to time.
+- The plan is made afresh once an item is on air. So one that was dropped from before it may come back after it, even if everything runs to time. With a fixed item in the hour, that can drop a planned one, and nobody is warned beforehand.
 - One press logs filler as ending at the fixed start that it leads up to, even if the clock has passed that, and puts the item on. A live overrun past a fixed start is logged as it ran.
 - That press asks first if the fixed start is more than three seconds ahead, as for any length that ends ahead of the clock.
 - The studio counts down to the next planned fixed start. If they've all passed, it counts up from the first whose item is still to come.
@@ -64,6 +64,7 @@
 - The choice of a later hour lists up to 25. For a fixed item, hours in which its time is taken don't count toward that.
 - A move keeps an item's fixed start. So one that was dropped from an hour that's over has to be withdrawn and added again if its time is taken in every later one.
 - Anyone who can add items can copy any item, whoever's it is and whatever has become of it. The copy is their own new item, with the title, kind, priority, lengths and fixed start that the original has at the press. Later changes to one never reach the other.
+- A copied note belongs to the copy. Its presenter sees it, and whoever copied it still does after losing the right to read the original's.
 - A copy's hour has to be later than the original's. Beyond that, it's refused only for the same reasons as a new item, or because the original has been withdrawn. An unfixed item may be copied to the same hour twice.
 - A copy's hour is chosen as a move's is, from just the hours that would take it. One press makes one copy, and the choice stays open and says where it went, even if the original leaves the list that it was chosen from.
 - A list shows two lines of a note, and all of it once it's pressed.
@@ -71,10 +72,11 @@
 - An add, edit, move or withdrawal is refused if it would unlock another item, by dropping it or delaying its start. That goes for a presenter's own items too. The choice of a later hour offers no move that would be refused.
 - A producer's change to another item may shorten a locked one. It stays locked, and the presenter can still log it at either length.
 - The locks don't limit how the presenter runs the hour, and they follow the new running order. A dropped item isn't locked.
-- Filler that's left on air can push a fixed item out of the hour, which unlocks it. So a 0:30 spot at 59:30 counts as dropped from 59:31, until the presenter ends the filler at 59:30 or the hour is over.
+- Filler that's left on air can push any item out of the hour, and its producer can then move or withdraw it, even if it really aired. So a 0:30 spot that's fixed at 59:30 counts as dropped from 59:31, until the presenter ends the filler at 59:30 or the hour is over.
+- An item that's played early, after an underrun that isn't logged yet, isn't locked until its planned start has passed or the log puts it on air.
 - An item can't be put before one that has already aired.
 - If an hour ends with its log unfinished, the items that were still planned may have aired. They're locked until the presenter logs or drops them. That goes for items that were waiting behind filler too, until the presenter says how long it ran.
-- Nobody can withdraw the items of a producer who has left. The presenter can drop them, but their hours can't be canceled.
+- Nobody can withdraw the items of a producer who has left. The presenter can drop them, but their fixed times stay taken, and their hours can't be canceled.
 - A show repeats for up to a year, and keeps to its clock times, so it gains or loses an hour on a night when the clocks change. If any of its hours is taken, none is scheduled.
 - A whole booking is refused if its day, or the day when its repeats end, is more than 730 days after today's date at the station. The refusal gives the last day that's allowed. A show on that day may run past midnight, and hours that were scheduled further ahead stay.
 - An hour can only be canceled while it has no items and no log. A series is canceled one hour at a time.
