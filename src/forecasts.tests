@@ -9,6 +9,7 @@ import ../share/length { Length }
 import ../share/log { open_filler }
 import ../share/sheet { Sheet }
 import ./arranging
+import ./drawn_hours { Drawn, DrawnHour, Fives, Miss, Progress, begin, details_of, fill }
 import ./fixtures {
   add_item, empty_morning, item_named, log_lengths, march, nine, piece, set_clock, sheet_of, spot,
   ten, travel_morning,
@@ -20,74 +21,6 @@ import ./shows { Booking }
 import ./studio
 
 with scenarios
-
-// Lengths are in steps of five minutes, so that items often overbook an hour or fill it exactly.
-type Fives = Int where 1 <= it <= 7
-
-// A fixed item is essential, and is under five minutes long, so that several can share an hour.
-data Drawn { priority: Priority, full: Fives, short: Fives, start: Start }
-
-// An item is fixed at this many times five minutes, or isn't fixed if that's not above 0.
-type Start = Int where -22 <= it <= 11
-
-// Every drawn hour has at least these.
-data DrawnHour { first: (Drawn, Drawn, Drawn, Drawn), more: List<Drawn> } where more.size <= 4
-
-// How the hour has gone so far. `pulled` picks an item that the presenter has dropped by hand, and
-// with `is_held` they've just put filler on air.
-data Progress { pulled: u8?, logged: List<Fives>, is_held: Bool, minute: Minute }
-  where logged.size <= 3
-
-type Minute = Int where 0 <= it <= 59
-
-// A second either way decides whether something still fits.
-type Miss = Int where -1 <= it <= 1
-
-fn details_of(drawn: Drawn, title: Str) -> Details {
-  is_fixed = drawn.start > 0
-  unit = if is_fixed { 40 } else { 300 }
-  Details {
-    title,
-    kind: :live,
-    priority: if is_fixed { :essential } else { drawn.priority },
-    full: Length { seconds: drawn.full * unit },
-    short: if drawn.short < drawn.full { Length.of(drawn.short * unit) } else { none },
-    fixed_start: if is_fixed { FixedStart { seconds: drawn.start * 300 } } else { none },
-  }
-}
-
-fn fill(producer: TestClient, hour: HourId, drawn: DrawnHour) {
-  (a, b, c, d) = drawn.first
-  for i, item in [a, b, c, d] + drawn.more {
-    entered = details_of(item, "Item {i} at {hour}")
-    is_refused = forecast.refusal_to_add(sheet_of(producer, hour), entered, 0) is not none
-    add_item(
-      producer,
-      hour,
-      if is_refused { Details { ..entered, fixed_start: none } } else { entered },
-    )
-  }
-}
-
-// Plays the first part of an hour, and sets the clock.
-fn begin(presenter: TestClient, hour: HourId, progress: Progress) {
-  set_clock(presenter, hour - nine + progress.minute * 60)
-  if progress.pulled is some(pick) {
-    listed = sheet_of(presenter, hour).items
-    presenter.send(Server.arranging.set_pulled(hour, listed[pick % listed.size].id, true))
-  }
-
-  for size in progress.logged {
-    cue = sheet_of(presenter, hour).cue
-    if cue.start + size * 300 >= 3600 { break }
-    presenter.send(Server.studio.record(Seen.of(cue), Length { seconds: size * 300 }))
-  }
-
-  cue = sheet_of(presenter, hour).cue
-  if progress.is_held and cue.on_air.content is :item(_) {
-    presenter.send(Server.studio.play_instead(Seen.of(cue), open_filler))
-  }
-}
 
 // Works out what really happened from the two running orders' lines. `from` is the second at which
 // the time that was planned for begins.
