@@ -1,7 +1,11 @@
 // What a drag does to the running order, and to the items that are dropped from it.
 import test_tabs { BrowserTab, css }
 import server/scenarios { TestClient }
-import ./fixtures { add_item, empty_morning, fixed_at, piece, rows, ten }
+import ../share/planner { timed_by_hand }
+import ../share/sheet { Sheet, ShownItem }
+import ./arranging
+import ./drawn_hours { DrawnHour, Progress, begin, fill }
+import ./fixtures { add_item, empty_morning, fixed_at, nine, piece, rows, set_clock, sheet_of, ten }
 import ./main { play }
 
 with scenarios
@@ -72,5 +76,62 @@ test "a drag past a fixed row alone changes nothing" with test_tabs {
       "10:32:00 Floods 10:00", "10:42:00 Filler 18:00",
     ]
     expect dropped(tab) == ["Quiz"]
+  })
+}
+
+// ## Any drag, in any hour
+
+fn is_planned(item: ShownItem) -> Bool { item.status is :planned | :shortened }
+
+fn planned_unfixed(hour: Sheet) -> List<Text> {
+  hour.items.filter(item => is_planned(item) and not item.details.is_fixed()).map(item => item.id)
+}
+
+// Drags an item, and checks the ticket's rules by what the presenter sees before and after.
+fn check_drag(presenter: TestClient, id: Str, target: Text?) {
+  before = sheet_of(presenter)
+  presenter.send(Server.arranging.reorder(nine, id, target))
+  after = sheet_of(presenter)
+
+  var asked = before.items.filter(item => item.id != id)
+  dragged = before.item_of(:item(id)) else panic("it isn't there")
+  asked.insert(asked.find_where(item => item.id == target) else asked.size, dragged)
+  asked.retain(is_planned)
+  asked_ids = asked.filter(item => not item.details.is_fixed()).map(item => item.id)
+  expect planned_unfixed(after).filter(it => asked_ids.has(it))
+    == asked_ids.filter(it => planned_unfixed(after).has(it))
+
+  if is_planned(dragged) and asked_ids == planned_unfixed(before) { expect after == before }
+  if not before.items.any(item => item.details.is_fixed()) {
+    expect after.order.dropped.sorted() == before.order.dropped.sorted()
+  }
+
+  still_fit = timed_by_hand(asked.map(it => it.details), before.order.room).all(it => it.1 > 0)
+  back = after.items.filter(item => is_planned(item) and before.order.dropped.has(item.id))
+  for lost in asked.filter(item => after.order.dropped.has(item.id)) {
+    expect not still_fit or back.any(it => it.details.priority.rank > lost.details.priority.rank)
+  }
+}
+
+// A screen that's out of date can drag a dropped item too, or put another before one.
+test "a drag gives the order that was asked for, and drops nothing that could have stayed" (
+  drawn: DrawnHour,
+  progress: Progress?,
+) {
+  set_time_limit(5m)
+  play(() => {
+    crew = empty_morning()
+    fill(crew.ann, nine, drawn)
+    if progress is some(so_far) { begin(crew.pat, nine, so_far) }
+    movable = sheet_of(crew.pat).items
+      .filter(item => item.status is not :aired | :on_air and not item.details.is_fixed())
+      .map(item => item.id)
+
+    for id in movable {
+      // The clock stands still, since filler that's on air would change the plan too.
+      set_clock(crew.pat, (progress?.minute else 0) * 60)
+      for target in movable.filter(it => it != id) { check_drag(crew.pat, id, target) }
+      check_drag(crew.pat, id, none)
+    }
   })
 }
