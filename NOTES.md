@@ -22,6 +22,8 @@ None.
 - A copy is planned, cut and locked just as if the same person had typed it into that hour.
 - No item goes missing. Until its producer withdraws it, it's in just one place: in the log, on air, planned or listed as dropped.
 - Cuts never change the order of the unfixed items that stay, and fixed items go in time order.
+- A drag gives the order that was asked for, and one that passes only fixed rows changes nothing.
+- With nothing fixed, a drag never changes which items are dropped. With a fixed item, it drops one only if the planned ones no longer fit in that order, or one of a higher priority comes back.
 - A fixed item is essential. At its fixed start and full length it ends by the news, and overlaps none of its hour's other fixed items, even one that's dropped or has aired.
 - A fixed start isn't set, changed or moved into an hour once the clock is past it.
 
@@ -42,6 +44,7 @@ None.
 - A small cut is undone when a bigger one is needed anyway. So a low item can play in full while a more important one is shortened or dropped.
 - A fixed start is from 0:01 to 59:59 past the hour. Fixed items are the most important, earliest first. From the top down, each item is kept if it fits at its shortest, and then given its full length if that still fits.
 - Of two unfixed items with the same priority, the one that's later in the running order gives way first. A new, copied or moved item goes last. One whose fixed start is removed takes the place that it would have had without it.
+- A dropped item keeps its place in the order, and comes back there. But if a drag would drop a planned item, each dropped one first moves back until it's behind all the planned ones of its priority.
 - An hour may be overbooked. The same cuts apply at once, so producers know before it begins.
 - An item isn't added or moved to an hour if, by the clock, even its shortest version would run into the news.
 - An item that was cut for time comes back by itself if time is freed, until its producer moves it. One that the presenter dropped stays out until they put it back.

@@ -55,7 +55,7 @@ That account is the first manager. Set the time zone under Station, schedule a s
 ### Where the proofs stop
 - The locks go by the log and the running order. An item that's played early, out of order or while filler is shown as on air isn't locked until it's logged, unless it's a planned one whose fixed start has passed. Filler that's left on air can push even that out of the plan, which frees it.
 - The proof that a hidden note changes no list covers the replies and refusals of the seven queries in src/privacy.stet. It doesn't cover the reply to a change, or how long a reply takes.
-- The proofs take an hour's saved order as given. Nothing proves that a drag gives the order that the presenter asked for, and one can drop the dragged item (see REVIEWS.md).
+- The proofs take an hour's saved order as given. What a drag does to that order is only tested.
 - Apart from putting a live item on by hand, the proofs say what a call may do, and not that an allowed call succeeds. They trust Stet's store and sign-in, and they end at the server's reply.
 
 ### Checked on every save, but not proved
@@ -63,6 +63,7 @@ The log agrees with the items on what's on air and what has aired. What's proved
 
 ### Only tested
 - **Which calls are accepted.** Random runs compare the server with a plain version (src/model.tests) on each refusal, each line, the cuts and the dropped list. That covers the order in which items are saved, copies, skips, swaps and corrections too, and that a fixed item can't be reordered.
+- **Drags.** On drawn hours, each item is dragged to each place. The order has to be the one that was asked for, and the dropped items have to follow the rules in NOTES.md.
 - **Forecasts.** On drawn hours, "If it ends now" and "Fits in full" are compared with what happens once the length is logged or the item is placed. So are the form's warning that the log is behind, its refusals of a fixed start, and the choice of later hours, for a move or a copy. What the presenter is told before playing another item is tested on examples.
 - **The press that ends filler at a fixed start.** The page works out that length, and the server logs it like any other.
 - **That the plan holds still** when a dropped item is taken away, or an item runs to time. With fixed items it may change if that item came after a dropped one.

@@ -1,14 +1,24 @@
 // How the presenter arranges the items that are still to come.
 import calls
-import server/backend { User }
+import server/backend { Tx, User }
+import ../share/details { Priority }
 import ../share/hours { HourId }
+import ../share/running_order { RunningOrder }
 import ./access { Member }
 import ./plans
 import ./state { Item, State }
 
 // Puts an item just before another, or last if there's no `before`.
-export mutation reorder(user: User, edit db: State, hour: HourId, id: Text, before: Text?) {
-  if item_to_come(access.member(user), db, hour, id).details.is_fixed() {
+export mutation reorder(
+  user: User,
+  edit db: State,
+  edit tx: Tx,
+  hour: HourId,
+  id: Text,
+  before: Text?,
+) {
+  me = access.member(user)
+  if item_to_come(me, db, hour, id).details.is_fixed() {
     fail calls.invalid("That item has a fixed start, so it can't be dragged.")
   }
 
@@ -20,6 +30,46 @@ export mutation reorder(user: User, edit db: State, hour: HourId, id: Text, befo
   }
 
   order.insert(place, id)
+
+  // The presenter can't see where the dropped items are in the order, so passing just those, or
+  // fixed ones, is no move at all.
+  saved = me.hour(db, hour)
+  was = plans.order_of(db, hour, saved, tx.now)
+  planned = planned_unfixed(was)
+  if planned.has(id) and order.filter(other => planned.has(other)) == planned { return }
+
+  // Of two equals the later gives way, so a dropped item that's now ahead may take a planned one's
+  // place.
+  save_order(edit db, hour, order)
+  if plans.order_of(db, hour, saved, tx.now).dropped.any(other => planned.has(other)) {
+    save_order(edit db, hour, behind_their_equals(plans.items_in(db, hour), was.dropped, planned))
+  }
+}
+
+fn planned_unfixed(order: RunningOrder) -> List<Text> {
+  order.lines
+    .filter(line => line.progress is :to_come and line.fixed_start is none)
+    .filter_map(line => if line.content is :item(id) { some(copy id) } else { none })
+}
+
+// Returns the items' ids, with each dropped one moved back just far enough to be behind all the
+// planned ones of its priority.
+fn behind_their_equals(items: [(Text, Item)], dropped: [Text], planned: [Text]) -> List<Text> {
+  var last_planned = Map<Priority, Int>()
+  for i, (id, item) in items {
+    if planned.has(id) { last_planned[item.details.priority] = i }
+  }
+
+  places = List.filled_by(items.size, i => i).sorted_by(i => {
+    (id, item) = items[i]
+    waits = dropped.has(id) and not item.details.is_fixed()
+    if waits { (max(i, last_planned.get(item.details.priority) else i), 1) } else { (i, 0) }
+  })
+
+  places.map(i => items[i].0)
+}
+
+fn save_order(edit db: State, hour: HourId, order: [Text]) {
   for position, other in order {
     invariant every row_id: Text {
       db.items.row(row_id).map(it => (it.producer_id, it.hour, it.details))

@@ -1,11 +1,15 @@
 // What a drag does to the running order, and to the items that are dropped from it.
 import test_tabs { BrowserTab, css }
 import server/scenarios { TestClient }
+import ../share/details { Priority }
 import ../share/planner { timed_by_hand }
 import ../share/sheet { Sheet, ShownItem }
 import ./arranging
 import ./drawn_hours { DrawnHour, Progress, begin, fill }
-import ./fixtures { add_item, empty_morning, fixed_at, nine, piece, rows, set_clock, sheet_of, ten }
+import ./fixtures {
+  add_item, empty_morning, fixed_at, item_named, lines_of, nine, piece, rows, set_clock, sheet_of,
+  ten,
+}
 import ./main { play }
 
 with scenarios
@@ -76,6 +80,42 @@ test "a drag past a fixed row alone changes nothing" with test_tabs {
       "10:32:00 Floods 10:00", "10:42:00 Filler 18:00",
     ]
     expect dropped(tab) == ["Quiz"]
+  })
+}
+
+test "a dropped item comes back where it was, or just behind the item that was dragged past it" {
+  (dragged, target, starts) = each(
+    ("Choir", "Mayor", ["3:00 Mayor 20:00", "23:00 Quiz 18:00", "41:00 Floods 10:00"]),
+    ("Mayor", "Floods", ["3:00 Mayor 20:00", "23:00 Quiz 18:00", "41:00 Floods 10:00"]),
+    ("Mayor", "", ["3:00 Floods 10:00", "13:00 Mayor 20:00", "33:00 Quiz 18:00"]),
+  )
+
+  play(() => {
+    pat = overbooked_ten()
+    before: Text? = if target == "" { none } else { item_named(pat, target, ten).id }
+    pat.send(Server.arranging.reorder(ten, item_named(pat, dragged, ten).id, before))
+    pat.send(Server.arranging.set_pulled(ten, item_named(pat, "Choir", ten).id, true))
+    expect lines_of(pat, ten)[1..4] == starts.map(line => Text(line))
+  })
+}
+
+// The drama only fits if the mayor goes before the travel, which is the order that's asked for.
+test "with a fixed item, a drag costs a planned item its place only to a more important one" {
+  drama = each(Priority.normal, Priority.high)
+  play(() => {
+    crew = empty_morning()
+    add_item(crew.ann, nine, fixed_at("30:00", piece("Travel", :live, :essential, "2:00")))
+    add_item(crew.ann, nine, piece("Floods", :live, :high, "10:00"))
+    add_item(crew.ann, nine, piece("Mayor", :live, :high, "20:00"))
+    add_item(crew.ann, nine, piece("Drama", :recording, drama, "15:00"))
+    add_item(crew.ann, nine, piece("Song", :recording, :normal, "5:00"))
+    expect item_named(crew.pat, "Drama").status is :dropped
+
+    check_drag(crew.pat, item_named(crew.pat, "Mayor").id, item_named(crew.pat, "Floods").id)
+    expect lines_of(crew.pat)[4..6] == [
+      "32:00 Floods 10:00",
+      if drama is :high { "42:00 Drama 15:00" } else { "42:00 Song 5:00" },
+    ]
   })
 }
 

@@ -146,8 +146,32 @@ pub fn PlainHour.reorder(edit self, at: Int, before: Text?) {
   has_aired = @items.any(other => other.id == before and other.settled == :aired)
   is_fixed = @items.any(other => other.id == before and other.details.fixed_start is not none)
   refuse_if(has_aired or is_fixed or before == @items[at].id, "The order has just changed")
+  was = copy self
   item = @items.remove(at)
   @items.insert(@items.find_where(other => other.id == before) else @items.size, item)
+
+  planned = was.unfixed_with([:planned, :shortened])
+  passed_none = @items.filter(it => planned.has(it)) == planned
+  if passed_none and planned.has(was.items[at]) {
+    @items = was.items
+  } else if planned.any(it => @status(it) is :dropped) {
+    dropped = was.unfixed_with([:dropped])
+    for waiting in @items.filter(it => dropped.has(it)).reversed() {
+      while @has_equal_behind(waiting, planned) {
+        from = @items.find(waiting) else panic("it has gone missing")
+        @items.swap(from, from + 1)
+      }
+    }
+  }
+}
+
+fn PlainHour.unfixed_with(self, statuses: [Status]) -> List<PlainItem> {
+  @items.filter(item => item.details.fixed_start is none and statuses.has(@status(item)))
+}
+
+fn PlainHour.has_equal_behind(self, item: PlainItem, among: [PlainItem]) -> Bool {
+  at = @items.find(item) else panic("it has gone missing")
+  @items[at + 1..].any(it => among.has(it) and it.details.priority == item.details.priority)
 }
 
 pub fn PlainHour.record(edit self, seconds: Int) {

@@ -138,6 +138,16 @@ test "it agrees on copies into an hour that's going out" {
   check_run(booking + late)
 }
 
+// The new items are all low, like the quiz, and the two long ones are dropped.
+test "it agrees on where dropped items go when a planned one is dragged past them" {
+  adding: List<Step> = [
+    :on_item(0, :pull(true)), :add(:live, :low, 15), :add(:live, :low, 16), :add(:live, :low, 15),
+    :add(:live, :low, 2),
+  ]
+  dragging: Step = :on_item(each(2, 4, 5, 7), each(:put_last, :put_before(1), :put_before(7)))
+  check_run(adding + [dragging, :on_item(1, :pull(true))])
+}
+
 test "it agrees on when the next hour can begin" {
   check_run([:wait_for_news(each(-2, -1)), :turn_to_other_hour, :end_on_time])
 }
