@@ -1,0 +1,80 @@
+// "Skip it", when the clock is already past the item's start.
+import test_tabs { BrowserTab, css }
+import server/scenarios { TestClient }
+import ./fixtures {
+  add_item, empty_morning, item_named, lines_of, log_lengths, nine, piece, wait_until,
+}
+import ./main { play }
+
+with scenarios
+
+const as_filler = "Yes, it went as filler"
+const just_skip = "No, just skip it"
+
+// The guest is on air from 35:00, and never comes.
+fn waiting_for_guest() -> TestClient {
+  crew = empty_morning()
+  add_item(crew.ann, nine, piece("Mayor", :live, :high, "32:00"))
+  add_item(crew.ann, nine, piece("Guest", :live, :high, "5:00"))
+  add_item(crew.bo, nine, piece("Concert", :recording, :normal, "20:00", "15:00"))
+  log_lengths(crew.pat, ["3:00", "32:00"])
+  crew.pat
+}
+
+fn press_skip(presenter: TestClient, past_nine: Str) -> BrowserTab {
+  wait_until(presenter, past_nine)
+  tab = presenter.open_tab("/hours/{nine}")
+  tab.click("Skip it")
+  tab
+}
+
+fn on_air(tab: BrowserTab) -> List<Text> { tab.texts(css(".studio h2")) }
+
+test "time that went as filler is logged, so the next recording is cued to end by the news"
+    with test_tabs {
+  play(() => {
+    pat = waiting_for_guest()
+    tab = press_skip(pat, "43:00")
+    expect on_air(tab) == ["Guest"]
+    tab.click(as_filler)
+    expect lines_of(pat)[2..] == ["35:00 Filler 8:00", "43:00 Concert 15:00", "58:00 Filler 2:00"]
+    expect on_air(tab) == ["Concert"] and tab.count(css("dialog")) == 0
+    expect item_named(pat, "Guest").status is :pulled
+  })
+}
+
+test "the filler runs until the answer, and not the press" with test_tabs {
+  play(() => {
+    pat = waiting_for_guest()
+    tab = press_skip(pat, "43:00")
+    wait_until(pat, "45:01")
+    tab.click(as_filler)
+    expect lines_of(pat)[2..] == ["35:00 Filler 10:01", "45:01 Filler 14:59"]
+    expect on_air(tab) == ["Filler"] and item_named(pat, "Concert").status is :dropped
+  })
+}
+
+test "canceling changes nothing, and a presenter who is only catching up logs nothing"
+    with test_tabs {
+  play(() => {
+    pat = waiting_for_guest()
+    before = lines_of(pat)
+    tab = press_skip(pat, "43:00")
+    tab.click("Cancel")
+    expect on_air(tab) == ["Guest"] and lines_of(pat) == before
+
+    tab.click("Skip it")
+    tab.click(just_skip)
+    expect lines_of(pat)[2..] == ["35:00 Concert 20:00", "55:00 Filler 5:00"]
+    expect on_air(tab) == ["Concert"] and tab.count(css("dialog")) == 0
+  })
+}
+
+test "it only asks from the fourth second, and while the hour is going out" with test_tabs {
+  (clock, asks) = each(("35:03", false), ("35:04", true), ("59:59", true), ("60:00", false))
+  play(() => {
+    tab = press_skip(waiting_for_guest(), clock)
+    expect tab.is_visible(as_filler) == asks
+    expect on_air(tab) == [if asks { "Guest" } else { "Concert" }]
+  })
+}
