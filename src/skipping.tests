@@ -1,8 +1,9 @@
 // "Skip it", when the clock is already past the item's start.
 import test_tabs { BrowserTab, css }
 import server/scenarios { TestClient }
+import ./drawn_hours { DrawnHour, Progress, begin, fill }
 import ./fixtures {
-  add_item, empty_morning, item_named, lines_of, log_lengths, nine, piece, wait_until,
+  add_item, empty_morning, item_named, lines_of, log_lengths, nine, piece, sheet_of, wait_until,
 }
 import ./main { play }
 
@@ -76,5 +77,31 @@ test "it only asks from the fourth second, and while the hour is going out" with
     tab = press_skip(waiting_for_guest(), clock)
     expect tab.is_visible(as_filler) == asks
     expect on_air(tab) == [if asks { "Guest" } else { "Concert" }]
+  })
+}
+
+test "whenever an item is skipped, the presenter can have the next cued to end by the news" (
+  drawn: DrawnHour,
+  progress: Progress,
+) with test_tabs {
+  set_time_limit(5m)
+  play(() => {
+    crew = empty_morning()
+    fill(crew.ann, nine, drawn)
+    begin(crew.pat, nine, progress)
+    if sheet_of(crew.pat).cue.start == 0 { log_lengths(crew.pat, ["3:00"]) }
+    before = sheet_of(crew.pat)
+    skipped = before.item_of(before.cue.on_air.content) else return
+
+    tab = crew.pat.open_tab("/hours/{nine}")
+    tab.click("Skip it")
+    if tab.is_visible(as_filler) { tab.click(as_filler) }
+
+    // The drawn log may be ahead of the clock.
+    after = sheet_of(crew.pat)
+    expect after.cue.start == max(before.cue.start, progress.minute * 60)
+    expect after.cue.start + after.cue.on_air.seconds <= 3600
+    expect after.order.lines.sum(line => line.seconds) == 3600
+    expect after.item_of(:item(skipped.id))?.status == :pulled
   })
 }
