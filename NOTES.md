@@ -52,6 +52,9 @@ None.
 - The news cuts off a live item that talks through the top of the hour, so a length that would pass the hour is refused.
 - If a recording breaks down partway, the presenter logs that time as filler, and can drop the recording for its producer to place again.
 - Recording a length or skipping puts the plan's next line on air, which may be filler. Later changes to the plan can't cut an item that's on air. The presenter can play another item or filler in its place, which means that it never went out.
+- While the hour is going out and the clock is more than three seconds past the item's start, "Skip it" first asks whether that time went as filler. It also asks if the page hasn't read the server's clock.
+- If it did, the answer drops the item, logs filler from its start until that answer by the server's clock, and puts the new plan's first line on air. If not, nothing is logged. Canceling changes nothing.
+- Either answer is refused if the hour has moved on since the question. Once the hour is over, so is the answer that logs filler.
 - The plan is made afresh once an item is on air. So one that was dropped from before it may come back after it, even if everything runs to time. With a fixed item in the hour, that can drop a planned one, and nobody is warned beforehand.
 - One press logs filler as ending at the fixed start that it leads up to, even if the clock has passed that, and puts the item on. A live overrun past a fixed start is logged as it ran.
 - That press asks first if the fixed start is more than three seconds ahead, as for any length that ends ahead of the clock.

@@ -38,6 +38,7 @@ That account is the first manager. Set the time zone under Station, schedule a s
 - A log gets no line before its hour, never loses one, and has a recording only at a supplied length.
 - An item goes on air only at a supplied length. A recording goes on, or stays on after a correction, only if the log leaves it time to end by the news.
 - Logging a length records what the presenter saw on air, at the length that the page sent, and puts the new plan's first line on air. That's an item at its planned length, or filler if no item fits or the first is a fixed one that isn't due yet.
+- Skipping an item and answering that its time went as filler drops it, and logs just the filler from its start up to the server's clock, if that's past it. As with any length, the new plan's first line then goes on air. When the page asks, and which answers are refused, is only tested.
 - While the log has any time left, a live item that the presenter chooses isn't refused for being too long.
 - Correcting a length leaves what's on air alone, unless that's a recording which would now run into the news, or no time is left for it.
 - Only presenters and managers schedule hours, and never one that's over or overlaps another. A booking's day, and the day when its repeats end, are at most 730 days after the station's date. Finding that date, and the hours that a booking covers, is only tested.
@@ -53,6 +54,7 @@ That account is the first manager. Set the time zone under Station, schedule a s
 - For anyone else, the lists of hours and items are the same whatever the note says, and whether or not there is one.
 
 ### Where the proofs stop
+- The plan goes by the log, and not by the clock. So if an item is skipped late, the plan doesn't allow for the time that has passed unless that's logged, and a recording that's cued then can run into the news. "Skip it" offers to log that time as filler.
 - The locks go by the log and the running order. An item that's played early, out of order or while filler is shown as on air isn't locked until it's logged, unless it's a planned one whose fixed start has passed. Filler that's left on air can push even that out of the plan, which frees it.
 - The proof that a hidden note changes no list covers the replies and refusals of the seven queries in src/privacy.stet. It doesn't cover the reply to a change, or how long a reply takes.
 - The proofs take an hour's saved order as given. What a drag does to that order is only tested.

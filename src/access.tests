@@ -4,7 +4,7 @@ import server/access_test { Customer }
 import server/scenarios { TestClient, anonymous, wait }
 import server/two_worlds
 import ../share/details { ItemForm }
-import ../share/log { open_filler }
+import ../share/log { Entry, open_filler }
 import ./arranging
 import ./account { joined, signed_in }
 import ./fixtures {
@@ -205,5 +205,9 @@ fn use_the_station(user: TestClient, user_id: Str, name: Str) {
   user.send(ending(user, "3:00", hour))
   _ = user.send(Server.studio.correct(hour, 0, Edit.of(length("3:00"), length("3:00"))))
   user.send(Server.studio.skip(Seen.of(sheet_of(user, hour).cue)))
+  add_item(user, hour, piece("{name} is late", :live, :low, "5:00"))
+  late = Entry { content: :item(item_named(user, "{name} is late", hour).id), seconds: 300 }
+  user.send(Server.studio.play_instead(Seen.of(sheet_of(user, hour).cue), late))
+  user.send(Server.studio.skip_after_filler(Seen.of(sheet_of(user, hour).cue)))
   user.send(Server.studio.play_instead(Seen.of(sheet_of(user, hour).cue), open_filler))
 }

@@ -4,9 +4,7 @@ import server/scenarios { TestClient }
 import ../share/details { Details, FixedStart, ItemForm, Kind, Priority }
 import ../share/fixing
 import ../share/forecast { Delay, Fit, Forecast }
-import ../share/hours { HourId }
 import ../share/length { Length }
-import ../share/log { open_filler }
 import ../share/sheet { Sheet }
 import ./arranging
 import ./drawn_hours { Drawn, DrawnHour, Fives, Miss, Progress, begin, details_of, fill }

@@ -195,6 +195,15 @@ pub fn PlainHour.skip(edit self) {
   @start_next(:pulled)
 }
 
+pub fn PlainHour.skip_after_filler(edit self) {
+  @check_begun()
+  refuse_if(@clock >= 3600, "is over")
+  refuse_if(@playing.content is not :item(_), "no item on air")
+  waited = @clock - @logged.sum(slot => slot.seconds)
+  if waited > 0 { @logged.push(Slot { content: :filler, seconds: waited }) }
+  @start_next(:pulled)
+}
+
 pub fn PlainHour.play_instead(edit self, next: Slot) {
   @check_begun()
   refuse_if(@playing.content is :news, "The news opens the hour")

@@ -49,6 +49,7 @@ type Step =
   | end_at_fixed_start(Miss)
   | correct(u8, Minutes)
   | skip
+  | skip_after_filler
   | play_filler
   | pass_time(Minutes)
   | wait_for_news(Miss)
@@ -146,6 +147,11 @@ test "it agrees on where dropped items go when a planned one is dragged past the
   ]
   dragging: Step = :on_item(each(2, 4, 5, 7), each(:put_last, :put_before(1), :put_before(7)))
   check_run(adding + [dragging, :on_item(1, :pull(true))])
+}
+
+test "it agrees on a skip with filler, before the item's start, after it and around the news" {
+  waiting: Step = each(:pass_time(1), :pass_time(2), :pass_time(25), :wait_for_news(each(-1, 0)))
+  check_run([:end_on_time, waiting, :skip_after_filler, :skip_after_filler])
 }
 
 test "it agrees on when the next hour can begin" {
@@ -271,6 +277,10 @@ fn Run.take_step(edit self, step: Step) {
       )
     }
     :skip => @both(() => pat.send(Server.studio.skip(cue)), hours => hours[at].skip())
+    :skip_after_filler => @both(
+      () => pat.send(Server.studio.skip_after_filler(cue)),
+      hours => hours[at].skip_after_filler(),
+    )
     :play_filler => @play_instead(hour, open_filler)
     :pass_time(long) => @pass(long * 60)
     // The next step is a second later still.

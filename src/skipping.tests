@@ -1,11 +1,16 @@
 // "Skip it", when the clock is already past the item's start.
+import calls { Seen }
+import tasks
 import test_tabs { BrowserTab, css }
-import server/scenarios { TestClient }
+import server/scenarios { TestClient, move_clock, wait }
+import ./account { signed_in }
 import ./drawn_hours { DrawnHour, Progress, begin, fill }
 import ./fixtures {
   add_item, empty_morning, item_named, lines_of, log_lengths, nine, piece, sheet_of, wait_until,
 }
-import ./main { play }
+import ./main { play, play_with_steady_server }
+import ./people { invited }
+import ./studio
 
 with scenarios
 
@@ -29,7 +34,7 @@ fn press_skip(presenter: TestClient, past_nine: Str) -> BrowserTab {
   tab
 }
 
-fn on_air(tab: BrowserTab) -> List<Text> { tab.texts(css(".studio h2")) }
+fn on_air(tab: BrowserTab) -> List<Text> { tab.texts(css(".studio .what h2")) }
 
 test "time that went as filler is logged, so the next recording is cued to end by the news"
     with test_tabs {
@@ -77,6 +82,74 @@ test "it only asks from the fourth second, and while the hour is going out" with
     tab = press_skip(waiting_for_guest(), clock)
     expect tab.is_visible(as_filler) == asks
     expect on_air(tab) == [if asks { "Guest" } else { "Concert" }]
+  })
+}
+
+test "either answer is refused if someone has moved the hour on since the question" with test_tabs {
+  answer = each(as_filler, just_skip)
+  play(() => {
+    pat = waiting_for_guest()
+    tab = press_skip(pat, "43:00")
+    log_lengths(signed_in("admin"), ["5:00"])
+    wait(5s)
+    tab.click(answer)
+    expect tab.screen().contains("The hour has moved on.") and tab.count(css("dialog")) == 0
+    expect lines_of(pat)[2..] == ["35:00 Guest 5:00", "40:00 Concert 20:00"]
+  })
+}
+
+test "filler isn't logged by the clock once the hour is over" with test_tabs {
+  play(() => {
+    pat = waiting_for_guest()
+    before = lines_of(pat)
+    tab = press_skip(pat, "59:58")
+    wait(2s)
+    tab.click(as_filler)
+    expect tab.screen().contains("The hour has moved on, and is over.") and lines_of(pat) == before
+  })
+}
+
+test "a device that's slow and can't read the station's clock asks, and the server times the filler"
+    with test_tabs {
+  (clock, first_line) = each(("43:00", "35:00 Filler 8:00"), ("34:00", "35:00 Concert 20:00"))
+  play_with_steady_server(() => {
+    pat = waiting_for_guest()
+    wait_until(pat, clock)
+    move_clock(-20m)
+    tab = pat.open_tab("/mine")
+    tab.set_network(:lost_request(1000), only: "schedule/clock")
+    tab.visit("/hours/{nine}")
+    tab.click("Skip it")
+    tab.click(as_filler)
+    expect lines_of(pat)[2] == first_line
+  })
+}
+
+test "a key that's held on the button logs nothing" with test_tabs {
+  play(() => {
+    pat = waiting_for_guest()
+    wait_until(pat, "43:00")
+    tab = pat.open_tab("/hours/{nine}")
+    tab.press_in("Skip it", "enter")
+    for _ in 0..4 { tab.press("enter") }
+    expect on_air(tab) == ["Guest"]
+  })
+}
+
+test "two people who answer at once skip one item, and log its filler once" {
+  play(() => {
+    pat = waiting_for_guest()
+    wait_until(pat, "43:00")
+    both = [copy pat, signed_in("admin")]
+    call = Server.studio.skip_after_filler(Seen.of(sheet_of(pat).cue))
+    expect invited("sam", :presenter).0.send(call) fails e and e.kind is :forbidden
+    simulate(only: [], () => {
+      replies = tasks.map_index(2, i => both[i].post_call(call))
+      expect replies.count(reply => reply.contains("The hour has moved on.")) == 1
+    })
+
+    expect sheet_of(pat).order.lines.count(line => line.progress is :aired) == 3
+    expect item_named(pat, "Concert").status is :on_air
   })
 }
 

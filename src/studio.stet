@@ -1,7 +1,7 @@
 // What the presenter does while an hour goes out.
 import calls { Edit, Seen }
 import server/backend { Tx, User }
-import ../share/hours { HourId, phase }
+import ../share/hours { HourId, phase, seconds_into }
 import ../share/length { Length, minutes }
 import ../share/log { Content, Entry, HourLog, open_filler }
 import ../share/running_order { first_up }
@@ -95,9 +95,45 @@ export mutation play_instead(user: User, edit db: State, edit tx: Tx, cue: Seen<
 export mutation skip(user: User, edit db: State, edit tx: Tx, cue: Seen<Cue>) {
   id = cue.value.hour
   var hour = hour_at_cue(access.member(user), db, cue, tx.now)
-  if hour.log.on_air.content is not :item(_) { fail calls.invalid("There's no item on air.") }
+  check_item_on_air(hour)
   clear_air(edit db, id, edit hour, :pulled)
   start_next(edit db, id, edit hour)
+  db.hours.put(id, hour)
+}
+
+// The same, but the time since the item's start is logged as filler, so the plan allows for it.
+export mutation skip_after_filler(user: User, edit db: State, edit tx: Tx, cue: Seen<Cue>) {
+  // The item is dropped, and the log gains just the filler that brings it up to the clock.
+  spec waited = seconds_into(cue.value.hour, (old tx).now) - cue.value.start
+  claim if succeeds {
+    (old db).hours.row(cue.value.hour) is some(was)
+      and db.hours.row(cue.value.hour) is some(saved)
+      and was.log.on_air.content is :item(skipped)
+      and db.items.row(skipped)?.stage == :pulled
+      and if Length.of(waited) is some(filler) {
+        saved.log.aired == was.log.aired + [Entry { content: :filler, seconds: filler.seconds }]
+      } else {
+        saved.log.aired == was.log.aired
+      }
+  }
+
+  id = cue.value.hour
+  var hour = hour_at_cue(access.member(user), db, cue, tx.now)
+  if phase(id, tx.now) is :over {
+    fail calls.invalid("The hour has moved on, and is over. The clock can't time its filler now.")
+  }
+
+  check_item_on_air(hour)
+  content = hour.log.on_air.content
+  hour.log.on_air = open_filler
+
+  // A page that couldn't read the clock may have asked before any time had passed.
+  if Length.of(seconds_into(id, tx.now) - cue.value.start) is some(ran) {
+    hour.log = hour.log.with_ended(ran.seconds)
+  }
+
+  start_next(edit db, id, edit hour)
+  take_off_air(edit db, id, content, :pulled)
   db.hours.put(id, hour)
 }
 
@@ -108,6 +144,10 @@ fn hour_at_cue(me: Member, db: State, cue: Seen<Cue>, now: Moment) -> Hour {
   if phase(id, now) is :upcoming { fail calls.invalid("That hour hasn't begun yet.") }
   cue.check_unchanged(Cue(id, hour.log), "The hour has moved on. Check what's on air now.")
   hour
+}
+
+fn check_item_on_air(hour: Hour) {
+  if hour.log.on_air.content is not :item(_) { fail calls.invalid("There's no item on air.") }
 }
 
 fn check_length(db: State, content: Content, ran: Length, time_left: Int) {

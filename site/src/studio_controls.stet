@@ -1,11 +1,11 @@
 // The presenter's buttons for what's on air.
-import calls
+import calls { Seen }
 import widgets/dialog
 import ../../share/details { Details }
 import ../../share/forecast
 import ../../share/length { Length, minutes }
 import ../../share/log { open_filler }
-import ../../share/sheet { Sheet }
+import ../../share/sheet { Cue, Sheet }
 import ../../src/studio
 import ./station_clock
 
@@ -18,9 +18,33 @@ pub view StudioControls(hour: Sheet, running: Int) {
   live item = hour.item_of(hour.cue.on_air.content)
   live awaited = forecast.awaited_by_filler(hour)
 
+  // The point at which "Skip it" was pressed, while its question is open.
+  var skipping: Cue? = none
+
   fn record(ran: Length) {
     if ran.seconds > running + leeway and not await confirm_early(hour, ran) { return }
     await Server.studio.record(@decision.seen, ran)
+  }
+
+  // Without the station's clock there's no telling how late it is, so that asks too.
+  fn skip_item() {
+    if hour.phase is :live and (running > leeway or not station_clock.is_set) {
+      @skipping = hour.cue
+    } else {
+      await Server.studio.skip(@decision.seen)
+    }
+  }
+
+  fn finish_skip(cue: Cue, was_filler: Bool) {
+    @skipping = none
+
+    // allow(unchecked-edit): The question named this cue's item, and no refresh changes it.
+    seen = Seen.of(cue)
+    if was_filler {
+      await Server.studio.skip_after_filler(seen)
+    } else {
+      await Server.studio.skip(seen)
+    }
   }
 
   <div class="row controls">
@@ -55,10 +79,35 @@ pub view StudioControls(hour: Sheet, running: Int) {
         >
           "Filler instead"
         </button>
-        <button class="ghost" on.click={await Server.studio.skip(@decision.seen)}>"Skip it"</button>
+        <button class="ghost" on.click={await skip_item()}>"Skip it"</button>
       </div>
     }
   </div>
+  if @skipping is some(cue) {
+    <LateSkipDialog
+      title={hour.title_of(cue.on_air.content)}
+      since={hour.when.clock_text(cue.start)}
+      on.answer={await finish_skip(cue, value)}
+      on.close={@skipping = none}
+    />
+  }
+}
+
+// Cancel has the focus, so that a key that's still held down can't put a line in the log.
+view LateSkipDialog(title: Str, since: Str, on.answer: Bool, on.close) {
+  <dialog.AlertDialog class="form-dialog" aria-label="Skip an item" on.close={on.close()}>
+    <div class="stack">
+      <h2>"Did the time since {since} go as filler?"</h2>
+      <p>
+        "“{title}” is dropped either way. If it did, filler is logged until now, and the rest is planned from there. If you're only catching up the log, the next line starts at {since}."
+      </p>
+      <div class="row">
+        <button class="end" autofocus on.click={on.close()}>"Cancel"</button>
+        <button on.click={await on.answer(false)}>"No, just skip it"</button>
+        <button class="primary" on.click={await on.answer(true)}>"Yes, it went as filler"</button>
+      </div>
+    </div>
+  </dialog.AlertDialog>
 }
 
 fn confirm_early(hour: Sheet, ran: Length) -> Bool {
