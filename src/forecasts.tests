@@ -48,8 +48,12 @@ fn late_by(hour: Sheet, id: Str) -> Int {
   line.start - (hour.item_of(:item(id))?.details.fixed_start?.seconds else line.start)
 }
 
-fn how_it_fits(id: Str, before: Sheet, after: Sheet) -> Fit {
+// `fit` is what someone was told before they placed the item.
+fn check_fit(fit: Fit, id: Str, before: Sheet, after: Sheet) {
   placed = after.item_of(:item(id)) else panic("it wasn't placed")
+  expect fit.summary().contains("Fits") != (placed.is_overdue or placed.status is :dropped)
+  expect fit.summary().contains("log is behind") == placed.is_overdue
+
   var others = what_happened(before, after, 3600 - after.order.room)
   others.delays.retain(delay => {
     not before.items.any(
@@ -57,7 +61,7 @@ fn how_it_fits(id: Str, before: Sheet, after: Sheet) -> Fit {
     )
   })
 
-  Fit { status: placed.status, late_by: late_by(after, id), others }
+  expect (fit.status, fit.late_by, fit.others) == (placed.status, late_by(after, id), others)
 }
 
 test "“If it ends now” is what happens once that length is logged" (
@@ -98,7 +102,7 @@ test "“Fits in full” and the rest are what happens once the item is added" (
         expect crew.bo.send(adding) fails e and e.message == reason
       } else {
         id = crew.bo.send(adding)
-        expect forecast.if_added(before, entered) == how_it_fits(id, before, sheet_of(crew.bo))
+        check_fit(forecast.if_added(before, entered), id, before, sheet_of(crew.bo))
       }
     }
   })
@@ -123,7 +127,7 @@ test "an hour is offered for a dropped item just if it can move there, with the 
     moving = Server.items.move(Seen.of(item_named(crew.bo, "Moved").placed()), ten)
     if opening is some(offered) {
       crew.bo.send(moving)
-      expect offered.fit == how_it_fits(id, before, sheet_of(crew.bo, ten))
+      check_fit(offered.fit, id, before, sheet_of(crew.bo, ten))
     } else {
       reason = if entered.fixed_start is some(start) and start.seconds < progress.minute * 60 {
         "The clock is already past"
@@ -178,7 +182,7 @@ test "an hour is offered for a copy just if it takes one, with the fit that it t
     copying = Server.items.copy_to(original.id, ten)
     if offers.first_where(it => it.when.id == ten) is some(offered) {
       id = crew.bo.send(copying)
-      expect offered.fit == how_it_fits(id, before, sheet_of(crew.bo, ten))
+      check_fit(offered.fit, id, before, sheet_of(crew.bo, ten))
     } else {
       expect crew.bo.send(copying) fails e and e.kind is :invalid
     }
