@@ -18,6 +18,7 @@ None.
 - An item that has aired never changes. Its producer can't change one that's on air either.
 - Once the clock is past a planned item's start, nothing that a producer does changes that item or frees it. For a fixed item that's its fixed start, even if it's running late.
 - An item only ever moves to a later hour, and nothing is added to or edited in an hour that's over.
+- Nobody is told that an item fits, without a warning, where it would be locked at once.
 - Copying never changes the original, or anything else in its hour.
 - A copy is planned, cut and locked just as if the same person had typed it into that hour.
 - No item goes missing. Until its producer withdraws it, it's in just one place: in the log, on air, planned or listed as dropped.
@@ -67,6 +68,7 @@ None.
 - Start times follow the log, and not the clock, so a presenter can catch up after a busy spell. The exception is filler that's on air, which runs by the clock until the presenter ends it or the hour is over.
 - A presenter may log a length that ends ahead of the clock, as for a recording that has just begun. The page asks first.
 - "Ended now" goes by the server's clock, and never the device's. It's disabled until the page has read that clock, and again after the device's is set or the device sleeps. A length can still be typed.
+- Where a move, a copy or a new item would be locked at once, its forecast warns of that instead, and says that the hour's log is behind. The hour is still offered, and still takes the item. In an hour that's going out, the form gives no forecast until the page has read the server's clock.
 - The choice of a later hour lists up to 25. For a fixed item, hours in which its time is taken don't count toward that.
 - A move keeps an item's fixed start. So one that was dropped from an hour that's over has to be withdrawn and added again if its time is taken in every later one.
 - Anyone who can add items can copy any item, whoever's it is and whatever has become of it. The copy is their own new item, with the title, kind, priority, lengths and fixed start that the original has at the press. Later changes to one never reach the other.

@@ -66,7 +66,7 @@ The log agrees with the items on what's on air and what has aired. What's proved
 ### Only tested
 - **Which calls are accepted.** Random runs compare the server with a plain version (src/model.tests) on each refusal, each line, the cuts and the dropped list. That covers the order in which items are saved, copies, skips, swaps and corrections too, and that a fixed item can't be reordered.
 - **Drags.** On drawn hours, each item is dragged to each place. The order has to be the one that was asked for, and the dropped items have to follow the rules in NOTES.md.
-- **Forecasts.** On drawn hours, "If it ends now" and "Fits in full" are compared with what happens once the length is logged or the item is placed. So are the form's warning that the log is behind, its refusals of a fixed start, and the choice of later hours, for a move or a copy. What the presenter is told before playing another item is tested on examples.
+- **Forecasts.** On drawn hours, "If it ends now" and "Fits in full" are compared with what happens once the length is logged or the item is placed. So are the warning that the item would be locked at once, the form's refusals for a log that's behind or a fixed start, and the choice of later hours, for a move or a copy. A choice that's open can be about two seconds behind the clock. What the presenter is told before playing another item is tested on examples.
 - **The press that ends filler at a fixed start.** The page works out that length, and the server logs it like any other.
 - **That the plan holds still** when a dropped item is taken away, or an item runs to time. With fixed items it may change if that item came after a dropped one.
 - **The studio's clock,** on a device whose own is wrong, is set during an item, or can't reach the server's. On a slow connection it can be out by up to a second and a half.

@@ -20,11 +20,12 @@ pub data Forecast {
   filler: Int,
 }
 
-// `status` is how the new item itself would fare, and `late_by` is 0 unless it's fixed.
-pub data Fit { status: Status, late_by: Int, others: Forecast }
+// `status` is how the new item itself would fare, and `late_by` is 0 unless it's fixed. With
+// `is_overdue`, the clock would already be past its start, which locks it.
+pub data Fit { status: Status, late_by: Int, is_overdue: Bool, others: Forecast }
 
 // `others` leaves out a fixed item that's just as late already.
-pub fn if_added(hour: Sheet, added: Details) -> Fit {
+pub fn if_added(hour: Sheet, added: Details, elapsed: Seconds) -> Fit {
   queue = queue_of(hour)
   timings = timings_of(queue.map(item => item.details) + [added], hour.order.room)
   var others = compare(queue, timings, hour.order.room)
@@ -35,8 +36,10 @@ pub fn if_added(hour: Sheet, added: Details) -> Fit {
     }
   }
 
+  // Filler that's on air keeps the plan up with the clock, even if this sheet is a moment old.
   own = timings[queue.size]
-  Fit { status: Status.at(added, own.seconds), late_by: own.late_by(added), others }
+  is_overdue = own.is_overdue(added, elapsed) and hour.cue.on_air.content is not :filler
+  Fit { status: Status.at(added, own.seconds), late_by: own.late_by(added), is_overdue, others }
 }
 
 // A plan follows the log, which may be behind the clock. So it can seem to have room for an item
@@ -73,8 +76,7 @@ fn would_unlock(hour: Sheet, staying: [ShownItem], added: [Details], elapsed: Se
   if locked.is_empty() { return false }
   timings = timings_of(staying.map(item => item.details) + added, hour.order.room)
   for i, item in staying {
-    due = item.details.fixed_start?.seconds else timings[i].start
-    if locked.has(item.id) and (timings[i].seconds == 0 or due >= elapsed) { return true }
+    if locked.has(item.id) and not timings[i].is_overdue(item.details, elapsed) { return true }
   }
 
   false
@@ -149,6 +151,10 @@ fn Timing.late_by(self, item: Details) -> Int {
   if @seconds > 0 and item.fixed_start is some(fixed) { @start - fixed.seconds } else { 0 }
 }
 
+fn Timing.is_overdue(self, item: Details, elapsed: Seconds) -> Bool {
+  @seconds > 0 and (item.fixed_start?.seconds else @start) < elapsed
+}
+
 fn timings_of(items: [Details], room: Seconds) -> List<Timing> {
   lengths = planner.plan(items, room).lengths
   var timings = List.filled(items.size, Timing {})
@@ -197,6 +203,10 @@ pub fn Forecast.summary(self) -> Text {
 }
 
 pub fn Fit.summary(self) -> Text {
+  if @is_overdue {
+    return "The hour's log is behind, so it would be locked at once, as one that may have aired."
+  }
+
   lateness = if @late_by > 0 { ", {minutes(@late_by)} late" } else { "" }
   match @status {
     :planned => "Fits in full{lateness}. {@others.summary()}"

@@ -102,7 +102,12 @@ test "“Fits in full” and the rest are what happens once the item is added" (
         expect crew.bo.send(adding) fails e and e.message == reason
       } else {
         id = crew.bo.send(adding)
-        check_fit(forecast.if_added(before, entered), id, before, sheet_of(crew.bo))
+        check_fit(
+          forecast.if_added(before, entered, progress.minute * 60),
+          id,
+          before,
+          sheet_of(crew.bo),
+        )
       }
     }
   })

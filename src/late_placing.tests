@@ -1,11 +1,11 @@
 // What people are told before they put an item in an hour whose log is behind.
 import test_tabs { BrowserTab, css }
-import server/scenarios { wait }
+import server/scenarios { move_clock, wait }
 import ./fixtures {
   Crew, add_item, choose, drop_by_hand, empty_morning, ending, item_named, lines_of, nine, piece,
   set_clock, ten,
 }
-import ./main { play }
+import ./main { play, play_with_steady_server }
 
 with scenarios, test_tabs
 
@@ -86,5 +86,23 @@ test "there's no warning while filler is on air, since the item would start by t
       expect outlooks(tab)[0].starts_with("Fits in full.")
       wait(400ms)
     }
+  })
+}
+
+test "the form doesn't go by a device's clock that's slow" {
+  play_with_steady_server(() => {
+    ann = empty_morning().ann
+    wait(5m)
+    move_clock(-4m)
+    tab = ann.open_tab("/mine")
+    tab.set_network(:lost_request(1000), only: "schedule/clock")
+    tab.visit("/hours/{nine}")
+    tab.click("Add an item")
+    tab.type("Title", "Bees")
+    tab.type("Full length", "5:00")
+    expect outlooks(tab) == ["Checking the clock."]
+    tab.set_network(:ok)
+    wait(1m)
+    expect outlooks(tab) == [warning]
   })
 }

@@ -121,7 +121,8 @@ fn later_openings(
   })
 
   open.map(hour => {
-    Opening { when: hour.when, title: hour.show.title, fit: forecast.if_added(hour, item.details) }
+    fit = forecast.if_added(hour, item.details, seconds_into(hour.when.id, now))
+    Opening { when: hour.when, title: hour.show.title, fit }
   })
 }
 

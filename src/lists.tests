@@ -160,7 +160,9 @@ test "an opening leaves out what was dropped by hand, and closes when it's too l
     asking = Server.lists.openings(item_named(crew.ann, "Quiz").id, none)
 
     wait(1h + 51m)
-    expect crew.ann.send(asking)[0].fit.summary() == "Fits in full. Leaves 47:00 of filler."
+    fit = crew.ann.send(asking)[0].fit
+    expect fit.status is :planned and fit.others.summary() == "Leaves 47:00 of filler."
+    expect fit.is_overdue
     expect crew.ann.send(asking).map(it => it.when.id) == [ten, eleven]
     wait(2m)
     expect crew.ann.send(asking).map(it => it.when.id) == [eleven]

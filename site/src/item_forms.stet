@@ -39,12 +39,15 @@ pub view AddDialog(hour: Sheet, on.close) {
 }
 
 view Outlook(hour: Sheet, added: Details) {
-  live fit = forecast.if_added(hour, added)
   live elapsed = station_clock.elapsed_in(hour.when.id)
+  live fit = forecast.if_added(hour, added, @elapsed)
   live refusal = forecast.refusal_to_add(hour, added, @elapsed)
 
   if @refusal is some(reason) {
     <p class="alert danger">{reason}</p>
+  } else if hour.phase is :live and not station_clock.is_set {
+    // The device's own clock can't say whether the item would be locked.
+    <p class="alert" role="status">"Checking the clock."</p>
   } else {
     <p class="alert {fit_tone(@fit)}" role="status">{@fit.summary()}</p>
   }

@@ -60,5 +60,5 @@ pub view StatusBadge(status: Status) { <span class="badge {tone(status)}">{statu
 // The color shows what adding an item would cost.
 pub fn fit_tone(fit: Fit) -> Literal {
   has_cost = fit.others.has_cuts() or fit.late_by > 0 or not fit.others.delays.is_empty()
-  if fit.status is :planned and has_cost { "warning" } else { tone(fit.status) }
+  if fit.status is :planned and (has_cost or fit.is_overdue) { "warning" } else { tone(fit.status) }
 }
