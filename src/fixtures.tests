@@ -159,6 +159,10 @@ pub fn log_lengths(presenter: TestClient, lengths: [Str]) {
   for ran in lengths { presenter.send(ending(presenter, ran)) }
 }
 
+pub fn correct_line(presenter: TestClient, line: Int, was: Str, ran: Str) {
+  _ = presenter.send(Server.studio.correct(nine, line, Edit.of(length(was), length(ran))))
+}
+
 // Returns each line's start, name and length, as in "3:00 Mayor 20:00".
 pub fn lines_of(client: TestClient, hour: HourId = nine) -> List<Text> {
   shown = sheet_of(client, hour)

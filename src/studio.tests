@@ -3,18 +3,14 @@ import test_tabs { BrowserTab, css }
 import server/scenarios { TestClient, kill, start, wait }
 import ./account { signed_in }
 import ./fixtures {
-  details_edit, add_item, busy_morning, choose, ending, item_named, length, lines_of, log_lengths,
-  nine, phone_in_morning, piece, rows, set_clock, sheet_of, ten,
+  details_edit, add_item, busy_morning, choose, correct_line, ending, item_named, length, lines_of,
+  log_lengths, nine, phone_in_morning, piece, rows, set_clock, sheet_of, ten,
 }
 import ./items
 import ./main { play }
 import ./people { invited }
 
 with scenarios
-
-fn correct_line(presenter: TestClient, line: Int, was: Str, ran: Str) {
-  _ = presenter.send(Server.studio.correct(nine, line, Edit.of(length(was), length(ran))))
-}
 
 test "an overrun uses up the filler, then shortens, and then drops" {
   play(() => {
