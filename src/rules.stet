@@ -152,6 +152,17 @@ pub State is saved_state.Stored {
       tx.keeps_rule("a correction leaves on air whatever can still go out", stays_on_air)
     proved require kept_on_air
 
+    // Only the presenter's own choice, which leaves the log's lines alone, may do that.
+    never_early = hours.all_changes(before.hours, (id, old_hour, new_hour) => {
+      (some(was), some(now)) = (old_hour?.log, new_hour?.log) else return true
+      now.aired == was.aired
+        or not before.is_early(id, now, tx.now)
+        or (now.on_air == was.on_air and before.is_early(id, was, tx.now))
+    })
+
+    kept_on_time = tx.keeps_rule("no change to the log puts a fixed item on air early", never_early)
+    proved require kept_on_time
+
     ends_by_news = hours.all_changes(before.hours, (_, old_hour, new_hour) => {
       (was, some(now)) = (old_hour?.log, new_hour?.log) else return true
       :item(id) = now.on_air.content else return true
@@ -258,6 +269,13 @@ fn State.could_run(self, entry: Entry) -> Bool {
 fn State.cannot_finish(self, playing: Entry, time_left: Int) -> Bool {
   is_live = playing.content is :item(id) and @items.get(id)?.details.kind == :live
   if is_live { time_left == 0 } else { playing.seconds > time_left }
+}
+
+// Whether a fixed item is on air, although neither the log nor the clock has reached its start.
+fn State.is_early(self, hour_id: Int, record: HourLog, now: Moment) -> Bool {
+  :item(id) = record.on_air.content else return false
+  start = @items.get(id)?.details.fixed_start?.seconds else return false
+  3600 - record.time_left() < start and now.ms().floor_div(1000) - start < hour_id
 }
 
 fn State.log_matches_items(self, hour_id: Int) -> Bool {

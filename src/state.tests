@@ -282,6 +282,32 @@ test "a correction leaves on air whatever can still go out" {
   }
 }
 
+// The item on air starts at 700 by the log, and the clock is at 600.
+fn with_fixed_on_air(start: Seconds) -> State {
+  var db = with_queue_from(940)
+  db.items.put("on air", fixed_item(current, start, :on_air))
+  db
+}
+
+test "no change to the log puts a fixed item on air early" {
+  (fixed, corrected, is_broken) = each(
+    (700, 699, true),
+    (699, 699, false),
+    (701, 500, false),
+    (601, 500, true),
+    (600, 500, false),
+  )
+  broken = broken_rule(with_fixed_on_air(fixed), "pat", :presenter, db => {
+    _ = db.hours.update(current, hour => { hour.log = hour.log.with_corrected(0, corrected - 240) })
+  })
+
+  if is_broken {
+    expect broken == "no change to the log puts a fixed item on air early"
+  } else {
+    expect broken is none
+  }
+}
+
 test "a log starts with its hour, and never loses a line" {
   expect is_allowed("pat", :presenter, db => end_news(edit db, past, playing("left over")))
   expect not is_allowed("pat", :presenter, db => end_news(edit db, next, playing("later")))
