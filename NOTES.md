@@ -65,6 +65,7 @@ None.
 - While the log has any time left, the presenter may put a live item on air by hand, at either of its lengths. If that's too long, the page says how long it will get, its line ends at 60:00, and it's logged at no more than the time left. The plan never does this by itself.
 - After the hour they can do the same in place of its closing filler, with a live item that's still listed as dropped from it. Closing filler that has been logged keeps its line, so they first correct it to 0:01, and the item gets the rest.
 - A correction leaves a live item on air, even if the news will now cut it off. A recording that would now run into the news is taken off, as is an item with no time left at all, and the plan's first line goes on.
+- A correction also takes a fixed item off air if it would move it from at or after its fixed start to before it, and the clock hasn't yet reached that start. The item waits again, and the plan's first line goes on.
 - Start times follow the log, and not the clock, so a presenter can catch up after a busy spell. The exception is filler that's on air, which runs by the clock until the presenter ends it or the hour is over.
 - A presenter may log a length that ends ahead of the clock, as for a recording that has just begun. The page asks first.
 - "Ended now" goes by the server's clock, and never the device's. It's disabled until the page has read that clock, and again after the device's is set or the device sleeps. A length can still be typed.

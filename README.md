@@ -40,7 +40,8 @@ That account is the first manager. Set the time zone under Station, schedule a s
 - Logging a length records what the presenter saw on air, at the length that the page sent, and puts the new plan's first line on air. That's an item at its planned length, or filler if no item fits or the first is a fixed one that isn't due yet.
 - Skipping an item and answering that its time went as filler drops it, and logs just the filler from its start up to the server's clock, if that's past it. As with any length, the new plan's first line then goes on air. When the page asks, and which answers are refused, is only tested.
 - While the log has any time left, a live item that the presenter chooses isn't refused for being too long.
-- Correcting a length leaves what's on air alone, unless that's a recording which would now run into the news, or no time is left for it.
+- Correcting a length leaves what's on air alone, unless that's a recording which would now run into the news, no time is left for it, or it's a fixed item that the correction would make early.
+- Logging or correcting a length never puts a fixed item on air early, or makes the one on air early. *Early* means that neither the log nor the clock has reached its fixed start. What goes on air in its place after a correction is only tested.
 - Only presenters and managers schedule hours, and never one that's over or overlaps another. A booking's day, and the day when its repeats end, are at most 730 days after the station's date. Finding that date, and the hours that a booking covers, is only tested.
 - Only managers change the station's settings.
 

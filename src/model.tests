@@ -183,10 +183,15 @@ pub fn PlainHour.record(edit self, seconds: Int) {
 
 pub fn PlainHour.correct(edit self, line: Int, seconds: Int) {
   @check_length(@logged[line].content, seconds, @time_left() + @logged[line].seconds)
+  began = 3600 - @time_left()
   @logged[line].seconds = seconds
   at = @position_of(@playing.content) else return
   needed = if @items[at].details.kind is :recording { @playing.seconds } else { 1 }
-  if needed > @time_left() { @start_next(none) }
+  too_soon = @items[at].details.fixed_start is some(fixed)
+    and began >= fixed.seconds
+    and 3600 - @time_left() < fixed.seconds
+    and @clock < fixed.seconds
+  if needed > @time_left() or too_soon { @start_next(none) }
 }
 
 pub fn PlainHour.skip(edit self) {

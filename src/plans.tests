@@ -154,6 +154,12 @@ test "it agrees on a skip with filler, before the item's start, after it and aro
   check_run([:end_on_time, waiting, :skip_after_filler, :skip_after_filler])
 }
 
+// The floods are fixed at 25:00, and go on air once the mayor has been logged as ending then.
+test "it agrees on when a correction takes a fixed item off air" {
+  logged: List<Step> = [:on_item(3, :fix(25)), :end_on_time, :end_at_fixed_start(each(0, 1))]
+  check_run(logged + [:pass_time(each(23, 24)), :correct(1, each(5, 22)), :correct(0, 1)])
+}
+
 test "it agrees on when the next hour can begin" {
   check_run([:wait_for_news(each(-2, -1)), :turn_to_other_hour, :end_on_time])
 }

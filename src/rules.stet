@@ -140,12 +140,14 @@ pub State is saved_state.Stored {
       tx.keeps_rule("logging a length puts the new plan's first line on air", follows_plan)
     proved require kept_plan
 
-    stays_on_air = hours.all_changes(before.hours, (_, old_hour, new_hour) => {
+    stays_on_air = hours.all_changes(before.hours, (id, old_hour, new_hour) => {
       (some(was), some(now)) = (old_hour?.log, new_hour?.log) else return true
       is_correction = now.aired.size == was.aired.size and now.aired != was.aired
       not is_correction
         or now.on_air == was.on_air
         or before.cannot_finish(was.on_air, now.time_left())
+        or (before.is_early(id, HourLog { ..now, on_air: was.on_air }, tx.now)
+          and not before.is_early(id, was, tx.now))
     })
 
     kept_on_air =

@@ -308,6 +308,28 @@ test "no change to the log puts a fixed item on air early" {
   }
 }
 
+test "a correction may only take a fixed item off air if it would have made it early" {
+  (fixed, corrected, may_leave) = each(
+    (700, 699, true),
+    (699, 699, false),
+    (701, 500, false),
+    (601, 500, true),
+    (600, 500, false),
+  )
+  broken = broken_rule(with_fixed_on_air(fixed), "pat", :presenter, db => {
+    _ = db.items.update("on air", item => { item.stage = :queued })
+    _ = db.hours.update(current, hour => {
+      hour.log = HourLog { ..hour.log, on_air: log.open_filler }.with_corrected(0, corrected - 240)
+    })
+  })
+
+  if may_leave {
+    expect broken is none
+  } else {
+    expect broken == "a correction leaves on air whatever can still go out"
+  }
+}
+
 test "a log starts with its hour, and never loses a line" {
   expect is_allowed("pat", :presenter, db => end_news(edit db, past, playing("left over")))
   expect not is_allowed("pat", :presenter, db => end_news(edit db, next, playing("later")))

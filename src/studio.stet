@@ -2,7 +2,7 @@
 import calls { Edit, Seen }
 import server/backend { Tx, User }
 import ../share/hours { HourId, phase, seconds_into }
-import ../share/length { Length, minutes }
+import ../share/length { Length, minutes, Seconds }
 import ../share/log { Content, Entry, HourLog, open_filler }
 import ../share/running_order { first_up }
 import ../share/sheet { Cue }
@@ -35,6 +35,7 @@ export mutation record(user: User, edit db: State, edit tx: Tx, cue: Seen<Cue>, 
 export mutation correct(
   user: User,
   edit db: State,
+  edit tx: Tx,
   id: HourId,
   line: Int,
   change: Edit<Length>,
@@ -43,8 +44,9 @@ export mutation correct(
   entry = hour.log.aired.get(line) else fail calls.not_found("That isn't in the log.")
   ran = change.over(Length.of(entry.seconds) else panic("only a Length is ever logged"))
   check_length(db, entry.content, ran, hour.log.time_left() + entry.seconds)
+  old_start = log.total(hour.log.aired)
   hour.log = hour.log.with_corrected(line, ran.seconds)
-  if not can_stay_on_air(db, hour.log) {
+  if not can_stay_on_air(db, hour.log, old_start, seconds_into(id, tx.now)) {
     clear_air(edit db, id, edit hour, :queued)
     start_next(edit db, id, edit hour)
   }
@@ -164,10 +166,13 @@ fn check_length(db: State, content: Content, ran: Length, time_left: Int) {
   }
 }
 
-fn can_stay_on_air(db: State, kept: HourLog) -> Bool {
+// `old_start` is when what's on air began, before the log was corrected.
+fn can_stay_on_air(db: State, kept: HourLog, old_start: Int, elapsed: Seconds) -> Bool {
   :item(id) = kept.on_air.content else return true
   item = db.items.get(id) else panic("the log and the items agree")
-  item.details.can_be_on_air(kept.on_air.seconds, kept.time_left())
+  due = item.details.earliest_start()
+  is_made_early = log.total(kept.aired) < due <= old_start and elapsed < due
+  item.details.can_be_on_air(kept.on_air.seconds, kept.time_left()) and not is_made_early
 }
 
 // Takes back what's on air without logging it, since it never went out.
