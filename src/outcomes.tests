@@ -1,8 +1,15 @@
 // How the log compares each line with the length that it should have run.
+import calls { Seen }
 import test_tabs { css }
 import server/scenarios { TestClient, kill, start }
-import ./fixtures { add_item, correct_line, empty_morning, log_lengths, nine, piece }
+import ../share/details { Kind }
+import ../share/length { minutes }
+import ../share/log { Entry }
+import ./fixtures {
+  add_item, correct_line, empty_morning, item_named, log_lengths, nine, piece, sheet_of,
+}
 import ./main { play }
+import ./studio
 
 with scenarios, test_tabs
 
@@ -39,5 +46,44 @@ test "one that was cued in full is under, even at the length of its short versio
     add_item(crew.ann, nine, piece("Mayor", :live, :high, "20:00", "10:00"))
     log_lengths(crew.pat, ["3:00", ran])
     expect outcomes(crew.ann) == [mark]
+  })
+}
+
+type Minutes = Int where 1 <= it <= 5
+
+// The presenter puts an item on by hand, whatever the plan had, and may correct its length later.
+data Airing { kind: Kind, short: Minutes, is_cued_short: Bool, ran: Minutes, corrected: Minutes? }
+
+// The full version is a minute longer than the short, and a recording can only run as one of them.
+fn Airing.as_run(self, long: Minutes) -> Int {
+  60 * (if @kind is :live { long } else { @short + long % 2 })
+}
+
+test "each line's mark says how it ran against what went on air" (
+  drawn: (Airing, Airing, Airing, Airing),
+) {
+  set_time_limit(5m)
+  play(() => {
+    pat = empty_morning().pat
+    log_lengths(pat, ["3:00"])
+    var expected = List<Text>()
+    for i, airing in [drawn.0, drawn.1, drawn.2, drawn.3] {
+      (short, full) = (airing.short * 60, airing.short * 60 + 60)
+      cued = if airing.is_cued_short { short } else { full }
+      (first, last) = (airing.as_run(airing.ran), airing.as_run(airing.corrected else airing.ran))
+
+      add_item(pat, nine, piece("Item {i}", airing.kind, :low, minutes(full), minutes(short)))
+      next = Entry { content: :item(item_named(pat, "Item {i}").id), seconds: cued }
+      pat.send(Server.studio.play_instead(Seen.of(sheet_of(pat).cue), next))
+      log_lengths(pat, [minutes(first)])
+      correct_line(pat, i + 1, minutes(first), minutes(last))
+
+      due = if airing.kind is :live { cued } else { last }
+      if last > due { expected.push("{minutes(last - due)} over") }
+      if last < due { expected.push("{minutes(due - last)} under") }
+      if last == due == short { expected.push("Short version") }
+    }
+
+    expect outcomes(pat) == expected
   })
 }
