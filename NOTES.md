@@ -66,6 +66,7 @@ None.
 - After the hour they can do the same in place of its closing filler, with a live item that's still listed as dropped from it. Closing filler that has been logged keeps its line, so they first correct it to 0:01, and the item gets the rest.
 - A correction leaves a live item on air, even if the news will now cut it off. A recording that would now run into the news is taken off, as is an item with no time left at all, and the plan's first line goes on.
 - A correction also takes a fixed item off air if it would move it from at or after its fixed start to before it, and the clock hasn't yet reached that start. The item waits again, and the plan's first line goes on.
+- The log compares a live item with the version that it went on air as, and says "Short version" only if that was cued and ran to time. A recording, or a line that was logged before cues were saved, says that if it has the short length, and is otherwise compared with the full one.
 - Start times follow the log, and not the clock, so a presenter can catch up after a busy spell. The exception is filler that's on air, which runs by the clock until the presenter ends it or the hour is over.
 - A presenter may log a length that ends ahead of the clock, as for a recording that has just begun. The page asks first.
 - "Ended now" goes by the server's clock, and never the device's. It's disabled until the page has read that clock, and again after the device's is set or the device sleeps. A length can still be typed.

@@ -38,6 +38,7 @@ That account is the first manager. Set the time zone under Station, schedule a s
 - A log gets no line before its hour, never loses one, and has a recording only at a supplied length.
 - An item goes on air only at a supplied length. A recording goes on, or stays on after a correction, only if the log leaves it time to end by the news.
 - Logging a length records what the presenter saw on air, at the length that the page sent, and puts the new plan's first line on air. That's an item at its planned length, or filler if no item fits or the first is a fixed one that isn't due yet.
+- An item that's logged keeps the version that it went on air as, and the server sends that with it. The log's "over" and "under" marks are only tested.
 - Skipping an item and answering that its time went as filler drops it, and logs just the filler from its start up to the server's clock, if that's past it. As with any length, the new plan's first line then goes on air. When the page asks, and which answers are refused, is only tested.
 - While the log has any time left, a live item that the presenter chooses isn't refused for being too long.
 - Correcting a length leaves what's on air alone, unless that's a recording which would now run into the news, no time is left for it, or it's a fixed item that the correction would make early.

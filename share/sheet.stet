@@ -2,7 +2,7 @@
 import fields
 import ./details { Details, NoteText }
 import ./hours { HourId, HourTime, Phase, Show }
-import ./length { Seconds }
+import ./length { Length, Seconds }
 import ./log { Content, Entry, HourLog }
 import ./running_order { RunningOrder }
 
@@ -34,6 +34,7 @@ pub data ShownItem {
   note: NoteText,
   producer: Text,
   status: Status,
+  cued: Length?,  // The version that it aired as, if that was saved.
   is_unlogged: Bool,  // Its hour is over, and the log doesn't say whether it aired.
   is_overdue: Bool,  // Its hour is going out, and it's still planned although its start has passed.
   is_mine: Bool,

@@ -5,8 +5,9 @@ import ../share/log { Content }
 import ../share/planner { timed_by_hand }
 import ../share/sheet { Status }
 
-// `settled` is the status of an item that the plan doesn't decide.
-pub data PlainItem { id: Text, is_anns: Bool, details: Details, settled: Status? = none }
+// `settled` is the status of an item that the plan doesn't decide. `cued` is what an aired one
+// was put on for.
+pub data PlainItem { id: Text, is_anns: Bool, details: Details, settled: Status? = none, cued: Int? = none }
 
 pub data Slot { content: Content, seconds: Int }
 
@@ -178,6 +179,7 @@ pub fn PlainHour.record(edit self, seconds: Int) {
   @check_begun()
   @check_length(@playing.content, seconds, @time_left())
   @logged.push(Slot { content: @playing.content, seconds })
+  if @position_of(@playing.content) is some(at) { @items[at].cued = @playing.seconds }
   @start_next(:aired)
 }
 

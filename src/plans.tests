@@ -198,8 +198,9 @@ fn Run.compare(self) {
       == plain.slots()
 
     // An item that has aired is placed by the log, and not by this list.
-    expected = plain.items.map(it => (it.id, it.details, plain.status(it)))
-    found = shown.items.map(it => (it.id, it.details, it.status))
+    expected = plain.items.map(it => (it.id, it.details, plain.status(it), it.cued))
+    found =
+      shown.items.map(it => (it.id, it.details, it.status, it.cued.map(cued => Int(cued.seconds))))
     expect found.filter(it => it.2 != :aired) == expected.filter(it => it.2 != :aired)
     expect found.size == expected.size and found.all(it => expected.has(it))
     expect shown.order.dropped == expected.filter(it => it.2 is :dropped).map(it => it.0)

@@ -42,6 +42,7 @@ pub fn sheet_for(me: Member, db: State, local: Calendar, hour_id: HourId, now: M
       note: me.note(db, id),
       producer: account.name_of(db, item.producer_id),
       status,
+      cued: item.cued,
       is_unlogged: phase(hour_id, now) is :over and status is :planned | :shortened | :on_air,
       is_overdue: phase(hour_id, now) is :live and is_overdue,
       is_mine: item.producer_id == me.id,
@@ -74,6 +75,7 @@ pub spec fn shows_hour(hour: Sheet, user_id: Str, db: State, hour_id: HourId, no
       shown = hour.items[i]
       shown.id == id
         and shown.details == item.details
+        and shown.cued == item.cued
         and shown.is_mine == (item.producer_id == user_id)
         and shown.status == plans.status_of(id, item, hour.order)
     })

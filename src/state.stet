@@ -6,6 +6,7 @@ import server/private_rows { Private }
 import server/saved_state { Tx }
 import server/store
 import ../share/details { Details, NoteText }
+import ../share/length { Length }
 import ../share/log { Entry, HourLog }
 import ../share/hours { HourId, Show, hour_seconds, phase }
 import ../share/running_order { first_up }
@@ -24,13 +25,15 @@ pub data Hour { show: Show, log: HourLog }
 // by the presenter.
 pub type Stage = queued | pulled | on_air | aired
 
-// `position` orders an hour's items, and may have gaps.
+// `position` orders an hour's items, and may have gaps. `cued` is the version that an aired item
+// went on air as. It's none for one that was logged before that was saved.
 pub data Item {
   producer_id: Text,
   hour: HourId,
   position: Int,
   details: Details,
   stage: Stage = :queued,
+  cued: Length? = none,
 }
 
 // `unaired` is by producer.

@@ -21,13 +21,19 @@ export mutation record(user: User, edit db: State, edit tx: Tx, cue: Seen<Cue>, 
         == was.log.aired + [Entry { content: cue.value.on_air.content, seconds: ran.seconds }]
   }
 
+  // An item keeps the version that it went on air as.
+  claim if succeeds and cue.value.on_air.content is :item(ended) {
+    db.items.row(ended) is some(aired) and aired.cued == Length.of(cue.value.on_air.seconds)
+  }
+
   id = cue.value.hour
   var hour = hour_at_cue(access.member(user), db, cue, tx.now)
-  content = hour.log.on_air.content
+  (content, cued) = (hour.log.on_air.content, Length.of(hour.log.on_air.seconds))
   check_length(db, content, ran, hour.log.time_left())
   hour.log = hour.log.with_ended(ran.seconds)
   start_next(edit db, id, edit hour)
   take_off_air(edit db, id, content, :aired)
+  if content is :item(item_id) { _ = db.items.update(item_id, item => { item.cued = cued }) }
   db.hours.put(id, hour)
 }
 
