@@ -35,6 +35,7 @@ That account is the first manager. Set the time zone under Station, schedule a s
 - Every item is in a scheduled hour, and every note has its item.
 - An item that's added, edited or moved with a fixed start is essential. At that start and its full length it ends by the news, and overlaps none of that hour's other fixed items, even a dropped one. No start is set, changed or moved into an hour once the clock is past it.
 - Only an hour's presenter or a manager changes the hour or its log, reorders its items or drops one by hand.
+- If none of an hour's waiting items is fixed, a drag never changes which are dropped.
 - A log gets no line before its hour, never loses one, and has a recording only at a supplied length.
 - An item goes on air only at a supplied length. A recording goes on, or stays on after a correction, only if the log leaves it time to end by the news.
 - Logging a length records what the presenter saw on air, at the length that the page sent, and puts the new plan's first line on air. That's an item at its planned length, or filler if no item fits or the first is a fixed one that isn't due yet.
@@ -59,7 +60,7 @@ That account is the first manager. Set the time zone under Station, schedule a s
 - The plan goes by the log, and not by the clock. So if an item is skipped late, the plan doesn't allow for the time that has passed unless that's logged, and a recording that's cued then can run into the news. "Skip it" offers to log that time as filler.
 - The locks go by the log and the running order. An item that's played early, out of order or while filler is shown as on air isn't locked until it's logged, unless it's a planned one whose fixed start has passed. Filler that's left on air can push even that out of the plan, which frees it.
 - The proof that a hidden note changes no list covers the replies and refusals of the seven queries in src/privacy.stet. It doesn't cover the reply to a change, or how long a reply takes.
-- The proofs take an hour's saved order as given. What a drag does to that order is only tested.
+- The proofs take an hour's saved order as given. That a drag gives the order that was asked for, and what it may drop beside a fixed item, are only tested.
 - Apart from putting a live item on by hand, the proofs say what a call may do, and not that an allowed call succeeds. They trust Stet's store and sign-in, and they end at the server's reply.
 
 ### Checked on every save, but not proved
@@ -67,7 +68,7 @@ The log agrees with the items on what's on air and what has aired. What's proved
 
 ### Only tested
 - **Which calls are accepted.** Random runs compare the server with a plain version (src/model.tests) on each refusal, each line, the cuts and the dropped list. That covers the order in which items are saved, copies, skips, swaps and corrections too, and that a fixed item can't be reordered.
-- **Drags.** On drawn hours, each item is dragged to each place. The order has to be the one that was asked for, and the dropped items have to follow the rules in NOTES.md.
+- **Drags.** On drawn hours, each item is dragged to each place. The order has to be the one that was asked for, and passing only fixed rows has to change nothing. An item may be dropped only if the planned ones no longer fit, or one of a higher priority comes back.
 - **Forecasts.** On drawn hours, "If it ends now" and "Fits in full" are compared with what happens once the length is logged or the item is placed. So are the warning that the item would be locked at once, the form's refusals for a log that's behind or a fixed start, and the choice of later hours, for a move or a copy. A choice that's open can be about two seconds behind the clock. What the presenter is told before playing another item is tested on examples.
 - **The press that ends filler at a fixed start.** The page works out that length, and the server logs it like any other.
 - **That the plan holds still** when a dropped item is taken away, or an item runs to time. With fixed items it may change if that item came after a dropped one.

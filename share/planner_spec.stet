@@ -119,3 +119,24 @@ proof fn not_dropped_in_vain(items: [Details], kept: [Int], planned: Plan, time_
   timetable.less_still_fits(items, tried, in_full(items), time_left)
   timetable.fits_by_sum(items, put_back, time_left)
 }
+
+// With nothing fixed, there's no room for a dropped item beside the kept ones that outrank it.
+// `needs` has at least their shortest lengths.
+pub proof fn overflows_with(items: [Details], time_left: Seconds, i: Int, needs: [Int]) {
+  require not items.any(item => item.is_fixed()) and 0 <= i < items.size == needs.size
+
+  spec lengths = plan(items, time_left).lengths
+
+  require lengths[i] == 0
+  require every j, need in needs {
+    need >= 0
+      and if j == i or (lengths[j] > 0 and outranks(items, j, i)) { need >= items[j].shortest() }
+  }
+
+  claim needs.sum() > time_left
+
+  spec tried = with_only_those_above(items, lengths, i)
+  timetable.fits_by_sum(items, tried, time_left)
+  prove every j in 0..items.size { tried[j] <= needs[j] }
+  prove tried.sum() <= needs.sum()
+}

@@ -1,9 +1,14 @@
 // How the presenter arranges the items that are still to come.
+part arranging_spec
+
 import calls
 import server/backend { Tx, User }
 import ../share/details { Priority }
-import ../share/hours { HourId }
-import ../share/running_order { RunningOrder }
+import ../share/hours { HourId, seconds_into }
+import ../share/length { Seconds }
+import ../share/log { HourLog }
+import ../share/planner
+import ../share/running_order { Queued, RunningOrder }
 import ./access { Member }
 import ./plans
 import ./state { Item, State }
@@ -17,6 +22,17 @@ export mutation reorder(
   id: Text,
   before: Text?,
 ) {
+  // With nothing fixed, a drag never changes which items are dropped.
+  spec waiting = plans.queue_of(old db, hour)
+  claim if succeeds
+      and waiting.all(item => not item.details.is_fixed())
+      and db.hours.row(hour) is some(shown) {
+    every other: Text {
+      plans.order_of(db, hour, shown, tx.now).dropped.has(other)
+        == plans.order_of(old db, hour, shown, tx.now).dropped.has(other)
+    }
+  }
+
   me = access.member(user)
   if item_to_come(me, db, hour, id).details.is_fixed() {
     fail calls.invalid("That item has a fixed start, so it can't be dragged.")
@@ -34,30 +50,41 @@ export mutation reorder(
   // The presenter can't see where the dropped items are in the order, so passing just those, or
   // fixed ones, is no move at all.
   saved = me.hour(db, hour)
-  was = plans.order_of(db, hour, saved, tx.now)
-  planned = planned_unfixed(was)
+  dropped = plans.order_of(db, hour, saved, tx.now).dropped
+  planned = plans.queue_of(db, hour)
+    .filter(item => not item.details.is_fixed() and not dropped.has(item.id))
+    .map(item => item.id)
   if planned.has(id) and order.filter(other => planned.has(other)) == planned { return }
 
   // Of two equals the later gives way, so a dropped item that's now ahead may take a planned one's
   // place.
   save_order(edit db, hour, order)
-  if plans.order_of(db, hour, saved, tx.now).dropped.any(other => planned.has(other)) {
-    save_order(edit db, hour, behind_their_equals(plans.items_in(db, hour), was.dropped, planned))
+  if not plans.order_of(db, hour, saved, tx.now).dropped.all(other => dropped.has(other)) {
+    put_behind_equals(edit db, hour, dropped)
+  }
+
+  proof {
+    keeps_queue(old db, db, hour)
+    if waiting.all(item => not item.details.is_fixed()) {
+      drops_the_same(saved.log, waiting, plans.queue_of(db, hour), seconds_into(hour, tx.now))
+    }
   }
 }
 
-fn planned_unfixed(order: RunningOrder) -> List<Text> {
-  order.lines
-    .filter(line => line.progress is :to_come and line.fixed_start is none)
-    .filter_map(line => if line.content is :item(id) { some(copy id) } else { none })
-}
+// Moves each dropped item back just far enough to be behind all the planned ones of its priority.
+fn put_behind_equals(edit db: State, hour: HourId, dropped: [Text]) {
+  claim only_reorders(old db, db)
+  claim are_behind(plans.queue_of(db, hour), dropped)
 
-// Returns the items' ids, with each dropped one moved back just far enough to be behind all the
-// planned ones of its priority.
-fn behind_their_equals(items: [(Text, Item)], dropped: [Text], planned: [Text]) -> List<Text> {
+  items = plans.items_in(db, hour)
   var last_planned = Map<Priority, Int>()
   for i, (id, item) in items {
-    if planned.has(id) { last_planned[item.details.priority] = i }
+    invariant every k in 0..i {
+      not is_planned(items[k].0, items[k].1, dropped)
+        or (last_planned.get(items[k].1.details.priority) is some(last) and last >= k)
+    }
+
+    if is_planned(id, item, dropped) { last_planned[item.details.priority] = i }
   }
 
   places = List.filled_by(items.size, i => i).sorted_by(i => {
@@ -66,15 +93,18 @@ fn behind_their_equals(items: [(Text, Item)], dropped: [Text], planned: [Text]) 
     if waits { (max(i, last_planned.get(item.details.priority) else i), 1) } else { (i, 0) }
   })
 
-  places.map(i => items[i].0)
+  save_order(edit db, hour, places.map(i => items[i].0))
+}
+
+fn is_planned(id: Text, item: Item, dropped: [Text]) -> Bool {
+  item.stage is :queued and not item.details.is_fixed() and not dropped.has(id)
 }
 
 fn save_order(edit db: State, hour: HourId, order: [Text]) {
+  claim only_reorders(old db, db) and has_order(db, hour, order)
+
   for position, other in order {
-    invariant every row_id: Text {
-      db.items.row(row_id).map(it => (it.producer_id, it.hour, it.details))
-        == (old db).items.row(row_id).map(it => (it.producer_id, it.hour, it.details))
-    }
+    invariant only_reorders(old db, db) and has_order(db, hour, order[..position])
 
     // An item that has aired is placed by the log, and its row never changes.
     if db.items.get(other) is some(item) and item.hour == hour and item.stage != :aired {

@@ -7,7 +7,13 @@ import ../share/sheet { Status }
 
 // `settled` is the status of an item that the plan doesn't decide. `cued` is what an aired one
 // was put on for.
-pub data PlainItem { id: Text, is_anns: Bool, details: Details, settled: Status? = none, cued: Int? = none }
+pub data PlainItem {
+  id: Text,
+  is_anns: Bool,
+  details: Details,
+  settled: Status? = none,
+  cued: Int? = none,
+}
 
 pub data Slot { content: Content, seconds: Int }
 

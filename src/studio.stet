@@ -33,7 +33,10 @@ export mutation record(user: User, edit db: State, edit tx: Tx, cue: Seen<Cue>, 
   hour.log = hour.log.with_ended(ran.seconds)
   start_next(edit db, id, edit hour)
   take_off_air(edit db, id, content, :aired)
-  if content is :item(item_id) { _ = db.items.update(item_id, item => { item.cued = cued }) }
+  if content is :item(item_id) {
+    _ = db.items.update(item_id, item => { item.cued = cued })
+  }
+
   db.hours.put(id, hour)
 }
 
