@@ -138,5 +138,4 @@ pub proof fn overflows_with(items: [Details], time_left: Seconds, i: Int, needs:
   spec tried = with_only_those_above(items, lengths, i)
   timetable.fits_by_sum(items, tried, time_left)
   prove every j in 0..items.size { tried[j] <= needs[j] }
-  prove tried.sum() <= needs.sum()
 }

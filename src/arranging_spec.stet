@@ -77,6 +77,7 @@ proof fn was_displaced(
     not first_drops.has(other.id) and second_drops.has(other.id) and outranks(first, j, i)
   }
 
+  // What the second order keeps fits in any order, so it can't include all that the item needed.
   permutation_sum(first, second, item => need(item, second_drops))
   spec needs = first.map(item => need(item, second_drops))
   spec tried = needs_down_to(first, first_drops, i)

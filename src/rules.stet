@@ -154,7 +154,8 @@ pub State is saved_state.Stored {
       tx.keeps_rule("a correction leaves on air whatever can still go out", stays_on_air)
     proved require kept_on_air
 
-    // Only the presenter's own choice, which leaves the log's lines alone, may do that.
+    // The presenter may still choose to play a fixed item early, which leaves the log's lines
+    // alone.
     never_early = hours.all_changes(before.hours, (id, old_hour, new_hour) => {
       (some(was), some(now)) = (old_hour?.log, new_hour?.log) else return true
       now.aired == was.aired
