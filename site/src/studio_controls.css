@@ -3,6 +3,7 @@
 .typed { display: flex; flex-flow: row wrap; align-items: center; gap: 0.5rem }
 .typed input { width: 8rem }
 .typed :global(.field-error) { order: 1 }
+.answers { justify-content: end }
 .what-if { order: 1; flex-basis: 100%; color: var(--muted-foreground) }
 
 @media (max-width: 40rem) {

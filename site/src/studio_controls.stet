@@ -101,8 +101,8 @@ view LateSkipDialog(title: Str, since: Str, on.answer: Bool, on.close) {
       <p>
         "“{title}” is dropped either way. If it did, filler is logged until now, and the rest is planned from there. If you're only catching up the log, the next line starts at {since}."
       </p>
-      <div class="row">
-        <button class="end" autofocus on.click={on.close()}>"Cancel"</button>
+      <div class="row answers">
+        <button autofocus on.click={on.close()}>"Cancel"</button>
         <button on.click={await on.answer(false)}>"No, just skip it"</button>
         <button class="primary" on.click={await on.answer(true)}>"Yes, it went as filler"</button>
       </div>
