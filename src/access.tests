@@ -4,12 +4,11 @@ import server/access_test { Customer }
 import server/scenarios { TestClient, anonymous, wait }
 import server/two_worlds
 import ../share/details { ItemForm }
-import ../share/log { Entry, open_filler }
 import ./arranging
 import ./account { joined, signed_in }
 import ./fixtures {
-  details_edit, eleven, empty_morning, add_item, ending, hand_over, length, item_named, march,
-  morning_show, nine, piece, sheet_of, ten,
+  add_item, details_edit, eleven, empty_morning, ending, hand_over, item_named, length, march,
+  morning_show, nine, piece, sheet_of, skipping, swap, ten,
 }
 import ./main { play }
 import ./people { id_of, invited }
@@ -204,10 +203,9 @@ fn use_the_station(user: TestClient, user_id: Str, name: Str) {
   if hour == ten { wait(1h) }
   user.send(ending(user, "3:00", hour))
   _ = user.send(Server.studio.correct(hour, 0, Edit.of(length("3:00"), length("3:00"))))
-  user.send(Server.studio.skip(Seen.of(sheet_of(user, hour).cue)))
+  user.send(skipping(user, hour))
   add_item(user, hour, piece("{name} is late", :live, :low, "5:00"))
-  late = Entry { content: :item(item_named(user, "{name} is late", hour).id), seconds: 300 }
-  user.send(Server.studio.play_instead(Seen.of(sheet_of(user, hour).cue), late))
+  swap(user, :item(item_named(user, "{name} is late", hour).id), 300, hour)
   user.send(Server.studio.skip_after_filler(Seen.of(sheet_of(user, hour).cue)))
-  user.send(Server.studio.play_instead(Seen.of(sheet_of(user, hour).cue), open_filler))
+  swap(user, :filler, hour: hour)
 }

@@ -1,7 +1,8 @@
 import test_tabs { css, wait }
 import server/scenarios
 import ./fixtures {
-  add_item, busy_morning, choose, item_named, lines_of, log_lengths, nine, piece, rows, ten,
+  add_item, busy_morning, choose, drop_by_hand, item_named, lines_of, log_lengths, move_by_keys,
+  nine, piece, put_back, rows, ten,
 }
 import ./main { play }
 import ./people { invited }
@@ -35,11 +36,10 @@ test "a screen that's out of date can't put an item before one that has since ai
 test "an item that's dropped by hand stays out until it's put back" {
   play(() => {
     pat = busy_morning().pat
-    mayor = item_named(pat, "Mayor").id
-    pat.send(Server.arranging.set_pulled(nine, mayor, true))
+    drop_by_hand(pat, "Mayor")
     log_lengths(pat, ["3:00"])
     expect item_named(pat, "Mayor").status is :pulled and item_named(pat, "Choir").status is :on_air
-    pat.send(Server.arranging.set_pulled(nine, mayor, false))
+    put_back(pat, "Mayor")
     expect lines_of(pat)[2] == "18:00 Mayor 20:00"
   })
 }
@@ -51,8 +51,7 @@ test "nobody else arranges the hour, even for their own item" {
     for other in [crew.ann, invited("sam", :presenter).0] {
       expect other.send(Server.arranging.reorder(nine, mayor, none)) fails e
         and e.kind is :forbidden
-      expect other.send(Server.arranging.set_pulled(nine, mayor, true)) fails e
-        and e.kind is :forbidden
+      expect drop_by_hand(other, "Mayor") fails e and e.kind is :forbidden
     }
 
     expect crew.pat.send(Server.arranging.set_pulled(ten, mayor, true)) fails e
@@ -65,8 +64,7 @@ test "the presenter rearranges the hour from its screen" with test_tabs {
     pat = busy_morning().pat
     log_lengths(pat, ["3:00"])
     tab = pat.open_tab("/hours/{nine}")
-    tab.press_in("Move Floods", "space")
-    for key in ["up", "space"] { tab.press(key) }
+    move_by_keys(tab, "Floods", ["up"])
     expect rows(tab)[3..5] == ["09:38:00 Floods 10:00", "09:48:00 Quiz 10:00"]
 
     choose(tab, "Choir", "Drop from this hour")
@@ -103,7 +101,7 @@ test "the presenter is offered a live item at either length, and told how long i
   play(() => {
     crew = busy_morning()
     add_item(crew.bo, nine, piece("Vet", :live, :low, "10:00", "8:00"))
-    crew.pat.send(Server.arranging.set_pulled(nine, item_named(crew.pat, "Vet").id, true))
+    drop_by_hand(crew.pat, "Vet")
     log_lengths(crew.pat, ["3:00", mayor])
     tab = crew.pat.open_tab("/hours/{nine}")
     choose(tab, "Vet", "Play instead · {version}")

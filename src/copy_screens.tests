@@ -3,9 +3,8 @@ import test_tabs { BrowserTab, css }
 import server/scenarios { becomes_true, wait }
 import ./fixtures {
   actions_for, add_item, choose, drop_by_hand, eleven, item_named, lines_of, log_lengths, nine,
-  piece, repeating_morning, sheet_of, ten, travel_cue, wait_until, withdraw,
+  piece, put_back, repeating_morning, sheet_of, ten, travel_cue, wait_until, withdraw,
 }
-import ./arranging
 import ./main { play }
 
 with scenarios, test_tabs
@@ -152,7 +151,7 @@ test "the choice stays open if the original leaves the list of dropped items" {
     drop_by_hand(crew.pat, "Choir")
     tab = crew.ann.open_tab("/dropped")
     choose(tab, "Choir", copying)
-    crew.pat.send(Server.arranging.set_pulled(nine, item_named(crew.pat, "Choir").id, false))
+    put_back(crew.pat, "Choir")
     expect becomes_true(5s, () => tab.count(css("tbody strong")) == 0)
     wait(1s)
     tab.click("Copy to Mar 1, 11:00")

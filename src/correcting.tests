@@ -1,13 +1,10 @@
 // What a correction does to a fixed item that's on air.
-import calls { Seen }
 import server/scenarios { TestClient }
-import ../share/log { Entry }
 import ./fixtures {
   add_item, correct_line, empty_morning, fixed_at, item_named, length, lines_of, log_lengths, nine,
-  piece, set_clock, sheet_of,
+  piece, set_clock, swap,
 }
 import ./main { play }
-import ./studio
 
 with scenarios
 
@@ -54,8 +51,7 @@ test "it stays on air if it still isn't early, or the clock has reached its star
 test "one that was put on early by hand stays on air too" {
   play(() => {
     pat = after_mayor("17:10")
-    travel = Entry { content: :item(item_named(pat, "Travel").id), seconds: 120 }
-    pat.send(Server.studio.play_instead(Seen.of(sheet_of(pat).cue), travel))
+    swap(pat, :item(item_named(pat, "Travel").id), 120)
     correct_line(pat, 1, "17:10", "17:00")
     expect lines_of(pat)[2] == "20:00 Travel 2:00" and item_named(pat, "Travel").status is :on_air
   })

@@ -7,18 +7,12 @@ import ../share/sheet { Sheet, ShownItem }
 import ./arranging
 import ./drawn_hours { DrawnHour, Progress, begin, fill }
 import ./fixtures {
-  add_item, empty_morning, fixed_at, item_named, lines_of, nine, piece, rows, set_clock, sheet_of,
-  ten,
+  add_item, drop_by_hand, empty_morning, fixed_at, item_named, lines_of, move_by_keys, nine, piece,
+  rows, set_clock, sheet_of, ten,
 }
 import ./main { play }
 
 with scenarios
-
-fn move_by_keys(tab: BrowserTab, title: Str, key: Str) {
-  tab.press_in("Move {title}", "space")
-  tab.press(key)
-  tab.press("space")
-}
 
 fn dropped(tab: BrowserTab) -> List<Text> { tab.texts(css(".dropped strong")) }
 
@@ -39,7 +33,7 @@ test "an item that's dragged down stays planned, and a dropped one stays dropped
     if by_pointer {
       tab.drag("Move Mayor", "Move Choir")
     } else {
-      move_by_keys(tab, "Mayor", "down")
+      move_by_keys(tab, "Mayor", ["down"])
     }
 
     expect rows(tab)[1..] == [
@@ -53,7 +47,7 @@ test "an item that's dragged down stays planned, and a dropped one stays dropped
     if by_pointer {
       tab.drag("Move Mayor", "Move Floods")
     } else {
-      move_by_keys(tab, "Mayor", "down")
+      move_by_keys(tab, "Mayor", ["down"])
     }
 
     expect rows(tab)[1..] == [
@@ -74,7 +68,7 @@ test "a drag past a fixed row alone changes nothing" with test_tabs {
     add_item(crew.ann, ten, piece("Quiz", :recording, :normal, "30:00"))
     add_item(crew.ann, ten, piece("Floods", :recording, :high, "10:00"))
     tab = crew.pat.open_tab("/hours/{ten}")
-    move_by_keys(tab, "Mayor", "up")
+    move_by_keys(tab, "Mayor", ["up"])
     expect rows(tab)[1..] == [
       "10:03:00 Filler 7:00", "10:10:00 Travel 2:00", "10:12:00 Mayor 20:00",
       "10:32:00 Floods 10:00", "10:42:00 Filler 18:00",
@@ -94,7 +88,7 @@ test "a dropped item comes back where it was, or just behind the item that was d
     pat = overbooked_ten()
     before: Text? = if target == "" { none } else { item_named(pat, target, ten).id }
     pat.send(Server.arranging.reorder(ten, item_named(pat, dragged, ten).id, before))
-    pat.send(Server.arranging.set_pulled(ten, item_named(pat, "Choir", ten).id, true))
+    drop_by_hand(pat, "Choir", ten)
     expect lines_of(pat, ten)[1..4] == starts.map(line => Text(line))
   })
 }

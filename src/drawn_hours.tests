@@ -5,9 +5,7 @@ import ../share/details { Details, FixedStart, Priority }
 import ../share/forecast
 import ../share/hours { HourId }
 import ../share/length { Length }
-import ../share/log { open_filler }
-import ./arranging
-import ./fixtures { add_item, nine, set_clock, sheet_of }
+import ./fixtures { add_item, drop_by_hand, nine, set_clock, sheet_of, swap }
 import ./studio
 
 // Lengths are in steps of five minutes, so that items often overbook an hour or fill it exactly.
@@ -63,7 +61,7 @@ pub fn begin(presenter: TestClient, hour: HourId, progress: Progress) {
   set_clock(presenter, hour - nine + progress.minute * 60)
   if progress.pulled is some(pick) {
     listed = sheet_of(presenter, hour).items
-    presenter.send(Server.arranging.set_pulled(hour, listed[pick % listed.size].id, true))
+    drop_by_hand(presenter, listed[pick % listed.size].details.title, hour)
   }
 
   for size in progress.logged {
@@ -72,8 +70,7 @@ pub fn begin(presenter: TestClient, hour: HourId, progress: Progress) {
     presenter.send(Server.studio.record(Seen.of(cue), Length { seconds: size * 300 }))
   }
 
-  cue = sheet_of(presenter, hour).cue
-  if progress.is_held and cue.on_air.content is :item(_) {
-    presenter.send(Server.studio.play_instead(Seen.of(cue), open_filler))
+  if progress.is_held and sheet_of(presenter, hour).cue.on_air.content is :item(_) {
+    swap(presenter, :filler, hour: hour)
   }
 }

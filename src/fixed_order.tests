@@ -1,14 +1,12 @@
 // How an hour goes out around its fixed items.
-import calls { Seen }
 import server/scenarios { TestClient }
 import ../share/length { minutes }
 import ../share/log { open_filler }
 import ./fixtures {
   add_item, drop_by_hand, edit_item, item_named, lines_of, log_lengths, move_to_ten, nine,
-  set_clock, sheet_of, spot, ten, travel_morning, withdraw,
+  set_clock, sheet_of, skipping, spot, ten, travel_morning, withdraw,
 }
 import ./main { play }
-import ./studio
 
 with scenarios
 
@@ -84,7 +82,7 @@ test "skipping puts filler on air too" {
   play(() => {
     pat = travel_morning().pat
     log_lengths(pat, ["3:00", "15:00", "10:00"])
-    pat.send(Server.studio.skip(Seen.of(sheet_of(pat).cue)))
+    pat.send(skipping(pat))
     expect starts(pat) == "Filler 28:00, {from_travel_on}"
   })
 }

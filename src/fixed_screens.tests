@@ -3,8 +3,8 @@ import test_tabs { BrowserTab, css }
 import server/scenarios { wait }
 import ./arranging
 import ./fixtures {
-  add_item, choose, drop_by_hand, item_named, lines_of, log_lengths, nine, rows, set_clock, spot,
-  ten, travel_morning, wait_until,
+  add_item, choose, countdowns, drop_by_hand, item_named, lines_of, log_lengths, move_by_keys, nine,
+  rows, set_clock, spot, ten, travel_morning, wait_until,
 }
 import ./main { play }
 
@@ -34,13 +34,11 @@ test "a fixed item can't be dragged, and other items can be dragged past it" wit
   play(() => {
     pat = travel_morning().pat
     tab = pat.open_tab("/hours/{nine}")
-    tab.press_in("Move Quiz", "space")
-    for key in ["up", "up", "space"] { tab.press(key) }
+    move_by_keys(tab, "Quiz", ["up", "up"])
     expect rows(tab)[5..8]
       == ["09:30:00 Travel 2:00", "09:32:00 Quiz 6:00", "09:38:00 Phone-in 20:00"]
 
-    tab.press_in("Move Song", "space")
-    for key in ["down", "down", "space"] { tab.press(key) }
+    move_by_keys(tab, "Song", ["down", "down"])
     expect rows(tab)[3..7] == [
       "09:28:00 Filler 2:00",
       "09:30:00 Travel 2:00",
@@ -48,8 +46,7 @@ test "a fixed item can't be dragged, and other items can be dragged past it" wit
       "09:38:00 Song 1:30",
     ]
 
-    tab.press_in("Move Song", "space")
-    for key in ["up", "up", "space"] { tab.press(key) }
+    move_by_keys(tab, "Song", ["up", "up"])
     expect rows(tab)[3..7] == [
       "09:28:00 Song 1:30",
       "09:29:30 Filler 0:30",
@@ -145,8 +142,6 @@ test "each list gives the fixed start, and an hour where it's taken isn't offere
 }
 
 // ## In the studio
-
-fn countdowns(tab: BrowserTab) -> List<Text> { tab.texts(css(".studio dt, .studio dd")) }
 
 const up_to_song = ["3:00", "15:00", "10:00", "1:30"]
 

@@ -6,6 +6,7 @@ import server/scenarios { TestClient, move_clock, wait }
 import ../share/details { Details, FixedStart, ItemForm, Kind, Priority, Title }
 import ../share/hours { HourId, Show }
 import ../share/length { Length, minutes }
+import ../share/log { Content, Entry }
 import ../share/sheet { Sheet, ShownItem }
 import ./arranging
 import ./items
@@ -122,8 +123,12 @@ pub fn withdraw(producer: TestClient, title: Str) {
   producer.send(Server.items.withdraw(Seen.of(item_named(producer, title).placed())))
 }
 
-pub fn drop_by_hand(presenter: TestClient, title: Str) {
-  presenter.send(Server.arranging.set_pulled(nine, item_named(presenter, title).id, true))
+pub fn drop_by_hand(presenter: TestClient, title: Str, hour: HourId = nine) {
+  presenter.send(Server.arranging.set_pulled(hour, item_named(presenter, title, hour).id, true))
+}
+
+pub fn put_back(presenter: TestClient, title: Str) {
+  presenter.send(Server.arranging.set_pulled(nine, item_named(presenter, title).id, false))
 }
 
 pub fn hand_over(client: TestClient, hour: HourId, presenter_id: Str) {
@@ -163,6 +168,17 @@ pub fn correct_line(presenter: TestClient, line: Int, was: Str, ran: Str) {
   _ = presenter.send(Server.studio.correct(nine, line, Edit.of(length(was), length(ran))))
 }
 
+// Plays filler, or one version of an item, in place of what's on air.
+pub fn swap(presenter: TestClient, content: Content, seconds: Int = 0, hour: HourId = nine) {
+  cue = Seen.of(sheet_of(presenter, hour).cue)
+  presenter.send(Server.studio.play_instead(cue, Entry { content, seconds }))
+}
+
+// The call that skips whatever is on air now.
+pub fn skipping(client: TestClient, hour: HourId = nine) -> ExportCall<()> {
+  Server.studio.skip(Seen.of(sheet_of(client, hour).cue))
+}
+
 // Returns each line's start, name and length, as in "3:00 Mayor 20:00".
 pub fn lines_of(client: TestClient, hour: HourId = nine) -> List<Text> {
   shown = sheet_of(client, hour)
@@ -178,6 +194,9 @@ pub fn rows(tab: BrowserTab) -> List<Text> {
   List.filled_by(lengths.size, i => "{starts[i]} {titles[i]} {lengths[i]}")
 }
 
+// Returns each of the studio's clocks: its label, and then its time.
+pub fn countdowns(tab: BrowserTab) -> List<Text> { tab.texts(css(".studio dt, .studio dd")) }
+
 // Returns what an item's menu offers.
 pub fn actions_for(tab: BrowserTab, title: Str) -> List<Text> {
   tab.click("Actions for {title}")
@@ -189,4 +208,11 @@ pub fn actions_for(tab: BrowserTab, title: Str) -> List<Text> {
 pub fn choose(tab: BrowserTab, title: Str, action: Str) {
   tab.click("Actions for {title}")
   tab.click(action)
+}
+
+// Picks an item up by its handle, presses each arrow key, and puts it down.
+pub fn move_by_keys(tab: BrowserTab, title: Str, arrows: [Str]) {
+  tab.press_in("Move {title}", "space")
+  for arrow in arrows { tab.press(arrow) }
+  tab.press("space")
 }

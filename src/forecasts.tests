@@ -6,11 +6,10 @@ import ../share/fixing
 import ../share/forecast { Delay, Fit, Forecast }
 import ../share/length { Length }
 import ../share/sheet { Sheet }
-import ./arranging
 import ./drawn_hours { Drawn, DrawnHour, Fives, Miss, Progress, begin, details_of, fill }
 import ./fixtures {
-  add_item, empty_morning, item_named, log_lengths, march, nine, piece, set_clock, sheet_of, spot,
-  ten, travel_morning,
+  add_item, drop_by_hand, empty_morning, item_named, log_lengths, march, nine, piece, sheet_of,
+  spot, ten, travel_morning,
 }
 import ./items
 import ./lists
@@ -123,7 +122,7 @@ test "an hour is offered for a dropped item just if it can move there, with the 
     crew = empty_morning()
     entered = details_of(moved, "Moved")
     id = crew.bo.send(Server.items.add(nine, ItemForm { details: entered }))
-    crew.pat.send(Server.arranging.set_pulled(nine, id, true))
+    drop_by_hand(crew.pat, "Moved")
     fill(crew.ann, ten, drawn)
     begin(crew.pat, ten, progress)
 

@@ -2,12 +2,11 @@ import calls { Edit, Seen }
 import test_tabs { css }
 import server/scenarios { becomes_true, wait }
 import ./fixtures {
-  actions_for, details_edit, Crew, add_item, busy_morning, eleven, item_named, lines_of,
-  log_lengths, nine, piece, ten,
+  Crew, actions_for, add_item, busy_morning, details_edit, drop_by_hand, eleven, item_named,
+  lines_of, log_lengths, nine, piece, ten,
 }
 import ./items
 import ./main { play }
-import ./arranging
 
 with scenarios
 
@@ -156,7 +155,7 @@ test "an opening leaves out what was dropped by hand, and closes when it's too l
   play(() => {
     crew = after_overrun()
     add_item(crew.bo, ten, piece("Drama", :recording, :high, "50:00"))
-    crew.pat.send(Server.arranging.set_pulled(ten, item_named(crew.pat, "Drama", ten).id, true))
+    drop_by_hand(crew.pat, "Drama", ten)
     asking = Server.lists.openings(item_named(crew.ann, "Quiz").id, none)
 
     wait(1h + 51m)

@@ -3,11 +3,10 @@ import tasks
 import test_tabs { css }
 import server/scenarios { TestClient, becomes_true, wait }
 import ../share/details { ItemForm }
-import ./arranging
 import ./fixtures {
-  actions_for, add_item, choose, edit_item, eleven, ending, item_named, length, lines_of,
-  log_lengths, move_to_ten, nine, phone_in_morning, piece, set_clock, sheet_of, ten, wait_until,
-  withdraw,
+  actions_for, add_item, choose, drop_by_hand, edit_item, eleven, ending, item_named, length,
+  lines_of, log_lengths, move_to_ten, nine, phone_in_morning, piece, set_clock, sheet_of, ten,
+  wait_until, withdraw,
 }
 import ./items
 import ./lists
@@ -107,7 +106,7 @@ test "the presenter can drop a locked item, and the locks then follow the new or
   play(() => {
     crew = phone_in_morning()
     set_clock(crew.pat, 12 * 60)
-    crew.pat.send(Server.arranging.set_pulled(nine, item_named(crew.pat, "Report").id, true))
+    drop_by_hand(crew.pat, "Report")
     withdraw(crew.ann, "Report")
     expect lines_of(crew.bo)[1..3] == ["3:00 Phone-in 37:00", "40:00 Interview 10:00"]
     expect withdraw(crew.bo, "Phone-in") fails e and e.message == may_have_aired
@@ -145,7 +144,7 @@ test "an hour isn't offered if the move would drop an item that may have aired t
   play(() => {
     crew = phone_in_morning()
     interview = item_named(crew.bo, "Interview").id
-    crew.pat.send(Server.arranging.set_pulled(nine, interview, true))
+    drop_by_hand(crew.pat, "Interview")
     add_item(crew.ann, ten, piece("Drama", :recording, :low, "50:00"))
     asking = Server.lists.openings(interview, none)
 

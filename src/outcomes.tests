@@ -1,15 +1,12 @@
 // How the log compares each line with the length that it should have run.
-import calls { Seen }
 import test_tabs { css }
 import server/scenarios { TestClient, kill, start }
 import ../share/details { Kind }
 import ../share/length { minutes }
-import ../share/log { Entry }
 import ./fixtures {
-  add_item, correct_line, empty_morning, item_named, log_lengths, nine, piece, sheet_of,
+  add_item, correct_line, empty_morning, item_named, log_lengths, nine, piece, swap,
 }
 import ./main { play }
-import ./studio
 
 with scenarios, test_tabs
 
@@ -73,8 +70,7 @@ test "each line's mark says how it ran against what went on air" (
       (first, last) = (airing.as_run(airing.ran), airing.as_run(airing.corrected else airing.ran))
 
       add_item(pat, nine, piece("Item {i}", airing.kind, :low, minutes(full), minutes(short)))
-      next = Entry { content: :item(item_named(pat, "Item {i}").id), seconds: cued }
-      pat.send(Server.studio.play_instead(Seen.of(sheet_of(pat).cue), next))
+      swap(pat, :item(item_named(pat, "Item {i}").id), cued)
       log_lengths(pat, [minutes(first)])
       correct_line(pat, i + 1, minutes(first), minutes(last))
 

@@ -3,8 +3,8 @@ import test_tabs { BrowserTab, css }
 import server/scenarios { becomes_true, wait }
 import ../share/details { ItemForm }
 import ./fixtures {
-  actions_for, add_item, busy_morning, choose, empty_morning, log_lengths, nine, piece, rows, ten,
-  wait_until,
+  actions_for, add_item, busy_morning, choose, countdowns, empty_morning, log_lengths, nine, piece,
+  rows, ten, wait_until,
 }
 import ./items
 import ./main { play }
@@ -159,8 +159,6 @@ test "the presenter sees what an overrun will cost, and ends it with one press" 
     ]
   })
 }
-
-fn countdowns(tab: BrowserTab) -> List<Text> { tab.texts(css(".studio dt, .studio dd")) }
 
 test "a length can be typed, and one that's ahead of the clock is questioned" with test_tabs {
   play(() => {

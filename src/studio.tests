@@ -3,8 +3,8 @@ import test_tabs { BrowserTab, css }
 import server/scenarios { TestClient, kill, start, wait }
 import ./account { signed_in }
 import ./fixtures {
-  details_edit, add_item, busy_morning, choose, correct_line, ending, item_named, length, lines_of,
-  log_lengths, nine, phone_in_morning, piece, rows, set_clock, sheet_of, ten,
+  add_item, busy_morning, choose, correct_line, details_edit, ending, item_named, lines_of,
+  log_lengths, nine, phone_in_morning, piece, rows, set_clock, sheet_of, skipping, swap, ten,
 }
 import ./items
 import ./main { play }
@@ -158,13 +158,6 @@ test "a log can be finished after its hour" {
   })
 }
 
-fn swap(presenter: TestClient, content: Content, seconds: Int = 0) {
-  presenter.send(Server.studio.play_instead(Seen.of(sheet_of(presenter).cue), Entry {
-    content,
-    seconds,
-  }))
-}
-
 test "another item is played instead only at a supplied length that fits" {
   play(() => {
     crew = busy_morning()
@@ -273,13 +266,12 @@ test "filler that's played for a late guest eats into the hour until it's ended"
 test "skipping drops what was on air, and starts the next item in its place" {
   play(() => {
     crew = busy_morning()
-    expect crew.pat.send(Server.studio.skip(Seen.of(sheet_of(crew.pat).cue))) fails e
-      and e.message == "There's no item on air."
+    expect crew.pat.send(skipping(crew.pat)) fails e and e.message == "There's no item on air."
     log_lengths(crew.pat, ["3:00"])
-    skipping = Server.studio.skip(Seen.of(sheet_of(crew.pat).cue))
-    expect crew.ann.send(skipping) fails e and e.kind is :forbidden
-    crew.pat.send(skipping)
-    expect crew.pat.send(skipping) fails e and e.code == "changed_elsewhere"
+    call = skipping(crew.pat)
+    expect crew.ann.send(call) fails e and e.kind is :forbidden
+    crew.pat.send(call)
+    expect crew.pat.send(call) fails e and e.code == "changed_elsewhere"
     expect lines_of(crew.pat)[1] == "3:00 Choir 15:00"
       and item_named(crew.pat, "Mayor").status is :pulled
   })
