@@ -89,7 +89,8 @@ pub spec fn free_at(lengths: [Int], from: Int, slots: [Slot], count: Int) -> Int
   if count == 0 { from } else { end_of(lengths, slots[count - 1]) }
 }
 
-// The ticket's rules for a layout that begins at `from`.
+// Whether the slots lay out just the items that have a length, beginning at `from`: in order, none
+// overlapping, and each as early as the fixed starts allow.
 pub spec fn is_layout(items: [Details], lengths: [Int], from: Int, slots: [Slot]) -> Bool {
   lengths.size == items.size
     and (every slot in slots { 0 <= slot.item < items.size and lengths[slot.item] > 0 })

@@ -121,7 +121,8 @@ fn planned_unfixed(hour: Sheet) -> List<Text> {
   hour.items.filter(item => is_planned(item) and not item.details.is_fixed()).map(item => item.id)
 }
 
-// Drags an item, and checks the ticket's rules by what the presenter sees before and after.
+// Drags an item, and compares what the presenter sees before and after. The order has to be the one
+// that was asked for, and an item may only be lost if it no longer fits or a higher one comes back.
 fn check_drag(presenter: TestClient, id: Str, target: Text?) {
   before = sheet_of(presenter)
   presenter.send(Server.arranging.reorder(nine, id, target))

@@ -12,10 +12,10 @@ import ./studio
 pub type Fives = Int where 1 <= it <= 7
 
 // A fixed item is essential, and is under five minutes long, so that several can share an hour.
-pub data Drawn { priority: Priority, full: Fives, short: Fives, start: Start }
+pub data Drawn { priority: Priority, full: Fives, short: Fives, start: FixedFives }
 
 // An item is fixed at this many times five minutes, or isn't fixed if that's not above 0.
-pub type Start = Int where -22 <= it <= 11
+pub type FixedFives = Int where -22 <= it <= 11
 
 // Every drawn hour has at least these.
 pub data DrawnHour { first: (Drawn, Drawn, Drawn, Drawn), more: List<Drawn> } where more.size <= 4
@@ -27,8 +27,8 @@ pub data Progress { pulled: u8?, logged: List<Fives>, is_held: Bool, minute: Min
 
 pub type Minute = Int where 0 <= it <= 59
 
-// A second either way decides whether something still fits.
-pub type Miss = Int where -1 <= it <= 1
+// How many seconds a step misses its mark by, since one either way decides whether something fits.
+pub type Miss = Int where -2 <= it <= 1
 
 pub fn details_of(drawn: Drawn, title: Str) -> Details {
   is_fixed = drawn.start > 0

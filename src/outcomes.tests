@@ -46,13 +46,19 @@ test "one that was cued in full is under, even at the length of its short versio
   })
 }
 
-type Minutes = Int where 1 <= it <= 5
+type FewMinutes = Int where 1 <= it <= 5
 
 // The presenter puts an item on by hand, whatever the plan had, and may correct its length later.
-data Airing { kind: Kind, short: Minutes, is_cued_short: Bool, ran: Minutes, corrected: Minutes? }
+data Airing {
+  kind: Kind,
+  short: FewMinutes,
+  is_cued_short: Bool,
+  ran: FewMinutes,
+  corrected: FewMinutes?,
+}
 
 // The full version is a minute longer than the short, and a recording can only run as one of them.
-fn Airing.as_run(self, long: Minutes) -> Int {
+fn Airing.as_run(self, long: FewMinutes) -> Int {
   60 * (if @kind is :live { long } else { @short + long % 2 })
 }
 

@@ -7,6 +7,7 @@ import ../share/length { Length }
 import ../share/log { Entry, open_filler }
 import ../share/sheet { Sheet, ShownItem }
 import ./arranging
+import ./drawn_hours { Miss }
 import ./fixtures {
   Crew, busy_morning, details_edit, fixed_at, nine, piece, set_clock, sheet_of, ten,
 }
@@ -20,11 +21,8 @@ with scenarios
 
 type Minutes = Int where 1 <= it <= 25
 
-// Minutes past the hour.
-type Start = Int where 1 <= it <= 59
-
-// How many seconds a step misses the top of the hour by.
-type Miss = Int where -2 <= it <= 1
+// A fixed start, in minutes past the hour.
+type FixedMinute = Int where 1 <= it <= 59
 
 // With true, the producer who takes one of the first three steps isn't the item's own.
 type ItemStep =
@@ -32,7 +30,7 @@ type ItemStep =
   | move(Bool)
   | withdraw(Bool)
   | copy_to_ten(by_ann: Bool)
-  | fix(Start?)
+  | fix(FixedMinute?)
   | pull(Bool)
   | put_last
   | put_before(u8)
@@ -41,7 +39,7 @@ type ItemStep =
 // A u8 picks one of the items, or of the log's lines.
 type Step =
   | add(Kind, Priority, Minutes)
-  | add_fixed(Kind, Start, Minutes)
+  | add_fixed(Kind, FixedMinute, Minutes)
   | on_item(u8, ItemStep)
   | end_on_time
   | end_after(Minutes)
