@@ -1,8 +1,8 @@
 import test_tabs { css, wait }
 import server/scenarios
 import ./fixtures {
-  add_item, busy_morning, choose, drop_by_hand, item_named, lines_of, log_lengths, move_by_keys,
-  nine, piece, put_back, rows, ten,
+  busy_morning, choose, drop_by_hand, item_named, lines_of, log_lengths, move_by_keys, nine,
+  put_back, rows, ten,
 }
 import ./main { play }
 import ./people { invited }
@@ -73,54 +73,5 @@ test "the presenter rearranges the hour from its screen" with test_tabs {
     tab.click("Play it")
     choose(tab, "Choir", "Put it back")
     expect rows(tab)[1..4] == ["09:03:00 Quiz 8:00", "09:11:00 Mayor 20:00", "09:31:00 Choir 15:00"]
-  })
-}
-
-test "the log shows what ran over and under, and the presenter can correct it" with test_tabs {
-  play(() => {
-    crew = busy_morning()
-    log_lengths(crew.pat, ["2:50", "20:00", "12:00"])
-    tab = crew.pat.open_tab("/hours/{nine}")
-    tab.click("Correct Mayor")
-    tab.type("Length", "21:05")
-    tab.click("Save")
-    expect tab.texts(css(".outcome")) == ["0:10 under", "1:05 over", "Short version"]
-    expect rows(tab)[2] == "09:23:55 Choir 12:00"
-    expect not crew.ann.open_tab("/hours/{nine}").is_visible("Correct Mayor")
-  })
-}
-
-test "the presenter is offered a live item at either length, and told how long it will get"
-    with test_tabs {
-  (mayor, version, warning) = each(
-    ("49:00", "10:00", " The news will cut it off, so it gets 8:00."),
-    ("49:00", "8:00", ""),
-    ("49:01", "8:00", " The news will cut it off, so it gets 7:59."),
-  )
-
-  play(() => {
-    crew = busy_morning()
-    add_item(crew.bo, nine, piece("Vet", :live, :low, "10:00", "8:00"))
-    drop_by_hand(crew.pat, "Vet")
-    log_lengths(crew.pat, ["3:00", mayor])
-    tab = crew.pat.open_tab("/hours/{nine}")
-    choose(tab, "Vet", "Play instead · {version}")
-    expect tab.texts(css("dialog p"))[0].ends_with("hadn't gone out.{warning}")
-    tab.click("Play it")
-    expect rows(tab)[2..]
-      == [if mayor == "49:00" { "09:52:00 Vet 8:00" } else { "09:52:01 Vet 7:59" }]
-    expect tab.texts(css(".studio .badge")).has("Short version") == (version == "8:00")
-  })
-}
-
-test "the presenter is offered only the versions of a recording that end before the news"
-    with test_tabs {
-  play(() => {
-    pat = busy_morning().pat
-    log_lengths(pat, ["3:00", "45:00"])
-    tab = pat.open_tab("/hours/{nine}")
-    tab.click("Actions for Choir")
-    expect tab.texts(css("[role=menuitem]"))
-      == ["Play instead · 12:00", "Drop from this hour", "Copy to a later hour"]
   })
 }

@@ -4,20 +4,11 @@ import ../share/length { minutes }
 import ../share/log { open_filler }
 import ./fixtures {
   add_item, drop_by_hand, edit_item, item_named, lines_of, log_lengths, move_to_ten, nine,
-  set_clock, sheet_of, skipping, spot, ten, travel_morning, withdraw,
+  set_clock, sheet_of, spot, starts, ten, travel_morning, withdraw,
 }
 import ./main { play }
 
 with scenarios
-
-// Returns the line that's on air and those after it, as in "Mayor 3:00, Choir 18:00".
-fn starts(client: TestClient) -> Text {
-  hour = sheet_of(client)
-  hour.order.lines
-    .filter(line => line.progress != :aired)
-    .map(line => "{hour.title_of(line.content)} {minutes(line.start)}")
-    .join(", ")
-}
 
 fn cuts(client: TestClient) -> List<Text> {
   sheet_of(client).items
@@ -75,15 +66,6 @@ test "logging puts filler on air until a fixed start, as often as it's ended ear
     log_lengths(pat, ["0:10"])
     expect starts(pat) == "Filler 29:40, {from_travel_on}"
       and sheet_of(pat).cue.on_air == open_filler
-  })
-}
-
-test "skipping puts filler on air too" {
-  play(() => {
-    pat = travel_morning().pat
-    log_lengths(pat, ["3:00", "15:00", "10:00"])
-    pat.send(skipping(pat))
-    expect starts(pat) == "Filler 28:00, {from_travel_on}"
   })
 }
 

@@ -3,17 +3,12 @@ import test_tabs { BrowserTab, css }
 import server/scenarios { wait }
 import ./arranging
 import ./fixtures {
-  add_item, choose, countdowns, drop_by_hand, item_named, lines_of, log_lengths, move_by_keys, nine,
-  rows, set_clock, spot, ten, travel_morning, wait_until,
+  add_item, choose, drop_by_hand, item_named, log_lengths, mistimed, move_by_keys, nine, rows,
+  set_clock, spot, ten, travel_morning,
 }
 import ./main { play }
 
 with scenarios
-
-// Returns each fixed item that's shown as late or early, and then by how much.
-fn mistimed(tab: BrowserTab) -> List<Text> {
-  tab.texts(css(".line:has(.mistimed) :is(strong, .mistimed)"))
-}
 
 test "the running order shows a fixed item, and the filler that leads up to it" with test_tabs {
   play(() => {
@@ -138,152 +133,5 @@ test "each list gives the fixed start, and an hour where it's taken isn't offere
     tab.click("Place Travel later")
     expect tab.is_visible("2:00 · Essential priority · Fixed at 30:00")
     expect tab.texts(css(".openings strong")) == ["Mar 1, 11:00 · Morning Mix"]
-  })
-}
-
-// ## In the studio
-
-const up_to_song = ["3:00", "15:00", "10:00", "1:30"]
-
-test "“If it ends now” says how late a fixed item would be" with test_tabs {
-  play(() => {
-    pat = travel_morning().pat
-    log_lengths(pat, ["3:00"])
-    wait_until(pat, "31:00")
-    tab = pat.open_tab("/hours/{nine}")
-    expect countdowns(tab)
-      == ["Over by", "13:00", "Overdue: Travel", "1:00", "To the news", "29:00"]
-    expect tab.texts(css(".overrun")) == [
-      "If it ends now: “Travel” would be 1:00 late. Drops “Choir”, “Quiz”. Leaves 5:30 of filler.",
-    ]
-
-    tab.click("Ended now · 28:00")
-    expect tab.texts(css(".studio h2, .studio .badge"))
-      == ["On air", "Fixed at 30:00", "1:00 late", "Travel"]
-    expect rows(tab)[2] == "09:31:00 Travel 2:00" and mistimed(tab) == ["Travel", "1:00 late"]
-  })
-}
-
-test "it says so too for an item that's within its length, once a fixed start has passed"
-    with test_tabs {
-  play(() => {
-    crew = travel_morning()
-    log_lengths(crew.pat, ["3:00"])
-    add_item(crew.ann, nine, spot("15:00"))
-    wait_until(crew.pat, "15:00")
-    tab = crew.pat.open_tab("/hours/{nine}")
-    expect countdowns(tab)[2..4] == ["To Spot", "0:00"] and tab.count(css(".overrun")) == 0
-    wait(20s)
-    expect countdowns(tab)[2..4] == ["To Travel", "14:40"]
-    expect tab.is_visible("If it ends now: “Spot” would be 0:20 late. Leaves 4:40 of filler.")
-  })
-}
-
-test "one press ends the filler at a fixed start that has passed, and puts the item on"
-    with test_tabs {
-  play(() => {
-    pat = travel_morning().pat
-    log_lengths(pat, up_to_song)
-    wait_until(pat, "29:30")
-    tab = pat.open_tab("/hours/{nine}")
-    expect tab.texts(css(".studio h2")) == ["Filler"]
-    expect countdowns(tab) == ["Running for", "0:00", "To Travel", "0:30", "To the news", "30:30"]
-    tab.close()
-
-    wait_until(pat, "30:10")
-    later = pat.open_tab("/hours/{nine}")
-    expect rows(later)[4..6] == ["09:29:30 Filler 0:40", "09:30:10 Travel 2:00"]
-    later.click("Start “Travel” at 30:00")
-    expect rows(later)[4..6] == ["09:29:30 Filler 0:30", "09:30:00 Travel 2:00"]
-    expect later.texts(css(".studio h2")) == ["Travel"] and later.count(css(".mistimed")) == 0
-    expect countdowns(later) == ["Still to run", "1:50", "To the news", "29:50"]
-  })
-}
-
-test "that press asks first while the fixed start is still some way off" with test_tabs {
-  play(() => {
-    pat = travel_morning().pat
-    log_lengths(pat, up_to_song)
-    wait_until(pat, "29:40")
-    tab = pat.open_tab("/hours/{nine}")
-    tab.click("Start “Travel” at 30:00")
-    expect tab.has_text(css("dialog"), "That ends at 09:30:00")
-    tab.click("Log it early")
-    expect tab.texts(css(".studio h2")) == ["Travel"]
-  })
-}
-
-test "it still works once the filler has run the item out of time, and after the hour"
-    with test_tabs {
-  clock = each(59 * 60 + 40, 65 * 60)
-  play(() => {
-    crew = travel_morning()
-    add_item(crew.ann, nine, spot("59:30"))
-    log_lengths(crew.pat, up_to_song + ["0:30", "2:00", "20:00", "6:00"])
-    set_clock(crew.pat, clock)
-    tab = crew.pat.open_tab("/hours/{nine}")
-    tab.click("Start “Spot” at 59:30")
-    tab.click("Played in full · 0:30")
-    if clock < 3600 { tab.click("Log it early") }
-    expect lines_of(crew.pat)[8..] == ["58:00 Filler 1:30", "59:30 Spot 0:30"]
-    expect item_named(crew.pat, "Spot").status is :aired
-  })
-}
-
-test "it isn't offered while the filler is holding up another item" with test_tabs {
-  play(() => {
-    pat = travel_morning().pat
-    log_lengths(pat, ["3:00"])
-    tab = pat.open_tab("/hours/{nine}")
-    tab.click("Filler instead")
-    expect tab.texts(css(".studio .primary")) == ["Ended now · 0:00"]
-  })
-}
-
-// At 09:18 the choir has just gone on air.
-fn studio_at_eighteen() -> BrowserTab {
-  pat = travel_morning().pat
-  set_clock(pat, 18 * 60)
-  log_lengths(pat, ["3:00", "15:00"])
-  pat.open_tab("/hours/{nine}")
-}
-
-test "the presenter is told how late an item will make a fixed one" with test_tabs {
-  play(() => {
-    tab = studio_at_eighteen()
-    choose(tab, "Phone-in", "Play instead · 20:00")
-    expect tab.texts(css("dialog p"))[0].ends_with("gone out. “Travel” will be 8:00 late.")
-    tab.click("Play it")
-    expect rows(tab)[2..] == [
-      "09:18:00 Phone-in 20:00", "09:38:00 Travel 2:00", "09:40:00 Choir 10:00",
-      "09:50:00 Song 1:30", "09:51:30 Quiz 6:00", "09:57:30 Filler 2:30",
-    ]
-    expect mistimed(tab) == ["Travel", "8:00 late"]
-  })
-}
-
-test "and how early a fixed item will be, if they put it on" with test_tabs {
-  play(() => {
-    tab = studio_at_eighteen()
-    choose(tab, "Travel", "Play instead · 2:00")
-    expect tab.texts(css("dialog p"))[0].ends_with("gone out. It will be 12:00 early.")
-    tab.click("Play it")
-    expect rows(tab)[2..] == [
-      "09:18:00 Travel 2:00", "09:20:00 Choir 10:00", "09:30:00 Song 1:30",
-      "09:31:30 Phone-in 20:00", "09:51:30 Quiz 6:00", "09:57:30 Filler 2:30",
-    ]
-    expect mistimed(tab) == ["Travel", "12:00 early"]
-  })
-}
-
-test "they're told too if the fixed item is the one that's replaced, or would be dropped"
-    with test_tabs {
-  (mayor, warning) = each(("28:00", "will be 21:00 late."), ("35:01", "will be dropped."))
-  play(() => {
-    pat = travel_morning().pat
-    log_lengths(pat, ["3:00", mayor])
-    tab = pat.open_tab("/hours/{nine}")
-    choose(tab, "Phone-in", "Play instead · 20:00")
-    expect tab.texts(css("dialog p"))[0].ends_with("gone out. “Travel” {warning}")
   })
 }

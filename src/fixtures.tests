@@ -194,8 +194,22 @@ pub fn rows(tab: BrowserTab) -> List<Text> {
   List.filled_by(lengths.size, i => "{starts[i]} {titles[i]} {lengths[i]}")
 }
 
+// Returns the line that's on air and those after it, as in "Mayor 3:00, Choir 18:00".
+pub fn starts(client: TestClient, hour: HourId = nine) -> Text {
+  shown = sheet_of(client, hour)
+  shown.order.lines
+    .filter(line => line.progress != :aired)
+    .map(line => "{shown.title_of(line.content)} {minutes(line.start)}")
+    .join(", ")
+}
+
 // Returns each of the studio's clocks: its label, and then its time.
 pub fn countdowns(tab: BrowserTab) -> List<Text> { tab.texts(css(".studio dt, .studio dd")) }
+
+// Returns each fixed item that's shown as late or early, and then by how much.
+pub fn mistimed(tab: BrowserTab) -> List<Text> {
+  tab.texts(css(".line:has(.mistimed) :is(strong, .mistimed)"))
+}
 
 // Returns what an item's menu offers.
 pub fn actions_for(tab: BrowserTab, title: Str) -> List<Text> {
@@ -215,4 +229,9 @@ pub fn move_by_keys(tab: BrowserTab, title: Str, arrows: [Str]) {
   tab.press_in("Move {title}", "space")
   for arrow in arrows { tab.press(arrow) }
   tab.press("space")
+}
+
+pub fn log_typed(tab: BrowserTab, ran: Str) {
+  tab.type("It really ran", ran)
+  tab.click("Log it")
 }

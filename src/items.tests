@@ -2,8 +2,8 @@ import tasks
 import test_tabs
 import server/scenarios { kill, start, wait }
 import ./fixtures {
-  details_edit, add_item, busy_morning, empty_morning, item_named, lines_of, nine, piece, sheet_of,
-  ten, wait_until,
+  add_item, busy_morning, details_edit, empty_morning, item_named, lines_of, log_lengths, nine,
+  piece, sheet_of, ten, wait_until,
 }
 import ./account { signed_in }
 import ./main { play }
@@ -97,5 +97,26 @@ test "an item that could no longer finish is turned away, even if the log is beh
     tab.type("Title", "Late")
     tab.type("Full length", "10:01")
     expect tab.is_visible(reason)
+  })
+}
+
+test "what's on air can't be cut by a new item, or changed by its producer" {
+  play(() => {
+    crew = busy_morning()
+    mayor = item_named(crew.ann, "Mayor")
+    editing = Server.items.update(
+      mayor.id,
+      details_edit(mayor.details, piece("Mayor", :live, :low, "1:00")),
+    )
+    log_lengths(crew.pat, ["3:00"])
+    add_item(crew.bo, nine, piece("Breaking", :live, :essential, "27:00"))
+    expect lines_of(crew.pat)[1..]
+      == ["3:00 Mayor 20:00", "23:00 Floods 10:00", "33:00 Breaking 27:00"]
+    expect crew.ann.send(editing) fails e and e.message == "That item is on air."
+
+    log_lengths(crew.pat, ["20:00"])
+    expect crew.ann.send(editing) fails e and e.message == "That item has already aired."
+    expect crew.ann.send(Server.items.withdraw(Seen.of(mayor.placed()))) fails e
+      and e.message == "That item has already aired."
   })
 }

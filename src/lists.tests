@@ -132,25 +132,6 @@ test "filler can be logged after the hour, and the items that followed it stay l
   })
 }
 
-test "correcting the length that closed an hour opens its log again" with test_tabs {
-  play(() => {
-    crew = busy_morning()
-    log_lengths(crew.pat, ["3:00"])
-    wait(1h)
-    pat = crew.pat.open_tab("/hours/{nine}")
-    pat.click("Ran up to the news · 57:00")
-    pat.click("Correct Mayor")
-    pat.type("Length", "20:00")
-    pat.click("Save")
-    expect item_named(crew.ann, "Quiz").is_unlogged and pat.is_visible("Log unfinished")
-
-    // If filler really did take the rest of the hour, one press says so.
-    wait(1s)
-    pat.click("Ran up to the news · 37:00")
-    expect item_named(crew.ann, "Quiz").may_move and pat.count(css(".studio")) == 0
-  })
-}
-
 test "an opening leaves out what was dropped by hand, and closes when it's too late" {
   play(() => {
     crew = after_overrun()

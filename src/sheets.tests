@@ -3,8 +3,8 @@ import test_tabs { BrowserTab, css }
 import server/scenarios { becomes_true, wait }
 import ../share/details { ItemForm }
 import ./fixtures {
-  actions_for, add_item, busy_morning, choose, countdowns, empty_morning, log_lengths, nine, piece,
-  rows, ten, wait_until,
+  actions_for, add_item, busy_morning, choose, empty_morning, log_lengths, nine, piece, rows, ten,
+  wait_until,
 }
 import ./items
 import ./main { play }
@@ -100,7 +100,7 @@ test "the clock face is drawn to scale, and its key adds up to the hour" with te
   })
 }
 
-// ## In the studio
+// ## Notes
 
 test "a producer's note reaches the presenter, and not another producer" with test_tabs {
   play(() => {
@@ -134,97 +134,7 @@ test "a presenter with no mouse can read the end of a long note before its item 
   })
 }
 
-test "the presenter sees what an overrun will cost, and ends it with one press" with test_tabs {
-  play(() => {
-    crew = busy_morning()
-    log_lengths(crew.pat, ["3:00"])
-    wait_until(crew.pat, "22:55")
-    (pat, ann) = (crew.pat.open_tab("/hours/{nine}"), crew.ann.open_tab("/hours/{nine}"))
-    expect countdowns(pat) == ["Still to run", "0:05", "To the news", "37:05"]
-    expect pat.is_visible("From 09:03:00, planned to 09:23:00 · Next: Choir")
-    expect ann.count(css(".studio button")) == 0
-    expect actions_for(ann, "Mayor") == ["Copy to a later hour"]
-
-    wait(2m + 35s)
-    expect countdowns(pat) == ["Over by", "2:30", "To the news", "34:30"]
-    expect ann.is_visible("If it ends now: Shortens “Quiz”. Leaves 1:30 of filler.")
-    pat.click("Ended now · 22:30")
-    expect becomes_true(5s, () => ann.texts(css(".studio h2")) == ["Choir"])
-    expect rows(ann)[1..] == [
-      "09:03:00 Mayor 22:30",
-      "09:25:30 Choir 15:00",
-      "09:40:30 Quiz 8:00",
-      "09:48:30 Floods 10:00",
-      "09:58:30 Filler 1:30",
-    ]
-  })
-}
-
-test "a length can be typed, and one that's ahead of the clock is questioned" with test_tabs {
-  play(() => {
-    pat = busy_morning().pat
-    log_lengths(pat, ["3:00"])
-    wait_until(pat, "31:00")
-    tab = pat.open_tab("/hours/{nine}")
-    tab.type("It really ran", "27:01")
-    expect tab.is_visible("At 27:01: Drops “Quiz”. Leaves 4:59 of filler.")
-    tab.set_network(:lost_reply(1))
-    tab.click("Log it")
-    wait(45s)
-    expect tab.texts(css(".studio h2")) == ["Choir"] and not tab.is_visible("It really ran")
-
-    tab.click("Played short · 12:00")
-    expect tab.has_text(css("dialog"), "That ends at 09:42:01")
-    tab.click("Log it early")
-    expect rows(tab)[2..4] == ["09:30:01 Choir 12:00", "09:42:01 Floods 10:00"]
-    expect countdowns(tab)[0] == "Starts in" and tab.is_disabled("Ended now · 0:00")
-  })
-}
-
-test "the studio says when it's the short version that has to be played" with test_tabs {
-  play(() => {
-    pat = busy_morning().pat
-    log_lengths(pat, ["3:00", "26:00"])
-    tab = pat.open_tab("/hours/{nine}")
-    expect tab.texts(css(".studio .badge, .studio .primary"))
-      == ["On air", "Short version", "Played short · 12:00"]
-  })
-}
-
-test "the studio counts for recordings and filler too, and says what time won back restores"
-    with test_tabs {
-  play(() => {
-    pat = busy_morning().pat
-    log_lengths(pat, ["6:00"])
-    wait_until(pat, "11:00")
-    tab = pat.open_tab("/hours/{nine}")
-    expect tab.attribute(css(".track div"), "style")?.contains("width: 25%") == true
-    tab.type("It really ran", "5:00")
-    expect tab.is_visible("At 5:00: Restores “Quiz”. Leaves 14:00 of filler.")
-    tab.click("Log it")
-    tab.close()
-
-    wait_until(pat, "26:20")
-    later = pat.open_tab("/hours/{nine}")
-    expect countdowns(later)[..2] == ["Since it ended", "0:20"]
-      and later.count(css(".overrun")) == 0
-    later.click("Filler instead")
-    expect countdowns(later)[..2] == ["Running for", "15:20"]
-  })
-}
-
-test "the presenter skips one item, and holds the next with filler" with test_tabs {
-  play(() => {
-    pat = busy_morning().pat
-    log_lengths(pat, ["3:00"])
-    tab = pat.open_tab("/hours/{nine}")
-    tab.click("Skip it")
-    expect tab.texts(css(".studio h2, .dropped strong")) == ["Choir", "Mayor"]
-    wait(1s)
-    tab.click("Filler instead")
-    expect tab.is_visible("From 09:03:00 · Next: Choir")
-  })
-}
+// ## Every control
 
 // A tip that's inside a link only says what the link's own screen does.
 test "the keyboard can reach every tooltip" with test_tabs {

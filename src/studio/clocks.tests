@@ -1,8 +1,8 @@
 // "Ended now" logs a length by the clock, and the studio's device may have the wrong time.
 import test_tabs { css }
 import server/scenarios { TestClient, move_clock, wait }
-import ./fixtures { busy_morning, lines_of, log_lengths, nine, wait_until }
-import ./main { play_with_steady_server }
+import ../fixtures { busy_morning, lines_of, log_lengths, nine, wait_until }
+import ../main { play_with_steady_server }
 
 with scenarios
 

@@ -1,18 +1,57 @@
-// "Skip it", when the clock is already past the item's start.
+// Skipping the item that's on air.
 import calls { Seen }
 import tasks
 import test_tabs { BrowserTab, css }
 import server/scenarios { TestClient, move_clock, wait }
-import ./account { signed_in }
-import ./drawn_hours { DrawnHour, Progress, begin, fill }
-import ./fixtures {
-  add_item, empty_morning, item_named, lines_of, log_lengths, nine, piece, sheet_of, wait_until,
+import ../account { signed_in }
+import ../drawn_hours { DrawnHour, Progress, begin, fill }
+import ../fixtures {
+  add_item, busy_morning, empty_morning, item_named, lines_of, log_lengths, nine, piece, sheet_of,
+  skipping, starts, travel_morning, wait_until,
 }
-import ./main { play, play_with_steady_server }
-import ./people { invited }
-import ./studio
+import ../main { play, play_with_steady_server }
+import ../people { invited }
+import ../studio
 
 with scenarios
+
+test "skipping drops what was on air, and starts the next item in its place" {
+  play(() => {
+    crew = busy_morning()
+    expect crew.pat.send(skipping(crew.pat)) fails e and e.message == "There's no item on air."
+    log_lengths(crew.pat, ["3:00"])
+    call = skipping(crew.pat)
+    expect crew.ann.send(call) fails e and e.kind is :forbidden
+    crew.pat.send(call)
+    expect crew.pat.send(call) fails e and e.code == "changed_elsewhere"
+    expect lines_of(crew.pat)[1] == "3:00 Choir 15:00"
+      and item_named(crew.pat, "Mayor").status is :pulled
+  })
+}
+
+test "the presenter skips one item, and holds the next with filler" with test_tabs {
+  play(() => {
+    pat = busy_morning().pat
+    log_lengths(pat, ["3:00"])
+    tab = pat.open_tab("/hours/{nine}")
+    tab.click("Skip it")
+    expect tab.texts(css(".studio h2, .dropped strong")) == ["Choir", "Mayor"]
+    wait(1s)
+    tab.click("Filler instead")
+    expect tab.is_visible("From 09:03:00 · Next: Choir")
+  })
+}
+
+test "a skip just before a fixed item puts filler on air" {
+  play(() => {
+    pat = travel_morning().pat
+    log_lengths(pat, ["3:00", "15:00", "10:00"])
+    pat.send(skipping(pat))
+    expect starts(pat) == "Filler 28:00, Travel 30:00, Phone-in 32:00, Quiz 52:00, Filler 58:00"
+  })
+}
+
+// ## Once the clock is past the item's start
 
 const as_filler = "Yes, it went as filler"
 const just_skip = "No, just skip it"

@@ -1,12 +1,13 @@
 // How the log compares each line with the length that it should have run.
 import test_tabs { css }
 import server/scenarios { TestClient, kill, start }
-import ../share/details { Kind }
-import ../share/length { minutes }
-import ./fixtures {
-  add_item, correct_line, empty_morning, item_named, log_lengths, nine, piece, swap,
+import ../../share/details { Kind }
+import ../../share/length { minutes }
+import ../fixtures {
+  add_item, busy_morning, correct_line, empty_morning, item_named, log_lengths, nine, piece, rows,
+  swap,
 }
-import ./main { play }
+import ../main { play }
 
 with scenarios, test_tabs
 
@@ -15,6 +16,20 @@ fn outcomes(client: TestClient) -> List<Text> {
   marks = tab.texts(css(".outcome"))
   tab.close()
   marks
+}
+
+test "the log shows what ran over and under, and the presenter can correct it" {
+  play(() => {
+    crew = busy_morning()
+    log_lengths(crew.pat, ["2:50", "20:00", "12:00"])
+    tab = crew.pat.open_tab("/hours/{nine}")
+    tab.click("Correct Mayor")
+    tab.type("Length", "21:05")
+    tab.click("Save")
+    expect tab.texts(css(".outcome")) == ["0:10 under", "1:05 over", "Short version"]
+    expect rows(tab)[2] == "09:23:55 Choir 12:00"
+    expect not crew.ann.open_tab("/hours/{nine}").is_visible("Correct Mayor")
+  })
 }
 
 test "a live item that was cued short is compared with its short version" {
