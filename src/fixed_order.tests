@@ -1,10 +1,9 @@
 // How an hour goes out around its fixed items.
 import server/scenarios { TestClient }
-import ../share/length { minutes }
 import ../share/log { open_filler }
 import ./fixtures {
-  add_item, drop_by_hand, edit_item, item_named, lines_of, log_lengths, move_to_ten, nine,
-  set_clock, sheet_of, spot, starts, ten, travel_morning, withdraw,
+  add_item, drop_by_hand, item_named, lines_of, log_lengths, move_to_ten, nine, set_clock, sheet_of,
+  spot, starts, ten, travel_morning,
 }
 import ./main { play }
 
@@ -66,35 +65,6 @@ test "logging puts filler on air until a fixed start, as often as it's ended ear
     log_lengths(pat, ["0:10"])
     expect starts(pat) == "Filler 29:40, {from_travel_on}"
       and sheet_of(pat).cue.on_air == open_filler
-  })
-}
-
-test "a fixed item is locked from the second after its fixed start, although it's running late" {
-  late = each(1, 10)
-  play(() => {
-    crew = travel_morning()
-    log_lengths(crew.pat, ["3:00", "15:00", "10:00", "1:30"])
-    set_clock(crew.bo, 30 * 60)
-    edit_item(crew.bo, "Travel", form => { form.details.title = "Roads" })
-
-    set_clock(crew.bo, 30 * 60 + late)
-    expect starts(crew.bo).starts_with("Filler 29:30, Roads {minutes(1800 + late)},")
-    expect edit_item(crew.bo, "Roads", form => { form.details.title = "Rail" }) fails e
-      and e.message.starts_with("It may have aired.")
-    expect move_to_ten(crew.bo, "Roads") fails e and e.message.starts_with("It may have aired.")
-    expect withdraw(crew.bo, "Roads") fails e and e.message.starts_with("It may have aired.")
-  })
-}
-
-test "a new fixed item can't delay one that may have aired, and waits for one that's on air" {
-  play(() => {
-    crew = travel_morning()
-    set_clock(crew.ann, 12 * 60)
-    expect add_item(crew.ann, nine, spot("15:00")) fails e
-      and e.message.starts_with("The log is behind")
-    log_lengths(crew.pat, ["3:00"])
-    add_item(crew.ann, nine, spot("15:00"))
-    expect starts(crew.ann) == "Mayor 3:00, Spot 18:00, Choir 18:30, Song 28:30, {from_travel_on}"
   })
 }
 

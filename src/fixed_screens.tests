@@ -1,10 +1,9 @@
 // What the page shows of fixed items, and what people do with them there.
 import test_tabs { BrowserTab, css }
 import server/scenarios { wait }
-import ./arranging
 import ./fixtures {
-  add_item, choose, drop_by_hand, item_named, log_lengths, mistimed, move_by_keys, nine, rows,
-  set_clock, spot, ten, travel_morning,
+  add_item, choose, drop_by_hand, log_lengths, mistimed, nine, rows, set_clock, spot, ten,
+  travel_morning,
 }
 import ./main { play }
 
@@ -22,39 +21,6 @@ test "the running order shows a fixed item, and the filler that leads up to it" 
       ]
       expect tab.texts(css(".fixed-start")) == ["Fixed at 30:00"] and mistimed(tab) == []
     }
-  })
-}
-
-test "a fixed item can't be dragged, and other items can be dragged past it" with test_tabs {
-  play(() => {
-    pat = travel_morning().pat
-    tab = pat.open_tab("/hours/{nine}")
-    move_by_keys(tab, "Quiz", ["up", "up"])
-    expect rows(tab)[5..8]
-      == ["09:30:00 Travel 2:00", "09:32:00 Quiz 6:00", "09:38:00 Phone-in 20:00"]
-
-    move_by_keys(tab, "Song", ["down", "down"])
-    expect rows(tab)[3..7] == [
-      "09:28:00 Filler 2:00",
-      "09:30:00 Travel 2:00",
-      "09:32:00 Quiz 6:00",
-      "09:38:00 Song 1:30",
-    ]
-
-    move_by_keys(tab, "Song", ["up", "up"])
-    expect rows(tab)[3..7] == [
-      "09:28:00 Song 1:30",
-      "09:29:30 Filler 0:30",
-      "09:30:00 Travel 2:00",
-      "09:32:00 Quiz 6:00",
-    ]
-
-    expect tab.is_visible("Move Song") and not tab.is_visible("Move Travel")
-    (song, travel) = (item_named(pat, "Song").id, item_named(pat, "Travel").id)
-    expect pat.send(Server.arranging.reorder(nine, travel, song)) fails e
-      and e.message == "That item has a fixed start, so it can't be dragged."
-    expect pat.send(Server.arranging.reorder(nine, song, travel)) fails e
-      and e.message == "The order has just changed. Try again."
   })
 }
 

@@ -58,17 +58,6 @@ test "a screen that's out of date can't overwrite or withdraw an edited item" {
   })
 }
 
-test "once an hour is over, nothing is added to it, and what may have aired is locked" {
-  play(() => {
-    ann = busy_morning().ann
-    wait(1h)
-    expect add_item(ann, nine, piece("Late", :live, :low, "1:00")) fails e
-      and e.message == "That hour is over. Choose a later one."
-    expect ann.send(Server.items.withdraw(Seen.of(item_named(ann, "Quiz").placed()))) fails e
-      and e.message.starts_with("It may have aired.")
-  })
-}
-
 test "of two producers who race for the last half hour, one gets it and the other is dropped" {
   play(() => {
     crew = empty_morning()

@@ -2,8 +2,8 @@ import calls { Edit, Seen }
 import test_tabs { css }
 import server/scenarios { becomes_true, wait }
 import ./fixtures {
-  Crew, actions_for, add_item, busy_morning, details_edit, drop_by_hand, eleven, item_named,
-  lines_of, log_lengths, nine, piece, ten,
+  Crew, add_item, busy_morning, details_edit, drop_by_hand, eleven, item_named, lines_of,
+  log_lengths, nine, piece, ten,
 }
 import ./items
 import ./main { play }
@@ -93,42 +93,6 @@ test "after a week a dropped item is still listed for its producer, and for nobo
     expect crew.ann.send(Server.lists.dropped()).map(it => it.details.title) == ["Quiz"]
     expect crew.ann.send(Server.lists.mine()).map(it => it.details.title) == ["Quiz"]
     expect crew.ann.send(Server.lists.my_dropped_count()) == 1
-  })
-}
-
-test "items wait for an unfinished log, and are freed when the presenter closes it" with test_tabs {
-  play(() => {
-    crew = busy_morning()
-    log_lengths(crew.pat, ["3:00"])
-    wait(1h)
-    (ann, pat) = (crew.ann.open_tab("/mine"), crew.pat.open_tab("/hours/{nine}"))
-    expect ann.texts(css("tbody .badge")) == ["Not logged", "Not logged"]
-    for title in ["Mayor", "Quiz"] { expect actions_for(ann, title) == ["Copy to a later hour"] }
-    expect ann.count(css("tbody button")) == 2 and not pat.is_visible("Add an item")
-
-    pat.click("Ran up to the news · 57:00")
-    expect becomes_true(5s, () => ann.texts(css("tbody .badge")) == ["Dropped", "Aired"])
-    expect ann.is_visible("Place Quiz later") and pat.count(css(".studio")) == 0
-  })
-}
-
-test "filler can be logged after the hour, and the items that followed it stay locked"
-    with test_tabs {
-  is_left_on_air = each(false, true)
-  play(() => {
-    crew = busy_morning()
-    log_lengths(crew.pat, ["3:00"])
-    pat = crew.pat.open_tab("/hours/{nine}")
-    if is_left_on_air { pat.click("Filler instead") }
-    pat.close()
-    wait(1h)
-    later = crew.pat.open_tab("/hours/{nine}")
-    if not is_left_on_air { later.click("Filler instead") }
-    expect crew.ann.send(Server.lists.mine()).map(it => it.may_move) == [false, false]
-
-    later.type("It really ran", "1:30")
-    later.click("Log it")
-    expect lines_of(crew.pat)[1..3] == ["3:00 Filler 1:30", "4:30 Mayor 20:00"]
   })
 }
 

@@ -1,12 +1,13 @@
 // While the log is behind, an item whose start has passed may have aired, so it's locked.
+import calls { Seen }
 import tasks
 import test_tabs { css }
 import server/scenarios { TestClient, becomes_true, wait }
 import ../share/details { ItemForm }
 import ./fixtures {
-  actions_for, add_item, choose, drop_by_hand, edit_item, eleven, ending, item_named, length,
-  lines_of, log_lengths, move_to_ten, nine, phone_in_morning, piece, set_clock, sheet_of, ten,
-  wait_until, withdraw,
+  actions_for, add_item, busy_morning, choose, drop_by_hand, edit_item, eleven, ending, item_named,
+  length, lines_of, log_lengths, move_to_ten, nine, phone_in_morning, piece, set_clock, sheet_of,
+  spot, starts, ten, travel_morning, wait_until, withdraw,
 }
 import ./items
 import ./lists
@@ -189,5 +190,86 @@ test "a new item and a length that are sent at once never free a locked item bet
     })
 
     expect lines_of(crew.pat)[1..3] == ["3:00 Report 5:00", "8:00 Phone-in 37:00"]
+  })
+}
+
+// ## Fixed items
+
+test "a fixed item is locked from the second after its fixed start, although it's running late" {
+  (late, start) = each((1, "30:01"), (10, "30:10"))
+  play(() => {
+    crew = travel_morning()
+    log_lengths(crew.pat, ["3:00", "15:00", "10:00", "1:30"])
+    set_clock(crew.bo, 30 * 60)
+    edit_item(crew.bo, "Travel", form => { form.details.title = "Roads" })
+
+    set_clock(crew.bo, 30 * 60 + late)
+    expect starts(crew.bo).starts_with("Filler 29:30, Roads {start},")
+    expect edit_item(crew.bo, "Roads", form => { form.details.title = "Rail" }) fails e
+      and e.message.starts_with("It may have aired.")
+    expect move_to_ten(crew.bo, "Roads") fails e and e.message.starts_with("It may have aired.")
+    expect withdraw(crew.bo, "Roads") fails e and e.message.starts_with("It may have aired.")
+  })
+}
+
+test "a new fixed item can't delay one that may have aired, and waits for one that's on air" {
+  play(() => {
+    crew = travel_morning()
+    set_clock(crew.ann, 12 * 60)
+    expect add_item(crew.ann, nine, spot("15:00")) fails e
+      and e.message.starts_with("The log is behind")
+    log_lengths(crew.pat, ["3:00"])
+    add_item(crew.ann, nine, spot("15:00"))
+    expect starts(crew.ann)
+      == "Mayor 3:00, Spot 18:00, Choir 18:30, Song 28:30, Travel 30:00, Phone-in 32:00, Quiz 52:00, Filler 58:00"
+  })
+}
+
+// ## Once the hour is over
+
+test "once an hour is over, nothing is added to it, and what may have aired is locked" {
+  play(() => {
+    ann = busy_morning().ann
+    wait(1h)
+    expect add_item(ann, nine, piece("Late", :live, :low, "1:00")) fails e
+      and e.message == "That hour is over. Choose a later one."
+    expect ann.send(Server.items.withdraw(Seen.of(item_named(ann, "Quiz").placed()))) fails e
+      and e.message.starts_with("It may have aired.")
+  })
+}
+
+test "items wait for an unfinished log, and are freed when the presenter closes it" with test_tabs {
+  play(() => {
+    crew = busy_morning()
+    log_lengths(crew.pat, ["3:00"])
+    wait(1h)
+    (ann, pat) = (crew.ann.open_tab("/mine"), crew.pat.open_tab("/hours/{nine}"))
+    expect ann.texts(css("tbody .badge")) == ["Not logged", "Not logged"]
+    for title in ["Mayor", "Quiz"] { expect actions_for(ann, title) == ["Copy to a later hour"] }
+    expect ann.count(css("tbody button")) == 2 and not pat.is_visible("Add an item")
+
+    pat.click("Ran up to the news · 57:00")
+    expect becomes_true(5s, () => ann.texts(css("tbody .badge")) == ["Dropped", "Aired"])
+    expect ann.is_visible("Place Quiz later") and pat.count(css(".studio")) == 0
+  })
+}
+
+test "filler can be logged after the hour, and the items that followed it stay locked"
+    with test_tabs {
+  is_left_on_air = each(false, true)
+  play(() => {
+    crew = busy_morning()
+    log_lengths(crew.pat, ["3:00"])
+    pat = crew.pat.open_tab("/hours/{nine}")
+    if is_left_on_air { pat.click("Filler instead") }
+    pat.close()
+    wait(1h)
+    later = crew.pat.open_tab("/hours/{nine}")
+    if not is_left_on_air { later.click("Filler instead") }
+    expect crew.ann.send(Server.lists.mine()).map(it => it.may_move) == [false, false]
+
+    later.type("It really ran", "1:30")
+    later.click("Log it")
+    expect lines_of(crew.pat)[1..3] == ["3:00 Filler 1:30", "4:30 Mayor 20:00"]
   })
 }

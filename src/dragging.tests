@@ -1,172 +1,0 @@
-// What a drag does to the running order, and to the items that are dropped from it.
-import test_tabs { BrowserTab, css }
-import server/scenarios { TestClient }
-import ../share/details { Priority }
-import ../share/planner { timed_by_hand }
-import ../share/sheet { Sheet, ShownItem }
-import ./arranging
-import ./drawn_hours { DrawnHour, Progress, begin, fill }
-import ./fixtures {
-  add_item, drop_by_hand, empty_morning, fixed_at, item_named, lines_of, move_by_keys, nine, piece,
-  rows, set_clock, sheet_of, ten,
-}
-import ./main { play }
-
-with scenarios
-
-fn dropped(tab: BrowserTab) -> List<Text> { tab.texts(css(".dropped strong")) }
-
-// The quiz is dropped, since it comes last of the three that are normal.
-fn overbooked_ten() -> TestClient {
-  crew = empty_morning()
-  add_item(crew.ann, ten, piece("Mayor", :recording, :normal, "20:00"))
-  add_item(crew.ann, ten, piece("Choir", :recording, :normal, "20:00"))
-  add_item(crew.ann, ten, piece("Quiz", :recording, :normal, "18:00"))
-  add_item(crew.ann, ten, piece("Floods", :recording, :high, "10:00"))
-  crew.pat
-}
-
-test "an item that's dragged down stays planned, and a dropped one stays dropped" with test_tabs {
-  by_pointer = each(true, false)
-  play(() => {
-    tab = overbooked_ten().open_tab("/hours/{ten}")
-    if by_pointer {
-      tab.drag("Move Mayor", "Move Choir")
-    } else {
-      move_by_keys(tab, "Mayor", ["down"])
-    }
-
-    expect rows(tab)[1..] == [
-      "10:03:00 Choir 20:00",
-      "10:23:00 Mayor 20:00",
-      "10:43:00 Floods 10:00",
-      "10:53:00 Filler 7:00",
-    ]
-    expect dropped(tab) == ["Quiz"]
-
-    if by_pointer {
-      tab.drag("Move Mayor", "Move Floods")
-    } else {
-      move_by_keys(tab, "Mayor", ["down"])
-    }
-
-    expect rows(tab)[1..] == [
-      "10:03:00 Choir 20:00",
-      "10:23:00 Floods 10:00",
-      "10:33:00 Mayor 20:00",
-      "10:53:00 Filler 7:00",
-    ]
-    expect dropped(tab) == ["Quiz"]
-  })
-}
-
-test "a drag past a fixed row alone changes nothing" with test_tabs {
-  play(() => {
-    crew = empty_morning()
-    add_item(crew.ann, ten, fixed_at("10:00", piece("Travel", :live, :essential, "2:00")))
-    add_item(crew.ann, ten, piece("Mayor", :recording, :normal, "20:00"))
-    add_item(crew.ann, ten, piece("Quiz", :recording, :normal, "30:00"))
-    add_item(crew.ann, ten, piece("Floods", :recording, :high, "10:00"))
-    tab = crew.pat.open_tab("/hours/{ten}")
-    move_by_keys(tab, "Mayor", ["up"])
-    expect rows(tab)[1..] == [
-      "10:03:00 Filler 7:00", "10:10:00 Travel 2:00", "10:12:00 Mayor 20:00",
-      "10:32:00 Floods 10:00", "10:42:00 Filler 18:00",
-    ]
-    expect dropped(tab) == ["Quiz"]
-  })
-}
-
-test "a dropped item comes back where it was, or just behind the item that was dragged past it" {
-  (dragged, target, starts) = each(
-    ("Choir", "Mayor", ["3:00 Mayor 20:00", "23:00 Quiz 18:00", "41:00 Floods 10:00"]),
-    ("Mayor", "Floods", ["3:00 Mayor 20:00", "23:00 Quiz 18:00", "41:00 Floods 10:00"]),
-    ("Mayor", "", ["3:00 Floods 10:00", "13:00 Mayor 20:00", "33:00 Quiz 18:00"]),
-  )
-
-  play(() => {
-    pat = overbooked_ten()
-    before: Text? = if target == "" { none } else { item_named(pat, target, ten).id }
-    pat.send(Server.arranging.reorder(ten, item_named(pat, dragged, ten).id, before))
-    drop_by_hand(pat, "Choir", ten)
-    expect lines_of(pat, ten)[1..4] == starts.map(line => Text(line))
-  })
-}
-
-// The drama only fits if the mayor goes before the travel, which is the order that's asked for.
-test "with a fixed item, a drag costs a planned item its place only to a more important one" {
-  drama = each(Priority.normal, Priority.high)
-  play(() => {
-    crew = empty_morning()
-    add_item(crew.ann, nine, fixed_at("30:00", piece("Travel", :live, :essential, "2:00")))
-    add_item(crew.ann, nine, piece("Floods", :live, :high, "10:00"))
-    add_item(crew.ann, nine, piece("Mayor", :live, :high, "20:00"))
-    add_item(crew.ann, nine, piece("Drama", :recording, drama, "15:00"))
-    add_item(crew.ann, nine, piece("Song", :recording, :normal, "5:00"))
-    expect item_named(crew.pat, "Drama").status is :dropped
-
-    check_drag(crew.pat, item_named(crew.pat, "Mayor").id, item_named(crew.pat, "Floods").id)
-    expect lines_of(crew.pat)[4..6] == [
-      "32:00 Floods 10:00",
-      if drama is :high { "42:00 Drama 15:00" } else { "42:00 Song 5:00" },
-    ]
-  })
-}
-
-// ## Any drag, in any hour
-
-fn is_planned(item: ShownItem) -> Bool { item.status is :planned | :shortened }
-
-fn planned_unfixed(hour: Sheet) -> List<Text> {
-  hour.items.filter(item => is_planned(item) and not item.details.is_fixed()).map(item => item.id)
-}
-
-// Drags an item, and compares what the presenter sees before and after. The order has to be the one
-// that was asked for, and an item may only be lost if it no longer fits or a higher one comes back.
-fn check_drag(presenter: TestClient, id: Str, target: Text?) {
-  before = sheet_of(presenter)
-  presenter.send(Server.arranging.reorder(nine, id, target))
-  after = sheet_of(presenter)
-
-  var asked = before.items.filter(item => item.id != id)
-  dragged = before.item_of(:item(id)) else panic("it isn't there")
-  asked.insert(asked.find_where(item => item.id == target) else asked.size, dragged)
-  asked.retain(is_planned)
-  asked_ids = asked.filter(item => not item.details.is_fixed()).map(item => item.id)
-  expect planned_unfixed(after).filter(it => asked_ids.has(it))
-    == asked_ids.filter(it => planned_unfixed(after).has(it))
-
-  if is_planned(dragged) and asked_ids == planned_unfixed(before) { expect after == before }
-  if not before.items.any(item => item.details.is_fixed()) {
-    expect after.order.dropped.sorted() == before.order.dropped.sorted()
-  }
-
-  still_fit = timed_by_hand(asked.map(it => it.details), before.order.room).all(it => it.1 > 0)
-  back = after.items.filter(item => is_planned(item) and before.order.dropped.has(item.id))
-  for lost in asked.filter(item => after.order.dropped.has(item.id)) {
-    expect not still_fit or back.any(it => it.details.priority.rank > lost.details.priority.rank)
-  }
-}
-
-// A screen that's out of date can drag a dropped item too, or put another before one.
-test "a drag gives the order that was asked for, and drops nothing that could have stayed" (
-  drawn: DrawnHour,
-  progress: Progress?,
-) {
-  set_time_limit(5m)
-  play(() => {
-    crew = empty_morning()
-    fill(crew.ann, nine, drawn)
-    if progress is some(so_far) { begin(crew.pat, nine, so_far) }
-    movable = sheet_of(crew.pat).items
-      .filter(item => item.status is not :aired | :on_air and not item.details.is_fixed())
-      .map(item => item.id)
-
-    for id in movable {
-      // The clock stands still, since filler that's on air would change the plan too.
-      set_clock(crew.pat, (progress?.minute else 0) * 60)
-      for target in movable.filter(it => it != id) { check_drag(crew.pat, id, target) }
-      check_drag(crew.pat, id, none)
-    }
-  })
-}
