@@ -5,8 +5,9 @@ import ../share/planner { timed_by_hand }
 import ../share/sheet { Sheet, ShownItem }
 import ./drawn_hours { DrawnHour, Progress, begin, fill }
 import ./fixtures {
-  add_item, busy_morning, choose, drop_by_hand, empty_morning, fixed_at, item_named, lines_of,
-  log_lengths, move_by_keys, nine, piece, put_back, rows, set_clock, sheet_of, ten, travel_morning,
+  Crew, add_item, busy_morning, choose, drop_by_hand, empty_morning, fixed_at, item_named, lines_of,
+  log_lengths, move_by_keys, nine, piece, put_back, rows, set_clock, sheet_of, starts, ten, travel,
+  travel_morning,
 }
 import ./main { play }
 import ./people { invited }
@@ -146,6 +147,30 @@ test "a dropped item comes back where it was, or just behind the item that was d
   })
 }
 
+test "a dropped item that a drag has passed comes back behind its equals, and ahead of the rest"
+    with test_tabs {
+  play(() => {
+    Crew { pat, ann, .. } = empty_morning()
+    for (title, full) in [
+      ("Mayor", "20:00"), ("Choir", "20:00"), ("Quiz", "18:00"), ("Song", "5:00"),
+    ] {
+      add_item(ann, ten, piece(title, :recording, :normal, full))
+    }
+
+    add_item(ann, ten, piece("Joke", :recording, :low, "2:00"))
+    tab = pat.open_tab("/hours/{ten}")
+    expect dropped(tab) == ["Quiz"]
+    move_by_keys(tab, "Choir", ["down"])
+    expect starts(pat, ten)
+      == "News 0:00, Mayor 3:00, Song 23:00, Choir 28:00, Joke 48:00, Filler 50:00"
+    expect dropped(tab) == ["Quiz"]
+
+    drop_by_hand(pat, "Mayor", ten)
+    expect starts(pat, ten)
+      == "News 0:00, Song 3:00, Choir 8:00, Quiz 28:00, Joke 46:00, Filler 48:00"
+  })
+}
+
 // ## Drags beside a fixed item
 
 test "a fixed item can't be dragged, and other items can be dragged past it" with test_tabs {
@@ -173,10 +198,10 @@ test "a fixed item can't be dragged, and other items can be dragged past it" wit
     ]
 
     expect tab.is_visible("Move Song") and not tab.is_visible("Move Travel")
-    (song, travel) = (item_named(pat, "Song").id, item_named(pat, "Travel").id)
-    expect pat.send(Server.arranging.reorder(nine, travel, song)) fails e
+    (song, fixed) = (item_named(pat, "Song").id, item_named(pat, "Travel").id)
+    expect pat.send(Server.arranging.reorder(nine, fixed, song)) fails e
       and e.message == "That item has a fixed start, so it can't be dragged."
-    expect pat.send(Server.arranging.reorder(nine, song, travel)) fails e
+    expect pat.send(Server.arranging.reorder(nine, song, fixed)) fails e
       and e.message == "The order has just changed. Try again."
   })
 }
@@ -203,7 +228,7 @@ test "with a fixed item, a drag costs a planned item its place only to a more im
   drama = each(Priority.normal, Priority.high)
   play(() => {
     crew = empty_morning()
-    add_item(crew.ann, nine, fixed_at("30:00", piece("Travel", :live, :essential, "2:00")))
+    add_item(crew.ann, nine, travel())
     add_item(crew.ann, nine, piece("Floods", :live, :high, "10:00"))
     add_item(crew.ann, nine, piece("Mayor", :live, :high, "20:00"))
     add_item(crew.ann, nine, piece("Drama", :recording, drama, "15:00"))

@@ -2,8 +2,8 @@
 import test_tabs { BrowserTab, css }
 import server/scenarios { wait }
 import ./fixtures {
-  add_item, choose, drop_by_hand, log_lengths, mistimed, nine, rows, set_clock, spot, ten,
-  travel_morning,
+  Crew, add_item, choose, drop_by_hand, empty_morning, fixed_at, log_lengths, mistimed, nine, piece,
+  rows, set_clock, spot, ten, travel, travel_morning,
 }
 import ./main { play }
 
@@ -66,6 +66,47 @@ test "the form for a new item gives each refusal, or how late the item would be"
 
     tab.click("Add to the hour")
     expect rows(tab)[2] == "09:18:00 Spot 0:30"
+  })
+}
+
+test "a fault in the fixed start is given before the news being too near" with test_tabs {
+  play(() => {
+    ann = empty_morning().ann
+    set_clock(ann, 59 * 60)
+    tab = ann.open_tab("/hours/{nine}")
+    tab.click("Add an item")
+    tab.type("Title", "Spot")
+    tab.type("Full length", "2:00")
+    expect tab.texts(css("dialog .alert")) == ["It's too late for that. The news is in 1:00."]
+    tab.type("Fixed start", "58:00")
+    expect tab.texts(css("dialog .alert")) == ["Only an essential item can have a fixed start."]
+
+    tab.type("Priority", "Essential")
+    is_past = "The clock is already past 58:00 in that hour."
+    expect tab.texts(css("dialog .alert")) == [is_past]
+    entered = fixed_at("58:00", piece("Spot", :recording, :essential, "2:00"))
+    expect add_item(ann, nine, entered) fails e and e.message == is_past
+  })
+}
+
+test "the form names a fixed item that's late only if the new one makes it later" with test_tabs {
+  play(() => {
+    Crew { pat, ann, .. } = empty_morning()
+    add_item(ann, nine, piece("Mayor", :live, :high, "15:00"))
+    log_lengths(pat, ["3:00"])
+    add_item(ann, nine, fixed_at("17:00", travel()))
+    set_clock(ann, 10 * 60)
+    tab = ann.open_tab("/hours/{nine}")
+    expect mistimed(tab) == ["Travel", "1:00 late"]
+    tab.click("Add an item")
+    tab.type("Title", "Spot")
+    tab.type("Full length", "0:30")
+    expect tab.texts(css("dialog .alert")) == ["Fits in full. Leaves 39:30 of filler."]
+
+    tab.type("Priority", "Essential")
+    tab.type("Fixed start", "15:00")
+    expect tab.texts(css("dialog .alert"))
+      == ["Fits in full, 3:00 late. “Travel” would be 1:30 late. Leaves 39:30 of filler."]
   })
 }
 

@@ -41,6 +41,10 @@ pub fn spot(start: Str) -> Details {
   fixed_at(start, piece("Spot", :recording, :essential, "0:30"))
 }
 
+pub fn travel() -> Details {
+  fixed_at("30:00", piece("Travel", :live, :essential, "2:00"))
+}
+
 // Pat presents from nine until noon, and Ann and Bo are producers.
 pub data Crew { pat: TestClient, ann: TestClient, bo: TestClient }
 
@@ -78,7 +82,7 @@ pub fn travel_morning() -> Crew {
   add_item(crew.ann, nine, piece("Song", :recording, :low, "1:30"))
   add_item(crew.bo, nine, piece("Phone-in", :live, :high, "20:00"))
   add_item(crew.ann, nine, piece("Quiz", :recording, :low, "6:00"))
-  add_item(crew.bo, nine, fixed_at("30:00", piece("Travel", :live, :essential, "2:00")))
+  add_item(crew.bo, nine, travel())
   crew
 }
 
@@ -88,8 +92,7 @@ pub const travel_cue = "Ring the bus depot first"
 pub fn repeating_morning() -> Crew {
   crew = empty_morning()
   add_item(crew.bo, nine, piece("Choir", :recording, :normal, "10:00", "8:00"))
-  travel = fixed_at("30:00", piece("Travel", :live, :essential, "2:00"))
-  _ = crew.bo.send(Server.items.add(nine, ItemForm { details: travel, note: travel_cue }))
+  _ = crew.bo.send(Server.items.add(nine, ItemForm { details: travel(), note: travel_cue }))
   add_item(crew.ann, ten, piece("Phone-in", :live, :high, "49:00"))
   crew
 }

@@ -3,7 +3,7 @@ import test_tabs { BrowserTab, css }
 import server/scenarios { move_clock, wait }
 import ./fixtures {
   Crew, add_item, choose, drop_by_hand, empty_morning, ending, item_named, lines_of, nine, piece,
-  set_clock, ten,
+  set_clock, ten, travel,
 }
 import ./main { play, play_with_steady_server }
 
@@ -56,6 +56,19 @@ test "so does the form for a new item" {
     expect tab.texts(css("dialog .alert.warning")) == [warning]
     tab.click("Add to the hour")
     expect item_named(crew.ann, "Bees", ten).is_overdue
+  })
+}
+
+test "a fixed item gets no warning while its fixed start is still to come" {
+  (title, outlook) = each(("Song", warning), ("Travel", "Fits in full. Leaves 55:00 of filler."))
+  play(() => {
+    ann = empty_morning().ann
+    add_item(ann, nine, piece("Song", :recording, :low, "5:00"))
+    add_item(ann, nine, travel())
+    set_clock(ann, 3600 + 20 * 60)
+    tab = ann.open_tab("/mine")
+    choose(tab, title, "Copy to a later hour")
+    expect outlooks(tab)[0] == outlook
   })
 }
 

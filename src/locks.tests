@@ -5,13 +5,14 @@ import test_tabs { css }
 import server/scenarios { TestClient, becomes_true, wait }
 import ../share/details { ItemForm }
 import ./fixtures {
-  actions_for, add_item, busy_morning, choose, drop_by_hand, edit_item, eleven, ending, item_named,
-  length, lines_of, log_lengths, move_to_ten, nine, phone_in_morning, piece, set_clock, sheet_of,
-  spot, starts, ten, travel_morning, wait_until, withdraw,
+  actions_for, add_item, busy_morning, choose, drop_by_hand, edit_item, eleven, empty_morning,
+  ending, item_named, length, lines_of, log_lengths, move_to_ten, nine, phone_in_morning, piece,
+  set_clock, sheet_of, spot, starts, ten, travel_morning, wait_until, withdraw,
 }
 import ./items
 import ./lists
 import ./main { play }
+import ./sheets
 
 with scenarios
 
@@ -227,6 +228,23 @@ test "a new fixed item can't delay one that may have aired, and waits for one th
 
 // ## Once the hour is over
 
+test "an item stays locked when its hour ends, but in other words" with test_tabs {
+  (clock, badge, warnings, reason) = each(
+    (3599, "Planned", 1, may_have_aired),
+    (3600, "Not logged", 0, "It may have aired. Ask the presenter to finish that hour's log."),
+  )
+
+  play(() => {
+    ann = empty_morning().ann
+    add_item(ann, nine, piece("Quiz", :recording, :low, "10:00"))
+    set_clock(ann, clock)
+    expect withdraw(ann, "Quiz") fails e and e.message == reason
+    tab = ann.open_tab("/mine")
+    expect tab.texts(css("tbody .badge")) == [badge]
+    expect tab.texts(css(".heading .warning")) == List.filled(warnings, Text(reason))
+  })
+}
+
 test "once an hour is over, nothing is added to it, and what may have aired is locked" {
   play(() => {
     ann = busy_morning().ann
@@ -271,5 +289,18 @@ test "filler can be logged after the hour, and the items that followed it stay l
     later.type("It really ran", "1:30")
     later.click("Log it")
     expect lines_of(crew.pat)[1..3] == ["3:00 Filler 1:30", "4:30 Mayor 20:00"]
+  })
+}
+
+// ## Pages from an earlier release
+
+// A tab that was opened before a deploy is refused as out of date if a name that it reads has gone.
+test "the locks are sent under the names that earlier pages read" {
+  play(() => {
+    ann = busy_morning().ann
+    set_clock(ann, 181)
+    expect ann.post_call(Server.sheets.get(nine)).contains(`"is_unlogged":false,"is_overdue":true`)
+    offers = Server.lists.copy_openings(item_named(ann, "Quiz").id, none)
+    expect ann.post_call(offers).contains(`"is_overdue":false`)
   })
 }

@@ -6,8 +6,8 @@ import server/scenarios { TestClient, becomes_true, kill, start, wait }
 import ../../share/log { Content, open_filler }
 import ../account { signed_in }
 import ../fixtures {
-  add_item, busy_morning, correct_line, empty_morning, fixed_at, item_named, length, lines_of,
-  log_lengths, nine, piece, set_clock, swap,
+  Crew, add_item, busy_morning, correct_line, empty_morning, fixed_at, item_named, length, lines_of,
+  log_lengths, nine, piece, set_clock, sheet_of, starts, swap, travel,
 }
 import ../items
 import ../main { play }
@@ -74,7 +74,7 @@ fn after_mayor(ran: Str) -> TestClient {
   crew = empty_morning()
   add_item(crew.ann, nine, piece("Mayor", :live, :high, "17:00"))
   add_item(crew.bo, nine, piece("Choir", :recording, :normal, "8:00"))
-  add_item(crew.bo, nine, fixed_at("30:00", piece("Travel", :live, :essential, "2:00")))
+  add_item(crew.bo, nine, travel())
   set_clock(crew.pat, length("20:10").seconds)
   log_lengths(crew.pat, ["3:00", ran])
   crew.pat
@@ -115,5 +115,26 @@ test "one that was put on early by hand stays on air too" {
     swap(pat, :item(item_named(pat, "Travel").id), 120)
     correct_line(pat, 1, "17:10", "17:00")
     expect lines_of(pat)[2] == "20:00 Travel 2:00" and item_named(pat, "Travel").status is :on_air
+  })
+}
+
+test "of two fixed items, the first stays on air until a correction would make it early" {
+  play(() => {
+    Crew { pat, ann, .. } = empty_morning()
+    add_item(ann, nine, piece("Mayor", :live, :high, "17:00"))
+    add_item(ann, nine, fixed_at("25:00", piece("Weather", :live, :essential, "1:00")))
+    add_item(ann, nine, travel())
+    set_clock(pat, length("20:10").seconds)
+    log_lengths(pat, ["3:00", "27:10"])
+    expect starts(pat) == "Weather 30:10, Travel 31:10, Filler 33:10"
+    expect item_named(pat, "Weather").status is :on_air
+
+    correct_line(pat, 1, "27:10", "22:00")
+    expect starts(pat) == "Weather 25:00, Filler 26:00, Travel 30:00, Filler 32:00"
+    expect item_named(pat, "Weather").status is :on_air
+
+    correct_line(pat, 1, "22:00", "17:10")
+    expect starts(pat) == "Filler 20:10, Weather 25:00, Filler 26:00, Travel 30:00, Filler 32:00"
+    expect sheet_of(pat).cue.on_air.content is :filler
   })
 }

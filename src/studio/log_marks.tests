@@ -4,8 +4,8 @@ import server/scenarios { TestClient, kill, start }
 import ../../share/details { Kind }
 import ../../share/length { minutes }
 import ../fixtures {
-  add_item, busy_morning, correct_line, empty_morning, item_named, log_lengths, nine, piece, rows,
-  swap,
+  Crew, add_item, busy_morning, correct_line, empty_morning, item_named, lines_of, log_lengths,
+  nine, piece, put_back, rows, set_clock, skipping, swap,
 }
 import ../main { play }
 
@@ -58,6 +58,26 @@ test "one that was cued in full is under, even at the length of its short versio
     add_item(crew.ann, nine, piece("Mayor", :live, :high, "20:00", "10:00"))
     log_lengths(crew.pat, ["3:00", ran])
     expect outcomes(crew.ann) == [mark]
+  })
+}
+
+test "one that was skipped and put back is compared with the version that it was last cued as" {
+  play(() => {
+    Crew { pat, ann, .. } = empty_morning()
+    add_item(ann, nine, piece("Mayor", :live, :high, "20:00", "10:00"))
+    add_item(ann, nine, piece("Choir", :recording, :normal, "37:00"))
+    set_clock(pat, 3 * 60)
+    log_lengths(pat, ["3:00"])
+    expect lines_of(pat)[1] == "3:00 Mayor 20:00"
+    pat.send(skipping(pat))
+    put_back(pat, "Mayor")
+    correct_line(pat, 0, "3:00", "4:00")
+
+    set_clock(pat, 53 * 60)
+    log_lengths(pat, ["37:00"])
+    expect lines_of(pat)[2] == "41:00 Mayor 10:00"
+    log_lengths(pat, ["12:00"])
+    expect outcomes(ann) == ["1:00 over", "2:00 over"]
   })
 }
 

@@ -6,9 +6,9 @@ import server/scenarios { TestClient, becomes_true, kill, start, wait }
 import ../../share/log { Content, open_filler }
 import ../account { signed_in }
 import ../fixtures {
-  add_item, busy_morning, choose, correct_line, drop_by_hand, item_named, lines_of, log_lengths,
-  log_typed, mistimed, nine, phone_in_morning, piece, rows, set_clock, sheet_of, swap,
-  travel_morning,
+  add_item, busy_morning, choose, correct_line, drop_by_hand, empty_morning, item_named, lines_of,
+  log_lengths, log_typed, mistimed, nine, phone_in_morning, piece, rows, set_clock, sheet_of, spot,
+  swap, travel, travel_morning,
 }
 import ../items
 import ../main { play }
@@ -201,5 +201,20 @@ test "they're told too if the fixed item is the one that's replaced, or would be
     tab = pat.open_tab("/hours/{nine}")
     choose(tab, "Phone-in", "Play instead · 20:00")
     expect tab.texts(css("dialog p"))[0].ends_with("gone out. “Travel” {warning}")
+  })
+}
+
+test "several warnings come in the order that the fixed items were added" with test_tabs {
+  play(() => {
+    crew = empty_morning()
+    add_item(crew.ann, nine, piece("Mayor", :live, :high, "10:00"))
+    add_item(crew.ann, nine, piece("Debate", :live, :low, "54:45"))
+    add_item(crew.ann, nine, spot("40:00"))
+    add_item(crew.ann, nine, travel())
+    log_lengths(crew.pat, ["3:00"])
+    tab = crew.pat.open_tab("/hours/{nine}")
+    choose(tab, "Debate", "Play instead · 54:45")
+    expect tab.texts(css("dialog p"))[0]
+      .ends_with("gone out. “Spot” will be dropped. “Travel” will be 27:45 late.")
   })
 }

@@ -6,8 +6,8 @@ import server/scenarios { TestClient, move_clock, wait }
 import ../account { signed_in }
 import ../drawn_hours { DrawnHour, Progress, begin, fill }
 import ../fixtures {
-  add_item, busy_morning, empty_morning, item_named, lines_of, log_lengths, nine, piece, sheet_of,
-  skipping, starts, travel_morning, wait_until,
+  add_item, busy_morning, empty_morning, item_named, lines_of, log_lengths, mistimed, nine, piece,
+  sheet_of, skipping, starts, travel, travel_morning, wait_until,
 }
 import ../main { play, play_with_steady_server }
 import ../people { invited }
@@ -85,6 +85,26 @@ test "time that went as filler is logged, so the next recording is cued to end b
     expect lines_of(pat)[2..] == ["35:00 Filler 8:00", "43:00 Concert 15:00", "58:00 Filler 2:00"]
     expect on_air(tab) == ["Concert"] and tab.count(css("dialog")) == 0
     expect item_named(pat, "Guest").status is :pulled
+  })
+}
+
+test "once that filler is logged, a fixed item goes on late, or more filler leads up to it"
+    with test_tabs {
+  (clock, logged, to_come, marks) = each(
+    ("31:00", "3:00 Filler 28:00", "Travel 31:00, Choir 33:00, Filler 41:00", "Travel 1:00 late"),
+    ("25:00", "3:00 Filler 22:00", "Filler 25:00, Travel 30:00, Choir 32:00, Filler 40:00", ""),
+  )
+
+  play(() => {
+    crew = empty_morning()
+    add_item(crew.ann, nine, piece("Guest", :live, :high, "10:00"))
+    add_item(crew.ann, nine, piece("Choir", :recording, :normal, "8:00"))
+    add_item(crew.ann, nine, travel())
+    log_lengths(crew.pat, ["3:00"])
+    tab = press_skip(crew.pat, clock)
+    tab.click(as_filler)
+    expect lines_of(crew.pat)[1] == logged and starts(crew.pat) == to_come
+    expect on_air(tab) == [to_come.cut(' ').0] and mistimed(tab).join(" ") == marks
   })
 }
 
