@@ -1,8 +1,10 @@
 // Says what a change would do to an hour's plan, before anyone makes it.
+import json { Json }
 import ./details { Details }
 import ./fixing
 import ./hours { hour_seconds }
 import ./length { Length, minutes, Seconds }
+import ./locks
 import ./planner
 import ./running_order { first_up, Queued }
 import ./sheet { Sheet, ShownItem, Status }
@@ -21,8 +23,11 @@ pub data Forecast {
 }
 
 // `status` is how the new item itself would fare, and `late_by` is 0 unless it's fixed. With
-// `is_overdue`, the clock would already be past its start, which locks it.
-pub data Fit { status: Status, late_by: Int, is_overdue: Bool, others: Forecast }
+// `is_locked`, the clock would already be past its start.
+pub data Fit { status: Status, late_by: Int, is_locked: Bool, others: Forecast }
+
+// Tabs that are open across a deploy read this by its earlier name.
+pub Fit is Json { is_locked as "is_overdue" }
 
 // `others` leaves out a fixed item that's just as late already.
 pub fn if_added(hour: Sheet, added: Details, elapsed: Seconds) -> Fit {
@@ -38,8 +43,8 @@ pub fn if_added(hour: Sheet, added: Details, elapsed: Seconds) -> Fit {
 
   // Filler that's on air keeps the plan up with the clock, even if this sheet is a moment old.
   own = timings[queue.size]
-  is_overdue = own.is_overdue(added, elapsed) and hour.cue.on_air.content is not :filler
-  Fit { status: Status.at(added, own.seconds), late_by: own.late_by(added), is_overdue, others }
+  is_locked = own.is_locked(added, elapsed) and hour.cue.on_air.content is not :filler
+  Fit { status: Status.at(added, own.seconds), late_by: own.late_by(added), is_locked, others }
 }
 
 // A plan follows the log, which may be behind the clock. So it can seem to have room for an item
@@ -53,15 +58,12 @@ pub fn too_late(added: Details, elapsed: Seconds) -> Text? {
   }
 }
 
-pub const log_is_behind = "The log is behind, and that would drop or delay an item that may have "
-  + "aired. Ask the presenter to bring the log up to date."
-
 // Returns why an hour that isn't over would turn an item away, or none if it wouldn't.
 pub fn refusal_to_add(hour: Sheet, added: Details, elapsed: Seconds) -> Text? {
   others = hour.items.map(item => item.details)
   if fixing.refusal(added, others, is_new: true, elapsed: elapsed) is some(reason) { return reason }
   if too_late(added, elapsed) is some(reason) { return reason }
-  if would_unlock(hour, queue_of(hour), [added], elapsed) { log_is_behind } else { none }
+  if would_unlock(hour, queue_of(hour), [added], elapsed) { locks.unlock_refusal } else { none }
 }
 
 // Whether the person who was sent this sheet would be let take an item out of its hour.
@@ -70,13 +72,13 @@ pub fn may_take_out(hour: Sheet, id: Str, elapsed: Seconds) -> Bool {
     and not would_unlock(hour, queue_of(hour).filter(item => item.id != id), [], elapsed)
 }
 
-// Whether planning just these items would drop an overdue one, or delay it until it no longer is.
+// Whether planning just these items would drop a locked one, or delay it until it no longer is.
 fn would_unlock(hour: Sheet, staying: [ShownItem], added: [Details], elapsed: Seconds) -> Bool {
-  locked = hour.order.overdue(elapsed)
+  locked = hour.order.locked(elapsed)
   if locked.is_empty() { return false }
   timings = timings_of(staying.map(item => item.details) + added, hour.order.room)
   for i, item in staying {
-    if locked.has(item.id) and not timings[i].is_overdue(item.details, elapsed) { return true }
+    if locked.has(item.id) and not timings[i].is_locked(item.details, elapsed) { return true }
   }
 
   false
@@ -151,7 +153,7 @@ fn Timing.late_by(self, item: Details) -> Int {
   if @seconds > 0 and item.fixed_start is some(fixed) { @start - fixed.seconds } else { 0 }
 }
 
-fn Timing.is_overdue(self, item: Details, elapsed: Seconds) -> Bool {
+fn Timing.is_locked(self, item: Details, elapsed: Seconds) -> Bool {
   @seconds > 0 and (item.fixed_start?.seconds else @start) < elapsed
 }
 
@@ -203,7 +205,7 @@ pub fn Forecast.summary(self) -> Text {
 }
 
 pub fn Fit.summary(self) -> Text {
-  if @is_overdue {
+  if @is_locked {
     return "The hour's log is behind, so it would be locked at once, as one that may have aired."
   }
 

@@ -214,8 +214,8 @@ pub fn RunningOrder.line_of(self, id: Str) -> Line? {
 pub fn RunningOrder.on_air(self) -> Line? { @lines.first_where(line => line.progress is :on_air) }
 
 // Returns the items that are still to come although the clock is past their starts, or their fixed
-// starts. The log is behind, so they may have aired.
-pub fn RunningOrder.overdue(self, elapsed: Seconds) -> List<Text> {
+// starts. The log is behind, so they may have aired. Once the hour is over, that's all of them.
+pub fn RunningOrder.locked(self, elapsed: Seconds) -> List<Text> {
   claim every id: Text {
     result.has(id) == any line in @lines {
       line.content == :item(id)

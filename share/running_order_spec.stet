@@ -217,20 +217,20 @@ pub proof fn only_the_log_closes_an_hour(record: HourLog, queue: [Queued], item:
   require queue.has(item)
 
   spec order = RunningOrder(record, queue, 3600)
-  spec unlogged = 3600 - log.total(record.aired)
+  spec time_left = 3600 - log.total(record.aired)
   spec items = queue.map(it => it.details)
-  claim if fits(items, planner.at_shortest(items), unlogged - record.on_air.seconds) {
+  claim if fits(items, planner.at_shortest(items), time_left - record.on_air.seconds) {
     order.dropped.is_empty()
   }
 
-  claim if fits_alone(item.details, item.details.shortest(), unlogged) {
+  claim if fits_alone(item.details, item.details.shortest(), time_left) {
     order.on_air() is not none
   }
 
   proof timetable.fits_in_more_time(
     items,
     planner.at_shortest(items),
-    unlogged - record.on_air.seconds,
+    time_left - record.on_air.seconds,
     order.room,
   )
 }

@@ -1,5 +1,6 @@
 // An hour as the server shows it to one person.
 import fields
+import json { Json }
 import ./details { Details, NoteText }
 import ./hours { HourId, HourTime, Phase, Show }
 import ./length { Length, Seconds }
@@ -20,8 +21,6 @@ pub fn Status.at(item: Details, seconds: Int) -> Status {
   if seconds == 0 { :dropped } else if seconds < item.full.seconds { :shortened } else { :planned }
 }
 
-pub const may_have_aired = "It may have aired. Ask the presenter to bring the log up to date."
-
 // What a producer goes by when they move or withdraw an item.
 pub data Placed { id: Text, hour: HourId, details: Details, is_dropped: Bool }
 
@@ -35,14 +34,20 @@ pub data ShownItem {
   producer: Text,
   status: Status,
   cued: Length?,  // The version that it aired as, if that was saved.
-  is_unlogged: Bool,  // Its hour is over, and the log doesn't say whether it aired.
-  is_overdue: Bool,  // Its hour is going out, and it's still planned although its start has passed.
+  is_locked_after_hour: Bool,
+  is_locked_in_live_hour: Bool,
   is_mine: Bool,
   may_edit: Bool,
   may_move: Bool,
 }
 
 pub ShownItem is fields.Fields
+
+// Tabs that are open across a deploy read these two by their earlier names.
+pub ShownItem is Json {
+  is_locked_after_hour as "is_unlogged"
+  is_locked_in_live_hour as "is_overdue"
+}
 
 pub fn ShownItem.placed(self) -> Placed {
   Placed { id: @id, hour: @when.id, details: @details, is_dropped: @status.is_dropped }

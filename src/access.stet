@@ -5,6 +5,7 @@ import server/backend { User }
 import server/private_rows
 import ../share/details { NoteText }
 import ../share/hours { HourId, phase }
+import ../share/locks { Lock, lock_of }
 import ../share/sheet { Status }
 import ./plans
 import ./roles { Role }
@@ -105,26 +106,18 @@ pub fn Member.refusal(
   item: Item,
   action: ItemAction,
   status: Status,
-  is_overdue: Bool,
+  lock: Lock?,
   now: Moment,
 ) -> Str? {
   if item.producer_id != @id { return "Only its own producer can change an item." }
-  own_refusal(
-    status,
-    is_over: phase(item.hour, now) is :over,
-    is_overdue: is_overdue,
-    action: action,
-  )
-}
+  if status is :aired { return "That item has already aired." }
+  if lock is some(held) { return held.reason }
+  if status is :on_air { return "That item is on air." }
+  if action is :change and phase(item.hour, now) is :over {
+    return "Its hour is over. Place it in a later one first."
+  }
 
-table own_refusal(status: Status, is_over: Bool, is_overdue: Bool, action: ItemAction) -> Str? {
-  :aired              | _     | _     | _       => "That item has already aired."
-  :on_air             | false | _     | _       => "That item is on air."
-  _                   | false | true  | _       => sheet.may_have_aired
-  _                   | false | false | _       => none
-  :dropped or :pulled | true  | false | :move   => none
-  :dropped or :pulled | true  | false | :change => "Its hour is over. Place it in a later one first."
-  _                   | true  | _     | _       => "It may have aired. Ask the presenter to finish that hour's log."
+  none
 }
 
 pub fn Member.item(self, db: State, id: Str) -> Item {
@@ -138,10 +131,8 @@ pub fn Member.status_of(self, db: State, id: Str, item: Item, now: Moment) -> St
 pub fn Member.own_item(self, db: State, id: Str, action: ItemAction, now: Moment) -> Item {
   item = @item(db, id)
   status = @status_of(db, id, item, now)
-  is_overdue = plans.overdue_in(db, item.hour, now).has(id)
-  if @refusal(item, action, status, is_overdue, now) is some(reason) {
-    fail calls.forbidden(reason)
-  }
+  lock = lock_of(phase(item.hour, now), status, plans.locked_in(db, item.hour, now).has(id))
+  if @refusal(item, action, status, lock, now) is some(reason) { fail calls.forbidden(reason) }
 
   item
 }

@@ -81,7 +81,7 @@ test "every item offers a copy, whether it has aired, is on air, is locked, plan
     log_lengths(crew.pat, ["3:00", "10:00"])
     listed = sheet_of(crew.bo).items
     expect listed.map(it => it.status) == [:aired, :planned, :on_air, :planned, :pulled]
-    expect item_named(crew.bo, "Quiz").is_overdue
+    expect item_named(crew.bo, "Quiz").is_locked_in_live_hour
 
     at_nine = "/hours/{nine}"
     for tab in [crew.ann.open_tab(at_nine), crew.pat.open_tab(at_nine), crew.bo.open_tab("/mine")] {

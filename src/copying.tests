@@ -97,7 +97,7 @@ test "a locked item can be copied, but only to a later hour that's scheduled" {
     expect move_to_ten(bo, "Choir") fails e and e.message.starts_with("It may have aired.")
     expect offered(bo, "Choir") == [ten, eleven]
     for hour in [ten, eleven] { copy_item(bo, "Choir", hour) }
-    expect item_named(bo, "Choir").is_overdue
+    expect item_named(bo, "Choir").is_locked_in_live_hour
 
     for original in [item_named(bo, "Choir"), item_named(bo, "Phone-in", ten)] {
       expect bo.send(Server.items.copy_to(original.id, nine)) fails e
@@ -132,7 +132,7 @@ test "a copy can't free an item that may have aired" {
     set_clock(bo, 3600 + 5 * 60)
     expect offered(bo, "Travel") == [eleven]
     expect copy_item(bo, "Travel", ten) fails e and e.message.starts_with("The log is behind")
-    expect sheet_of(bo, ten).items.map(it => (it.details.title, it.is_overdue))
+    expect sheet_of(bo, ten).items.map(it => (it.details.title, it.is_locked_in_live_hour))
       == [("Phone-in", true)]
   })
 }

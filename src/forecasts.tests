@@ -50,8 +50,9 @@ fn late_by(hour: Sheet, id: Str) -> Int {
 // `fit` is what someone was told before they placed the item.
 fn check_fit(fit: Fit, id: Str, before: Sheet, after: Sheet) {
   placed = after.item_of(:item(id)) else panic("it wasn't placed")
-  expect fit.summary().contains("Fits") != (placed.is_overdue or placed.status is :dropped)
-  expect fit.summary().contains("log is behind") == placed.is_overdue
+  expect fit.summary().contains("Fits")
+    != (placed.is_locked_in_live_hour or placed.status is :dropped)
+  expect fit.summary().contains("log is behind") == placed.is_locked_in_live_hour
 
   var others = what_happened(before, after, 3600 - after.order.room)
   others.delays.retain(delay => {

@@ -6,6 +6,7 @@ import ../share/details { Details, ItemForm, NoteText }
 import ../share/fixing
 import ../share/forecast
 import ../share/hours { HourId, phase, seconds_into }
+import ../share/locks
 import ../share/sheet { Placed }
 import ./access { Member }
 import ./plans
@@ -27,7 +28,7 @@ export mutation add(
     details: entered.details,
   }
 
-  locked = plans.overdue_in(db, hour, tx.now)
+  locked = plans.locked_in(db, hour, tx.now)
   id = tx.new_id()
   db.items.insert(id, item)
   save_note(edit db, me, id, entered.note)
@@ -47,7 +48,7 @@ export mutation update(
   entered = change.over(ItemForm { details: item.details, note: me.note(db, id) })
   is_new_start = entered.details.fixed_start != item.details.fixed_start
   check_fixed_start(db, item.hour, id, entered.details, is_new_start, tx.now)
-  locked = plans.overdue_in(db, item.hour, tx.now)
+  locked = plans.locked_in(db, item.hour, tx.now)
   db.items.put(id, Item { ..item, details: entered.details })
   save_note(edit db, me, id, entered.note)
   check_still_locked(db, item.hour, locked, tx.now)
@@ -61,8 +62,8 @@ export mutation move(user: User, edit db: State, edit tx: Tx, seen: Seen<Placed>
   if hour <= item.hour { fail calls.invalid("An item can only move to a later hour.") }
   check_open(me, db, hour, item.details, tx.now)
   position = last_position(db, hour) + 1
-  locked_here = plans.overdue_in(db, item.hour, tx.now)
-  locked_there = plans.overdue_in(db, hour, tx.now)
+  locked_here = plans.locked_in(db, item.hour, tx.now)
+  locked_there = plans.locked_in(db, hour, tx.now)
   db.items.put(seen.value.id, Item { ..item, hour, position, stage: :queued })
   check_still_locked(db, item.hour, locked_here, tx.now)
   check_still_locked(db, hour, locked_there, tx.now)
@@ -115,7 +116,7 @@ export mutation copy_to(user: User, edit db: State, edit tx: Tx, id: Text, hour:
 
 export mutation withdraw(user: User, edit db: State, edit tx: Tx, seen: Seen<Placed>) {
   item = as_seen(access.member(user), db, seen, tx.now)
-  locked = plans.overdue_in(db, item.hour, tx.now)
+  locked = plans.locked_in(db, item.hour, tx.now)
   db.items.remove(seen.value.id)
   db.notes.remove(seen.value.id)
   check_still_locked(db, item.hour, locked, tx.now)
@@ -168,8 +169,8 @@ fn check_fixed_start(
 
 // Any change can move the whole plan, so this comes after the edits, which a refusal undoes.
 fn check_still_locked(db: State, hour: HourId, locked: [Text], now: Moment) {
-  still = plans.overdue_in(db, hour, now)
-  if not locked.all(id => still.has(id)) { fail calls.invalid(forecast.log_is_behind) }
+  still = plans.locked_in(db, hour, now)
+  if not locked.all(id => still.has(id)) { fail calls.invalid(locks.unlock_refusal) }
 }
 
 fn last_position(db: State, hour: HourId) -> Int {

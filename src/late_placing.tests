@@ -45,7 +45,8 @@ test "a move or a copy warns where the item would be locked at once, and the hou
     choose(tab, "Song", action)
     expect outlooks(tab) == [warning, fits] and tab.texts(css(".openings .warning")) == [warning]
     tab.click(button)
-    expect lines_of(ann, ten)[1] == "3:00 Song 5:00" and item_named(ann, "Song", ten).is_overdue
+    expect lines_of(ann, ten)[1] == "3:00 Song 5:00"
+      and item_named(ann, "Song", ten).is_locked_in_live_hour
   })
 }
 
@@ -55,7 +56,7 @@ test "so does the form for a new item" {
     tab = new_item_form(crew)
     expect tab.texts(css("dialog .alert.warning")) == [warning]
     tab.click("Add to the hour")
-    expect item_named(crew.ann, "Bees", ten).is_overdue
+    expect item_named(crew.ann, "Bees", ten).is_locked_in_live_hour
   })
 }
 

@@ -106,7 +106,7 @@ test "an opening leaves out what was dropped by hand, and closes when it's too l
     wait(1h + 51m)
     fit = crew.ann.send(asking)[0].fit
     expect fit.status is :planned and fit.others.summary() == "Leaves 47:00 of filler."
-    expect fit.is_overdue
+    expect fit.is_locked
     expect crew.ann.send(asking).map(it => it.when.id) == [ten, eleven]
     wait(2m)
     expect crew.ann.send(asking).map(it => it.when.id) == [eleven]

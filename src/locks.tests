@@ -16,7 +16,7 @@ import ./sheets
 
 with scenarios
 
-const may_have_aired = "It may have aired. Ask the presenter to bring the log up to date."
+const lock_reason = "It may have aired. Ask the presenter to bring the log up to date."
 
 fn give_short_version(producer: TestClient, title: Str, short: Str) {
   edit_item(producer, title, form => { form.details.short = length(short) })
@@ -31,11 +31,11 @@ test "an item is locked from the second after its start" {
     set_clock(ann, 181)
     before = sheet_of(ann)
     expect edit_item(ann, "Bees", form => { form.details.title = "Wasps" }) fails e
-      and e.message == may_have_aired
+      and e.message == lock_reason
     expect edit_item(ann, "Bees", form => { form.note = "Hello" }) fails e
-      and e.message == may_have_aired
-    expect move_to_ten(ann, "Bees") fails e and e.message == may_have_aired
-    expect withdraw(ann, "Bees") fails e and e.message == may_have_aired
+      and e.message == lock_reason
+    expect move_to_ten(ann, "Bees") fails e and e.message == lock_reason
+    expect withdraw(ann, "Bees") fails e and e.message == lock_reason
     expect sheet_of(ann) == before
   })
 }
@@ -47,17 +47,16 @@ test "a screen that's open tells the producer when their item is locked, and whe
     crew = phone_in_morning()
     wait_until(crew.ann, "2:55")
     (ann, bo) = (crew.ann.open_tab(address), crew.bo.open_tab(address))
-    expect actions_for(ann, "Report").has("Edit") and not ann.is_visible(may_have_aired)
+    expect actions_for(ann, "Report").has("Edit") and not ann.is_visible(lock_reason)
 
     wait(9s)
-    expect ann.texts(css(".heading:has(.warning) :is(strong, .warning)"))
-      == ["Report", may_have_aired]
+    expect ann.texts(css(".heading:has(.warning) :is(strong, .warning)")) == ["Report", lock_reason]
     expect actions_for(ann, "Report") == ["Copy to a later hour"]
-    expect actions_for(bo, "Phone-in").has("Edit") and not bo.is_visible(may_have_aired)
+    expect actions_for(bo, "Phone-in").has("Edit") and not bo.is_visible(lock_reason)
 
     log_lengths(crew.pat, ["12:00"])
     expect becomes_true(5s, () => ann.is_visible("Place Report later"))
-    expect not ann.is_visible(may_have_aired)
+    expect not ann.is_visible(lock_reason)
   })
 }
 
@@ -73,7 +72,7 @@ test "a new item can't drop one that may have aired, but can use the filler" {
     add_item(bo, nine, piece("Flood", :live, :essential, "5:00"))
     expect lines_of(bo)[3..] == ["45:00 Interview 10:00", "55:00 Flood 5:00"]
     give_short_version(bo, "Interview", "8:00")
-    expect give_short_version(bo, "Phone-in", "30:00") fails e and e.message == may_have_aired
+    expect give_short_version(bo, "Phone-in", "30:00") fails e and e.message == lock_reason
   })
 }
 
@@ -84,7 +83,7 @@ test "a new item may shorten one that may have aired, which can still be logged 
     set_clock(crew.bo, 12 * 60)
     add_item(crew.bo, nine, piece("Flood", :live, :essential, "6:00"))
     expect lines_of(crew.bo)[1] == "3:00 Report 4:00"
-    expect withdraw(crew.ann, "Report") fails e and e.message == may_have_aired
+    expect withdraw(crew.ann, "Report") fails e and e.message == lock_reason
     log_lengths(crew.pat, ["3:00", "5:00"])
     expect lines_of(crew.bo)[1] == "3:00 Report 5:00"
   })
@@ -111,7 +110,7 @@ test "the presenter can drop a locked item, and the locks then follow the new or
     drop_by_hand(crew.pat, "Report")
     withdraw(crew.ann, "Report")
     expect lines_of(crew.bo)[1..3] == ["3:00 Phone-in 37:00", "40:00 Interview 10:00"]
-    expect withdraw(crew.bo, "Phone-in") fails e and e.message == may_have_aired
+    expect withdraw(crew.bo, "Phone-in") fails e and e.message == lock_reason
     withdraw(crew.bo, "Interview")
   })
 }
@@ -230,7 +229,7 @@ test "a new fixed item can't delay one that may have aired, and waits for one th
 
 test "an item stays locked when its hour ends, but in other words" with test_tabs {
   (clock, badge, warnings, reason) = each(
-    (3599, "Planned", 1, may_have_aired),
+    (3599, "Planned", 1, lock_reason),
     (3600, "Not logged", 0, "It may have aired. Ask the presenter to finish that hour's log."),
   )
 

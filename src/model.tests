@@ -80,7 +80,7 @@ pub fn PlainHour.status(self, item: PlainItem) -> Status {
 }
 
 // Whether the item is planned, and the clock is past its start, or its fixed start.
-pub fn PlainHour.is_overdue(self, id: Str) -> Bool {
+pub fn PlainHour.is_locked(self, id: Str) -> Bool {
   slots = @slots()
   at = slots.find_where(slot => slot.content == :item(id)) else return false
   fixed = @items.first_where(item => item.id == id)?.details.fixed_start
@@ -93,7 +93,7 @@ pub fn PlainHour.is_overdue(self, id: Str) -> Bool {
 
 // Whatever a producer does has to pass this, once nothing else has refused it.
 pub fn PlainHour.check_locks(self, before: PlainHour) {
-  is_freed = before.items.any(item => before.is_overdue(item.id) and not @is_overdue(item.id))
+  is_freed = before.items.any(item => before.is_locked(item.id) and not @is_locked(item.id))
   refuse_if(is_freed, "The log is behind")
 }
 
@@ -136,7 +136,7 @@ fn PlainHour.check_own(self, item: PlainItem, by_ann: Bool) {
   refuse_if(status is :aired, "has already aired")
   refuse_if(@clock >= 3600 and status is not :dropped | :pulled, "may have aired")
   refuse_if(status is :on_air, "is on air")
-  refuse_if(@is_overdue(item.id), "may have aired. Ask the presenter to bring the log up to date")
+  refuse_if(@is_locked(item.id), "may have aired. Ask the presenter to bring the log up to date")
 }
 
 // ## What the presenter does

@@ -72,7 +72,7 @@ pub fn is_dropped(db: State, id: Str, item: Item, now: Moment) -> Bool {
 }
 
 // Returns the hour's planned items whose starts, or fixed starts, the clock has passed.
-pub fn overdue_in(db: State, hour_id: HourId, now: Moment) -> List<Text> {
+pub fn locked_in(db: State, hour_id: HourId, now: Moment) -> List<Text> {
   // The mutations and the rules both go by this, so a slip here would get past them all.
   spec elapsed = seconds_into(hour_id, now)
   claim every id: Text {
@@ -88,7 +88,7 @@ pub fn overdue_in(db: State, hour_id: HourId, now: Moment) -> List<Text> {
 
   hour = db.hours.get(hour_id) else return []
   if phase(hour_id, now) is :upcoming { return [] }
-  order_of(db, hour_id, hour, now).overdue(seconds_into(hour_id, now))
+  order_of(db, hour_id, hour, now).locked(seconds_into(hour_id, now))
 }
 
 // What a producer is told of a queued item is what the running order does with it. That the log

@@ -202,7 +202,9 @@ fn Run.compare(self) {
     expect found.filter(it => it.2 != :aired) == expected.filter(it => it.2 != :aired)
     expect found.size == expected.size and found.all(it => expected.has(it))
     expect shown.order.dropped == expected.filter(it => it.2 is :dropped).map(it => it.0)
-    expect shown.items.all(it => it.is_overdue == (plain.clock < 3600 and plain.is_overdue(it.id)))
+    expect shown.items.all(
+      it => it.is_locked_in_live_hour == (plain.clock < 3600 and plain.is_locked(it.id))
+    )
     dropped.append(plain.items.filter(it => plain.status(it) is :dropped | :pulled))
   }
 

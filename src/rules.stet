@@ -43,21 +43,20 @@ pub State is saved_state.Stored {
     kept_aired = tx.keeps_rule("an item doesn't change once it's on air", aired_is_final)
     proved require kept_aired
 
-    // An item that's still planned may have aired once its start has passed, or its hour is over.
-    unlogged_is_locked = items.all_changes(before.items, (id, old_item, new_item) => {
-      is_same_item(old_item, new_item) or not before.may_have_aired(id, tx.now)
-    }) and notes.all_changes(before.notes, (id, _, _) => not before.may_have_aired(id, tx.now))
+    locked_is_unchanged = items.all_changes(before.items, (id, old_item, new_item) => {
+      is_same_item(old_item, new_item) or not before.is_locked(id, tx.now)
+    }) and notes.all_changes(before.notes, (id, _, _) => not before.is_locked(id, tx.now))
 
-    kept_unlogged = tx.keeps_rule("an item that may have aired doesn't change", unlogged_is_locked)
-    proved require kept_unlogged
+    kept_unchanged = tx.keeps_rule("a locked item doesn't change", locked_is_unchanged)
+    proved require kept_unchanged
 
     stays_locked = items.all_changes(before.items, (_, old_item, new_item) => {
       is_same_item(old_item, new_item)
-        or ((old_item is not some(left) or keeps_overdue(before, after, left.hour, tx.now))
-          and (new_item is not some(came) or keeps_overdue(before, after, came.hour, tx.now)))
+        or ((old_item is not some(left) or keeps_locks(before, after, left.hour, tx.now))
+          and (new_item is not some(came) or keeps_locks(before, after, came.hour, tx.now)))
     })
 
-    kept_locked = tx.keeps_rule("no producer frees an item that may have aired", stays_locked)
+    kept_locked = tx.keeps_rule("no producer unlocks an item", stays_locked)
     proved require kept_locked
 
     goes_forward = items.all_changes(before.items, (_, old_item, new_item) => {
@@ -239,15 +238,17 @@ fn keeps_lines(was: [Entry], now: [Entry]) -> Bool {
   true
 }
 
-fn State.may_have_aired(self, id: Str, now: Moment) -> Bool {
+// This doesn't call share/locks.stet, or a slip there would change the rule along with the code.
+// Once the hour is over it's also true of a logged item, which can't change either.
+fn State.is_locked(self, id: Str, now: Moment) -> Bool {
   item = @items.get(id) else return false
-  plans.overdue_in(self, item.hour, now).has(id)
+  plans.locked_in(self, item.hour, now).has(id)
     or (phase(item.hour, now) is :over and not plans.is_dropped(self, id, item, now))
 }
 
-fn keeps_overdue(before: State, after: State, hour: HourId, now: Moment) -> Bool {
-  still = plans.overdue_in(after, hour, now)
-  plans.overdue_in(before, hour, now).all(id => still.has(id))
+fn keeps_locks(before: State, after: State, hour: HourId, now: Moment) -> Bool {
+  still = plans.locked_in(after, hour, now)
+  plans.locked_in(before, hour, now).all(id => still.has(id))
 }
 
 // This doesn't call share/fixing.stet, or a slip there would change the rule along with the code.

@@ -1,6 +1,7 @@
 // An hour's running order, with what the user may do to it.
 import server/backend { Now, User }
 import ../share/hours { HourId, phase, seconds_into }
+import ../share/locks { lock_of }
 import ../share/running_order { RunningOrder }
 import ../share/sheet { Cue, Sheet, ShownItem }
 import ./access { Member }
@@ -32,9 +33,10 @@ pub fn sheet_for(me: Member, db: State, local: Calendar, hour_id: HourId, now: M
 
   (hour, when) = (me.hour(db, hour_id), local.time_of(hour_id))
   order = plans.order_of(db, hour_id, hour, now)
-  overdue = order.overdue(seconds_into(hour_id, now))
+  locked = order.locked(seconds_into(hour_id, now))
   items = plans.items_in(db, hour_id).map(((id, item)) => {
-    (status, is_overdue) = (plans.status_of(id, item, order), overdue.has(id))
+    status = plans.status_of(id, item, order)
+    lock = lock_of(phase(hour_id, now), status, locked.has(id))
     ShownItem {
       id,
       when,
@@ -43,11 +45,11 @@ pub fn sheet_for(me: Member, db: State, local: Calendar, hour_id: HourId, now: M
       producer: account.name_of(db, item.producer_id),
       status,
       cued: item.cued,
-      is_unlogged: phase(hour_id, now) is :over and status is :planned | :shortened | :on_air,
-      is_overdue: phase(hour_id, now) is :live and is_overdue,
+      is_locked_after_hour: lock == :after_hour,
+      is_locked_in_live_hour: lock == :in_live_hour,
       is_mine: item.producer_id == me.id,
-      may_edit: me.refusal(item, :change, status, is_overdue, now) is none,
-      may_move: me.refusal(item, :move, status, is_overdue, now) is none,
+      may_edit: me.refusal(item, :change, status, lock, now) is none,
+      may_move: me.refusal(item, :move, status, lock, now) is none,
     }
   })
 

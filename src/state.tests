@@ -109,11 +109,7 @@ test "once its hour is over, only a dropped item changes" {
   before.items.insert("dropped", too_long)
 
   id = each("left over", "dropped", "pulled")
-  expected: Text? = if id == "left over" {
-    "an item that may have aired doesn't change"
-  } else {
-    none
-  }
+  expected: Text? = if id == "left over" { "a locked item doesn't change" } else { none }
 
   expect expected == broken_rule(before, "ann", :producer, db => db.items.remove(id))
   expect expected == broken_rule(before, "ann", :producer, db => {
@@ -136,7 +132,7 @@ fn with_queue_from(start: Int) -> State {
 test "a planned item doesn't change once the clock is past its start" {
   start = each(599, 600)
   before = with_queue_from(start)
-  expected: Text? = if start == 599 { "an item that may have aired doesn't change" } else { none }
+  expected: Text? = if start == 599 { "a locked item doesn't change" } else { none }
   expect expected == broken_rule(before, "ann", :producer, db => db.items.remove("queued"))
   expect expected == broken_rule(before, "ann", :producer, db => {
     _ = db.items.update("queued", item => { item.details.title = "New" })
@@ -154,8 +150,8 @@ fn urgent_item(position: Int, seconds: Int) -> Item {
   item
 }
 
-test "no producer frees an item that may have aired" {
-  (before, rule) = (with_queue_from(500), "no producer frees an item that may have aired")
+test "no producer unlocks an item" {
+  (before, rule) = (with_queue_from(500), "no producer unlocks an item")
   adding: List<(Item, Text?)> = [
     (urgent_item(2, 2860), none),
     (urgent_item(2, 2861), rule),  // This drops it.

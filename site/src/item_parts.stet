@@ -4,7 +4,8 @@ import locale
 import ../../share/details { Details, Priority }
 import ../../share/forecast { Fit }
 import ../../share/hours { HourTime }
-import ../../share/sheet { may_have_aired, ShownItem, Status }
+import ../../share/locks { Lock }
+import ../../share/sheet { ShownItem, Status }
 
 pub fn hour_text(when: HourTime) -> Text {
   "{locale.date(when.date, :month_and_day)}, {when.start_text()}"
@@ -23,8 +24,8 @@ pub view ItemHeading(item: ShownItem) {
     if item.details.fixed_start is some(start) {
       <small class="fixed-start"><Icon name={icons.pin}/>"Fixed at {start}"</small>
     }
-    if item.is_mine and item.is_overdue {
-      <small><span class="warning">{may_have_aired}</span></small>
+    if item.is_mine and item.is_locked_in_live_hour {
+      <small><span class="warning">{Lock.in_live_hour.reason}</span></small>
     }
     if not item.note.is_blank() {
       <details><summary><small class="note">{item.note}</small></summary></details>
@@ -60,5 +61,5 @@ pub view StatusBadge(status: Status) { <span class="badge {tone(status)}">{statu
 // The color shows what adding an item would cost.
 pub fn fit_tone(fit: Fit) -> Literal {
   has_cost = fit.others.has_cuts() or fit.late_by > 0 or not fit.others.delays.is_empty()
-  if fit.status is :planned and (has_cost or fit.is_overdue) { "warning" } else { tone(fit.status) }
+  if fit.status is :planned and (has_cost or fit.is_locked) { "warning" } else { tone(fit.status) }
 }

@@ -54,7 +54,7 @@ view ItemTable(shown: List<ShownItem>, label: Str, empty: Str) {
         "details.title" => <ItemHeading item={item}/>
         "when.id" => <a href="/hours/{item.when.id}">{hour_text(item.when)}</a>
         "details.priority" => <PriorityMeter priority={item.details.priority}/>
-        "status" if item.is_unlogged => {
+        "status" if item.is_locked_after_hour => {
           <span
             class="badge warning"
             tabindex="0"

@@ -58,7 +58,7 @@ test "correcting the length that closed an hour opens its log again" with test_t
     pat.click("Correct Mayor")
     pat.type("Length", "20:00")
     pat.click("Save")
-    expect item_named(crew.ann, "Quiz").is_unlogged and pat.is_visible("Log unfinished")
+    expect item_named(crew.ann, "Quiz").is_locked_after_hour and pat.is_visible("Log unfinished")
 
     // If filler really did take the rest of the hour, one press says so.
     wait(1s)
