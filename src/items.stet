@@ -28,11 +28,12 @@ export mutation add(
     details: entered.details,
   }
 
-  locked = plans.locked_in(db, hour, tx.now)
   id = tx.new_id()
-  db.items.insert(id, item)
-  save_note(edit db, me, id, entered.note)
-  check_still_locked(db, hour, locked, tx.now)
+  keeping_locks(edit db, [hour], tx.now, edited => {
+    edited.items.insert(id, item)
+    save_note(edit edited, me, id, entered.note)
+  })
+
   id
 }
 
@@ -48,10 +49,11 @@ export mutation update(
   entered = change.over(ItemForm { details: item.details, note: me.note(db, id) })
   is_new_start = entered.details.fixed_start != item.details.fixed_start
   check_fixed_start(db, item.hour, id, entered.details, is_new_start, tx.now)
-  locked = plans.locked_in(db, item.hour, tx.now)
-  db.items.put(id, Item { ..item, details: entered.details })
-  save_note(edit db, me, id, entered.note)
-  check_still_locked(db, item.hour, locked, tx.now)
+  keeping_locks(edit db, [item.hour], tx.now, edited => {
+    edited.items.put(id, Item { ..item, details: entered.details })
+    save_note(edit edited, me, id, entered.note)
+  })
+
   entered
 }
 
@@ -62,11 +64,9 @@ export mutation move(user: User, edit db: State, edit tx: Tx, seen: Seen<Placed>
   if hour <= item.hour { fail calls.invalid("An item can only move to a later hour.") }
   check_open(me, db, hour, item.details, tx.now)
   position = last_position(db, hour) + 1
-  locked_here = plans.locked_in(db, item.hour, tx.now)
-  locked_there = plans.locked_in(db, hour, tx.now)
-  db.items.put(seen.value.id, Item { ..item, hour, position, stage: :queued })
-  check_still_locked(db, item.hour, locked_here, tx.now)
-  check_still_locked(db, hour, locked_there, tx.now)
+  keeping_locks(edit db, [item.hour, hour], tx.now, edited => {
+    edited.items.put(seen.value.id, Item { ..item, hour, position, stage: :queued })
+  })
 }
 
 // Adds the item to a later hour as the user's own, as it stands now. They could read any note that
@@ -116,10 +116,10 @@ export mutation copy_to(user: User, edit db: State, edit tx: Tx, id: Text, hour:
 
 export mutation withdraw(user: User, edit db: State, edit tx: Tx, seen: Seen<Placed>) {
   item = as_seen(access.member(user), db, seen, tx.now)
-  locked = plans.locked_in(db, item.hour, tx.now)
-  db.items.remove(seen.value.id)
-  db.notes.remove(seen.value.id)
-  check_still_locked(db, item.hour, locked, tx.now)
+  keeping_locks(edit db, [item.hour], tx.now, edited => {
+    edited.items.remove(seen.value.id)
+    edited.notes.remove(seen.value.id)
+  })
 }
 
 // Returns an item that's to leave its hour, unless it has changed since its producer decided that.
@@ -167,10 +167,15 @@ fn check_fixed_start(
   }
 }
 
-// Any change can move the whole plan, so this comes after the edits, which a refusal undoes.
-fn check_still_locked(db: State, hour: HourId, locked: [Text], now: Moment) {
-  still = plans.locked_in(db, hour, now)
-  if not locked.all(id => still.has(id)) { fail calls.invalid(locks.unlock_refusal) }
+// Makes a producer's change to these hours, and refuses it if it unlocks any of their items. Any
+// change can move the whole plan, so that's checked after the edits, which a refusal undoes.
+fn keeping_locks(edit db: State, changed: [HourId], now: Moment, change: fn(edit State)) {
+  were_locked = changed.map(hour => plans.locked_in(db, hour, now))
+  change(edit db)
+  for i, hour in changed {
+    still = plans.locked_in(db, hour, now)
+    if not were_locked[i].all(id => still.has(id)) { fail calls.invalid(locks.unlock_refusal) }
+  }
 }
 
 fn last_position(db: State, hour: HourId) -> Int {
