@@ -1,5 +1,8 @@
 // What the server saves. rules.stet has the rules that every change to it has to follow.
 part rules
+part rules/hours
+part rules/items
+part rules/log
 
 import server/members
 import server/private_rows { Private }
