@@ -141,11 +141,19 @@ pub State is saved_state.Stored {
     kept_has_item = checks.keeps_rule("a note doesn't outlast its item", has_item)
     proved require kept_has_item
 
-    agree = hours.all_changes(before.hours, (id, _, _) => after.log_matches_items(id))
-      and items.all_changes(before.items, (_, _, item) => {
-        item is not some(changed) or after.log_matches_items(changed.hour)
-      })
-
+    agree = all_touched_hours(before, after, id => after.log_matches_items(id))
     checks.guard_rule("the log and the items agree on what has aired", agree)
+
+    can_go_out = all_touched_hours(before, after, id => after.on_air_can_go_out(id))
+    checks.guard_rule("what's on air has a supplied length, and time to go out", can_go_out)
   }
+}
+
+// Tests each hour that has changed, or in which an item was saved.
+fn all_touched_hours(before: State, after: State, holds: fn(Int) -> Bool) -> Bool {
+  after.hours.all_changes(before.hours, (id, _, _) => holds(id))
+    and after.items.all_changes(
+      before.items,
+      (_, _, item) => item is not some(saved) or holds(saved.hour),
+    )
 }

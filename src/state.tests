@@ -382,6 +382,21 @@ test "the log and the items agree on what has aired" {
   }) == "the log and the items agree on what has aired"
 }
 
+// The rules about changes look at an hour only if its own row is edited.
+test "what's on air has a supplied length, and time to go out" {
+  var before = sample_state()
+  _ = before.hours.update(current, hour => {
+    hour.log = each(
+      HourLog { ..hour.log, on_air: playing("on air", 239) },
+      hour.log.with_corrected(0, 3360 - 239),
+    )
+  })
+
+  expect broken_rule(before, "pat", :presenter, db => {
+    _ = db.items.update("queued", item => { item.position = 9 })
+  }) == "what's on air has a supplied length, and time to go out"
+}
+
 test "only its producer changes a note, and not once it's on air" {
   (user, id) = (each("ann", "pat"), each("queued", "on air", "aired", "no item"))
   saves = is_allowed(user, :manager, db => db.notes.put(id, Private(user, Note { text: "Hello" })))

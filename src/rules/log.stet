@@ -44,8 +44,6 @@ fn State.log_matches_items(self, hour_id: Int) -> Bool {
       times_logged = record.aired.count(entry => entry.content == :item(id))
       times_logged == (if item.stage is :aired { 1 } else { 0 })
         and (item.stage is :on_air) == (record.on_air.content == :item(id))
-        and (item.stage != :on_air or item.details.is_supplied(record.on_air.seconds))
-        and (item.stage != :on_air or not @cannot_finish(record.on_air, record.time_left()))
     })
 }
 
@@ -90,6 +88,15 @@ fn ends_by_news(before: State, after: State) -> Bool {
     (was?.on_air == now.on_air or playing.is_supplied(now.on_air.seconds))
       and (was == now or playing.kind is :live or now.on_air.seconds <= now.time_left())
   })
+}
+
+// `log_matches_items` sees to it that the log's item is there, and is the only one on air.
+fn State.on_air_can_go_out(self, hour_id: Int) -> Bool {
+  record = @hours.get(hour_id)?.log else return true
+  :item(id) = record.on_air.content else return true
+  playing = @items.get(id)?.details else return true
+  playing.is_supplied(record.on_air.seconds)
+    and not @cannot_finish(record.on_air, record.time_left())
 }
 
 // The news can cut a live item off, but not a recording.
