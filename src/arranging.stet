@@ -11,7 +11,7 @@ import ../share/planner
 import ../share/running_order { Queued, RunningOrder }
 import ./access { Member }
 import ./plans
-import ./state { Item, State }
+import ./state { Hour, Item, State }
 
 // Puts an item just before another, or last if there's no `before`.
 export mutation reorder(
@@ -38,30 +38,12 @@ export mutation reorder(
     fail calls.invalid("That item has a fixed start, so it can't be dragged.")
   }
 
-  var order = plans.items_in(db, hour).map(((other, _)) => other).filter(other => other != id)
-  place = match before {
-    some(next) => order.find_where(other => other == next and goes_by_position(db, next))
-      else fail calls.invalid("The order has just changed. Try again.")
-    none => order.size
-  }
-
-  order.insert(place, id)
-
-  // The presenter can't see where the dropped items are in the order, so passing just those, or
-  // fixed ones, is no move at all.
-  saved = me.hour(db, hour)
+  (saved, items) = (me.hour(db, hour), plans.items_in(db, hour))
+  order = order_asked_for(items, id, before)
   dropped = plans.order_of(db, hour, saved, tx.now).dropped
-  planned = plans.queue_of(db, hour)
-    .filter(item => not item.details.is_fixed() and not dropped.has(item.id))
-    .map(item => item.id)
-  if planned.has(id) and order.filter(other => planned.has(other)) == planned { return }
-
-  // Of two equals the later gives way, so a dropped item that's now ahead may take a planned one's
-  // place.
+  if is_no_move(items, dropped, id, order) { return }
   save_order(edit db, hour, order)
-  if not plans.order_of(db, hour, saved, tx.now).dropped.all(other => dropped.has(other)) {
-    put_behind_equals(edit db, hour, dropped)
-  }
+  keep_planned_ahead(edit db, hour, saved, dropped, tx.now)
 
   proof {
     keeps_queue(old db, db, hour)
@@ -71,52 +53,108 @@ export mutation reorder(
   }
 }
 
+// Returns the items' ids, with one of them moved to just before another, or last.
+fn order_asked_for(items: [(Text, Item)], id: Text, before: Text?) -> List<Text> {
+  others = items.filter(((other, _)) => other != id)
+  place = match before {
+    some(next) => others.find_where(((other, item)) => other == next and goes_by_position(item))
+      else fail calls.invalid("The order has just changed. Try again.")
+    none => others.size
+  }
+
+  var order = others.map(((other, _)) => other)
+  order.insert(place, id)
+  order
+}
+
+// An item that's fixed or has aired keeps its old position, so there's no telling where "before" it
+// is.
+fn goes_by_position(item: Item) -> Bool { item.stage != :aired and not item.details.is_fixed() }
+
+// The presenter can't see where the dropped items are in the order, so a planned item that passes
+// just those, or fixed ones, hasn't moved at all.
+fn is_no_move(items: [(Text, Item)], dropped: [Text], dragged: Text, order: [Text]) -> Bool {
+  planned = items.filter(((id, item)) => is_planned_unfixed(id, item, dropped)).map(((id, _)) => id)
+  planned.has(dragged) and order.filter(id => planned.has(id)) == planned
+}
+
+fn is_planned_unfixed(id: Text, item: Item, dropped: [Text]) -> Bool {
+  item.stage is :queued and not item.details.is_fixed() and not dropped.has(id)
+}
+
+// Of two equals the later gives way, so a dropped item that the new order has put ahead may take a
+// planned one's place. `dropped` has those that were dropped before the drag.
+fn keep_planned_ahead(edit db: State, hour: HourId, saved: Hour, dropped: [Text], now: Moment) {
+  drops_another = not plans.order_of(db, hour, saved, now).dropped.all(id => dropped.has(id))
+  if drops_another { put_behind_equals(edit db, hour, dropped) }
+}
+
+// A place in the order: that of the item at `index`, or with `follows`, just behind it.
+data Place { index: Int, follows: Bool }
+
+Place is Ordered
+
 // Moves each dropped item back just far enough to be behind all the planned ones of its priority.
 fn put_behind_equals(edit db: State, hour: HourId, dropped: [Text]) {
-  claim only_reorders(old db, db)
+  claim only_reorders(old db, db) and keeps_other_hours(old db, db, hour)
   claim are_behind(plans.queue_of(db, hour), dropped)
 
   items = plans.items_in(db, hour)
   var last_planned = Map<Priority, Int>()
   for i, (id, item) in items {
     invariant every k in 0..i {
-      not is_planned(items[k].0, items[k].1, dropped)
+      not is_planned_unfixed(items[k].0, items[k].1, dropped)
         or (last_planned.get(items[k].1.details.priority) is some(last) and last >= k)
     }
 
-    if is_planned(id, item, dropped) { last_planned[item.details.priority] = i }
+    if is_planned_unfixed(id, item, dropped) { last_planned[item.details.priority] = i }
   }
 
-  places = List.filled_by(items.size, i => i).sorted_by(i => {
+  // The sort is stable, so those that follow the same item keep their order.
+  indexes = List.filled_by(items.size, i => i).sorted_by(i => {
     (id, item) = items[i]
-    waits = dropped.has(id) and not item.details.is_fixed()
-    if waits { (max(i, last_planned.get(item.details.priority) else i), 1) } else { (i, 0) }
+    last_equal = last_planned.get(item.details.priority) else i
+    if dropped.has(id) and not item.details.is_fixed() and i < last_equal {
+      Place { index: last_equal, follows: true }
+    } else {
+      Place { index: i, follows: false }
+    }
   })
 
-  save_order(edit db, hour, places.map(i => items[i].0))
-}
+  order = indexes.map(i => items[i].0)
+  prove every k, (id, _) in items { indexes.has(k) and order.has(id) }
+  prove every b, later in indexes {
+    every a in 0..b {
+      (id, item) = items[indexes[a]]
+      not (dropped.has(id) and not item.details.is_fixed())
+        or not is_planned_unfixed(items[later].0, items[later].1, dropped)
+        or item.details.priority != items[later].1.details.priority
+    }
+  }
 
-fn is_planned(id: Text, item: Item, dropped: [Text]) -> Bool {
-  item.stage is :queued and not item.details.is_fixed() and not dropped.has(id)
+  save_order(edit db, hour, order)
+  prove every queued in plans.queue_of(db, hour) {
+    db.items.row(queued.id) is some(saved)
+      and indexes.get(saved.position) is some(i)
+      and items[i].0 == queued.id
+      and items[i].1.details == queued.details
+      and items[i].1.stage is :queued
+  }
 }
 
 fn save_order(edit db: State, hour: HourId, order: [Text]) {
   claim only_reorders(old db, db) and has_order(db, hour, order)
+  claim keeps_other_hours(old db, db, hour)
 
   for position, other in order {
     invariant only_reorders(old db, db) and has_order(db, hour, order[..position])
+    invariant keeps_other_hours(old db, db, hour)
 
     // An item that has aired is placed by the log, and its row never changes.
     if db.items.get(other) is some(item) and item.hour == hour and item.stage != :aired {
       db.items.put(other, Item { ..item, position })
     }
   }
-}
-
-// An item that's fixed or has aired keeps its old position, so there's no telling where "before" it
-// is.
-fn goes_by_position(db: State, id: Str) -> Bool {
-  db.items.get(id) is some(item) and item.stage != :aired and not item.details.is_fixed()
 }
 
 // Drops an item by hand, as when a guest doesn't turn up, or puts it back.

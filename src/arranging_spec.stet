@@ -173,6 +173,12 @@ spec fn only_reorders(before: State, after: State) -> Bool {
   }
 }
 
+spec fn keeps_other_hours(before: State, after: State, hour: HourId) -> Bool {
+  every id: Text {
+    before.items.row(id)?.hour == hour or identical(after.items.row(id), before.items.row(id))
+  }
+}
+
 spec fn has_order(db: State, hour: HourId, order: [Text]) -> Bool {
   every id in order {
     if db.items.row(id) is some(item) and item.hour == hour and item.stage != :aired {
