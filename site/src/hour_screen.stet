@@ -4,11 +4,12 @@ import locale
 import ../../share/hours { HourId }
 import ../../share/sheet { Sheet }
 import ../../src/sheets
+import ./dropped_list { DroppedList }
 import ./hour_picture { HourDial }
 import ./item_actions { ItemDialogs }
 import ./item_forms { AddDialog }
 import ./layout { Shell }
-import ./order_list { DroppedList, OrderList }
+import ./order_list { OrderList }
 import ./show_forms { ShowMenu }
 import ./station_clock
 import ./studio_panel { StudioPanel }
