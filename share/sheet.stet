@@ -74,6 +74,11 @@ pub data Sheet {
   next: HourId?,
 }
 
+// Returns the items that the plan decides about, in their saved order.
+pub fn Sheet.waiting_items(self) -> List<ShownItem> {
+  @items.filter(item => item.status is :planned | :shortened | :dropped)
+}
+
 pub fn Sheet.item_of(self, content: Content) -> ShownItem? {
   :item(id) = content else return none
   @items.first_where(item => item.id == id)

@@ -2,9 +2,9 @@
 import calls { Seen }
 import server/scenarios { TestClient }
 import ../share/details { Details, FixedStart, Priority }
-import ../share/forecast
 import ../share/hours { HourId }
 import ../share/length { Length }
+import ../share/refusals
 import ./fixtures { add_item, drop_by_hand, nine, set_clock, sheet_of, swap }
 import ./studio
 
@@ -47,7 +47,7 @@ pub fn fill(producer: TestClient, hour: HourId, drawn: DrawnHour) {
   (a, b, c, d) = drawn.first
   for i, item in [a, b, c, d] + drawn.more {
     entered = details_of(item, "Item {i} at {hour}")
-    is_refused = forecast.refusal_to_add(sheet_of(producer, hour), entered, 0) is not none
+    is_refused = refusals.refusal_to_add(sheet_of(producer, hour), entered, 0) is not none
     add_item(
       producer,
       hour,

@@ -5,6 +5,7 @@ import ../share/details { Details, FixedStart, ItemForm, Kind, Priority }
 import ../share/fixing
 import ../share/forecast { Delay, Fit, Forecast }
 import ../share/length { Length }
+import ../share/refusals
 import ../share/sheet { Sheet }
 import ./drawn_hours { Drawn, DrawnHour, Fives, Miss, Progress, begin, details_of, fill }
 import ./fixtures {
@@ -98,7 +99,7 @@ test "“Fits in full” and the rest are what happens once the item is added" (
     for entered in [details_of(added.0, "New"), details_of(added.1, "Newer")] {
       before = sheet_of(crew.bo)
       adding = Server.items.add(nine, ItemForm { details: entered })
-      if forecast.refusal_to_add(before, entered, progress.minute * 60) is some(reason) {
+      if refusals.refusal_to_add(before, entered, progress.minute * 60) is some(reason) {
         expect crew.bo.send(adding) fails e and e.message == reason
       } else {
         id = crew.bo.send(adding)

@@ -7,6 +7,7 @@ import ../share/fixing
 import ../share/forecast
 import ../share/hours { HourId, phase, seconds_into }
 import ../share/locks
+import ../share/refusals
 import ../share/sheet { Placed }
 import ./access { Member }
 import ./plans
@@ -135,7 +136,7 @@ fn check_open(me: Member, db: State, hour: HourId, added: Details, now: Moment) 
   _ = me.hour(db, hour)
   if phase(hour, now) is :over { fail calls.invalid("That hour is over. Choose a later one.") }
   check_fixed_start(db, hour, none, added, is_new: true, now: now)
-  if forecast.too_late(added, seconds_into(hour, now)) is some(reason) {
+  if refusals.too_late(added, seconds_into(hour, now)) is some(reason) {
     fail calls.invalid(reason)
   }
 }

@@ -5,6 +5,7 @@ import ../share/details { Details }
 import ../share/fixing
 import ../share/forecast { Fit }
 import ../share/hours { hour_seconds, HourId, HourTime, seconds, seconds_into }
+import ../share/refusals
 import ../share/sheet { ShownItem }
 import ./access { Member }
 import ./calendar { Calendar }
@@ -40,17 +41,18 @@ export query mine(user: User, db: State, now: Now) -> List<ShownItem> {
 
 export query my_dropped_count(user: User, db: State, now: Now) -> Int {
   me = access.member(user)
-  items_in(me, db, me.hours_awaited(db), now).count(item => item.is_mine and item.status.is_dropped)
+  shown_items(me, db, me.hours_awaited(db), now)
+    .count(item => item.is_mine and item.status.is_dropped)
 }
 
 fn recent_items(me: Member, db: State, now: Moment) -> List<ShownItem> {
   week_ago = seconds(now) - week_seconds
   older = me.hours_awaited(db).filter(id => id < week_ago)
-  items_in(me, db, older, now).filter(item => item.is_mine and item.status != :aired)
-    + items_in(me, db, me.hours_with_items(db, week_ago), now)
+  shown_items(me, db, older, now).filter(item => item.is_mine and item.status != :aired)
+    + shown_items(me, db, me.hours_with_items(db, week_ago), now)
 }
 
-fn items_in(me: Member, db: State, ids: [HourId], now: Moment) -> List<ShownItem> {
+fn shown_items(me: Member, db: State, ids: [HourId], now: Moment) -> List<ShownItem> {
   claim if succeeds { has_dropped_items(result, me, db, ids, now) }
 
   shown = sheets_for(me, db, ids, now)
@@ -89,7 +91,7 @@ export query openings(
   me = access.member(user)
   item = me.item(db, id)
   own_hour = sheets_for(me, db, [item.hour], now)[0]
-  if not forecast.may_take_out(own_hour, id, seconds_into(item.hour, now)) { return [] }
+  if not refusals.may_take_out(own_hour, id, seconds_into(item.hour, now)) { return [] }
   later_openings(me, db, item, from_date, now)
 }
 
@@ -117,7 +119,7 @@ fn later_openings(
   in_time_from = seconds(now) + item.details.shortest() - hour_seconds
   first = max(max(item.hour + 1, in_time_from), not_before)
   open = sheets_for(me, db, hours_to_try(me, db, item.details, first), now).filter(hour => {
-    forecast.refusal_to_add(hour, item.details, seconds_into(hour.when.id, now)) is none
+    refusals.refusal_to_add(hour, item.details, seconds_into(hour.when.id, now)) is none
   })
 
   open.map(hour => {

@@ -3,6 +3,7 @@ import editing { Draft }
 import widgets/dialog
 import ../../share/details { Details, ItemForm, Kind, Priority }
 import ../../share/forecast
+import ../../share/refusals
 import ../../share/sheet { Sheet, ShownItem }
 import ../../src/items
 import ./item_parts { fit_tone }
@@ -41,7 +42,7 @@ pub view AddDialog(hour: Sheet, on.close) {
 view Outlook(hour: Sheet, added: Details) {
   live elapsed = station_clock.elapsed_in(hour.when.id)
   live fit = forecast.if_added(hour, added, @elapsed)
-  live refusal = forecast.refusal_to_add(hour, added, @elapsed)
+  live refusal = refusals.refusal_to_add(hour, added, @elapsed)
 
   if @refusal is some(reason) {
     <p class="alert danger">{reason}</p>

@@ -7,6 +7,7 @@ import ../../share/length { Length, minutes }
 import ../../share/log { open_filler }
 import ../../share/sheet { Cue, Sheet }
 import ../../src/studio
+import ./filler_press { awaited_by_filler }
 import ./station_clock
 
 // A press this many seconds early or late still counts as being on the mark.
@@ -16,7 +17,7 @@ const leeway = 3
 pub view StudioControls(hour: Sheet, running: Int) {
   live decision = calls.deciding_on(hour.cue)
   live item = hour.item_of(hour.cue.on_air.content)
-  live awaited = forecast.awaited_by_filler(hour)
+  live awaited = awaited_by_filler(hour)
 
   // The point at which "Skip it" was pressed, while its question is open.
   var skipping: Cue? = none
