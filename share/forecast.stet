@@ -27,17 +27,16 @@ pub data Fit { status: Status, late_by: Int, is_locked: Bool, others: Forecast }
 // Tabs that are open across a deploy read this by its earlier name.
 pub Fit is Json { is_locked as "is_overdue" }
 
+// A fixed item that would be late, or would lose its place.
+pub data Setback { item: ShownItem, timing: Timing }
+
 // `others` leaves out a fixed item that's just as late already.
 pub fn if_added(hour: Sheet, added: Details, elapsed: Seconds) -> Fit {
   queue = hour.waiting_items()
   timings = timings_of(queue.map(item => item.details) + [added], hour.order.room)
-  var others = compare(queue, timings, hour.order.room)
-  for i, item in queue {
-    late_by = timings[i].late_by(item.details)
-    if late_by > 0 and hour.order.line_of(item.id)?.start != timings[i].start {
-      others.delays.push(Delay { title: item.details.title, seconds: late_by })
-    }
-  }
+  moved =
+    setbacks(queue, timings).filter(it => hour.order.line_of(it.item.id)?.start != it.timing.start)
+  others = Forecast { ..compare(queue, timings, hour.order.room), delays: delays_in(moved) }
 
   // Filler that's on air keeps the plan up with the clock, even if this sheet is a moment old.
   own = timings[queue.size]
@@ -45,45 +44,43 @@ pub fn if_added(hour: Sheet, added: Details, elapsed: Seconds) -> Fit {
   Fit { status: Status.at(added, own.seconds), late_by: own.late_by(added), is_locked, others }
 }
 
-// What's on air can't run past the news, however long it goes on.
+// This has every fixed item that would be late, even one that is already.
 pub fn if_on_air_runs(hour: Sheet, seconds: Seconds, elapsed: Seconds) -> Forecast {
-  queue = hour.waiting_items()
-  room = max(0, hour_seconds - hour.cue.start - seconds)
+  (queue, room) = (hour.waiting_items(), room_after(hour, seconds))
   timings = timings_once_begun(queue.map(item => item.details), room, elapsed)
-  var forecast = compare(queue, timings, room)
-  for i, item in queue {
-    late_by = timings[i].late_by(item.details)
-    if late_by > 0 {
-      forecast.delays.push(Delay { title: item.details.title, seconds: late_by })
-    }
-  }
-
-  forecast
+  Forecast { ..compare(queue, timings, room), delays: delays_in(setbacks(queue, timings)) }
 }
 
-// Says what playing an item in place of what's on air would do to the fixed items, itself included.
-pub fn if_played_instead(hour: Sheet, chosen: ShownItem, seconds: Seconds) -> List<Text> {
-  var warnings = List<Text>()
-  if chosen.details.mistiming(hour.cue.start) is some(words) {
-    warnings.push("It will be {words}.")
-  }
-
-  // What's on air rejoins the queue.
+// Says what playing an item in place of what's on air would do to the other fixed items. What's on
+// air rejoins the queue, so it may be one of them.
+pub fn if_played_instead(hour: Sheet, chosen: ShownItem, seconds: Seconds) -> List<Setback> {
   queue = hour.items.filter(item => item.id != chosen.id and item.status is not :aired | :pulled)
-  room = max(0, hour_seconds - hour.cue.start - seconds)
-  for i, timing in timings_of(queue.map(item => item.details), room) {
-    (item, late_by) = (queue[i], timing.late_by(queue[i].details))
-    if late_by > 0 {
-      warnings.push("“{item.details.title}” will be {minutes(late_by)} late.")
-    }
+  setbacks(queue, timings_of(queue.map(item => item.details), room_after(hour, seconds)))
+}
 
-    if item.details.is_fixed() and timing.seconds == 0 and item.status != :dropped {
-      warnings.push("“{item.details.title}” will be dropped.")
-    }
+// What's on air can't run past the news, however long it goes on.
+fn room_after(hour: Sheet, on_air_for: Seconds) -> Seconds {
+  max(0, hour_seconds - hour.cue.start - on_air_for)
+}
+
+fn setbacks(queue: [ShownItem], timings: [Timing]) -> List<Setback> {
+  var found = List<Setback>()
+  for i, item in queue {
+    timing = timings[i]
+    loses_place = item.details.is_fixed() and timing.seconds == 0 and item.status != :dropped
+    if loses_place or timing.late_by(item.details) > 0 { found.push(Setback { item, timing }) }
   }
 
-  warnings
+  found
 }
+
+// Returns none if the item would be dropped instead.
+fn Setback.delay(self) -> Delay? {
+  if @timing.seconds == 0 { return none }
+  Delay { title: @item.details.title, seconds: @timing.late_by(@item.details) }
+}
+
+fn delays_in(found: [Setback]) -> List<Delay> { found.filter_map(setback => setback.delay()) }
 
 fn compare(queue: [ShownItem], timings: [Timing], room: Seconds) -> Forecast {
   var forecast = Forecast { filler: room - timings.sum(it => it.seconds) }

@@ -22,6 +22,11 @@ pub fn Fit.summary(self) -> Text {
   }
 }
 
+pub fn Setback.warning(self) -> Text {
+  late = @delay() else return "“{@item.details.title}” will be dropped."
+  "“{late.title}” will be {minutes(late.seconds)} late."
+}
+
 fn sentence(verb: Str, titles: [Text]) -> Text {
   if titles.is_empty() { "" } else { "{verb} “{titles.join("”, “")}”. " }
 }

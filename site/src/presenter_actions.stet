@@ -30,8 +30,9 @@ pub view HourItemMenu(hour: Sheet, item: ShownItem) {
       detail += " The news will cut it off, so it gets {minutes(time_left)}."
     }
 
-    for warning in forecast.if_played_instead(hour, item, version.seconds) {
-      detail += " {warning}"
+    if item.details.mistiming(hour.cue.start) is some(words) { detail += " It will be {words}." }
+    for setback in forecast.if_played_instead(hour, item, version.seconds) {
+      detail += " {setback.warning()}"
     }
 
     if await dialog.confirm("Play “{item.details.title}” instead?", detail, accept: "Play it") {
