@@ -18,6 +18,8 @@ pub fn items_in(db: State, hour: HourId) -> List<(Text, Item)> {
     every a in 0..b { result[a].1.position <= result[b].1.position }
   }
 
+  claim result.strictly_sorted((a, b) => goes_before(db, a.0, b.0))
+
   db.items.all_with_key(it => it.hour, hour).to_list().sorted_by(((_, item)) => item.position)
 }
 
@@ -43,9 +45,33 @@ pub fn queue_of(db: State, hour: HourId) -> List<Queued> {
     }
   }
 
+  claim result.strictly_sorted((a, b) => goes_before(db, a.id, b.id))
+
   items_in(db, hour)
     .filter(((_, item)) => item.stage is :queued)
     .map(((id, item)) => Queued { id, details: item.details })
+}
+
+// Two items can have the same position, and then go by their ids.
+spec fn goes_before(db: State, one: Text, other: Text) -> Bool {
+  (a, b) = (db.items.row(one)?.position else 0, db.items.row(other)?.position else 0)
+  a < b or (a == b and one < other)
+}
+
+// The queue depends only on the rows of the queued items.
+pub proof fn same_queue(before: State, after: State, hour: HourId) {
+  require every id: Text {
+    identical(before.items.row(id), after.items.row(id))
+      or (before.items.row(id)?.stage != :queued and after.items.row(id)?.stage != :queued)
+  }
+
+  claim identical(queue_of(before, hour), queue_of(after, hour))
+
+  same_members_sorted(
+    queue_of(before, hour),
+    queue_of(after, hour),
+    (a, b) => goes_before(before, a.id, b.id),
+  )
 }
 
 pub fn order_of(db: State, hour_id: HourId, hour: Hour, now: Moment) -> RunningOrder {

@@ -9,7 +9,7 @@ import ../share/sheet { Cue }
 import ./access { Member }
 import ./arranging
 import ./plans
-import ./state { Hour, Stage, State }
+import ./state { Hour, Item, Stage, State }
 
 // Logs how long what's on air really ran, and puts the plan's next line on.
 export mutation record(user: User, edit db: State, edit tx: Tx, cue: Seen<Cue>, ran: Length) {
@@ -26,18 +26,9 @@ export mutation record(user: User, edit db: State, edit tx: Tx, cue: Seen<Cue>, 
     db.items.row(ended) is some(aired) and aired.cued == Length.of(cue.value.on_air.seconds)
   }
 
-  id = cue.value.hour
-  var hour = hour_at_cue(access.member(user), db, cue, tx.now)
-  (content, cued) = (hour.log.on_air.content, Length.of(hour.log.on_air.seconds))
-  check_length(db, content, ran, hour.log.time_left())
-  hour.log = hour.log.with_ended(ran.seconds)
-  start_next(edit db, id, edit hour)
-  take_off_air(edit db, id, content, :aired)
-  if content is :item(item_id) {
-    _ = db.items.update(item_id, item => { item.cued = cued })
-  }
-
-  db.hours.put(id, hour)
+  hour = hour_at_cue(access.member(user), db, cue, tx.now)
+  check_length(db, hour.log.on_air.content, ran, hour.log.time_left())
+  move_on(edit db, cue.value.hour, hour, :aired, hour.log.with_ended(ran.seconds))
 }
 
 // Corrects the length on one line of the log.
@@ -49,18 +40,17 @@ export mutation correct(
   line: Int,
   change: Edit<Length>,
 ) -> Length {
-  var hour = access.member(user).hour_to_run(db, id)
+  hour = access.member(user).hour_to_run(db, id)
   entry = hour.log.aired.get(line) else fail calls.not_found("That isn't in the log.")
   ran = change.over(Length.of(entry.seconds) else panic("only a Length is ever logged"))
   check_length(db, entry.content, ran, hour.log.time_left() + entry.seconds)
-  old_start = log.total(hour.log.aired)
-  hour.log = hour.log.with_corrected(line, ran.seconds)
-  if not can_stay_on_air(db, hour.log, old_start, seconds_into(id, tx.now)) {
-    clear_air(edit db, id, edit hour, :queued)
-    start_next(edit db, id, edit hour)
+  corrected = hour.log.with_corrected(line, ran.seconds)
+  if can_stay_on_air(db, corrected, log.total(hour.log.aired), seconds_into(id, tx.now)) {
+    db.hours.put(id, Hour { ..hour, log: corrected })
+  } else {
+    move_on(edit db, id, hour, :queued, corrected)
   }
 
-  db.hours.put(id, hour)
   ran
 }
 
@@ -94,22 +84,18 @@ export mutation play_instead(user: User, edit db: State, edit tx: Tx, cue: Seen<
       fail calls.invalid("That would run into the news.")
     }
 
-    change_stage(edit db, id, item_id, item.stage, :on_air)
+    db.items.put(item_id, Item { ..item, stage: :on_air })
   }
 
-  take_off_air(edit db, id, hour.log.on_air.content, :queued)
+  take_off_air(edit db, id, hour.log.on_air, :queued)
   hour.log.on_air = if next.content is :filler { open_filler } else { next }
   db.hours.put(id, hour)
 }
 
 // Drops the item that was to be on air, and puts the plan's next line on.
 export mutation skip(user: User, edit db: State, edit tx: Tx, cue: Seen<Cue>) {
-  id = cue.value.hour
-  var hour = hour_at_cue(access.member(user), db, cue, tx.now)
-  check_item_on_air(hour)
-  clear_air(edit db, id, edit hour, :pulled)
-  start_next(edit db, id, edit hour)
-  db.hours.put(id, hour)
+  hour = hour_at_cue(access.member(user), db, cue, tx.now)
+  skip_item(edit db, cue.value.hour, hour, filler: none)
 }
 
 // The same, but the time since the item's start is logged as filler, so the plan allows for it.
@@ -129,23 +115,21 @@ export mutation skip_after_filler(user: User, edit db: State, edit tx: Tx, cue: 
   }
 
   id = cue.value.hour
-  var hour = hour_at_cue(access.member(user), db, cue, tx.now)
+  hour = hour_at_cue(access.member(user), db, cue, tx.now)
   if phase(id, tx.now) is :over {
     fail calls.invalid("The hour has moved on, and is over. The clock can't time its filler now.")
   }
 
-  check_item_on_air(hour)
-  content = hour.log.on_air.content
-  hour.log.on_air = open_filler
-
   // A page that couldn't read the clock may have asked before any time had passed.
-  if Length.of(seconds_into(id, tx.now) - cue.value.start) is some(ran) {
-    hour.log = hour.log.with_ended(ran.seconds)
-  }
+  skip_item(edit db, id, hour, filler: Length.of(seconds_into(id, tx.now) - cue.value.start))
+}
 
-  start_next(edit db, id, edit hour)
-  take_off_air(edit db, id, content, :pulled)
-  db.hours.put(id, hour)
+// `filler` is what went out in the item's place, if anything did.
+fn skip_item(edit db: State, id: HourId, hour: Hour, filler: Length?) {
+  if hour.log.on_air.content is not :item(_) { fail calls.invalid("There's no item on air.") }
+  var new_log = HourLog { ..hour.log, on_air: open_filler }
+  if filler is some(ran) { new_log = new_log.with_ended(ran.seconds) }
+  move_on(edit db, id, hour, :pulled, new_log)
 }
 
 // Returns an hour that has begun, if it's still at the point where the presenter saw it.
@@ -155,10 +139,6 @@ fn hour_at_cue(me: Member, db: State, cue: Seen<Cue>, now: Moment) -> Hour {
   if phase(id, now) is :upcoming { fail calls.invalid("That hour hasn't begun yet.") }
   cue.check_unchanged(Cue(id, hour.log), "The hour has moved on. Check what's on air now.")
   hour
-}
-
-fn check_item_on_air(hour: Hour) {
-  if hour.log.on_air.content is not :item(_) { fail calls.invalid("There's no item on air.") }
 }
 
 fn check_length(db: State, content: Content, ran: Length, time_left: Int) {
@@ -184,26 +164,40 @@ fn can_stay_on_air(db: State, kept: HourLog, old_start: Int, elapsed: Seconds) -
   item.details.can_be_on_air(kept.on_air.seconds, kept.time_left()) and not is_made_early
 }
 
-// Takes back what's on air without logging it, since it never went out.
-fn clear_air(edit db: State, id: HourId, edit hour: Hour, stage: Stage) {
-  take_off_air(edit db, id, hour.log.on_air.content, stage)
-  hour.log.on_air = open_filler
+// Takes what's on air off, and saves the hour with its new log and the new plan's first line on
+// air. The item comes off first, since the plan has to allow for it if it's to be `:queued` again.
+fn move_on(edit db: State, id: HourId, hour: Hour, stage: Stage, new_log: HourLog) {
+  take_off_air(edit db, id, hour.log.on_air, stage)
+  proof {
+    if stage != :queued { plans.same_queue(old db, db, id) }
+  }
+
+  next = start_next(edit db, id, new_log.time_left())
+  db.hours.put(id, Hour { ..hour, log: HourLog { ..new_log, on_air: next } })
 }
 
-fn take_off_air(edit db: State, hour_id: HourId, content: Content, stage: Stage) {
-  if content is :item(id) { change_stage(edit db, hour_id, id, :on_air, stage) }
-}
-
-fn start_next(edit db: State, id: HourId, edit hour: Hour) {
-  claim hour.log.on_air == first_up(plans.queue_of(old db, id), hour.log.time_left())
-
-  hour.log.on_air = first_up(plans.queue_of(db, id), hour.log.time_left())
-  if hour.log.on_air.content is :item(next) { change_stage(edit db, id, next, :queued, :on_air) }
-}
-
-fn change_stage(edit db: State, hour_id: HourId, id: Str, was: Stage, stage: Stage) {
-  var item = db.items.get(id) else panic("the log and the items agree")
-  if item.hour != hour_id or item.stage != was { panic("the log and the items agree") }
+// An item that has aired keeps the version that it was cued as.
+fn take_off_air(edit db: State, hour_id: HourId, playing: Entry, stage: Stage) {
+  :item(id) = playing.content else return
+  var item = item_at_stage(db, hour_id, id, :on_air)
   item.stage = stage
+  if stage is :aired { item.cued = Length.of(playing.seconds) }
   db.items.put(id, item)
+}
+
+fn start_next(edit db: State, hour_id: HourId, time_left: Seconds) -> Entry {
+  claim result == first_up(plans.queue_of(old db, hour_id), time_left)
+
+  next = first_up(plans.queue_of(db, hour_id), time_left)
+  if next.content is :item(id) {
+    db.items.put(id, Item { ..item_at_stage(db, hour_id, id, :queued), stage: :on_air })
+  }
+
+  next
+}
+
+fn item_at_stage(db: State, hour_id: HourId, id: Str, stage: Stage) -> Item {
+  item = db.items.get(id) else panic("the log and the items agree")
+  if item.hour != hour_id or item.stage != stage { panic("the log and the items agree") }
+  item
 }
