@@ -13,13 +13,12 @@ pub view StudioPanel(hour: Sheet, line: Line) {
   live running = @elapsed - hour.cue.start
   live item = hour.item_of(line.content)
   live is_recording = @item?.details.kind == :recording
-  live is_late = hour.phase is :live and line.content is not :filler and @running > line.seconds
-  live is_overrunning = @is_late and not @is_recording
-  live is_in_the_way = hour.phase is :live
-    and line.content is not :filler
-    and not @is_recording
-    and @running > 0
-    and fixed_starts(hour).any(it => it.seconds < @elapsed)
+
+  // Filler has no length to run over, and a recording ends by itself.
+  live can_overrun = hour.phase is :live and line.content is not :filler and not @is_recording
+  live is_overrunning = @can_overrun and @running > line.seconds
+  live delays_fixed_item =
+    @can_overrun and @running > 0 and fixed_starts(hour).any(it => it.seconds < @elapsed)
 
   <div role="region" class="studio dark" class.overrunning={@is_overrunning} aria-label="Studio">
     <div class="now">
@@ -48,7 +47,7 @@ pub view StudioPanel(hour: Sheet, line: Line) {
             <Countdown label="Starts in" seconds={-@running}/>
           } else if line.content is :filler {
             <Countdown label="Running for" seconds={@running}/>
-          } else if @is_late {
+          } else if @running > line.seconds {
             <Countdown
               label={if @is_recording { "Since it ended" } else { "Over by" }}
               seconds={@running - line.seconds}
@@ -68,7 +67,7 @@ pub view StudioPanel(hour: Sheet, line: Line) {
     }
     // The buttons come first, so that they don't move just as they're about to be pressed.
     if hour.may_run { <StudioControls hour={hour} running={@running}/> }
-    if @is_overrunning or @is_in_the_way {
+    if @is_overrunning or @delays_fixed_item {
       <p class="overrun">
         <strong>"If it ends now: "</strong>
         {forecast.if_on_air_runs(hour, max(0, @running), @elapsed).summary()}
