@@ -170,8 +170,8 @@ test "an item is shortened to go before a fixed one only if there's no room for 
   expect times([item(:high, 401, 100), fixed(3100, 100)], 600) == [(3000, 100), (3100, 100)]
 }
 
-// This follows NOTES.md's rules for the plan, and tries one second after another. It returns what
-// `times` does.
+// This follows NOTES.md's rules for cuts and starts, and tries one second after another. It returns
+// what `times` does.
 pub fn timed_by_hand(items: [Details], time_left: Int) -> List<(Int, Int)> {
   var top_down = fixed_by_hand(items)
   for priority in [Priority.essential, Priority.high, Priority.normal, Priority.low] {

@@ -1,5 +1,5 @@
-// A slow, plain version of an hour, written from SPEC.md and NOTES.md. plans.tests compares the
-// server with it, so it mustn't call the code that plans or lays out an hour.
+// A slow, plain version of an hour, written from SPEC.md, README.md and NOTES.md. plans.tests
+// compares the server with it, so it mustn't call the code that plans or lays out an hour.
 import ../share/details { Details }
 import ../share/log { Content }
 import ../share/planner { timed_by_hand }
