@@ -1,6 +1,6 @@
 // What the page shows of fixed items, and what people do with them there.
-import test_tabs { BrowserTab, css }
-import server/scenarios { wait }
+import test_tabs { css }
+import server/scenarios
 import ./fixtures {
   Crew, add_item, choose, drop_by_hand, empty_morning, fixed_at, log_lengths, mistimed, nine, piece,
   rows, set_clock, spot, ten, travel, travel_morning,

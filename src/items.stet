@@ -4,7 +4,6 @@ import server/backend { Tx, User }
 import server/private_rows { Private }
 import ../share/details { Details, ItemForm, NoteText }
 import ../share/fixing
-import ../share/forecast
 import ../share/hours { HourId, phase, seconds_into }
 import ../share/locks
 import ../share/refusals

@@ -1,6 +1,6 @@
 import tasks
 import test_tabs
-import server/scenarios { kill, start, wait }
+import server/scenarios { kill, start }
 import ./fixtures {
   add_item, busy_morning, details_edit, empty_morning, item_named, lines_of, log_lengths, nine,
   piece, sheet_of, ten, wait_until,

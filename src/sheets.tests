@@ -1,5 +1,5 @@
 // What the hour's screen shows, and what a producer does there.
-import test_tabs { BrowserTab, css }
+import test_tabs { css }
 import server/scenarios { becomes_true, wait }
 import ../share/details { ItemForm }
 import ./fixtures {

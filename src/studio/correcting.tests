@@ -1,18 +1,13 @@
 // Correcting a length in the log, and what that does to the item that's on air.
 import calls { Seen }
-import tasks
-import test_tabs { BrowserTab, css }
-import server/scenarios { TestClient, becomes_true, kill, start, wait }
-import ../../share/log { Content, open_filler }
-import ../account { signed_in }
+import test_tabs { css }
+import server/scenarios { TestClient, start, wait }
 import ../fixtures {
   Crew, add_item, busy_morning, correct_line, empty_morning, fixed_at, item_named, length, lines_of,
   log_lengths, nine, piece, set_clock, sheet_of, starts, swap, travel,
 }
 import ../items
 import ../main { play }
-import ../people { invited }
-import ../studio
 
 with scenarios
 

@@ -1,18 +1,14 @@
 // Logging how long what's on air really ran.
-import calls { Seen }
 import tasks
-import test_tabs { BrowserTab, css }
-import server/scenarios { TestClient, becomes_true, kill, start, wait }
-import ../../share/log { Content, open_filler }
+import test_tabs { css }
+import server/scenarios { kill, start, wait }
 import ../account { signed_in }
 import ../fixtures {
   add_item, busy_morning, correct_line, countdowns, ending, item_named, lines_of, log_lengths, nine,
   rows, set_clock, sheet_of, spot, ten, travel_morning, wait_until,
 }
-import ../items
 import ../main { play }
 import ../people { invited }
-import ../studio
 
 with scenarios
 

@@ -1,18 +1,11 @@
 // What the studio shows while an hour goes out: its clocks, and what an overrun will cost.
-import calls { Seen }
-import tasks
-import test_tabs { BrowserTab, css }
-import server/scenarios { TestClient, becomes_true, kill, start, wait }
-import ../../share/log { Content, open_filler }
-import ../account { signed_in }
+import test_tabs { css }
+import server/scenarios { becomes_true, start, wait }
 import ../fixtures {
   actions_for, add_item, busy_morning, countdowns, log_lengths, mistimed, nine, rows, spot,
   travel_morning, wait_until,
 }
-import ../items
 import ../main { play }
-import ../people { invited }
-import ../studio
 
 with scenarios
 

@@ -1,19 +1,13 @@
 // Putting another item, or filler, in place of what's on air.
-import calls { Seen }
-import tasks
 import test_tabs { BrowserTab, css }
-import server/scenarios { TestClient, becomes_true, kill, start, wait }
+import server/scenarios { wait }
 import ../../share/log { Content, open_filler }
-import ../account { signed_in }
 import ../fixtures {
   add_item, busy_morning, choose, correct_line, drop_by_hand, empty_morning, item_named, lines_of,
   log_lengths, log_typed, mistimed, nine, phone_in_morning, piece, rows, set_clock, sheet_of, spot,
   swap, travel, travel_morning,
 }
-import ../items
 import ../main { play }
-import ../people { invited }
-import ../studio
 
 with scenarios
 
